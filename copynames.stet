@@ -1,0 +1,3 @@
+// Names copies of things, such as files, layers and documents, under declared patterns.
+
+pub module
