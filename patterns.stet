@@ -50,6 +50,10 @@ pub fn Pattern.marker(self, number: Int) -> Marker {
   if number == 1 and @first is some(first) { first.marker(1) } else { @numbered.marker(number) }
 }
 
+internal fn Pattern.templates(self) -> List<Template> {
+  if @first is some(first) { [first, @numbered] } else { [@numbered] }
+}
+
 fn Template.marker(self, number: Int) -> Marker {
   Marker { before: fill(@before, number), after: fill(@after, number) }
 }

@@ -1,0 +1,145 @@
+// Finds copy markers in a stem, which is a name without its extension.
+
+import unicode
+
+import ./patterns { Pattern, Piece, Template }
+
+// A number in brackets that's this large is more often a year or a serial number than a count.
+const doubtful_in_brackets = 1000
+
+pub type Recognizer { forms: List<Form> }
+
+// A template that's ready for matching. Each side is listed from the stem's edge inward.
+type Form { before: List<Token>, after: List<Token>, kind: Kind }
+type Token = char(Char) | digits
+type Edge = front | back
+
+// What shows that a form is a marker: a word or a sign, only brackets around its number, or
+// nothing.
+type Kind = labeled | bracketed | bare
+
+// One way to read a text as a marker around `inner`, which starts at the byte `start`.
+// `number` is set if the marker is only a number, and then it may belong to the name.
+pub data Layer { inner: Str, start: Size, number: Int?, is_certain: Bool }
+
+// Where two markers overlap in a text, the one whose pattern is listed first is preferred.
+pub fn Recognizer.new(patterns: [Pattern]) -> Recognizer {
+  var forms = Set<Form>()
+  for pattern in patterns {
+    for template in pattern.templates() {
+      // Some file systems store "cópia" with its accent as a separate character.
+      forms.add(form_of(template, unicode.nfc))
+      forms.add(form_of(template, unicode.nfd))
+    }
+  }
+
+  Recognizer { forms: forms.keys() }
+}
+
+// Returns every way to read `text` as having a marker. A marker is never the whole text.
+pub fn Recognizer.layers(self, text: Str) -> List<Layer> {
+  @forms.filter_map(form => form.read(text))
+}
+
+// Removes markers for as long as there are any, and returns what's left and the byte at which it
+// starts. `is_count` decides about the numbers that aren't certain to be markers.
+pub fn Recognizer.peel(self, text: Str, is_count: fn(Layer) -> Bool) -> (Str, Size) {
+  var rest = text, start = 0
+  loop {
+    decreases rest.size
+
+    layers = @layers(rest)
+    layer = widest(layers, each => each.is_certain) else widest(layers, is_count) else break
+    rest = layer.inner
+    start += layer.start
+  }
+
+  (rest, start)
+}
+
+// Returns `text` without the markers that are certain.
+pub fn Recognizer.core(self, text: Str) -> Str { @peel(text, _ => false).0 }
+
+// Returns the first layer that's accepted, unless another covers it, as " - Copy" covers " Copy".
+fn widest(layers: [Layer], accepts: fn(Layer) -> Bool) -> Layer? {
+  var best: Layer? = none
+  for layer in layers {
+    if accepts(layer) and (best.map(other => layer.covers(other)) else true) { best = layer }
+  }
+
+  best
+}
+
+fn Layer.end(self) -> Int { @start + @inner.size }
+
+fn Layer.covers(self, other: Layer) -> Bool { @start >= other.start and @end() <= other.end() }
+
+fn Form.read(self, text: Str) -> Layer? {
+  var inner = text, digits: Str = ""
+  if not consume(edit inner, :front, @before, edit digits) { return none }
+  start = text.size - inner.size
+  if not consume(edit inner, :back, @after, edit digits) or inner.is_empty() { return none }
+  if @kind is :labeled {
+    return Layer { inner, start, number: none, is_certain: true }
+  }
+
+  // No pattern writes a leading zero, so "Agent 007" is a name.
+  if digits.starts_with("0") { return none }
+  number = try digits.to_int()
+  Layer { inner, start, number, is_certain: @kind is :bracketed and number < doubtful_in_brackets }
+}
+
+// Removes `tokens` from one edge of `text`, or returns false if they aren't there.
+fn consume(edit text: Str, edge: Edge, tokens: [Token], edit digits: Str) -> Bool {
+  for token in tokens {
+    match token {
+      :char(expected) => {
+        found = match edge {
+          :front => text.next_char()
+          :back => text.next_back()
+        }
+
+        if found.map(loosened) != expected { return false }
+      }
+      :digits => {
+        match edge {
+          :front => (digits, text) = unicode.split_prefix_where(text, c => c.is_digit())
+          :back => (text, digits) = unicode.split_suffix_where(text, c => c.is_digit())
+        }
+
+        if digits.is_empty() { return false }
+      }
+    }
+  }
+
+  true
+}
+
+// Programs and their versions differ in a marker's case, and in their kinds of dash and space.
+fn loosened(c: Char) -> Char {
+  match c {
+    '–' | '—' => '-'
+    '\u{a0}' | '\u{3000}' => ' '
+    else => unicode.fold_char(c)
+  }
+}
+
+fn form_of(template: Template, normalize: fn(Str) -> Text) -> Form {
+  before = tokens_of(template.before, normalize)
+  after = tokens_of(template.after, normalize)
+  Form { kind: kind_of(before + after), before, after: after.reversed() }
+}
+
+fn tokens_of(pieces: [Piece], normalize: fn(Str) -> Text) -> List<Token> {
+  pieces.flat_map(piece => match piece {
+    :literal(text) => normalize(text).char_list().map(c => Token.char(loosened(c)))
+    :number => [Token.digits]
+  })
+}
+
+fn kind_of(tokens: [Token]) -> Kind {
+  has_word = tokens.any(token => token is :char(c) and unicode.is_letter(c))
+  if has_word or not tokens.has(:digits) { return :labeled }
+  has_bracket = tokens.any(token => token is :char(c) and unicode.category(c) is :close_punctuation)
+  if has_bracket { :bracketed } else { :bare }
+}

@@ -1,0 +1,50 @@
+fn recognizer() -> Recognizer {
+  Recognizer([
+    Pattern("<base> copy", "<base> copy <n>"),
+    Pattern("<base> - Copy", "<base> - Copy (<n>)"),
+    Pattern("Cópia de <base>", "Cópia (<n>) de <base>"),
+    Pattern.numbered("<base> (<n>)"),
+    Pattern.numbered("<base> <n>"),
+  ])
+}
+
+fn core(text: Str) -> Text { recognizer().core(text) }
+
+test "a marker with a word is found on either side" {
+  stem = each("Plan copy", "Plan copy 12", "Plan - Copy (3)", "Cópia de Plan", "Cópia (2) de Plan")
+  expect core(stem) == "Plan"
+}
+
+test "a pile of markers comes off at once" {
+  pile = "Cópia de Cópia de Plan - Copy - Copy (2) copy"
+  expect recognizer().peel(pile, _ => false) == ("Plan", 20)
+}
+
+test "case, kinds of dash and space, and separate accents don't hide a marker" {
+  expect core(each("Plan COPY", "Plan — copy", "Plan\u{a0}copy", "Co\u{301}pia de Plan")) == "Plan"
+}
+
+test "a word that isn't set off as the pattern says is part of the name" {
+  stem = each("Photocopy", "Plan copycat", "Plan copy notes", "copy", " copy", "Cópia de ")
+  expect core(stem) == stem
+}
+
+test "a number after a word may be of any size" {
+  expect core("Plan copy 99999999999999999999999999") == "Plan"
+}
+
+test "a small number in brackets is certain, and a large or bare one isn't" {
+  expect core("Plan (999)") == "Plan"
+  stem = each("Blade Runner (1982)", "Plan 2")
+  expect core(stem) == stem
+  expect recognizer().peel(stem, _ => true).0 != stem
+}
+
+test "a number that no pattern would write is never a marker" {
+  stem = each("Agent 007", "Plan (0)", "Plan 99999999999999999999999999", "2", "v2")
+  expect recognizer().peel(stem, _ => true).0 == stem
+}
+
+test "of two markers that overlap, the first pattern's is preferred" {
+  expect core("Cópia de copy") == "Cópia de"
+}
