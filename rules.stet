@@ -1,0 +1,56 @@
+// What a caller decides about names: their pattern, their length and when two are the same.
+
+import unicode
+
+import ./languages
+import ./patterns { Pattern }
+
+pub data Rules {
+  // The pattern that new names are written in. It's always recognized.
+  pattern: Pattern,
+  limit: Limit,
+  comparison: Comparison,
+
+  // The other patterns that earlier copies may have been named under.
+  recognized: List<Pattern> = languages.all_patterns,
+}
+
+// The most that a whole name may measure, with its marker and its extension.
+pub type Limit =
+  | bytes(Size)  // in UTF-8
+  | utf16_units(Size)
+  | code_points(Size)
+  | graphemes(Size)  // characters as a person sees them
+  | unlimited
+
+pub fn Limit.allows(self, name: Str) -> Bool {
+  match self {
+    :bytes(most) => name.size <= most
+    :utf16_units(most) => name.utf16_size() <= most
+    :code_points(most) => name.char_count() <= most
+    :graphemes(most) => unicode.grapheme_count(name) <= most
+    :unlimited => true
+  }
+}
+
+pub type Comparison =
+  | exact
+
+  // An accented letter is the same whether it's stored as one character or as several.
+  | normalized
+
+  // That, and case doesn't count, so "STRASSE" is "Straße".
+  | ignore_case
+
+  // Two names are the same if this function gives them the same key.
+  | by_key(fn(Str) -> Text)
+
+// Returns a text that's equal for two names exactly when they count as the same.
+pub fn Comparison.key(self, name: Str) -> Text {
+  match self {
+    :exact => name
+    :normalized => unicode.nfd(name)
+    :ignore_case => unicode.nfd(unicode.fold_full(unicode.nfd(name)))
+    :by_key(key_of) => key_of(name)
+  }
+}
