@@ -70,7 +70,7 @@ fn widest(layers: [Layer], accepts: fn(Layer) -> Bool) -> Layer? {
   best
 }
 
-fn Layer.end(self) -> Int { @start + @inner.size }
+pub fn Layer.end(self) -> Int { @start + @inner.size }
 
 fn Layer.covers(self, other: Layer) -> Bool { @start >= other.start and @end() <= other.end() }
 

@@ -13,6 +13,12 @@ pub data Rules {
 
   // The other patterns that earlier copies may have been named under.
   recognized: List<Pattern> = languages.all_patterns,
+
+  // Turn this off for things that aren't files, so that "Notes.old" is all base.
+  has_extensions: Bool = true,
+
+  // Extensions that are more than a last dot and a word. Their ASCII letters may be in any case.
+  special_extensions: List<Text> = [".tar.gz", ".tar.bz2", ".tar.xz", ".tar.zst", ".d.ts"],
 }
 
 // The most that a whole name may measure, with its marker and its extension.

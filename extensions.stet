@@ -1,0 +1,36 @@
+// Decides where a name's stem ends and its extension begins.
+
+import ./markers { Recognizer }
+import ./rules { Rules }
+
+const word_bytes = ascii_set_where(c => c.is_letter() or c.is_digit() or c is '-' | '_' | '+')
+
+// Returns `name` without its extension, going by that name alone.
+pub fn plain_stem(name: Str, rules: Rules, recognizer: Recognizer) -> Str {
+  // A marker can look like an extension, as under the pattern "<base>.bak".
+  if not rules.has_extensions or recognizer.layers(name).any(layer => layer.end() < name.size) {
+    return name
+  }
+
+  special = rules.special_extensions.filter_map(extension => without_suffix(name, extension))
+  last_word = without_last_word(name) else name
+
+  // The dot in ".gitignore" begins the base, and so does the one in "Copy of .gitignore".
+  (_, base_start) = recognizer.peel(name, _ => true)
+  (special + [last_word]).filter(stem => stem.size > base_start).min_by(stem => stem.size) else name
+}
+
+fn without_suffix(name: Str, suffix: Str) -> Str? {
+  ending = name.last_bytes(suffix.size)
+  if ending.equals_no_case_ascii(suffix) { name[..name.size - ending.size] } else { none }
+}
+
+// Removes a last dot and what follows it, if that could be an extension. "mp3" and "7z" could be,
+// but not the ends of "v1.2", "v1.2-beta" or "Mr. Smith".
+fn without_last_word(name: Str) -> Str? {
+  (stem, rest) = name.cut_last('.')
+  word = (try rest).bytes
+  (first_part, _) = word.cut('-')
+  is_word = word.all(c => word_bytes.has(c)) and first_part.any(c => c.is_letter())
+  if is_word { stem } else { none }
+}

@@ -1,0 +1,41 @@
+import ./languages
+import ./patterns { Pattern }
+
+const files = Rules { pattern: languages.pattern(:english), limit: :unlimited, comparison: :exact }
+
+fn stem_of(name: Str, rules: Rules = files) -> Text {
+  plain_stem(name, rules, Recognizer([rules.pattern] + rules.recognized))
+}
+
+test "an extension is a last dot and a word" {
+  expect stem_of(each("a.txt", "a.mp3", "a.7z", "a.c++", "a.code-workspace")) == "a"
+  expect stem_of("john.smith.txt") == "john.smith"
+  expect stem_of("v1.2.txt") == "v1.2"
+}
+
+test "other dots belong to the stem" {
+  name = each("", "a", "a.", "..", "v1.2", "v1.2-beta", "Mr. Smith", "a.txt copy")
+  expect stem_of(name) == name
+}
+
+test "a hidden file's dot begins its base, even after a marker" {
+  name = each(".gitignore", "Copy of .gitignore")
+  expect stem_of(name) == name
+  expect stem_of("Copy of .env.local") == "Copy of .env"
+}
+
+test "a special extension is kept whole" {
+  expect stem_of(each("é.tar.gz", "é.TAR.GZ")) == "é"
+  expect stem_of(".tar.gz") == ".tar"
+  expect stem_of("a.7z.001", Rules { ..files, special_extensions: [".001", ".7z.001"] }) == "a"
+}
+
+test "a marker isn't taken for an extension" {
+  rules = Rules { ..files, pattern: Pattern("<base>.bak", "<base>.bak<n>") }
+  expect stem_of("a.bak2", rules) == "a.bak2"
+  expect stem_of("a.bak2.txt", rules) == "a.bak2"
+}
+
+test "things that aren't files have no extension" {
+  expect stem_of("Notes.old", Rules { ..files, has_extensions: false }) == "Notes.old"
+}
