@@ -7,6 +7,8 @@ const word_bytes = ascii_set_where(c => c.is_letter() or c.is_digit() or c is '-
 
 // Returns `name` without its extension, going by that name alone.
 pub fn plain_stem(name: Str, rules: Rules, recognizer: Recognizer) -> Str {
+  from name
+
   // A marker can look like an extension, as under the pattern "<base>.bak".
   if not rules.has_extensions or recognizer.layers(name).any(layer => layer.end() < name.size) {
     return name
@@ -21,6 +23,8 @@ pub fn plain_stem(name: Str, rules: Rules, recognizer: Recognizer) -> Str {
 }
 
 fn without_suffix(name: Str, suffix: Str) -> Str? {
+  from name
+
   ending = name.last_bytes(suffix.size)
   if ending.equals_no_case_ascii(suffix) { name[..name.size - ending.size] } else { none }
 }

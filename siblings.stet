@@ -1,0 +1,74 @@
+// Splits names into their parts, with the other names in the same place as evidence.
+
+import ./extensions
+import ./markers { Layer, Recognizer }
+import ./patterns { Marker }
+import ./rules { Rules }
+
+// A pile of earlier markers counts as one marker. An extension includes its dot.
+pub data Parts { base: Text, marker: Marker = Marker {}, extension: Text = "" }
+
+pub fn Parts.stem(self) -> Text { @marker.before + @base + @marker.after }
+
+pub fn Parts.name(self) -> Text { @stem() + @extension }
+
+pub fn Parts.is_copy(self) -> Bool { @marker != Marker {} }
+
+// The evidence leaves out extensions, so that companion files are always read alike.
+pub type Siblings {
+  pub readonly rules: Rules,
+  recognizer: Recognizer,
+
+  // The key of each stem without its certain markers. Each could be the original of a copy.
+  originals: Set<Text> = Set(),
+
+  // For each base's key, the numbers over 1 that stand beside it without a label, in order.
+  numbers: Map<Text, List<Int>> = Map(),
+}
+
+pub fn Siblings.new(names: [Text], rules: Rules) -> Siblings {
+  var siblings = Siblings { rules, recognizer: Recognizer([rules.pattern] + rules.recognized) }
+  for name in names { siblings.note(siblings.stem_of(name)) }
+  for _, edit numbers in siblings.numbers {
+    numbers.sort()
+    numbers.dedup()
+  }
+
+  siblings
+}
+
+pub fn Siblings.split(self, name: Str) -> Parts {
+  stem = @stem_of(name)
+  (base, start) = @recognizer.peel(stem, layer => @is_count(layer))
+  marker = Marker { before: stem[..start], after: stem[start + base.size..] }
+  Parts { base, marker, extension: name[stem.size..] }
+}
+
+fn Siblings.stem_of(self, name: Str) -> Str {
+  from name
+
+  extensions.plain_stem(name, @rules, @recognizer)
+}
+
+fn Siblings.note(edit self, stem: Str) {
+  @originals.add(@core_key(stem))
+  for layer in @recognizer.layers(stem) {
+    if layer.number is some(number) and number > 1 {
+      @numbers.get_or_insert(@core_key(layer.inner), []).push(number)
+    }
+  }
+}
+
+fn Siblings.core_key(self, text: Str) -> Text { @rules.comparison.key(@recognizer.core(text)) }
+
+// A number counts copies if its original is here, and so are most of the numbers up to it. That
+// allows for a few deleted copies, but "Apollo" doesn't make a copy of "Apollo 13".
+fn Siblings.is_count(self, layer: Layer) -> Bool {
+  number = layer.number else return false
+  key = @core_key(layer.inner)
+  between =
+    @numbers.get(key).map(numbers => numbers.partition_point(other => other < number)) else 0
+
+  // The original and this name are two more.
+  @originals.has(key) and 2 * (between + 2) > number
+}

@@ -1,0 +1,58 @@
+import copynames { Parts, Rules, split, split_all }
+
+import ../languages
+import ../patterns { Marker }
+
+const rules = Rules {
+  pattern: languages.pattern(:english),
+  limit: :unlimited,
+  comparison: :ignore_case,
+}
+
+fn base_of(name: Str, in_use: [Text]) -> Text { split(name, in_use, rules).base }
+
+test "a name is split into its base, its marker and its extension" {
+  parts = split("Copy of Budget 2024 - Kopie (2).tar.gz", [], rules)
+  marker = Marker { before: "Copy of ", after: " - Kopie (2)" }
+  expect parts == Parts { base: "Budget 2024", marker, extension: ".tar.gz" }
+  expect parts.is_copy() and not split("Budget 2024.xlsx", [], rules).is_copy()
+}
+
+test "a bare number counts copies when its original is beside it" {
+  expect base_of("Photo 2.jpg", ["PHOTO.png"]) == "Photo"
+  expect base_of("Photo 1", ["Photo"]) == "Photo"
+  expect base_of("Photo 2", ["Photo copy"]) == "Photo"
+  expect base_of("Photo 2", []) == "Photo 2"
+}
+
+test "a series with no original keeps its numbers" {
+  chapters: List<Text> = ["Chapter 1", "Chapter 2", "Chapter 3"]
+  expect split_all(chapters, rules).map(parts => parts.base) == chapters
+}
+
+test "a number that's far beyond the others belongs to the name" {
+  expect base_of("Apollo 13", ["Apollo", "Apollo 11", "Apollo 12"]) == "Apollo 13"
+  expect base_of("Budget 2024", ["Budget", "Budget 2", "Budget 2023"]) == "Budget 2024"
+  expect base_of("Budget (2024)", ["Budget"]) == "Budget (2024)"
+}
+
+test "more than half of the numbers up to a count have to be there" {
+  expect base_of("Photo 3", ["Photo"]) == "Photo"
+  expect base_of("Photo 4", ["Photo"]) == "Photo 4"
+  expect base_of("Photo 5", ["Photo 2", "Photo"]) == "Photo"
+  expect base_of("Photo 6", ["Photo 2.jpg", "Photo 2.xmp", "Photo 7", "Photo"]) == "Photo 6"
+}
+
+test "a long run in brackets is counted past 999" {
+  run = List.filled_by(1200, at => "Scan ({at + 1}).png")
+  expect split_all(run, rules).all(parts => parts.base == "Scan")
+}
+
+test "a count is found under a label, and a name's own number under a count" {
+  expect base_of("Photo 2 copy", ["Photo"]) == "Photo"
+  expect base_of("Budget 2024 2", ["Budget", "Budget 2024"]) == "Budget 2024"
+}
+
+test "the parts always spell the name" (name: Text, in_use: List<Text>) {
+  expect split(name, in_use, rules).name() == name
+}
