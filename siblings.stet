@@ -44,7 +44,7 @@ pub fn Siblings.split(self, name: Str) -> Parts {
   Parts { base, marker, extension: name[stem.size..] }
 }
 
-fn Siblings.stem_of(self, name: Str) -> Str {
+pub fn Siblings.stem_of(self, name: Str) -> Str {
   from name
 
   extensions.plain_stem(name, @rules, @recognizer)

@@ -1,0 +1,73 @@
+import copynames { CannotName, Rules, name_copies, name_copy }
+
+import ../languages
+
+const rules = Rules {
+  pattern: languages.pattern(:english),
+  limit: :unlimited,
+  comparison: :ignore_case,
+}
+
+const bare = Rules { ..rules, pattern: languages.bare_number }
+
+test "a copy gets the lowest number that's free" {
+  expect name_copy("Plan.txt", [], rules) == "Plan copy.txt"
+  expect name_copy("Plan.txt", ["Plan copy.txt", "Plan copy 3.txt"], rules) == "Plan copy 2.txt"
+}
+
+test "the comparison decides what's in use" {
+  expect name_copy("Plan", ["PLAN COPY"], rules) == "Plan copy 2"
+  expect name_copy("Plan", ["PLAN COPY"], Rules { ..rules, comparison: :exact }) == "Plan copy"
+}
+
+test "a copy of a copy has one marker" {
+  expect name_copy("Plan copy", [], rules) == "Plan copy 2"
+  expect name_copy("Kopie von Plan - Copie (2).txt", [], rules) == "Plan copy.txt"
+  expect name_copy("Plan 2", ["Plan"], bare) == "Plan 3"
+}
+
+test "Budget 2024 keeps its year" {
+  in_use: List<Text> = each([], ["Budget"], ["Budget", "Budget 2", "Budget 2022", "Budget 2023"])
+  expect name_copy("Budget 2024", in_use, rules) == "Budget 2024 copy"
+  expect name_copy("Budget 2024", in_use, bare) == "Budget 2024 2"
+  expect name_copy("Budget 2024 2", in_use + ["Budget 2024"], bare) == "Budget 2024 3"
+}
+
+test "companions get a number that's free for all of them" {
+  expect name_copies(["IMG.jpg", "Notes", "img.xmp"], ["IMG copy.xmp"], rules)
+    == ["IMG copy 2.jpg", "Notes copy", "IMG copy 2.xmp"]
+}
+
+test "a copy doesn't become the companion of a file that it wasn't copied with" {
+  expect name_copy("IMG.jpg", ["IMG copy.xmp"], rules) == "IMG copy 2.jpg"
+  expect name_copies(["a.jpg", "a (1).xmp"], [], rules) == ["a copy.jpg", "a copy 2.xmp"]
+}
+
+test "a source that's listed again gets another copy" {
+  expect name_copies(["a.jpg", "a.jpg", "a.xmp", "a.xmp"], [], rules)
+    == ["a copy.jpg", "a copy 2.jpg", "a copy.xmp", "a copy 2.xmp"]
+}
+
+test "an empty batch has no names, and an empty name has no copy" {
+  expect name_copies([], ["a"], rules).is_empty()
+  expect name_copies(["a", ""], [], rules) fails CannotName { reason: :empty_name, .. }
+}
+
+test "a limit that leaves no room is reported" {
+  expect name_copy("a.txt", [], Rules { ..rules, limit: :bytes(10) }) == "a copy.txt"
+  expect name_copy("a.txt", [], Rules { ..rules, limit: :bytes(9) }) fails CannotName {
+    source: "a.txt",
+    reason: :no_room,
+  }
+}
+
+fn first_six(name: Str) -> Text { name.first_chars(6) }
+
+test "a comparison that can't see the marker or the extension is reported" {
+  blind = Rules { ..rules, comparison: :by_key(first_six) }
+  expect name_copy("Budget", [], blind) fails CannotName { reason: :names_look_alike, .. }
+  expect name_copies(["a.jpg", "a.xmp"], [], blind) fails CannotName {
+    source: "a.xmp",
+    reason: :names_look_alike,
+  }
+}
