@@ -3,13 +3,14 @@
 pub module
 
 import ./naming
+import ./parts
 import ./rules as settings
 import ./siblings { Siblings }
 
 pub type Rules = settings.Rules
 pub type Limit = settings.Limit
 pub type Comparison = settings.Comparison
-pub type Parts = siblings.Parts
+pub type Parts = parts.Parts
 pub type Duplicate = naming.Duplicate
 pub type CannotName = naming.CannotName
 pub type Reason = naming.Reason

@@ -10,9 +10,7 @@ pub fn plain_stem(name: Str, rules: Rules, recognizer: Recognizer) -> Str {
   from name
 
   // A marker can look like an extension, as under the pattern "<base>.bak".
-  if not rules.has_extensions or recognizer.layers(name).any(layer => layer.end() < name.size) {
-    return name
-  }
+  if not rules.has_extensions or recognizer.has_marker_at_end(name) { return name }
 
   special = rules.special_extensions.filter_map(extension => without_suffix(name, extension))
   last_word = without_last_word(name) else name

@@ -41,6 +41,11 @@ pub fn Recognizer.layers(self, text: Str) -> List<Layer> {
   @forms.filter_map(form => form.read(text))
 }
 
+// Whether `text` ends with anything that could be a marker, certain or not.
+pub fn Recognizer.has_marker_at_end(self, text: Str) -> Bool {
+  @layers(text).any(layer => layer.end() < text.size)
+}
+
 // Removes markers for as long as there are any, and returns what's left and the byte at which it
 // starts. `is_count` decides about the numbers that aren't certain to be markers.
 pub fn Recognizer.peel(self, text: Str, is_count: fn(Layer) -> Bool) -> (Str, Size) {
@@ -70,7 +75,7 @@ fn widest(layers: [Layer], accepts: fn(Layer) -> Bool) -> Layer? {
   best
 }
 
-pub fn Layer.end(self) -> Int { @start + @inner.size }
+fn Layer.end(self) -> Int { @start + @inner.size }
 
 fn Layer.covers(self, other: Layer) -> Bool { @start >= other.start and @end() <= other.end() }
 

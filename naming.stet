@@ -4,8 +4,11 @@
 // marker, such as a photo and its sidecar. A family's copies get one base, and a group's one
 // number.
 
+import ./markers { Recognizer }
+import ./parts { Parts }
 import ./rules { Rules }
-import ./siblings { Parts, Siblings }
+import ./shortening
+import ./siblings { Siblings }
 import ./taken { Search, Taken }
 
 pub data Duplicate { source: Parts, target: Parts }
@@ -34,7 +37,7 @@ pub fn plan(names: [Text], in_use: [Text], rules: Rules) -> List<Duplicate> fail
   positions = List.filled_by(sources.size, at => at)
   var targets = List.filled<Parts?>(sources.size, none)
   for _, family in positions.group_by(at => rules.comparison.key(sources[at].base)) {
-    named = name_family(family.map(at => sources[at]), edit taken, rules)
+    named = name_family(family.map(at => sources[at]), edit taken, rules, siblings.recognizer)
     for member, target in named {
       at = family[member]
 
@@ -53,20 +56,37 @@ pub fn plan(names: [Text], in_use: [Text], rules: Rules) -> List<Duplicate> fail
   })
 }
 
-fn name_family(family: [Parts], edit taken: Taken, rules: Rules) -> List<Parts> {
+// Tries the whole base first. If any name is then too long, it shortens the base for all of them
+// and looks for numbers again, since a shorter base has other names in its way.
+fn name_family(
+  family: [Parts],
+  edit taken: Taken,
+  rules: Rules,
+  recognizer: Recognizer,
+) -> List<Parts> {
   groups = groups_of(family, rules)
-  base = family[0].base
-  numbers = groups.numbers(base, rules.pattern.first_number, edit taken, rules)
-    else fail refusal(family[0], :names_look_alike)
+  var base = copy family[0].base, lowest: Int = rules.pattern.first_number
+  loop {
+    decreases base.size
 
-  targets = List.filled_by(family.size, member => Parts {
-    base,
-    marker: rules.pattern.marker(numbers[groups.of_member[member]]),
-    extension: family[member].extension,
-  })
+    numbers = groups.numbers(base, lowest, edit taken, rules)
+      else fail refusal(family[0], :names_look_alike)
 
-  too_long = targets.find_where(target => not rules.limit.allows(target.name())) else return targets
-  fail refusal(family[too_long], :no_room)
+    targets = List.filled_by(family.size, member => Parts {
+      base,
+      marker: rules.pattern.marker(numbers[groups.of_member[member]]),
+      extension: family[member].extension,
+    })
+
+    too_long =
+      targets.find_where(target => not rules.limit.allows(target.name())) else return targets
+    ends_name = targets.any(target => target.ends_with_base())
+    base = shortening.shorter_base(targets[too_long], ends_name, rules, recognizer)
+      else fail refusal(family[too_long], :no_room)
+
+    // The numbers don't start over, or a tenth copy would be labeled as the first.
+    lowest = numbers[0]
+  }
 }
 
 // `extensions` has a list for each group, and `of_member` has each member's place in it.

@@ -2,22 +2,14 @@
 
 import ./extensions
 import ./markers { Layer, Recognizer }
+import ./parts { Parts }
 import ./patterns { Marker }
 import ./rules { Rules }
 
-// A pile of earlier markers counts as one marker. An extension includes its dot.
-pub data Parts { base: Text, marker: Marker = Marker {}, extension: Text = "" }
-
-pub fn Parts.stem(self) -> Text { @marker.before + @base + @marker.after }
-
-pub fn Parts.name(self) -> Text { @stem() + @extension }
-
-pub fn Parts.is_copy(self) -> Bool { @marker != Marker {} }
-
 // The evidence leaves out extensions, so that companion files are always read alike.
 pub type Siblings {
-  pub readonly rules: Rules,
-  recognizer: Recognizer,
+  rules: Rules,
+  pub readonly recognizer: Recognizer,
 
   // The key of each stem without its certain markers. Each could be the original of a copy.
   originals: Set<Text> = Set(),

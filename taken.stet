@@ -1,7 +1,7 @@
 // The names that a copy can't have, and the search for a number that gives it another.
 
+import ./parts { Parts }
 import ./rules { Rules }
-import ./siblings { Parts }
 
 pub type Taken {
   pub readonly names: Set<Text> = Set(),

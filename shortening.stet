@@ -1,0 +1,63 @@
+// Cuts the end off a base, to make room for a marker and an extension.
+
+import unicode
+
+import ./extensions
+import ./markers { Recognizer }
+import ./parts { Parts }
+import ./rules { Rules }
+
+// Returns the best start of the base with which the name would fit, or none if there isn't one.
+// `ends_name` says that nothing follows the base, in this name or another that will share the base.
+pub fn shorter_base(parts: Parts, ends_name: Bool, rules: Rules, recognizer: Recognizer) -> Str? {
+  from parts
+
+  base = parts.base[..]
+  cuts = cuts_of(base)
+  fitting =
+    cuts.partition_point(cut => rules.limit.allows(Parts { ..parts, base: base[..cut] }.name()))
+  var untidy: Str? = none
+  for cut in reverse cuts[..fitting] {
+    kept = base[..cut]
+    is_tidy_cut = is_tidy(kept, base[cut..])
+    if (is_tidy_cut or untidy is none) and not misleads(kept, ends_name, rules, recognizer) {
+      if is_tidy_cut { return kept }
+      untidy = kept
+    }
+  }
+
+  untidy
+}
+
+// Returns the offsets between graphemes, so that no letter loses its accent and no flag its half.
+fn cuts_of(base: Str) -> List<Size> {
+  var cuts = List<Size>(), at = 0
+  for grapheme in unicode.graphemes(base) {
+    at += grapheme.size
+    if at < base.size { cuts.push(at) }
+  }
+
+  cuts
+}
+
+// "Plan copy notes" cut to "Plan copy" would be given a second marker, and "Copy of run.exe notes"
+// cut to "Copy of run.exe" would have become a program.
+fn misleads(kept: Str, ends_name: Bool, rules: Rules, recognizer: Recognizer) -> Bool {
+  recognizer.has_marker_at_end(kept)
+    or (ends_name and extensions.plain_stem(kept, rules, recognizer).size < kept.size)
+}
+
+// A tidy cut doesn't turn "2024" into "202", or leave a separator for the marker to run into.
+fn is_tidy(kept: Str, lost: Str) -> Bool {
+  var before = kept, after = lost
+  last = before.next_back() else return false
+  splits_number =
+    unicode.is_digit(last) and after.next_char() is some(next) and unicode.is_digit(next)
+  not splits_number and not is_separator(last)
+}
+
+fn is_separator(c: Char) -> Bool {
+  c.is_space()
+    or c is '.' | ','
+    or unicode.category(c) is :dash_punctuation | :connector_punctuation | :open_punctuation
+}

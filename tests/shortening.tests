@@ -1,0 +1,72 @@
+import copynames { CannotName, Limit, Rules, name_copies, name_copy }
+
+import ../languages
+
+fn within(limit: Limit) -> Rules {
+  Rules { pattern: languages.pattern(:english), limit, comparison: :ignore_case }
+}
+
+test "only the base is shortened, and only when it has to be" {
+  expect name_copy("Quarterly.tar.gz", [], within(:bytes(21))) == "Quarterly copy.tar.gz"
+  expect name_copy("Quarterly.tar.gz", [], within(:bytes(20))) == "Quarterl copy.tar.gz"
+  expect name_copy("Quarterly.tar.gz", [], within(:bytes(13))) == "Q copy.tar.gz"
+  expect name_copy("Quarterly.tar.gz", [], within(:bytes(12))) fails CannotName {
+    reason: :no_room,
+    ..,
+  }
+}
+
+test "the numbers go on as the base gives way to them" {
+  var in_use = List<Text>()
+  for _ in 0..11 {
+    in_use.push(name_copy("Quarterly", in_use, within(:bytes(12))))
+  }
+
+  expect in_use[..2] == ["Quarter copy", "Quart copy 2"]
+  expect in_use[8..] == ["Quart copy 9", "Quar copy 10", "Quar copy 11"]
+}
+
+test "companions are shortened alike, for the longest extension" {
+  expect name_copies(["Quarterly.c", "Quarterly.html"], [], within(:bytes(14)))
+    == ["Quar copy.c", "Quar copy.html"]
+}
+
+test "items with one base and different markers are shortened alike" {
+  expect name_copies(["Quarterly", "Quarterly (1)"], [], within(:bytes(14)))
+    == ["Quarter copy", "Quarter copy 2"]
+}
+
+test "names that become the same when they're shortened get different numbers" {
+  expect name_copies(["Quarterly A.c", "Quarterly B.h"], [], within(:bytes(14)))
+    == ["Quarter copy.c", "Quart copy 2.h"]
+}
+
+test "a character that a person sees is never cut in two" {
+  expect name_copy("e\u{301}e\u{301}", [], within(:code_points(8))) == "e\u{301} copy"
+  expect name_copy("🇫🇷🇩🇪", [], within(:utf16_units(11))) == "🇫🇷 copy"
+  expect name_copy("🇫🇷🇩🇪🇮🇹", [], within(:graphemes(7))) == "🇫🇷🇩🇪 copy"
+  expect name_copy("🇫🇷", [], within(:bytes(12))) fails CannotName { reason: :no_room, .. }
+}
+
+test "a number is dropped whole, unless it begins the base" {
+  expect name_copy("Budget 2024", [], within(:bytes(each(11..=15)))) == "Budget copy"
+  expect name_copy("1234567890", [], within(:bytes(9))) == "1234 copy"
+}
+
+test "a cut leaves no separator or marker at the end of the base" {
+  expect name_copy("Plan - final", [], within(:bytes(12))) == "Plan copy"
+  expect name_copy("Plan copy notes", [], within(:bytes(14))) == "Plan cop copy"
+}
+
+test "a cut doesn't give a name an extension" {
+  rules = Rules { ..within(:bytes(15)), pattern: languages.pattern(:english, :phrase) }
+  expect name_copy("run.exe notes", [], rules) == "Copy of run"
+  expect name_copy("a.bc.def.x", [], rules) == "Copy of a.bc.x"
+}
+
+fn first_twelve(name: Str) -> Text { name.first_chars(12) }
+
+test "a comparison that only looks as far as the limit is enough" {
+  rules = Rules { ..within(:bytes(12)), comparison: :by_key(first_twelve) }
+  expect name_copy("Quarterly report", [], rules) == "Quarter copy"
+}
