@@ -5,6 +5,10 @@ import ./rules { Rules }
 
 const word_bytes = ascii_set_where(c => c.is_letter() or c.is_digit() or c is '-' | '_' | '+')
 
+// A companion adds only a few words, as "Film.en.forced.srt" and "Code.tar.gz.sha256.asc" do. In a
+// name that has more, the dots stand for spaces.
+const most_inner_words = 3
+
 // Returns `name` without its extension, going by that name alone.
 pub fn plain_stem(name: Str, rules: Rules, recognizer: Recognizer) -> Str {
   from name
@@ -14,11 +18,26 @@ pub fn plain_stem(name: Str, rules: Rules, recognizer: Recognizer) -> Str {
 
   special = rules.special_extensions.filter_map(extension => without_suffix(name, extension))
   last_word = without_last_word(name) else name
-
-  // The dot in ".gitignore" begins the base, and so does the one in "Copy of .gitignore".
-  (_, base_start) = recognizer.peel(name, _ => true)
-  (special + [last_word]).filter(stem => stem.size > base_start).min_by(stem => stem.size) else name
+  start = base_start(name, recognizer)
+  (special + [last_word]).filter(stem => stem.size > start).min_by(stem => stem.size) else name
 }
+
+// Returns what `stem` would be if its last dotted words belonged to the extension, longest first.
+pub fn shorter_stems(stem: Str, recognizer: Recognizer) -> List<Str> {
+  from stem
+
+  var stems = List<Str>(), rest = stem
+  for _ in 0..most_inner_words {
+    rest = without_last_word(rest) else break
+    if rest.size <= base_start(stem, recognizer) { break }
+    stems.push(rest)
+  }
+
+  stems
+}
+
+// The dot in ".gitignore" begins the base, and so does the one in "Copy of .gitignore".
+fn base_start(name: Str, recognizer: Recognizer) -> Size { recognizer.peel(name, _ => true).1 }
 
 fn without_suffix(name: Str, suffix: Str) -> Str? {
   from name

@@ -46,6 +46,10 @@ pub fn Recognizer.has_marker_at_end(self, text: Str) -> Bool {
   @layers(text).any(layer => layer.end() < text.size)
 }
 
+pub fn Recognizer.has_certain_marker_at_end(self, text: Str) -> Bool {
+  @layers(text).any(layer => layer.is_certain and layer.end() < text.size)
+}
+
 // Removes markers for as long as there are any, and returns what's left and the byte at which it
 // starts. `is_count` decides about the numbers that aren't certain to be markers.
 pub fn Recognizer.peel(self, text: Str, is_count: fn(Layer) -> Bool) -> (Str, Size) {

@@ -11,6 +11,12 @@ pub type Siblings {
   rules: Rules,
   pub readonly recognizer: Recognizer,
 
+  // This one knows only the pattern that new names are written in.
+  own: Recognizer,
+
+  // The key of each name without its last extension.
+  plain_stems: Set<Text>,
+
   // The key of each stem without its certain markers. Each could be the original of a copy.
   originals: Set<Text> = Set(),
 
@@ -19,7 +25,10 @@ pub type Siblings {
 }
 
 pub fn Siblings.new(names: [Text], rules: Rules) -> Siblings {
-  var siblings = Siblings { rules, recognizer: Recognizer([rules.pattern] + rules.recognized) }
+  recognizer = Recognizer([rules.pattern] + rules.recognized)
+  plain_stems =
+    Set.of(names.map(name => rules.comparison.key(extensions.plain_stem(name, rules, recognizer))))
+  var siblings = Siblings { rules, recognizer, own: Recognizer([rules.pattern]), plain_stems }
   for name in names { siblings.note(siblings.stem_of(name)) }
   for _, edit numbers in siblings.numbers {
     numbers.sort()
@@ -36,10 +45,21 @@ pub fn Siblings.split(self, name: Str) -> Parts {
   Parts { base, marker, extension: name[stem.size..] }
 }
 
+// An extension takes in more dotted words if they follow a marker, as in "Film copy.en.srt", or
+// another name's stem, as "Film.en.srt" does beside "Film.mkv".
 pub fn Siblings.stem_of(self, name: Str) -> Str {
   from name
 
-  extensions.plain_stem(name, @rules, @recognizer)
+  plain = extensions.plain_stem(name, @rules, @recognizer)
+  if plain.size == name.size or @ends_with_marker(plain) { return plain }
+  shorter = extensions.shorter_stems(plain, @recognizer)
+  shorter.first_where(stem => @ends_with_marker(stem))
+    else shorter.last_where(stem => @plain_stems.has(@rules.comparison.key(stem)))
+    else plain
+}
+
+fn Siblings.ends_with_marker(self, text: Str) -> Bool {
+  @own.has_marker_at_end(text) or @recognizer.has_certain_marker_at_end(text)
 }
 
 fn Siblings.note(edit self, stem: Str) {

@@ -38,6 +38,12 @@ test "companions get a number that's free for all of them" {
     == ["IMG copy 2.jpg", "Notes copy", "IMG copy 2.xmp"]
 }
 
+test "a companion with a longer extension still matches" {
+  expect name_copies(["IMG.CR2.xmp", "IMG.CR2"], [], rules) == ["IMG copy.CR2.xmp", "IMG copy.CR2"]
+  expect name_copies(["Film.mkv", "Film.en.srt"], [], bare) == ["Film 2.mkv", "Film 2.en.srt"]
+  expect name_copy("Film 2.en.srt", ["Film.mkv"], bare) == "Film 3.en.srt"
+}
+
 test "a copy doesn't become the companion of a file that it wasn't copied with" {
   expect name_copy("IMG.jpg", ["IMG copy.xmp"], rules) == "IMG copy 2.jpg"
   expect name_copies(["a.jpg", "a (1).xmp"], [], rules) == ["a copy.jpg", "a copy 2.xmp"]

@@ -53,6 +53,15 @@ test "a count is found under a label, and a name's own number under a count" {
   expect base_of("Budget 2024 2", ["Budget", "Budget 2024"]) == "Budget 2024"
 }
 
+test "dotted words join the extension after another name's stem, or after a marker" {
+  expect split("Film.en.forced.srt", ["film.mkv"], rules).extension == ".en.forced.srt"
+  expect split("Film copy.pt-BR.srt", [], rules).extension == ".pt-BR.srt"
+  expect split("Film.en.srt", [], rules).extension == ".srt"
+  expect split("Budget 2024.final.xlsx", [], rules).extension == ".xlsx"
+  expect split("The.Long.Name.Of.It.mkv", ["The.txt"], rules).extension == ".mkv"
+  expect split("Copy of .env.old.txt", ["Copy of "], rules).extension == ".txt"
+}
+
 test "the parts always spell the name" (name: Text, in_use: List<Text>) {
   expect split(name, in_use, rules).name() == name
 }
