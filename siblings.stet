@@ -5,6 +5,7 @@ import ./markers { Layer, Recognizer }
 import ./parts { Parts }
 import ./patterns { Marker }
 import ./rules { Rules }
+import ./shortening
 
 // The evidence leaves out extensions, so that companion files are always read alike.
 pub type Siblings {
@@ -22,6 +23,9 @@ pub type Siblings {
 
   // For each base's key, the numbers over 1 that stand beside it without a label, in order.
   numbers: Map<Text, List<Int>> = Map(),
+
+  // The key of what each base would be shortened to in a copy, if it would have to be.
+  shortened: Set<Text> = Set(),
 }
 
 pub fn Siblings.new(names: [Text], rules: Rules) -> Siblings {
@@ -35,6 +39,7 @@ pub fn Siblings.new(names: [Text], rules: Rules) -> Siblings {
     numbers.dedup()
   }
 
+  siblings.shortened = siblings.shortened_bases(names)
   siblings
 }
 
@@ -78,9 +83,40 @@ fn Siblings.core_key(self, text: Str) -> Text { @rules.comparison.key(@recognize
 fn Siblings.is_count(self, layer: Layer) -> Bool {
   number = layer.number else return false
   key = @core_key(layer.inner)
+  if number <= @highest_count() and @shortened.has(key) { return true }
   between =
     @numbers.get(key).map(numbers => numbers.partition_point(other => other < number)) else 0
 
   // The original and this name are two more.
   @originals.has(key) and 2 * (between + 2) > number
+}
+
+// Every number below a copy's was taken by some other stem when it was named.
+fn Siblings.highest_count(self) -> Int { @plain_stems.size + 1 }
+
+// A shortened copy, such as "Budget 2" of "Budget 20240101", has no original with the same base.
+// Unless its marker speaks for itself, it would be given a second one when it's copied in turn.
+fn Siblings.shortened_bases(self, names: [Text]) -> Set<Text> {
+  var keys = Set<Text>()
+  sample = Parts { base: "x", marker: @rules.pattern.marker(@highest_count()) }.stem()
+  if @own.core(sample) != sample { return keys }
+
+  markers = @markers_of_each_length()
+  for name in names {
+    parts = @split(name)
+    for marker in markers {
+      target = Parts { ..parts, marker }
+      if @rules.limit.allows(target.name()) { continue }
+      base = shortening.shorter_base(target, target.ends_with_base(), @rules, @recognizer)
+      if base is some(kept) { keys.add(@rules.comparison.key(kept)) }
+    }
+  }
+
+  keys
+}
+
+fn Siblings.markers_of_each_length(self) -> List<Marker> {
+  digits = "{@highest_count()}".size
+  numbers = [1] + List.filled_by(digits, zeros => 2 * 10.pow(zeros))
+  numbers.map(number => @rules.pattern.marker(number))
 }

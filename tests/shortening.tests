@@ -1,4 +1,4 @@
-import copynames { CannotName, Limit, Rules, name_copies, name_copy }
+import copynames { CannotName, Limit, Rules, name_copies, name_copy, split_all }
 
 import ../languages
 
@@ -62,6 +62,20 @@ test "a cut doesn't give a name an extension" {
   rules = Rules { ..within(:bytes(15)), pattern: languages.pattern(:english, :phrase) }
   expect name_copy("run.exe notes", [], rules) == "Copy of run"
   expect name_copy("a.bc.def.x", [], rules) == "Copy of a.bc.x"
+}
+
+test "a shortened copy with a bare number is still known as a copy" {
+  rules = Rules { ..within(:bytes(15)), pattern: languages.bare_number }
+  expect name_copy("Budget 20240101", [], rules) == "Budget 2"
+  expect name_copy("Budget 2", ["Budget 20240101"], rules) == "Budget 3"
+  expect name_copy("Budget 2024", ["Budget 20240101"], rules) == "Budget 2024 2"
+}
+
+test "copies whose bare numbers differ in length still share a base" {
+  rules = Rules { ..within(:bytes(9)), pattern: languages.bare_number }
+  copies = name_copies(List.filled_by(12, _ => "Quarterly"), [], rules)
+  expect copies[0] == "Quarte 2" and copies[11] == "Quarte 13"
+  expect split_all(copies + ["Quarterly"], rules)[..12].all(parts => parts.base == "Quarte")
 }
 
 fn first_twelve(name: Str) -> Text { name.first_chars(12) }
