@@ -45,7 +45,13 @@ pub const bare_number: Pattern = Pattern.numbered("<base> <n>") catch e { panic(
 // Returns the patterns of these languages in every style, and the two that need no language.
 pub fn patterns_of(languages: [Language]) -> List<Pattern> {
   worded = languages.flat_map(language => Style.all.map(style => pattern(language, style)))
-  worded + [number_in_brackets, bare_number]
+
+  // Without these, "Plan - Copy 2" would be read as a copy of "Plan -".
+  mixed = languages.map(language => Pattern.numbered("<base> {language.dashed} <n>") catch e {
+    panic("{e}")
+  })
+
+  worded + mixed + [number_in_brackets, bare_number]
 }
 
 pub const all_patterns: List<Pattern> = patterns_of(Language.all)

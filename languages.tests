@@ -25,6 +25,10 @@ test "markers of several languages come off one name" {
   expect recognizer.core("Planのコヒ\u{309a}ー") == "Plan"
 }
 
+test "a dash comes off with a number that has no brackets" {
+  expect Recognizer(all_patterns).core("Plan - Copy 2") == "Plan"
+}
+
 test "only the languages that were asked for are recognized" {
   recognizer = Recognizer(patterns_of([:german]))
   expect recognizer.core("Hard copy Kopie") == "Hard copy"

@@ -57,8 +57,7 @@ pub fn Recognizer.peel(self, text: Str, is_count: fn(Layer) -> Bool) -> (Str, Si
   loop {
     decreases rest.size
 
-    layers = @layers(rest)
-    layer = widest(layers, each => each.is_certain) else widest(layers, is_count) else break
+    layer = widest(@layers(rest), each => each.is_certain or is_count(each)) else break
     rest = layer.inner
     start += layer.start
   }

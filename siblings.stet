@@ -15,8 +15,11 @@ pub type Siblings {
   // This one knows only the pattern that new names are written in.
   own: Recognizer,
 
-  // The key of each name without its last extension.
-  plain_stems: Set<Text>,
+  // Every number below a copy's was ruled out by some other name, so none of ours is above this.
+  highest_count: Int,
+
+  // The key of each name without its last extension and its certain markers.
+  plain_stems: Set<Text> = Set(),
 
   // The key of each stem without its certain markers. Each could be the original of a copy.
   originals: Set<Text> = Set(),
@@ -30,9 +33,12 @@ pub type Siblings {
 
 pub fn Siblings.new(names: [Text], rules: Rules) -> Siblings {
   recognizer = Recognizer([rules.pattern] + rules.recognized)
-  plain_stems =
-    Set.of(names.map(name => rules.comparison.key(extensions.plain_stem(name, rules, recognizer))))
-  var siblings = Siblings { rules, recognizer, own: Recognizer([rules.pattern]), plain_stems }
+  highest_count = Set.of(names).size + 1
+  var siblings = Siblings { rules, recognizer, own: Recognizer([rules.pattern]), highest_count }
+  for name in names {
+    siblings.plain_stems.add(siblings.core_key(extensions.plain_stem(name, rules, recognizer)))
+  }
+
   for name in names { siblings.note(siblings.stem_of(name)) }
   for _, edit numbers in siblings.numbers {
     numbers.sort()
@@ -59,7 +65,7 @@ pub fn Siblings.stem_of(self, name: Str) -> Str {
   if plain.size == name.size or @ends_with_marker(plain) { return plain }
   shorter = extensions.shorter_stems(plain, @recognizer)
   shorter.first_where(stem => @ends_with_marker(stem))
-    else shorter.last_where(stem => @plain_stems.has(@rules.comparison.key(stem)))
+    else shorter.last_where(stem => @plain_stems.has(@core_key(stem)))
     else plain
 }
 
@@ -83,7 +89,7 @@ fn Siblings.core_key(self, text: Str) -> Text { @rules.comparison.key(@recognize
 fn Siblings.is_count(self, layer: Layer) -> Bool {
   number = layer.number else return false
   key = @core_key(layer.inner)
-  if number <= @highest_count() and @shortened.has(key) { return true }
+  if number <= @highest_count and @shortened.has(key) { return true }
   between =
     @numbers.get(key).map(numbers => numbers.partition_point(other => other < number)) else 0
 
@@ -91,14 +97,11 @@ fn Siblings.is_count(self, layer: Layer) -> Bool {
   @originals.has(key) and 2 * (between + 2) > number
 }
 
-// Every number below a copy's was taken by some other stem when it was named.
-fn Siblings.highest_count(self) -> Int { @plain_stems.size + 1 }
-
 // A shortened copy, such as "Budget 2" of "Budget 20240101", has no original with the same base.
 // Unless its marker speaks for itself, it would be given a second one when it's copied in turn.
 fn Siblings.shortened_bases(self, names: [Text]) -> Set<Text> {
   var keys = Set<Text>()
-  sample = Parts { base: "x", marker: @rules.pattern.marker(@highest_count()) }.stem()
+  sample = Parts { base: "x", marker: @rules.pattern.marker(@highest_count) }.stem()
   if @own.core(sample) != sample { return keys }
 
   markers = @markers_of_each_length()
@@ -116,7 +119,7 @@ fn Siblings.shortened_bases(self, names: [Text]) -> Set<Text> {
 }
 
 fn Siblings.markers_of_each_length(self) -> List<Marker> {
-  digits = "{@highest_count()}".size
+  digits = "{@highest_count}".size
   numbers = [1] + List.filled_by(digits, zeros => 2 * 10.pow(zeros))
   numbers.map(number => @rules.pattern.marker(number))
 }

@@ -62,6 +62,16 @@ test "dotted words join the extension after another name's stem, or after a mark
   expect split("Copy of .env.old.txt", ["Copy of "], rules).extension == ".txt"
 }
 
+test "a marker in front doesn't hide the stem that a longer extension follows" {
+  expect split("Copy (2) of Film.en.srt", ["Film.mkv"], rules).base == "Film"
+}
+
+test "the siblings can settle which of two overlapping markers is meant" {
+  bare = Rules { ..rules, pattern: languages.bare_number }
+  expect split("Copy of 2", ["Copy of"], bare).base == "Copy of"
+  expect split("Copy of 2", [], bare).base == "2"
+}
+
 test "the parts always spell the name" (name: Text, in_use: List<Text>) {
   expect split(name, in_use, rules).name() == name
 }
