@@ -38,7 +38,12 @@ pub fn Recognizer.new(patterns: [Pattern]) -> Recognizer {
 
 // Returns every way to read `text` as having a marker. A marker is never the whole text.
 pub fn Recognizer.layers(self, text: Str) -> List<Layer> {
-  @forms.filter_map(form => form.read(text))
+  layers = @forms.filter_map(form => form.read(text))
+
+  // Stray spaces and dashes go with the marker before them, or "Plan copy " would get a second one.
+  (trimmed, stray) = unicode.split_suffix_where(text, c => loosened(c) is ' ' | '-')
+  if stray.is_empty() { return layers }
+  layers + @forms.filter_map(form => if form.after.is_empty() { none } else { form.read(trimmed) })
 }
 
 // Whether `text` ends with anything that could be a marker, certain or not.

@@ -24,6 +24,11 @@ test "case, kinds of dash and space, and separate accents don't hide a marker" {
   expect core(each("Plan COPY", "Plan — copy", "Plan\u{a0}copy", "Co\u{301}pia de Plan")) == "Plan"
 }
 
+test "stray spaces and dashes after a marker come off with it" {
+  expect core(each("Plan copy ", "Plan copy -", "Plan (2) -")) == "Plan"
+  expect core(each("Plan -", "Cópia de Plan -")) == "Plan -"
+}
+
 test "a word that isn't set off as the pattern says is part of the name" {
   stem = each("Photocopy", "Plan copycat", "Plan copy notes", "copy", " copy", "Cópia de ")
   expect core(stem) == stem
