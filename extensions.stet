@@ -29,7 +29,9 @@ pub fn shorter_stems(stem: Str, recognizer: Recognizer) -> List<Str> {
   var stems = List<Str>(), rest = stem
   for _ in 0..most_inner_words {
     rest = without_last_word(rest) else break
-    if rest.size <= base_start(stem, recognizer) { break }
+
+    // After a space, a dot begins a word of the base, as in "Notes on .env.txt".
+    if rest.ends_with(" ") or rest.size <= base_start(stem, recognizer) { break }
     stems.push(rest)
   }
 

@@ -59,6 +59,7 @@ test "dotted words join the extension after another name's stem, or after a mark
   expect split("Film.en.srt", [], rules).extension == ".srt"
   expect split("Budget 2024.final.xlsx", [], rules).extension == ".xlsx"
   expect split("The.Long.Name.Of.It.mkv", ["The.txt"], rules).extension == ".mkv"
+  expect split("Plan copy .env.txt", [], rules).extension == ".txt"
   expect split("Copy of .env.old.txt", ["Copy of "], rules).extension == ".txt"
 }
 

@@ -1,0 +1,173 @@
+// Fills a folder by copying batches of its names again and again, and looks at each batch the way a
+// user would: by its new names, and by how they're read afterward.
+
+import random
+import unicode
+
+import ./languages
+import ./markers { Recognizer }
+import ./patterns { Pattern }
+
+// There are few of each, so that names often collide.
+const words: List<Text> = [
+  "Budget",
+  "budget",
+  "Quarterly",
+  "Café",
+  "Cafe\u{301}",
+  "🇫🇷",
+  "報告",
+  "2",
+  "3",
+  "2024",
+  "007",
+  "v1.2",
+  "copy",
+  "Kopie",
+  "- Copy",
+  "(2)",
+  "(1982)",
+  "Copy of",
+  ".env",
+  "-",
+]
+
+const endings: List<Text> = ["", "", ".c", ".C", ".xlsx", ".tar.gz", ".en.srt", ".c.xmp"]
+
+fn any_rules(edit rng: random.Rng) -> Rules {
+  patterns = [
+    languages.pattern(:english),
+    languages.pattern(:german, :dash),
+    languages.pattern(:portuguese, :phrase),
+    languages.pattern(:japanese, :phrase),
+    languages.number_in_brackets,
+    languages.bare_number,
+    Pattern.numbered("<base>_<n>"),
+    Pattern("<base> (another copy)", "<base> #<n>"),
+  ]
+
+  most = 12 + rng.below(30)
+  limits: List<Limit> = [
+    :bytes(most),
+    :utf16_units(most),
+    :code_points(most),
+    :graphemes(most),
+    :unlimited,
+  ]
+  comparisons: List<Comparison> = [:exact, :normalized, :ignore_case]
+  Rules {
+    pattern: pick(edit rng, patterns),
+    limit: pick(edit rng, limits),
+    comparison: pick(edit rng, comparisons),
+    has_extensions: rng.below(5) > 0,
+  }
+}
+
+fn pick<T: Copy + Owned>(edit rng: random.Rng, choices: [T]) -> T {
+  choices[rng.below(choices.size)]
+}
+
+fn any_folder(edit rng: random.Rng) -> List<Text> {
+  var folder = List<Text>()
+  for _ in 0..=rng.below(4) {
+    stem = List.filled_by(1 + rng.below(4), _ => pick(edit rng, words)).join(" ")
+    for _ in 0..=rng.below(3) { folder.push_unique(stem + pick(edit rng, endings)) }
+  }
+
+  folder
+}
+
+fn are_same(a: Str, b: Str, rules: Rules) -> Bool {
+  match rules.comparison {
+    :ignore_case => unicode.nfc(unicode.lower(a)) == unicode.nfc(unicode.lower(b))
+    :normalized => unicode.nfc(a) == unicode.nfc(b)
+    else => a == b
+  }
+}
+
+fn fits(name: Str, rules: Rules) -> Bool {
+  match rules.limit {
+    :bytes(most) => name.bytes.size <= most
+    :utf16_units(most) => name.to_utf16().size <= most
+    :code_points(most) => name.char_list().size <= most
+    :graphemes(most) => unicode.graphemes(name).count() <= most
+    :unlimited => true
+  }
+}
+
+fn check_names(batch: [Duplicate], folder: [Text], rules: Rules) {
+  markers = List.filled_by(folder.size + batch.size + 1, at => rules.pattern.marker(at + 1))
+  for at, duplicate in batch {
+    Duplicate { source, target } = duplicate
+    expect fits(target.name(), rules)
+    expect not folder.any(name => are_same(name, target.name(), rules))
+    expect markers.has(target.marker) and target.extension == source.extension
+    expect batch.any(other => {
+      are_same(other.source.base, source.base, rules) and other.source.base.starts_with(target.base)
+    })
+
+    for other in batch[..at] {
+      expect not are_same(other.target.name(), target.name(), rules)
+      if are_same(other.source.base, source.base, rules) { expect other.target.base == target.base }
+    }
+  }
+}
+
+// Companions that are each listed once get one stem.
+fn check_companions(batch: [Duplicate], rules: Rules) {
+  once = batch.filter(duplicate => {
+    batch.count(other => are_same(other.source.name(), duplicate.source.name(), rules)) == 1
+  })
+
+  for a in once {
+    for b in once {
+      expect (a.target.stem() == b.target.stem())
+        == are_same(a.source.stem(), b.source.stem(), rules)
+    }
+  }
+}
+
+// Reads the new names as a later call would, with nothing to go on but the folder.
+fn check_reading(batch: [Duplicate], folder: [Text], rules: Rules) {
+  names = batch.map(duplicate => duplicate.target.name())
+    + batch.map(duplicate => duplicate.source.name())
+  readings = split_all(names + folder, rules)
+
+  // The new names are evidence too. If they change how a source is read, its copy follows suit.
+  if readings[batch.size..names.size] != batch.map(duplicate => duplicate.source) { return }
+
+  recognizer = Recognizer([rules.pattern] + rules.recognized)
+  for at, reading in readings[..batch.size] {
+    has_one_marker = recognizer.layers(reading.stem()).any(layer => layer.inner == reading.base)
+    expect has_one_marker
+
+    // Nothing in "Copy of Film.en.srt" itself says whose ".en" is, and "Plan - copy" has the dash
+    // in its marker even if it was made from "Plan -".
+    target = batch[at].target
+    has_open_end = target.marker.after.is_empty() and reading.extension != target.extension
+    if not has_open_end and not target.base.ends_with(" -") { expect reading == target }
+  }
+}
+
+fn run_history(seed: Int) {
+  var rng = random.new(seed)
+  rules = any_rules(edit rng)
+  var folder = any_folder(edit rng)
+  for _ in 0..5 {
+    sources = List.filled_by(1 + rng.below(6), _ => pick(edit rng, folder))
+    batch = plan_copies(sources, folder, rules) catch e {
+      expect e.reason == :no_room and rules.limit is not :unlimited
+      continue
+    }
+
+    expect batch.map(duplicate => duplicate.source.name()) == sources
+    check_names(batch, folder, rules)
+    check_companions(batch, rules)
+    check_reading(batch, folder, rules)
+    folder.extend(batch.map(duplicate => duplicate.target.name()))
+  }
+}
+
+test "every batch keeps the rules" {
+  for seed in 0..300 { run_history(seed) }
+}
