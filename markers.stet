@@ -38,12 +38,35 @@ pub fn Recognizer.new(patterns: [Pattern]) -> Recognizer {
 
 // Returns every way to read `text` as having a marker. A marker is never the whole text.
 pub fn Recognizer.layers(self, text: Str) -> List<Layer> {
-  layers = @forms.filter_map(form => form.read(text))
+  layers = @exact_layers(text)
 
   // Stray spaces and dashes go with the marker before them, or "Plan copy " would get a second one.
   (trimmed, stray) = unicode.split_suffix_where(text, c => loosened(c) is ' ' | '-')
   if stray.is_empty() { return layers }
-  layers + @forms.filter_map(form => if form.after.is_empty() { none } else { form.read(trimmed) })
+  layers + @exact_layers(trimmed).filter(layer => layer.end() < trimmed.size)
+}
+
+fn Recognizer.exact_layers(self, text: Str) -> List<Layer> {
+  var from_front = text, from_back = text
+  first = loosened(from_front.next_char() else return [])
+  last = loosened(from_back.next_back() else return [])
+
+  // The characters at the two ends rule out nearly every form, at a fraction of the cost.
+  @forms.filter_map(form => {
+    if may_start(form.before, first) and may_start(form.after, last) {
+      form.read(text)
+    } else {
+      none
+    }
+  })
+}
+
+fn may_start(side: [Token], edge: Char) -> Bool {
+  outermost = side.first() else return true
+  match outermost {
+    :char(c) => c == edge
+    :digits => edge.is_digit()
+  }
 }
 
 // Whether `text` ends with anything that could be a marker, certain or not.

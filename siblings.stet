@@ -32,11 +32,16 @@ pub type Siblings {
 }
 
 pub fn Siblings.new(names: [Text], rules: Rules) -> Siblings {
-  recognizer = Recognizer([rules.pattern] + rules.recognized)
-  highest_count = Set.of(names).size + 1
-  var siblings = Siblings { rules, recognizer, own: Recognizer([rules.pattern]), highest_count }
+  var siblings = Siblings {
+    rules,
+    recognizer: Recognizer([rules.pattern] + rules.recognized),
+    own: Recognizer([rules.pattern]),
+    highest_count: Set.of(names).size + 1,
+  }
+
   for name in names {
-    siblings.plain_stems.add(siblings.core_key(extensions.plain_stem(name, rules, recognizer)))
+    plain = extensions.plain_stem(name, rules, siblings.recognizer)
+    siblings.plain_stems.add(siblings.core_key(plain))
   }
 
   for name in names { siblings.note(siblings.stem_of(name)) }

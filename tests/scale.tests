@@ -1,0 +1,20 @@
+// Each of these would take quadratic time if every search for a number started over.
+
+import copynames { Rules, name_copies }
+
+import ../languages
+
+const size = 5000
+const rules = Rules { pattern: languages.pattern(:english), limit: :bytes(20), comparison: :exact }
+
+test "a long run of copies is copied at once" {
+  run = List.filled_by(size, at => "a copy {at + 2}")
+  copies = name_copies(run, run, rules)
+  expect copies[0] == "a copy" and copies[size - 1] == "a copy {2 * size}"
+}
+
+test "many names that are shortened to one base are copied at once" {
+  long = List.filled_by(size, at => "Quarterly report{at}")
+  copies = name_copies(long, [], rules)
+  expect Set.of(copies).size == size and copies.all(name => name.size <= 20)
+}
