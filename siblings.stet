@@ -95,8 +95,11 @@ fn Siblings.is_count(self, layer: Layer) -> Bool {
   number = layer.number else return false
   key = @core_key(layer.inner)
   if number <= @highest_count and @shortened.has(key) { return true }
-  between =
-    @numbers.get(key).map(numbers => numbers.partition_point(other => other < number)) else 0
+  between = if @numbers.get(key) is some(numbers) {
+    numbers.partition_point(other => other < number)
+  } else {
+    0
+  }
 
   // The original and this name are two more.
   @originals.has(key) and 2 * (between + 2) > number
