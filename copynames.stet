@@ -36,11 +36,15 @@ pub fn plan_copies(sources: [Text], in_use: [Text], rules: Rules) -> List<Duplic
 // Separates a name into its base, its copy marker and its extension. `in_use` has the names in the
 // same place, and needn't have this one.
 pub fn split(name: Str, in_use: [Text], rules: Rules) -> Parts {
+  claim result.name() == name
+
   Siblings(in_use + [name], rules).split(name)
 }
 
 // Separates each of the names that are in one place. It's much faster than a `split` for each.
 pub fn split_all(names: [Text], rules: Rules) -> List<Parts> {
+  claim result.size == names.size and every at, name in names { result[at].name() == name }
+
   evidence = Siblings(names, rules)
   names.map(name => evidence.split(name))
 }

@@ -64,9 +64,22 @@ fn name_family(
   rules: Rules,
   recognizer: Recognizer,
 ) -> List<Parts> {
+  claim taken.names == old taken.names
+  claim if succeeds { result.size == family.size }
+  claim if succeeds {
+    every member, target in result {
+      rules.limit.allows(target.name())
+        and target.base == result[0].base
+        and family[0].base.starts_with(target.base)
+        and target.extension == family[member].extension
+        and any number: Int { target.marker == rules.pattern.marker(number) }
+    }
+  }
+
   groups = groups_of(family, rules)
   var base = copy family[0].base, lowest: Int = rules.pattern.first_number
   loop {
+    invariant family[0].base.starts_with(base)
     decreases base.size
 
     numbers = groups.numbers(base, lowest, edit taken, rules)

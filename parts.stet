@@ -7,7 +7,11 @@ pub data Parts { base: Text, marker: Marker = Marker {}, extension: Text = "" }
 
 pub fn Parts.stem(self) -> Text { @marker.before + @base + @marker.after }
 
-pub fn Parts.name(self) -> Text { @stem() + @extension }
+pub fn Parts.name(self) -> Text {
+  claim result == @marker.before + @base + @marker.after + @extension
+
+  @stem() + @extension
+}
 
 pub fn Parts.is_copy(self) -> Bool { @marker != Marker {} }
 

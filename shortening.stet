@@ -11,6 +11,9 @@ import ./rules { Rules }
 // `ends_name` says that nothing follows the base, in this name or another that will share the base.
 pub fn shorter_base(parts: Parts, ends_name: Bool, rules: Rules, recognizer: Recognizer) -> Str? {
   from parts
+  claim if result is some(kept) {
+    0 < kept.size < parts.base.size and parts.base.starts_with(kept)
+  }
 
   base = parts.base[..]
   cuts = cuts_of(base)
@@ -31,10 +34,12 @@ pub fn shorter_base(parts: Parts, ends_name: Bool, rules: Rules, recognizer: Rec
 
 // Returns the offsets between graphemes, so that no letter loses its accent and no flag its half.
 fn cuts_of(base: Str) -> List<Size> {
+  claim every cut in result { 0 < cut < base.size }
+
   var cuts = List<Size>(), at = 0
   for grapheme in unicode.graphemes(base) {
     at += grapheme.size
-    if at < base.size { cuts.push(at) }
+    if 0 < at < base.size { cuts.push(at) }
   }
 
   cuts

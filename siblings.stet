@@ -55,10 +55,13 @@ pub fn Siblings.new(names: [Text], rules: Rules) -> Siblings {
 }
 
 pub fn Siblings.split(self, name: Str) -> Parts {
+  claim result.name() == name
+
   stem = @stem_of(name)
   (base, start) = @recognizer.peel(stem, layer => @is_count(layer))
-  marker = Marker { before: stem[..start], after: stem[start + base.size..] }
-  Parts { base, marker, extension: name[stem.size..] }
+  end = start + base.size
+  marker = Marker { before: name[..start], after: name[end..stem.size] }
+  Parts { base: name[start..end], marker, extension: name[stem.size..] }
 }
 
 // An extension takes in more dotted words if they follow a marker, as in "Film copy.en.srt", or

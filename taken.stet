@@ -21,6 +21,13 @@ pub fn Taken.new() -> Taken { Taken {} }
 
 // Returns false if the name was taken already.
 pub fn Taken.add(edit self, name: Str, stem: Str, rules: Rules) -> Bool {
+  spec key = rules.comparison.key(name)
+
+  claim result == not (old @names).has(key)
+  claim every other: Text {
+    @names.has(other) == (other == key or (old @names).has(other))
+  }
+
   @stems.add(rules.comparison.key(stem))
   @names.add(rules.comparison.key(name))
 }
