@@ -6,31 +6,107 @@ import ./naming
 import ./parts
 import ./rules as settings
 import ./siblings { Siblings }
+import ./taken { Taken }
 
 pub type Rules = settings.Rules
 pub type Limit = settings.Limit
 pub type Comparison = settings.Comparison
 pub type Parts = parts.Parts
-pub type Duplicate = naming.Duplicate
 pub type CannotName = naming.CannotName
 pub type Reason = naming.Reason
+
+pub data Duplicate { source: Parts, target: Parts }
 
 // Returns a name for a copy of `source`. `in_use` has the names in the place where the copy will
 // go. The source's own name counts as one of them, whether or not it's listed.
 pub fn name_copy(source: Str, in_use: [Text], rules: Rules) -> Text fails CannotName {
+  claim if succeeds {
+    rules.limit.allows(result) and not rules.comparison.equates(result, source)
+  }
+
+  claim if succeeds {
+    every name in in_use { not rules.comparison.equates(result, name) }
+  }
+
   name_copies([source], in_use, rules)[0]
 }
 
 // Returns a name for a copy of each source, in the same order. Sources that differ only in their
 // extensions get names that do too. To make several copies of a source, list it several times.
 pub fn name_copies(sources: [Text], in_use: [Text], rules: Rules) -> List<Text> fails CannotName {
+  claim if succeeds { result.size == sources.size }
+  claim if succeeds {
+    every at in 0..result.size { rules.limit.allows(result[at]) }
+  }
+
+  // No name is in use, or is given twice.
+  claim if succeeds {
+    every at, name in result {
+      (every other in in_use + sources { not rules.comparison.equates(name, other) })
+        and every before in 0..at { not rules.comparison.equates(name, result[before]) }
+    }
+  }
+
   plan_copies(sources, in_use, rules).map(duplicate => duplicate.target.name())
 }
 
 // Chooses the same names as `name_copies`, and returns the parts of each old and new name.
 pub fn plan_copies(sources: [Text], in_use: [Text], rules: Rules) -> List<Duplicate>
     fails CannotName {
-  naming.plan(sources, in_use, rules)
+  claim if succeeds {
+    result.size == sources.size
+      and every at, duplicate in result { duplicate.source.name() == sources[at] }
+  }
+
+  // Each new name fits, and has its source's extension and one whole marker of the pattern.
+  claim if succeeds {
+    every duplicate in result {
+      naming.follows_rules(duplicate.source, duplicate.target, rules)
+    }
+  }
+
+  // No name is in use, or is given twice.
+  claim if succeeds {
+    every at, duplicate in result {
+      name = duplicate.target.name()
+      (every other in in_use + sources { not rules.comparison.equates(name, other) })
+        and every before in 0..at {
+          not rules.comparison.equates(name, result[before].target.name())
+        }
+    }
+  }
+
+  // A new base is the start of the old one, as some source in the batch spells it.
+  claim if succeeds {
+    originals = result.map(duplicate => duplicate.source)
+    every duplicate in result {
+      naming.starts_a_base(duplicate.target.base, duplicate.source, originals, rules)
+    }
+  }
+
+  // Sources that share a base have copies that share one.
+  claim if succeeds {
+    every a in result {
+      every b in result {
+        if rules.comparison.equates(a.source.base, b.source.base) { a.target.base == b.target.base }
+      }
+    }
+  }
+
+  if sources.has("") { fail CannotName { source: "", reason: :empty_name } }
+
+  present = in_use + sources
+  siblings = Siblings(present, rules)
+  var taken = Taken(present, siblings, rules)
+  split_sources = sources.map(name => siblings.split(name))
+  targets = naming.name_families(split_sources, edit taken, rules, siblings.recognizer)
+  batch = List.filled_by(sources.size, at => Duplicate {
+    source: split_sources[at],
+    target: targets[at] else panic("every source is in a family"),
+  })
+
+  prove batch.map(duplicate => duplicate.source) == split_sources
+  batch
 }
 
 // Separates a name into its base, its copy marker and its extension. `in_use` has the names in the
@@ -45,6 +121,6 @@ pub fn split(name: Str, in_use: [Text], rules: Rules) -> Parts {
 pub fn split_all(names: [Text], rules: Rules) -> List<Parts> {
   claim result.size == names.size and every at, name in names { result[at].name() == name }
 
-  evidence = Siblings(names, rules)
-  names.map(name => evidence.split(name))
+  siblings = Siblings(names, rules)
+  names.map(name => siblings.split(name))
 }

@@ -8,10 +8,7 @@ import ./markers { Recognizer }
 import ./parts { Parts }
 import ./rules { Rules }
 import ./shortening
-import ./siblings { Siblings }
 import ./taken { Search, Taken }
-
-pub data Duplicate { source: Parts, target: Parts }
 
 pub data CannotName { source: Text, reason: Reason }
 
@@ -25,21 +22,50 @@ CannotName is Shown {
   fn text(self) -> Text { "can't name a copy of \"{@source}\": {@reason.explanation}" }
 }
 
-pub fn plan(names: [Text], in_use: [Text], rules: Rules) -> List<Duplicate> fails CannotName {
-  if names.has("") { fail CannotName { source: "", reason: :empty_name } }
+// Returns each source's target at the source's own position.
+pub fn name_families(
+  sources: [Parts],
+  edit taken: Taken,
+  rules: Rules,
+  recognizer: Recognizer,
+) -> List<Parts?> {
+  spec at_first = old taken.names
 
-  present = in_use + names
-  siblings = Siblings(present, rules)
-  var taken = Taken()
-  for name in present { _ = taken.add(name, siblings.stem_of(name), rules) }
+  claim if succeeds { all_follow_rules(sources, result, rules) }
+  claim if succeeds { all_are_new(result, at_first, taken.names, rules) }
+  claim if succeeds { bases_stay_shared(sources, result, rules) }
 
-  sources = names.map(name => siblings.split(name))
   positions = List.filled_by(sources.size, at => at)
+  families = positions.group_by(at => rules.comparison.key(sources[at].base))
   var targets = List.filled<Parts?>(sources.size, none)
-  for _, family in positions.group_by(at => rules.comparison.key(sources[at].base)) {
-    named = name_family(family.map(at => sources[at]), edit taken, rules, siblings.recognizer)
+  for key, family in families {
+    invariant all_follow_rules(sources, targets, rules)
+    invariant all_are_new(targets, at_first, taken.names, rules)
+    invariant bases_stay_shared(sources, targets, rules)
+    invariant every at, slot in targets {
+      slot is none or not _rest.has(rules.comparison.key(sources[at].base))
+    }
+
+    prove every at in family {
+      0 <= at < sources.size and rules.comparison.key(sources[at].base) == key
+    }
+
+    named = name_family(family.map(at => sources[at]), edit taken, rules, recognizer)
+    spec earlier = targets
     for member, target in named {
+      invariant all_follow_rules(sources, targets, rules)
+      invariant all_are_new(targets, at_first, taken.names, rules)
+      invariant every at, slot in targets {
+        if rules.comparison.key(sources[at].base) == key {
+          slot is none or (slot is some(done) and done.base == named[0].base)
+        } else {
+          slot == earlier[at]
+        }
+      }
+
       at = family[member]
+      prove sources[family[0]].base.starts_with(target.base)
+      prove starts_a_base(target.base, sources[at], sources, rules)
 
       // The search avoids earlier names, but a caller's comparison may equate two in one family.
       if not taken.add(target.name(), target.stem(), rules) {
@@ -50,10 +76,7 @@ pub fn plan(names: [Text], in_use: [Text], rules: Rules) -> List<Duplicate> fail
     }
   }
 
-  positions.map(at => Duplicate {
-    source: sources[at],
-    target: targets[at] else panic("every source is in a family"),
-  })
+  targets
 }
 
 // Tries the whole base first. If any name is then too long, it shortens the base for all of them
@@ -68,11 +91,9 @@ fn name_family(
   claim if succeeds { result.size == family.size }
   claim if succeeds {
     every member, target in result {
-      rules.limit.allows(target.name())
+      follows_rules(family[member], target, rules)
         and target.base == result[0].base
         and family[0].base.starts_with(target.base)
-        and target.extension == family[member].extension
-        and any number: Int { target.marker == rules.pattern.marker(number) }
     }
   }
 
@@ -134,4 +155,61 @@ fn Groups.numbers(self, base: Str, lowest: Int, edit taken: Taken, rules: Rules)
 
 fn refusal(source: Parts, reason: Reason) -> CannotName {
   CannotName { source: source.name(), reason }
+}
+
+// The claims above are written in these terms.
+
+pub spec fn follows_rules(source: Parts, target: Parts, rules: Rules) -> Bool {
+  rules.limit.allows(target.name())
+    and target.extension == source.extension
+    and any number: Int { target.marker == rules.pattern.marker(number) }
+}
+
+pub spec fn all_follow_rules(sources: [Parts], targets: [Parts?], rules: Rules) -> Bool {
+  targets.size == sources.size and every at, slot in targets {
+    if slot is some(target) {
+      follows_rules(sources[at], target, rules)
+        and starts_a_base(target.base, sources[at], sources, rules)
+    }
+  }
+}
+
+// Whether `kept` is the start of the base of `source`, as one of the sources spells it.
+pub spec fn starts_a_base(kept: Str, source: Parts, sources: [Parts], rules: Rules) -> Bool {
+  opaque
+  any other in sources {
+    rules.comparison.equates(other.base, source.base) and other.base.starts_with(kept)
+  }
+}
+
+// Each target's key has been taken since `at_first`, and for that target alone.
+pub spec fn all_are_new(
+  targets: [Parts?],
+  at_first: Set<Text>,
+  now: Set<Text>,
+  rules: Rules,
+) -> Bool {
+  (every key: Text {
+    if at_first.has(key) { now.has(key) }
+  })
+    and every at, slot in targets {
+      if slot is some(target) {
+        key = rules.comparison.key(target.name())
+        now.has(key) and not at_first.has(key) and every other, other_slot in targets {
+          if other != at and other_slot is some(rival) { rules.comparison.key(rival.name()) != key }
+        }
+      }
+    }
+}
+
+pub spec fn bases_stay_shared(sources: [Parts], targets: [Parts?], rules: Rules) -> Bool {
+  targets.size == sources.size and every a in 0..targets.size {
+    every b in 0..targets.size {
+      if targets[a] is some(first)
+          and targets[b] is some(second)
+          and rules.comparison.equates(sources[a].base, sources[b].base) {
+        first.base == second.base
+      }
+    }
+  }
 }

@@ -60,3 +60,5 @@ pub fn Comparison.key(self, name: Str) -> Text {
     :by_key(key_of) => key_of(name)
   }
 }
+
+pub fn Comparison.equates(self, a: Str, b: Str) -> Bool { @key(a) == @key(b) }

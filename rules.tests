@@ -7,8 +7,6 @@ test "each limit counts its own unit, and allows a name of exactly that length" 
   expect Limit.unlimited.allows(name.repeat(1000))
 }
 
-fn Comparison.equates(self, a: Str, b: Str) -> Bool { @key(a) == @key(b) }
-
 test "each comparison overlooks more than the one before" {
   expect not Comparison.exact.equates("Café", "Cafe\u{301}")
   expect Comparison.normalized.equates("Café", "Cafe\u{301}")

@@ -2,6 +2,7 @@
 
 import ./parts { Parts }
 import ./rules { Rules }
+import ./siblings { Siblings }
 
 pub type Taken {
   pub readonly names: Set<Text> = Set(),
@@ -17,7 +18,13 @@ pub type Taken {
 // A search for one number, from `lowest` up, that suits a base with each of these extensions.
 pub data Search { base: Text, extensions: List<Text>, lowest: Int }
 
-pub fn Taken.new() -> Taken { Taken {} }
+pub fn Taken.new(names: [Text], siblings: Siblings, rules: Rules) -> Taken {
+  claim every name in names { result.names.has(rules.comparison.key(name)) }
+
+  var taken = Taken {}
+  for name in names { _ = taken.add(name, siblings.stem_of(name), rules) }
+  taken
+}
 
 // Returns false if the name was taken already.
 pub fn Taken.add(edit self, name: Str, stem: Str, rules: Rules) -> Bool {
