@@ -100,13 +100,10 @@ pub fn plan_copies(sources: [Text], in_use: [Text], rules: Rules) -> List<Duplic
   var taken = Taken(present, siblings, rules)
   split_sources = sources.map(name => siblings.split(name))
   targets = naming.name_families(split_sources, edit taken, rules, siblings.recognizer)
-  batch = List.filled_by(sources.size, at => Duplicate {
+  List.filled_by(sources.size, at => Duplicate {
     source: split_sources[at],
     target: targets[at] else panic("every source is in a family"),
   })
-
-  prove batch.map(duplicate => duplicate.source) == split_sources
-  batch
 }
 
 // Separates a name into its base, its copy marker and its extension. `in_use` has the names in the
