@@ -106,6 +106,7 @@ fn check_names(batch: [Duplicate], folder: [Text], rules: Rules) {
       are_same(other.source.base, source.base, rules) and other.source.base.starts_with(target.base)
     })
 
+    if rules.limit is :unlimited { expect are_same(target.base, source.base, rules) }
     for other in batch[..at] {
       expect not are_same(other.target.name(), target.name(), rules)
       if are_same(other.source.base, source.base, rules) { expect other.target.base == target.base }
@@ -149,6 +150,20 @@ fn check_reading(batch: [Duplicate], folder: [Text], rules: Rules) {
   }
 }
 
+// A batch is only refused if one character of a base is too much beside a marker that it could
+// need.
+fn check_refusal(refusal: CannotName, sources: [Text], folder: [Text], rules: Rules) {
+  expect refusal.reason == :no_room and sources.has(refusal.source)
+  source = split(refusal.source, folder, rules)
+  first = split_all(sources + folder, rules)
+      .first_where(other => are_same(other.base, source.base, rules))
+    else source
+  shortest = Parts { ..source, base: unicode.first_graphemes(first.base, 1) }
+  expect [1, folder.size + sources.size + 1].any(number => {
+    not fits(Parts { ..shortest, marker: rules.pattern.marker(number) }.name(), rules)
+  })
+}
+
 fn run_history(seed: Int) {
   var rng = random.new(seed)
   rules = any_rules(edit rng)
@@ -156,7 +171,7 @@ fn run_history(seed: Int) {
   for _ in 0..5 {
     sources = List.filled_by(1 + rng.below(6), _ => pick(edit rng, folder))
     batch = plan_copies(sources, folder, rules) catch e {
-      expect e.reason == :no_room and rules.limit is not :unlimited
+      check_refusal(e, sources, folder, rules)
       continue
     }
 
@@ -164,6 +179,21 @@ fn run_history(seed: Int) {
     check_names(batch, folder, rules)
     check_companions(batch, rules)
     check_reading(batch, folder, rules)
+    folder.extend(batch.map(duplicate => duplicate.target.name()))
+  }
+}
+
+test "any text at all can be copied, and its copy can be too" (names: List<Text>, seed: u16) {
+  var rng = random.new(seed)
+  rules = Rules { ..any_rules(edit rng), comparison: :normalized }
+  var folder = names.filter(name => not name.is_empty())
+  for _ in 0..2 {
+    batch = plan_copies(folder, [], rules) catch e {
+      check_refusal(e, folder, folder, rules)
+      return
+    }
+
+    check_names(batch, folder, rules)
     folder.extend(batch.map(duplicate => duplicate.target.name()))
   }
 }
