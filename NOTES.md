@@ -11,3 +11,22 @@
 4. A number that belongs to the name is never counted up: "Budget 2024" doesn't become "Budget 2025".
 5. Shortening takes only from the base. The marker and the extension stay whole.
 6. Items that shared a base still share one after I copy them together, and companion files get matching names.
+
+## Other rules
+Reading a name:
+- A marker is recognized whatever its case, its kind of dash or space, or how its accents are stored, under any comparison. Stray spaces and dashes after it go with it.
+- A name that only looks like a copy, such as "Hard copy", is read as one. A marker is never the whole name.
+- A number without a word is never a marker if it's 0, has a leading zero, or isn't in ASCII digits.
+- Evidence ignores extensions, and a labeled copy such as "Photo copy" stands in for its original.
+- If new names are written with bare numbers, a number also counts copies when its base is what a sibling's would be shortened to, and it's at most one more than the number of names.
+- An extension is a last dot and an ASCII word with a letter in it. "v1.2" and ".gitignore" have none.
+- Up to three more dotted words join the extension if they follow a marker or a sibling's stem, as in "Film.en.srt" beside "Film.mkv".
+- A name is read afresh in each call, so new siblings can change how it's read. A copy isn't always read back as it was made, either: "Plan - copy" made from "Plan -" is a copy of "Plan", and "Copy of Film.en.srt" with no "Film" beside it has the base "Film.en".
+
+Naming a copy:
+- A copy always gets a marker, even where its source's name is free, and it's in the caller's pattern whatever the source's was.
+- It gets the lowest free number, which may be below its source's. A number is taken if any name has that stem, whatever its extension, so that a copy never adopts a stranger's companion.
+- Sources whose bases are equal under the comparison all get the first one's spelling.
+- A base is cut at its end, between graphemes, and keeps at least one. Where it can, the cut doesn't split a number or leave a separator at the end. It never leaves what looks like a marker, or gives an extension to a name that had none.
+- When a longer number forces a shorter base, the numbers go on and don't start over.
+- A template whose number touches the base or another digit is refused, since "Budget 20242" couldn't be read back.

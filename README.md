@@ -1,2 +1,77 @@
 # copynames
-A Stet package that names copies of things, such as files, layers and documents.
+A Stet package that names copies of things, such as files, layers and documents. It knows earlier copy markers in twelve languages, and tells them from numbers that belong to the name. So a copy of "Budget 2024" isn't "Budget 2025", and a copy of that copy has no pile of labels.
+
+Add it to a program with `stet add PATH/TO/THIS/FOLDER my/copynames`.
+
+```stet
+import my/copynames { Rules }
+import my/copynames/languages
+
+fn main() {
+  rules = Rules { pattern: languages.pattern(:english), limit: :bytes(255), comparison: :ignore_case }
+  in_use: List<Text> = ["Budget 2024.xlsx", "IMG.jpg", "IMG.xmp", "IMG copy.xmp"]
+
+  // Budget 2024 copy.xlsx
+  Console.print(copynames.name_copy("Budget 2024.xlsx", in_use, rules))
+
+  // IMG copy 2.jpg, IMG copy 2.xmp
+  Console.print(copynames.name_copies(["IMG.jpg", "IMG.xmp"], in_use, rules).join(", "))
+
+  // Plan
+  Console.print(copynames.split("Kopie von Plan - Copie (2).txt", in_use, rules).base)
+}
+```
+
+demo/main.stet is a longer program.
+
+| Call | What it returns |
+|-|-|
+| `name_copy(source, in_use, rules)` | A name for one copy. |
+| `name_copies(sources, in_use, rules)` | A name for each source, in order. List a source several times for several copies. |
+| `plan_copies(sources, in_use, rules)` | The same batch, as the `Parts` of each `source` and `target`. |
+| `split(name, in_use, rules)` | A name's `Parts`: its `base`, `marker` and `extension`. |
+| `split_all(names, rules)` | The `Parts` of every name in one place. |
+
+The first three fail with `CannotName` if a source's name is empty, if the limit leaves no room for a base, or if your own comparison can't tell the new names apart. Then the whole batch fails.
+
+The package keeps nothing between calls and touches no files. Add the new names to `in_use` before the next call, and if others may write to the same place, create each copy in a way that fails if its name exists. Each call reads all of `in_use`, so prefer one batch to many calls: 100,000 files take under two seconds, or about five if all have to be shortened. One name's cost can grow with the square of its length, so refuse untrusted names that are many kilobytes long.
+
+## Rules
+| Field | What it says |
+|-|-|
+| `pattern` | How new names are written. |
+| `limit` | `:bytes(n)`, `:utf16_units(n)`, `:code_points(n)`, `:graphemes(n)` or `:unlimited`, for the whole name. |
+| `comparison` | `:exact`, `:normalized` (an accent may be a separate character), `:ignore_case` (that too), or `:by_key(f)` with a function of yours. |
+| `recognized` | The other patterns to look for in old names. By default it's all the ready-made ones, and `languages.patterns_of([:english, :german])` gives fewer. |
+| `has_extensions` | True by default. Turn it off for things that aren't files. |
+| `special_extensions` | Extensions that are more than a dot and a word, such as ".tar.gz". |
+
+| Pattern | The first two copies of "Plan" |
+|-|-|
+| `languages.pattern(:english)` | Plan copy, Plan copy 2 |
+| `languages.pattern(:german, :dash)` | Plan - Kopie, Plan - Kopie (2) |
+| `languages.pattern(:french, :brackets)` | Plan (copie), Plan (copie 2) |
+| `languages.pattern(:spanish, :phrase)` | Copia de Plan, Copia (2) de Plan |
+| `languages.number_in_brackets` | Plan (1), Plan (2) |
+| `languages.bare_number` | Plan 2, Plan 3 |
+| `Pattern("<base> draft", "<base> draft <n>")` | Plan draft, Plan draft 2 |
+| `Pattern.numbered("<base>_v<n>")` | Plan_v2, Plan_v3 |
+
+`Pattern` is in `my/copynames/patterns`. The languages are English, German, Dutch, Swedish, French, Spanish, Italian, Portuguese, Russian, Japanese, Chinese and Korean.
+
+## Which numbers count copies
+A number that comes with a word, as in "Plan copy 7", always does, and so does one under 1000 in brackets. Any other counts copies only if the original is among the siblings, and so are more than half of the numbers up to it. "Photo 2" beside "Photo" is a copy. "Apollo 13" beside "Apollo" isn't, and nor is "Chapter 2" beside "Chapter 1". NOTES.md has the finer rules.
+
+## What's proved
+For any names and rules, if a batch is named:
+- No new name equals one in use, a source or another new name, under your comparison. The search avoids them, and this rule is also checked on every call.
+- No new name exceeds the limit.
+- Each new name is a base, one whole marker of your pattern, and its source's whole extension. That base is the start of the source's base, as the source or one with an equal base spells it.
+- Sources that share a base get copies that share one.
+- The parts of a split name spell that name.
+
+Those proofs take the split of each source as it's found, and say nothing of when a batch is refused. These are only tested, by examples and by random histories of copying:
+- Where a name is split: finding markers and extensions, and judging numbers. So that markers don't stack, and that "Budget 2024" keeps its year, are tested and not proved.
+- That companions get the same number, that it's the lowest that's free, and where a base is cut.
+- That a batch is refused for lack of room only if one character of a base is too much, and that no call panics or runs forever.
+- What each limit counts, what each comparison overlooks, and the text of each pattern's markers.
