@@ -33,6 +33,12 @@ test "Budget 2024 keeps its year" {
   expect name_copy("Budget 2024 2", in_use + ["Budget 2024"], bare) == "Budget 2024 3"
 }
 
+test "a number in brackets belongs to the name from 1000 up" {
+  expect name_copy("Census (999)", [], rules) == "Census copy"
+  name = each("Census (1000)", "Census (1850)", "Census (2024)")
+  expect name_copy(name, ["Census"], rules) == "{name} copy"
+}
+
 test "companions get a number that's free for all of them" {
   expect name_copies(["IMG.jpg", "Notes", "img.xmp"], ["IMG copy.xmp"], rules)
     == ["IMG copy 2.jpg", "Notes copy", "IMG copy 2.xmp"]
@@ -42,6 +48,11 @@ test "a companion with a longer extension still matches" {
   expect name_copies(["IMG.CR2.xmp", "IMG.CR2"], [], rules) == ["IMG copy.CR2.xmp", "IMG copy.CR2"]
   expect name_copies(["Film.mkv", "Film.en.srt"], [], bare) == ["Film 2.mkv", "Film 2.en.srt"]
   expect name_copy("Film 2.en.srt", ["Film.mkv"], bare) == "Film 3.en.srt"
+}
+
+test "a companion follows the shortest of the stems that it could belong to" {
+  expect name_copies(["Film.mkv", "Film.en.srt", "Film.en.forced.srt"], [], rules)
+    == ["Film copy.mkv", "Film copy.en.srt", "Film copy.en.forced.srt"]
 }
 
 test "a copy doesn't become the companion of a file that it wasn't copied with" {

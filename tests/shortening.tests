@@ -58,10 +58,20 @@ test "a cut leaves no separator or marker at the end of the base" {
   expect name_copy("Plan copy notes", [], within(:bytes(14))) == "Plan cop copy"
 }
 
+test "a cut doesn't leave a bare number where it could be taken for a marker" {
+  expect name_copy("Plan 2 notes", ["Plan"], within(:bytes(11))) == "Plan copy"
+}
+
 test "a cut doesn't give a name an extension" {
   rules = Rules { ..within(:bytes(15)), pattern: languages.pattern(:english, :phrase) }
   expect name_copy("run.exe notes", [], rules) == "Copy of run"
   expect name_copy("a.bc.def.x", [], rules) == "Copy of a.bc.x"
+}
+
+test "a cut doesn't give an extension to the one name in a family that has none" {
+  rules = Rules { ..within(:bytes(17)), pattern: languages.pattern(:english, :phrase) }
+  expect name_copies(["run.exe notes", "run.exe notes.c"], [], rules)
+    == ["Copy of run", "Copy of run.c"]
 }
 
 test "a shortened copy with a bare number is still known as a copy" {
@@ -69,6 +79,20 @@ test "a shortened copy with a bare number is still known as a copy" {
   expect name_copy("Budget 20240101", [], rules) == "Budget 2"
   expect name_copy("Budget 2", ["Budget 20240101"], rules) == "Budget 3"
   expect name_copy("Budget 2024", ["Budget 20240101"], rules) == "Budget 2024 2"
+}
+
+test "a shortened copy's bare number is at most one more than the number of names" {
+  rules = Rules { ..within(:bytes(15)), pattern: languages.bare_number }
+  expect name_copy("Apollo 3", ["Apollo 20240101"], rules) == "Apollo 2"
+  expect name_copy("Apollo 4", ["Apollo 20240101"], rules) == "Apollo 4 2"
+  expect name_copy("Apollo 13", ["Apollo 20240101"], rules) == "Apollo 13 2"
+
+  // A name that's listed twice is still one name.
+  expect name_copy("Apollo 4", ["Apollo 20240101", "Apollo 4"], rules) == "Apollo 4 2"
+}
+
+test "where copies get a word, a bare number isn't taken for a shortened copy's" {
+  expect name_copy("Budget 2", ["Budget 20240101"], within(:bytes(15))) == "Budget 2 copy"
 }
 
 test "copies whose bare numbers differ in length still share a base" {
