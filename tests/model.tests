@@ -1,0 +1,213 @@
+// Copies batches in a folder again and again, and compares every new name with a plain model's.
+//
+// The model never reads a name. It builds each one from a base, a marker and an extension, and
+// remembers which was which. So it knows that 2024 is part of "Budget 2024", and that a copy of a
+// copy has the same base, whatever the package makes of them. It calls none of the package's code.
+
+import copynames { CannotName, Comparison, Rules, name_copies }
+import random
+import unicode
+
+import ../languages
+import ../patterns { Pattern }
+
+type Item { base: Text, stem: Text, extension: Text }
+
+fn Item.name(self) -> Text { @stem + @extension }
+
+type Style = word | dash | phrase | brackets | bare | underscore
+
+fn Style.pattern(self) -> Pattern {
+  match self {
+    :word => languages.pattern(:english)
+    :dash => languages.pattern(:german, :dash)
+    :phrase => languages.pattern(:spanish, :phrase)
+    :brackets => languages.number_in_brackets
+    :bare => languages.bare_number
+    :underscore => Pattern.numbered("<base>_<n>") catch e { panic("{e}") }
+  }
+}
+
+fn Style.first_number(self) -> Int {
+  if self is :bare | :underscore { 2 } else { 1 }
+}
+
+fn Style.stem(self, base: Str, n: Int) -> Text {
+  match self {
+    :word => if n == 1 { "{base} copy" } else { "{base} copy {n}" }
+    :dash => if n == 1 { "{base} - Kopie" } else { "{base} - Kopie ({n})" }
+    :phrase => if n == 1 { "Copia de {base}" } else { "Copia ({n}) de {base}" }
+    :brackets => "{base} ({n})"
+    :bare => "{base} {n}"
+    :underscore => "{base}_{n}"
+  }
+}
+
+type Folder { style: Style, most_bytes: Size?, ignores_case: Bool, items: List<Item> = [] }
+
+fn Folder.rules(self) -> Rules {
+  Rules {
+    pattern: @style.pattern(),
+    limit: if @most_bytes is some(most) { :bytes(most) } else { :unlimited },
+    comparison: if @ignores_case { Comparison.ignore_case } else { :exact },
+  }
+}
+
+fn Folder.same(self, a: Str, b: Str) -> Bool {
+  if @ignores_case { a.equals_no_case_ascii(b) } else { a == b }
+}
+
+fn Folder.fits(self, name: Str) -> Bool { name.size <= (@most_bytes else name.size) }
+
+// Adds a copy of each source and returns their names, or returns none if there's no room.
+fn Folder.copy_all(edit self, sources: [Item]) -> List<Text>? {
+  var names = List<Text>.filled(sources.size, "")
+  for first, source in sources {
+    if names[first] != "" { continue }
+    members =
+      List.filled_by(sources.size, at => at).filter(at => @same(sources[at].base, source.base))
+    for member, item in try @copies_of_family(members.map(at => sources[at])) {
+      names[members[member]] = item.name()
+      @items.push(item)
+    }
+  }
+
+  names
+}
+
+fn Folder.copies_of_family(self, family: [Item]) -> List<Item>? {
+  var base = copy family[0].base, lowest = @style.first_number()
+  loop {
+    numbers = @numbers(family, base, lowest)
+    copies = List.filled_by(family.size, at => Item {
+      base,
+      stem: @style.stem(base, numbers[at]),
+      extension: family[at].extension,
+    })
+
+    too_long = copies.first_where(item => not @fits(item.name())) else return copies
+    base = try @cut(base, too_long.name().size - (try @most_bytes))
+    lowest = numbers[0]
+  }
+}
+
+// Companions that have been listed equally often share a number. Any other source gets the next one
+// that's free, or that shows the base to be too long.
+fn Folder.numbers(self, family: [Item], base: Str, lowest: Int) -> List<Int> {
+  rounds = List.filled_by(family.size, at => {
+    family[..at].count(other => @same(other.name(), family[at].name()))
+  })
+
+  var numbers = List<Int?>.filled(family.size, none), next = lowest
+  for at, source in family {
+    if numbers[at] is not none { continue }
+    companions = List
+      .filled_by(family.size, other => other)
+      .filter(other => @same(family[other].stem, source.stem) and rounds[other] == rounds[at])
+    while @items.any(item => @same(item.stem, @style.stem(base, next)))
+        and companions.all(other => @fits(@style.stem(base, next) + family[other].extension)) {
+      next += 1
+    }
+
+    for other in companions { numbers[other] = next }
+    next += 1
+  }
+
+  numbers.filter_map(number => number)
+}
+
+// Returns the longest start of the base that saves enough bytes and ends well.
+fn Folder.cut(self, base: Str, excess: Int) -> Text? {
+  var kept = copy base
+  while kept.size > base.size - excess or not ends_well(kept) { _ = try kept.pop() }
+  kept
+}
+
+// In the bases below, any other cut splits a number, or leaves a separator or a possible marker.
+fn ends_well(kept: Str) -> Bool {
+  kept.ends_with("007")
+    or kept.ends_with("(1850")
+    or (kept.char_list().last() is some(last) and unicode.is_letter(last))
+}
+
+// Each number here belongs to its name, even beside a name that lacks it.
+const bases: List<Text> = [
+  "Budget",
+  "BUDGET",
+  "Budget 2024",
+  "Budget 2025",
+  "Budget 2024 draft",
+  "Budget (1850)",
+  "Budget_2024",
+  "Agent",
+  "Agent 007",
+  "Agent 007 returns",
+  "Photocopy",
+  "Résumé of 500",
+  "報告書 1999",
+]
+
+// What other programs put before and after a base.
+const old_markers: List<(Text, Text)> = [
+  ("", ""),
+  ("", " copy"),
+  ("", " copy 7"),
+  ("", " - Copy (2)"),
+  ("", " (3)"),
+  ("", " (copie 2)"),
+  ("", " — копия"),
+  ("", "のコピー"),
+  ("Copy of ", ""),
+  ("Kopie (4) von ", ""),
+]
+
+fn pick<T: Copy + Owned>(edit rng: random.Rng, choices: [T]) -> T {
+  choices[rng.below(choices.size)]
+}
+
+fn any_folder(edit rng: random.Rng) -> Folder {
+  var folder = Folder {
+    style: pick(edit rng, Style.all),
+    most_bytes: if rng.below(3) == 0 { none } else { 14 + rng.below(20) },
+    ignores_case: rng.below(2) == 0,
+  }
+
+  // Once "Copia de Film.en.srt" is shortened, nothing says that ".en" isn't part of its base.
+  has_open_end = folder.style is :phrase and folder.most_bytes is not none
+  endings: List<Text> = ["", ".c", ".tar.gz"] + if has_open_end { [] } else { [".en.srt"] }
+  for _ in 0..=rng.below(5) {
+    base = pick(edit rng, bases)
+    var stem = copy base
+    for _ in 0..rng.below(4) {
+      (before, after) = pick(edit rng, old_markers)
+      stem = before + stem + after
+    }
+
+    for extension in [".mkv"] + endings.filter(_ => rng.below(3) == 0) {
+      folder.items.push(Item { base, stem, extension })
+    }
+  }
+
+  folder
+}
+
+fn run_history(seed: Int) {
+  var rng = random.new(seed)
+  var folder = any_folder(edit rng)
+  for _ in 0..6 {
+    in_use = folder.items.map(item => item.name())
+    sources = List.filled_by(1 + rng.below(6), _ => pick(edit rng, folder.items))
+    names = sources.map(item => item.name())
+    if folder.copy_all(sources) is some(expected) {
+      expect name_copies(names, in_use, folder.rules()) == expected
+    } else {
+      expect name_copies(names, in_use, folder.rules()) fails CannotName { reason: :no_room, .. }
+      return
+    }
+  }
+}
+
+test "every new name is the model's" { run_history(each(0..300)) }
+
+// `stet test --for 5m` goes on to histories that haven't been tried.
+test "every new name is the model's in any history" (seed: u32) { run_history(seed) }
