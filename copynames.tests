@@ -32,6 +32,8 @@ const words: List<Text> = [
   "-",
 ]
 
+const separators = ascii_set(" -")
+
 const endings: List<Text> = ["", "", ".c", ".C", ".xlsx", ".tar.gz", ".en.srt", ".c.xmp"]
 
 fn any_rules(edit rng: random.Rng) -> Rules {
@@ -128,17 +130,35 @@ fn check_companions(batch: [Duplicate], rules: Rules) {
   }
 }
 
+// Judges a copy by its text alone, knowing which of the words above make a marker.
+fn check_words(duplicate: Duplicate) {
+  kept = duplicate.target.base.lower_ascii().trim_chars(separators)
+  expect not [" copy", " kopie", " (2)", "のコピー", "(another copy)"].any(
+    end => kept.ends_with(end)
+  )
+  expect not ["copy of ", "cópia de "].any(start => {
+    duplicate.target.base.lower_ascii().starts_with(start)
+  })
+
+  // One of these numbers only goes with the old marker if it comes straight after a copy word.
+  dropped = duplicate.source.marker.after.lower_ascii()
+  for number in [" 2024", " 007", " (1982)"] {
+    labeled = [" copy", " kopie", "のコピー"].sum(word => dropped.count(word + number))
+    expect dropped.count(number) == labeled
+  }
+}
+
 // Reads the new names as a later call would, with nothing to go on but the folder.
 fn check_reading(batch: [Duplicate], folder: [Text], rules: Rules) {
   names = batch.map(duplicate => duplicate.target.name())
     + batch.map(duplicate => duplicate.source.name())
   readings = split_all(names + folder, rules)
 
-  // The new names are evidence too. If they change how a source is read, its copy follows suit.
-  if readings[batch.size..names.size] != batch.map(duplicate => duplicate.source) { return }
-
   recognizer = Recognizer([rules.pattern] + rules.recognized)
   for at, reading in readings[..batch.size] {
+    // The new names are evidence too. If they change how a source is read, its copy follows suit.
+    if readings[batch.size + at] != batch[at].source { continue }
+
     has_one_marker = recognizer.layers(reading.stem()).any(layer => layer.inner == reading.base)
     expect has_one_marker
 
@@ -178,6 +198,7 @@ fn run_history(seed: Int) {
     expect batch.map(duplicate => duplicate.source.name()) == sources
     check_names(batch, folder, rules)
     check_companions(batch, rules)
+    for duplicate in batch { check_words(duplicate) }
     check_reading(batch, folder, rules)
     folder.extend(batch.map(duplicate => duplicate.target.name()))
   }

@@ -43,6 +43,19 @@ test "more than half of the numbers up to a count have to be there" {
   expect base_of("Photo 6", ["Photo 2.jpg", "Photo 2.xmp", "Photo 7", "Photo"]) == "Photo 6"
 }
 
+test "every set of numbers up to 9 is judged by the rule in the README" {
+  for subset in 0..512 {
+    // The original stands for 1.
+    present = List.filled_by(9, at => at + 1).filter(n => ((subset >> (n - 1)) & 1) == 1)
+    names: List<Text> = present.map(n => if n == 1 { "Photo" } else { "Photo {n}" })
+    for at, parts in split_all(names, rules) {
+      number = present[at]
+      is_count = number > 1 and present.has(1) and 2 * present.count(n => n <= number) > number
+      expect parts.base == if is_count { "Photo" } else { names[at] }
+    }
+  }
+}
+
 test "a long run in brackets is counted past 999" {
   run = List.filled_by(1200, at => "Scan ({at + 1}).png")
   expect split_all(run, rules).all(parts => parts.base == "Scan")
