@@ -27,6 +27,8 @@ pub fn Recognizer.new(patterns: [Pattern]) -> Recognizer {
   var forms = Set<Form>()
   for pattern in patterns {
     for template in pattern.templates() {
+      forms.add(form_of(template, as_written))
+
       // Some file systems store "cópia" with its accent as a separate character.
       forms.add(form_of(template, unicode.nfc))
       forms.add(form_of(template, unicode.nfd))
@@ -159,6 +161,8 @@ fn loosened(c: Char) -> Char {
     else => unicode.fold_char(c)
   }
 }
+
+fn as_written(text: Str) -> Text { text }
 
 fn form_of(template: Template, normalize: fn(Str) -> Text) -> Form {
   before = tokens_of(template.before, normalize)

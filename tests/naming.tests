@@ -1,6 +1,7 @@
 import copynames { CannotName, Rules, name_copies, name_copy }
 
 import ../languages
+import ../patterns { Pattern }
 
 const rules = Rules {
   pattern: languages.pattern(:english),
@@ -24,6 +25,29 @@ test "a copy of a copy has one marker" {
   expect name_copy("Plan copy", [], rules) == "Plan copy 2"
   expect name_copy("Kopie von Plan - Copie (2).txt", [], rules) == "Plan copy.txt"
   expect name_copy("Plan 2", ["Plan"], bare) == "Plan 3"
+}
+
+test "a caller's own marker doesn't stack, whatever its shape" {
+  template = each(
+    "<base>.bak<n>",
+    "<base>.<n>",
+    "<base> <n> copy",
+    "<base> -<n>-",
+    "<n> <base>",
+    "v.<n> <base>",
+    "[<base>] <n>",
+    "<base> ÉTÉ <n>",
+    "<base> éte\u{301} <n>",  // One accent is stored with its letter, and the other apart.
+  )
+
+  own = Rules { ..rules, pattern: Pattern.numbered(template) }
+  (base, extension) = each(("Plan", ""), ("Budget 2024", ".tar.gz"))
+  var in_use: List<Text> = [base + extension]
+  for number in 2..12 {
+    name = name_copy(in_use[in_use.size - 1], in_use, own)
+    expect name == template.replace("<base>", base).replace("<n>", "{number}") + extension
+    in_use.push(name)
+  }
 }
 
 test "Budget 2024 keeps its year" {
