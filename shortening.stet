@@ -16,6 +16,7 @@ pub fn shorter_base(parts: Parts, ends_name: Bool, rules: Rules, recognizer: Rec
   }
 
   base = parts.base[..]
+  ends_stem = parts.marker.after.is_empty()
   cuts = cuts_of(base)
   fitting =
     cuts.partition_point(cut => rules.limit.allows(Parts { ..parts, base: base[..cut] }.name()))
@@ -23,7 +24,8 @@ pub fn shorter_base(parts: Parts, ends_name: Bool, rules: Rules, recognizer: Rec
   for cut in reverse cuts[..fitting] {
     kept = base[..cut]
     is_tidy_cut = is_tidy(kept, base[cut..])
-    if (is_tidy_cut or untidy is none) and not misleads(kept, ends_name, rules, recognizer) {
+    if (is_tidy_cut or untidy is none)
+        and not misleads(kept, ends_stem, ends_name, rules, recognizer) {
       if is_tidy_cut { return kept }
       untidy = kept
     }
@@ -47,9 +49,22 @@ fn cuts_of(base: Str) -> List<Size> {
 
 // "Plan copy notes" cut to "Plan copy" would be given a second marker, and "Copy of run.exe notes"
 // cut to "Copy of run.exe" would have become a program.
-fn misleads(kept: Str, ends_name: Bool, rules: Rules, recognizer: Recognizer) -> Bool {
+fn misleads(
+  kept: Str,
+  ends_stem: Bool,
+  ends_name: Bool,
+  rules: Rules,
+  recognizer: Recognizer,
+) -> Bool {
   recognizer.has_marker_at_end(kept)
+    or (ends_stem and rules.has_extensions and has_marker_before_extension(kept, recognizer))
     or (ends_name and extensions.plain_stem(kept, rules, recognizer).size < kept.size)
+}
+
+// In "Copy of Plan copy.en.srt", the ".en" joins the extension and lays a second marker bare.
+fn has_marker_before_extension(stem: Str, recognizer: Recognizer) -> Bool {
+  extensions.shorter_stems(stem, recognizer)
+    .any(shorter => recognizer.has_certain_marker_at_end(shorter))
 }
 
 // A tidy cut doesn't turn "2024" into "202", or leave a separator for the marker to run into.

@@ -62,6 +62,15 @@ test "a cut doesn't leave a bare number where it could be taken for a marker" {
   expect name_copy("Plan 2 notes", ["Plan"], within(:bytes(11))) == "Plan copy"
 }
 
+test "a cut doesn't leave a marker before a dotted word that would join the extension" {
+  name = "Plan copy.en notes.srt"
+  rules = Rules { ..within(:bytes(24)), pattern: languages.pattern(:english, :phrase) }
+  expect name_copy(name, [], rules) == "Copy of Plan cop.srt"
+  expect name_copy(name, [], Rules { ..rules, limit: :bytes(20), has_extensions: false })
+    == "Copy of Plan copy.en"
+  expect name_copy(name, [], within(:bytes(21))) == "Plan copy.en copy.srt"
+}
+
 test "a cut doesn't give a name an extension" {
   rules = Rules { ..within(:bytes(15)), pattern: languages.pattern(:english, :phrase) }
   expect name_copy("run.exe notes", [], rules) == "Copy of run"
