@@ -20,6 +20,12 @@ pub data Duplicate { source: Parts, target: Parts }
 // Returns a name for a copy of `source`. `in_use` has the names in the place where the copy will
 // go. The source's own name counts as one of them, whether or not it's listed.
 pub fn name_copy(source: Str, in_use: [Text], rules: Rules) -> Text fails CannotName {
+  // It's a batch of one, so all that `plan_copies` claims is true of it.
+  claim if plan_copies([source], in_use, rules) returns plan {
+    succeeds and result == plan[0].target.name()
+  }
+
+  claim if plan_copies([source], in_use, rules) fails refusal { fails refusal }
   claim if succeeds {
     rules.limit.allows(result) and not rules.comparison.equates(result, source)
   }
@@ -34,6 +40,12 @@ pub fn name_copy(source: Str, in_use: [Text], rules: Rules) -> Text fails Cannot
 // Returns a name for a copy of each source, in the same order. Sources that differ only in their
 // extensions get names that do too. To make several copies of a source, list it several times.
 pub fn name_copies(sources: [Text], in_use: [Text], rules: Rules) -> List<Text> fails CannotName {
+  // The names are the plan's, so all that `plan_copies` claims is true of them.
+  claim if plan_copies(sources, in_use, rules) returns plan {
+    succeeds and every at, duplicate in plan { result[at] == duplicate.target.name() }
+  }
+
+  claim if plan_copies(sources, in_use, rules) fails refusal { fails refusal }
   claim if succeeds { result.size == sources.size }
   claim if succeeds {
     every at in 0..result.size { rules.limit.allows(result[at]) }
