@@ -70,7 +70,8 @@ pub fn plan_copies(sources: [Text], in_use: [Text], rules: Rules) -> List<Duplic
       and every at, duplicate in result { duplicate.source.name() == sources[at] }
   }
 
-  // Each new name fits, and has its source's extension and one whole marker of the pattern.
+  // Each new name fits, and has a base, its source's extension and one whole marker of the pattern,
+  // whose number isn't below the pattern's first.
   claim if succeeds {
     every duplicate in result {
       naming.follows_rules(duplicate.source, duplicate.target, rules)
@@ -122,6 +123,7 @@ pub fn plan_copies(sources: [Text], in_use: [Text], rules: Rules) -> List<Duplic
 // same place, and needn't have this one.
 pub fn split(name: Str, in_use: [Text], rules: Rules) -> Parts {
   claim result.name() == name
+  claim result.base.is_empty() == name.is_empty()
 
   Siblings(in_use + [name], rules).split(name)
 }

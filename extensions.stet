@@ -25,6 +25,7 @@ pub fn plain_stem(name: Str, rules: Rules, recognizer: Recognizer) -> Str {
 // Returns what `stem` would be if its last dotted words belonged to the extension, longest first.
 pub fn shorter_stems(stem: Str, recognizer: Recognizer) -> List<Str> {
   from stem
+  claim every shorter in result { 0 < shorter.size < stem.size }
 
   var stems = List<Str>(), rest = stem
   for _ in 0..most_inner_words {

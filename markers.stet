@@ -40,6 +40,8 @@ pub fn Recognizer.new(patterns: [Pattern]) -> Recognizer {
 
 // Returns every way to read `text` as having a marker. A marker is never the whole text.
 pub fn Recognizer.layers(self, text: Str) -> List<Layer> {
+  claim every layer in result { not layer.inner.is_empty() }
+
   layers = @exact_layers(text)
 
   // Stray spaces and dashes go with the marker before them, or "Plan copy " would get a second one.
@@ -83,6 +85,8 @@ pub fn Recognizer.has_certain_marker_at_end(self, text: Str) -> Bool {
 // Removes markers for as long as there are any, and returns what's left and the byte at which it
 // starts. `is_count` decides about the numbers that aren't certain to be markers.
 pub fn Recognizer.peel(self, text: Str, is_count: fn(Layer) -> Bool) -> (Str, Size) {
+  claim result.0.is_empty() == text.is_empty()
+
   var rest = text, start = 0
   loop {
     decreases rest.size

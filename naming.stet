@@ -29,6 +29,8 @@ pub fn name_families(
   rules: Rules,
   recognizer: Recognizer,
 ) -> List<Parts?> {
+  proved require every source in sources { not source.base.is_empty() }
+
   spec at_first = old taken.names
 
   claim if succeeds { all_follow_rules(sources, result, rules) }
@@ -87,6 +89,8 @@ fn name_family(
   rules: Rules,
   recognizer: Recognizer,
 ) -> List<Parts> {
+  proved require every source in family { not source.base.is_empty() }
+
   claim taken.names == old taken.names
   claim if succeeds { result.size == family.size }
   claim if succeeds {
@@ -100,7 +104,8 @@ fn name_family(
   groups = groups_of(family, rules)
   var base = copy family[0].base, lowest: Int = rules.pattern.first_number
   loop {
-    invariant family[0].base.starts_with(base)
+    invariant family[0].base.starts_with(base) and not base.is_empty()
+    invariant lowest >= rules.pattern.first_number
     decreases base.size
 
     numbers = groups.numbers(base, lowest, edit taken, rules)
@@ -143,6 +148,11 @@ fn groups_of(family: [Parts], rules: Rules) -> Groups {
 
 // Returns a number for each group, in rising order from `lowest`.
 fn Groups.numbers(self, base: Str, lowest: Int, edit taken: Taken, rules: Rules) -> List<Int>? {
+  claim taken.names == old taken.names
+  claim if result is some(numbers) {
+    every number in numbers { number >= lowest }
+  }
+
   var numbers = List<Int>(), next = lowest
   for extensions in @extensions {
     number = try taken.search(Search { base, extensions, lowest: next }, rules)
@@ -161,8 +171,11 @@ fn refusal(source: Parts, reason: Reason) -> CannotName {
 
 pub spec fn follows_rules(source: Parts, target: Parts, rules: Rules) -> Bool {
   rules.limit.allows(target.name())
+    and not target.base.is_empty()
     and target.extension == source.extension
-    and any number: Int { target.marker == rules.pattern.marker(number) }
+    and any number: Int {
+      number >= rules.pattern.first_number and target.marker == rules.pattern.marker(number)
+    }
 }
 
 pub spec fn all_follow_rules(sources: [Parts], targets: [Parts?], rules: Rules) -> Bool {

@@ -56,6 +56,7 @@ pub fn Siblings.new(names: [Text], rules: Rules) -> Siblings {
 
 pub fn Siblings.split(self, name: Str) -> Parts {
   claim result.name() == name
+  claim result.base.is_empty() == name.is_empty()
 
   stem = @stem_of(name)
   (base, start) = @recognizer.peel(stem, layer => @is_count(layer))
@@ -68,6 +69,7 @@ pub fn Siblings.split(self, name: Str) -> Parts {
 // another name's stem, as "Film.en.srt" does beside "Film.mkv".
 pub fn Siblings.stem_of(self, name: Str) -> Str {
   from name
+  claim result.is_empty() == name.is_empty()
 
   plain = extensions.plain_stem(name, @rules, @recognizer)
   if plain.size == name.size or @ends_with_marker(plain) { return plain }

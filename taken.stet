@@ -14,6 +14,7 @@ pub type Taken {
   // and a batch of similar names doesn't take quadratic time.
   stops: Map<Search, Int> = Map(),
 }
+  claim every search, stop in @stops { stop >= search.lowest }
 
 // A search for one number, from `lowest` up, that suits a base with each of these extensions.
 pub data Search { base: Text, extensions: List<Text>, lowest: Int }
@@ -42,6 +43,9 @@ pub fn Taken.add(edit self, name: Str, stem: Str, rules: Rules) -> Bool {
 // Returns the first number whose names are all free, or that makes one of them too long. Returns
 // none if the comparison takes different numbers to be the same, so that there may be no such one.
 pub fn Taken.search(edit self, search: Search, rules: Rules) -> Int? {
+  claim @names == old @names
+  claim if result is some(number) { number >= search.lowest }
+
   start = @stops.get(search) else search.lowest
 
   // Otherwise a stem rules out one number at most, and a name does so for each extension.
