@@ -2,6 +2,7 @@
 
 pub module
 
+import ./markers { Recognizer }
 import ./naming
 import ./parts
 import ./rules as settings
@@ -95,6 +96,13 @@ pub fn plan_copies(sources: [Text], in_use: [Text], rules: Rules) -> List<Duplic
     every duplicate in result {
       naming.starts_a_base(duplicate.target.base, duplicate.source, originals, rules)
     }
+  }
+
+  // Markers don't stack: the base under the new marker has no marker with a word, and no small
+  // number in brackets.
+  claim if succeeds {
+    recognizer = Recognizer([rules.pattern] + rules.recognized)
+    every duplicate in result { not recognizer.has_certain_marker(duplicate.target.base) }
   }
 
   // Sources that share a base have copies that share one.

@@ -12,6 +12,7 @@ const most_inner_words = 3
 // Returns `name` without its extension, going by that name alone.
 pub fn plain_stem(name: Str, rules: Rules, recognizer: Recognizer) -> Str {
   from name
+  claim result.is_empty() == name.is_empty() and name.starts_with(result)
 
   // A marker can look like an extension, as under the pattern "<base>.bak".
   if not rules.has_extensions or recognizer.has_marker_at_end(name) { return name }
@@ -25,7 +26,7 @@ pub fn plain_stem(name: Str, rules: Rules, recognizer: Recognizer) -> Str {
 // Returns what `stem` would be if its last dotted words belonged to the extension, longest first.
 pub fn shorter_stems(stem: Str, recognizer: Recognizer) -> List<Str> {
   from stem
-  claim every shorter in result { 0 < shorter.size < stem.size }
+  claim every shorter in result { not shorter.is_empty() and stem.starts_with(shorter) }
 
   var stems = List<Str>(), rest = stem
   for _ in 0..most_inner_words {

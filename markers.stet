@@ -40,7 +40,7 @@ pub fn Recognizer.new(patterns: [Pattern]) -> Recognizer {
 
 // Returns every way to read `text` as having a marker. A marker is never the whole text.
 pub fn Recognizer.layers(self, text: Str) -> List<Layer> {
-  claim every layer in result { not layer.inner.is_empty() }
+  claim every layer in result { layer.is_inside(text) }
 
   layers = @exact_layers(text)
 
@@ -51,6 +51,8 @@ pub fn Recognizer.layers(self, text: Str) -> List<Layer> {
 }
 
 fn Recognizer.exact_layers(self, text: Str) -> List<Layer> {
+  claim every layer in result { layer.is_inside(text) }
+
   var from_front = text, from_back = text
   first = loosened(from_front.next_char() else return [])
   last = loosened(from_back.next_back() else return [])
@@ -78,6 +80,10 @@ pub fn Recognizer.has_marker_at_end(self, text: Str) -> Bool {
   @layers(text).any(layer => layer.end() < text.size)
 }
 
+pub fn Recognizer.has_certain_marker(self, text: Str) -> Bool {
+  @layers(text).any(layer => layer.is_certain)
+}
+
 pub fn Recognizer.has_certain_marker_at_end(self, text: Str) -> Bool {
   @layers(text).any(layer => layer.is_certain and layer.end() < text.size)
 }
@@ -86,9 +92,13 @@ pub fn Recognizer.has_certain_marker_at_end(self, text: Str) -> Bool {
 // starts. `is_count` decides about the numbers that aren't certain to be markers.
 pub fn Recognizer.peel(self, text: Str, is_count: fn(Layer) -> Bool) -> (Str, Size) {
   claim result.0.is_empty() == text.is_empty()
+  claim result.1 + result.0.size <= text.size
+    and result.0 == text[result.1..result.1 + result.0.size]
+  claim every layer in @layers(result.0) { not layer.is_certain and not is_count(layer) }
 
   var rest = text, start = 0
   loop {
+    invariant start + rest.size <= text.size and rest == text[start..start + rest.size]
     decreases rest.size
 
     layer = widest(@layers(rest), each => each.is_certain or is_count(each)) else break
@@ -104,6 +114,12 @@ pub fn Recognizer.core(self, text: Str) -> Str { @peel(text, _ => false).0 }
 
 // Returns the first layer that's accepted, unless another covers it, as " - Copy" covers " Copy".
 fn widest(layers: [Layer], accepts: fn(Layer) -> Bool) -> Layer? {
+  claim if result is some(layer) {
+    layers.has(layer) and accepts(layer)
+  } else {
+    not layers.any(accepts)
+  }
+
   var best: Layer? = none
   for layer in layers {
     if accepts(layer) and (best.map(other => layer.covers(other)) else true) { best = layer }
@@ -112,11 +128,17 @@ fn widest(layers: [Layer], accepts: fn(Layer) -> Bool) -> Layer? {
   best
 }
 
-fn Layer.end(self) -> Int { @start + @inner.size }
+pub fn Layer.end(self) -> Int { @start + @inner.size }
+
+pub spec fn Layer.is_inside(self, text: Str) -> Bool {
+  @start < @start + @inner.size <= text.size and @inner == text[@start..@start + @inner.size]
+}
 
 fn Layer.covers(self, other: Layer) -> Bool { @start >= other.start and @end() <= other.end() }
 
 fn Form.read(self, text: Str) -> Layer? {
+  claim if result is some(layer) { layer.is_inside(text) }
+
   var inner = text, digits: Str = ""
   if not consume(edit inner, :front, @before, edit digits) { return none }
   start = text.size - inner.size
@@ -133,7 +155,16 @@ fn Form.read(self, text: Str) -> Layer? {
 
 // Removes `tokens` from one edge of `text`, or returns false if they aren't there.
 fn consume(edit text: Str, edge: Edge, tokens: [Token], edit digits: Str) -> Bool {
+  spec whole = old text
+
+  claim text.size <= whole.size
+  claim text == if edge is :front { whole[whole.size - text.size..] } else { whole[..text.size] }
+
   for token in tokens {
+    invariant text.size <= whole.size
+    invariant text
+      == if edge is :front { whole[whole.size - text.size..] } else { whole[..text.size] }
+
     match token {
       :char(expected) => {
         found = match edge {

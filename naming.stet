@@ -29,13 +29,14 @@ pub fn name_families(
   rules: Rules,
   recognizer: Recognizer,
 ) -> List<Parts?> {
-  proved require every source in sources { not source.base.is_empty() }
+  proved require every source in sources { is_unmarked(source.base, recognizer) }
 
   spec at_first = old taken.names
 
   claim if succeeds { all_follow_rules(sources, result, rules) }
   claim if succeeds { all_are_new(result, at_first, taken.names, rules) }
   claim if succeeds { bases_stay_shared(sources, result, rules) }
+  claim if succeeds { all_are_unmarked(result, recognizer) }
 
   positions = List.filled_by(sources.size, at => at)
   families = positions.group_by(at => rules.comparison.key(sources[at].base))
@@ -44,6 +45,7 @@ pub fn name_families(
     invariant all_follow_rules(sources, targets, rules)
     invariant all_are_new(targets, at_first, taken.names, rules)
     invariant bases_stay_shared(sources, targets, rules)
+    invariant all_are_unmarked(targets, recognizer)
     invariant every at, slot in targets {
       slot is none or not _rest.has(rules.comparison.key(sources[at].base))
     }
@@ -56,6 +58,7 @@ pub fn name_families(
     spec earlier = targets
     for member, target in named {
       invariant all_follow_rules(sources, targets, rules)
+      invariant all_are_unmarked(targets, recognizer)
       invariant all_are_new(targets, at_first, taken.names, rules)
       invariant every at, slot in targets {
         if rules.comparison.key(sources[at].base) == key {
@@ -89,7 +92,7 @@ fn name_family(
   rules: Rules,
   recognizer: Recognizer,
 ) -> List<Parts> {
-  proved require every source in family { not source.base.is_empty() }
+  proved require every source in family { is_unmarked(source.base, recognizer) }
 
   claim taken.names == old taken.names
   claim if succeeds { result.size == family.size }
@@ -98,13 +101,14 @@ fn name_family(
       follows_rules(family[member], target, rules)
         and target.base == result[0].base
         and family[0].base.starts_with(target.base)
+        and is_unmarked(target.base, recognizer)
     }
   }
 
   groups = groups_of(family, rules)
   var base = copy family[0].base, lowest: Int = rules.pattern.first_number
   loop {
-    invariant family[0].base.starts_with(base) and not base.is_empty()
+    invariant family[0].base.starts_with(base) and is_unmarked(base, recognizer)
     invariant lowest >= rules.pattern.first_number
     decreases base.size
 
@@ -176,6 +180,16 @@ pub spec fn follows_rules(source: Parts, target: Parts, rules: Rules) -> Bool {
     and any number: Int {
       number >= rules.pattern.first_number and target.marker == rules.pattern.marker(number)
     }
+}
+
+pub spec fn is_unmarked(base: Str, recognizer: Recognizer) -> Bool {
+  not base.is_empty() and not recognizer.has_certain_marker(base)
+}
+
+pub spec fn all_are_unmarked(targets: [Parts?], recognizer: Recognizer) -> Bool {
+  every slot in targets {
+    if slot is some(target) { is_unmarked(target.base, recognizer) }
+  }
 }
 
 pub spec fn all_follow_rules(sources: [Parts], targets: [Parts?], rules: Rules) -> Bool {

@@ -15,6 +15,10 @@ pub fn shorter_base(parts: Parts, ends_name: Bool, rules: Rules, recognizer: Rec
     0 < kept.size < parts.base.size and parts.base.starts_with(kept)
   }
 
+  claim if result is some(kept) {
+    not recognizer.has_certain_marker(kept) and not recognizer.has_marker_at_end(kept)
+  }
+
   base = parts.base[..]
   ends_stem = parts.marker.after.is_empty()
   cuts = cuts_of(base)
@@ -56,7 +60,9 @@ fn misleads(
   rules: Rules,
   recognizer: Recognizer,
 ) -> Bool {
-  recognizer.has_marker_at_end(kept)
+  claim result or not (recognizer.has_certain_marker(kept) or recognizer.has_marker_at_end(kept))
+
+  recognizer.layers(kept).any(layer => layer.is_certain or layer.end() < kept.size)
     or (ends_stem and rules.has_extensions and has_marker_before_extension(kept, recognizer))
     or (ends_name and extensions.plain_stem(kept, rules, recognizer).size < kept.size)
 }

@@ -32,6 +32,8 @@ pub type Siblings {
 }
 
 pub fn Siblings.new(names: [Text], rules: Rules) -> Siblings {
+  claim result.recognizer == Recognizer([rules.pattern] + rules.recognized)
+
   var siblings = Siblings {
     rules,
     recognizer: Recognizer([rules.pattern] + rules.recognized),
@@ -57,10 +59,13 @@ pub fn Siblings.new(names: [Text], rules: Rules) -> Siblings {
 pub fn Siblings.split(self, name: Str) -> Parts {
   claim result.name() == name
   claim result.base.is_empty() == name.is_empty()
+  claim not @recognizer.has_certain_marker(result.base)
 
   stem = @stem_of(name)
   (base, start) = @recognizer.peel(stem, layer => @is_count(layer))
   end = start + base.size
+  prove name[start..end] == base
+  prove not @recognizer.has_certain_marker(base)
   marker = Marker { before: name[..start], after: name[end..stem.size] }
   Parts { base: name[start..end], marker, extension: name[stem.size..] }
 }
@@ -69,7 +74,7 @@ pub fn Siblings.split(self, name: Str) -> Parts {
 // another name's stem, as "Film.en.srt" does beside "Film.mkv".
 pub fn Siblings.stem_of(self, name: Str) -> Str {
   from name
-  claim result.is_empty() == name.is_empty()
+  claim result.is_empty() == name.is_empty() and name.starts_with(result)
 
   plain = extensions.plain_stem(name, @rules, @recognizer)
   if plain.size == name.size or @ends_with_marker(plain) { return plain }
