@@ -118,9 +118,9 @@ pub fn plan_copies(sources: [Text], in_use: [Text], rules: Rules) -> List<Duplic
 
   present = in_use + sources
   siblings = Siblings(present, rules)
-  var taken = Taken(present, siblings, rules)
+  var taken = Taken(present, siblings.stems, rules)
   split_sources = sources.map(name => siblings.split(name))
-  targets = naming.name_families(split_sources, edit taken, rules, siblings.recognizer)
+  targets = naming.name_families(split_sources, edit taken, rules, siblings.stems.recognizer)
   List.filled_by(sources.size, at => Duplicate {
     source: split_sources[at],
     target: targets[at] else panic("every source is in a family"),

@@ -1,25 +1,18 @@
 // Splits names into their parts, with the other names in the same place as evidence.
 
-import ./extensions
-import ./markers { Layer, Recognizer }
+import ./markers { Layer }
 import ./parts { Parts }
 import ./patterns { Marker }
 import ./rules { Rules }
 import ./shortening
+import ./stems { Stems }
 
 // The evidence leaves out extensions, so that companion files are always read alike.
 pub type Siblings {
-  rules: Rules,
-  pub readonly recognizer: Recognizer,
-
-  // This one knows only the pattern that new names are written in.
-  own: Recognizer,
+  pub readonly stems: Stems,
 
   // Every number below a copy's was ruled out by some other name, so none of ours is above this.
   highest_count: Int,
-
-  // The key of each name without its last extension and its certain markers.
-  plain_stems: Set<Text> = Set(),
 
   // The key of each stem without its certain markers. Each could be the original of a copy.
   originals: Set<Text> = Set(),
@@ -32,21 +25,10 @@ pub type Siblings {
 }
 
 pub fn Siblings.new(names: [Text], rules: Rules) -> Siblings {
-  claim result.recognizer == Recognizer([rules.pattern] + rules.recognized)
+  claim identical(result.stems, Stems(names, rules))
 
-  var siblings = Siblings {
-    rules,
-    recognizer: Recognizer([rules.pattern] + rules.recognized),
-    own: Recognizer([rules.pattern]),
-    highest_count: Set.of(names).size + 1,
-  }
-
-  for name in names {
-    plain = extensions.plain_stem(name, rules, siblings.recognizer)
-    siblings.plain_stems.add(siblings.core_key(plain))
-  }
-
-  for name in names { siblings.note(siblings.stem_of(name)) }
+  var siblings = Siblings { stems: Stems(names, rules), highest_count: Set.of(names).size + 1 }
+  for name in names { siblings.note(siblings.stems.stem_of(name)) }
   for _, edit numbers in siblings.numbers {
     numbers.sort()
     numbers.dedup()
@@ -59,51 +41,31 @@ pub fn Siblings.new(names: [Text], rules: Rules) -> Siblings {
 pub fn Siblings.split(self, name: Str) -> Parts {
   claim result.name() == name
   claim result.base.is_empty() == name.is_empty()
-  claim not @recognizer.has_certain_marker(result.base)
+  claim not @stems.recognizer.has_certain_marker(result.base)
 
-  stem = @stem_of(name)
-  (base, start) = @recognizer.peel(stem, layer => @is_count(layer))
+  stem = @stems.stem_of(name)
+  (base, start) = @stems.recognizer.peel(stem, layer => @is_count(layer))
   end = start + base.size
   prove name[start..end] == base
-  prove not @recognizer.has_certain_marker(base)
+  prove not @stems.recognizer.has_certain_marker(base)
   marker = Marker { before: name[..start], after: name[end..stem.size] }
   Parts { base: name[start..end], marker, extension: name[stem.size..] }
 }
 
-// An extension takes in more dotted words if they follow a marker, as in "Film copy.en.srt", or
-// another name's stem, as "Film.en.srt" does beside "Film.mkv".
-pub fn Siblings.stem_of(self, name: Str) -> Str {
-  from name
-  claim result.is_empty() == name.is_empty() and name.starts_with(result)
-
-  plain = extensions.plain_stem(name, @rules, @recognizer)
-  if plain.size == name.size or @ends_with_marker(plain) { return plain }
-  shorter = extensions.shorter_stems(plain, @recognizer)
-  shorter.first_where(stem => @ends_with_marker(stem))
-    else shorter.last_where(stem => @plain_stems.has(@core_key(stem)))
-    else plain
-}
-
-fn Siblings.ends_with_marker(self, text: Str) -> Bool {
-  @own.has_marker_at_end(text) or @recognizer.has_certain_marker_at_end(text)
-}
-
 fn Siblings.note(edit self, stem: Str) {
-  @originals.add(@core_key(stem))
-  for layer in @recognizer.layers(stem) {
+  @originals.add(@stems.core_key(stem))
+  for layer in @stems.recognizer.layers(stem) {
     if layer.number is some(number) and number > 1 {
-      @numbers.get_or_insert(@core_key(layer.inner), []).push(number)
+      @numbers.get_or_insert(@stems.core_key(layer.inner), []).push(number)
     }
   }
 }
-
-fn Siblings.core_key(self, text: Str) -> Text { @rules.comparison.key(@recognizer.core(text)) }
 
 // A number counts copies if its original is here, and so are most of the numbers up to it. That
 // allows for a few deleted copies, but "Apollo" doesn't make a copy of "Apollo 13".
 fn Siblings.is_count(self, layer: Layer) -> Bool {
   number = layer.number else return false
-  key = @core_key(layer.inner)
+  key = @stems.core_key(layer.inner)
   if number <= @highest_count and @shortened.has(key) { return true }
   between = if @numbers.get(key) is some(numbers) {
     numbers.partition_point(other => other < number)
@@ -119,17 +81,18 @@ fn Siblings.is_count(self, layer: Layer) -> Bool {
 // Unless its marker speaks for itself, it would be given a second one when it's copied in turn.
 fn Siblings.shortened_bases(self, names: [Text]) -> Set<Text> {
   var keys = Set<Text>()
-  sample = Parts { base: "x", marker: @rules.pattern.marker(@highest_count) }.stem()
-  if @own.core(sample) != sample { return keys }
+  sample = Parts { base: "x", marker: @stems.rules.pattern.marker(@highest_count) }.stem()
+  if @stems.own.core(sample) != sample { return keys }
 
   markers = @markers_of_each_length()
   for name in names {
     parts = @split(name)
     for marker in markers {
       target = Parts { ..parts, marker }
-      if @rules.limit.allows(target.name()) { continue }
-      base = shortening.shorter_base(target, target.ends_with_base(), @rules, @recognizer)
-      if base is some(kept) { keys.add(@rules.comparison.key(kept)) }
+      if @stems.rules.limit.allows(target.name()) { continue }
+      base =
+        shortening.shorter_base(target, target.ends_with_base(), @stems.rules, @stems.recognizer)
+      if base is some(kept) { keys.add(@stems.rules.comparison.key(kept)) }
     }
   }
 
@@ -139,5 +102,5 @@ fn Siblings.shortened_bases(self, names: [Text]) -> Set<Text> {
 fn Siblings.markers_of_each_length(self) -> List<Marker> {
   digits = "{@highest_count}".size
   numbers = [1] + List.filled_by(digits, zeros => 2 * 10.pow(zeros))
-  numbers.map(number => @rules.pattern.marker(number))
+  numbers.map(number => @stems.rules.pattern.marker(number))
 }

@@ -2,7 +2,7 @@
 
 import ./parts { Parts }
 import ./rules { Rules }
-import ./siblings { Siblings }
+import ./stems { Stems }
 
 pub type Taken {
   pub readonly names: Set<Text> = Set(),
@@ -19,11 +19,11 @@ pub type Taken {
 // A search for one number, from `lowest` up, that suits a base with each of these extensions.
 pub data Search { base: Text, extensions: List<Text>, lowest: Int }
 
-pub fn Taken.new(names: [Text], siblings: Siblings, rules: Rules) -> Taken {
+pub fn Taken.new(names: [Text], stems: Stems, rules: Rules) -> Taken {
   claim every name in names { result.names.has(rules.comparison.key(name)) }
 
   var taken = Taken {}
-  for name in names { _ = taken.add(name, siblings.stem_of(name), rules) }
+  for name in names { _ = taken.add(name, stems.stem_of(name), rules) }
   taken
 }
 

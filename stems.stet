@@ -1,0 +1,55 @@
+// Finds where each name's stem ends, with the other names in the same place as evidence.
+
+import ./extensions
+import ./markers { Recognizer }
+import ./rules { Rules }
+
+pub type Stems {
+  pub readonly rules: Rules,
+  pub readonly recognizer: Recognizer,
+
+  // This one knows only the pattern that new names are written in.
+  pub readonly own: Recognizer,
+
+  // The key of each name without its last extension and its certain markers.
+  plain_stems: Set<Text> = Set(),
+}
+
+pub fn Stems.new(names: [Text], rules: Rules) -> Stems {
+  claim identical(result.rules, rules)
+  claim result.recognizer == Recognizer([rules.pattern] + rules.recognized)
+
+  var stems = Stems {
+    rules,
+    recognizer: Recognizer([rules.pattern] + rules.recognized),
+    own: Recognizer([rules.pattern]),
+  }
+
+  for name in names {
+    plain = extensions.plain_stem(name, rules, stems.recognizer)
+    stems.plain_stems.add(stems.core_key(plain))
+  }
+
+  stems
+}
+
+// An extension takes in more dotted words if they follow a marker, as in "Film copy.en.srt", or
+// another name's stem, as "Film.en.srt" does beside "Film.mkv".
+pub fn Stems.stem_of(self, name: Str) -> Str {
+  from name
+  claim result.is_empty() == name.is_empty() and name.starts_with(result)
+
+  plain = extensions.plain_stem(name, @rules, @recognizer)
+  if plain.size == name.size or @ends_with_marker(plain) { return plain }
+  shorter = extensions.shorter_stems(plain, @recognizer)
+  shorter.first_where(stem => @ends_with_marker(stem))
+    else shorter.last_where(stem => @plain_stems.has(@core_key(stem)))
+    else plain
+}
+
+fn Stems.ends_with_marker(self, text: Str) -> Bool {
+  @own.has_marker_at_end(text) or @recognizer.has_certain_marker_at_end(text)
+}
+
+// Returns the key of `text` without its certain markers.
+pub fn Stems.core_key(self, text: Str) -> Text { @rules.comparison.key(@recognizer.core(text)) }
