@@ -4,21 +4,17 @@ import ./markers { Layer }
 import ./parts { Parts }
 import ./patterns { Marker }
 import ./rules { Rules }
+import ./runs { Runs }
 import ./shortening
 import ./stems { Stems }
 
 // The evidence leaves out extensions, so that companion files are always read alike.
 pub type Siblings {
   pub readonly stems: Stems,
+  pub readonly runs: Runs,
 
   // Every number below a copy's was ruled out by some other name, so none of ours is above this.
   highest_count: Int,
-
-  // The key of each stem without its certain markers. Each could be the original of a copy.
-  originals: Set<Text> = Set(),
-
-  // For each base's key, the numbers over 1 that stand beside it without a label, in order.
-  numbers: Map<Text, List<Int>> = Map(),
 
   // The key of what each base would be shortened to in a copy, if it would have to be.
   shortened: Set<Text> = Set(),
@@ -27,13 +23,8 @@ pub type Siblings {
 pub fn Siblings.new(names: [Text], rules: Rules) -> Siblings {
   claim identical(result.stems, Stems(names, rules))
 
-  var siblings = Siblings { stems: Stems(names, rules), highest_count: Set.of(names).size + 1 }
-  for name in names { siblings.note(siblings.stems.stem_of(name)) }
-  for _, edit numbers in siblings.numbers {
-    numbers.sort()
-    numbers.dedup()
-  }
-
+  stems = Stems(names, rules)
+  var siblings = Siblings { runs: Runs(names, stems), stems, highest_count: Set.of(names).size + 1 }
   siblings.shortened = siblings.shortened_bases(names)
   siblings
 }
@@ -52,29 +43,10 @@ pub fn Siblings.split(self, name: Str) -> Parts {
   Parts { base: name[start..end], marker, extension: name[stem.size..] }
 }
 
-fn Siblings.note(edit self, stem: Str) {
-  @originals.add(@stems.core_key(stem))
-  for layer in @stems.recognizer.layers(stem) {
-    if layer.number is some(number) and number > 1 {
-      @numbers.get_or_insert(@stems.core_key(layer.inner), []).push(number)
-    }
-  }
-}
-
-// A number counts copies if its original is here, and so are most of the numbers up to it. That
-// allows for a few deleted copies, but "Apollo" doesn't make a copy of "Apollo 13".
 fn Siblings.is_count(self, layer: Layer) -> Bool {
   number = layer.number else return false
   key = @stems.core_key(layer.inner)
-  if number <= @highest_count and @shortened.has(key) { return true }
-  between = if @numbers.get(key) is some(numbers) {
-    numbers.partition_point(other => other < number)
-  } else {
-    0
-  }
-
-  // The original and this name are two more.
-  @originals.has(key) and 2 * (between + 2) > number
+  (number <= @highest_count and @shortened.has(key)) or @runs.lead_to(key, number)
 }
 
 // A shortened copy, such as "Budget 2" of "Budget 20240101", has no original with the same base.

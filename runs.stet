@@ -1,0 +1,159 @@
+// The evidence that a bare number counts copies: an original, and a run of numbers after it.
+
+import ./markers { Layer }
+import ./stems { Stems }
+
+pub type Runs {
+  // The key of each stem without its certain markers. Each could be the original of a copy.
+  originals: Set<Text>,
+
+  // For each base's key, the numbers over 1 that stand beside it without a label, in order.
+  numbers: Map<Text, List<Int>>,
+}
+  claim every _, list in @numbers { is_rising(list) and list.all(number => number > 1) }
+
+pub fn Runs.new(names: [Text], stems: Stems) -> Runs {
+  claim every key: Text {
+    every number: Int {
+      result.lead_to(key, number) == run_leads_to(key, number, names, stems)
+    }
+  }
+
+  var originals = Set<Text>(), numbers = Map<Text, List<Int>>()
+  for at, name in names {
+    invariant every key: Text { originals.has(key) == has_original(key, names[..at], stems) }
+    invariant lists_numbers(numbers, names[..at], stems)
+
+    stem = stems.stem_of(name)
+    originals.add(stems.core_key(stem))
+    note_numbers(edit numbers, stem, stems)
+  }
+
+  put_in_order(edit numbers)
+  prove lists_numbers(numbers, names, stems)
+  prove every key: Text { originals.has(key) == has_original(key, names, stems) }
+  prove every key: Text {
+    every number: Int {
+      range_list(2, number).count(other => lists(numbers, key, other))
+        == range_list(2, number).count(other => has_number(key, other, names, stems))
+    }
+  } by {
+    count_same(
+      range_list(2, number),
+      other => lists(numbers, key, other),
+      other => has_number(key, other, names, stems),
+    )
+  }
+
+  Runs { originals, numbers }
+}
+
+fn put_in_order(edit numbers: Map<Text, List<Int>>) {
+  claim every _, list in numbers { is_rising(list) }
+  claim every key: Text {
+    every number: Int {
+      lists(numbers, key, number) == lists(old numbers, key, number)
+    }
+  }
+
+  for _, edit list in numbers {
+    list.sort()
+    list.dedup()
+  }
+}
+
+fn note_numbers(edit numbers: Map<Text, List<Int>>, stem: Str, stems: Stems) {
+  claim every key: Text {
+    every number: Int {
+      lists(numbers, key, number)
+        == (lists(old numbers, key, number)
+          or shows(stems.recognizer.layers(stem), key, number, stems))
+    }
+  }
+
+  layers = stems.recognizer.layers(stem)
+  for at, layer in layers {
+    invariant every key: Text {
+      every number: Int {
+        lists(numbers, key, number)
+          == (lists(old numbers, key, number) or shows(layers[..at], key, number, stems))
+      }
+    }
+
+    if layer.number is some(number) and number > 1 {
+      numbers.get_or_insert(stems.core_key(layer.inner), []).push(number)
+    }
+  }
+}
+
+// A number counts copies if its original is here, and so are most of the numbers up to it. That
+// allows for a few deleted copies, but "Apollo" doesn't make a copy of "Apollo 13".
+pub fn Runs.lead_to(self, key: Str, number: Int) -> Bool {
+  spec listed = range_list(2, number).count(other => lists(@numbers, key, other))
+
+  claim result == (@originals.has(key) and 2 * (listed + 2) > number)
+
+  between = if @numbers.get(key) is some(list) {
+    proof count_below(list, number)
+    list.partition_point(other => other < number)
+  } else {
+    0
+  }
+
+  // The original and this name are two more.
+  @originals.has(key) and 2 * (between + 2) > number
+}
+
+// The claims above are written in these terms.
+
+// Whether the names have an original with this key, and more than half of the numbers from 1 to
+// `number`. The original stands for 1, and the name that's being judged for `number`.
+pub spec fn run_leads_to(key: Str, number: Int, names: [Text], stems: Stems) -> Bool {
+  between = range_list(2, number).count(other => has_number(key, other, names, stems))
+  has_original(key, names, stems) and 2 * (between + 2) > number
+}
+
+pub spec fn has_original(key: Str, names: [Text], stems: Stems) -> Bool {
+  any name in names { stems.core_key(stems.stem_of(name)) == key }
+}
+
+pub spec fn has_number(key: Str, number: Int, names: [Text], stems: Stems) -> Bool {
+  any name in names {
+    shows(stems.recognizer.layers(stems.stem_of(name)), key, number, stems)
+  }
+}
+
+pub spec fn shows(layers: [Layer], key: Str, number: Int, stems: Stems) -> Bool {
+  number > 1 and any layer in layers {
+    layer.number is some(found) and found == number and stems.core_key(layer.inner) == key
+  }
+}
+
+spec fn lists(numbers: Map<Text, List<Int>>, key: Str, number: Int) -> Bool {
+  numbers.get(key) is some(list) and list.has(number)
+}
+
+spec fn lists_numbers(numbers: Map<Text, List<Int>>, names: [Text], stems: Stems) -> Bool {
+  every key: Text {
+    every number: Int {
+      lists(numbers, key, number) == has_number(key, number, names, stems)
+    }
+  }
+}
+
+spec fn is_rising(list: [Int]) -> Bool {
+  every b in 0..list.size {
+    every a in 0..b { list[a] < list[b] }
+  }
+}
+
+proof fn count_below(list: [Int], number: Int) {
+  require is_rising(list), every other in list { other > 1 }
+  decreases max(number, 0)
+
+  spec below = range_list(2, number).count(other => list.has(other))
+
+  claim 0 <= below <= list.size and every at, other in list { (other < number) == (at < below) }
+
+  if number > 2 { count_below(list, number - 1) }
+}
