@@ -6,7 +6,8 @@ import ./markers { Recognizer }
 import ./naming
 import ./parts
 import ./rules as settings
-import ./siblings { Siblings }
+import ./siblings { Siblings, is_well_split }
+import ./stems { Stems }
 import ./taken { Taken }
 
 pub type Rules = settings.Rules
@@ -71,6 +72,14 @@ pub fn plan_copies(sources: [Text], in_use: [Text], rules: Rules) -> List<Duplic
       and every at, duplicate in result { duplicate.source.name() == sources[at] }
   }
 
+  // Each source is split with all the names as evidence. Its base keeps any number that belongs to
+  // it, and loses any that counts copies.
+  claim if succeeds {
+    names = in_use + sources
+    stems = Stems(names, rules)
+    every duplicate in result { is_well_split(duplicate.source, names, stems) }
+  }
+
   // Each new name fits, and has a base, its source's extension and one whole marker of the pattern,
   // whose number isn't below the pattern's first.
   claim if succeeds {
@@ -101,7 +110,7 @@ pub fn plan_copies(sources: [Text], in_use: [Text], rules: Rules) -> List<Duplic
   // Markers don't stack: the base under the new marker has no marker with a word, and no small
   // number in brackets.
   claim if succeeds {
-    recognizer = Recognizer([rules.pattern] + rules.recognized)
+    recognizer = Recognizer(rules.patterns())
     every duplicate in result { not recognizer.has_certain_marker(duplicate.target.base) }
   }
 
@@ -118,8 +127,10 @@ pub fn plan_copies(sources: [Text], in_use: [Text], rules: Rules) -> List<Duplic
 
   present = in_use + sources
   siblings = Siblings(present, rules)
+  prove siblings.are_from(present)
   var taken = Taken(present, siblings.stems, rules)
   split_sources = sources.map(name => siblings.split(name))
+  prove every source in split_sources { is_well_split(source, present, siblings.stems) }
   targets = naming.name_families(split_sources, edit taken, rules, siblings.stems.recognizer)
   List.filled_by(sources.size, at => Duplicate {
     source: split_sources[at],
@@ -132,14 +143,20 @@ pub fn plan_copies(sources: [Text], in_use: [Text], rules: Rules) -> List<Duplic
 pub fn split(name: Str, in_use: [Text], rules: Rules) -> Parts {
   claim result.name() == name
   claim result.base.is_empty() == name.is_empty()
+  claim is_well_split(result, in_use + [name], Stems(in_use + [name], rules))
 
-  Siblings(in_use + [name], rules).split(name)
+  names = in_use + [name]
+  siblings = Siblings(names, rules)
+  prove siblings.are_from(names)
+  siblings.split(name)
 }
 
 // Separates each of the names that are in one place. It's much faster than a `split` for each.
 pub fn split_all(names: [Text], rules: Rules) -> List<Parts> {
   claim result.size == names.size and every at, name in names { result[at].name() == name }
+  claim every parts in result { is_well_split(parts, names, Stems(names, rules)) }
 
   siblings = Siblings(names, rules)
+  prove siblings.are_from(names)
   names.map(name => siblings.split(name))
 }

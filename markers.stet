@@ -10,7 +10,7 @@ const doubtful_in_brackets = 1000
 pub type Recognizer { forms: List<Form> }
 
 // A template that's ready for matching. Each side is listed from the stem's edge inward.
-type Form { before: List<Token>, after: List<Token>, kind: Kind }
+type Form { before: List<Token>, after: List<Token>, kind: Kind } where before.size + after.size > 0
 type Token = char(Char) | digits
 type Edge = front | back
 
@@ -40,7 +40,7 @@ pub fn Recognizer.new(patterns: [Pattern]) -> Recognizer {
 
 // Returns every way to read `text` as having a marker. A marker is never the whole text.
 pub fn Recognizer.layers(self, text: Str) -> List<Layer> {
-  claim every layer in result { layer.is_inside(text) }
+  claim every layer in result { layer.is_inside(text) and layer.doubts_years() }
 
   layers = @exact_layers(text)
 
@@ -51,7 +51,7 @@ pub fn Recognizer.layers(self, text: Str) -> List<Layer> {
 }
 
 fn Recognizer.exact_layers(self, text: Str) -> List<Layer> {
-  claim every layer in result { layer.is_inside(text) }
+  claim every layer in result { layer.is_inside(text) and layer.doubts_years() }
 
   var from_front = text, from_back = text
   first = loosened(from_front.next_char() else return [])
@@ -95,18 +95,46 @@ pub fn Recognizer.peel(self, text: Str, is_count: fn(Layer) -> Bool) -> (Str, Si
   claim result.1 + result.0.size <= text.size
     and result.0 == text[result.1..result.1 + result.0.size]
   claim every layer in @layers(result.0) { not layer.is_certain and not is_count(layer) }
+  claim @peels_to(text, result.0, is_count)
 
   var rest = text, start = 0
+  spec var steps: List<Text> = [text]
   loop {
+    invariant steps.size + rest.size <= text.size + 1
+    invariant @is_peeling(steps, text, rest, is_count)
     invariant start + rest.size <= text.size and rest == text[start..start + rest.size]
     decreases rest.size
 
     layer = widest(@layers(rest), each => each.is_certain or is_count(each)) else break
     rest = layer.inner
+    spec steps += [rest]
     start += layer.start
   }
 
   (rest, start)
+}
+
+// Whether `rest` is what's left of `text` after some markers come off, one at a time, each of which
+// is certain or is a count.
+pub spec fn Recognizer.peels_to(self, text: Str, rest: Str, is_count: fn(Layer) -> Bool) -> Bool {
+  any steps: List<Text> { @is_peeling(steps, text, rest, is_count) }
+}
+
+pub spec fn Recognizer.is_peeling(
+  self,
+  steps: [Text],
+  text: Str,
+  rest: Str,
+  is_count: fn(Layer) -> Bool,
+) -> Bool {
+  steps.size > 0
+    and steps[0] == text
+    and steps[steps.size - 1] == rest
+    and every at in 1..steps.size {
+      any layer in @layers(steps[at - 1]) {
+        layer.inner == steps[at] and (layer.is_certain or is_count(layer))
+      }
+    }
 }
 
 // Returns `text` without the markers that are certain.
@@ -131,13 +159,20 @@ fn widest(layers: [Layer], accepts: fn(Layer) -> Bool) -> Layer? {
 pub fn Layer.end(self) -> Int { @start + @inner.size }
 
 pub spec fn Layer.is_inside(self, text: Str) -> Bool {
-  @start < @start + @inner.size <= text.size and @inner == text[@start..@start + @inner.size]
+  0 < @inner.size < text.size
+    and @start + @inner.size <= text.size
+    and @inner == text[@start..@start + @inner.size]
+}
+
+// No number from 1000 up is certain to be a marker, unless it comes with a word.
+pub spec fn Layer.doubts_years(self) -> Bool {
+  if @is_certain and @number is some(number) { number < 1000 }
 }
 
 fn Layer.covers(self, other: Layer) -> Bool { @start >= other.start and @end() <= other.end() }
 
 fn Form.read(self, text: Str) -> Layer? {
-  claim if result is some(layer) { layer.is_inside(text) }
+  claim if result is some(layer) { layer.is_inside(text) and layer.doubts_years() }
 
   var inner = text, digits: Str = ""
   if not consume(edit inner, :front, @before, edit digits) { return none }
@@ -157,11 +192,11 @@ fn Form.read(self, text: Str) -> Layer? {
 fn consume(edit text: Str, edge: Edge, tokens: [Token], edit digits: Str) -> Bool {
   spec whole = old text
 
-  claim text.size <= whole.size
+  claim text.size <= whole.size - if result { tokens.size } else { 0 }
   claim text == if edge is :front { whole[whole.size - text.size..] } else { whole[..text.size] }
 
-  for token in tokens {
-    invariant text.size <= whole.size
+  for at, token in tokens {
+    invariant text.size <= whole.size - at
     invariant text
       == if edge is :front { whole[whole.size - text.size..] } else { whole[..text.size] }
 

@@ -21,6 +21,9 @@ pub data Rules {
   special_extensions: List<Text> = [".tar.gz", ".tar.bz2", ".tar.xz", ".tar.zst", ".d.ts"],
 }
 
+// Returns every pattern to look for, with the caller's own first.
+internal fn Rules.patterns(self) -> List<Pattern> { [@pattern] + @recognized }
+
 // The most that a whole name may measure, with its marker and its extension.
 pub type Limit =
   | bytes(Size)  // in UTF-8

@@ -4,7 +4,7 @@ import ./markers { Layer }
 import ./parts { Parts }
 import ./patterns { Marker }
 import ./rules { Rules }
-import ./runs { Runs }
+import ./runs { Runs, run_leads_to }
 import ./shortening
 import ./stems { Stems }
 
@@ -22,6 +22,7 @@ pub type Siblings {
 
 pub fn Siblings.new(names: [Text], rules: Rules) -> Siblings {
   claim identical(result.stems, Stems(names, rules))
+  claim result.are_from(names)
 
   stems = Stems(names, rules)
   var siblings = Siblings { runs: Runs(names, stems), stems, highest_count: Set.of(names).size + 1 }
@@ -33,6 +34,9 @@ pub fn Siblings.split(self, name: Str) -> Parts {
   claim result.name() == name
   claim result.base.is_empty() == name.is_empty()
   claim not @stems.recognizer.has_certain_marker(result.base)
+  claim every names: List<Text> {
+    if @are_from(names) { is_well_split(result, names, @stems) }
+  }
 
   stem = @stems.stem_of(name)
   (base, start) = @stems.recognizer.peel(stem, layer => @is_count(layer))
@@ -44,6 +48,16 @@ pub fn Siblings.split(self, name: Str) -> Parts {
 }
 
 fn Siblings.is_count(self, layer: Layer) -> Bool {
+  claim every names: List<Text> {
+    if @are_from(names) {
+      if is_in_run(layer, names, @stems) {
+        result
+      } else {
+        not result or may_be_shortened(layer, names, @stems)
+      }
+    }
+  }
+
   number = layer.number else return false
   key = @stems.core_key(layer.inner)
   (number <= @highest_count and @shortened.has(key)) or @runs.lead_to(key, number)
@@ -52,6 +66,8 @@ fn Siblings.is_count(self, layer: Layer) -> Bool {
 // A shortened copy, such as "Budget 2" of "Budget 20240101", has no original with the same base.
 // Unless its marker speaks for itself, it would be given a second one when it's copied in turn.
 fn Siblings.shortened_bases(self, names: [Text]) -> Set<Text> {
+  claim result.is_empty() or may_hide_copies(@highest_count, @stems)
+
   var keys = Set<Text>()
   sample = Parts { base: "x", marker: @stems.rules.pattern.marker(@highest_count) }.stem()
   if @stems.own.core(sample) != sample { return keys }
@@ -75,4 +91,58 @@ fn Siblings.markers_of_each_length(self) -> List<Marker> {
   digits = "{@highest_count}".size
   numbers = [1] + List.filled_by(digits, zeros => 2 * 10.pow(zeros))
   numbers.map(number => @stems.rules.pattern.marker(number))
+}
+
+// The claims above, and those on the package's functions, are written in these terms.
+
+pub spec fn is_well_split(parts: Parts, names: [Text], stems: Stems) -> Bool {
+  opaque
+  parts.stem() == stems.stem_of(parts.name())
+    and leaves_no_marker(parts, names, stems)
+    and keeps_own_numbers(parts, names, stems)
+}
+
+// Whether the base has nothing left that marks it as a copy among these names.
+pub spec fn leaves_no_marker(parts: Parts, names: [Text], stems: Stems) -> Bool {
+  every layer in stems.recognizer.layers(parts.base) {
+    not layer.is_certain and not is_in_run(layer, names, stems)
+  }
+}
+
+// Whether all that came off the stem was certain markers, and numbers that these names show to be
+// counts.
+pub spec fn keeps_own_numbers(parts: Parts, names: [Text], stems: Stems) -> Bool {
+  stems.recognizer.peels_to(
+    parts.stem(),
+    parts.base,
+    layer => is_in_run(layer, names, stems) or may_be_shortened(layer, names, stems),
+  )
+}
+
+pub spec fn is_in_run(layer: Layer, names: [Text], stems: Stems) -> Bool {
+  layer.number is some(number) and run_leads_to(stems.core_key(layer.inner), number, names, stems)
+}
+
+// A shortened copy has no original with its base, but its number is at most one more than the
+// number of names.
+pub spec fn may_be_shortened(layer: Layer, names: [Text], stems: Stems) -> Bool {
+  layer.number is some(number)
+    and any highest in 1..=names.size + 1 { number <= highest and may_hide_copies(highest, stems) }
+}
+
+// Whether there's a limit, and a copy with this number would have no certain marker.
+pub spec fn may_hide_copies(number: Int, stems: Stems) -> Bool {
+  sample = Parts { base: "x", marker: stems.rules.pattern.marker(number) }.stem()
+  stems.rules.limit is not :unlimited and not stems.own.has_certain_marker(sample)
+}
+
+pub spec fn Siblings.are_from(self, names: [Text]) -> Bool {
+  opaque
+  1 <= @highest_count <= names.size + 1
+    and (@shortened.is_empty() or may_hide_copies(@highest_count, @stems))
+    and every key: Text {
+      every number: Int {
+        @runs.lead_to(key, number) == run_leads_to(key, number, names, @stems)
+      }
+    }
 }

@@ -17,11 +17,11 @@ pub type Stems {
 
 pub fn Stems.new(names: [Text], rules: Rules) -> Stems {
   claim identical(result.rules, rules)
-  claim result.recognizer == Recognizer([rules.pattern] + rules.recognized)
+  claim result.recognizer == Recognizer(rules.patterns())
 
   var stems = Stems {
     rules,
-    recognizer: Recognizer([rules.pattern] + rules.recognized),
+    recognizer: Recognizer(rules.patterns()),
     own: Recognizer([rules.pattern]),
   }
 
