@@ -123,6 +123,18 @@ pub fn plan_copies(sources: [Text], in_use: [Text], rules: Rules) -> List<Duplic
     }
   }
 
+  // Companions get one marker too, and so one number.
+  claim if succeeds {
+    originals = result.map(duplicate => duplicate.source)
+    every a, first in result {
+      every b, second in result {
+        if naming.are_companions(originals, a, b, rules) {
+          first.target.marker == second.target.marker
+        }
+      }
+    }
+  }
+
   if sources.has("") { fail CannotName { source: "", reason: :empty_name } }
 
   present = in_use + sources
@@ -132,10 +144,13 @@ pub fn plan_copies(sources: [Text], in_use: [Text], rules: Rules) -> List<Duplic
   split_sources = sources.map(name => siblings.split(name))
   prove every source in split_sources { is_well_split(source, present, siblings.stems) }
   targets = naming.name_families(split_sources, edit taken, rules, siblings.stems.recognizer)
-  List.filled_by(sources.size, at => Duplicate {
+  plan = List.filled_by(sources.size, at => Duplicate {
     source: split_sources[at],
     target: targets[at] else panic("every source is in a family"),
   })
+
+  prove plan.map(duplicate => duplicate.source) == split_sources
+  plan
 }
 
 // Separates a name into its base, its copy marker and its extension. `in_use` has the names in the

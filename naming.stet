@@ -4,6 +4,8 @@
 // marker, such as a photo and its sidecar. A family's copies get one base, and a group's one
 // number.
 
+part naming_terms, proofs/naming
+
 import ./markers { Recognizer }
 import ./parts { Parts }
 import ./rules { Rules }
@@ -37,6 +39,7 @@ pub fn name_families(
   claim if succeeds { all_are_new(result, at_first, taken.names, rules) }
   claim if succeeds { bases_stay_shared(sources, result, rules) }
   claim if succeeds { all_are_unmarked(result, recognizer) }
+  claim if succeeds { companions_match(sources, result, rules) }
 
   positions = List.filled_by(sources.size, at => at)
   families = positions.group_by(at => rules.comparison.key(sources[at].base))
@@ -46,6 +49,7 @@ pub fn name_families(
     invariant all_are_new(targets, at_first, taken.names, rules)
     invariant bases_stay_shared(sources, targets, rules)
     invariant all_are_unmarked(targets, recognizer)
+    invariant companions_match(sources, targets, rules)
     invariant every at, slot in targets {
       slot is none or not _rest.has(rules.comparison.key(sources[at].base))
     }
@@ -54,11 +58,14 @@ pub fn name_families(
       0 <= at < sources.size and rules.comparison.key(sources[at].base) == key
     }
 
-    named = name_family(family.map(at => sources[at]), edit taken, rules, recognizer)
+    prove lists_family(family, key, sources, rules)
+    members = family.map(at => sources[at])
+    named = name_family(members, edit taken, rules, recognizer)
     spec earlier = targets
     for member, target in named {
       invariant all_follow_rules(sources, targets, rules)
       invariant all_are_unmarked(targets, recognizer)
+      invariant every done in 0..member { targets[family[done]] == named[done] }
       invariant all_are_new(targets, at_first, taken.names, rules)
       invariant every at, slot in targets {
         if rules.comparison.key(sources[at].base) == key {
@@ -79,6 +86,8 @@ pub fn name_families(
 
       targets[at] = target
     }
+
+    proof family_keeps_companions(sources, family, key, members, named, earlier, targets, rules)
   }
 
   targets
@@ -104,6 +113,8 @@ fn name_family(
         and is_unmarked(target.base, recognizer)
     }
   }
+
+  claim if succeeds { groups_match(family, result, rules) }
 
   groups = groups_of(family, rules)
   var base = copy family[0].base, lowest: Int = rules.pattern.first_number
@@ -137,8 +148,27 @@ type Groups { extensions: List<List<Text>> = [], of_member: List<Size> = [] }
 
 // A name that's listed again asks for another copy, which goes with the next of its companions'.
 fn groups_of(family: [Parts], rules: Rules) -> Groups {
+  claim result.of_member.size == family.size
+  claim every a in 0..family.size {
+    every b in 0..family.size {
+      (result.of_member[a] == result.of_member[b])
+        == (group_key(family, a, rules) == group_key(family, b, rules))
+    }
+  }
+
   var groups = Groups {}, places = Map<(Text, Int), Size>(), mentions = Map<Text, Int>()
-  for source in family {
+  for at, source in family {
+    invariant groups.of_member.size == at and groups.extensions.size == places.size
+    invariant every key: Text {
+      (mentions.get(key) else 0) == mentions_of(key, family[..at], rules)
+    }
+
+    invariant every a in 0..at {
+      places.get(group_key(family, a, rules)) == groups.of_member[a]
+    }
+
+    invariant every i, entry in places.entry_list() { entry.value == i }
+
     edit mention = mentions.get_or_insert(rules.comparison.key(source.name()), 0)
     mention += 1
     place = places.get_or_insert((rules.comparison.key(source.stem()), mention), places.size)
@@ -169,74 +199,4 @@ fn Groups.numbers(self, base: Str, lowest: Int, edit taken: Taken, rules: Rules)
 
 fn refusal(source: Parts, reason: Reason) -> CannotName {
   CannotName { source: source.name(), reason }
-}
-
-// The claims above are written in these terms.
-
-pub spec fn follows_rules(source: Parts, target: Parts, rules: Rules) -> Bool {
-  rules.limit.allows(target.name())
-    and not target.base.is_empty()
-    and target.extension == source.extension
-    and any number: Int {
-      number >= rules.pattern.first_number and target.marker == rules.pattern.marker(number)
-    }
-}
-
-pub spec fn is_unmarked(base: Str, recognizer: Recognizer) -> Bool {
-  not base.is_empty() and not recognizer.has_certain_marker(base)
-}
-
-pub spec fn all_are_unmarked(targets: [Parts?], recognizer: Recognizer) -> Bool {
-  every slot in targets {
-    if slot is some(target) { is_unmarked(target.base, recognizer) }
-  }
-}
-
-pub spec fn all_follow_rules(sources: [Parts], targets: [Parts?], rules: Rules) -> Bool {
-  targets.size == sources.size and every at, slot in targets {
-    if slot is some(target) {
-      follows_rules(sources[at], target, rules)
-        and starts_a_base(target.base, sources[at], sources, rules)
-    }
-  }
-}
-
-// Whether `kept` is the start of the base of `source`, as one of the sources spells it.
-pub spec fn starts_a_base(kept: Str, source: Parts, sources: [Parts], rules: Rules) -> Bool {
-  opaque
-  any other in sources {
-    rules.comparison.equates(other.base, source.base) and other.base.starts_with(kept)
-  }
-}
-
-// Each target's key has been taken since `at_first`, and for that target alone.
-pub spec fn all_are_new(
-  targets: [Parts?],
-  at_first: Set<Text>,
-  now: Set<Text>,
-  rules: Rules,
-) -> Bool {
-  (every key: Text {
-    if at_first.has(key) { now.has(key) }
-  })
-    and every at, slot in targets {
-      if slot is some(target) {
-        key = rules.comparison.key(target.name())
-        now.has(key) and not at_first.has(key) and every other, other_slot in targets {
-          if other != at and other_slot is some(rival) { rules.comparison.key(rival.name()) != key }
-        }
-      }
-    }
-}
-
-pub spec fn bases_stay_shared(sources: [Parts], targets: [Parts?], rules: Rules) -> Bool {
-  targets.size == sources.size and every a in 0..targets.size {
-    every b in 0..targets.size {
-      if targets[a] is some(first)
-          and targets[b] is some(second)
-          and rules.comparison.equates(sources[a].base, sources[b].base) {
-        first.base == second.base
-      }
-    }
-  }
 }
