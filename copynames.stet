@@ -135,6 +135,31 @@ pub fn plan_copies(sources: [Text], in_use: [Text], rules: Rules) -> List<Duplic
     }
   }
 
+  // No copy has the stem of a name in use, and so none becomes a stranger's companion.
+  claim if succeeds {
+    stems = Stems(in_use + sources, rules)
+    every duplicate in result {
+      every name in in_use + sources {
+        not rules.comparison.equates(duplicate.target.stem(), stems.stem_of(name))
+      }
+    }
+  }
+
+  // A copy has its whole base and the lowest number that no old or new name has taken, unless that
+  // base leaves no room.
+  claim if succeeds {
+    names = in_use + sources
+    originals = result.map(duplicate => duplicate.source)
+    copies = result.map(duplicate => duplicate.target)
+    any used: Taken {
+      naming.has_only(used, names, Stems(names, rules), copies, rules)
+        and every duplicate in result {
+          family = naming.family_of(rules.comparison.key(duplicate.source.base), originals, rules)
+          naming.is_best(duplicate.target, family, used, rules)
+        }
+    }
+  }
+
   if sources.has("") { fail CannotName { source: "", reason: :empty_name } }
 
   present = in_use + sources
@@ -150,6 +175,23 @@ pub fn plan_copies(sources: [Text], in_use: [Text], rules: Rules) -> List<Duplic
   })
 
   prove plan.map(duplicate => duplicate.source) == split_sources
+  prove every at, duplicate in plan { targets[at] == duplicate.target }
+  prove naming.has_only(
+    taken,
+    present,
+    siblings.stems,
+    plan.map(duplicate => duplicate.target),
+    rules,
+  )
+  prove every duplicate in plan {
+    naming.is_best(
+      duplicate.target,
+      naming.family_of(rules.comparison.key(duplicate.source.base), split_sources, rules),
+      taken,
+      rules,
+    )
+  }
+
   plan
 }
 

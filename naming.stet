@@ -10,7 +10,8 @@ import ./markers { Recognizer }
 import ./parts { Parts }
 import ./rules { Rules }
 import ./shortening
-import ./taken { Search, Taken }
+import ./stems { Stems }
+import ./taken { Search, Taken, numbered_stem }
 
 pub data CannotName { source: Text, reason: Reason }
 
@@ -33,6 +34,8 @@ pub fn name_families(
 ) -> List<Parts?> {
   proved require every source in sources { is_unmarked(source.base, recognizer) }
 
+  proved require taken.stops_are_sound(rules)
+
   spec at_first = old taken.names
 
   claim if succeeds { all_follow_rules(sources, result, rules) }
@@ -40,6 +43,9 @@ pub fn name_families(
   claim if succeeds { bases_stay_shared(sources, result, rules) }
   claim if succeeds { all_are_unmarked(result, recognizer) }
   claim if succeeds { companions_match(sources, result, rules) }
+  claim if succeeds { stems_are_new(result, old taken, rules) }
+  claim if succeeds { all_are_best(sources, result, taken, rules) }
+  claim if succeeds { only_adds(result, old taken, taken, rules) }
 
   positions = List.filled_by(sources.size, at => at)
   families = positions.group_by(at => rules.comparison.key(sources[at].base))
@@ -50,6 +56,13 @@ pub fn name_families(
     invariant bases_stay_shared(sources, targets, rules)
     invariant all_are_unmarked(targets, recognizer)
     invariant companions_match(sources, targets, rules)
+    invariant taken.stops_are_sound(rules) and taken.includes(old taken)
+    invariant stems_are_new(targets, old taken, rules)
+    invariant only_adds(targets, old taken, taken, rules)
+    invariant every later: Taken {
+      if later.includes(taken) { all_are_best(sources, targets, later, rules) }
+    }
+
     invariant every at, slot in targets {
       slot is none or not _rest.has(rules.comparison.key(sources[at].base))
     }
@@ -60,12 +73,18 @@ pub fn name_families(
 
     prove lists_family(family, key, sources, rules)
     members = family.map(at => sources[at])
+    spec before = taken
     named = name_family(members, edit taken, rules, recognizer)
     spec earlier = targets
     for member, target in named {
       invariant all_follow_rules(sources, targets, rules)
       invariant all_are_unmarked(targets, recognizer)
       invariant every done in 0..member { targets[family[done]] == named[done] }
+      invariant every left in member..family.size { targets[family[left]] is none }
+      invariant taken.stops_are_sound(rules) and taken.includes(before)
+      invariant has_stems(taken, named[..member], rules)
+      invariant stems_are_new(targets, old taken, rules)
+      invariant only_adds(targets, old taken, taken, rules)
       invariant all_are_new(targets, at_first, taken.names, rules)
       invariant every at, slot in targets {
         if rules.comparison.key(sources[at].base) == key {
@@ -88,6 +107,12 @@ pub fn name_families(
     }
 
     proof family_keeps_companions(sources, family, key, members, named, earlier, targets, rules)
+    prove every later: Taken {
+      if later.includes(taken) { all_are_best(sources, targets, later, rules) }
+    } by {
+      prove later.includes(before) and has_stems(later, named, rules)
+      family_keeps_best(sources, family, key, members, named, earlier, targets, later, rules)
+    }
   }
 
   targets
@@ -103,7 +128,10 @@ fn name_family(
 ) -> List<Parts> {
   proved require every source in family { is_unmarked(source.base, recognizer) }
 
-  claim taken.names == old taken.names
+  proved require family.size > 0 and taken.stops_are_sound(rules)
+
+  claim identical(taken.names, old taken.names) and identical(taken.stems, old taken.stems)
+  claim taken.stops_are_sound(rules)
   claim if succeeds { result.size == family.size }
   claim if succeeds {
     every member, target in result {
@@ -115,25 +143,68 @@ fn name_family(
   }
 
   claim if succeeds { groups_match(family, result, rules) }
+  claim if succeeds {
+    every target in result { not taken.stems.has(rules.comparison.key(target.stem())) }
+  }
+
+  claim every later: Taken {
+    if succeeds and later.includes(old taken) and has_stems(later, result, rules) {
+      every target in result { is_best(target, family, later, rules) }
+    }
+  }
 
   groups = groups_of(family, rules)
   var base = copy family[0].base, lowest: Int = rules.pattern.first_number
+  spec var is_first_try = true
   loop {
     invariant family[0].base.starts_with(base) and is_unmarked(base, recognizer)
     invariant lowest >= rules.pattern.first_number
+    invariant identical(taken.names, old taken.names) and identical(taken.stems, old taken.stems)
+    invariant taken.stops_are_sound(rules)
+    invariant is_first_try or every later: Taken {
+      if later.includes(old taken) { lacks_room(family, later, rules) }
+    }
+
+    invariant if is_first_try {
+      base == family[0].base and lowest == rules.pattern.first_number
+    }
+
     decreases base.size
 
     numbers = groups.numbers(base, lowest, edit taken, rules)
       else fail refusal(family[0], :names_look_alike)
 
-    targets = List.filled_by(family.size, member => Parts {
-      base,
-      marker: rules.pattern.marker(numbers[groups.of_member[member]]),
-      extension: family[member].extension,
+    targets = List.filled_by(family.size, member => {
+      numbered(base, numbers[groups.of_member[member]], family[member].extension, rules)
     })
 
-    too_long =
-      targets.find_where(target => not rules.limit.allows(target.name())) else return targets
+    prove groups.are_lowest(numbers, base, lowest, old taken, rules)
+    prove groups.name(targets, family, numbers, base, rules)
+    too_long = targets.find_where(target => not rules.limit.allows(target.name())) else {
+      prove every member, target in targets {
+        not taken.stems.has(rules.comparison.key(target.stem()))
+      } by {
+        stem_is_free(groups, family, numbers, targets, member, base, lowest, old taken, rules)
+      }
+
+      prove every later: Taken {
+        if is_first_try and later.includes(old taken) and has_stems(later, targets, rules) {
+          every target in targets { is_best(target, family, later, rules) }
+        }
+      } by {
+        first_try_is_best(groups, family, numbers, targets, old taken, later, rules)
+      }
+
+      return targets
+    }
+
+    prove every later: Taken {
+      if is_first_try and later.includes(old taken) { lacks_room(family, later, rules) }
+    } by {
+      first_try_lacks_room(groups, family, numbers, targets, too_long, old taken, later, rules)
+    }
+
+    spec is_first_try = false
     ends_name = targets.any(target => target.ends_with_base())
     base = shortening.shorter_base(targets[too_long], ends_name, rules, recognizer)
       else fail refusal(family[too_long], :no_room)
@@ -148,7 +219,7 @@ type Groups { extensions: List<List<Text>> = [], of_member: List<Size> = [] }
 
 // A name that's listed again asks for another copy, which goes with the next of its companions'.
 fn groups_of(family: [Parts], rules: Rules) -> Groups {
-  claim result.of_member.size == family.size
+  claim result.are_of(family)
   claim every a in 0..family.size {
     every b in 0..family.size {
       (result.of_member[a] == result.of_member[b])
@@ -158,7 +229,7 @@ fn groups_of(family: [Parts], rules: Rules) -> Groups {
 
   var groups = Groups {}, places = Map<(Text, Int), Size>(), mentions = Map<Text, Int>()
   for at, source in family {
-    invariant groups.of_member.size == at and groups.extensions.size == places.size
+    invariant groups.are_of(family[..at]) and groups.extensions.size == places.size
     invariant every key: Text {
       (mentions.get(key) else 0) == mentions_of(key, family[..at], rules)
     }
@@ -182,19 +253,31 @@ fn groups_of(family: [Parts], rules: Rules) -> Groups {
 
 // Returns a number for each group, in rising order from `lowest`.
 fn Groups.numbers(self, base: Str, lowest: Int, edit taken: Taken, rules: Rules) -> List<Int>? {
-  claim taken.names == old taken.names
+  proved require taken.stops_are_sound(rules)
+
+  claim identical(taken.names, old taken.names) and identical(taken.stems, old taken.stems)
+  claim taken.stops_are_sound(rules)
   claim if result is some(numbers) {
-    every number in numbers { number >= lowest }
+    numbers.size == @extensions.size and @are_lowest(numbers, base, lowest, old taken, rules)
   }
 
   var numbers = List<Int>(), next = lowest
-  for extensions in @extensions {
+  for group, extensions in @extensions {
+    invariant identical(taken.names, old taken.names) and identical(taken.stems, old taken.stems)
+    invariant taken.stops_are_sound(rules)
+    invariant numbers.size == group and @are_lowest(numbers, base, lowest, old taken, rules)
+    invariant next == if group == 0 { lowest } else { numbers[group - 1] + 1 }
+
     number = try taken.search(Search { base, extensions, lowest: next }, rules)
     numbers.push(number)
     next = number + 1
   }
 
   numbers
+}
+
+fn numbered(base: Str, number: Int, extension: Str, rules: Rules) -> Parts {
+  Parts { base, marker: rules.pattern.marker(number), extension }
 }
 
 fn refusal(source: Parts, reason: Reason) -> CannotName {

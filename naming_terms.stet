@@ -107,3 +107,118 @@ pub spec fn companions_match(sources: [Parts], targets: [Parts?], rules: Rules) 
     }
   }
 }
+
+// Whether a copy has its family's whole base and the lowest free number, or else there was no room
+// for that base.
+pub spec fn is_best(target: Parts, family: [Parts], taken: Taken, rules: Rules) -> Bool {
+  opaque
+  is_first_choice(target, family, taken, rules) or lacks_room(family, taken, rules)
+}
+
+pub spec fn is_first_choice(target: Parts, family: [Parts], taken: Taken, rules: Rules) -> Bool {
+  family.size > 0 and target.base == family[0].base and any number: Int {
+    target.marker == rules.pattern.marker(number) and is_needed(number, [], family, taken, rules)
+  }
+}
+
+// Whether the whole base makes some name too long, with a number that the family needs.
+pub spec fn lacks_room(family: [Parts], taken: Taken, rules: Rules) -> Bool {
+  opaque
+  any source in family {
+    any number: Int {
+      not rules.limit.allows(numbered(family[0].base, number, source.extension, rules).name())
+        and any given: List<Int> { is_needed(number, given, family, taken, rules) }
+    }
+  }
+}
+
+// Whether each lower number is taken, or is `given` to one of the family's other members.
+pub spec fn is_needed(
+  number: Int,
+  given: [Int],
+  family: [Parts],
+  taken: Taken,
+  rules: Rules,
+) -> Bool {
+  opaque
+  number >= rules.pattern.first_number
+    and given.size < family.size
+    and every lower in rules.pattern.first_number..number {
+      given.has(lower) or is_taken(lower, family, taken, rules)
+    }
+}
+
+// Whether the family's whole base and this number make a stem or a name that's taken.
+pub spec fn is_taken(number: Int, family: [Parts], taken: Taken, rules: Rules) -> Bool {
+  opaque
+  any source in family {
+    taken.has_stem(number, family[0].base, rules)
+      or taken.has_name(number, family[0].base, source.extension, rules)
+  }
+}
+
+pub spec fn family_of(key: Str, sources: [Parts], rules: Rules) -> [Parts] {
+  sources.filter(source => rules.comparison.key(source.base) == key)
+}
+
+pub spec fn all_are_best(sources: [Parts], targets: [Parts?], taken: Taken, rules: Rules) -> Bool {
+  opaque
+  targets.size == sources.size and every at, slot in targets {
+    if slot is some(target) {
+      is_best(
+        target,
+        family_of(rules.comparison.key(sources[at].base), sources, rules),
+        taken,
+        rules,
+      )
+    }
+  }
+}
+
+pub spec fn stems_are_new(targets: [Parts?], at_first: Taken, rules: Rules) -> Bool {
+  every slot in targets {
+    if slot is some(target) { not at_first.stems.has(rules.comparison.key(target.stem())) }
+  }
+}
+
+// Whether all that's been taken since `at_first` is the names and stems of targets.
+pub spec fn only_adds(targets: [Parts?], at_first: Taken, now: Taken, rules: Rules) -> Bool {
+  opaque
+  (every key: Text {
+    if now.names.has(key) and not at_first.names.has(key) {
+      any slot in targets {
+        slot is some(target) and rules.comparison.key(target.name()) == key
+      }
+    }
+  })
+    and every key: Text {
+      if now.stems.has(key) and not at_first.stems.has(key) {
+        any slot in targets {
+          slot is some(target) and rules.comparison.key(target.stem()) == key
+        }
+      }
+    }
+}
+
+// Whether nothing is taken but these names, the new ones, and their stems.
+pub spec fn has_only(
+  taken: Taken,
+  names: [Text],
+  stems: Stems,
+  targets: [Parts],
+  rules: Rules,
+) -> Bool {
+  opaque
+  (every key: Text {
+    if taken.names.has(key) {
+      (any name in names { rules.comparison.key(name) == key })
+        or any target in targets { rules.comparison.key(target.name()) == key }
+    }
+  })
+    and every key: Text {
+      if taken.stems.has(key) {
+        (any name in names { rules.comparison.key(stems.stem_of(name)) == key })
+          or any target in targets { rules.comparison.key(target.stem()) == key }
+      }
+    }
+}

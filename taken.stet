@@ -8,7 +8,7 @@ pub type Taken {
   pub readonly names: Set<Text> = Set(),
 
   // A stem is taken whatever its extension, or "IMG copy.jpg" would adopt a stray "IMG copy.xmp".
-  stems: Set<Text> = Set(),
+  pub readonly stems: Set<Text> = Set(),
 
   // Where each search stopped. Names are never given back, so the same search can go on from there,
   // and a batch of similar names doesn't take quadratic time.
@@ -20,10 +20,32 @@ pub type Taken {
 pub data Search { base: Text, extensions: List<Text>, lowest: Int }
 
 pub fn Taken.new(names: [Text], stems: Stems, rules: Rules) -> Taken {
-  claim every name in names { result.names.has(rules.comparison.key(name)) }
+  claim every key: Text {
+    result.names.has(key) == any name in names { rules.comparison.key(name) == key }
+  }
+
+  claim every key: Text {
+    result.stems.has(key) == any name in names { rules.comparison.key(stems.stem_of(name)) == key }
+  }
+
+  claim result.stops_are_sound(rules)
 
   var taken = Taken {}
-  for name in names { _ = taken.add(name, stems.stem_of(name), rules) }
+  for at, name in names {
+    invariant every key: Text {
+      taken.names.has(key) == any other in names[..at] { rules.comparison.key(other) == key }
+    }
+
+    invariant every key: Text {
+      taken.stems.has(key)
+        == any other in names[..at] { rules.comparison.key(stems.stem_of(other)) == key }
+    }
+
+    invariant taken.stops_are_sound(rules)
+
+    _ = taken.add(name, stems.stem_of(name), rules)
+  }
+
   taken
 }
 
@@ -36,6 +58,12 @@ pub fn Taken.add(edit self, name: Str, stem: Str, rules: Rules) -> Bool {
     @names.has(other) == (other == key or (old @names).has(other))
   }
 
+  claim every other: Text {
+    @stems.has(other) == (other == rules.comparison.key(stem) or (old @stems).has(other))
+  }
+
+  claim if (old self).stops_are_sound(rules) { @stops_are_sound(rules) }
+
   @stems.add(rules.comparison.key(stem))
   @names.add(rules.comparison.key(name))
 }
@@ -43,19 +71,34 @@ pub fn Taken.add(edit self, name: Str, stem: Str, rules: Rules) -> Bool {
 // Returns the first number whose names are all free, or that makes one of them too long. Returns
 // none if the comparison takes different numbers to be the same, so that there may be no such one.
 pub fn Taken.search(edit self, search: Search, rules: Rules) -> Int? {
-  claim @names == old @names
-  claim if result is some(number) { number >= search.lowest }
+  proved require @stops_are_sound(rules)
+
+  claim identical(@names, old @names) and identical(@stems, old @stems) and @stops_are_sound(rules)
+  claim if result is some(number) { @is_answer(number, search.base, search.extensions, rules) }
+  claim if result is some(number) {
+    number >= search.lowest and every lower in search.lowest..number {
+      @rules_out(lower, search.base, search.extensions, rules)
+    }
+  }
 
   start = @stops.get(search) else search.lowest
 
   // Otherwise a stem rules out one number at most, and a name does so for each extension.
   most_ruled_out = @stems.size + @names.size * search.extensions.size
   for number in start..=start + most_ruled_out {
-    stem = Parts { base: search.base, marker: rules.pattern.marker(number) }.stem()
+    invariant every lower in search.lowest..number {
+      @rules_out(lower, search.base, search.extensions, rules)
+    }
+
+    stem = numbered_stem(search.base, number, rules)
     names = search.extensions.map(extension => stem + extension)
     if not names.all(name => rules.limit.allows(name)) or @are_free(stem, names, rules) {
       @stops[search] = number
       return number
+    }
+
+    prove @stems.has(rules.comparison.key(stem)) or any at, name in names {
+      name == stem + search.extensions[at] and @names.has(rules.comparison.key(name))
     }
   }
 
@@ -65,4 +108,65 @@ pub fn Taken.search(edit self, search: Search, rules: Rules) -> Int? {
 fn Taken.are_free(self, stem: Str, names: [Text], rules: Rules) -> Bool {
   not @stems.has(rules.comparison.key(stem))
     and names.all(name => not @names.has(rules.comparison.key(name)))
+}
+
+pub fn numbered_stem(base: Str, number: Int, rules: Rules) -> Text {
+  Parts { base, marker: rules.pattern.marker(number) }.stem()
+}
+
+// The claims above are written in these terms.
+
+pub spec fn Taken.has_stem(self, number: Int, base: Str, rules: Rules) -> Bool {
+  @stems.has(rules.comparison.key(numbered_stem(base, number, rules)))
+}
+
+pub spec fn Taken.has_name(self, number: Int, base: Str, extension: Str, rules: Rules) -> Bool {
+  any name: Text {
+    name == numbered_stem(base, number, rules) + extension
+      and @names.has(rules.comparison.key(name))
+  }
+}
+
+pub spec fn Taken.rules_out(
+  self,
+  number: Int,
+  base: Str,
+  extensions: [Text],
+  rules: Rules,
+) -> Bool {
+  @has_stem(number, base, rules)
+    or any extension in extensions { @has_name(number, base, extension, rules) }
+}
+
+// Whether this number's stem is free, or else one of its names is too long.
+pub spec fn Taken.is_answer(
+  self,
+  number: Int,
+  base: Str,
+  extensions: [Text],
+  rules: Rules,
+) -> Bool {
+  not @has_stem(number, base, rules) or any extension in extensions {
+    any name: Text {
+      name == numbered_stem(base, number, rules) + extension and not rules.limit.allows(name)
+    }
+  }
+}
+
+// Whether a search that goes on from where it stopped skips only numbers that are taken.
+pub spec fn Taken.stops_are_sound(self, rules: Rules) -> Bool {
+  every search, stop in @stops {
+    every number in search.lowest..stop {
+      @rules_out(number, search.base, search.extensions, rules)
+    }
+  }
+}
+
+pub spec fn Taken.includes(self, earlier: Taken) -> Bool {
+  (every key: Text {
+    if earlier.names.has(key) { @names.has(key) }
+  })
+    and every key: Text {
+      if earlier.stems.has(key) { @stems.has(key) }
+    }
 }

@@ -99,7 +99,10 @@ proof fn listed_in_family(
     listings(key, name, sources[..end], rules) == mentions_of(name, members[..count], rules)
   }
 
+  claim family_of(key, sources[..end], rules) == members[..count]
+
   if end > 0 {
+    prove sources[..end] == sources[..end - 1] + [sources[end - 1]]
     if count > 0 and family[count - 1] == end - 1 {
       listed_in_family(sources, family, key, members, end - 1, count - 1, rules)
     } else {
@@ -109,4 +112,198 @@ proof fn listed_in_family(
   } else {
     prove count == 0 or family[0] >= 0
   }
+}
+
+// Whether each group has some members, and just their extensions.
+spec fn Groups.are_of(self, family: [Parts]) -> Bool {
+  @of_member.size == family.size
+    and @extensions.size <= family.size
+    and (every group in @of_member { group < @extensions.size })
+    and every group, extensions in @extensions {
+      @of_member.has(group) and every extension in extensions {
+        any member, source in family {
+          @of_member[member] == group and source.extension == extension
+        }
+      }
+    }
+}
+
+// Whether each group's number is the first answer that no earlier group has.
+spec fn Groups.are_lowest(
+  self,
+  numbers: [Int],
+  base: Str,
+  lowest: Int,
+  taken: Taken,
+  rules: Rules,
+) -> Bool {
+  numbers.size <= @extensions.size and every group, number in numbers {
+    number >= lowest
+      and taken.is_answer(number, base, @extensions[group], rules)
+      and every lower in lowest..number {
+        any earlier in 0..=group {
+          (earlier < group and numbers[earlier] == lower)
+            or taken.rules_out(lower, base, @extensions[earlier], rules)
+        }
+      }
+  }
+}
+
+spec fn has_stems(taken: Taken, targets: [Parts], rules: Rules) -> Bool {
+  every target in targets { taken.stems.has(rules.comparison.key(target.stem())) }
+}
+
+// Whether each target has its group's number.
+spec fn Groups.name(
+  self,
+  targets: [Parts],
+  family: [Parts],
+  numbers: [Int],
+  base: Str,
+  rules: Rules,
+) -> Bool {
+  @are_of(family)
+    and numbers.size == @extensions.size
+    and targets.size == family.size
+    and every member, target in targets {
+      target == numbered(base, numbers[@of_member[member]], family[member].extension, rules)
+        and target.base == base
+        and target.extension == family[member].extension
+        and target.marker == rules.pattern.marker(numbers[@of_member[member]])
+        and target.stem() == numbered_stem(base, numbers[@of_member[member]], rules)
+    }
+}
+
+proof fn stem_is_free(
+  groups: Groups,
+  family: [Parts],
+  numbers: [Int],
+  targets: [Parts],
+  member: Int,
+  base: Str,
+  lowest: Int,
+  taken: Taken,
+  rules: Rules,
+) {
+  require groups.name(targets, family, numbers, base, rules), 0 <= member < targets.size
+  require groups.are_lowest(numbers, base, lowest, taken, rules)
+  require every target in targets {
+    rules.limit.allows(target.name()) and target.name() == target.stem() + target.extension
+  }
+
+  claim not taken.stems.has(rules.comparison.key(targets[member].stem()))
+
+  group = groups.of_member[member]
+  prove taken.is_answer(numbers[group], base, groups.extensions[group], rules)
+}
+
+proof fn first_try_is_best(
+  groups: Groups,
+  family: [Parts],
+  numbers: [Int],
+  targets: [Parts],
+  taken: Taken,
+  later: Taken,
+  rules: Rules,
+) {
+  require family.size > 0, groups.name(targets, family, numbers, family[0].base, rules)
+  require groups.are_lowest(numbers, family[0].base, rules.pattern.first_number, taken, rules)
+  require later.includes(taken), has_stems(later, targets, rules)
+  require every number in numbers { number <= Int.max_value() }
+
+  claim every target in targets { is_best(target, family, later, rules) }
+
+  prove every group, number in numbers { is_taken(number, family, later, rules) } by {
+    prove groups.of_member.has(group)
+    prove later.has_stem(number, family[0].base, rules)
+  }
+
+  prove every member, target in targets { is_best(target, family, later, rules) } by {
+    lower_ones_are_taken(groups, family, numbers, groups.of_member[member], taken, later, rules)
+    number = numbers[groups.of_member[member]]
+    prove number >= rules.pattern.first_number
+    prove every given in numbers[..groups.of_member[member]] {
+      is_taken(given, family, later, rules)
+    }
+
+    prove every lower in rules.pattern.first_number..number {
+      is_taken(lower, family, later, rules)
+    }
+
+    unfold is_needed(number, [], family, later, rules)
+    prove is_needed(number, [], family, later, rules)
+    prove target.marker == rules.pattern.marker(number)
+    prove is_first_choice(target, family, later, rules)
+    unfold is_best(target, family, later, rules)
+  }
+}
+
+proof fn first_try_lacks_room(
+  groups: Groups,
+  family: [Parts],
+  numbers: [Int],
+  targets: [Parts],
+  member: Int,
+  taken: Taken,
+  later: Taken,
+  rules: Rules,
+) {
+  require family.size > 0, groups.name(targets, family, numbers, family[0].base, rules)
+  require groups.are_lowest(numbers, family[0].base, rules.pattern.first_number, taken, rules)
+  require later.includes(taken),
+    0 <= member < targets.size,
+    not rules.limit.allows(targets[member].name())
+
+  claim lacks_room(family, later, rules)
+
+  group = groups.of_member[member]
+  lower_ones_are_taken(groups, family, numbers, group, taken, later, rules)
+  prove is_needed(numbers[group], numbers[..group], family, later, rules)
+  prove any given: List<Int> { is_needed(numbers[group], given, family, later, rules) }
+  unfold lacks_room(family, later, rules)
+}
+
+proof fn lower_ones_are_taken(
+  groups: Groups,
+  family: [Parts],
+  numbers: [Int],
+  group: Int,
+  taken: Taken,
+  later: Taken,
+  rules: Rules,
+) {
+  require family.size > 0, groups.are_of(family), 0 <= group < numbers.size, later.includes(taken)
+  require groups.are_lowest(numbers, family[0].base, rules.pattern.first_number, taken, rules)
+
+  claim every lower in rules.pattern.first_number..numbers[group] {
+    numbers[..group].has(lower) or is_taken(lower, family, later, rules)
+  }
+}
+
+proof fn family_keeps_best(
+  sources: [Parts],
+  family: [Int],
+  key: Str,
+  members: [Parts],
+  named: [Parts],
+  earlier: [Parts?],
+  targets: [Parts?],
+  taken: Taken,
+  rules: Rules,
+) {
+  require lists_family(family, key, sources, rules)
+  require members.size == family.size, every member, at in family { members[member] == sources[at] }
+  require named.size == family.size,
+    every target in named { is_best(target, members, taken, rules) }
+  require earlier.size == sources.size, all_are_best(sources, earlier, taken, rules)
+  require targets.size == sources.size, every member, at in family { targets[at] == named[member] }
+  require every at, source in sources {
+    rules.comparison.key(source.base) == key or targets[at] == earlier[at]
+  }
+
+  claim all_are_best(sources, targets, taken, rules)
+
+  unfold lists_family(family, key, sources, rules)
+  listed_in_family(sources, family, key, members, sources.size, family.size, rules)
+  prove family_of(key, sources, rules) == members
 }
