@@ -22,6 +22,8 @@ pub data Duplicate { source: Parts, target: Parts }
 // Returns a name for a copy of `source`. `in_use` has the names in the place where the copy will
 // go. The source's own name counts as one of them, whether or not it's listed.
 pub fn name_copy(source: Str, in_use: [Text], rules: Rules) -> Text fails CannotName {
+  claim terminates
+
   // It's a batch of one, so all that `plan_copies` claims is true of it.
   claim if plan_copies([source], in_use, rules) returns plan {
     succeeds and result == plan[0].target.name()
@@ -42,6 +44,8 @@ pub fn name_copy(source: Str, in_use: [Text], rules: Rules) -> Text fails Cannot
 // Returns a name for a copy of each source, in the same order. Sources that differ only in their
 // extensions get names that do too. To make several copies of a source, list it several times.
 pub fn name_copies(sources: [Text], in_use: [Text], rules: Rules) -> List<Text> fails CannotName {
+  claim terminates
+
   // The names are the plan's, so all that `plan_copies` claims is true of them.
   claim if plan_copies(sources, in_use, rules) returns plan {
     succeeds and every at, duplicate in plan { result[at] == duplicate.target.name() }
@@ -160,6 +164,15 @@ pub fn plan_copies(sources: [Text], in_use: [Text], rules: Rules) -> List<Duplic
     }
   }
 
+  // A refusal names one of the sources, and only blames an empty name or the limit if there is one.
+  claim if fails refusal {
+    sources.has(refusal.source)
+      and (refusal.reason is :empty_name) == sources.has("")
+      and (refusal.reason is not :no_room or rules.limit is not :unlimited)
+  }
+
+  claim terminates
+
   if sources.has("") { fail CannotName { source: "", reason: :empty_name } }
 
   present = in_use + sources
@@ -198,6 +211,7 @@ pub fn plan_copies(sources: [Text], in_use: [Text], rules: Rules) -> List<Duplic
 // Separates a name into its base, its copy marker and its extension. `in_use` has the names in the
 // same place, and needn't have this one.
 pub fn split(name: Str, in_use: [Text], rules: Rules) -> Parts {
+  claim terminates
   claim result.name() == name
   claim result.base.is_empty() == name.is_empty()
   claim is_well_split(result, in_use + [name], Stems(in_use + [name], rules))
@@ -210,6 +224,7 @@ pub fn split(name: Str, in_use: [Text], rules: Rules) -> Parts {
 
 // Separates each of the names that are in one place. It's much faster than a `split` for each.
 pub fn split_all(names: [Text], rules: Rules) -> List<Parts> {
+  claim terminates
   claim result.size == names.size and every at, name in names { result[at].name() == name }
   claim every parts in result { is_well_split(parts, names, Stems(names, rules)) }
 

@@ -38,6 +38,11 @@ pub fn name_families(
 
   spec at_first = old taken.names
 
+  claim if fails problem { is_fair(problem, sources, rules) }
+  claim if succeeds {
+    every slot in result { slot is not none }
+  }
+
   claim if succeeds { all_follow_rules(sources, result, rules) }
   claim if succeeds { all_are_new(result, at_first, taken.names, rules) }
   claim if succeeds { bases_stay_shared(sources, result, rules) }
@@ -64,7 +69,7 @@ pub fn name_families(
     }
 
     invariant every at, slot in targets {
-      slot is none or not _rest.has(rules.comparison.key(sources[at].base))
+      (slot is none) == _rest.has(rules.comparison.key(sources[at].base))
     }
 
     prove every at in family {
@@ -132,6 +137,7 @@ fn name_family(
 
   claim identical(taken.names, old taken.names) and identical(taken.stems, old taken.stems)
   claim taken.stops_are_sound(rules)
+  claim if fails problem { is_fair(problem, family, rules) }
   claim if succeeds { result.size == family.size }
   claim if succeeds {
     every member, target in result {

@@ -222,3 +222,9 @@ pub spec fn has_only(
       }
     }
 }
+
+pub spec fn is_fair(refusal: CannotName, sources: [Parts], rules: Rules) -> Bool {
+  (any source in sources { source.name() == refusal.source })
+    and refusal.reason is not :empty_name
+    and (refusal.reason is not :no_room or rules.limit is not :unlimited)
+}
