@@ -218,7 +218,6 @@ pub fn split(name: Str, in_use: [Text], rules: Rules) -> Parts {
 
   names = in_use + [name]
   siblings = Siblings(names, rules)
-  prove siblings.are_from(names)
   siblings.split(name)
 }
 
@@ -229,6 +228,5 @@ pub fn split_all(names: [Text], rules: Rules) -> List<Parts> {
   claim every parts in result { is_well_split(parts, names, Stems(names, rules)) }
 
   siblings = Siblings(names, rules)
-  prove siblings.are_from(names)
   names.map(name => siblings.split(name))
 }

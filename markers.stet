@@ -102,7 +102,6 @@ pub fn Recognizer.peel(self, text: Str, is_count: fn(Layer) -> Bool) -> (Str, Si
   loop {
     invariant steps.size + rest.size <= text.size + 1
     invariant @is_peeling(steps, text, rest, is_count)
-    invariant start + rest.size <= text.size and rest == text[start..start + rest.size]
     decreases rest.size
 
     layer = widest(@layers(rest), each => each.is_certain or is_count(each)) else break
@@ -195,8 +194,7 @@ fn consume(edit text: Str, edge: Edge, tokens: [Token], edit digits: Str) -> Boo
   claim text.size <= whole.size - if result { tokens.size } else { 0 }
   claim text == if edge is :front { whole[whole.size - text.size..] } else { whole[..text.size] }
 
-  for at, token in tokens {
-    invariant text.size <= whole.size - at
+  for token in tokens {
     invariant text
       == if edge is :front { whole[whole.size - text.size..] } else { whole[..text.size] }
 

@@ -165,8 +165,6 @@ fn name_family(
   loop {
     invariant family[0].base.starts_with(base) and is_unmarked(base, recognizer)
     invariant lowest >= rules.pattern.first_number
-    invariant identical(taken.names, old taken.names) and identical(taken.stems, old taken.stems)
-    invariant taken.stops_are_sound(rules)
     invariant is_first_try or every later: Taken {
       if later.includes(old taken) { lacks_room(family, later, rules) }
     }
@@ -269,9 +267,6 @@ fn Groups.numbers(self, base: Str, lowest: Int, edit taken: Taken, rules: Rules)
 
   var numbers = List<Int>(), next = lowest
   for group, extensions in @extensions {
-    invariant identical(taken.names, old taken.names) and identical(taken.stems, old taken.stems)
-    invariant taken.stops_are_sound(rules)
-    invariant numbers.size == group and @are_lowest(numbers, base, lowest, old taken, rules)
     invariant next == if group == 0 { lowest } else { numbers[group - 1] + 1 }
 
     number = try taken.search(Search { base, extensions, lowest: next }, rules)

@@ -31,20 +31,7 @@ pub fn Taken.new(names: [Text], stems: Stems, rules: Rules) -> Taken {
   claim result.stops_are_sound(rules)
 
   var taken = Taken {}
-  for at, name in names {
-    invariant every key: Text {
-      taken.names.has(key) == any other in names[..at] { rules.comparison.key(other) == key }
-    }
-
-    invariant every key: Text {
-      taken.stems.has(key)
-        == any other in names[..at] { rules.comparison.key(stems.stem_of(other)) == key }
-    }
-
-    invariant taken.stops_are_sound(rules)
-
-    _ = taken.add(name, stems.stem_of(name), rules)
-  }
+  for name in names { _ = taken.add(name, stems.stem_of(name), rules) }
 
   taken
 }

@@ -71,11 +71,8 @@ proof fn family_keeps_companions(
   } by {
     unfold are_companions(sources, family[a], family[b], rules)
     unfold groups_match(members, named, rules)
-    prove every other, place in family { (place < family[a]) == (other < a) }
-    prove every other, place in family { (place < family[b]) == (other < b) }
     listed_in_family(sources, family, key, members, family[a], a, rules)
     listed_in_family(sources, family, key, members, family[b], b, rules)
-    prove group_key(members, a, rules) == group_key(members, b, rules)
   }
 }
 
@@ -102,15 +99,11 @@ proof fn listed_in_family(
   claim family_of(key, sources[..end], rules) == members[..count]
 
   if end > 0 {
-    prove sources[..end] == sources[..end - 1] + [sources[end - 1]]
     if count > 0 and family[count - 1] == end - 1 {
       listed_in_family(sources, family, key, members, end - 1, count - 1, rules)
     } else {
-      prove not family.has(end - 1)
       listed_in_family(sources, family, key, members, end - 1, count, rules)
     }
-  } else {
-    prove count == 0 or family[0] >= 0
   }
 }
 
@@ -192,9 +185,6 @@ proof fn stem_is_free(
   }
 
   claim not taken.stems.has(rules.comparison.key(targets[member].stem()))
-
-  group = groups.of_member[member]
-  prove taken.is_answer(numbers[group], base, groups.extensions[group], rules)
 }
 
 proof fn first_try_is_best(
@@ -215,26 +205,13 @@ proof fn first_try_is_best(
 
   prove every group, number in numbers { is_taken(number, family, later, rules) } by {
     prove groups.of_member.has(group)
-    prove later.has_stem(number, family[0].base, rules)
   }
 
   prove every member, target in targets { is_best(target, family, later, rules) } by {
     lower_ones_are_taken(groups, family, numbers, groups.of_member[member], taken, later, rules)
     number = numbers[groups.of_member[member]]
-    prove number >= rules.pattern.first_number
-    prove every given in numbers[..groups.of_member[member]] {
-      is_taken(given, family, later, rules)
-    }
-
-    prove every lower in rules.pattern.first_number..number {
-      is_taken(lower, family, later, rules)
-    }
 
     unfold is_needed(number, [], family, later, rules)
-    prove is_needed(number, [], family, later, rules)
-    prove target.marker == rules.pattern.marker(number)
-    prove is_first_choice(target, family, later, rules)
-    unfold is_best(target, family, later, rules)
   }
 }
 
@@ -259,8 +236,6 @@ proof fn first_try_lacks_room(
   group = groups.of_member[member]
   lower_ones_are_taken(groups, family, numbers, group, taken, later, rules)
   prove is_needed(numbers[group], numbers[..group], family, later, rules)
-  prove any given: List<Int> { is_needed(numbers[group], given, family, later, rules) }
-  unfold lacks_room(family, later, rules)
 }
 
 proof fn lower_ones_are_taken(
@@ -303,7 +278,5 @@ proof fn family_keeps_best(
 
   claim all_are_best(sources, targets, taken, rules)
 
-  unfold lists_family(family, key, sources, rules)
   listed_in_family(sources, family, key, members, sources.size, family.size, rules)
-  prove family_of(key, sources, rules) == members
 }
