@@ -24,6 +24,21 @@ test "case, kinds of dash and space, and separate accents don't hide a marker" {
   expect core(each("Plan COPY", "Plan — copy", "Plan\u{a0}copy", "Co\u{301}pia de Plan")) == "Plan"
 }
 
+test "nor do an en dash, a wide space or a capital that isn't ASCII" {
+  expect core(each("Plan – copy", "Plan\u{3000}copy", "CÓPIA DE Plan", "Plan copy\u{a0}–"))
+    == "Plan"
+}
+
+test "a template whose accent is separate finds one that isn't" {
+  expect Recognizer([Pattern.numbered("<base> co\u{301}pia <n>")]).core("Plan cópia 2") == "Plan"
+}
+
+test "a sign with no number is certain, and so is a small number in any kind of bracket" {
+  own = Recognizer([Pattern("<base>~", "<base> [<n>]")])
+  expect own.core(each("Plan~", "Plan [2]")) == "Plan"
+  expect own.core("Plan [1000]") == "Plan [1000]"
+}
+
 test "stray spaces and dashes after a marker come off with it" {
   expect core(each("Plan copy ", "Plan copy -", "Plan (2) -")) == "Plan"
   expect core(each("Plan -", "Cópia de Plan -")) == "Plan -"

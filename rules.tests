@@ -21,3 +21,9 @@ fn without_spaces(name: Str) -> Text { name.replace(" ", "") }
 test "a caller can bring a comparison" {
   expect Comparison.by_key(without_spaces).equates("a b", "ab")
 }
+
+test "accents may come in either order, but a character that only looks alike is another" {
+  comparison = each(Comparison.normalized, :ignore_case)
+  expect comparison.equates("α\u{345}\u{301}", "α\u{301}\u{345}")
+  expect not comparison.equates("m²", "m2")
+}

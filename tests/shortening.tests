@@ -1,6 +1,7 @@
-import copynames { CannotName, Limit, Rules, name_copies, name_copy, split_all }
+import copynames { CannotName, Limit, Rules, name_copies, name_copy, split, split_all }
 
 import ../languages
+import ../patterns { Pattern }
 
 fn within(limit: Limit) -> Rules {
   Rules { pattern: languages.pattern(:english), limit, comparison: :ignore_case }
@@ -50,11 +51,13 @@ test "a character that a person sees is never cut in two" {
 
 test "a number is dropped whole, unless it begins the base" {
   expect name_copy("Budget 2024", [], within(:bytes(each(11..=15)))) == "Budget copy"
+  expect name_copy("Plan2024", [], within(:bytes(10))) == "Plan copy"
   expect name_copy("1234567890", [], within(:bytes(9))) == "1234 copy"
 }
 
 test "a cut leaves no separator or marker at the end of the base" {
   expect name_copy("Plan - final", [], within(:bytes(12))) == "Plan copy"
+  expect name_copy("Plan, final", [], within(:bytes(10))) == "Plan copy"
   expect name_copy("Plan copy notes", [], within(:bytes(14))) == "Plan cop copy"
 }
 
@@ -68,6 +71,7 @@ test "a cut doesn't leave a marker before a dotted word that would join the exte
   expect name_copy(name, [], rules) == "Copy of Plan cop.srt"
   expect name_copy(name, [], Rules { ..rules, limit: :bytes(20), has_extensions: false })
     == "Copy of Plan copy.en"
+  expect name_copy("Plan 2024.en notes.srt", [], rules) == "Copy of Plan 2024.en.srt"
   expect name_copy(name, [], within(:bytes(21))) == "Plan copy.en copy.srt"
 }
 
@@ -75,6 +79,7 @@ test "a cut doesn't give a name an extension" {
   rules = Rules { ..within(:bytes(15)), pattern: languages.pattern(:english, :phrase) }
   expect name_copy("run.exe notes", [], rules) == "Copy of run"
   expect name_copy("a.bc.def.x", [], rules) == "Copy of a.bc.x"
+  expect name_copy("run.exe notes", [], within(:bytes(12))) == "run.exe copy"
 }
 
 test "a cut doesn't give an extension to the one name in a family that has none" {
@@ -102,6 +107,32 @@ test "a shortened copy's bare number is at most one more than the number of name
 
 test "where copies get a word, a bare number isn't taken for a shortened copy's" {
   expect name_copy("Budget 2", ["Budget 20240101"], within(:bytes(15))) == "Budget 2 copy"
+}
+
+test "a sibling that needs no shortening doesn't make a copy of a shorter name" {
+  rules = Rules { ..within(:bytes(255)), pattern: languages.bare_number }
+  expect name_copy("Photo 2", ["Photos"], rules) == "Photo 2 2"
+}
+
+test "where copies get brackets, only a large number is taken for a shortened copy's" {
+  rules = Rules { ..within(:bytes(12)), pattern: languages.number_in_brackets }
+  expect name_copy("Budget 2", ["Budget 20240101"], rules) == "Budget 2 (1)"
+  others = List.filled_by(1000, at => "x{at}")
+  expect split("Quart (1000)", others + ["Quarterly"], rules).base == "Quart"
+}
+
+test "a shortened copy is known whichever marker it was shortened for" {
+  bare = Rules { ..within(:bytes(9)), pattern: languages.bare_number }
+  others = List.filled_by(100, at => "x{at}")
+  expect split("Quart 100", others + ["Quarterly"], bare).base == "Quart"
+
+  in_front = Rules { ..bare, pattern: Pattern.numbered("<n> <base>") }
+  expect name_copy("run.exe notes", [], in_front) == "2 run"
+  expect name_copy("2 run", ["run.exe notes"], in_front) == "3 run"
+
+  labeled = Rules { ..within(:bytes(12)), pattern: Pattern("<base> (again)", "<base> #<n>") }
+  expect name_copies(["Quarterly", "Quarterly"], [], labeled) == ["Quar (again)", "Quar #2"]
+  expect split("Quar #2", ["Quarterly"], labeled).base == "Quar"
 }
 
 test "copies whose bare numbers differ in length still share a base" {

@@ -1,7 +1,7 @@
 import copynames { Parts, Rules, split, split_all }
 
 import ../languages
-import ../patterns { Marker }
+import ../patterns { Marker, Pattern }
 
 const rules = Rules {
   pattern: languages.pattern(:english),
@@ -16,6 +16,7 @@ test "a name is split into its base, its marker and its extension" {
   marker = Marker { before: "Copy of ", after: " - Kopie (2)" }
   expect parts == Parts { base: "Budget 2024", marker, extension: ".tar.gz" }
   expect parts.is_copy() and not split("Budget 2024.xlsx", [], rules).is_copy()
+  expect split(each("Copy of Plan", "Plan copy"), [], rules).is_copy()
 }
 
 test "a bare number counts copies when its original is beside it" {
@@ -74,6 +75,17 @@ test "dotted words join the extension after another name's stem, or after a mark
   expect split("The.Long.Name.Of.It.mkv", ["The.txt"], rules).extension == ".mkv"
   expect split("Plan copy .env.txt", [], rules).extension == ".txt"
   expect split("Copy of .env.old.txt", ["Copy of "], rules).extension == ".txt"
+}
+
+test "up to three dotted words join the extension, after any language's marker" {
+  expect base_of("Code.tar.gz.sha256.asc", ["Code.txt"]) == "Code"
+  expect base_of("Film - Kopie.en.srt", []) == "Film"
+}
+
+test "no dotted word joins the extension if it's a marker, or if there are no extensions" {
+  dotted = Rules { ..rules, pattern: Pattern("<base>.bak", "<base>.bak<n>") }
+  expect split("Film.bak.bak2.en.srt", [], dotted).extension == ".en.srt"
+  expect split("Film.en", ["Film"], Rules { ..rules, has_extensions: false }).base == "Film.en"
 }
 
 test "a marker in front doesn't hide the stem that a longer extension follows" {
