@@ -109,6 +109,13 @@ test "where copies get a word, a bare number isn't taken for a shortened copy's"
   expect name_copy("Budget 2", ["Budget 20240101"], within(:bytes(15))) == "Budget 2 copy"
 }
 
+test "a year is only taken for a shortened copy's number among that many names" {
+  rules = Rules { ..within(:bytes(16)), pattern: languages.bare_number }
+  in_use = List.filled_by(2021, at => "x{at}") + ["Budget 20240101"]
+  expect name_copy("Budget 2024", in_use[1..], rules) == "Budget 2024 2"
+  expect name_copy("Budget 2024", in_use, rules) == "Budget 2"
+}
+
 test "a sibling that needs no shortening doesn't make a copy of a shorter name" {
   rules = Rules { ..within(:bytes(255)), pattern: languages.bare_number }
   expect name_copy("Photo 2", ["Photos"], rules) == "Photo 2 2"
@@ -124,7 +131,8 @@ test "where copies get brackets, only a large number is taken for a shortened co
 test "a shortened copy is known whichever marker it was shortened for" {
   bare = Rules { ..within(:bytes(9)), pattern: languages.bare_number }
   others = List.filled_by(100, at => "x{at}")
-  expect split("Quart 100", others + ["Quarterly"], bare).base == "Quart"
+  expect split("Quart 100", others + ["Quarterly.html"], Rules { ..bare, limit: :bytes(14) }).base
+    == "Quart"
 
   in_front = Rules { ..bare, pattern: Pattern.numbered("<n> <base>") }
   expect name_copy("run.exe notes", [], in_front) == "2 run"
