@@ -1,7 +1,7 @@
 # Notes
 
 ## Open questions
-- **Can "Budget 2024" ever be a copy of "Budget"?** The spec says never to produce "Budget 2025", and also to go by the siblings. Here the siblings decide, so it takes "Budget" and over a thousand numbered copies of it before 2024 is read as a count.
+- **Can "Budget 2024" ever be a copy of "Budget"?** The spec says never to produce "Budget 2025", and also to go by the siblings. Here the siblings decide, so it takes "Budget" and over a thousand numbered copies of it before 2024 is read as a count. But where new names get bare numbers, or brackets, it's enough that the place has 2,023 names of any kind, one of which would be shortened to "Budget". The copy then loses the year and gets the lowest free number, as in "Budget 2". Should that take nearer evidence?
 - **Is a number after a copy word ever part of the name?** Here it isn't, so "Marketing copy 2024" is a copy of "Marketing". Reading it the other way would let labels pile up.
 
 ## What must always hold
@@ -18,15 +18,16 @@ Reading a name:
 - A name that only looks like a copy, such as "Hard copy", is read as one. A marker is never the whole name.
 - A number without a word is never a marker if it's 0, has a leading zero, or isn't in ASCII digits.
 - Evidence ignores extensions, and a labeled copy such as "Photo copy" stands in for its original.
-- If new names are written with bare numbers, a number also counts copies when its base is what a sibling's would be shortened to, and it's at most one more than the number of names.
+- If new names are written with bare numbers, or in brackets among 999 names or more, a number also counts copies when its base is what a sibling's or its own name's would be shortened to, and it's at most one more than the number of names.
 - An extension is a last dot and an ASCII word with a letter in it. "v1.2" and ".gitignore" have none.
-- Up to three more dotted words join the extension if they follow a marker or a sibling's stem, as in "Film.en.srt" beside "Film.mkv".
+- Up to three more dotted words join the extension if they follow a marker or a sibling's stem, as in "Film.en.srt" beside "Film.mkv". Of several siblings' stems, the shortest counts.
 - A name is read afresh in each call, so new siblings can change how it's read. A copy isn't always read back as it was made, either: "Plan - copy" made from "Plan -" is a copy of "Plan", and "Copy of Film.en.srt" with no "Film" beside it has the base "Film.en".
+- Markers are only looked for at the ends of a stem. One in the middle of a base stays, so under a marker in front, "Plan copy.txt - Copy" gives "Copy of Plan copy.txt". It comes off when that's copied in turn.
 
 Naming a copy:
 - A copy always gets a marker, even where its source's name is free, and it's in the caller's pattern whatever the source's was.
 - It gets the lowest free number, which may be below its source's. A number is taken if any name has that stem, whatever its extension, so that a copy never adopts a stranger's companion.
 - Sources whose bases are equal under the comparison all get the first one's spelling.
-- A base is cut at its end, between graphemes, and keeps at least one. Where it can, the cut doesn't split a number or leave a separator at the end. It never leaves what looks like a marker, or gives an extension to a name that had none.
+- A base is cut at its end, between graphemes, and keeps at least one. Where it can, the cut doesn't split a number or leave a separator at the end, though it may leave a bracket open, as in "Budget (1850 copy". It never leaves what looks like a marker, or gives an extension to a name that had none.
 - When a longer number forces a shorter base, the numbers go on and don't start over.
 - A template whose number touches the base or another digit is refused, since "Budget 20242" couldn't be read back.

@@ -34,7 +34,7 @@ demo/main.stet is a longer program.
 
 The first three fail with `CannotName` if a source's name is empty, if the limit leaves no room for a base, or if your own comparison can't tell the new names apart. Then the whole batch fails.
 
-The package keeps nothing between calls and touches no files. Add the new names to `in_use` before the next call, and if others may write to the same place, create each copy in a way that fails if its name exists. Each call reads all of `in_use`, so prefer one batch to many calls: 100,000 files take under two seconds, or about five if all have to be shortened. One name's cost can grow with the square of its length, so refuse untrusted names that are many kilobytes long.
+The package keeps nothing between calls and touches no files. Add the new names to `in_use` before the next call, and if others may write to the same place, create each copy in a way that fails if its name exists. Each call reads all of `in_use`, so prefer one batch to many calls: 100,000 files take about two seconds, or about five if all have to be shortened. One name's cost can grow with the square of its length, so refuse untrusted names that are many kilobytes long.
 
 ## Rules
 | Field | What it says |
@@ -63,15 +63,27 @@ The package keeps nothing between calls and touches no files. Add the new names 
 A number that comes with a word, as in "Plan copy 7", always does, and so does one under 1000 in brackets. Any other counts copies only if the original is among the siblings, and so are more than half of the numbers up to it. "Photo 2" beside "Photo" is a copy. "Apollo 13" beside "Apollo" isn't, and nor is "Chapter 2" beside "Chapter 1". NOTES.md has the finer rules.
 
 ## What's proved
-For any names and rules, if a batch is named:
+For any names and rules, if a batch is named, whether by `name_copy`, `name_copies` or `plan_copies`:
 - No new name equals one in use, a source or another new name, under your comparison. The search avoids them, and this rule is also checked on every call.
 - No new name exceeds the limit.
-- Each new name is a base, one whole marker of your pattern, and its source's whole extension. That base is the start of the source's base, as the source or one with an equal base spells it.
+- Each new name is a base that isn't empty, one whole marker of your pattern, and its source's whole extension. That base is the start of the source's base, as the source or one with an equal base spells it. The marker's number isn't below the pattern's first.
+- Markers don't stack: at the ends of the new base there's no marker that the package is certain of, which is one with a word or a small number in brackets.
+- The base is whole, and the number is the lowest whose stem and names no old or new name has taken. The one exception is when the whole base would make a name too long, with a number that the items with that base need. So "Budget" gets 2025 only after every lower number.
 - Sources that share a base get copies that share one.
-- The parts of a split name spell that name.
+- Companions get one marker, and so one number. They're the sources with an equal base and stem that have been listed equally often before.
+- No copy has the stem of a name in use, so it doesn't become a companion of one.
 
-Those proofs take the split of each source as it's found, and say nothing of when a batch is refused. These are only tested, by examples and by random histories of copying:
-- Where a name is split: finding markers and extensions, and judging numbers. So that markers don't stack, and that "Budget 2024" keeps its year, are tested and not proved.
-- That companions get the same number, that it's the lowest that's free, and where a base is cut.
-- That a batch is refused for lack of room only if one character of a base is too much, and that no call panics or runs forever.
-- What each limit counts, what each comparison overlooks, and the text of each pattern's markers.
+Of every split, including a source's:
+- The parts spell the name, and only an empty name has an empty base.
+- A number without a word is certain to be a marker only if it's under 1000. One that isn't certain comes off if the names really have its original and more than half of the numbers up to it. Otherwise it stays in the base, as in "Budget 2024". The exception is for shortened copies: if there's a limit, and your pattern writes numbers that aren't certain, one that's at most one more than the number of names may come off too.
+
+Every call ends, provided that your own comparison does. A refusal names one of the sources, blames an empty name exactly when there is one, and never blames the room if there's no limit.
+
+### Where the proofs stop
+The proofs are about the markers, numbers and extensions that are found in a name. **Finding them is only tested.** So is what each limit counts, what each comparison overlooks, and the text of each pattern's markers. These are only tested too:
+- Where a base that has to be cut is cut, that the cut leaves no bare number or false extension at its end, and that its number is then the lowest that's free.
+- That a shortened copy with a bare number is known as a copy, and that a new name is read back as it was made. NOTES.md has cases where it isn't.
+- That copies in one batch that aren't companions get different stems.
+- That a batch is named whenever it can be, and that no call panics.
+
+Besides examples, the tests run random histories of copying. Those in tests/model.tests compare every new name with a plain model's, which knows how each name was built and never reads one. Those in copynames.tests use more ambiguous names, and check the rules.
