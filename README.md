@@ -68,7 +68,7 @@ For any names and rules, if a batch is named, whether by `name_copy`, `name_copi
 - No new name exceeds the limit.
 - Each new name is a base that isn't empty, one whole marker of your pattern, and its source's whole extension. That base is the start of the source's base, as the source or one with an equal base spells it. The marker's number isn't below the pattern's first.
 - Markers don't stack: at the ends of the new base there's no marker that the package is certain of, which is one with a word or a small number in brackets.
-- The base is whole, and the number is the lowest whose stem and names no old or new name has taken. The one exception is when the whole base would make a name too long, with a number that the items with that base need. So "Budget" gets 2025 only after every lower number.
+- The base is whole, and the number is the lowest whose stem and names no old or new name has taken. The one exception is when the whole base would make a name too long, with a number that the items with that base need. Short of that, a copy gets 2025 only after every lower number, whatever its source's was.
 - Sources that share a base get copies that share one.
 - Companions get one marker, and so one number. They're the sources with an equal base and stem that have been listed equally often before.
 - No copy has the stem of a name in use, so it doesn't become a companion of one.
