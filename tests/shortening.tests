@@ -156,3 +156,11 @@ test "a comparison that only looks as far as the limit is enough" {
   rules = Rules { ..within(:bytes(12)), comparison: :by_key(first_twelve) }
   expect name_copy("Quarterly report", [], rules) == "Quarter copy"
 }
+
+test "a cut doesn't count up the number of a series" {
+  rules = Rules { ..within(:bytes(12)), pattern: languages.bare_number }
+  budgets = List.filled_by(2024, at => "Budget {at + 1}")
+  expect name_copy("Budget 2024", budgets, rules) == "Budge 2"
+  expect name_copy("Regional sales forecast week 1", [], Rules { ..rules, limit: :utf16_units(31) })
+    == "Regional sales forecast wee 2"
+}
