@@ -1,0 +1,37 @@
+// Copies the items of a numbered series under every limit that matters. A series has no original,
+// so its numbers belong to its names. The copies are judged by their text alone.
+
+import copynames { Rules, name_copies }
+
+import ../patterns { Pattern }
+
+fn item(template: Str, title: Str, number: Int) -> Text {
+  template.replace("<base>", title).replace("<n>", "{number}")
+}
+
+test "a copy never passes for another item of its series" {
+  (template, first) = each(
+    ("<base> <n>", 1),
+    ("<base> <n>", 2024),
+    ("<base>_<n>", 1),
+    ("<base> - <n>", 1),
+    ("<base> #<n>", 1),
+    ("<base> (<n>)", 1850),
+  )
+
+  pattern = each(Pattern.numbered(template), Pattern("<base> (b)", template))
+  title = each("Week", "2024", "報告")
+  ending = each("", " end")
+  series = List.filled_by(12, at => item(template, title, first + at) + ending)
+  others = Set.of(List.filled_by(40, number => item(template, title, number)))
+  for most in 5..series[11].size + 7 {
+    rules = Rules { pattern, limit: :bytes(most), comparison: :exact }
+    copies = name_copies(List.filled_by(12, _ => series[11]) + series[..2], series, rules) catch e {
+      expect e.reason == :no_room and most < item(template, title.first_chars(1), 10).size
+        or most < "{title.first_chars(1)} (b)".size
+      continue
+    }
+
+    expect not copies.any(name => others.has(name))
+  }
+}
