@@ -29,5 +29,6 @@ Naming a copy:
 - It gets the lowest free number, which may be below its source's. A number is taken if any name has that stem, whatever its extension, so that a copy never adopts a stranger's companion.
 - Sources whose bases are equal under the comparison all get the first one's spelling.
 - A base is cut at its end, between graphemes, and keeps at least one. Where it can, the cut doesn't split a number or leave a separator at the end, though it may leave a bracket open, as in "Budget (1850 copy". It never leaves what looks like a marker, or gives an extension to a name that had none.
+- A copy's number that has no word never takes the place of the name's own, so "Week 12" is cut to "Wee 2" and not to "Week 13". If there's no other cut, the copy is refused.
 - When a longer number forces a shorter base, the numbers go on and don't start over.
 - A template whose number touches the base or another digit is refused, since "Budget 20242" couldn't be read back.

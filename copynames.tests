@@ -170,15 +170,27 @@ fn check_reading(batch: [Duplicate], folder: [Text], rules: Rules) {
   }
 }
 
-// A batch is only refused if one character of a base is too much beside a marker that it could
-// need.
+// A base keeps one character. If a number follows that in the place of the copy's own, it has to be
+// kept too, along with enough that it doesn't look like a marker.
+fn shortest_base(base: Str, rules: Rules) -> Str {
+  from base
+
+  first = unicode.first_graphemes(base, 1)
+  lead = rules.pattern.marker(2).after.cut('2').0
+  rest = base[first.size..].strip_prefix(lead) else return first
+  if lead is not " " | " (" | "_" | " #" or rest.get(0) is not some('0'..='9') { return first }
+  (numbers, more) = unicode.split_prefix_where(rest, c => c is '0'..='9' | ' ' | '-' | '_' | ')')
+  base[..first.size + lead.size + numbers.size + unicode.first_graphemes(more, 1).size]
+}
+
+// A batch is only refused if the shortest base is too much beside a marker that it could need.
 fn check_refusal(refusal: CannotName, sources: [Text], folder: [Text], rules: Rules) {
   expect refusal.reason == :no_room and sources.has(refusal.source)
   source = split(refusal.source, folder, rules)
   first = split_all(sources + folder, rules)
       .first_where(other => are_same(other.base, source.base, rules))
     else source
-  shortest = Parts { ..source, base: unicode.first_graphemes(first.base, 1) }
+  shortest = Parts { ..source, base: shortest_base(first.base, rules) }
   expect [1, folder.size + sources.size + 1].any(number => {
     not fits(Parts { ..shortest, marker: rules.pattern.marker(number) }.name(), rules)
   })

@@ -222,7 +222,7 @@ fn consume(edit text: Str, edge: Edge, tokens: [Token], edit digits: Str) -> Boo
 }
 
 // Programs and their versions differ in a marker's case, and in their kinds of dash and space.
-fn loosened(c: Char) -> Char {
+pub fn loosened(c: Char) -> Char {
   match c {
     '–' | '—' => '-'
     '\u{a0}' | '\u{3000}' => ' '

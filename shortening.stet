@@ -3,8 +3,9 @@
 import unicode
 
 import ./extensions
-import ./markers { Recognizer }
+import ./markers { Recognizer, loosened }
 import ./parts { Parts }
+import ./patterns { Pattern }
 import ./rules { Rules }
 
 // Returns the best start of the base with which the name would fit, or none if there isn't one.
@@ -21,6 +22,7 @@ pub fn shorter_base(parts: Parts, ends_name: Bool, rules: Rules, recognizer: Rec
 
   base = parts.base[..]
   ends_stem = parts.marker.after.is_empty()
+  lead = lead_of_number(rules.pattern)
   cuts = cuts_of(base)
   fitting =
     cuts.partition_point(cut => rules.limit.allows(Parts { ..parts, base: base[..cut] }.name()))
@@ -29,6 +31,7 @@ pub fn shorter_base(parts: Parts, ends_name: Bool, rules: Rules, recognizer: Rec
     kept = base[..cut]
     is_tidy_cut = is_tidy(kept, base[cut..])
     if (is_tidy_cut or untidy is none)
+        and not is_before_number(base, cut, lead)
         and not misleads(kept, ends_stem, ends_name, rules, recognizer) {
       if is_tidy_cut { return kept }
       untidy = kept
@@ -49,6 +52,23 @@ fn cuts_of(base: Str) -> List<Size> {
   }
 
   cuts
+}
+
+// Returns what the pattern writes between a base and its number, such as " " or " (". It's empty if
+// the number comes with a word, or isn't after the base.
+fn lead_of_number(pattern: Pattern) -> List<Char> {
+  after = pattern.marker(2).after
+  (lead, number) = unicode.split_prefix_where(after, c => not c.is_digit())
+  if number.is_empty() or after.char_list().any(unicode.is_letter) { return [] }
+  lead.char_list().map(loosened)
+}
+
+// Whether the copy's number would stand in place of one of the name's own. "Week 12" cut to "Week"
+// would come out as "Week 13".
+fn is_before_number(base: Str, cut: Size, lead: [Char]) -> Bool {
+  (gap, rest) = unicode.split_prefix_where(base[cut..], c => lead.has(loosened(c)))
+  var before = base[..cut + gap.size]
+  rest.get(0) is some('0'..='9') and before.next_back().map(loosened) == lead.last()
 }
 
 // "Plan copy notes" cut to "Plan copy" would be given a second marker, and "Copy of run.exe notes"

@@ -119,8 +119,23 @@ fn Folder.numbers(self, family: [Item], base: Str, lowest: Int) -> List<Int> {
 // Returns the longest start of the base that saves enough bytes and ends well.
 fn Folder.cut(self, base: Str, excess: Int) -> Text? {
   var kept = copy base
-  while kept.size > base.size - excess or not ends_well(kept) { _ = try kept.pop() }
+  while kept.size > base.size - excess or not ends_well(kept) or @style.renumbers(base, kept) {
+    _ = try kept.pop()
+  }
+
   kept
+}
+
+// Whether a copy of `kept` with only a number would have it where `base` has one of its own.
+fn Style.renumbers(self, base: Str, kept: Str) -> Bool {
+  lead = match self {
+    :brackets => " ("
+    :bare => " "
+    :underscore => "_"
+    else => return false
+  }
+
+  base.strip_prefix(kept + lead) is some(rest) and rest.get(0) is some('0'..='9')
 }
 
 // In the bases below, any other cut splits a number, or leaves a separator or a possible marker.

@@ -90,28 +90,28 @@ test "a cut doesn't give an extension to the one name in a family that has none"
 
 test "a shortened copy with a bare number is still known as a copy" {
   rules = Rules { ..within(:bytes(15)), pattern: languages.bare_number }
-  expect name_copy("Budget 20240101", [], rules) == "Budget 2"
-  expect name_copy("Budget 2", ["Budget 20240101"], rules) == "Budget 3"
-  expect name_copy("Budget 2024", ["Budget 20240101"], rules) == "Budget 2024 2"
+  expect name_copy("Budget_20240101", [], rules) == "Budget 2"
+  expect name_copy("Budget 2", ["Budget_20240101"], rules) == "Budget 3"
+  expect name_copy("Budget 2024", ["Budget_20240101"], rules) == "Budget 2024 2"
 }
 
 test "a shortened copy's bare number is at most one more than the number of names" {
   rules = Rules { ..within(:bytes(15)), pattern: languages.bare_number }
-  expect name_copy("Apollo 3", ["Apollo 20240101"], rules) == "Apollo 2"
-  expect name_copy("Apollo 4", ["Apollo 20240101"], rules) == "Apollo 4 2"
-  expect name_copy("Apollo 13", ["Apollo 20240101"], rules) == "Apollo 13 2"
+  expect name_copy("Apollo 3", ["Apollo_20240101"], rules) == "Apollo 2"
+  expect name_copy("Apollo 4", ["Apollo_20240101"], rules) == "Apollo 4 2"
+  expect name_copy("Apollo 13", ["Apollo_20240101"], rules) == "Apollo 13 2"
 
   // A name that's listed twice is still one name.
-  expect name_copy("Apollo 4", ["Apollo 20240101", "Apollo 4"], rules) == "Apollo 4 2"
+  expect name_copy("Apollo 4", ["Apollo_20240101", "Apollo 4"], rules) == "Apollo 4 2"
 }
 
 test "where copies get a word, a bare number isn't taken for a shortened copy's" {
-  expect name_copy("Budget 2", ["Budget 20240101"], within(:bytes(15))) == "Budget 2 copy"
+  expect name_copy("Budget 2", ["Budget_20240101"], within(:bytes(15))) == "Budget 2 copy"
 }
 
 test "a year is only taken for a shortened copy's number among that many names" {
   rules = Rules { ..within(:bytes(16)), pattern: languages.bare_number }
-  in_use = List.filled_by(2021, at => "x{at}") + ["Budget 20240101"]
+  in_use = List.filled_by(2021, at => "x{at}") + ["Budget_20240101"]
   expect name_copy("Budget 2024", in_use[1..], rules) == "Budget 2024 2"
   expect name_copy("Budget 2024", in_use, rules) == "Budget 2"
 }
@@ -123,7 +123,7 @@ test "a sibling that needs no shortening doesn't make a copy of a shorter name" 
 
 test "where copies get brackets, only a large number is taken for a shortened copy's" {
   rules = Rules { ..within(:bytes(12)), pattern: languages.number_in_brackets }
-  expect name_copy("Budget 2", ["Budget 20240101"], rules) == "Budget 2 (1)"
+  expect name_copy("Budget 2", ["Budget_20240101"], rules) == "Budget 2 (1)"
   others = List.filled_by(1000, at => "x{at}")
   expect split("Quart (1000)", others + ["Quarterly"], rules).base == "Quart"
 }
@@ -163,4 +163,15 @@ test "a cut doesn't count up the number of a series" {
   expect name_copy("Budget 2024", budgets, rules) == "Budge 2"
   expect name_copy("Regional sales forecast week 1", [], Rules { ..rules, limit: :utf16_units(31) })
     == "Regional sales forecast wee 2"
+}
+
+test "a copy is refused if its number could only stand in place of the name's own" {
+  rules = Rules { ..within(:bytes(4)), pattern: languages.bare_number }
+  expect name_copy("A 12", [], rules) fails CannotName { reason: :no_room, .. }
+  expect name_copy("A_12", [], rules) == "A 2"
+}
+
+test "a name's own number keeps its place after another kind of space, or more than one" {
+  rules = Rules { ..within(:bytes(9)), pattern: languages.bare_number }
+  expect name_copy(each("Week\u{a0}12", "Week  12"), [], rules) == "Wee 2"
 }
