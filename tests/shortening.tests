@@ -175,3 +175,9 @@ test "a name's own number keeps its place after another kind of space, or more t
   rules = Rules { ..within(:bytes(9)), pattern: languages.bare_number }
   expect name_copy(each("Week\u{a0}12", "Week  12"), [], rules) == "Wee 2"
 }
+
+test "a number that the pattern wouldn't write isn't taken for a shortened copy's" {
+  rules = Rules { ..within(:bytes(12)), pattern: Pattern.numbered("<base>_<n>") }
+  chapters = List.filled_by(12, at => "Chapter {at + 1}")
+  expect name_copy("Chapter 3", chapters, rules) == "Chapter 3_2"
+}
