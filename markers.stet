@@ -10,7 +10,9 @@ const doubtful_in_brackets = 1000
 pub type Recognizer { forms: List<Form> }
 
 // A template that's ready for matching. Each side is listed from the stem's edge inward.
-type Form { before: List<Token>, after: List<Token>, kind: Kind } where before.size + after.size > 0
+type Form { before: List<Token>, after: List<Token>, kind: Kind, is_own: Bool }
+  where before.size + after.size > 0
+
 type Token = char(Char) | digits
 type Edge = front | back
 
@@ -20,18 +22,21 @@ type Kind = labeled | bracketed | bare
 
 // One way to read a text as a marker around `inner`, which starts at the byte `start`.
 // `number` is set if the marker is only a number, and then it may belong to the name.
-pub data Layer { inner: Str, start: Size, number: Int?, is_certain: Bool }
+// `is_own` says that it's in the pattern that new names are written in.
+pub data Layer { inner: Str, start: Size, number: Int?, is_certain: Bool, is_own: Bool }
 
-// Where two markers overlap in a text, the one whose pattern is listed first is preferred.
+// The first pattern is the one that new names are written in. Where two markers overlap in a text,
+// the one whose pattern is listed earlier is preferred.
 pub fn Recognizer.new(patterns: [Pattern]) -> Recognizer {
   var forms = Set<Form>()
-  for pattern in patterns {
+  for at, pattern in patterns {
+    is_own = at == 0
     for template in pattern.templates() {
-      forms.add(form_of(template, as_written))
+      forms.add(form_of(template, is_own, as_written))
 
       // Some file systems store "cópia" with its accent as a separate character.
-      forms.add(form_of(template, unicode.nfc))
-      forms.add(form_of(template, unicode.nfd))
+      forms.add(form_of(template, is_own, unicode.nfc))
+      forms.add(form_of(template, is_own, unicode.nfd))
     }
   }
 
@@ -178,13 +183,14 @@ fn Form.read(self, text: Str) -> Layer? {
   start = text.size - inner.size
   if not consume(edit inner, :back, @after, edit digits) or inner.is_empty() { return none }
   if @kind is :labeled {
-    return Layer { inner, start, number: none, is_certain: true }
+    return Layer { inner, start, number: none, is_certain: true, is_own: @is_own }
   }
 
   // No pattern writes a leading zero, so "Agent 007" is a name.
   if digits.starts_with("0") { return none }
   number = try digits.to_int()
-  Layer { inner, start, number, is_certain: @kind is :bracketed and number < doubtful_in_brackets }
+  is_certain = @kind is :bracketed and number < doubtful_in_brackets
+  Layer { inner, start, number, is_certain, is_own: @is_own }
 }
 
 // Removes `tokens` from one edge of `text`, or returns false if they aren't there.
@@ -232,10 +238,10 @@ pub fn loosened(c: Char) -> Char {
 
 fn as_written(text: Str) -> Text { text }
 
-fn form_of(template: Template, normalize: fn(Str) -> Text) -> Form {
+fn form_of(template: Template, is_own: Bool, normalize: fn(Str) -> Text) -> Form {
   before = tokens_of(template.before, normalize)
   after = tokens_of(template.after, normalize)
-  Form { kind: kind_of(before + after), before, after: after.reversed() }
+  Form { kind: kind_of(before + after), before, after: after.reversed(), is_own }
 }
 
 fn tokens_of(pieces: [Piece], normalize: fn(Str) -> Text) -> List<Token> {

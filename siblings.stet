@@ -123,10 +123,11 @@ pub spec fn is_in_run(layer: Layer, names: [Text], stems: Stems) -> Bool {
   layer.number is some(number) and run_leads_to(stems.core_key(layer.inner), number, names, stems)
 }
 
-// A shortened copy has no original with its base, but its number is at most one more than the
-// number of names.
+// A shortened copy has no original with its base, but its marker is in the caller's pattern, and
+// its number is at most one more than the number of names.
 pub spec fn may_be_shortened(layer: Layer, names: [Text], stems: Stems) -> Bool {
-  layer.number is some(number)
+  layer.is_own
+    and layer.number is some(number)
     and any highest in 1..=names.size + 1 { number <= highest and may_hide_copies(highest, stems) }
 }
 
