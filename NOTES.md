@@ -18,7 +18,7 @@ Reading a name:
 - A name that only looks like a copy, such as "Hard copy", is read as one. A marker is never the whole name.
 - A number without a word is never a marker if it's 0, has a leading zero, or isn't in ASCII digits.
 - Evidence ignores extensions, and a labeled copy such as "Photo copy" stands in for its original.
-- If new names are written with bare numbers, or in brackets among 999 names or more, a number also counts copies when its base is what a sibling's or its own name's would be shortened to, and it's at most one more than the number of names.
+- If new names are written with bare numbers, or in brackets among 999 names or more, a number in that same pattern also counts copies when its base is what a sibling's would be shortened to, and it's at most one more than the number of names.
 - An extension is a last dot and an ASCII word with a letter in it. "v1.2" and ".gitignore" have none.
 - Up to three more dotted words join the extension if they follow a marker or a sibling's stem, as in "Film.en.srt" beside "Film.mkv". Of several siblings' stems, the shortest counts.
 - A name is read afresh in each call, so new siblings can change how it's read. A copy isn't always read back as it was made, either: "Plan - copy" made from "Plan -" is a copy of "Plan", and "Copy of Film.en.srt" with no "Film" beside it has the base "Film.en".

@@ -75,7 +75,7 @@ For any names and rules, if a batch is named, whether by `name_copy`, `name_copi
 
 Of every split, including a source's:
 - The parts spell the name, and only an empty name has an empty base.
-- A number without a word is certain to be a marker only if it's under 1000. One that isn't certain comes off if the names really have its original and more than half of the numbers up to it. Otherwise it stays in the base, as in "Budget 2024". The exception is for shortened copies: if there's a limit, and your pattern writes numbers that aren't certain, one that's at most one more than the number of names may come off too.
+- A number without a word is certain to be a marker only if it's under 1000. One that isn't certain comes off if the names really have its original and more than half of the numbers up to it. Otherwise it stays in the base, as in "Budget 2024". The exception is for shortened copies: if there's a limit, and your pattern writes numbers that aren't certain, one in that pattern may come off too, if it's at most one more than the number of names.
 
 Every call ends, provided that your own comparison does. A refusal names one of the sources, blames an empty name exactly when there is one, and never blames the room if there's no limit.
 

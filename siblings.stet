@@ -60,7 +60,7 @@ fn Siblings.is_count(self, layer: Layer) -> Bool {
 
   number = layer.number else return false
   key = @stems.core_key(layer.inner)
-  (number <= @highest_count and @shortened.has(key)) or @runs.lead_to(key, number)
+  (layer.is_own and number <= @highest_count and @shortened.has(key)) or @runs.lead_to(key, number)
 }
 
 // A shortened copy, such as "Budget 2" of "Budget 20240101", has no original with the same base.
