@@ -118,3 +118,11 @@ test "a comparison that can't see the marker or the extension is reported" {
     reason: :names_look_alike,
   }
 }
+
+test "companions with many dotted words still match" {
+  film: List<Text> = ["Star.Wars.A.New.Hope.mkv", "Star.Wars.A.New.Hope.en.srt"]
+  expect name_copies(film, ["Star.Wars.mkv"], rules)
+    == ["Star.Wars copy.A.New.Hope.mkv", "Star.Wars copy.A.New.Hope.en.srt"]
+  expect name_copies(["Film (1).Final.Cut.HD.mkv", "Film (1).Final.Cut.HD.en.srt"], [], rules)
+    == ["Film copy.Final.Cut.HD.mkv", "Film copy.Final.Cut.HD.en.srt"]
+}
