@@ -1,0 +1,54 @@
+// Copies a file with its companions, whose names add dotted words to its own. The copies are judged
+// by their text alone, since the claims only know companions by the stems that were found.
+
+import copynames { Rules, name_copies, name_copy }
+
+import ../languages
+import ../patterns { Pattern }
+
+const words: List<Text> = ["Star", "Wars", "A", "New", "Hope", "HD"]
+const endings: List<Text> = [".mkv", ".en.srt", ".mkv.md5", ".en.forced.hi.srt"]
+
+fn any_rules() -> Rules {
+  pattern = each(languages.pattern(:english), languages.bare_number, Pattern.numbered("<base>_<n>"))
+  Rules {
+    pattern,
+    limit: :unlimited,
+    comparison: :exact,
+    recognized: languages.patterns_of([:english]),
+  }
+}
+
+// Each bit of `subset` adds a file that's named by some of the first words.
+fn shorter_titles(title: [Text], subset: Int) -> List<Text> {
+  List
+    .filled_by(title.size - 1, at => at)
+    .filter(at => ((subset >> at) & 1) == 1)
+    .map(at => title[..at + 1].join(".") + ".txt")
+}
+
+test "companions match, whatever is beside them and wherever their title has a marker" {
+  rules = any_rules()
+  var title = copy words
+  title[each(0..words.size)].add(each("", " (1)", " 2", "_2"))
+  sources = endings.map(ending => title.join(".") + ending)
+  titles: List<Text> = each(words, title)
+  for subset in 0..32 {
+    copies = name_copies(sources, shorter_titles(titles, subset), rules)
+    stem = copies[0].trim_suffix(".mkv")
+    expect copies == endings.map(ending => stem + ending)
+  }
+}
+
+test "a companion that's copied alone, again and again, has one marker" {
+  rules = any_rules()
+  for subset in 0..32 {
+    var in_use = shorter_titles(words, subset) + endings.map(ending => words.join(".") + ending)
+    for _ in 0..3 {
+      in_use.push(name_copy(in_use[in_use.size - 1], in_use, rules))
+    }
+
+    marker = rules.pattern.marker(rules.pattern.first_number + 2).after
+    expect in_use[in_use.size - 1].replace(marker, "") == words.join(".") + endings[3]
+  }
+}
