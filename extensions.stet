@@ -5,10 +5,6 @@ import ./rules { Rules }
 
 const word_bytes = ascii_set_where(c => c.is_letter() or c.is_digit() or c is '-' | '_' | '+')
 
-// A companion adds only a few words, as "Film.en.forced.srt" and "Code.tar.gz.sha256.asc" do. In a
-// name that has more, the dots stand for spaces.
-const most_inner_words = 3
-
 // Returns `name` without its extension, going by that name alone.
 pub fn plain_stem(name: Str, rules: Rules, recognizer: Recognizer) -> Str {
   from name
@@ -28,12 +24,15 @@ pub fn shorter_stems(stem: Str, recognizer: Recognizer) -> List<Str> {
   from stem
   claim every shorter in result { not shorter.is_empty() and stem.starts_with(shorter) }
 
+  start = base_start(stem, recognizer)
   var stems = List<Str>(), rest = stem
-  for _ in 0..most_inner_words {
+  loop {
+    decreases rest.size
+
     rest = without_last_word(rest) else break
 
     // After a space, a dot begins a word of the base, as in "Notes on .env.txt".
-    if rest.ends_with(" ") or rest.size <= base_start(stem, recognizer) { break }
+    if rest.ends_with(" ") or rest.size <= start { break }
     stems.push(rest)
   }
 

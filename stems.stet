@@ -4,6 +4,10 @@ import ./extensions
 import ./markers { Recognizer }
 import ./rules { Rules }
 
+// A companion adds only a few words, as "Film.en.forced.srt" and "Code.tar.gz.sha256.asc" do. In a
+// name that has more, the dots stand for spaces.
+const most_inner_words = 3
+
 pub type Stems {
   pub readonly rules: Rules,
   pub readonly recognizer: Recognizer,
@@ -41,10 +45,20 @@ pub fn Stems.stem_of(self, name: Str) -> Str {
 
   plain = extensions.plain_stem(name, @rules, @recognizer)
   if plain.size == name.size or @ends_with_marker(plain) { return plain }
-  shorter = extensions.shorter_stems(plain, @recognizer)
-  shorter.first_where(stem => @ends_with_marker(stem))
-    else shorter.last_where(stem => @plain_stems.has(@core_key(stem)))
-    else plain
+
+  var stem = plain, words = 0
+  for shorter in extensions.shorter_stems(plain, @recognizer) {
+    if @ends_with_marker(shorter) { return shorter }
+    words += 1
+
+    // From a sibling's stem, the search goes on just as that sibling's does, so both end alike.
+    if words <= most_inner_words and @plain_stems.has(@core_key(shorter)) {
+      stem = shorter
+      words = 0
+    }
+  }
+
+  stem
 }
 
 fn Stems.ends_with_marker(self, text: Str) -> Bool {

@@ -77,9 +77,10 @@ test "dotted words join the extension after another name's stem, or after a mark
   expect split("Copy of .env.old.txt", ["Copy of "], rules).extension == ".txt"
 }
 
-test "up to three dotted words join the extension, after any language's marker" {
+test "up to three dotted words join the extension after a stem, and any number after a marker" {
   expect base_of("Code.tar.gz.sha256.asc", ["Code.txt"]) == "Code"
   expect base_of("Film - Kopie.en.srt", []) == "Film"
+  expect base_of("Film - Kopie.Final.Cut.HD.en.srt", []) == "Film"
 }
 
 test "no dotted word joins the extension if it's a marker, or if there are no extensions" {
