@@ -126,3 +126,7 @@ test "companions with many dotted words still match" {
   expect name_copies(["Film (1).Final.Cut.HD.mkv", "Film (1).Final.Cut.HD.en.srt"], [], rules)
     == ["Film copy.Final.Cut.HD.mkv", "Film copy.Final.Cut.HD.en.srt"]
 }
+
+test "the start of a version isn't taken for a copy's number" {
+  expect name_copy("Release 1.0rc1.zip", each([], ["Release"]), bare) == "Release 1.0rc1 2.zip"
+}
