@@ -7,7 +7,7 @@ import ../languages
 import ../patterns { Pattern }
 
 const words: List<Text> = ["Star", "Wars", "A", "New", "Hope", "HD"]
-const endings: List<Text> = [".mkv", ".en.srt", ".mkv.md5", ".en.forced.hi.srt"]
+const endings: List<Text> = [".mkv", ".en.srt", ".mkv.md5", ".7z.md5", ".en.forced.hi.srt"]
 
 fn any_rules() -> Rules {
   pattern = each(languages.pattern(:english), languages.bare_number, Pattern.numbered("<base>_<n>"))
@@ -49,6 +49,17 @@ test "a companion that's copied alone, again and again, has one marker" {
     }
 
     marker = rules.pattern.marker(rules.pattern.first_number + 2).after
-    expect in_use[in_use.size - 1].replace(marker, "") == words.join(".") + endings[3]
+    expect in_use[in_use.size - 1].replace(marker, "") == words.join(".") + endings[4]
   }
+}
+
+test "a companion whose words begin with a digit has one marker too" {
+  rules = any_rules()
+  var in_use: List<Text> = ["Clip.3gp", "Clip.3gp.xmp"]
+  for _ in 0..3 {
+    in_use.push(name_copy(in_use[in_use.size - 1], in_use, rules))
+  }
+
+  marker = rules.pattern.marker(rules.pattern.first_number + 2).after
+  expect in_use[in_use.size - 1] == "Clip{marker}.3gp.xmp"
 }

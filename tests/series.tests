@@ -1,7 +1,7 @@
 // Copies the items of a numbered series under every limit that matters. A series has no original,
 // so its numbers belong to its names. The copies are judged by their text alone.
 
-import copynames { Rules, name_copies }
+import copynames { Rules, name_copies, name_copy }
 
 import ../patterns { Pattern }
 
@@ -33,5 +33,18 @@ test "a copy never passes for another item of its series" {
     }
 
     expect not copies.any(name => others.has(name))
+  }
+}
+
+test "a number with a dot in it stays whole, and its copies get one marker" {
+  template = each("<base> <n>", "<base>_<n>", "<base>-<n>", "<base>.<n>")
+  rules = Rules { pattern: Pattern.numbered(template), limit: :unlimited, comparison: :exact }
+  stem = item(template, "Talk", each(1, 2, 10, 2024)) + each(".0rc1", ".30am", ".1a.final", ".5")
+  var in_use: List<Text> = each([], ["Talk.txt"])
+  var name = "{stem}.zip"
+  for number in 2..5 {
+    in_use.push(name)
+    name = name_copy(name, in_use, rules)
+    expect name == item(template, stem, number) + ".zip"
   }
 }
