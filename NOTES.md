@@ -21,6 +21,7 @@ Reading a name:
 - If new names are written with bare numbers, or in brackets among 999 names or more, a number in that same pattern also counts copies when its base is what a sibling's would be shortened to, and it's at most one more than the number of names.
 - An extension is a last dot and an ASCII word with a letter in it. "v1.2" and ".gitignore" have none.
 - More dotted words join the extension if they follow a marker. Up to three do if they follow a sibling's stem, as in "Film.en.srt" beside "Film.mkv", and then so do any that join that sibling's extension.
+- There, a number in the caller's own pattern passes for a marker without evidence, unless a digit follows its dot, as in "Release 1.0rc1.zip". Then a sibling needs that stem, or the same name without the number.
 - A name is read afresh in each call, so new siblings can change how it's read. A copy isn't always read back as it was made, either: "Plan - copy" made from "Plan -" is a copy of "Plan", and "Copy of Film.en.srt" with no "Film" beside it has the base "Film.en".
 - Markers are only looked for at the ends of a stem. One in the middle of a base stays, so under a marker in front, "Plan copy.txt - Copy" gives "Copy of Plan copy.txt". It comes off when that's copied in turn.
 

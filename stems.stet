@@ -48,11 +48,14 @@ pub fn Stems.stem_of(self, name: Str) -> Str {
 
   var stem = plain, words = 0
   for shorter in extensions.shorter_stems(plain, @recognizer) {
-    if @ends_with_marker(shorter) { return shorter }
     words += 1
+    is_sibling = words <= most_inner_words and @plain_stems.has(@core_key(shorter))
+    if @ends_with_marker(shorter) and (is_sibling or not @splits_number(stem, shorter.size)) {
+      return shorter
+    }
 
     // From a sibling's stem, the search goes on just as that sibling's does, so both end alike.
-    if words <= most_inner_words and @plain_stems.has(@core_key(shorter)) {
+    if is_sibling {
       stem = shorter
       words = 0
     }
@@ -63,6 +66,16 @@ pub fn Stems.stem_of(self, name: Str) -> Str {
 
 fn Stems.ends_with_marker(self, text: Str) -> Bool {
   @own.has_marker_at_end(text) or @recognizer.has_certain_marker_at_end(text)
+}
+
+// Whether the dot at this byte is inside a number, as in "Release 1.0rc1", and not after a marker.
+// The one in "Clip 2.3gp" is after a marker if "Clip.3gp" is a sibling's stem.
+fn Stems.splits_number(self, stem: Str, dot: Size) -> Bool {
+  before = stem[..dot]
+  before.bytes.last() is some('0'..='9')
+    and stem.get(dot + 1) is some('0'..='9')
+    and not @recognizer.has_certain_marker_at_end(before)
+    and not @own.layers(before).any(layer => @plain_stems.has(@core_key(layer.inner + stem[dot..])))
 }
 
 // Returns the key of `text` without its certain markers.
