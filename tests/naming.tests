@@ -130,3 +130,10 @@ test "companions with many dotted words still match" {
 test "the start of a version isn't taken for a copy's number" {
   expect name_copy("Release 1.0rc1.zip", each([], ["Release"]), bare) == "Release 1.0rc1 2.zip"
 }
+
+test "a first copy's template that spells out its number is like any other number" {
+  from_one = Rules { ..rules, pattern: Pattern("<base> 1", "<base> <n>") }
+  expect name_copy("Chapter 1", [], from_one) == "Chapter 1 1"
+  from_two = Rules { ..rules, pattern: Pattern("<base> 2", "<base> <n>") }
+  expect name_copies(["Plan", "Plan"], [], from_two) == ["Plan 2", "Plan 3"]
+}
