@@ -48,3 +48,22 @@ test "a number with a dot in it stays whole, and its copies get one marker" {
     expect name == item(template, stem, number) + ".zip"
   }
 }
+
+test "any pattern that's accepted tells its copies apart, and keeps a bare number" {
+  numbered = each("<base> <n>", "<base>_<n>", "<n> <base>", "<base> v<n>")
+  number = each(0, 1, 2, 3, 12)
+  shape = each(numbered, "<base> <n>")
+  first = item(shape, "<base>", number)
+  pattern = Pattern(first, numbered) catch e {
+    expect e.fault == :number_in_first and (shape != numbered or number is not 1 | 2)
+    return
+  }
+
+  rules = Rules { pattern, limit: :unlimited, comparison: :exact }
+  copies = name_copies(List.filled_by(15, _ => "Plan"), [], rules)
+  expect copies[0] == item(shape, "Plan", number)
+  chapter = item(shape, "Chapter", number)
+  if shape != "<base> v<n>" {
+    expect name_copy(chapter, [], rules) == item(shape, chapter, number)
+  }
+}
