@@ -33,3 +33,4 @@ Naming a copy:
 - A copy's number that has no word never takes the place of the name's own, so "Week 12" is cut to "Wee 2" and not to "Week 13". If there's no other cut, the copy is refused.
 - When a longer number forces a shorter base, the numbers go on and don't start over.
 - A template whose number touches the base or another digit is refused, since "Budget 20242" couldn't be read back.
+- A first copy's template that's the numbered one with 1 or 2 filled in just says where the numbers start. One with another number filled in, or with digits and no word, is refused.

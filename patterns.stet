@@ -2,6 +2,8 @@
 
 pub module
 
+import unicode
+
 const base_slot = "<base>"
 const number_slot = "<n>"
 
@@ -21,7 +23,7 @@ pub data BadTemplate { template: Text, fault: Fault }
 pub table Fault    | advice: Str {
   needs_one_base   | "needs exactly one <base>"
   needs_one_number | "needs exactly one <n>"
-  number_in_first  | "is for the first copy, so it can't have <n>"
+  number_in_first  | "is for the first copy, so it can't have <n>, or a number that passes for it"
   no_marker        | "adds nothing to the base"
   number_runs_into | "needs something other than a digit between <n> and what's beside it"
 }
@@ -36,13 +38,36 @@ pub fn Pattern.numbered(template: Str, first_number: FirstNumber = 2) -> Pattern
 }
 
 // Declares a pattern whose first copy has no number, as in "<base> copy" and then
-// "<base> copy <n>". The numbers that are written start at 2.
+// "<base> copy <n>". The numbers that are written start at 2. If `first` is just `numbered` with a
+// 1 or a 2 filled in, it's the same as `Pattern.numbered` from that number.
 pub fn Pattern.new(first: Str, numbered: Str) -> Pattern fails BadTemplate {
   if first.contains(number_slot) {
     fail BadTemplate { template: first, fault: :number_in_first }
   }
 
-  Pattern { first: parse(first), numbered: parse_numbered(numbered), first_number: 1 }
+  pattern = Pattern { first: parse(first), numbered: parse_numbered(numbered), first_number: 1 }
+  match digits_filled_in(first, numbered) {
+    some("1") => Pattern.numbered(numbered, 1)
+    some("2") => Pattern.numbered(numbered, 2)
+
+    // A later copy could get the same marker, or a bare number would pass for a label.
+    none if not is_only_a_number(first) => pattern
+    else => fail BadTemplate { template: first, fault: :number_in_first }
+  }
+}
+
+// Returns the digits that `first` has where `numbered` has <n>, if they differ in nothing else.
+fn digits_filled_in(first: Str, numbered: Str) -> Str? {
+  from first
+
+  (left, right) = numbered.cut_text(number_slot)
+  digits = try (try first.strip_prefix(left)).strip_suffix(try right)
+  if not digits.is_empty() and digits.bytes.all(c => c.is_digit()) { digits } else { none }
+}
+
+fn is_only_a_number(template: Str) -> Bool {
+  marker = template.replace(base_slot, "").char_list()
+  marker.any(c => c.is_digit()) and not marker.any(unicode.is_letter)
 }
 
 // Returns the marker of the copy with this number.
