@@ -29,6 +29,13 @@ test "nor do an en dash, a wide space or a capital that isn't ASCII" {
     == "Plan"
 }
 
+test "nor does any other dash or space" {
+  space = each("\u{2002}", "\u{2009}", "\u{202f}", "\u{205f}")
+  dash = each("\u{2010}", "\u{2011}", "\u{2012}", "\u{2015}", "\u{2212}", "\u{ff0d}")
+  expect core("Plan{space}copy{space}") == "Plan"
+  expect core("Plan {dash} Copy (2)") == "Plan"
+}
+
 test "a template whose accent is separate finds one that isn't" {
   expect Recognizer([Pattern.numbered("<base> co\u{301}pia <n>")]).core("Plan cópia 2") == "Plan"
 }
