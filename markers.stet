@@ -229,9 +229,10 @@ fn consume(edit text: Str, edge: Edge, tokens: [Token], edit digits: Str) -> Boo
 
 // Programs and their versions differ in a marker's case, and in their kinds of dash and space.
 pub fn loosened(c: Char) -> Char {
-  match c {
-    '–' | '—' => '-'
-    '\u{a0}' | '\u{3000}' => ' '
+  match unicode.category(c) {
+    :dash_punctuation => '-'
+    :math_symbol if c == '\u{2212}' => '-'  // the minus sign
+    :space_separator => ' '
     else => unicode.fold_char(c)
   }
 }
