@@ -27,6 +27,7 @@ pub fn shorter_stems(stem: Str, recognizer: Recognizer) -> List<Str> {
   start = base_start(stem, recognizer)
   var stems = List<Str>(), rest = stem
   loop {
+    invariant stem.starts_with(rest)
     decreases rest.size
 
     rest = without_last_word(rest) else break
