@@ -67,8 +67,13 @@ fn lead_of_number(pattern: Pattern) -> List<Char> {
 // would come out as "Week 13".
 fn is_before_number(base: Str, cut: Size, lead: [Char]) -> Bool {
   (gap, rest) = unicode.split_prefix_where(base[cut..], c => lead.has(loosened(c)))
+  if lead.is_empty() or rest.get(0) is not some('0'..='9') { return false }
   var before = base[..cut + gap.size]
-  rest.get(0) is some('0'..='9') and before.next_back().map(loosened) == lead.last()
+  for c in reverse lead {
+    if before.next_back().map(loosened) != c { return false }
+  }
+
+  not before.is_empty()
 }
 
 // "Plan copy notes" cut to "Plan copy" would be given a second marker, and "Copy of run.exe notes"

@@ -181,3 +181,9 @@ test "a number that the pattern wouldn't write isn't taken for a shortened copy'
   chapters = List.filled_by(12, at => "Chapter {at + 1}")
   expect name_copy("Chapter 3", chapters, rules) == "Chapter 3_2"
 }
+
+test "a number that isn't set off as the pattern's is doesn't rule out a cut" {
+  rules = Rules { ..within(:bytes(5)), pattern: languages.number_in_brackets }
+  expect name_copy("(2) 3", [], rules) == "( (1)"
+  expect name_copy("A(1850)", [], rules) == "A (1)"
+}
