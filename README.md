@@ -34,7 +34,7 @@ demo/main.stet is a longer program.
 
 The first three fail with `CannotName` if a source's name is empty, if the limit leaves no room for a base, or if your own comparison can't tell the new names apart. Then the whole batch fails.
 
-The package keeps nothing between calls and touches no files. Add the new names to `in_use` before the next call, and if others may write to the same place, create each copy in a way that fails if its name exists. Each call reads all of `in_use`, so prefer one batch to many calls: 100,000 files take about two seconds, or about five if all have to be shortened. One name's cost can grow with the square of its length, so refuse untrusted names that are many kilobytes long.
+The package keeps nothing between calls and touches no files. Add the new names to `in_use` before the next call, and if others may write to the same place, create each copy in a way that fails if its name exists. Each call reads all of `in_use`, so prefer one batch to many calls: 100,000 files take about two seconds, or about five if all have to be shortened. The exception is thousands of names that are cut to one base but differ in their extensions, or in case: 8,000 take about ten seconds, and twice as many take four times as long. One name's cost can grow with the square of its length, so refuse untrusted names that are many kilobytes long.
 
 ## Rules
 | Field | What it says |
@@ -71,7 +71,7 @@ For any names and rules, if a batch is named, whether by `name_copy`, `name_copi
 - The base is whole, and the number is the lowest whose stem and names no old or new name has taken. The one exception is when the whole base would make a name too long, with a number that the items with that base need. Short of that, a copy gets 2025 only after every lower number, whatever its source's was.
 - Sources that share a base get copies that share one.
 - Companions get one marker, and so one number. They're the sources with an equal base and stem that have been listed equally often before.
-- No copy has the stem of a name in use, so it doesn't become a companion of one.
+- No copy is given the stem of a name in use. So if it's read back as it was made, it isn't a companion of one.
 
 Of every split, including a source's:
 - The parts spell the name, and only an empty name has an empty base.
@@ -81,9 +81,9 @@ Every call ends, provided that your own comparison does. A refusal names one of 
 
 ### Where the proofs stop
 The proofs are about the markers, numbers and extensions that are found in a name. **Finding them is only tested.** So is what each limit counts, what each comparison overlooks, and the text of each pattern's markers. These are only tested too:
-- Where a base that has to be cut is cut, that the cut leaves no bare number or false extension at its end, and that its number is then the lowest that's free.
+- Where a base that has to be cut is cut, that the cut leaves no bare number or false extension at its end, that the copy's number doesn't take the place of the name's own, and that its number is then the lowest that's free.
 - That a shortened copy with a bare number is known as a copy, and that a new name is read back as it was made. NOTES.md has cases where it isn't.
-- That copies in one batch that aren't companions get different stems.
-- That a batch is named whenever it can be, and that no call panics.
+- That a file and its companions are found to have one stem, and that copies in one batch that aren't companions get different stems.
+- That a batch is only refused when it lacks room or names look alike, and that no call panics.
 
-Besides examples, the tests run random histories of copying. Those in tests/model.tests compare every new name with a plain model's, which knows how each name was built and never reads one. Those in copynames.tests use more ambiguous names, and check the rules.
+Besides examples, the tests run random histories of copying. Those in tests/model.tests compare every new name with a plain model's, which knows how each name was built and never reads one. Those in copynames.tests use more ambiguous names, and check the rules. tests/series.tests and tests/companions.tests judge copies of numbered series and of dotted names by their text alone.
