@@ -35,7 +35,7 @@ Naming a copy:
 - It gets the lowest free number, which may be below its source's. A number is taken if any name has that stem, whatever its extension, so that a copy never adopts a stranger's companion.
 - Sources whose bases are equal under the comparison all get the first one's spelling.
 - A base is cut at its end, between graphemes, and keeps at least one. Where it can, the cut doesn't split a number or leave a separator at the end, though it may leave a bracket open, as in "Budget (1850 copy". It never leaves what looks like a marker, or gives an extension to a name that had none.
-- A copy's number that has no word never takes the place of the name's own, so "Week 12" is cut to "Wee 2" and not to "Week 13". If there's no other cut, the copy is refused.
+- A cut never puts a copy's number that has no word in the place of the name's own, so "Week 12" is cut to "Wee 2" and not to "Week 13". If there's no other cut, the copy is refused.
 - When a longer number forces a shorter base, the numbers go on and don't start over. No number is skipped to save room, so a copy is refused if its marker leaves none, even where another number's would.
 - A template whose number touches the base or another digit is refused, since "Budget 20242" couldn't be read back.
 - A first copy's template that's the numbered one with 1 or 2 filled in just says where the numbers start. One with another number filled in, or with digits and no word, is refused.

@@ -63,7 +63,7 @@ fn Siblings.is_count(self, layer: Layer) -> Bool {
   (layer.is_own and number <= @highest_count and @shortened.has(key)) or @runs.lead_to(key, number)
 }
 
-// A shortened copy, such as "Budget 2" of "Budget 20240101", has no original with the same base.
+// A shortened copy, such as "Budget 2" of "Budget forecast", has no original with the same base.
 // Unless its marker speaks for itself, it would be given a second one when it's copied in turn.
 fn Siblings.shortened_bases(self, names: [Text]) -> Set<Text> {
   claim result.is_empty() or may_hide_copies(@highest_count, @stems)
