@@ -187,3 +187,9 @@ test "a number that isn't set off as the pattern's is doesn't rule out a cut" {
   expect name_copy("(2) 3", [], rules) == "( (1)"
   expect name_copy("A(1850)", [], rules) == "A (1)"
 }
+
+test "a name's own number keeps its place, whichever digit it begins with" {
+  rules = Rules { ..within(:bytes(7)), pattern: languages.bare_number }
+  digit = each(0..=9)
+  expect name_copy("Week {digit}1", ["Week {digit}2"], rules) == "Wee 2"
+}
