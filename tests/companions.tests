@@ -63,3 +63,10 @@ test "a companion whose words begin with a digit has one marker too" {
   marker = rules.pattern.marker(rules.pattern.first_number + 2).after
   expect in_use[in_use.size - 1] == "Clip{marker}.3gp.xmp"
 }
+
+test "words that begin with a digit join the extension after a certain marker, with no sibling" {
+  rules = any_rules()
+  old_marker = each(" copy 2", " copy 999", " - Copy 7")
+  marker = rules.pattern.marker(rules.pattern.first_number).after
+  expect name_copy("Clip{old_marker}.3gp.xmp", [], rules) == "Clip{marker}.3gp.xmp"
+}
