@@ -2,7 +2,8 @@
 
 import copynames { Rules, name_copy, split }
 
-import ../languages { Style }
+import ../languages { Language, Style }
+import ../patterns { Pattern }
 
 const rules = Rules {
   pattern: languages.pattern(:english),
@@ -38,4 +39,49 @@ test "a real run goes on past 999" {
 test "a real run goes on where its base gives way to a fourth digit" {
   short = Rules { ..rules, limit: :bytes(17) }
   expect split("Forecas copy 1000", run_up_to(999, "Forecast", short), short).base == "Forecas"
+}
+
+fn under_any_worded_pattern() -> Rules {
+  ready_made = Language.all.flat_map(language => {
+    Style.all.map(style => languages.pattern(language, style))
+  })
+
+  declared = [
+    Pattern.numbered("<base>_v<n>", 1),
+    Pattern("<base>.bak", "<base>.bak<n>"),
+    Pattern("<base> copy", "<base> <n> copy"),
+    Pattern("Draft <base>", "Draft <n> <base>"),
+  ]
+
+  Rules { ..rules, pattern: each(ready_made + declared) }
+}
+
+test "in every pattern, a number from 1000 up comes off just where a run leads to it" {
+  own = under_any_worded_pattern()
+  expect split(marked("Plan", 999, own), [], own).base == "Plan"
+  for number in [1000, 2024, 20240101] {
+    name = marked("Plan", number, own)
+    in_use = run_up_to(3, "Plan", own) + [marked("Plan", number - 1, own), name]
+    expect name_copy(name + ".txt", in_use, own) == marked(name, 1, own) + ".txt"
+    expect name_copy(marked(name, 1, own), in_use, own) == marked(name, 2, own)
+  }
+
+  // With this name itself, 500 numbers are half, and 501 are more.
+  thousandth = marked("Plan", 1000, own)
+  expect split(thousandth, run_up_to(499, "Plan", own), own).base == thousandth
+  expect split(thousandth, run_up_to(500, "Plan", own), own).base == "Plan"
+}
+
+test "no cut puts a copy's marker in the place of a word and a year" {
+  own = Rules { ..rules, pattern: languages.pattern(each(:english, :japanese), each(Style.all)) }
+  name = marked("Marketing", 2024, own)
+  strangers = run_up_to(3, "Marketing", own)
+  for most in marked("M", 2, own).size..name.size + 12 {
+    var in_use = List<Text>()
+    for _ in 0..3 {
+      in_use.push(name_copy(name, in_use, Rules { ..own, limit: :bytes(most) }))
+    }
+
+    expect not in_use.any(made => strangers.has(made))
+  }
 }
