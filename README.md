@@ -60,7 +60,7 @@ The package keeps nothing between calls and touches no files. Add the new names 
 `Pattern` is in `my/copynames/patterns`. The languages are English, German, Dutch, Swedish, French, Spanish, Italian, Portuguese, Russian, Japanese, Chinese and Korean.
 
 ## Which numbers count copies
-A number that comes with a word, as in "Plan copy 7", always does, and so does one under 1000 in brackets. Any other counts copies only if the original is among the siblings, and so are more than half of the numbers up to it. "Photo 2" beside "Photo" is a copy. "Apollo 13" beside "Apollo" isn't, and nor is "Chapter 2" beside "Chapter 1". NOTES.md has the finer rules.
+A number under 1000 always does if it comes with a word, as in "Plan copy 7", or in brackets. Any other counts copies only if the original is among the siblings, and so are more than half of the numbers up to it, in any pattern. Otherwise it stays in the base, with its word, as in "Marketing copy 2024". "Photo 2" beside "Photo" is a copy. "Apollo 13" beside "Apollo" isn't, and nor is "Chapter 2" beside "Chapter 1". NOTES.md has the finer rules.
 
 ## What's proved
 For any names and rules, if a batch is named, whether by `name_copy`, `name_copies` or `plan_copies`:

@@ -140,12 +140,11 @@ fn check_words(duplicate: Duplicate) {
     duplicate.target.base.lower_ascii().starts_with(start)
   })
 
-  // One of these numbers only goes with the old marker if it comes straight after a copy word.
+  // A year never goes with the old marker, and 007 only does straight after a copy word.
   dropped = duplicate.source.marker.after.lower_ascii()
-  for number in [" 2024", " 007", " (1982)"] {
-    labeled = [" copy", " kopie", "のコピー"].sum(word => dropped.count(word + number))
-    expect dropped.count(number) == labeled
-  }
+  expect not dropped.contains("2024") and not dropped.contains("1982")
+  labeled = [" copy", " kopie", "のコピー"].sum(word => dropped.count(word + " 007"))
+  expect dropped.count(" 007") == labeled
 }
 
 // Reads the new names as a later call would, with nothing to go on but the folder.

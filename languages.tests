@@ -11,9 +11,11 @@ test "no built-in marker is mistaken for another, or only partly removed" {
   recognizer = Recognizer(all_patterns)
   for language in Language.all {
     for style in Style.all {
-      for number in [1, 2, 2024] {
+      for number in [1, 2, 999, 2024] {
         marker = pattern(language, style).marker(number)
-        expect recognizer.core("{marker.before}Budget 2024{marker.after}") == "Budget 2024"
+        stem = "{marker.before}Budget 2024{marker.after}"
+        expect recognizer.core(stem) == if number < 1000 { "Budget 2024" } else { stem }
+        expect recognizer.peel(stem, layer => layer.kind is :labeled).0 == "Budget 2024"
       }
     }
   }

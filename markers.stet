@@ -4,8 +4,9 @@ import unicode
 
 import ./patterns { Pattern, Piece, Template }
 
-// A number in brackets that's this large is more often a year or a serial number than a count.
-const doubtful_in_brackets = 1000
+// A number that's this large is more often a year or a serial number than a count, even with a word
+// or in brackets.
+const lowest_doubtful = 1000
 
 pub type Recognizer { forms: List<Form> }
 
@@ -18,12 +19,12 @@ type Edge = front | back
 
 // What shows that a form is a marker: a word or a sign, only brackets around its number, or
 // nothing.
-type Kind = labeled | bracketed | bare
+pub type Kind = labeled | bracketed | bare
 
 // One way to read a text as a marker around `inner`, which starts at the byte `start`.
-// `number` is set if the marker is only a number, and then it may belong to the name.
+// `number` is 1 if the marker shows none. A marker that isn't certain may belong to the name.
 // `is_own` says that it's in the pattern that new names are written in.
-pub data Layer { inner: Str, start: Size, number: Int?, is_certain: Bool, is_own: Bool }
+pub data Layer { inner: Str, start: Size, number: Int, kind: Kind, is_certain: Bool, is_own: Bool }
 
 // The first pattern is the one that new names are written in. Where two markers overlap in a text,
 // the one whose pattern is listed earlier is preferred.
@@ -63,12 +64,20 @@ fn Recognizer.exact_layers(self, text: Str) -> List<Layer> {
   last = loosened(from_back.next_back() else return [])
 
   // The characters at the two ends rule out nearly every form, at a fraction of the cost.
-  @forms.filter_map(form => {
+  layers = @forms.filter_map(form => {
     if may_start(form.before, first) and may_start(form.after, last) {
       form.read(text)
     } else {
       none
     }
+  })
+
+  // A word is in doubt along with its number, or "Копия (2024) Plan" would still lose its "Копия".
+  doubted = layers.filter(layer => layer.kind is :labeled and not layer.is_certain)
+  if doubted.is_empty() { return layers }
+  layers.map(layer => Layer {
+    ..layer,
+    is_certain: layer.is_certain and not doubted.any(wider => wider.covers(layer)),
   })
 }
 
@@ -91,6 +100,11 @@ pub fn Recognizer.has_certain_marker(self, text: Str) -> Bool {
 
 pub fn Recognizer.has_certain_marker_at_end(self, text: Str) -> Bool {
   @layers(text).any(layer => layer.is_certain and layer.end() < text.size)
+}
+
+pub fn Recognizer.has_label_or_certain_marker_at_end(self, text: Str) -> Bool {
+  @layers(text)
+    .any(layer => (layer.is_certain or layer.kind is :labeled) and layer.end() < text.size)
 }
 
 // Removes markers for as long as there are any, and returns what's left and the byte at which it
@@ -168,9 +182,9 @@ pub spec fn Layer.is_inside(self, text: Str) -> Bool {
     and @inner == text[@start..@start + @inner.size]
 }
 
-// No number from 1000 up is certain to be a marker, unless it comes with a word.
+// No number from 1000 up is certain to be a marker, and nor is a bare one.
 pub spec fn Layer.doubts_years(self) -> Bool {
-  if @is_certain and @number is some(number) { number < 1000 }
+  if @is_certain { @number < 1000 and @kind is not :bare }
 }
 
 fn Layer.covers(self, other: Layer) -> Bool { @start >= other.start and @end() <= other.end() }
@@ -182,15 +196,12 @@ fn Form.read(self, text: Str) -> Layer? {
   if not consume(edit inner, :front, @before, edit digits) { return none }
   start = text.size - inner.size
   if not consume(edit inner, :back, @after, edit digits) or inner.is_empty() { return none }
-  if @kind is :labeled {
-    return Layer { inner, start, number: none, is_certain: true, is_own: @is_own }
-  }
 
   // No pattern writes a leading zero, so "Agent 007" is a name.
-  if digits.starts_with("0") { return none }
-  number = try digits.to_int()
-  is_certain = @kind is :bracketed and number < doubtful_in_brackets
-  Layer { inner, start, number, is_certain, is_own: @is_own }
+  if @kind is not :labeled and digits.starts_with("0") { return none }
+  number = if digits.is_empty() { 1 } else { try digits.to_int() }
+  is_certain = @kind is not :bare and number < lowest_doubtful
+  Layer { inner, start, number, kind: @kind, is_certain, is_own: @is_own }
 }
 
 // Removes `tokens` from one edge of `text`, or returns false if they aren't there.

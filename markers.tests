@@ -56,8 +56,10 @@ test "a word that isn't set off as the pattern says is part of the name" {
   expect core(stem) == stem
 }
 
-test "a number after a word may be of any size" {
-  expect core("Plan copy 99999999999999999999999999") == "Plan"
+test "a number after a word is certain if it's under 1000" {
+  expect core(each("Plan copy 999", "Plan copy 007", "Plan copy 0")) == "Plan"
+  stem = each("Plan copy 1000", "Plan copy 02024", "Plan copy 99999999999999999999999999")
+  expect core(stem) == stem
 }
 
 test "a small number in brackets is certain, and a large or bare one isn't" {

@@ -210,7 +210,7 @@ fn name_family(
 
     spec is_first_try = false
     ends_name = targets.any(target => target.ends_with_base())
-    base = shortening.shorter_base(targets[too_long], ends_name, rules, recognizer)
+    base = shortening.shorter_base(targets[too_long], family[0].base, ends_name, rules, recognizer)
       else fail refusal(family[too_long], :no_room)
 
     // The numbers don't start over, or a tenth copy would be labeled as the first.

@@ -1,4 +1,4 @@
-// The evidence that a bare number counts copies: an original, and a run of numbers after it.
+// The evidence that a doubtful number counts copies: an original, and a run of numbers after it.
 
 import ./markers { Layer }
 import ./stems { Stems }
@@ -7,7 +7,7 @@ pub type Runs {
   // The key of each stem without its certain markers. Each could be the original of a copy.
   originals: Set<Text>,
 
-  // For each base's key, the numbers over 1 that stand beside it without a label, in order.
+  // For each base's key, the numbers over 1 that stand beside it, in order.
   numbers: Map<Text, List<Int>>,
 }
   claim every _, list in @numbers { is_rising(list) and list.all(number => number > 1) }
@@ -80,8 +80,8 @@ fn note_numbers(edit numbers: Map<Text, List<Int>>, stem: Str, stems: Stems) {
       }
     }
 
-    if layer.number is some(number) and number > 1 {
-      numbers.get_or_insert(stems.core_key(layer.inner), []).push(number)
+    if layer.number > 1 {
+      numbers.get_or_insert(stems.core_key(layer.inner), []).push(layer.number)
     }
   }
 }
@@ -125,7 +125,7 @@ pub spec fn has_number(key: Str, number: Int, names: [Text], stems: Stems) -> Bo
 
 pub spec fn shows(layers: [Layer], key: Str, number: Int, stems: Stems) -> Bool {
   number > 1 and any layer in layers {
-    layer.number is some(found) and found == number and stems.core_key(layer.inner) == key
+    layer.number == number and stems.core_key(layer.inner) == key
   }
 }
 

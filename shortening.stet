@@ -9,8 +9,15 @@ import ./patterns { Pattern }
 import ./rules { Rules }
 
 // Returns the best start of the base with which the name would fit, or none if there isn't one.
+// `whole` is the base before any cut.
 // `ends_name` says that nothing follows the base, in this name or another that will share the base.
-pub fn shorter_base(parts: Parts, ends_name: Bool, rules: Rules, recognizer: Recognizer) -> Str? {
+pub fn shorter_base(
+  parts: Parts,
+  whole: Str,
+  ends_name: Bool,
+  rules: Rules,
+  recognizer: Recognizer,
+) -> Str? {
   from parts
   claim if result is some(kept) {
     0 < kept.size < parts.base.size and parts.base.starts_with(kept)
@@ -23,6 +30,9 @@ pub fn shorter_base(parts: Parts, ends_name: Bool, rules: Rules, recognizer: Rec
   base = parts.base[..]
   ends_stem = parts.marker.after.is_empty()
   lead = lead_of_number(rules.pattern)
+
+  // Cut to "Marketing", "Marketing copy 2024" would come out as "Marketing copy 2".
+  numbered_ends = recognizer.layers(whole).filter(layer => layer.is_own).map(layer => layer.end())
   cuts = cuts_of(base)
   fitting =
     cuts.partition_point(cut => rules.limit.allows(Parts { ..parts, base: base[..cut] }.name()))
@@ -32,6 +42,7 @@ pub fn shorter_base(parts: Parts, ends_name: Bool, rules: Rules, recognizer: Rec
     is_tidy_cut = is_tidy(kept, base[cut..])
     if (is_tidy_cut or untidy is none)
         and not is_before_number(base, cut, lead)
+        and not numbered_ends.has(cut)
         and not misleads(kept, ends_stem, ends_name, rules, recognizer) {
       if is_tidy_cut { return kept }
       untidy = kept

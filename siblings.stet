@@ -58,7 +58,7 @@ fn Siblings.is_count(self, layer: Layer) -> Bool {
     }
   }
 
-  number = layer.number else return false
+  number = layer.number
   key = @stems.core_key(layer.inner)
   (layer.is_own and number <= @highest_count and @shortened.has(key)) or @runs.lead_to(key, number)
 }
@@ -78,8 +78,13 @@ fn Siblings.shortened_bases(self, names: [Text]) -> Set<Text> {
     for marker in markers {
       target = Parts { ..parts, marker }
       if @stems.rules.limit.allows(target.name()) { continue }
-      base =
-        shortening.shorter_base(target, target.ends_with_base(), @stems.rules, @stems.recognizer)
+      base = shortening.shorter_base(
+        target,
+        parts.base,
+        target.ends_with_base(),
+        @stems.rules,
+        @stems.recognizer,
+      )
       if base is some(kept) { keys.add(@stems.rules.comparison.key(kept)) }
     }
   }
@@ -120,15 +125,15 @@ pub spec fn keeps_own_numbers(parts: Parts, names: [Text], stems: Stems) -> Bool
 }
 
 pub spec fn is_in_run(layer: Layer, names: [Text], stems: Stems) -> Bool {
-  layer.number is some(number) and run_leads_to(stems.core_key(layer.inner), number, names, stems)
+  run_leads_to(stems.core_key(layer.inner), layer.number, names, stems)
 }
 
 // A shortened copy has no original with its base, but its marker is in the caller's pattern, and
 // its number is at most one more than the number of names.
 pub spec fn may_be_shortened(layer: Layer, names: [Text], stems: Stems) -> Bool {
-  layer.is_own
-    and layer.number is some(number)
-    and any highest in 1..=names.size + 1 { number <= highest and may_hide_copies(highest, stems) }
+  layer.is_own and any highest in 1..=names.size + 1 {
+    layer.number <= highest and may_hide_copies(highest, stems)
+  }
 }
 
 // Whether there's a limit, and a copy with this number would have no certain marker.

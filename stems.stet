@@ -15,7 +15,7 @@ pub type Stems {
   // This one knows only the pattern that new names are written in.
   pub readonly own: Recognizer,
 
-  // The key of each name without its last extension and its certain markers.
+  // The key of each name without its last extension, its labels and its certain markers.
   plain_stems: Set<Text> = Set(),
 }
 
@@ -31,7 +31,7 @@ pub fn Stems.new(names: [Text], rules: Rules) -> Stems {
 
   for name in names {
     plain = extensions.plain_stem(name, rules, stems.recognizer)
-    stems.plain_stems.add(stems.core_key(plain))
+    stems.plain_stems.add(stems.unlabeled_key(plain))
   }
 
   stems
@@ -49,7 +49,7 @@ pub fn Stems.stem_of(self, name: Str) -> Str {
   var stem = plain, words = 0
   for shorter in extensions.shorter_stems(plain, @recognizer) {
     words += 1
-    is_sibling = words <= most_inner_words and @plain_stems.has(@core_key(shorter))
+    is_sibling = words <= most_inner_words and @plain_stems.has(@unlabeled_key(shorter))
     if @ends_with_marker(shorter) and (is_sibling or not @splits_number(stem, shorter.size)) {
       return shorter
     }
@@ -65,7 +65,7 @@ pub fn Stems.stem_of(self, name: Str) -> Str {
 }
 
 fn Stems.ends_with_marker(self, text: Str) -> Bool {
-  @own.has_marker_at_end(text) or @recognizer.has_certain_marker_at_end(text)
+  @own.has_marker_at_end(text) or @recognizer.has_label_or_certain_marker_at_end(text)
 }
 
 // Whether the dot at this byte is inside a number, as in "Release 1.0rc1", and not after a marker.
@@ -75,7 +75,14 @@ fn Stems.splits_number(self, stem: Str, dot: Size) -> Bool {
   before.bytes.last() is some('0'..='9')
     and stem.get(dot + 1) is some('0'..='9')
     and not @recognizer.has_certain_marker_at_end(before)
-    and not @own.layers(before).any(layer => @plain_stems.has(@core_key(layer.inner + stem[dot..])))
+    and not @own.layers(before)
+      .any(layer => @plain_stems.has(@unlabeled_key(layer.inner + stem[dot..])))
+}
+
+// Stems are found before runs are, so here a word passes for a marker whatever its number.
+// Otherwise "Copy (1000) of Film.en.srt" would be divided unlike the 999 before it.
+fn Stems.unlabeled_key(self, text: Str) -> Text {
+  @rules.comparison.key(@recognizer.peel(text, layer => layer.kind is :labeled).0)
 }
 
 // Returns the key of `text` without its certain markers.
