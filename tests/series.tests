@@ -3,7 +3,17 @@
 
 import copynames { Rules, name_copies, name_copy }
 
+import ../languages
 import ../patterns { Pattern }
+
+const worded = Rules {
+  pattern: languages.pattern(:english),
+  limit: :unlimited,
+  comparison: :ignore_case,
+}
+
+const bare = Rules { ..worded, pattern: languages.bare_number }
+const weeks: List<Text> = List.filled_by(12, at => "Week {at + 1}")
 
 fn item(template: Str, title: Str, number: Int) -> Text {
   template.replace("<base>", title).replace("<n>", "{number}")
@@ -66,4 +76,21 @@ test "any pattern that's accepted tells its copies apart, and keeps a bare numbe
   if shape != "<base> v<n>" {
     expect name_copy(chapter, [], rules) == item(shape, chapter, number)
   }
+}
+
+test "a labeled copy doesn't stand in for the original of a series" {
+  expect name_copy("Week 3", weeks + ["Week copy"], worded) == "Week 3 copy"
+  expect name_copy("Week 3", weeks + ["Week copy"], bare) == "Week 3 2"
+  expect name_copy("Photo 2", ["Photo copy"], worded) == "Photo copy 2"
+  expect name_copy("Photo 2", ["Photo copy 1", "Photo (1)"], worded) == "Photo copy"
+  expect name_copy("Untitled 2", ["Untitled", "Untitled 1"], bare) == "Untitled 3"
+}
+
+test "a name isn't cut to the title of a series" {
+  short = Rules { ..bare, limit: :bytes(14) }
+  in_use = weeks + ["Week_20240101"]
+  expect name_copy("Week 3", in_use, short) == "Week 3 2"
+  expect name_copy("Week_20240101", in_use, short) == "Wee 2"
+  expect name_copy("Wee 2", in_use + ["Wee 2"], short) == "Wee 3"
+  expect name_copy("Week_20240101", in_use, Rules { ..worded, limit: :bytes(14) }) == "Week copy"
 }
