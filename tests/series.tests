@@ -1,7 +1,7 @@
 // Copies the items of a numbered series under every limit that matters. A series has no original,
 // so its numbers belong to its names. The copies are judged by their text alone.
 
-import copynames { Rules, name_copies, name_copy }
+import copynames { Rules, name_copies, name_copy, plan_copies, split_all }
 
 import ../languages
 import ../patterns { Pattern }
@@ -93,4 +93,47 @@ test "a name isn't cut to the title of a series" {
   expect name_copy("Week_20240101", in_use, short) == "Wee 2"
   expect name_copy("Wee 2", in_use + ["Wee 2"], short) == "Wee 3"
   expect name_copy("Week_20240101", in_use, Rules { ..worded, limit: :bytes(14) }) == "Week copy"
+}
+
+test "whatever is beside a series but its title, no copy joins it or gets two markers" {
+  template = each("<base> <n>", "<base>_<n>", "<base> - <n>", "<n> <base>")
+  pattern = each(Pattern.numbered(template), Pattern("<base> (b)", template))
+  extension = each("", ".c")
+  series = List.filled_by(12, at => item(template, "Week", at + 1) + extension)
+  items = Set.of(List.filled_by(99, number => item(template, "week", number) + extension))
+  stand_in = each("Week copy", "Copy of WEEK.txt", "Week (1)", "Week copy 2", "Weekly")
+  for most in 7..16 {
+    rules = Rules {
+      ..worded,
+      pattern,
+      limit: :bytes(most + extension.size),
+      recognized: languages.patterns_of([:english]),
+    }
+
+    var sources: List<Text> = [
+      series[0],
+      series[2],
+      "Week20240101{extension}",
+      "WEEKEND{extension}",
+    ]
+    var in_use = series + sources + [stand_in]
+    for _ in 0..3 {
+      plan = plan_copies(sources, in_use, rules)
+      sources = plan.map(duplicate => duplicate.target.name())
+      in_use.extend(sources)
+      expect not sources.any(name => items.has(name.lower_ascii()))
+      expect split_all(sources + in_use, rules)[..sources.size]
+        == plan.map(duplicate => duplicate.target)
+    }
+  }
+}
+
+test "a 1 begins no series if the caller's pattern would write it" {
+  from_one = Rules { ..bare, pattern: Pattern.numbered("<base> <n>", 1), limit: :bytes(14) }
+  expect name_copy("Week_20240101", [], from_one) == "Week 1"
+  expect name_copy(each("Week 1", "Week_20240101"), ["Week 1", "Week_20240101"], from_one)
+    == "Week 2"
+
+  other = Rules { ..from_one, pattern: Pattern.numbered("<base>_<n>", 1) }
+  expect name_copy("Week 3", weeks + ["Week copy"], other) == "Week 3_1"
 }
