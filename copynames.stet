@@ -81,7 +81,7 @@ pub fn plan_copies(sources: [Text], in_use: [Text], rules: Rules) -> List<Duplic
   claim if succeeds {
     names = in_use + sources
     stems = Stems(names, rules)
-    every duplicate in result { is_well_split(duplicate.source, names, stems) }
+    every duplicate in result { is_well_split(duplicate.source, stems.of_all(names), stems) }
   }
 
   // Each new name fits, and has a base, its source's extension and one whole marker of the pattern,
@@ -156,7 +156,7 @@ pub fn plan_copies(sources: [Text], in_use: [Text], rules: Rules) -> List<Duplic
     originals = result.map(duplicate => duplicate.source)
     copies = result.map(duplicate => duplicate.target)
     any used: Taken {
-      naming.has_only(used, names, Stems(names, rules), copies, rules)
+      naming.has_only(used, names, Stems(names, rules).of_all(names), copies, rules)
         and every duplicate in result {
           family = naming.family_of(rules.comparison.key(duplicate.source.base), originals, rules)
           naming.is_best(duplicate.target, family, used, rules)
@@ -175,12 +175,11 @@ pub fn plan_copies(sources: [Text], in_use: [Text], rules: Rules) -> List<Duplic
 
   if sources.has("") { fail CannotName { source: "", reason: :empty_name } }
 
-  present = in_use + sources
-  siblings = Siblings(present, rules)
-  prove siblings.are_from(present)
-  var taken = Taken(present, siblings.stems, rules)
+  old_names = in_use + sources
+  siblings = Siblings(old_names, rules)
+  var taken = Taken(old_names, siblings.present, rules)
   split_sources = sources.map(name => siblings.split(name))
-  prove every source in split_sources { is_well_split(source, present, siblings.stems) }
+  prove every source in split_sources { is_well_split(source, siblings.present, siblings.stems) }
   targets = naming.name_families(split_sources, edit taken, rules, siblings.stems.recognizer)
   plan = List.filled_by(sources.size, at => Duplicate {
     source: split_sources[at],
@@ -191,8 +190,8 @@ pub fn plan_copies(sources: [Text], in_use: [Text], rules: Rules) -> List<Duplic
   prove every at, duplicate in plan { targets[at] == duplicate.target }
   prove naming.has_only(
     taken,
-    present,
-    siblings.stems,
+    old_names,
+    siblings.present,
     plan.map(duplicate => duplicate.target),
     rules,
   )
@@ -211,10 +210,12 @@ pub fn plan_copies(sources: [Text], in_use: [Text], rules: Rules) -> List<Duplic
 // Separates a name into its base, its copy marker and its extension. `in_use` has the names in the
 // same place, and needn't have this one.
 pub fn split(name: Str, in_use: [Text], rules: Rules) -> Parts {
+  spec stems = Stems(in_use + [name], rules)
+
   claim terminates
   claim result.name() == name
   claim result.base.is_empty() == name.is_empty()
-  claim is_well_split(result, in_use + [name], Stems(in_use + [name], rules))
+  claim is_well_split(result, stems.of_all(in_use + [name]), stems)
 
   names = in_use + [name]
   siblings = Siblings(names, rules)
@@ -223,9 +224,11 @@ pub fn split(name: Str, in_use: [Text], rules: Rules) -> Parts {
 
 // Separates each of the names that are in one place. It's much faster than a `split` for each.
 pub fn split_all(names: [Text], rules: Rules) -> List<Parts> {
+  spec stems = Stems(names, rules)
+
   claim terminates
   claim result.size == names.size and every at, name in names { result[at].name() == name }
-  claim every parts in result { is_well_split(parts, names, Stems(names, rules)) }
+  claim every parts in result { is_well_split(parts, stems.of_all(names), stems) }
 
   siblings = Siblings(names, rules)
   names.map(name => siblings.split(name))

@@ -10,7 +10,6 @@ import ./markers { Recognizer }
 import ./parts { Parts }
 import ./rules { Rules }
 import ./shortening
-import ./stems { Stems }
 import ./taken { Search, Taken, numbered_stem }
 
 pub data CannotName { source: Text, reason: Reason }

@@ -200,11 +200,11 @@ pub spec fn only_adds(targets: [Parts?], at_first: Taken, now: Taken, rules: Rul
     }
 }
 
-// Whether nothing is taken but these names, the new ones, and their stems.
+// Whether nothing is taken but these names and stems, and the targets'.
 pub spec fn has_only(
   taken: Taken,
   names: [Text],
-  stems: Stems,
+  stems: [Text],
   targets: [Parts],
   rules: Rules,
 ) -> Bool {
@@ -217,7 +217,7 @@ pub spec fn has_only(
   })
     and every key: Text {
       if taken.stems.has(key) {
-        (any name in names { rules.comparison.key(stems.stem_of(name)) == key })
+        (any stem in stems { rules.comparison.key(stem) == key })
           or any target in targets { rules.comparison.key(target.stem()) == key }
       }
     }

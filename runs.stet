@@ -12,36 +12,35 @@ pub type Runs {
 }
   claim every _, list in @numbers { is_rising(list) and list.all(number => number > 1) }
 
-pub fn Runs.new(names: [Text], stems: Stems) -> Runs {
-  claim every key: Text {
-    every number: Int {
-      result.lead_to(key, number) == run_leads_to(key, number, names, stems)
-    }
-  }
+// `present` has the stems of the names in one place.
+pub fn Runs.new(present: [Text], stems: Stems) -> Runs {
+  claim result.are_of(present, stems)
 
   var originals = Set<Text>(), numbers = Map<Text, List<Int>>()
-  for at, name in names {
-    invariant every key: Text { originals.has(key) == has_original(key, names[..at], stems) }
-    invariant lists_numbers(numbers, names[..at], stems)
+  for at, stem in present {
+    invariant every key: Text {
+      originals.has(key) == has_original(key, present[..at], stems)
+    }
 
-    stem = stems.stem_of(name)
+    invariant lists_numbers(numbers, present[..at], stems)
+
     originals.add(stems.core_key(stem))
     note_numbers(edit numbers, stem, stems)
   }
 
   put_in_order(edit numbers)
-  prove lists_numbers(numbers, names, stems)
-  prove every key: Text { originals.has(key) == has_original(key, names, stems) }
+  prove lists_numbers(numbers, present, stems)
+  prove every key: Text { originals.has(key) == has_original(key, present, stems) }
   prove every key: Text {
     every number: Int {
       range_list(2, number).count(other => lists(numbers, key, other))
-        == range_list(2, number).count(other => has_number(key, other, names, stems))
+        == range_list(2, number).count(other => has_number(key, other, present, stems))
     }
   } by {
     count_same(
       range_list(2, number),
       other => lists(numbers, key, other),
-      other => has_number(key, other, names, stems),
+      other => has_number(key, other, present, stems),
     )
   }
 
@@ -106,21 +105,28 @@ pub fn Runs.lead_to(self, key: Str, number: Int) -> Bool {
 
 // The claims above are written in these terms.
 
-// Whether the names have an original with this key, and more than half of the numbers from 1 to
-// `number`. The original stands for 1, and the name that's being judged for `number`.
-pub spec fn run_leads_to(key: Str, number: Int, names: [Text], stems: Stems) -> Bool {
-  between = range_list(2, number).count(other => has_number(key, other, names, stems))
-  has_original(key, names, stems) and 2 * (between + 2) > number
-}
-
-pub spec fn has_original(key: Str, names: [Text], stems: Stems) -> Bool {
-  any name in names { stems.core_key(stems.stem_of(name)) == key }
-}
-
-pub spec fn has_number(key: Str, number: Int, names: [Text], stems: Stems) -> Bool {
-  any name in names {
-    shows(stems.recognizer.layers(stems.stem_of(name)), key, number, stems)
+pub spec fn Runs.are_of(self, present: [Text], stems: Stems) -> Bool {
+  opaque
+  every key: Text {
+    every number: Int {
+      @lead_to(key, number) == run_leads_to(key, number, present, stems)
+    }
   }
+}
+
+// Whether the stems have an original with this key, and more than half of the numbers from 1 to
+// `number`. The original stands for 1, and the name that's being judged for `number`.
+pub spec fn run_leads_to(key: Str, number: Int, present: [Text], stems: Stems) -> Bool {
+  between = range_list(2, number).count(other => has_number(key, other, present, stems))
+  has_original(key, present, stems) and 2 * (between + 2) > number
+}
+
+pub spec fn has_original(key: Str, present: [Text], stems: Stems) -> Bool {
+  any stem in present { stems.core_key(stem) == key }
+}
+
+pub spec fn has_number(key: Str, number: Int, present: [Text], stems: Stems) -> Bool {
+  any stem in present { shows(stems.recognizer.layers(stem), key, number, stems) }
 }
 
 pub spec fn shows(layers: [Layer], key: Str, number: Int, stems: Stems) -> Bool {
@@ -133,10 +139,10 @@ spec fn lists(numbers: Map<Text, List<Int>>, key: Str, number: Int) -> Bool {
   numbers.get(key) is some(list) and list.has(number)
 }
 
-spec fn lists_numbers(numbers: Map<Text, List<Int>>, names: [Text], stems: Stems) -> Bool {
+spec fn lists_numbers(numbers: Map<Text, List<Int>>, present: [Text], stems: Stems) -> Bool {
   every key: Text {
     every number: Int {
-      lists(numbers, key, number) == has_number(key, number, names, stems)
+      lists(numbers, key, number) == has_number(key, number, present, stems)
     }
   }
 }

@@ -11,7 +11,10 @@ import ./stems { Stems }
 // The evidence leaves out extensions, so that companion files are always read alike.
 pub type Siblings {
   pub readonly stems: Stems,
-  pub readonly runs: Runs,
+
+  // The stems of all the names.
+  pub readonly present: List<Text>,
+  runs: Runs,
 
   // Every number below a copy's was ruled out by some other name, so none of ours is above this.
   highest_count: Int,
@@ -19,13 +22,23 @@ pub type Siblings {
   // The key of what each base would be shortened to in a copy, if it would have to be.
   shortened: Set<Text> = Set(),
 }
+  claim 1 <= @highest_count <= @present.size + 1
+  claim @shortened.is_empty() or may_hide_copies(@highest_count, @stems)
+  claim @runs.are_of(@present, @stems)
 
 pub fn Siblings.new(names: [Text], rules: Rules) -> Siblings {
   claim identical(result.stems, Stems(names, rules))
-  claim result.are_from(names)
+  claim result.present == result.stems.of_all(names)
 
   stems = Stems(names, rules)
-  var siblings = Siblings { runs: Runs(names, stems), stems, highest_count: Set.of(names).size + 1 }
+  present = stems.of_all(names)
+  var siblings = Siblings {
+    runs: Runs(present, stems),
+    stems,
+    present,
+    highest_count: Set.of(names).size + 1,
+  }
+
   siblings.shortened = siblings.shortened_bases(names)
   siblings
 }
@@ -34,9 +47,7 @@ pub fn Siblings.split(self, name: Str) -> Parts {
   claim result.name() == name
   claim result.base.is_empty() == name.is_empty()
   claim not @stems.recognizer.has_certain_marker(result.base)
-  claim every names: List<Text> {
-    if @are_from(names) { is_well_split(result, names, @stems) }
-  }
+  claim is_well_split(result, @present, @stems)
 
   stem = @stems.stem_of(name)
   (base, start) = @stems.recognizer.peel(stem, layer => @is_count(layer))
@@ -48,14 +59,10 @@ pub fn Siblings.split(self, name: Str) -> Parts {
 }
 
 fn Siblings.is_count(self, layer: Layer) -> Bool {
-  claim every names: List<Text> {
-    if @are_from(names) {
-      if is_in_run(layer, names, @stems) {
-        result
-      } else {
-        not result or may_be_shortened(layer, names, @stems)
-      }
-    }
+  claim if is_in_run(layer, @present, @stems) {
+    result
+  } else {
+    not result or may_be_shortened(layer, @present, @stems)
   }
 
   number = layer.number
@@ -100,38 +107,38 @@ fn Siblings.markers_of_each_length(self) -> List<Marker> {
 
 // The claims above, and those on the package's functions, are written in these terms.
 
-pub spec fn is_well_split(parts: Parts, names: [Text], stems: Stems) -> Bool {
+pub spec fn is_well_split(parts: Parts, present: [Text], stems: Stems) -> Bool {
   opaque
   parts.stem() == stems.stem_of(parts.name())
-    and leaves_no_marker(parts, names, stems)
-    and keeps_own_numbers(parts, names, stems)
+    and leaves_no_marker(parts, present, stems)
+    and keeps_own_numbers(parts, present, stems)
 }
 
 // Whether the base has nothing left that marks it as a copy among these names.
-pub spec fn leaves_no_marker(parts: Parts, names: [Text], stems: Stems) -> Bool {
+pub spec fn leaves_no_marker(parts: Parts, present: [Text], stems: Stems) -> Bool {
   every layer in stems.recognizer.layers(parts.base) {
-    not layer.is_certain and not is_in_run(layer, names, stems)
+    not layer.is_certain and not is_in_run(layer, present, stems)
   }
 }
 
 // Whether all that came off the stem was certain markers, and numbers that these names show to be
 // counts.
-pub spec fn keeps_own_numbers(parts: Parts, names: [Text], stems: Stems) -> Bool {
+pub spec fn keeps_own_numbers(parts: Parts, present: [Text], stems: Stems) -> Bool {
   stems.recognizer.peels_to(
     parts.stem(),
     parts.base,
-    layer => is_in_run(layer, names, stems) or may_be_shortened(layer, names, stems),
+    layer => is_in_run(layer, present, stems) or may_be_shortened(layer, present, stems),
   )
 }
 
-pub spec fn is_in_run(layer: Layer, names: [Text], stems: Stems) -> Bool {
-  run_leads_to(stems.core_key(layer.inner), layer.number, names, stems)
+pub spec fn is_in_run(layer: Layer, present: [Text], stems: Stems) -> Bool {
+  run_leads_to(stems.core_key(layer.inner), layer.number, present, stems)
 }
 
 // A shortened copy has no original with its base, but its marker is in the caller's pattern, and
 // its number is at most one more than the number of names.
-pub spec fn may_be_shortened(layer: Layer, names: [Text], stems: Stems) -> Bool {
-  layer.is_own and any highest in 1..=names.size + 1 {
+pub spec fn may_be_shortened(layer: Layer, present: [Text], stems: Stems) -> Bool {
+  layer.is_own and any highest in 1..=present.size + 1 {
     layer.number <= highest and may_hide_copies(highest, stems)
   }
 }
@@ -140,15 +147,4 @@ pub spec fn may_be_shortened(layer: Layer, names: [Text], stems: Stems) -> Bool 
 pub spec fn may_hide_copies(number: Int, stems: Stems) -> Bool {
   sample = Parts { base: "x", marker: stems.rules.pattern.marker(number) }.stem()
   stems.rules.limit is not :unlimited and not stems.own.has_certain_marker(sample)
-}
-
-pub spec fn Siblings.are_from(self, names: [Text]) -> Bool {
-  opaque
-  1 <= @highest_count <= names.size + 1
-    and (@shortened.is_empty() or may_hide_copies(@highest_count, @stems))
-    and every key: Text {
-      every number: Int {
-        @runs.lead_to(key, number) == run_leads_to(key, number, names, @stems)
-      }
-    }
 }

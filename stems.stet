@@ -64,6 +64,14 @@ pub fn Stems.stem_of(self, name: Str) -> Str {
   stem
 }
 
+pub fn Stems.of_all(self, names: [Text]) -> List<Text> {
+  claim every stem: Text {
+    result.has(stem) == any name in names { @stem_of(name) == stem }
+  }
+
+  names.map(name => copy @stem_of(name))
+}
+
 fn Stems.ends_with_marker(self, text: Str) -> Bool {
   @own.has_marker_at_end(text) or @recognizer.has_label_or_certain_marker_at_end(text)
 }

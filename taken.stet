@@ -2,7 +2,6 @@
 
 import ./parts { Parts }
 import ./rules { Rules }
-import ./stems { Stems }
 
 pub type Taken {
   pub readonly names: Set<Text> = Set(),
@@ -19,19 +18,20 @@ pub type Taken {
 // A search for one number, from `lowest` up, that suits a base with each of these extensions.
 pub data Search { base: Text, extensions: List<Text>, lowest: Int }
 
-pub fn Taken.new(names: [Text], stems: Stems, rules: Rules) -> Taken {
+pub fn Taken.new(names: [Text], stems: [Text], rules: Rules) -> Taken {
   claim every key: Text {
     result.names.has(key) == any name in names { rules.comparison.key(name) == key }
   }
 
   claim every key: Text {
-    result.stems.has(key) == any name in names { rules.comparison.key(stems.stem_of(name)) == key }
+    result.stems.has(key) == any stem in stems { rules.comparison.key(stem) == key }
   }
 
   claim result.stops_are_sound(rules)
 
   var taken = Taken {}
-  for name in names { _ = taken.add(name, stems.stem_of(name), rules) }
+  for name in names { taken.names.add(rules.comparison.key(name)) }
+  for stem in stems { taken.stems.add(rules.comparison.key(stem)) }
 
   taken
 }
