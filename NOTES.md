@@ -2,7 +2,6 @@
 
 ## Open questions
 - **Can "Budget 2024" ever be a copy of "Budget"?** The spec says never to produce "Budget 2025", and also to go by the siblings. Here the siblings decide, so it takes "Budget" and over a thousand numbered copies of it before 2024 is read as a count. But where new names get bare numbers, it's enough that the place has 2,023 names of any kind, one of which would be shortened to "Budget". The copy then loses the year and gets the lowest free number, as in "Budget 2". Should that take nearer evidence?
-- **Should a cut avoid the title of a series?** Among "Week 1" to "Week 12", a sibling that would be cut to "Week" makes them all pass for its shortened copies, so with bare numbers the copy of "Week 3" is "Week 13". Likewise, once "Week 12 review" has been cut to "Week copy", that stands in for an original, and "Week 3" gives "Week copy 2". Cutting such a name to "Wee" would avoid both, but a cut would then depend on the siblings.
 - **Which dotted words are the extension?** The text often can't say. Beside "john.pdf", "john.smith.pdf" gives "john copy.smith.pdf". The folder "Release 1.0rc1" has the extension ".0rc1", and with bare numbers, "Python 3.x.pdf" beside "Python.pdf" gives "Python 2.x.pdf". But "a.7z.001", "a.part1.rar" and "Film.Français.srt" get their markers after those words, which parts them from their sets. The alternative is a list of known extensions from the caller.
 - **Should a marker after an extension be looked behind?** Here it isn't: "run.exe (1)" has the base "run.exe" and no extension. Under a marker in front it gives "Copy of run.exe", which has one, and is a companion of any "Copy of run.xmp". And "Plan copy.txt - Copy" gives "Copy of Plan copy.txt", with two markers until it's copied again. Mending that needs `Parts` to allow a marker after the extension.
 
@@ -20,7 +19,7 @@ Reading a name:
 - A name that only looks like a copy, such as "Hard copy", is read as one. A marker is never the whole name.
 - A number without a word is never a marker if it's 0, has a leading zero, or isn't in ASCII digits.
 - Where a doubtful number makes two readings, as in "Копия (2024) Plan", the word alone comes off only beside its original, "(2024) Plan".
-- Evidence ignores extensions, and a labeled copy such as "Photo copy" stands in for its original.
+- Evidence ignores extensions, and a labeled copy such as "Photo copy" stands in for its original. So "Week 1 copy" shows a series as "Week 1" does, while "Week copy 1" and "Week (1)" don't.
 - If new names are written with bare numbers, or in brackets among 999 names or more, a number in that same pattern also counts copies when its base is what a sibling's would be shortened to, and it's at most one more than the number of names.
 - An extension is a last dot and an ASCII word with a letter in it. "v1.2" and ".gitignore" have none.
 - More dotted words join the extension if they follow a marker. Up to three do if they follow a sibling's stem, as in "Film.en.srt" beside "Film.mkv", and then so do any that join that sibling's extension.
@@ -36,6 +35,7 @@ Naming a copy:
 - Sources whose bases are equal under the comparison all get the first one's spelling.
 - A base is cut at its end, between graphemes, and keeps at least one. Where it can, the cut doesn't split a number or leave a separator at the end, though it may leave a bracket open, as in "Budget (1850 copy". It never leaves what looks like a marker, or gives an extension to a name that had none.
 - A cut never puts a copy's number that has no word in the place of the name's own, so "Week 12" is cut to "Wee 2" and not to "Week 13". Nor does the marker replace a word and number like it that end the base, as in "Marketing copy 2024". If there's no other cut, the copy is refused.
+- If new names get bare numbers, no base is cut to the title of a series, whatever sets that series' numbers off, and even if the title itself is there.
 - When a longer number forces a shorter base, the numbers go on and don't start over. No number is skipped to save room, so a copy is refused if its marker leaves none, even where another number's would.
 - A template whose number touches the base or another digit is refused, since "Budget 20242" couldn't be read back.
 - A first copy's template that's the numbered one with 1 or 2 filled in just says where the numbers start. One with another number filled in, or with digits and no word, is refused.

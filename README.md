@@ -60,7 +60,11 @@ The package keeps nothing between calls and touches no files. Add the new names 
 `Pattern` is in `my/copynames/patterns`. The languages are English, German, Dutch, Swedish, French, Spanish, Italian, Portuguese, Russian, Japanese, Chinese and Korean.
 
 ## Which numbers count copies
-A number under 1000 always does if it comes with a word, as in "Plan copy 7", or in brackets. Any other counts copies only if the original is among the siblings, and so are more than half of the numbers up to it, in any pattern. Otherwise it stays in the base, with its word, as in "Marketing copy 2024". "Photo 2" beside "Photo" is a copy. "Apollo 13" beside "Apollo" isn't, and nor is "Chapter 2" beside "Chapter 1". NOTES.md has the finer rules.
+A number under 1000 always does if it comes with a word, as in "Plan copy 7", or in brackets. Any other counts copies only if the original is among the siblings, and so are more than half of the numbers up to it, in any pattern. Otherwise it stays in the base, with its word, as in "Marketing copy 2024". "Photo 2" beside "Photo" is a copy. "Apollo 13" beside "Apollo" isn't, and nor is "Chapter 2" beside "Chapter 1".
+
+A title with a bare 1 beside it, as in "Week 1", is a series. Only "Week" itself is then an original for its bare numbers, and no name is cut so that its copy passes for another week. The names can't settle this if the series lacks its 1, or if your `pattern` would write "Week 1" itself. There, "Week copy" or a name that would be cut to "Week" makes the weeks pass for copies. And with bare numbers, a copy of "Week copy" itself is still "Week" with the next free number.
+
+NOTES.md has the finer rules.
 
 ## What's proved
 For any names and rules, if a batch is named, whether by `name_copy`, `name_copies` or `plan_copies`:

@@ -180,7 +180,13 @@ pub fn plan_copies(sources: [Text], in_use: [Text], rules: Rules) -> List<Duplic
   var taken = Taken(old_names, siblings.present, rules)
   split_sources = sources.map(name => siblings.split(name))
   prove every source in split_sources { is_well_split(source, siblings.present, siblings.stems) }
-  targets = naming.name_families(split_sources, edit taken, rules, siblings.stems.recognizer)
+  targets = naming.name_families(
+    split_sources,
+    edit taken,
+    siblings.series,
+    rules,
+    siblings.stems.recognizer,
+  )
   plan = List.filled_by(sources.size, at => Duplicate {
     source: split_sources[at],
     target: targets[at] else panic("every source is in a family"),

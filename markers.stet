@@ -89,6 +89,10 @@ fn may_start(side: [Token], edge: Char) -> Bool {
   }
 }
 
+pub fn Recognizer.writes_bare_numbers(self) -> Bool {
+  @forms.any(form => form.is_own and form.kind is :bare)
+}
+
 // Whether `text` ends with anything that could be a marker, certain or not.
 pub fn Recognizer.has_marker_at_end(self, text: Str) -> Bool {
   @layers(text).any(layer => layer.end() < text.size)

@@ -9,6 +9,7 @@ part naming_terms, proofs/naming
 import ./markers { Recognizer }
 import ./parts { Parts }
 import ./rules { Rules }
+import ./series { Series }
 import ./shortening
 import ./taken { Search, Taken, numbered_stem }
 
@@ -28,6 +29,7 @@ CannotName is Shown {
 pub fn name_families(
   sources: [Parts],
   edit taken: Taken,
+  series: Series,
   rules: Rules,
   recognizer: Recognizer,
 ) -> List<Parts?> {
@@ -78,7 +80,7 @@ pub fn name_families(
     prove lists_family(family, key, sources, rules)
     members = family.map(at => sources[at])
     spec before = taken
-    named = name_family(members, edit taken, rules, recognizer)
+    named = name_family(members, edit taken, series, rules, recognizer)
     spec earlier = targets
     for member, target in named {
       invariant all_follow_rules(sources, targets, rules)
@@ -127,6 +129,7 @@ pub fn name_families(
 fn name_family(
   family: [Parts],
   edit taken: Taken,
+  series: Series,
   rules: Rules,
   recognizer: Recognizer,
 ) -> List<Parts> {
@@ -209,8 +212,14 @@ fn name_family(
 
     spec is_first_try = false
     ends_name = targets.any(target => target.ends_with_base())
-    base = shortening.shorter_base(targets[too_long], family[0].base, ends_name, rules, recognizer)
-      else fail refusal(family[too_long], :no_room)
+    base = shortening.shorter_base(
+      targets[too_long],
+      family[0].base,
+      ends_name,
+      series,
+      rules,
+      recognizer,
+    ) else fail refusal(family[too_long], :no_room)
 
     // The numbers don't start over, or a tenth copy would be labeled as the first.
     lowest = numbers[0]

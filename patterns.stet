@@ -75,6 +75,8 @@ pub fn Pattern.marker(self, number: Int) -> Marker {
   if number == 1 and @first is some(first) { first.marker(1) } else { @numbered.marker(number) }
 }
 
+internal fn Pattern.writes_one(self) -> Bool { @first_number == 1 and @first is none }
+
 internal fn Pattern.templates(self) -> List<Template> {
   if @first is some(first) { [first, @numbered] } else { [@numbered] }
 }

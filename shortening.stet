@@ -7,6 +7,7 @@ import ./markers { Recognizer, loosened }
 import ./parts { Parts }
 import ./patterns { Pattern }
 import ./rules { Rules }
+import ./series { Series }
 
 // Returns the best start of the base with which the name would fit, or none if there isn't one.
 // `whole` is the base before any cut.
@@ -15,6 +16,7 @@ pub fn shorter_base(
   parts: Parts,
   whole: Str,
   ends_name: Bool,
+  series: Series,
   rules: Rules,
   recognizer: Recognizer,
 ) -> Str? {
@@ -43,6 +45,7 @@ pub fn shorter_base(
     if (is_tidy_cut or untidy is none)
         and not is_before_number(base, cut, lead)
         and not numbered_ends.has(cut)
+        and not joins_series(kept, series, rules, recognizer)
         and not misleads(kept, ends_stem, ends_name, rules, recognizer) {
       if is_tidy_cut { return kept }
       untidy = kept
@@ -85,6 +88,11 @@ fn is_before_number(base: Str, cut: Size, lead: [Char]) -> Bool {
   }
 
   not before.is_empty()
+}
+
+// Among "Week 1" to "Week 12", "Weekend" cut to "Week" would come out as "Week 13" too.
+fn joins_series(kept: Str, series: Series, rules: Rules, recognizer: Recognizer) -> Bool {
+  recognizer.writes_bare_numbers() and series.titles.has(rules.comparison.key(kept))
 }
 
 // "Plan copy notes" cut to "Plan copy" would be given a second marker, and "Copy of run.exe notes"

@@ -5,6 +5,7 @@ import ./parts { Parts }
 import ./patterns { Marker }
 import ./rules { Rules }
 import ./runs { Runs, run_leads_to }
+import ./series { Series, has_itself, is_title }
 import ./shortening
 import ./stems { Stems }
 
@@ -14,6 +15,7 @@ pub type Siblings {
 
   // The stems of all the names.
   pub readonly present: List<Text>,
+  pub readonly series: Series,
   runs: Runs,
 
   // Every number below a copy's was ruled out by some other name, so none of ours is above this.
@@ -24,7 +26,7 @@ pub type Siblings {
 }
   claim 1 <= @highest_count <= @present.size + 1
   claim @shortened.is_empty() or may_hide_copies(@highest_count, @stems)
-  claim @runs.are_of(@present, @stems)
+  claim @runs.are_of(@present, @stems) and @series.are_of(@present, @stems)
 
 pub fn Siblings.new(names: [Text], rules: Rules) -> Siblings {
   claim identical(result.stems, Stems(names, rules))
@@ -34,6 +36,7 @@ pub fn Siblings.new(names: [Text], rules: Rules) -> Siblings {
   present = stems.of_all(names)
   var siblings = Siblings {
     runs: Runs(present, stems),
+    series: Series(present, stems),
     stems,
     present,
     highest_count: Set.of(names).size + 1,
@@ -67,6 +70,10 @@ fn Siblings.is_count(self, layer: Layer) -> Bool {
 
   number = layer.number
   key = @stems.core_key(layer.inner)
+  if layer.kind is :bare and @series.titles.has(key) {
+    return @series.originals.has(key) and @runs.lead_to(key, number)
+  }
+
   (layer.is_own and number <= @highest_count and @shortened.has(key)) or @runs.lead_to(key, number)
 }
 
@@ -89,6 +96,7 @@ fn Siblings.shortened_bases(self, names: [Text]) -> Set<Text> {
         target,
         parts.base,
         target.ends_with_base(),
+        @series,
         @stems.rules,
         @stems.recognizer,
       )
@@ -132,13 +140,20 @@ pub spec fn keeps_own_numbers(parts: Parts, present: [Text], stems: Stems) -> Bo
 }
 
 pub spec fn is_in_run(layer: Layer, present: [Text], stems: Stems) -> Bool {
-  run_leads_to(stems.core_key(layer.inner), layer.number, present, stems)
+  key = stems.core_key(layer.inner)
+  run_leads_to(key, layer.number, present, stems)
+    and (has_itself(key, present, stems) or not is_in_series(layer, present, stems))
+}
+
+// Nothing stands in for the original of such a number.
+pub spec fn is_in_series(layer: Layer, present: [Text], stems: Stems) -> Bool {
+  layer.kind is :bare and is_title(stems.core_key(layer.inner), present, stems)
 }
 
 // A shortened copy has no original with its base, but its marker is in the caller's pattern, and
 // its number is at most one more than the number of names.
 pub spec fn may_be_shortened(layer: Layer, present: [Text], stems: Stems) -> Bool {
-  layer.is_own and any highest in 1..=present.size + 1 {
+  layer.is_own and not is_in_series(layer, present, stems) and any highest in 1..=present.size + 1 {
     layer.number <= highest and may_hide_copies(highest, stems)
   }
 }
