@@ -1,6 +1,6 @@
 // A name that would be cut stands in for the original of its shortened copies, and for no more.
 
-import copynames { Rules, name_copies, name_copy, plan_copies, split, split_all }
+import copynames { Rules, name_copy, plan_copies, split, split_all }
 
 import ../languages
 
@@ -19,4 +19,63 @@ test "the numbers on a whole base lead to one on its cut" {
   in_use = List.filled_by(8, at => "Forecast {at + 2}") + ["Forecast"]
   expect split("Forecas 10", in_use, bare_within(10)).base == "Forecas"
   expect split("Forecas 10 copy", in_use, bare_within(10)).base == "Forecas"
+}
+
+fn strangers(count: Size) -> List<Text> { List.filled_by(count, at => "x {at + 2}") }
+
+test "every set of numbers on a base, whole or cut, is judged as any run is" {
+  others = strangers(each(0, 12))
+  has_original = each(true, false)
+  rules = Rules { ..bare_within(10), recognized: [] }
+  for subset in 0..1024 {
+    present = List.filled_by(10, at => at + 3).filter(n => ((subset >> (n - 3)) & 1) == 1)
+    names: List<Text> = present.map(n => if n < 10 { "Forecast {n}" } else { "Forecas {n}" })
+
+    // A number that's on both bases is one number, and "Forecase" has its own run.
+    extras: List<Text> = ["Forecast 2", "Forecas 2", "Forecase 3", "Forecase 4"]
+    original: List<Text> = if has_original { ["Forecast", "Forecase"] } else { [] }
+    for at, parts in split_all(names + extras + original + others, rules)[..names.size] {
+      number = present[at]
+      if number < 10 { continue }
+      on_forecast = 2 + present.count(n => n <= number)
+      on_forecase = 4 + present.count(n => 10 <= n <= number)
+      is_count = has_original and 2 * max(on_forecast, on_forecase) > number
+      expect parts.base == if is_count { "Forecas" } else { names[at] }
+    }
+  }
+}
+
+test "no number of unrelated names changes how a name is read" {
+  pattern = each(languages.bare_number, languages.number_in_brackets, languages.pattern(:english))
+  rules = Rules { ..bare_within(7 + pattern.marker(2).after.size), pattern }
+  numbers = each([2, 3, 1000], [2, 13, 100], [3, 4, 5])
+  var names: List<Text> = ["Quarterly"]
+  for size in 3..=9 {
+    for number in numbers {
+      names.push("Quarterly"[..size] + pattern.marker(number).after)
+    }
+  }
+
+  alone = split_all(names, rules)
+  for count in [10, 100, 1000] {
+    expect split_all(names + strangers(count), rules)[..names.size] == alone
+  }
+}
+
+test "every copy in a long run is known as one, however often its base gave way" {
+  pattern = each(
+    languages.bare_number,
+    languages.number_in_brackets,
+    languages.pattern(:english),
+    languages.pattern(:russian, :phrase),
+  )
+
+  marker = pattern.marker(2)
+  rules = Rules { ..bare_within(marker.before.size + 10 + marker.after.size), pattern }
+  var in_use: List<Text> = ["Forecast.c"]
+  for size in each([8, 1, 1, 89, 1, 1, 897, 1, 1, 1], [12, 1, 150, 1, 1, 1, 1, 1, 1, 1100]) {
+    plan = plan_copies(List.filled(size, in_use[in_use.size - 1]), in_use, rules)
+    in_use.extend(plan.map(duplicate => duplicate.target.name()))
+    expect split_all(in_use, rules).last_items(size) == plan.map(duplicate => duplicate.target)
+  }
 }
