@@ -1,7 +1,6 @@
 # Notes
 
 ## Open questions
-- **Can "Budget 2024" ever be a copy of "Budget"?** The spec says never to produce "Budget 2025", and also to go by the siblings. Here the siblings decide, so it takes "Budget" and over a thousand numbered copies of it before 2024 is read as a count. But where new names get bare numbers, it's enough that the place has 2,023 names of any kind, one of which would be shortened to "Budget". The copy then loses the year and gets the lowest free number, as in "Budget 2". Should that take nearer evidence?
 - **Which dotted words are the extension?** The text often can't say. Beside "john.pdf", "john.smith.pdf" gives "john copy.smith.pdf". The folder "Release 1.0rc1" has the extension ".0rc1", and with bare numbers, "Python 3.x.pdf" beside "Python.pdf" gives "Python 2.x.pdf". But "a.7z.001", "a.part1.rar" and "Film.Français.srt" get their markers after those words, which parts them from their sets. The alternative is a list of known extensions from the caller.
 - **Should a marker after an extension be looked behind?** Here it isn't: "run.exe (1)" has the base "run.exe" and no extension. Under a marker in front it gives "Copy of run.exe", which has one, and is a companion of any "Copy of run.xmp". And "Plan copy.txt - Copy" gives "Copy of Plan copy.txt", with two markers until it's copied again. Mending that needs `Parts` to allow a marker after the extension.
 
@@ -20,7 +19,7 @@ Reading a name:
 - A number without a word is never a marker if it's 0, has a leading zero, or isn't in ASCII digits.
 - Where a doubtful number makes two readings, as in "Копия (2024) Plan", the word alone comes off only beside its original, "(2024) Plan".
 - Evidence ignores extensions, and a labeled copy such as "Photo copy" stands in for its original. So "Week 1 copy" shows a series as "Week 1" does, while "Week copy 1" and "Week (1)" don't.
-- If new names are written with bare numbers, or in brackets among 999 names or more, a number in that same pattern also counts copies when its base is what a sibling's would be shortened to, and it's at most one more than the number of names.
+- A name that would be cut stands in for an original only for numbers in the caller's pattern. Its cut for a number of two digits or more counts only if its base, whole or cut, has enough numbers for a run to get that far.
 - An extension is a last dot and an ASCII word with a letter in it. "v1.2" and ".gitignore" have none.
 - More dotted words join the extension if they follow a marker. Up to three do if they follow a sibling's stem, as in "Film.en.srt" beside "Film.mkv", and then so do any that join that sibling's extension.
 - There, a number with a word or in the caller's own pattern passes for a marker without evidence, unless a digit follows its dot, as in "Release 1.0rc1.zip". Then a sibling needs that stem, or the same name without the number.

@@ -9,8 +9,15 @@ pub type Runs {
 
   // For each base's key, the numbers over 1 that stand beside it, in order.
   numbers: Map<Text, List<Int>>,
+
+  // How many numbers there are on all the bases.
+  pub readonly total: Int,
 }
   claim every _, list in @numbers { is_rising(list) and list.all(number => number > 1) }
+
+// The numbers over 1 on some bases that go together, in order.
+pub type Run { numbers: List<Int> }
+  claim is_rising(@numbers) and @numbers.all(number => number > 1)
 
 // `present` has the stems of the names in one place.
 pub fn Runs.new(present: [Text], stems: Stems) -> Runs {
@@ -44,7 +51,7 @@ pub fn Runs.new(present: [Text], stems: Stems) -> Runs {
     )
   }
 
-  Runs { originals, numbers }
+  Runs { originals, total: numbers.map((_, list) => list.size).sum(), numbers }
 }
 
 fn put_in_order(edit numbers: Map<Text, List<Int>>) {
@@ -92,16 +99,34 @@ pub fn Runs.lead_to(self, key: Str, number: Int) -> Bool {
 
   claim result == (@originals.has(key) and 2 * (listed + 2) > number)
 
-  between = if @numbers.get(key) is some(list) {
-    proof count_below(list, number)
-    list.partition_point(other => other < number)
-  } else {
-    0
+  @originals.has(key)
+    and if @numbers.get(key) is some(list) { are_most(list, number) } else { are_most([], number) }
+}
+
+pub fn Runs.count_on(self, key: Str) -> Size {
+  if @numbers.get(key) is some(list) { list.size } else { 0 }
+}
+
+pub fn Runs.merged(self, keys: [Text]) -> Run {
+  var numbers = List<Int>()
+  for key in keys {
+    if @numbers.get(key) is some(list) { numbers.extend(list) }
   }
 
-  // The original and this name are two more.
-  @originals.has(key) and 2 * (between + 2) > number
+  numbers.sort()
+  numbers.dedup()
+  Run { numbers }
 }
+
+pub fn Run.leads_to(self, number: Int) -> Bool { are_most(@numbers, number) }
+
+fn are_most(numbers: [Int], number: Int) -> Bool {
+  number <= highest_count(numbers.partition_point(other => other < number))
+}
+
+// Returns the highest number that this many lower ones lead to. The original and the name that's
+// being judged are two more.
+pub fn highest_count(lower: Int) -> Int { 2 * (lower + 2) - 1 }
 
 // The claims above are written in these terms.
 

@@ -1,12 +1,12 @@
 // Splits names into their parts, with the other names in the same place as evidence.
 
+import ./cuts { Cuts, cut_run_leads_to }
 import ./markers { Layer }
 import ./parts { Parts }
 import ./patterns { Marker }
 import ./rules { Rules }
-import ./runs { Runs, run_leads_to }
+import ./runs { Runs, highest_count, run_leads_to }
 import ./series { Series, has_itself, is_title }
-import ./shortening
 import ./stems { Stems }
 
 // The evidence leaves out extensions, so that companion files are always read alike.
@@ -17,15 +17,8 @@ pub type Siblings {
   pub readonly present: List<Text>,
   pub readonly series: Series,
   runs: Runs,
-
-  // Every number below a copy's was ruled out by some other name, so none of ours is above this.
-  highest_count: Int,
-
-  // The key of what each base would be shortened to in a copy, if it would have to be.
-  shortened: Set<Text> = Set(),
+  cuts: Cuts,
 }
-  claim 1 <= @highest_count <= @present.size + 1
-  claim @shortened.is_empty() or may_hide_copies(@highest_count, @stems)
   claim @runs.are_of(@present, @stems) and @series.are_of(@present, @stems)
 
 pub fn Siblings.new(names: [Text], rules: Rules) -> Siblings {
@@ -39,10 +32,15 @@ pub fn Siblings.new(names: [Text], rules: Rules) -> Siblings {
     series: Series(present, stems),
     stems,
     present,
-    highest_count: Set.of(names).size + 1,
+    cuts: Cuts.empty(),
   }
 
-  siblings.shortened = siblings.shortened_bases(names)
+  wanted = siblings.possible_cuts()
+  if not wanted.is_empty() {
+    parts = names.map(name => siblings.split(name))
+    siblings.cuts = Cuts(parts, wanted, siblings.runs, siblings.series, siblings.stems)
+  }
+
   siblings
 }
 
@@ -74,43 +72,16 @@ fn Siblings.is_count(self, layer: Layer) -> Bool {
     return @series.originals.has(key) and @runs.lead_to(key, number)
   }
 
-  (layer.is_own and number <= @highest_count and @shortened.has(key)) or @runs.lead_to(key, number)
+  @runs.lead_to(key, number) or (layer.is_own and @cuts.lead_to(key, number))
 }
 
-// A shortened copy, such as "Budget 2" of "Budget forecast", has no original with the same base.
-// Unless its marker speaks for itself, it would be given a second one when it's copied in turn.
-fn Siblings.shortened_bases(self, names: [Text]) -> Set<Text> {
-  claim result.is_empty() or may_hide_copies(@highest_count, @stems)
-
-  var keys = Set<Text>()
-  sample = Parts { base: "x", marker: @stems.rules.pattern.marker(@highest_count) }.stem()
-  if @stems.own.core(sample) != sample { return keys }
-
-  markers = @markers_of_each_length()
-  for name in names {
-    parts = @split(name)
-    for marker in markers {
-      target = Parts { ..parts, marker }
-      if @stems.rules.limit.allows(target.name()) { continue }
-      base = shortening.shorter_base(
-        target,
-        parts.base,
-        target.ends_with_base(),
-        @series,
-        @stems.rules,
-        @stems.recognizer,
-      )
-      if base is some(kept) { keys.add(@stems.rules.comparison.key(kept)) }
-    }
-  }
-
-  keys
-}
-
-fn Siblings.markers_of_each_length(self) -> List<Marker> {
-  digits = "{@highest_count}".size
-  numbers = [1] + List.filled_by(digits, zeros => 2 * 10.pow(zeros))
-  numbers.map(number => @stems.rules.pattern.marker(number))
+// Returns the keys of the bases that have a doubtful number in the caller's pattern, as a shortened
+// copy's may. Working out the cuts is slow, so it returns none if no run could lead to any of them.
+fn Siblings.possible_cuts(self) -> Set<Text> {
+  if @stems.rules.limit is :unlimited { return Set() }
+  doubtful = @present.flat_map(stem => @stems.own.layers(@stems.recognizer.core(stem)))
+  if doubtful.all(layer => layer.number > highest_count(@runs.total)) { return Set() }
+  Set.of(doubtful.map(layer => @stems.core_key(layer.inner)))
 }
 
 // The claims above, and those on the package's functions, are written in these terms.
@@ -150,16 +121,10 @@ pub spec fn is_in_series(layer: Layer, present: [Text], stems: Stems) -> Bool {
   layer.kind is :bare and is_title(stems.core_key(layer.inner), present, stems)
 }
 
-// A shortened copy has no original with its base, but its marker is in the caller's pattern, and
-// its number is at most one more than the number of names.
+// A shortened copy has no original with its base, but its marker is in the caller's pattern, and a
+// run leads to its number all the same.
 pub spec fn may_be_shortened(layer: Layer, present: [Text], stems: Stems) -> Bool {
-  layer.is_own and not is_in_series(layer, present, stems) and any highest in 1..=present.size + 1 {
-    layer.number <= highest and may_hide_copies(highest, stems)
-  }
-}
-
-// Whether there's a limit, and a copy with this number would have no certain marker.
-pub spec fn may_hide_copies(number: Int, stems: Stems) -> Bool {
-  sample = Parts { base: "x", marker: stems.rules.pattern.marker(number) }.stem()
-  stems.rules.limit is not :unlimited and not stems.own.has_certain_marker(sample)
+  layer.is_own
+    and not is_in_series(layer, present, stems)
+    and cut_run_leads_to(stems.core_key(layer.inner), layer.number, present, stems)
 }

@@ -95,7 +95,7 @@ test "a shortened copy with a bare number is still known as a copy" {
   expect name_copy("Budget 2024", ["Budget_20240101"], rules) == "Budget 2024 2"
 }
 
-test "a shortened copy's bare number is at most one more than the number of names" {
+test "a shortened copy's bare number needs more than half of the numbers up to it" {
   rules = Rules { ..within(:bytes(15)), pattern: languages.bare_number }
   expect name_copy("Apollo 3", ["Apollo_20240101"], rules) == "Apollo 2"
   expect name_copy("Apollo 4", ["Apollo_20240101"], rules) == "Apollo 4 2"
@@ -109,11 +109,10 @@ test "where copies get a word, a bare number isn't taken for a shortened copy's"
   expect name_copy("Budget 2", ["Budget_20240101"], within(:bytes(15))) == "Budget 2 copy"
 }
 
-test "a year is only taken for a shortened copy's number among that many names" {
+test "a year isn't taken for a shortened copy's number, even among that many names" {
   rules = Rules { ..within(:bytes(16)), pattern: languages.bare_number }
   in_use = List.filled_by(2021, at => "x{at}") + ["Budget_20240101"]
-  expect name_copy("Budget 2024", in_use[1..], rules) == "Budget 2024 2"
-  expect name_copy("Budget 2024", in_use, rules) == "Budget 2"
+  expect name_copy("Budget 2024", in_use[each(0, 1)..], rules) == "Budget 2024 2"
 }
 
 test "a sibling that needs no shortening doesn't make a copy of a shorter name" {
@@ -124,13 +123,13 @@ test "a sibling that needs no shortening doesn't make a copy of a shorter name" 
 test "where copies get brackets, only a large number is taken for a shortened copy's" {
   rules = Rules { ..within(:bytes(12)), pattern: languages.number_in_brackets }
   expect name_copy("Budget 2", ["Budget_20240101"], rules) == "Budget 2 (1)"
-  others = List.filled_by(1000, at => "x{at}")
+  others = List.filled_by(900, at => "Quarte ({at + 100})")
   expect split("Quart (1000)", others + ["Quarterly"], rules).base == "Quart"
 }
 
 test "a shortened copy is known whichever marker it was shortened for" {
   bare = Rules { ..within(:bytes(9)), pattern: languages.bare_number }
-  others = List.filled_by(100, at => "x{at}")
+  others = List.filled_by(90, at => "Quarte {at + 10}.html")
   expect split("Quart 100", others + ["Quarterly.html"], Rules { ..bare, limit: :bytes(14) }).base
     == "Quart"
 

@@ -1,0 +1,102 @@
+// The evidence for shortened copies. "Budget 2" made from "Budget forecast" has no original with
+// the same base, and would be given a second marker when it's copied in turn. So a name that would
+// be cut to "Budget" stands in for the original.
+
+import ./parts { Parts }
+import ./runs { Run, Runs, has_number, highest_count }
+import ./series { Series }
+import ./shortening
+import ./stems { Stems }
+
+pub type Cuts {
+  // For the key of each cut, a run for each base that would be cut to it. A run has the numbers on
+  // that base, whole or cut, since they go on as the base gives way to them.
+  runs: Map<Text, List<Run>> = Map(),
+}
+
+pub fn Cuts.empty() -> Cuts { Cuts {} }
+
+// `names` has the parts of each name in one place. Only the cuts in `wanted` are kept.
+pub fn Cuts.new(
+  names: [Parts],
+  wanted: Set<Text>,
+  runs: Runs,
+  series: Series,
+  stems: Stems,
+) -> Cuts {
+  var cuts = Cuts {}, seen = Set<(Text, List<Text>)>()
+  for whole, family in names.group_by(parts => copy parts.base) {
+    keys = keys_of(whole, family, runs, series, stems)
+    numbered = keys.filter(key => runs.count_on(key) > 0)
+    for key in keys[1..] {
+      // Many names may be cut to one base, and then most of them have the same run.
+      if wanted.has(key) and seen.add((key, numbered)) {
+        cuts.runs.get_or_insert(key, []).push(runs.merged(numbered))
+      }
+    }
+  }
+
+  cuts
+}
+
+pub fn Cuts.lead_to(self, key: Str, number: Int) -> Bool {
+  @runs.get(key) is some(runs) and runs.any(run => run.leads_to(number))
+}
+
+// Returns the key of `whole`, and then those of its cuts. Any base would be cut for a long enough
+// number, so a cut is left out unless there are enough numbers for a run to have needed it.
+fn keys_of(whole: Str, family: [Parts], runs: Runs, series: Series, stems: Stems) -> List<Text> {
+  rules = stems.rules
+  var keys: List<Text> = [rules.comparison.key(whole)], needed = 1
+  extensions = Set.of(family.map(parts => copy parts.extension))
+  for number in first_of_each_length(highest_count(runs.total)) {
+    for extension in extensions {
+      target = Parts { base: whole, marker: rules.pattern.marker(number), extension }
+      if rules.limit.allows(target.name()) { continue }
+      base = shortening.shorter_base(
+        target,
+        whole,
+        target.ends_with_base(),
+        series,
+        rules,
+        stems.recognizer,
+      )
+      if base is some(kept) { keys.push_unique(rules.comparison.key(kept)) }
+    }
+
+    if number <= highest_count(keys.sum(key => runs.count_on(key))) { needed = keys.size }
+  }
+
+  keys.truncate(needed)
+  keys
+}
+
+// Returns 1, whose marker may be unlike the others, and then 2, 10, 100 and so on.
+fn first_of_each_length(highest: Int) -> List<Int> {
+  [1, 2] + List.filled_by("{highest}".size - 1, at => 10.pow(at + 1))
+}
+
+// The claims are written in these terms.
+
+// Whether there's a limit, and more than half of the numbers from 1 to `number` are on the starts
+// of one base, which `key` is among. They're counted as in `run_leads_to`.
+pub spec fn cut_run_leads_to(key: Str, number: Int, present: [Text], stems: Stems) -> Bool {
+  opaque
+  stems.rules.limit is not :unlimited and any whole: Text {
+    between = range_list(2, number).count(other => is_on_a_start(other, whole, present, stems))
+    is_start(key, whole, stems) and 2 * (between + 2) > number
+  }
+}
+
+pub spec fn is_on_a_start(number: Int, whole: Str, present: [Text], stems: Stems) -> Bool {
+  any key: Text {
+    is_start(key, whole, stems) and has_number(key, number, present, stems)
+  }
+}
+
+pub spec fn is_start(key: Str, whole: Str, stems: Stems) -> Bool {
+  opaque
+  any kept: Text {
+    whole.starts_with(kept) and stems.rules.comparison.key(kept) == key
+  }
+}
