@@ -1,6 +1,6 @@
 // Some programs put their markers after a name's extension.
 
-import copynames { Rules, name_copies, name_copy, split }
+import copynames { Rules, name_copies, name_copy, plan_copies, split, split_all }
 
 import ../languages
 
@@ -34,4 +34,54 @@ test "numbers are taken on either side of the extension" {
 
 test "a cut doesn't put an extension before the marker" {
   expect name_copy("run.exe notes", [], Rules { ..rules, limit: :bytes(13) }) == "run copy"
+}
+
+test "a doubtful number after an extension stays in the base" {
+  in_use: List<Text> =
+    ["Report.pdf"] + [each("Report.pdf copy", "Report 2.pdf", "Report.pdf (3).xmp")]
+  name = "Report.pdf" + each(" 2", " (1) 2", " (2024)", " copy 2024")
+  pattern = each(rules.pattern, languages.bare_number)
+  first = name_copy(name, in_use, Rules { ..rules, pattern })
+  expect first == name + pattern.marker(pattern.first_number).after
+  expect name_copy(first, in_use + [name], Rules { ..rules, pattern })
+    == name + pattern.marker(pattern.first_number + 1).after
+}
+
+test "a name with a dot and a doubtful number still matches its companions" {
+  expect name_copies(["john.smith 2", "john.smith 2.zip"], ["john.smith.zip"], rules)
+    == ["john.smith copy", "john.smith copy.zip"]
+  expect name_copies(["Mr.Robot (2015)", "Mr.Robot (2015).en.srt"], ["Mr.Robot (2015) copy"], rules)
+    == ["Mr.Robot (2015) copy 2", "Mr.Robot (2015) copy 2.en.srt"]
+  expect name_copy("Mr.Robot (2015).mkv", ["Mr.Robot (2015) copy"], rules)
+    == "Mr.Robot (2015) copy 2.mkv"
+}
+
+test "a real run after an extension goes on past 999" {
+  run = List.filled_by(2100, at => "Scan.png ({at + 1})")
+  expect name_copy("Scan.png (2100)", run, in_brackets) == "Scan (2101).png"
+}
+
+test "markers are the same evidence on either side of the extension" {
+  under = Rules { ..rules, pattern: each(rules.pattern, in_front.pattern, languages.bare_number) }
+  stem = each("Photo", "Photo 1", "Photo -", "Copy of Photo", "Photo copy")
+  marker = each(" copy", " (2)", " - Copy (3) copy ", "のコピー")
+  sources: List<Text> = ["Photo 3.png", "Photo 7.png", "Photo.en.srt"]
+  late = plan_copies(sources + ["{stem}.tar.gz{marker}"], [], under)
+  usual = plan_copies(sources + ["{stem}{marker}.tar.gz"], [], under)
+  expect late.map(duplicate => duplicate.target) == usual.map(duplicate => duplicate.target)
+}
+
+test "a base is never found behind the extension" {
+  expect split("Copy of.txt copy", [], in_front).base == "Copy of.txt"
+}
+
+test "no cut gives an extension to a name that had none, and its copies are known as such" {
+  pattern = each(rules.pattern, in_front.pattern, in_brackets.pattern, languages.bare_number)
+  sources: List<Text> = each(["run.exe notes"], ["run.exe notes", "run.exe notes.html"])
+  for most in 14..28 {
+    short = Rules { ..rules, pattern, limit: :bytes(most) }
+    copies = plan_copies(sources, [], short).map(duplicate => duplicate.target)
+    expect split(copies[0].base, [], rules).extension == ""
+    expect split_all(copies.map(parts => parts.name()) + sources, short)[..sources.size] == copies
+  }
 }

@@ -11,9 +11,10 @@ import unicode
 import ../languages
 import ../patterns { Pattern }
 
-type Item { base: Text, stem: Text, extension: Text }
+// `late` is an end of the stem that another program wrote after the extension.
+type Item { base: Text, stem: Text, extension: Text, late: Text = "" }
 
-fn Item.name(self) -> Text { @stem + @extension }
+fn Item.name(self) -> Text { @stem.trim_suffix(@late) + @extension + @late }
 
 type Style = word | dash | phrase | brackets | bare | underscore
 
@@ -95,7 +96,9 @@ fn Folder.copies_of_family(self, family: [Item]) -> List<Item>? {
 // that's free, or that shows the base to be too long.
 fn Folder.numbers(self, family: [Item], base: Str, lowest: Int) -> List<Int> {
   rounds = List.filled_by(family.size, at => {
-    family[..at].count(other => @same(other.name(), family[at].name()))
+    family[..at].count(
+      other => @same(other.stem + other.extension, family[at].stem + family[at].extension)
+    )
   })
 
   var numbers = List<Int?>.filled(family.size, none), next = lowest
@@ -192,14 +195,20 @@ fn any_folder(edit rng: random.Rng) -> Folder {
   endings: List<Text> = ["", ".c", ".tar.gz"] + if has_open_end { [] } else { [".en.srt"] }
   for _ in 0..=rng.below(5) {
     base = pick(edit rng, bases)
-    var stem = copy base
+    var stem = copy base, late = ""
     for _ in 0..rng.below(4) {
       (before, after) = pick(edit rng, old_markers)
       stem = before + stem + after
+      if not late.is_empty() or rng.below(3) == 0 { late.add(after) }
     }
 
     for extension in [".mkv"] + endings.filter(_ => rng.below(3) == 0) {
-      folder.items.push(Item { base, stem, extension })
+      folder.items.push(Item {
+        base,
+        stem,
+        extension,
+        late: if rng.below(4) == 0 { "" } else { late },
+      })
     }
   }
 
