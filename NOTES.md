@@ -2,13 +2,12 @@
 
 ## Open questions
 - **Which dotted words are the extension?** The text often can't say. Beside "john.pdf", "john.smith.pdf" gives "john copy.smith.pdf". The folder "Release 1.0rc1" has the extension ".0rc1", and with bare numbers, "Python 3.x.pdf" beside "Python.pdf" gives "Python 2.x.pdf". But "a.7z.001", "a.part1.rar" and "Film.Français.srt" get their markers after those words, which parts them from their sets. The alternative is a list of known extensions from the caller.
-- **Should a marker after an extension be looked behind?** Here it isn't: "run.exe (1)" has the base "run.exe" and no extension. Under a marker in front it gives "Copy of run.exe", which has one, and is a companion of any "Copy of run.xmp". And "Plan copy.txt - Copy" gives "Copy of Plan copy.txt", with two markers until it's copied again. Mending that needs `Parts` to allow a marker after the extension.
 
 ## What must always hold
 1. A copy never gets a name that's in use, or the name of another copy in its batch, under my comparison.
 2. A copy's name is never longer than my limit.
-3. A copy of a copy has one marker, and not a pile of them.
-4. A number that belongs to the name is never counted up: "Budget 2024" doesn't become "Budget 2025".
+3. A copy of a copy has one marker, on whichever side of the extension the old ones stood.
+4. A number that belongs to the name is never counted up: "Budget 2024" doesn't become "Budget 2025". A number of 1000 or more, or a bare one, comes off a name only where related names show a run of copies up to it.
 5. Shortening takes only from the base. The marker and the extension stay whole.
 6. Items that shared a base still share one after I copy them together, and companion files get matching names.
 
@@ -23,6 +22,8 @@ Reading a name:
 - An extension is a last dot and an ASCII word with a letter in it. "v1.2" and ".gitignore" have none.
 - More dotted words join the extension if they follow a marker. Up to three do if they follow a sibling's stem, as in "Film.en.srt" beside "Film.mkv", and then so do any that join that sibling's extension.
 - There, a number with a word or in the caller's own pattern passes for a marker without evidence, unless a digit follows its dot, as in "Release 1.0rc1.zip". Then a sibling needs that stem, or the same name without the number.
+- After an extension, a number from 1000 up with a word or in brackets is a marker only where a run leads to it, as in "Scan.png (1000)". Otherwise the name has no extension, as with "Mr.Robot (2015)".
+- A bare number after what looks like an extension can come off if a file has that whole name as its stem, so that "john.smith 2" and "john.smith 2.zip" get matching copies.
 - A name is read afresh in each call, so new siblings can change how it's read. A copy isn't always read back as it was made, either: "Plan - copy" made from "Plan -" is a copy of "Plan", and "Copy of Film.en.srt" with no "Film" beside it has the base "Film.en".
 - Markers are only looked for at the ends of a stem. One in the middle of a base stays.
 - A marker's spaces and brackets have to be there as a pattern has them, so "Plan(1)" and "Plan（1）" aren't copies unless the caller adds those patterns.

@@ -29,8 +29,10 @@ demo/main.stet is a longer program.
 | `name_copy(source, in_use, rules)` | A name for one copy. |
 | `name_copies(sources, in_use, rules)` | A name for each source, in order. List a source several times for several copies. |
 | `plan_copies(sources, in_use, rules)` | The same batch, as the `Parts` of each `source` and `target`. |
-| `split(name, in_use, rules)` | A name's `Parts`: its `base`, `marker` and `extension`. |
+| `split(name, in_use, rules)` | A name's `Parts`: its `base`, `marker` and `extension`, and any `late_marker` after that. |
 | `split_all(names, rules)` | The `Parts` of every name in one place. |
+
+A marker after an extension is read as if it stood before it, so "Report.pdf (1)" gives "Report copy.pdf". A bare number there stays in the base.
 
 The first three fail with `CannotName` if a source's name is empty, if the limit leaves no room for a base, or if your own comparison can't tell the new names apart. Then the whole batch fails.
 

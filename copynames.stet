@@ -144,7 +144,7 @@ pub fn plan_copies(sources: [Text], in_use: [Text], rules: Rules) -> List<Duplic
     stems = Stems(in_use + sources, rules)
     every duplicate in result {
       every name in in_use + sources {
-        not rules.comparison.equates(duplicate.target.stem(), stems.stem_of(name))
+        not rules.comparison.equates(duplicate.target.stem(), stems.divide(name).stem())
       }
     }
   }

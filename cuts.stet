@@ -48,19 +48,21 @@ pub fn Cuts.lead_to(self, key: Str, number: Int) -> Bool {
 fn keys_of(whole: Str, family: [Parts], runs: Runs, series: Series, stems: Stems) -> List<Text> {
   rules = stems.rules
   var keys: List<Text> = [rules.comparison.key(whole)], needed = 1
-  extensions = Set.of(family.map(parts => copy parts.extension))
+
+  // A name may be copied alone, or along with one that has no extension, which allows fewer cuts.
+  any_lacks_extension = family.any(parts => parts.extension.is_empty())
+  var cases = Set<(Text, Bool)>()
+  for parts in family {
+    cases.add((parts.extension, parts.extension.is_empty()))
+    cases.add((parts.extension, any_lacks_extension))
+  }
+
   for number in first_of_each_length(highest_count(runs.total)) {
-    for extension in extensions {
+    for (extension, lacks_extension) in cases {
       target = Parts { base: whole, marker: rules.pattern.marker(number), extension }
       if rules.limit.allows(target.name()) { continue }
-      base = shortening.shorter_base(
-        target,
-        whole,
-        target.ends_with_base(),
-        series,
-        rules,
-        stems.recognizer,
-      )
+      base =
+        shortening.shorter_base(target, whole, lacks_extension, series, rules, stems.recognizer)
       if base is some(kept) { keys.push_unique(rules.comparison.key(kept)) }
     }
 

@@ -5,8 +5,48 @@ import ./rules { Rules }
 
 const word_bytes = ascii_set_where(c => c.is_letter() or c.is_digit() or c is '-' | '_' | '+')
 
-// Returns `name` without its extension, going by that name alone.
-pub fn plain_stem(name: Str, rules: Rules, recognizer: Recognizer) -> Str {
+// A name's extension, and what's on each side of it. Only markers can follow an extension.
+pub data Division { front: Str, extension: Str, late_marker: Str }
+
+pub fn Division.name(self) -> Text { @front + @extension + @late_marker }
+
+pub fn Division.stem(self) -> Text { @front + @late_marker }
+
+// Returns the stem. If the late marker is doubtful, as in "Mr.Robot (2015)", it may turn out to be
+// none, and then the whole name is the stem, so it returns that too.
+pub fn Division.possible_stems(self, recognizer: Recognizer) -> List<Text> {
+  claim result.has(@stem()) and every stem in result { stem == @stem() or stem == @name() }
+
+  stem = @stem()
+  if @late_marker.is_empty() { return [stem] }
+  (core, start) = recognizer.peel(stem, _ => false)
+  if start + core.size <= @front.size { [stem] } else { [stem, @name()] }
+}
+
+// Finds the extension of `name`, going by that name alone.
+pub fn plain_division(name: Str, rules: Rules, recognizer: Recognizer) -> Division {
+  from name
+  claim result.name() == name and result.front.is_empty() == name.is_empty()
+
+  front = plain_stem(name, rules, recognizer)
+  if front.size == name.size and name.has('.') {
+    (inner, start) = recognizer.peel(name, layer => layer.kind is not :bare)
+    end = start + inner.size
+    if end < name.size and has_extension(inner, rules, recognizer) {
+      dot = start + plain_stem(inner, rules, recognizer).size
+      return Division { front: name[..dot], extension: name[dot..end], late_marker: name[end..] }
+    }
+  }
+
+  Division { front, extension: name[front.size..], late_marker: "" }
+}
+
+pub fn has_extension(text: Str, rules: Rules, recognizer: Recognizer) -> Bool {
+  text.has('.') and plain_stem(text, rules, recognizer).size < text.size
+}
+
+// Returns `name` without the extension that it ends in.
+fn plain_stem(name: Str, rules: Rules, recognizer: Recognizer) -> Str {
   from name
   claim result.is_empty() == name.is_empty() and name.starts_with(result)
 

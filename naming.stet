@@ -211,11 +211,11 @@ fn name_family(
     }
 
     spec is_first_try = false
-    ends_name = targets.any(target => target.ends_with_base())
+    lacks_extension = targets.any(target => target.extension.is_empty())
     base = shortening.shorter_base(
       targets[too_long],
       family[0].base,
-      ends_name,
+      lacks_extension,
       series,
       rules,
       recognizer,
@@ -230,6 +230,7 @@ fn name_family(
 type Groups { extensions: List<List<Text>> = [], of_member: List<Size> = [] }
 
 // A name that's listed again asks for another copy, which goes with the next of its companions'.
+// So does one that differs only in which side of the extension its marker is on.
 fn groups_of(family: [Parts], rules: Rules) -> Groups {
   claim result.are_of(family)
   claim every a in 0..family.size {
@@ -252,7 +253,7 @@ fn groups_of(family: [Parts], rules: Rules) -> Groups {
 
     invariant every i, entry in places.entry_list() { entry.value == i }
 
-    edit mention = mentions.get_or_insert(rules.comparison.key(source.name()), 0)
+    edit mention = mentions.get_or_insert(rules.comparison.key(source.usual_name()), 0)
     mention += 1
     place = places.get_or_insert((rules.comparison.key(source.stem()), mention), places.size)
     if place == groups.extensions.size { groups.extensions.push([]) }

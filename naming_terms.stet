@@ -6,6 +6,7 @@ pub spec fn follows_rules(source: Parts, target: Parts, rules: Rules) -> Bool {
   rules.limit.allows(target.name())
     and not target.base.is_empty()
     and target.extension == source.extension
+    and target.late_marker.is_empty()
     and any number: Int {
       number >= rules.pattern.first_number and target.marker == rules.pattern.marker(number)
     }
@@ -84,7 +85,7 @@ pub spec fn times_listed_before(sources: [Parts], at: Int, rules: Rules) -> Int 
   source = sources.get(at) else return 0
   listings(
     rules.comparison.key(source.base),
-    rules.comparison.key(source.name()),
+    rules.comparison.key(source.usual_name()),
     sources[..at],
     rules,
   )
@@ -93,7 +94,7 @@ pub spec fn times_listed_before(sources: [Parts], at: Int, rules: Rules) -> Int 
 pub spec fn listings(base_key: Str, name_key: Str, sources: [Parts], rules: Rules) -> Int {
   sources.count(
     other => rules.comparison.key(other.base) == base_key
-      and rules.comparison.key(other.name()) == name_key
+      and rules.comparison.key(other.usual_name()) == name_key
   )
 }
 

@@ -2,19 +2,26 @@
 
 import ./patterns { Marker }
 
-// A pile of earlier markers counts as one marker. An extension includes its dot.
-pub data Parts { base: Text, marker: Marker = Marker {}, extension: Text = "" }
+// A pile of earlier markers counts as one marker. An extension includes its dot. `late_marker` is
+// as much of the marker as follows the extension, as in "Report.pdf (1)". A new name has none.
+pub data Parts {
+  base: Text,
+  marker: Marker = Marker {},
+  extension: Text = "",
+  late_marker: Text = "",
+}
 
-pub fn Parts.stem(self) -> Text { @marker.before + @base + @marker.after }
+// Returns the name without its extension.
+pub fn Parts.stem(self) -> Text { @marker.before + @base + @marker.after + @late_marker }
 
 pub fn Parts.name(self) -> Text {
-  claim result == @marker.before + @base + @marker.after + @extension
+  claim result == @marker.before + @base + @marker.after + @extension + @late_marker
+  claim if @late_marker.is_empty() { result == @stem() + @extension }
 
-  @stem() + @extension
+  @marker.before + @base + @marker.after + @extension + @late_marker
 }
 
-pub fn Parts.is_copy(self) -> Bool { @marker != Marker {} }
+pub fn Parts.is_copy(self) -> Bool { @marker != Marker {} or not @late_marker.is_empty() }
 
-internal fn Parts.ends_with_base(self) -> Bool {
-  @marker.after.is_empty() and @extension.is_empty()
-}
+// Returns the name as it would be with all of its marker before the extension.
+internal fn Parts.usual_name(self) -> Text { @stem() + @extension }

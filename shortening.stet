@@ -11,11 +11,11 @@ import ./series { Series }
 
 // Returns the best start of the base with which the name would fit, or none if there isn't one.
 // `whole` is the base before any cut.
-// `ends_name` says that nothing follows the base, in this name or another that will share the base.
+// `lacks_extension` says that this name has none, or another that will share the base.
 pub fn shorter_base(
   parts: Parts,
   whole: Str,
-  ends_name: Bool,
+  lacks_extension: Bool,
   series: Series,
   rules: Rules,
   recognizer: Recognizer,
@@ -46,7 +46,7 @@ pub fn shorter_base(
         and not is_before_number(base, cut, lead)
         and not numbered_ends.has(cut)
         and not joins_series(kept, series, rules, recognizer)
-        and not misleads(kept, ends_stem, ends_name, rules, recognizer) {
+        and not misleads(kept, ends_stem, lacks_extension, rules, recognizer) {
       if is_tidy_cut { return kept }
       untidy = kept
     }
@@ -95,12 +95,12 @@ fn joins_series(kept: Str, series: Series, rules: Rules, recognizer: Recognizer)
   recognizer.writes_bare_numbers() and series.titles.has(rules.comparison.key(kept))
 }
 
-// "Plan copy notes" cut to "Plan copy" would be given a second marker, and "Copy of run.exe notes"
-// cut to "Copy of run.exe" would have become a program.
+// "Plan copy notes" cut to "Plan copy" would be given a second marker, and "run.exe notes" cut to
+// "run.exe" would be read as a program, whichever side its marker is on.
 fn misleads(
   kept: Str,
   ends_stem: Bool,
-  ends_name: Bool,
+  lacks_extension: Bool,
   rules: Rules,
   recognizer: Recognizer,
 ) -> Bool {
@@ -108,7 +108,7 @@ fn misleads(
 
   recognizer.layers(kept).any(layer => layer.is_certain or layer.end() < kept.size)
     or (ends_stem and rules.has_extensions and has_marker_before_extension(kept, recognizer))
-    or (ends_name and extensions.plain_stem(kept, rules, recognizer).size < kept.size)
+    or (lacks_extension and extensions.has_extension(kept, rules, recognizer))
 }
 
 // In "Copy of Plan copy.en.srt", the ".en" joins the extension and lays a second marker bare.

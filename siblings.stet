@@ -50,13 +50,31 @@ pub fn Siblings.split(self, name: Str) -> Parts {
   claim not @stems.recognizer.has_certain_marker(result.base)
   claim is_well_split(result, @present, @stems)
 
-  stem = @stems.stem_of(name)
-  (base, start) = @stems.recognizer.peel(stem, layer => @is_count(layer))
-  end = start + base.size
-  prove name[start..end] == base
-  prove not @stems.recognizer.has_certain_marker(base)
-  marker = Marker { before: name[..start], after: name[end..stem.size] }
-  Parts { base: name[start..end], marker, extension: name[stem.size..] }
+  // Markers after the extension are read as if they stood before it. If they don't all come off
+  // there, then the name has no extension.
+  division = @stems.divide(name)
+  usual = @split_stem(division.stem())
+  after = usual.marker.after.strip_suffix(division.late_marker) else return @split_stem(name)
+  Parts {
+    base: usual.base,
+    marker: Marker { before: usual.marker.before, after },
+    extension: division.extension,
+    late_marker: division.late_marker,
+  }
+}
+
+fn Siblings.split_stem(self, stem: Str) -> Parts {
+  claim result.stem() == stem and result.extension.is_empty() and result.late_marker.is_empty()
+  claim result.base.is_empty() == stem.is_empty()
+  claim not @stems.recognizer.has_certain_marker(result.base)
+  claim leaves_no_marker(stem, result.base, @present, @stems)
+  claim keeps_own_numbers(stem, result.base, @present, @stems)
+
+  (base, start) = @stems.recognizer.peel(
+    stem,
+    layer => @is_count(layer) and not @stems.follows_extension(layer, stem),
+  )
+  Parts { base, marker: Marker { before: stem[..start], after: stem[start + base.size..] } }
 }
 
 fn Siblings.is_count(self, layer: Layer) -> Bool {
@@ -88,24 +106,29 @@ fn Siblings.possible_cuts(self) -> Set<Text> {
 
 pub spec fn is_well_split(parts: Parts, present: [Text], stems: Stems) -> Bool {
   opaque
-  parts.stem() == stems.stem_of(parts.name())
-    and leaves_no_marker(parts, present, stems)
-    and keeps_own_numbers(parts, present, stems)
+  division = stems.divide(parts.name())
+  (parts.stem() == division.stem()
+      or (parts.stem() == parts.name() and not division.late_marker.is_empty()))
+    and leaves_no_marker(parts.stem(), parts.base, present, stems)
+    and keeps_own_numbers(parts.stem(), parts.base, present, stems)
 }
 
 // Whether the base has nothing left that marks it as a copy among these names.
-pub spec fn leaves_no_marker(parts: Parts, present: [Text], stems: Stems) -> Bool {
-  every layer in stems.recognizer.layers(parts.base) {
-    not layer.is_certain and not is_in_run(layer, present, stems)
+pub spec fn leaves_no_marker(stem: Str, base: Str, present: [Text], stems: Stems) -> Bool {
+  opaque
+  every layer in stems.recognizer.layers(base) {
+    not layer.is_certain
+      and (not is_in_run(layer, present, stems) or stems.follows_extension(layer, stem))
   }
 }
 
 // Whether all that came off the stem was certain markers, and numbers that these names show to be
 // counts.
-pub spec fn keeps_own_numbers(parts: Parts, present: [Text], stems: Stems) -> Bool {
+pub spec fn keeps_own_numbers(stem: Str, base: Str, present: [Text], stems: Stems) -> Bool {
+  opaque
   stems.recognizer.peels_to(
-    parts.stem(),
-    parts.base,
+    stem,
+    base,
     layer => is_in_run(layer, present, stems) or may_be_shortened(layer, present, stems),
   )
 }

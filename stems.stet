@@ -1,7 +1,7 @@
 // Finds where each name's stem ends, with the other names in the same place as evidence.
 
-import ./extensions
-import ./markers { Recognizer }
+import ./extensions { Division }
+import ./markers { Layer, Recognizer }
 import ./rules { Rules }
 
 // A companion adds only a few words, as "Film.en.forced.srt" and "Code.tar.gz.sha256.asc" do. In a
@@ -17,6 +17,9 @@ pub type Stems {
 
   // The key of each name without its last extension, its labels and its certain markers.
   plain_stems: Set<Text> = Set(),
+
+  // The key of the stem of each name that has an extension and another dot before it.
+  dotted_stems: Set<Text> = Set(),
 }
 
 pub fn Stems.new(names: [Text], rules: Rules) -> Stems {
@@ -29,22 +32,37 @@ pub fn Stems.new(names: [Text], rules: Rules) -> Stems {
     own: Recognizer([rules.pattern]),
   }
 
+  var dotted = List<Str>()
   for name in names {
-    plain = extensions.plain_stem(name, rules, stems.recognizer)
-    stems.plain_stems.add(stems.unlabeled_key(plain))
+    plain = extensions.plain_division(name, rules, stems.recognizer)
+    for stem in plain.possible_stems(stems.recognizer) {
+      stems.plain_stems.add(stems.unlabeled_key(stem))
+    }
+
+    if plain.front.has('.') and not plain.extension.is_empty() { dotted.push(name) }
   }
 
+  stems.dotted_stems = Set.of(dotted.map(name => rules.comparison.key(stems.divide(name).stem())))
   stems
+}
+
+pub fn Stems.divide(self, name: Str) -> Division {
+  from name
+  claim result.name() == name and result.front.is_empty() == name.is_empty()
+
+  plain = extensions.plain_division(name, @rules, @recognizer)
+  if plain.extension.is_empty() { return plain }
+  front = @without_inner_words(plain.front)
+  Division { ..plain, front, extension: name[front.size..name.size - plain.late_marker.size] }
 }
 
 // An extension takes in more dotted words if they follow a marker, as in "Film copy.en.srt", or
 // another name's stem, as "Film.en.srt" does beside "Film.mkv".
-pub fn Stems.stem_of(self, name: Str) -> Str {
-  from name
-  claim result.is_empty() == name.is_empty() and name.starts_with(result)
+fn Stems.without_inner_words(self, plain: Str) -> Str {
+  from plain
+  claim result.is_empty() == plain.is_empty() and plain.starts_with(result)
 
-  plain = extensions.plain_stem(name, @rules, @recognizer)
-  if plain.size == name.size or @ends_with_marker(plain) { return plain }
+  if not plain.has('.') or @ends_with_marker(plain) { return plain }
 
   var stem = plain, words = 0
   for shorter in extensions.shorter_stems(plain, @recognizer) {
@@ -65,11 +83,20 @@ pub fn Stems.stem_of(self, name: Str) -> Str {
 }
 
 pub fn Stems.of_all(self, names: [Text]) -> List<Text> {
-  claim every stem: Text {
-    result.has(stem) == any name in names { @stem_of(name) == stem }
+  claim every name in names { result.has(@divide(name).stem()) }
+  claim every stem in result {
+    any name in names { stem == @divide(name).stem() or stem == name }
   }
 
-  names.map(name => copy @stem_of(name))
+  names.flat_map(name => @divide(name).possible_stems(@recognizer))
+}
+
+// Whether this layer of `stem` comes after an extension, as in "Report.pdf 2". Beside
+// "john.smith 2.zip", that of "john.smith 2" doesn't, or the two would part when they're copied.
+pub fn Stems.follows_extension(self, layer: Layer, stem: Str) -> Bool {
+  layer.inner.has('.')
+    and not @dotted_stems.has(@rules.comparison.key(stem))
+    and extensions.has_extension(@recognizer.core(layer.inner), @rules, @recognizer)
 }
 
 fn Stems.ends_with_marker(self, text: Str) -> Bool {

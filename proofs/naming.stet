@@ -3,7 +3,7 @@
 part of naming
 
 spec fn mentions_of(key: Str, sources: [Parts], rules: Rules) -> Int {
-  sources.count(source => rules.comparison.key(source.name()) == key)
+  sources.count(source => rules.comparison.key(source.usual_name()) == key)
 }
 
 spec fn group_key(family: [Parts], member: Int, rules: Rules) -> (Text, Int) {
@@ -12,7 +12,7 @@ spec fn group_key(family: [Parts], member: Int, rules: Rules) -> (Text, Int) {
   source = family[member]
   (
     rules.comparison.key(source.stem()),
-    mentions_of(rules.comparison.key(source.name()), family[..member], rules) + 1,
+    mentions_of(rules.comparison.key(source.usual_name()), family[..member], rules) + 1,
   )
 }
 

@@ -27,9 +27,9 @@ test "a copy of a copy has one marker" {
   expect name_copy("Plan 2", ["Plan"], bare) == "Plan 3"
 }
 
-test "a marker that's buried in a base stays there, and comes off the next copy" {
+test "a marker before an extension comes off, wherever the other one is" {
   in_front = Rules { ..rules, pattern: languages.pattern(:english, :phrase) }
-  expect name_copy("Plan copy.txt - Copy", [], in_front) == "Copy of Plan copy.txt"
+  expect name_copy("Plan copy.txt - Copy", [], in_front) == "Copy of Plan.txt"
   expect name_copy("Copy of Plan copy.txt", [], in_front) == "Copy of Plan.txt"
 }
 

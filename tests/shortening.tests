@@ -79,7 +79,7 @@ test "a cut doesn't give a name an extension" {
   rules = Rules { ..within(:bytes(15)), pattern: languages.pattern(:english, :phrase) }
   expect name_copy("run.exe notes", [], rules) == "Copy of run"
   expect name_copy("a.bc.def.x", [], rules) == "Copy of a.bc.x"
-  expect name_copy("run.exe notes", [], within(:bytes(12))) == "run.exe copy"
+  expect name_copy("run.exe notes", [], within(:bytes(12))) == "run copy"
 }
 
 test "a cut doesn't give an extension to the one name in a family that has none" {
