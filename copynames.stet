@@ -144,7 +144,9 @@ pub fn plan_copies(sources: [Text], in_use: [Text], rules: Rules) -> List<Duplic
     stems = Stems(in_use + sources, rules)
     every duplicate in result {
       every name in in_use + sources {
-        not rules.comparison.equates(duplicate.target.stem(), stems.divide(name).stem())
+        every stem in stems.divide(name).possible_stems(stems.recognizer) {
+          not rules.comparison.equates(duplicate.target.stem(), stem)
+        }
       }
     }
   }

@@ -35,6 +35,7 @@ const words: List<Text> = [
 const separators = ascii_set(" -")
 
 const endings: List<Text> = ["", "", ".c", ".C", ".xlsx", ".tar.gz", ".en.srt", ".c.xmp"]
+const late_endings: List<Text> = [".c (1)", ".c - Copy", ".c 2", ".c (1982)"]
 
 fn any_rules(edit rng: random.Rng) -> Rules {
   patterns = [
@@ -69,11 +70,11 @@ fn pick<T: Copy + Owned>(edit rng: random.Rng, choices: [T]) -> T {
   choices[rng.below(choices.size)]
 }
 
-fn any_folder(edit rng: random.Rng) -> List<Text> {
+fn any_folder(edit rng: random.Rng, choices: [Text]) -> List<Text> {
   var folder = List<Text>()
   for _ in 0..=rng.below(4) {
     stem = List.filled_by(1 + rng.below(4), _ => pick(edit rng, words)).join(" ")
-    for _ in 0..=rng.below(3) { folder.push_unique(stem + pick(edit rng, endings)) }
+    for _ in 0..=rng.below(3) { folder.push_unique(stem + pick(edit rng, choices)) }
   }
 
   folder
@@ -195,10 +196,10 @@ fn check_refusal(refusal: CannotName, sources: [Text], folder: [Text], rules: Ru
   })
 }
 
-fn run_history(seed: Int) {
+fn run_history(seed: Int, choices: [Text]) {
   var rng = random.new(seed)
   rules = any_rules(edit rng)
-  var folder = any_folder(edit rng)
+  var folder = any_folder(edit rng, choices)
   for _ in 0..5 {
     sources = List.filled_by(1 + rng.below(6), _ => pick(edit rng, folder))
     batch = plan_copies(sources, folder, rules) catch e {
@@ -231,5 +232,9 @@ test "any text at all can be copied, and its copy can be too" (names: List<Text>
 }
 
 test "every batch keeps the rules" {
-  for seed in 0..300 { run_history(seed) }
+  for seed in 0..300 { run_history(seed, endings) }
+}
+
+test "every batch keeps the rules where something follows an extension" {
+  for seed in 0..300 { run_history(seed, endings + late_endings) }
 }

@@ -6,21 +6,32 @@ import ./rules { Rules }
 const word_bytes = ascii_set_where(c => c.is_letter() or c.is_digit() or c is '-' | '_' | '+')
 
 // A name's extension, and what's on each side of it. Only markers can follow an extension.
-pub data Division { front: Str, extension: Str, late_marker: Str }
+pub data Division {
+  front: Str,
+  extension: Str,
+  late_marker: Str,
+
+  // The late marker may turn out to be none, as in "Mr.Robot (2015)". The whole name is then a
+  // stem.
+  is_doubtful: Bool = false,
+}
 
 pub fn Division.name(self) -> Text { @front + @extension + @late_marker }
 
 pub fn Division.stem(self) -> Text { @front + @late_marker }
 
-// Returns the stem. If the late marker is doubtful, as in "Mr.Robot (2015)", it may turn out to be
-// none, and then the whole name is the stem, so it returns that too.
+// Returns each stem that the name may be split by.
 pub fn Division.possible_stems(self, recognizer: Recognizer) -> List<Text> {
-  claim result.has(@stem()) and every stem in result { stem == @stem() or stem == @name() }
+  claim result.has(@stem()) and (result.has(@name()) or not @is_doubtful)
+  claim if @late_marker.is_empty() and not @is_doubtful { result == [@stem()] }
 
   stem = @stem()
+  if @is_doubtful { return [stem, @name()] }
   if @late_marker.is_empty() { return [stem] }
+
+  // "Копия (1)" can be read as a copy of "(1)", but "Копия.txt (1)" can't.
   (core, start) = recognizer.peel(stem, _ => false)
-  if start + core.size <= @front.size { [stem] } else { [stem, @name()] }
+  if start + core.size > @front.size { [stem, @front] } else { [stem] }
 }
 
 // Finds the extension of `name`, going by that name alone.
@@ -29,12 +40,19 @@ pub fn plain_division(name: Str, rules: Rules, recognizer: Recognizer) -> Divisi
   claim result.name() == name and result.front.is_empty() == name.is_empty()
 
   front = plain_stem(name, rules, recognizer)
-  if front.size == name.size and name.has('.') {
-    (inner, start) = recognizer.peel(name, layer => layer.kind is not :bare)
+  if rules.has_extensions and front.size == name.size and name.has('.') {
+    (core, core_start) = recognizer.peel(name, _ => false)
+    (inner, inner_start) = recognizer.peel(core, layer => layer.kind is not :bare)
+    start = core_start + inner_start
+    dot = start + plain_stem(inner, rules, recognizer).size
     end = start + inner.size
-    if end < name.size and has_extension(inner, rules, recognizer) {
-      dot = start + plain_stem(inner, rules, recognizer).size
-      return Division { front: name[..dot], extension: name[dot..end], late_marker: name[end..] }
+    if dot < end < name.size {
+      return Division {
+        front: name[..dot],
+        extension: name[dot..end],
+        late_marker: name[end..],
+        is_doubtful: end < core_start + core.size,
+      }
     }
   }
 

@@ -50,16 +50,22 @@ pub fn Siblings.split(self, name: Str) -> Parts {
   claim not @stems.recognizer.has_certain_marker(result.base)
   claim is_well_split(result, @present, @stems)
 
-  // Markers after the extension are read as if they stood before it. If they don't all come off
-  // there, then the name has no extension.
+  // Markers after the extension are read as if they stood before it.
   division = @stems.divide(name)
+  (extension, late_marker) = (division.extension, division.late_marker)
   usual = @split_stem(division.stem())
-  after = usual.marker.after.strip_suffix(division.late_marker) else return @split_stem(name)
-  Parts {
-    base: usual.base,
-    marker: Marker { before: usual.marker.before, after },
-    extension: division.extension,
-    late_marker: division.late_marker,
+  if usual.marker.after.strip_suffix(late_marker) is some(after) {
+    Parts {
+      base: usual.base,
+      marker: Marker { before: usual.marker.before, after },
+      extension,
+      late_marker,
+    }
+  } else if division.is_doubtful {
+    @split_stem(name)
+  } else {
+    // The base was found in the late marker, and has to be in front of the extension.
+    Parts { ..@split_stem(division.front), extension, late_marker }
   }
 }
 
@@ -106,11 +112,11 @@ fn Siblings.possible_cuts(self) -> Set<Text> {
 
 pub spec fn is_well_split(parts: Parts, present: [Text], stems: Stems) -> Bool {
   opaque
-  division = stems.divide(parts.name())
-  (parts.stem() == division.stem()
-      or (parts.stem() == parts.name() and not division.late_marker.is_empty()))
-    and leaves_no_marker(parts.stem(), parts.base, present, stems)
-    and keeps_own_numbers(parts.stem(), parts.base, present, stems)
+  stems.divide(parts.name()).possible_stems(stems.recognizer).has(parts.stem()) and any stem: Text {
+    (stem == parts.stem() or stem + parts.late_marker == parts.stem())
+      and leaves_no_marker(stem, parts.base, present, stems)
+      and keeps_own_numbers(stem, parts.base, present, stems)
+  }
 }
 
 // Whether the base has nothing left that marks it as a copy among these names.

@@ -83,9 +83,8 @@ fn Stems.without_inner_words(self, plain: Str) -> Str {
 }
 
 pub fn Stems.of_all(self, names: [Text]) -> List<Text> {
-  claim every name in names { result.has(@divide(name).stem()) }
-  claim every stem in result {
-    any name in names { stem == @divide(name).stem() or stem == name }
+  claim every stem: Text {
+    result.has(stem) == any name in names { @divide(name).possible_stems(@recognizer).has(stem) }
   }
 
   names.flat_map(name => @divide(name).possible_stems(@recognizer))

@@ -72,7 +72,8 @@ test "markers are the same evidence on either side of the extension" {
 }
 
 test "a base is never found behind the extension" {
-  expect split("Copy of.txt copy", [], in_front).base == "Copy of.txt"
+  expect name_copy("Копия.txt (1)", [], rules) == "Копия copy.txt"
+  expect split("Copy of.txt copy", [], in_front).base == "Copy of"
 }
 
 test "no cut gives an extension to a name that had none, and its copies are known as such" {
