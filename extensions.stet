@@ -40,7 +40,10 @@ pub fn plain_division(name: Str, rules: Rules, recognizer: Recognizer) -> Divisi
   claim result.name() == name and result.front.is_empty() == name.is_empty()
 
   front = plain_stem(name, rules, recognizer)
-  if rules.has_extensions and front.size == name.size and name.has('.') {
+  if rules.has_extensions
+      and front.size == name.size
+      and name.has('.')
+      and recognizer.has_marker_at_end(name) {
     (core, core_start) = recognizer.peel(name, _ => false)
     (inner, inner_start) = recognizer.peel(core, layer => layer.kind is not :bare)
     start = core_start + inner_start

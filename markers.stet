@@ -11,8 +11,16 @@ const lowest_doubtful = 1000
 pub type Recognizer { forms: List<Form> }
 
 // A template that's ready for matching. Each side is listed from the stem's edge inward.
-type Form { before: List<Token>, after: List<Token>, kind: Kind, is_own: Bool }
-  where before.size + after.size > 0
+type Form {
+  before: List<Token>,
+  after: List<Token>,
+  kind: Kind,
+  is_own: Bool,
+
+  // The outermost letter of each side, if it has one.
+  first_letter: Char?,
+  last_letter: Char?,
+} where before.size + after.size > 0
 
 type Token = char(Char) | digits
 type Edge = front | back
@@ -59,13 +67,14 @@ pub fn Recognizer.layers(self, text: Str) -> List<Layer> {
 fn Recognizer.exact_layers(self, text: Str) -> List<Layer> {
   claim every layer in result { layer.is_inside(text) and layer.doubts_years() }
 
-  var from_front = text, from_back = text
-  first = loosened(from_front.next_char() else return [])
-  last = loosened(from_back.next_back() else return [])
+  var from_front = unicode.split_prefix_where(text, c => not unicode.is_letter(loosened(c))).1
+  var from_back = unicode.split_suffix_where(text, c => not unicode.is_letter(loosened(c))).0
+  first = from_front.next_char().map(loosened)
+  last = from_back.next_back().map(loosened)
 
-  // The characters at the two ends rule out nearly every form, at a fraction of the cost.
+  // The letters nearest the two ends rule out nearly every form, at a fraction of the cost.
   layers = @forms.filter_map(form => {
-    if may_start(form.before, first) and may_start(form.after, last) {
+    if may_match(form.first_letter, first) and may_match(form.last_letter, last) {
       form.read(text)
     } else {
       none
@@ -81,13 +90,7 @@ fn Recognizer.exact_layers(self, text: Str) -> List<Layer> {
   })
 }
 
-fn may_start(side: [Token], edge: Char) -> Bool {
-  outermost = side.first() else return true
-  match outermost {
-    :char(c) => c == edge
-    :digits => edge.is_digit()
-  }
-}
+fn may_match(expected: Char?, found: Char?) -> Bool { expected is none or expected == found }
 
 pub fn Recognizer.writes_bare_numbers(self) -> Bool {
   @forms.any(form => form.is_own and form.kind is :bare)
@@ -257,7 +260,18 @@ fn as_written(text: Str) -> Text { text }
 fn form_of(template: Template, is_own: Bool, normalize: fn(Str) -> Text) -> Form {
   before = tokens_of(template.before, normalize)
   after = tokens_of(template.after, normalize)
-  Form { kind: kind_of(before + after), before, after: after.reversed(), is_own }
+  Form {
+    kind: kind_of(before + after),
+    before,
+    after: after.reversed(),
+    is_own,
+    first_letter: letters_of(before).first(),
+    last_letter: letters_of(after).last(),
+  }
+}
+
+fn letters_of(tokens: [Token]) -> List<Char> {
+  tokens.filter_map(token => if token is :char(c) and unicode.is_letter(c) { c } else { none })
 }
 
 fn tokens_of(pieces: [Piece], normalize: fn(Str) -> Text) -> List<Token> {
@@ -268,7 +282,7 @@ fn tokens_of(pieces: [Piece], normalize: fn(Str) -> Text) -> List<Token> {
 }
 
 fn kind_of(tokens: [Token]) -> Kind {
-  has_word = tokens.any(token => token is :char(c) and unicode.is_letter(c))
+  has_word = not letters_of(tokens).is_empty()
   if has_word or not tokens.has(:digits) { return :labeled }
   has_bracket = tokens.any(token => token is :char(c) and unicode.category(c) is :close_punctuation)
   if has_bracket { :bracketed } else { :bare }

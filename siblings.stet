@@ -99,13 +99,20 @@ fn Siblings.is_count(self, layer: Layer) -> Bool {
   @runs.lead_to(key, number) or (layer.is_own and @cuts.lead_to(key, number))
 }
 
-// Returns the keys of the bases that have a doubtful number in the caller's pattern, as a shortened
-// copy's may. Working out the cuts is slow, so it returns none if no run could lead to any of them.
+// Returns the keys of the bases that have a number in the caller's pattern that isn't yet known as
+// a count. Working out the cuts is slow, so it returns none if no run could lead to any of them.
 fn Siblings.possible_cuts(self) -> Set<Text> {
-  if @stems.rules.limit is :unlimited { return Set() }
-  doubtful = @present.flat_map(stem => @stems.own.layers(@stems.recognizer.core(stem)))
-  if doubtful.all(layer => layer.number > highest_count(@runs.total)) { return Set() }
-  Set.of(doubtful.map(layer => @stems.core_key(layer.inner)))
+  var keys = Set<Text>(), is_in_reach = false
+  if @stems.rules.limit is :unlimited { return keys }
+  for stem in @present {
+    (rest, _) = @stems.recognizer.peel(stem, layer => @is_count(layer))
+    for layer in @stems.own.layers(rest) {
+      keys.add(@stems.core_key(layer.inner))
+      if layer.number <= highest_count(@runs.total) { is_in_reach = true }
+    }
+  }
+
+  if is_in_reach { keys } else { Set() }
 }
 
 // The claims above, and those on the package's functions, are written in these terms.
