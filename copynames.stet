@@ -143,10 +143,8 @@ pub fn plan_copies(sources: [Text], in_use: [Text], rules: Rules) -> List<Duplic
   claim if succeeds {
     stems = Stems(in_use + sources, rules)
     every duplicate in result {
-      every name in in_use + sources {
-        every stem in stems.divide(name).possible_stems(stems.recognizer) {
-          not rules.comparison.equates(duplicate.target.stem(), stem)
-        }
+      every stem in stems.of_all(in_use + sources) {
+        not rules.comparison.equates(duplicate.target.stem(), stem)
       }
     }
   }
@@ -181,6 +179,7 @@ pub fn plan_copies(sources: [Text], in_use: [Text], rules: Rules) -> List<Duplic
   siblings = Siblings(old_names, rules)
   var taken = Taken(old_names, siblings.present, rules)
   split_sources = sources.map(name => siblings.split(name))
+  prove every at, source in split_sources { source.name() == sources[at] }
   prove every source in split_sources { is_well_split(source, siblings.present, siblings.stems) }
   targets = naming.name_families(
     split_sources,

@@ -24,14 +24,24 @@ pub fn Cuts.new(
   series: Series,
   stems: Stems,
 ) -> Cuts {
+  proved require stems.rules.limit is not :unlimited
+
+  claim result.are_of(runs, stems)
+
   var cuts = Cuts {}, seen = Set<(Text, List<Text>)>()
   for whole, family in names.group_by(parts => copy parts.base) {
+    invariant cuts.are_of(runs, stems)
+
     keys = keys_of(whole, family, runs, series, stems)
     numbered = keys.filter(key => runs.count_on(key) > 0)
     for key in keys[1..] {
+      invariant cuts.are_of(runs, stems)
+
       // Many names may be cut to one base, and then most of them have the same run.
       if wanted.has(key) and seen.add((key, numbered)) {
-        cuts.runs.get_or_insert(key, []).push(runs.merged(numbered))
+        run = runs.merged(numbered)
+        prove is_start(key, whole, stems) and is_run_of(run, whole, runs, stems)
+        cuts.runs.get_or_insert(key, []).push(run)
       }
     }
   }
@@ -46,8 +56,10 @@ pub fn Cuts.lead_to(self, key: Str, number: Int) -> Bool {
 // Returns the key of `whole`, and then those of its cuts. Any base would be cut for a long enough
 // number, so a cut is left out unless there are enough numbers for a run to have needed it.
 fn keys_of(whole: Str, family: [Parts], runs: Runs, series: Series, stems: Stems) -> List<Text> {
+  claim result.size > 0 and every key in result { is_start(key, whole, stems) }
+
   rules = stems.rules
-  var keys: List<Text> = [rules.comparison.key(whole)], needed = 1
+  var keys: List<Text> = [key_of_start(whole, whole.size, stems)], needed = 1
 
   // A name may be copied alone, or along with one that has no extension, which allows fewer cuts.
   any_lacks_extension = family.any(parts => parts.extension.is_empty())
@@ -58,12 +70,16 @@ fn keys_of(whole: Str, family: [Parts], runs: Runs, series: Series, stems: Stems
   }
 
   for number in first_of_each_length(highest_count(runs.total)) {
+    invariant 0 < needed <= keys.size and every key in keys { is_start(key, whole, stems) }
+
     for (extension, lacks_extension) in cases {
+      invariant 0 < needed <= keys.size and every key in keys { is_start(key, whole, stems) }
+
       target = Parts { base: whole, marker: rules.pattern.marker(number), extension }
       if rules.limit.allows(target.name()) { continue }
       base =
         shortening.shorter_base(target, whole, lacks_extension, series, rules, stems.recognizer)
-      if base is some(kept) { keys.push_unique(rules.comparison.key(kept)) }
+      if base is some(kept) { keys.push_unique(key_of_start(whole, kept.size, stems)) }
     }
 
     if number <= highest_count(keys.sum(key => runs.count_on(key))) { needed = keys.size }
@@ -73,12 +89,37 @@ fn keys_of(whole: Str, family: [Parts], runs: Runs, series: Series, stems: Stems
   keys
 }
 
+fn key_of_start(whole: Str, size: Size, stems: Stems) -> Text {
+  claim if size <= whole.size { is_start(result, whole, stems) }
+
+  stems.rules.comparison.key(whole.first_bytes(size))
+}
+
 // Returns 1, whose marker may be unlike the others, and then 2, 10, 100 and so on.
 fn first_of_each_length(highest: Int) -> List<Int> {
   [1, 2] + List.filled_by("{highest}".size - 1, at => 10.pow(at + 1))
 }
 
 // The claims are written in these terms.
+
+// Whether each run has only numbers that `all` has on the starts of one base.
+pub spec fn Cuts.are_of(self, all: Runs, stems: Stems) -> Bool {
+  opaque
+  every key, runs in @runs {
+    every run in runs {
+      stems.rules.limit is not :unlimited and any whole: Text {
+        is_start(key, whole, stems) and is_run_of(run, whole, all, stems)
+      }
+    }
+  }
+}
+
+spec fn is_run_of(run: Run, whole: Str, all: Runs, stems: Stems) -> Bool {
+  opaque
+  every number in run.numbers {
+    any key: Text { is_start(key, whole, stems) and all.has(key, number) }
+  }
+}
 
 // Whether there's a limit, and more than half of the numbers from 1 to `number` are on the starts
 // of one base, which `key` is among. They're counted as in `run_leads_to`.
@@ -98,7 +139,26 @@ pub spec fn is_on_a_start(number: Int, whole: Str, present: [Text], stems: Stems
 
 pub spec fn is_start(key: Str, whole: Str, stems: Stems) -> Bool {
   opaque
-  any kept: Text {
-    whole.starts_with(kept) and stems.rules.comparison.key(kept) == key
+  any size in 0..=whole.size { stems.rules.comparison.key(whole.first_bytes(size)) == key }
+}
+
+pub proof fn runs_are_real(cuts: Cuts, all: Runs, present: [Text], stems: Stems) {
+  require cuts.are_of(all, stems), all.are_of(present, stems)
+
+  claim every key: Text {
+    every number: Int {
+      if cuts.lead_to(key, number) { cut_run_leads_to(key, number, present, stems) }
+    }
+  }
+
+  prove every run: Run {
+    every whole: Text {
+      every number: Int {
+        if is_run_of(run, whole, all, stems) {
+          range_list(2, number).count(other => run.numbers.has(other))
+            <= range_list(2, number).count(other => is_on_a_start(other, whole, present, stems))
+        }
+      }
+    }
   }
 }

@@ -53,8 +53,7 @@ pub fn name_families(
   claim if succeeds { all_are_best(sources, result, taken, rules) }
   claim if succeeds { only_adds(result, old taken, taken, rules) }
 
-  positions = List.filled_by(sources.size, at => at)
-  families = positions.group_by(at => rules.comparison.key(sources[at].base))
+  families = families_of(sources, rules)
   var targets = List.filled<Parts?>(sources.size, none)
   for key, family in families {
     invariant all_follow_rules(sources, targets, rules)
@@ -122,6 +121,18 @@ pub fn name_families(
   }
 
   targets
+}
+
+// Returns the positions of the sources, by the keys of their bases.
+fn families_of(sources: [Parts], rules: Rules) -> Map<Text, List<Int>> {
+  claim every key, family in result {
+    family.size > 0 and lists_family(family, key, sources, rules)
+  }
+
+  claim every source in sources { result.has(rules.comparison.key(source.base)) }
+
+  positions = List.filled_by(sources.size, at => at)
+  positions.group_by(at => rules.comparison.key(sources[at].base))
 }
 
 // Tries the whole base first. If any name is then too long, it shortens the base for all of them

@@ -12,16 +12,17 @@ pub data Parts {
 }
 
 // Returns the name without its extension.
-pub fn Parts.stem(self) -> Text { @marker.before + @base + @marker.after + @late_marker }
+pub fn Parts.stem(self) -> Text { @front() + @late_marker }
 
 pub fn Parts.name(self) -> Text {
-  claim result == @marker.before + @base + @marker.after + @extension + @late_marker
   claim if @late_marker.is_empty() { result == @stem() + @extension }
 
-  @marker.before + @base + @marker.after + @extension + @late_marker
+  @front() + @extension + @late_marker
 }
 
 pub fn Parts.is_copy(self) -> Bool { @marker != Marker {} or not @late_marker.is_empty() }
+
+internal fn Parts.front(self) -> Text { @marker.before + @base + @marker.after }
 
 // Returns the name as it would be with all of its marker before the extension.
 internal fn Parts.usual_name(self) -> Text { @stem() + @extension }

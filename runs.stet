@@ -16,7 +16,7 @@ pub type Runs {
   claim every _, list in @numbers { is_rising(list) and list.all(number => number > 1) }
 
 // The numbers over 1 on some bases that go together, in order.
-pub type Run { numbers: List<Int> }
+pub type Run { pub readonly numbers: List<Int> }
   claim is_rising(@numbers) and @numbers.all(number => number > 1)
 
 // `present` has the stems of the names in one place.
@@ -108,8 +108,16 @@ pub fn Runs.count_on(self, key: Str) -> Size {
 }
 
 pub fn Runs.merged(self, keys: [Text]) -> Run {
+  claim every number in result.numbers {
+    any key in keys { @has(key, number) }
+  }
+
   var numbers = List<Int>()
   for key in keys {
+    invariant every number in numbers {
+      number > 1 and any other in keys { @has(other, number) }
+    }
+
     if @numbers.get(key) is some(list) { numbers.extend(list) }
   }
 
@@ -118,9 +126,18 @@ pub fn Runs.merged(self, keys: [Text]) -> Run {
   Run { numbers }
 }
 
-pub fn Run.leads_to(self, number: Int) -> Bool { are_most(@numbers, number) }
+pub fn Run.leads_to(self, number: Int) -> Bool {
+  claim result == (2 * (range_list(2, number).count(other => @numbers.has(other)) + 2) > number)
+
+  are_most(@numbers, number)
+}
 
 fn are_most(numbers: [Int], number: Int) -> Bool {
+  proved require is_rising(numbers) and numbers.all(other => other > 1)
+
+  claim result == (2 * (range_list(2, number).count(other => numbers.has(other)) + 2) > number)
+
+  proof count_below(numbers, number)
   number <= highest_count(numbers.partition_point(other => other < number))
 }
 
@@ -135,9 +152,12 @@ pub spec fn Runs.are_of(self, present: [Text], stems: Stems) -> Bool {
   every key: Text {
     every number: Int {
       @lead_to(key, number) == run_leads_to(key, number, present, stems)
+        and @has(key, number) == has_number(key, number, present, stems)
     }
   }
 }
+
+pub spec fn Runs.has(self, key: Str, number: Int) -> Bool { lists(@numbers, key, number) }
 
 // Whether the stems have an original with this key, and more than half of the numbers from 1 to
 // `number`. The original stands for 1, and the name that's being judged for `number`.

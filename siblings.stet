@@ -1,6 +1,7 @@
 // Splits names into their parts, with the other names in the same place as evidence.
 
-import ./cuts { Cuts, cut_run_leads_to }
+import ./cuts { Cuts, cut_run_leads_to, runs_are_real }
+import ./extensions { Division }
 import ./markers { Layer }
 import ./parts { Parts }
 import ./patterns { Marker }
@@ -20,6 +21,7 @@ pub type Siblings {
   cuts: Cuts,
 }
   claim @runs.are_of(@present, @stems) and @series.are_of(@present, @stems)
+  claim @cuts.are_of(@runs, @stems)
 
 pub fn Siblings.new(names: [Text], rules: Rules) -> Siblings {
   claim identical(result.stems, Stems(names, rules))
@@ -54,7 +56,7 @@ pub fn Siblings.split(self, name: Str) -> Parts {
   division = @stems.divide(name)
   (extension, late_marker) = (division.extension, division.late_marker)
   usual = @split_stem(division.stem())
-  if usual.marker.after.strip_suffix(late_marker) is some(after) {
+  parts = if usual.marker.after.strip_suffix(late_marker) is some(after) {
     Parts {
       base: usual.base,
       marker: Marker { before: usual.marker.before, after },
@@ -67,27 +69,53 @@ pub fn Siblings.split(self, name: Str) -> Parts {
     // The base was found in the late marker, and has to be in front of the extension.
     Parts { ..@split_stem(division.front), extension, late_marker }
   }
+
+  prove parts.name() == name
+  prove parts.stem() == division.stem() or (division.is_doubtful and parts.stem() == name)
+  parts
 }
 
 fn Siblings.split_stem(self, stem: Str) -> Parts {
   claim result.stem() == stem and result.extension.is_empty() and result.late_marker.is_empty()
   claim result.base.is_empty() == stem.is_empty()
   claim not @stems.recognizer.has_certain_marker(result.base)
-  claim leaves_no_marker(stem, result.base, @present, @stems)
-  claim keeps_own_numbers(stem, result.base, @present, @stems)
+  claim is_base_of(stem, result.base, @present, @stems)
 
   (base, start) = @stems.recognizer.peel(
     stem,
     layer => @is_count(layer) and not @stems.follows_extension(layer, stem),
   )
+  proof runs_are_real(@cuts, @runs, @present, @stems)
+  prove every text: Text {
+    every layer in @stems.recognizer.layers(text) {
+      if @is_count(layer) { may_be_count(layer, @present, @stems) }
+    }
+  }
+
+  prove every steps: List<Text> {
+    if @stems.recognizer.is_peeling(
+      steps,
+      stem,
+      base,
+      layer => @is_count(layer) and not @stems.follows_extension(layer, stem),
+    ) {
+      @stems.recognizer.is_peeling(
+        steps,
+        stem,
+        base,
+        layer => may_be_count(layer, @present, @stems),
+      )
+    }
+  }
+
   Parts { base, marker: Marker { before: stem[..start], after: stem[start + base.size..] } }
 }
 
 fn Siblings.is_count(self, layer: Layer) -> Bool {
-  claim if is_in_run(layer, @present, @stems) {
-    result
+  claim if result {
+    may_be_count(layer, @present, @stems)
   } else {
-    not result or may_be_shortened(layer, @present, @stems)
+    not is_in_run(layer, @present, @stems)
   }
 
   number = layer.number
@@ -96,6 +124,7 @@ fn Siblings.is_count(self, layer: Layer) -> Bool {
     return @series.originals.has(key) and @runs.lead_to(key, number)
   }
 
+  proof runs_are_real(@cuts, @runs, @present, @stems)
   @runs.lead_to(key, number) or (layer.is_own and @cuts.lead_to(key, number))
 }
 
@@ -119,11 +148,19 @@ fn Siblings.possible_cuts(self) -> Set<Text> {
 
 pub spec fn is_well_split(parts: Parts, present: [Text], stems: Stems) -> Bool {
   opaque
-  stems.divide(parts.name()).possible_stems(stems.recognizer).has(parts.stem()) and any stem: Text {
-    (stem == parts.stem() or stem + parts.late_marker == parts.stem())
-      and leaves_no_marker(stem, parts.base, present, stems)
-      and keeps_own_numbers(stem, parts.base, present, stems)
-  }
+  has_a_stem_of(parts, stems.divide(parts.name()))
+    and (is_base_of(parts.stem(), parts.base, present, stems)
+      or is_base_of(parts.front(), parts.base, present, stems))
+}
+
+pub spec fn has_a_stem_of(parts: Parts, division: Division) -> Bool {
+  opaque
+  parts.stem() == division.stem() or (division.is_doubtful and parts.stem() == division.name())
+}
+
+pub spec fn is_base_of(stem: Str, base: Str, present: [Text], stems: Stems) -> Bool {
+  opaque
+  leaves_no_marker(stem, base, present, stems) and keeps_own_numbers(stem, base, present, stems)
 }
 
 // Whether the base has nothing left that marks it as a copy among these names.
@@ -139,11 +176,12 @@ pub spec fn leaves_no_marker(stem: Str, base: Str, present: [Text], stems: Stems
 // counts.
 pub spec fn keeps_own_numbers(stem: Str, base: Str, present: [Text], stems: Stems) -> Bool {
   opaque
-  stems.recognizer.peels_to(
-    stem,
-    base,
-    layer => is_in_run(layer, present, stems) or may_be_shortened(layer, present, stems),
-  )
+  stems.recognizer.peels_to(stem, base, layer => may_be_count(layer, present, stems))
+}
+
+pub spec fn may_be_count(layer: Layer, present: [Text], stems: Stems) -> Bool {
+  opaque
+  is_in_run(layer, present, stems) or may_be_shortened(layer, present, stems)
 }
 
 pub spec fn is_in_run(layer: Layer, present: [Text], stems: Stems) -> Bool {
