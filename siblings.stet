@@ -135,7 +135,10 @@ fn Siblings.possible_cuts(self) -> Set<Text> {
   if @stems.rules.limit is :unlimited { return keys }
   for stem in @present {
     (rest, _) = @stems.recognizer.peel(stem, layer => @is_count(layer))
-    for layer in @stems.own.layers(rest) {
+
+    // The stem is tried too, since all that's left of "Copy of 2" is "2".
+    for layer in @stems.own.layers(stem) + @stems.own.layers(rest) {
+      if layer.is_certain or @is_count(layer) { continue }
       keys.add(@stems.core_key(layer.inner))
       if layer.number <= highest_count(@runs.total) { is_in_reach = true }
     }

@@ -79,3 +79,8 @@ test "every copy in a long run is known as one, however often its base gave way"
     expect split_all(in_use, rules).last_items(size) == plan.map(duplicate => duplicate.target)
   }
 }
+
+test "a shortened copy is known even where its base looks like a marker in front" {
+  expect name_copy("Копия_20240101", [], bare_within(19)) == "Копия 2"
+  expect name_copy("Копия 2", ["Копия_20240101"], bare_within(19)) == "Копия 3"
+}
