@@ -1,8 +1,5 @@
 # Notes
 
-## Open questions
-- **Which dotted words are the extension?** The text often can't say. Beside "john.pdf", "john.smith.pdf" gives "john copy.smith.pdf". The folder "Release 1.0rc1" has the extension ".0rc1", and with bare numbers, "Python 3.x.pdf" beside "Python.pdf" gives "Python 2.x.pdf". But "a.7z.001", "a.part1.rar" and "Film.Français.srt" get their markers after those words, which parts them from their sets. The alternative is a list of known extensions from the caller.
-
 ## What must always hold
 1. A copy never gets a name that's in use, or the name of another copy in its batch, under my comparison.
 2. A copy's name is never longer than my limit.
@@ -26,15 +23,14 @@ Reading a name:
 - A bare number after what looks like an extension can come off if a file has that whole name as its stem, so that "john.smith 2" and "john.smith 2.zip" get matching copies.
 - A name is read afresh in each call, so new siblings can change how it's read. A copy isn't always read back as it was made, either: "Plan - copy" made from "Plan -" is a copy of "Plan", and "Copy of Film.en.srt" with no "Film" beside it has the base "Film.en".
 - Markers are only looked for at the ends of a stem. One in the middle of a base stays.
-- A marker's spaces and brackets have to be there as a pattern has them, so "Plan(1)" and "Plan（1）" aren't copies unless the caller adds those patterns.
 - A caller's pattern with any closing bracket counts as a number in brackets, so under "<n>) <base>", "1) Intro" is a copy.
 
 Naming a copy:
 - A copy always gets a marker, even where its source's name is free, and it's in the caller's pattern whatever the source's was.
 - It gets the lowest free number, which may be below its source's. A number is taken if any name has that stem, whatever its extension, so that a copy never adopts a stranger's companion.
 - Sources whose bases are equal under the comparison all get the first one's spelling.
-- A base is cut at its end, between graphemes, and keeps at least one. Where it can, the cut doesn't split a number or leave a separator at the end, though it may leave a bracket open, as in "Budget (1850 copy". It never leaves what looks like a marker, or gives an extension to a name that had none.
-- A cut never puts a copy's number that has no word in the place of the name's own, so "Week 12" is cut to "Wee 2" and not to "Week 13". Nor does the marker replace a word and number like it that end the base, as in "Marketing copy 2024". If there's no other cut, the copy is refused.
+- A base is cut at its end, between graphemes, and keeps at least one. Where it can, the cut doesn't split a number or leave a separator at the end. It never leaves what looks like a marker, or gives an extension to a name that had none.
+- A cut never puts a copy's number that has no word in the place of the name's own, so "Week 12" is cut to "Wee 2" and not to "Week 13". Nor does the marker replace a word and number like it that end the base, as in "Marketing copy 2024".
 - If new names get bare numbers, no base is cut to the title of a series, whatever sets that series' numbers off, and even if the title itself is there.
 - When a longer number forces a shorter base, the numbers go on and don't start over. No number is skipped to save room, so a copy is refused if its marker leaves none, even where another number's would.
 - A template whose number touches the base or another digit is refused, since "Budget 20242" couldn't be read back.

@@ -36,7 +36,7 @@ A marker after an extension is read as if it stood before it, so "Report.pdf (1)
 
 The first three fail with `CannotName` if a source's name is empty, if the limit leaves no room for a base, or if your own comparison can't tell the new names apart. Then the whole batch fails.
 
-The package keeps nothing between calls and touches no files. Add the new names to `in_use` before the next call, and if others may write to the same place, create each copy in a way that fails if its name exists. Each call reads all of `in_use`, so prefer one batch to many calls: 100,000 files take about two seconds, or about five if all have to be shortened. The exception is thousands of names that are cut to one base but differ in their extensions, or in case: 8,000 take about ten seconds, and twice as many take four times as long. One name's cost can grow with the square of its length, so refuse untrusted names that are many kilobytes long.
+The package keeps nothing between calls and touches no files. Add the new names to `in_use` before the next call, and if others may write to the same place, create each copy in a way that fails if its name exists. Each call reads all of `in_use`, so prefer one batch to many calls: 100,000 files take about two seconds, or up to five if all have to be shortened. The exception is thousands of names that are cut to one base but differ in their extensions, or in case: 8,000 take about ten seconds, and twice as many take four times as long. One name's cost can grow with the square of its length, so refuse untrusted names that are many kilobytes long.
 
 ## Rules
 | Field | What it says |
@@ -68,30 +68,38 @@ A labeled copy stands in for its original, and so does a name that would be cut 
 
 A title with a bare 1 beside it, as in "Week 1", is a series. Only "Week" itself is then an original for its bare numbers, and no name is cut so that its copy passes for another week. The names can't settle this if the series lacks its 1, or if your `pattern` would write "Week 1" itself. There, "Week copy" or a name that would be cut to "Week" makes the weeks pass for copies. And with bare numbers, a copy of "Week copy" itself is still "Week" with the next free number.
 
+## Limits
+- Which dotted words are the extension is a guess. Beside "john.pdf", "john.smith.pdf" gives "john copy.smith.pdf", and the folder "my.project (1)" gives "my copy.project". But "a.7z.001", "a.part1.rar" and "IMG.jpg (1).xmp" get their markers after those words, which parts them from their sets.
+- A cut may leave a bracket open, as in "Budget (1850 copy". With bare numbers, "A 12" may be refused, since its only cut would give "A 2".
+- A marker's spaces and brackets have to be as a pattern has them, so "Plan(1)" isn't recognized unless you add that pattern.
+
 NOTES.md has the finer rules.
 
 ## What's proved
 For any names and rules, if a batch is named, whether by `name_copy`, `name_copies` or `plan_copies`:
 - No new name equals one in use, a source or another new name, under your comparison. The search avoids them, and this rule is also checked on every call.
 - No new name exceeds the limit.
-- Each new name is a base that isn't empty, one whole marker of your pattern, and its source's whole extension. That base is the start of the source's base, as the source or one with an equal base spells it. The marker's number isn't below the pattern's first.
-- Markers don't stack: at the ends of the new base there's no marker that the package is certain of, which is one with a word or a small number in brackets.
+- Each new name is a base that isn't empty, one whole marker of your pattern, and its source's whole extension, which ends it. That base is the start of the source's base, as the source or one with an equal base spells it. The marker's number isn't below the pattern's first.
+- Markers don't stack: at the ends of the new base there's no marker that the package is certain of, which is one with a word or brackets and no number from 1000 up.
 - The base is whole, and the number is the lowest whose stem and names no old or new name has taken. The one exception is when the whole base would make a name too long, with a number that the items with that base need. Short of that, a copy gets 2025 only after every lower number, whatever its source's was.
 - Sources that share a base get copies that share one.
-- Companions get one marker, and so one number. They're the sources with an equal base and stem that have been listed equally often before.
+- Companions get one marker, and so one number. They're the sources with an equal base and stem that have been listed equally often before, with their markers on either side of the extension.
 - No copy is given the stem of a name in use. So if it's read back as it was made, it isn't a companion of one.
 
 Of every split, including a source's:
 - The parts spell the name, and only an empty name has an empty base.
-- A number without a word is certain to be a marker only if it's under 1000. One that isn't certain comes off if the names really have its original and more than half of the numbers up to it. Otherwise it stays in the base, as in "Budget 2024". The exception is for shortened copies: if there's a limit, and your pattern writes numbers that aren't certain, one in that pattern may come off too, if it's at most one more than the number of names.
+- No bare number is certain to be a marker, and nor is any from 1000 up, even with a word. One that isn't certain comes off only if the names really have its original and more than half of the numbers up to it. Otherwise it stays in the base, as in "Budget 2024". If there's a limit, one in your pattern may come off without an original on its base, but the numbers still have to be there, on one base or starts of it.
+- A bare number in a series comes off only if the title itself is there.
+- Where there's such an original on its own base, and such a run, the number does come off, unless it follows an extension.
 
 Every call ends, provided that your own comparison does. A refusal names one of the sources, blames an empty name exactly when there is one, and never blames the room if there's no limit.
 
 ### Where the proofs stop
-The proofs are about the markers, numbers and extensions that are found in a name. **Finding them is only tested.** So is what each limit counts, what each comparison overlooks, and the text of each pattern's markers. These are only tested too:
-- Where a base that has to be cut is cut, that the cut leaves no bare number or false extension at its end, that the copy's number doesn't take the place of the name's own, and that its number is then the lowest that's free.
-- That a shortened copy with a bare number is known as a copy, and that a new name is read back as it was made. NOTES.md has cases where it isn't.
+The proofs are about the markers, numbers and extensions that are found in a name, which includes a marker after an extension and the 1 that shows a series. **Finding them is only tested.** So is what each limit counts, what each comparison overlooks, and the text of each pattern's markers. These are only tested too:
+- Where a base that has to be cut is cut, that the cut leaves no bare number or false extension at its end, that the copy's number doesn't take the place of the name's own or pass for one in a series, and that its number is then the lowest that's free.
+- That a name which stands in for a shortened copy's original is really there and would be cut so, and that unrelated names change nothing.
+- That a shortened copy with a bare or large number is known as a copy, and that a new name is read back as it was made. NOTES.md has cases where it isn't.
 - That a file and its companions are found to have one stem, and that copies in one batch that aren't companions get different stems.
 - That a batch is only refused when it lacks room or names look alike, and that no call panics.
 
-Besides examples, the tests run random histories of copying. Those in tests/model.tests compare every new name with a plain model's, which knows how each name was built and never reads one. Those in copynames.tests use more ambiguous names, and check the rules. tests/series.tests and tests/companions.tests judge copies of numbered series and of dotted names by their text alone.
+Besides examples, the tests run random histories of copying. Those in tests/model.tests compare every new name with a plain model's, which knows how each name was built and never reads one. Those in copynames.tests use more ambiguous names, and check the rules. tests/series.tests and tests/companions.tests judge copies of numbered series and of dotted names by their text alone, and tests/years.tests tries large numbers in every ready-made pattern that has a word.
