@@ -73,8 +73,6 @@ fn keys_of(whole: Str, family: [Parts], runs: Runs, series: Series, stems: Stems
     invariant 0 < needed <= keys.size and every key in keys { is_start(key, whole, stems) }
 
     for (extension, lacks_extension) in cases {
-      invariant 0 < needed <= keys.size and every key in keys { is_start(key, whole, stems) }
-
       target = Parts { base: whole, marker: rules.pattern.marker(number), extension }
       if rules.limit.allows(target.name()) { continue }
       base =

@@ -62,14 +62,11 @@ proof fn family_keeps_companions(
 
   claim companions_match(sources, targets, rules)
 
-  unfold lists_family(family, key, sources, rules)
-
   prove every a in 0..family.size {
     every b in 0..family.size {
       if are_companions(sources, family[a], family[b], rules) { named[a].marker == named[b].marker }
     }
   } by {
-    unfold are_companions(sources, family[a], family[b], rules)
     unfold groups_match(members, named, rules)
     listed_in_family(sources, family, key, members, family[a], a, rules)
     listed_in_family(sources, family, key, members, family[b], b, rules)
