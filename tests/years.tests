@@ -85,3 +85,9 @@ test "no cut puts a copy's marker in the place of a word and a year" {
     expect not in_use.any(made => strangers.has(made))
   }
 }
+
+test "a companion keeps its dotted words as its run goes past 999" {
+  german = Rules { ..rules, pattern: languages.pattern(:german, each(Style.all)) }
+  run = run_up_to(1000, "Film", german).map(stem => stem + ".en.srt")
+  expect name_copy(run[999], run + ["Film.mkv"], rules) == "Film copy.en.srt"
+}
