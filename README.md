@@ -62,7 +62,7 @@ The package keeps nothing between calls and touches no files. Add the new names 
 `Pattern` is in `my/copynames/patterns`. The languages are English, German, Dutch, Swedish, French, Spanish, Italian, Portuguese, Russian, Japanese, Chinese and Korean.
 
 ## Which numbers count copies
-A number under 1000 always does if it comes with a word, as in "Plan copy 7", or in brackets. Any other counts copies only if the original is among the siblings, and so are more than half of the numbers up to it, in any pattern. Otherwise it stays in the base, with its word, as in "Marketing copy 2024". "Photo 2" beside "Photo" is a copy. "Apollo 13" beside "Apollo" isn't, and nor is "Chapter 2" beside "Chapter 1". So even "Budget 2024" is a copy where "Budget" and over a thousand of its numbered copies really are there.
+A number under 1000 always does if it comes with a word, as in "Plan copy 7", or in brackets. Any other counts copies only if the original is among the siblings, and so are more than half of the numbers up to it, in any pattern. Otherwise it stays in the base, with its word, as in "Marketing copy 2024". "Photo 2" beside "Photo" is a copy. "Apollo 13" beside "Apollo" isn't, and nor is "Chapter 2" beside "Chapter 1". But "Budget 2024" is a copy where "Budget" and over a thousand of its numbered copies really are there.
 
 A labeled copy stands in for its original, and so does a name that would be cut to it. The numbers still have to be there, on that name's base, whole or cut. How many other names there are never matters.
 
