@@ -3,10 +3,13 @@
 ## What must always hold
 1. A copy never gets a name that's in use, or the name of another copy in its batch, under my comparison.
 2. A copy's name is never longer than my limit.
-3. A copy of a copy has one marker, on whichever side of the extension the old ones stood.
+3. A copy of a copy has one marker, on whichever side of the tags and the extension the old ones stood.
 4. A number that belongs to the name is never counted up: "Budget 2024" doesn't become "Budget 2025". A number of 1000 or more, or a bare one, comes off a name only where related names show a run of copies up to it.
-5. Shortening takes only from the base. The marker and the extension stay whole.
+5. Shortening takes only from the base. The marker, the tags and the extension stay whole.
 6. Items that shared a base still share one after I copy them together, and companion files get matching names.
+7. A copy has its source's tags whole, and its one marker before them.
+8. A copy never becomes the companion of a name in use, tagged or not.
+9. If I add the left-out companions to my batch, each gets the base and marker of a selected name's copy, and none is left out any more.
 
 ## Other rules
 Reading a name:
@@ -14,24 +17,34 @@ Reading a name:
 - A name that only looks like a copy, such as "Hard copy", is read as one. A marker is never the whole name.
 - A number without a word is never a marker if it's 0, has a leading zero, or isn't in ASCII digits.
 - Where a doubtful number makes two readings, as in "Копия (2024) Plan", the word alone comes off only beside its original, "(2024) Plan".
-- Evidence ignores extensions, and a labeled copy such as "Photo copy" stands in for its original. So "Week 1 copy" shows a series as "Week 1" does, while "Week copy 1" and "Week (1)" don't.
+- Evidence ignores tags and extensions, and a labeled copy such as "Photo copy" stands in for its original. So "Week 1 copy" shows a series as "Week 1" does, while "Week copy 1" and "Week (1)" don't.
 - A name that would be cut stands in for an original only for numbers in the caller's pattern. Its cut for a number of two digits or more counts only if its base, whole or cut, has enough numbers for a run to get that far.
 - An extension is a last dot and an ASCII word with a letter in it. "v1.2" and ".gitignore" have none.
 - More dotted words join the extension if they follow a marker. Up to three do if they follow a sibling's stem, as in "Film.en.srt" beside "Film.mkv", and then so do any that join that sibling's extension.
 - There, a number with a word or in the caller's own pattern passes for a marker without evidence, unless a digit follows its dot, as in "Release 1.0rc1.zip". Then a sibling needs that stem, or the same name without the number.
 - After an extension, a number from 1000 up with a word or in brackets is a marker only where a run leads to it, as in "Scan.png (1000)". Otherwise the name has no extension, as with "Mr.Robot (2015)".
 - A bare number after what looks like an extension can come off if a file has that whole name as its stem, so that "john.smith 2" and "john.smith 2.zip" get matching copies.
+- A name with a marker after its extension is the stem of any name that adds an extension to it. So "IMG.jpg (1).xmp" has the base "IMG" beside "IMG.jpg (1)", and "IMG.jpg" without it.
 - A name is read afresh in each call, so new siblings can change how it's read. A copy isn't always read back as it was made, either: "Plan - copy" made from "Plan -" is a copy of "Plan", and "Copy of Film.en.srt" with no "Film" beside it has the base "Film.en".
 - Markers are only looked for at the ends of a stem. One in the middle of a base stays.
 - A caller's pattern with any closing bracket counts as a number in brackets, so under "<n>) <base>", "1) Intro" is a copy.
 
+Reading tags:
+- A tag matches in any case, under any comparison, and with extensions turned off. The longest that applies wins. Tags may follow one another, and dotted words may follow them.
+- A tag that begins with a dot always comes off. Any other needs to follow a certain marker or one in the caller's pattern, or another name needs the stem that's left, markers aside, with another tag or none.
+- A tag never leaves an empty base, and never takes any part of a certain marker or of one in the caller's pattern.
+- A marker after a tag is read as if it stood before it, just as one after an extension is.
+
 Naming a copy:
 - A copy always gets a marker, even where its source's name is free, and it's in the caller's pattern whatever the source's was.
-- It gets the lowest free number, which may be below its source's. A number is taken if any name has that stem, whatever its extension, so that a copy never adopts a stranger's companion.
+- It gets the lowest free number, which may be below its source's. A number is taken if any name has that stem, whatever its tags and extension, so that a copy never adopts a stranger's companion. That goes for a tag that doesn't come off yet, too.
 - Sources whose bases are equal under the comparison all get the first one's spelling.
-- A base is cut at its end, between graphemes, and keeps at least one. Where it can, the cut doesn't split a number or leave a separator at the end. It never leaves what looks like a marker, or gives an extension to a name that had none.
+- A base is cut at its end, between graphemes, and keeps at least one. Where it can, the cut doesn't split a number or leave a separator at the end. It never leaves a declared tag or what looks like a marker, or gives an extension to a name that had none.
 - A cut never puts a copy's number that has no word in the place of the name's own, so "Week 12" is cut to "Wee 2" and not to "Week 13". Nor does the marker replace a word and number like it that end the base, as in "Marketing copy 2024".
 - If new names get bare numbers, no base is cut to the title of a series, whatever sets that series' numbers off, and even if the title itself is there.
 - When a longer number forces a shorter base, the numbers go on and don't start over. No number is skipped to save room, so a copy is refused if its marker leaves none, even where another number's would.
 - A template whose number touches the base or another digit is refused, since "Budget 20242" couldn't be read back.
 - A first copy's template that's the numbered one with 1 or 2 filled in just says where the numbers start. One with another number filled in, or with digits and no word, is refused.
+
+Companions left out:
+- Of names that are equal under the comparison, or differ only in where their marker stands, just the selected one counts, or else the first.
