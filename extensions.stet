@@ -20,6 +20,10 @@ pub fn Division.name(self) -> Text { @front + @extension + @late_marker }
 
 pub fn Division.stem(self) -> Text { @front + @late_marker }
 
+pub fn Division.has_certain_late_marker(self, recognizer: Recognizer) -> Bool {
+  recognizer.core_end(@name()) <= @front.size + @extension.size
+}
+
 // Returns each stem that the name may be split by.
 pub fn Division.possible_stems(self, recognizer: Recognizer) -> List<Text> {
   claim result.has(@stem()) and (result.has(@name()) or not @is_doubtful)

@@ -165,6 +165,19 @@ pub spec fn Recognizer.is_peeling(
 // Returns `text` without the markers that are certain.
 pub fn Recognizer.core(self, text: Str) -> Str { @peel(text, _ => false).0 }
 
+// Returns the byte after which `text` has only markers that are certain.
+pub fn Recognizer.core_end(self, text: Str) -> Size {
+  claim result <= text.size and any rest: Text {
+    @peels_to(text, rest, is_no_count) and text[..result].ends_with(rest)
+  }
+
+  (core, start) = @peel(text, is_no_count)
+  prove text[..start + core.size].ends_with(core)
+  start + core.size
+}
+
+fn is_no_count(_layer: Layer) -> Bool { false }
+
 // Returns the first layer that's accepted, unless another covers it, as " - Copy" covers " Copy".
 fn widest(layers: [Layer], accepts: fn(Layer) -> Bool) -> Layer? {
   claim if result is some(layer) {

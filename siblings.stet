@@ -2,7 +2,7 @@
 
 import ./cuts { Cuts, cut_run_leads_to, runs_are_real }
 import ./extensions { Division }
-import ./markers { Layer }
+import ./markers { Layer, Recognizer }
 import ./parts { Parts }
 import ./patterns { Marker }
 import ./rules { Rules }
@@ -63,7 +63,7 @@ pub fn Siblings.split(self, name: Str) -> Parts {
       extension,
       late_marker,
     }
-  } else if division.is_doubtful {
+  } else if not division.has_certain_late_marker(@stems.recognizer) {
     @split_stem(name)
   } else {
     // The base was found in the late marker, and has to be in front of the extension.
@@ -71,7 +71,6 @@ pub fn Siblings.split(self, name: Str) -> Parts {
   }
 
   prove parts.name() == name
-  prove parts.stem() == division.stem() or (division.is_doubtful and parts.stem() == name)
   parts
 }
 
@@ -149,16 +148,20 @@ fn Siblings.possible_cuts(self) -> Set<Text> {
 
 // The claims above, and those on the package's functions, are written in these terms.
 
+// A marker after the extension is judged as the end of the stem, unless it's certain. So a doubtful
+// one, as in "Mr.Robot (2015)", needs the same evidence as it would before the extension.
 pub spec fn is_well_split(parts: Parts, present: [Text], stems: Stems) -> Bool {
   opaque
-  has_a_stem_of(parts, stems.divide(parts.name()))
+  has_a_stem_of(parts, stems.divide(parts.name()), stems.recognizer)
     and (is_base_of(parts.stem(), parts.base, present, stems)
-      or is_base_of(parts.front(), parts.base, present, stems))
+      or (is_base_of(parts.front(), parts.base, present, stems)
+        and stems.recognizer.core_end(parts.name()) <= parts.name().size - parts.late_marker.size))
 }
 
-pub spec fn has_a_stem_of(parts: Parts, division: Division) -> Bool {
+pub spec fn has_a_stem_of(parts: Parts, division: Division, recognizer: Recognizer) -> Bool {
   opaque
-  parts.stem() == division.stem() or (division.is_doubtful and parts.stem() == division.name())
+  parts.stem() == division.stem()
+    or (parts.stem() == division.name() and not division.has_certain_late_marker(recognizer))
 }
 
 pub spec fn is_base_of(stem: Str, base: Str, present: [Text], stems: Stems) -> Bool {
