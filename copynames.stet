@@ -14,6 +14,7 @@ pub type Rules = settings.Rules
 pub type Limit = settings.Limit
 pub type Comparison = settings.Comparison
 pub type Parts = parts.Parts
+pub type InnerMarker = parts.InnerMarker
 pub type CannotName = naming.CannotName
 pub type Reason = naming.Reason
 
@@ -143,7 +144,7 @@ pub fn plan_copies(sources: [Text], in_use: [Text], rules: Rules) -> List<Duplic
   claim if succeeds {
     stems = Stems(in_use + sources, rules)
     every duplicate in result {
-      every stem in stems.of_all(in_use + sources) {
+      every stem in stems.of_all(in_use + sources) + stems.reserved {
         not rules.comparison.equates(duplicate.target.stem(), stem)
       }
     }
@@ -153,10 +154,11 @@ pub fn plan_copies(sources: [Text], in_use: [Text], rules: Rules) -> List<Duplic
   // base leaves no room.
   claim if succeeds {
     names = in_use + sources
+    stems = Stems(names, rules)
     originals = result.map(duplicate => duplicate.source)
     copies = result.map(duplicate => duplicate.target)
     any used: Taken {
-      naming.has_only(used, names, Stems(names, rules).of_all(names), copies, rules)
+      naming.has_only(used, names, stems.of_all(names) + stems.reserved, copies, rules)
         and every duplicate in result {
           family = naming.family_of(rules.comparison.key(duplicate.source.base), originals, rules)
           naming.is_best(duplicate.target, family, used, rules)
@@ -177,7 +179,8 @@ pub fn plan_copies(sources: [Text], in_use: [Text], rules: Rules) -> List<Duplic
 
   old_names = in_use + sources
   siblings = Siblings(old_names, rules)
-  var taken = Taken(old_names, siblings.present, rules)
+  old_stems = siblings.present + siblings.stems.reserved
+  var taken = Taken(old_names, old_stems, rules)
   split_sources = sources.map(name => siblings.split(name))
   prove every at, source in split_sources { source.name() == sources[at] }
   prove every source in split_sources { is_well_split(source, siblings.present, siblings.stems) }
@@ -195,13 +198,7 @@ pub fn plan_copies(sources: [Text], in_use: [Text], rules: Rules) -> List<Duplic
 
   prove plan.map(duplicate => duplicate.source) == split_sources
   prove every at, duplicate in plan { targets[at] == duplicate.target }
-  prove naming.has_only(
-    taken,
-    old_names,
-    siblings.present,
-    plan.map(duplicate => duplicate.target),
-    rules,
-  )
+  prove naming.has_only(taken, old_names, old_stems, plan.map(duplicate => duplicate.target), rules)
   prove every duplicate in plan {
     naming.is_best(
       duplicate.target,

@@ -1,46 +1,13 @@
 // Decides where a name's stem ends and its extension begins.
 
+import ./divisions { Division }
 import ./markers { Recognizer }
 import ./rules { Rules }
 
 const word_bytes = ascii_set_where(c => c.is_letter() or c.is_digit() or c is '-' | '_' | '+')
 
-// A name's extension, and what's on each side of it. Only markers can follow an extension.
-pub data Division {
-  front: Str,
-  extension: Str,
-  late_marker: Str,
-
-  // The late marker may turn out to be none, as in "Mr.Robot (2015)". The whole name is then a
-  // stem.
-  is_doubtful: Bool = false,
-}
-
-pub fn Division.name(self) -> Text { @front + @extension + @late_marker }
-
-pub fn Division.stem(self) -> Text { @front + @late_marker }
-
-pub fn Division.has_certain_late_marker(self, recognizer: Recognizer) -> Bool {
-  recognizer.core_end(@name()) <= @front.size + @extension.size
-}
-
-// Returns each stem that the name may be split by.
-pub fn Division.possible_stems(self, recognizer: Recognizer) -> List<Text> {
-  claim result.has(@stem()) and (result.has(@name()) or not @is_doubtful)
-  claim if @late_marker.is_empty() and not @is_doubtful { result == [@stem()] }
-
-  stem = @stem()
-  if @is_doubtful { return [stem, @name()] }
-  if @late_marker.is_empty() { return [stem] }
-
-  // "Копия (1)" can be read as a copy of "(1)", but "Копия.txt (1)" can't.
-  (core, start) = recognizer.peel(stem, _ => false)
-  if start + core.size > @front.size { [stem, @front] } else { [stem] }
-}
-
 // Finds the extension of `name`, going by that name alone.
 pub fn plain_division(name: Str, rules: Rules, recognizer: Recognizer) -> Division {
-  from name
   claim result.name() == name and result.front.is_empty() == name.is_empty()
 
   front = plain_stem(name, rules, recognizer)
@@ -63,7 +30,7 @@ pub fn plain_division(name: Str, rules: Rules, recognizer: Recognizer) -> Divisi
     }
   }
 
-  Division { front, extension: name[front.size..], late_marker: "" }
+  Division { front, extension: name[front.size..] }
 }
 
 pub fn has_extension(text: Str, rules: Rules, recognizer: Recognizer) -> Bool {

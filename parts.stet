@@ -3,26 +3,49 @@
 import ./patterns { Marker }
 
 // A pile of earlier markers counts as one marker. An extension includes its dot. `late_marker` is
-// as much of the marker as follows the extension, as in "Report.pdf (1)". A new name has none.
+// as much of the marker as follows the extension, as in "Report.pdf (1)", and `inner_markers` is as
+// much as interrupts it, from left to right. A new name has neither.
 pub data Parts {
   base: Text,
   marker: Marker = Marker {},
   extension: Text = "",
   late_marker: Text = "",
+  inner_markers: List<InnerMarker> = [],
 }
+
+// `bytes_after` is how much of the extension follows it, such as 4 in "IMG.jpg (1).xmp".
+pub data InnerMarker { text: Text, bytes_after: Size }
 
 // Returns the name without its extension.
-pub fn Parts.stem(self) -> Text { @front() + @late_marker }
+pub fn Parts.stem(self) -> Text { @front() + @late_markers() }
 
 pub fn Parts.name(self) -> Text {
-  claim if @late_marker.is_empty() { result == @stem() + @extension }
+  claim if @late_marker.is_empty() and @inner_markers.is_empty() { result == @stem() + @extension }
 
-  @front() + @extension + @late_marker
+  @front() + interleaved(@extension, @inner_markers) + @late_marker
 }
 
-pub fn Parts.is_copy(self) -> Bool { @marker != Marker {} or not @late_marker.is_empty() }
+pub fn Parts.is_copy(self) -> Bool { @marker != Marker {} or not @late_markers().is_empty() }
 
 internal fn Parts.front(self) -> Text { @marker.before + @base + @marker.after }
 
+internal fn Parts.late_markers(self) -> Text { joined(@inner_markers) + @late_marker }
+
 // Returns the name as it would be with all of its marker before the extension.
 internal fn Parts.usual_name(self) -> Text { @stem() + @extension }
+
+internal fn joined(markers: [InnerMarker]) -> Text {
+  if markers.is_empty() { "" } else { markers.map(marker => marker.text).join("") }
+}
+
+// Returns `ending` with each of the markers in its place.
+internal fn interleaved(ending: Str, markers: [InnerMarker]) -> Text {
+  var text = "", rest = ending
+  for marker in markers {
+    after = rest.last_bytes(marker.bytes_after)
+    text.add(rest[..rest.size - after.size] + marker.text)
+    rest = after
+  }
+
+  text + rest
+}

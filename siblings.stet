@@ -1,7 +1,7 @@
 // Splits names into their parts, with the other names in the same place as evidence.
 
 import ./cuts { Cuts, cut_run_leads_to, runs_are_real }
-import ./extensions { Division }
+import ./divisions { Division }
 import ./markers { Layer, Recognizer }
 import ./parts { Parts }
 import ./patterns { Marker }
@@ -52,26 +52,26 @@ pub fn Siblings.split(self, name: Str) -> Parts {
   claim not @stems.recognizer.has_certain_marker(result.base)
   claim is_well_split(result, @present, @stems)
 
-  // Markers after the extension are read as if they stood before it.
-  division = @stems.divide(name)
-  (extension, late_marker) = (division.extension, division.late_marker)
-  usual = @split_stem(division.stem())
-  parts = if usual.marker.after.strip_suffix(late_marker) is some(after) {
-    Parts {
-      base: usual.base,
-      marker: Marker { before: usual.marker.before, after },
-      extension,
-      late_marker,
-    }
-  } else if not division.has_certain_late_marker(@stems.recognizer) {
-    @split_stem(name)
-  } else {
-    // The base was found in the late marker, and has to be in front of the extension.
-    Parts { ..@split_stem(division.front), extension, late_marker }
+  for division in @stems.divisions(name) {
+    if @split_as(division) is some(parts) { return parts }
   }
 
-  prove parts.name() == name
-  parts
+  @split_stem(name)
+}
+
+// Returns none if the division has a doubtful marker that the siblings don't bear out.
+fn Siblings.split_as(self, division: Division) -> Parts? {
+  // Late markers are read as if they stood before the extension.
+  usual = @split_stem(division.stem())
+  if usual.marker.after.strip_suffix(division.late_markers()) is some(after) {
+    return division.parts(usual.base, Marker { before: usual.marker.before, after })
+  }
+
+  if not division.has_certain_late_markers(@stems.recognizer) { return none }
+
+  // The base was found in a late marker, and has to be in front of the extension.
+  front = @split_stem(division.front)
+  division.parts(front.base, front.marker)
 }
 
 fn Siblings.split_stem(self, stem: Str) -> Parts {
@@ -148,20 +148,27 @@ fn Siblings.possible_cuts(self) -> Set<Text> {
 
 // The claims above, and those on the package's functions, are written in these terms.
 
-// A marker after the extension is judged as the end of the stem, unless it's certain. So a doubtful
-// one, as in "Mr.Robot (2015)", needs the same evidence as it would before the extension.
 pub spec fn is_well_split(parts: Parts, present: [Text], stems: Stems) -> Bool {
   opaque
-  has_a_stem_of(parts, stems.divide(parts.name()), stems.recognizer)
-    and (is_base_of(parts.stem(), parts.base, present, stems)
-      or (is_base_of(parts.front(), parts.base, present, stems)
-        and stems.recognizer.core_end(parts.name()) <= parts.name().size - parts.late_marker.size))
+  has_a_stem_of(parts, stems.divisions(parts.name()), stems.recognizer)
+    and has_its_base(parts, present, stems)
 }
 
-pub spec fn has_a_stem_of(parts: Parts, division: Division, recognizer: Recognizer) -> Bool {
+// A late marker is judged as the end of the stem, unless it's certain. So a doubtful one, as in
+// "Mr.Robot (2015)", needs the same evidence as it would before the extension.
+pub spec fn has_its_base(parts: Parts, present: [Text], stems: Stems) -> Bool {
   opaque
-  parts.stem() == division.stem()
-    or (parts.stem() == division.name() and not division.has_certain_late_marker(recognizer))
+  unmarked = parts.front() + parts.extension
+  is_base_of(parts.stem(), parts.base, present, stems)
+    or (is_base_of(parts.front(), parts.base, present, stems)
+      and stems.recognizer.core_end(unmarked + parts.late_markers()) <= unmarked.size)
+}
+
+pub spec fn has_a_stem_of(parts: Parts, divisions: [Division], recognizer: Recognizer) -> Bool {
+  opaque
+  (any division in divisions { parts.stem() == division.stem() })
+    or (parts.stem() == parts.name()
+      and every division in divisions { not division.has_certain_late_markers(recognizer) })
 }
 
 pub spec fn is_base_of(stem: Str, base: Str, present: [Text], stems: Stems) -> Bool {

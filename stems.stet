@@ -1,6 +1,7 @@
 // Finds where each name's stem ends, with the other names in the same place as evidence.
 
-import ./extensions { Division }
+import ./divisions { Division }
+import ./extensions
 import ./markers { Layer, Recognizer }
 import ./rules { Rules }
 
@@ -20,6 +21,12 @@ pub type Stems {
 
   // The key of the stem of each name that has an extension and another dot before it.
   dotted_stems: Set<Text> = Set(),
+
+  // The key of each name that has a marker after its extension.
+  late_names: Set<Text> = Set(),
+
+  // Stems that no name may have yet, but that would make a new name the companion of an old one.
+  pub readonly reserved: List<Text> = [],
 }
 
 pub fn Stems.new(names: [Text], rules: Rules) -> Stems {
@@ -35,25 +42,70 @@ pub fn Stems.new(names: [Text], rules: Rules) -> Stems {
   var dotted = List<Str>()
   for name in names {
     plain = extensions.plain_division(name, rules, stems.recognizer)
-    for stem in plain.possible_stems(stems.recognizer) {
-      stems.plain_stems.add(stems.unlabeled_key(stem))
+    for division in or_else_whole(plain, Division { front: name }) {
+      for stem in division.possible_stems(stems.recognizer) {
+        stems.plain_stems.add(stems.unlabeled_key(stem))
+      }
+    }
+
+    if not plain.late_marker.is_empty() {
+      stems.late_names.add(rules.comparison.key(name))
+      stems.reserved.push(name)
     }
 
     if plain.front.has('.') and not plain.extension.is_empty() { dotted.push(name) }
   }
 
-  stems.dotted_stems = Set.of(dotted.map(name => rules.comparison.key(stems.divide(name).stem())))
+  for name in dotted {
+    for division in stems.divisions(name) {
+      if division.front.size < name.size {
+        stems.dotted_stems.add(rules.comparison.key(division.stem()))
+      }
+    }
+  }
+
   stems
 }
 
-pub fn Stems.divide(self, name: Str) -> Division {
-  from name
-  claim result.name() == name and result.front.is_empty() == name.is_empty()
+// Returns the ways to divide `name`. Each is only for when those before it prove wrong.
+pub fn Stems.divisions(self, name: Str) -> List<Division> {
+  claim every division in result {
+    division.name() == name and division.front.is_empty() == name.is_empty()
+  }
 
   plain = extensions.plain_division(name, @rules, @recognizer)
-  if plain.extension.is_empty() { return plain }
-  front = @without_inner_words(plain.front)
-  Division { ..plain, front, extension: name[front.size..name.size - plain.late_marker.size] }
+  divisions = @divisions_from(plain, Division { front: name })
+  if @late_names.is_empty() { return divisions }
+  divisions.flat_map(division => @as_companion(division))
+}
+
+// `plain` is `whole` with its last extension taken off.
+fn Stems.divisions_from(self, plain: Division, whole: Division) -> List<Division> {
+  if plain.extension.is_empty() { return [plain] }
+  or_else_whole(plain.with_extension_from(@without_inner_words(plain.front).size), whole)
+}
+
+fn or_else_whole(take plain: Division, take whole: Division) -> List<Division> {
+  if plain.is_doubtful { [plain, whole] } else { [plain] }
+}
+
+// The stem of "IMG.jpg (1).xmp" may be a name itself. It's then divided as that name is, so that
+// the two have one stem.
+fn Stems.as_companion(self, division: Division) -> List<Division> {
+  if not division.front.has('.') or not division.late_marker.is_empty() { return [division] }
+  stem = division.stem()
+  if stem.size == division.name().size or not @late_names.has(@rules.comparison.key(stem)) {
+    return [division]
+  }
+
+  named = extensions.plain_division(stem, @rules, @recognizer)
+  end = stem.size - named.late_marker.size
+  if named.late_marker.is_empty() or end > division.front.size { return [division] }
+  plain = division.with_marker_from(end).with_extension_from(named.front.size)
+  @divisions_from(
+    Division { ..plain, is_doubtful: plain.is_doubtful or named.is_doubtful },
+    division,
+  )
 }
 
 // An extension takes in more dotted words if they follow a marker, as in "Film copy.en.srt", or
@@ -84,10 +136,14 @@ fn Stems.without_inner_words(self, plain: Str) -> Str {
 
 pub fn Stems.of_all(self, names: [Text]) -> List<Text> {
   claim every stem: Text {
-    result.has(stem) == any name in names { @divide(name).possible_stems(@recognizer).has(stem) }
+    result.has(stem) == any name in names { @of_one(name).has(stem) }
   }
 
-  names.flat_map(name => @divide(name).possible_stems(@recognizer))
+  names.flat_map(name => @of_one(name))
+}
+
+pub fn Stems.of_one(self, name: Str) -> List<Text> {
+  @divisions(name).flat_map(division => division.possible_stems(@recognizer))
 }
 
 // Whether this layer of `stem` comes after an extension, as in "Report.pdf 2". Beside

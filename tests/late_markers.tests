@@ -86,3 +86,40 @@ test "no cut gives an extension to a name that had none, and its copies are know
     expect split_all(copies.map(parts => parts.name()) + sources, short)[..sources.size] == copies
   }
 }
+
+test "a name that adds an extension to one with a late marker is its companion" {
+  expect name_copies(["IMG.jpg (1)", "IMG.jpg (1).xmp"], [], rules)
+    == ["IMG copy.jpg", "IMG copy.jpg.xmp"]
+  expect name_copies(["my.project (1)", "my.project (1).zip"], [], rules)
+    == ["my copy.project", "my copy.project.zip"]
+  expect name_copy("Mr.Robot (2015)", [], rules) == "Mr.Robot (2015) copy"
+}
+
+test "such companions match, whatever their markers, extensions and order" {
+  under = Rules { ..rules, pattern: each(rules.pattern, in_front.pattern, languages.bare_number) }
+  name = each("IMG.jpg", "Copy of a (3).tar.gz", "Копия.txt") + each(" (1)", " - Copy (2) copy")
+  added = each(".xmp", ".en.srt", ".tar.gz")
+  first = name_copy(name, [], under)
+  expect name_copies([name + added, name], [], under) == [first + added, first]
+}
+
+test "the marker inside such a companion's extension is reported" {
+  parts = split("IMG.jpg (1).xmp", ["img.JPG (1)"], rules)
+  expect parts.base == "IMG" and parts.extension == ".jpg.xmp" and parts.stem() == "IMG (1)"
+  expect parts.name() == "IMG.jpg (1).xmp" and parts.is_copy()
+}
+
+test "without that very name beside it, it keeps its base" {
+  expect name_copy("my.project (1).zip", each([], ["my.project (2)"]), rules)
+    == "my.project copy.zip"
+}
+
+test "no copy becomes such a companion" {
+  expect name_copy("my.project (2).zip", ["my.project (1)"], in_brackets) == "my.project (3).zip"
+}
+
+test "such companions go on past 999 in a real run" {
+  run = List.filled_by(1000, at => "Scan.png ({at + 1})")
+  expect name_copies(["Scan.png (1000)", "Scan.png (1000).xmp"], run, in_brackets)
+    == ["Scan (1001).png", "Scan (1001).png.xmp"]
+}
