@@ -43,7 +43,8 @@ pub fn name_copy(source: Str, in_use: [Text], rules: Rules) -> Text fails Cannot
 }
 
 // Returns a name for a copy of each source, in the same order. Sources that differ only in their
-// extensions get names that do too. To make several copies of a source, list it several times.
+// tags and extensions get names that do too. To make several copies of a source, list it several
+// times.
 pub fn name_copies(sources: [Text], in_use: [Text], rules: Rules) -> List<Text> fails CannotName {
   claim terminates
 
@@ -85,8 +86,8 @@ pub fn plan_copies(sources: [Text], in_use: [Text], rules: Rules) -> List<Duplic
     every duplicate in result { is_well_split(duplicate.source, stems.of_all(names), stems) }
   }
 
-  // Each new name fits, and has a base, its source's extension and one whole marker of the pattern,
-  // whose number isn't below the pattern's first.
+  // Each new name fits, and is a base with one whole marker of the pattern, and then its source's
+  // tags and extension. The marker's number isn't below the pattern's first.
   claim if succeeds {
     every duplicate in result {
       naming.follows_rules(duplicate.source, duplicate.target, rules)
@@ -211,8 +212,8 @@ pub fn plan_copies(sources: [Text], in_use: [Text], rules: Rules) -> List<Duplic
   plan
 }
 
-// Separates a name into its base, its copy marker and its extension. `in_use` has the names in the
-// same place, and needn't have this one.
+// Separates a name into its base, its copy marker, its tags and its extension. `in_use` has the
+// names in the same place, and needn't have this one.
 pub fn split(name: Str, in_use: [Text], rules: Rules) -> Parts {
   spec stems = Stems(in_use + [name], rules)
 

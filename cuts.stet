@@ -63,17 +63,17 @@ fn keys_of(whole: Str, family: [Parts], runs: Runs, series: Series, stems: Stems
 
   // A name may be copied alone, or along with one that has no extension, which allows fewer cuts.
   any_lacks_extension = family.any(parts => parts.extension.is_empty())
-  var cases = Set<(Text, Bool)>()
+  var cases = Set<(Text, Text, Bool)>()
   for parts in family {
-    cases.add((parts.extension, parts.extension.is_empty()))
-    cases.add((parts.extension, any_lacks_extension))
+    cases.add((parts.tags, parts.extension, parts.extension.is_empty()))
+    cases.add((parts.tags, parts.extension, any_lacks_extension))
   }
 
   for number in first_of_each_length(highest_count(runs.total)) {
     invariant 0 < needed <= keys.size and every key in keys { is_start(key, whole, stems) }
 
-    for (extension, lacks_extension) in cases {
-      target = Parts { base: whole, marker: rules.pattern.marker(number), extension }
+    for (tags, extension, lacks_extension) in cases {
+      target = Parts { base: whole, marker: rules.pattern.marker(number), tags, extension }
       if rules.limit.allows(target.name()) { continue }
       base =
         shortening.shorter_base(target, whole, lacks_extension, series, rules, stems.recognizer)

@@ -7,6 +7,7 @@ import ./patterns { Marker }
 // `front` has the base and the markers beside it. The rest is as in `Parts`.
 pub data Division {
   front: Text,
+  tags: Text = "",
   extension: Text = "",
   late_marker: Text = "",
   inner_markers: List<InnerMarker> = [],
@@ -17,10 +18,12 @@ pub data Division {
 }
 
 pub fn Division.name(self) -> Text {
-  @front + interleaved(@extension, @inner_markers) + @late_marker
+  @front + interleaved(@ending(), @inner_markers) + @late_marker
 }
 
 pub fn Division.stem(self) -> Text { @front + @late_markers() }
+
+pub fn Division.ending(self) -> Text { @tags + @extension }
 
 pub fn Division.late_markers(self) -> Text { joined(@inner_markers) + @late_marker }
 
@@ -28,6 +31,7 @@ pub fn Division.parts(self, base: Str, marker: Marker) -> Parts {
   Parts {
     base,
     marker,
+    tags: @tags,
     extension: @extension,
     late_marker: @late_marker,
     inner_markers: @inner_markers,
@@ -36,18 +40,24 @@ pub fn Division.parts(self, base: Str, marker: Marker) -> Parts {
 
 // Each of these moves the end of the front, from the byte `at`, to another part of the name.
 
+// Tags that follow a part of the extension are part of it too.
 pub fn Division.with_extension_from(self, at: Size) -> Division {
-  Division { ..self, front: @front[..at], extension: @front[at..] + @extension }
+  if at == @front.size { return self }
+  Division { ..self, front: @front[..at], tags: "", extension: @front[at..] + @ending() }
+}
+
+pub fn Division.with_tag_from(self, at: Size) -> Division {
+  Division { ..self, front: @front[..at], tags: @front[at..] + @tags }
 }
 
 pub fn Division.with_marker_from(self, at: Size) -> Division {
   if at == @front.size { return self }
-  marker = InnerMarker { text: @front[at..], bytes_after: @extension.size }
+  marker = InnerMarker { text: @front[at..], bytes_after: @ending().size }
   Division { ..self, front: @front[..at], inner_markers: [marker] + @inner_markers }
 }
 
 pub fn Division.has_certain_late_markers(self, recognizer: Recognizer) -> Bool {
-  unmarked = @front + @extension
+  unmarked = @front + @ending()
   recognizer.core_end(unmarked + @late_markers()) <= unmarked.size
 }
 

@@ -73,7 +73,7 @@ pub fn shorter_stems(stem: Str, recognizer: Recognizer) -> List<Str> {
 }
 
 // The dot in ".gitignore" begins the base, and so does the one in "Copy of .gitignore".
-fn base_start(name: Str, recognizer: Recognizer) -> Size { recognizer.peel(name, _ => true).1 }
+pub fn base_start(name: Str, recognizer: Recognizer) -> Size { recognizer.peel(name, _ => true).1 }
 
 fn without_suffix(name: Str, suffix: Str) -> Str? {
   from name

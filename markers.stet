@@ -109,6 +109,10 @@ pub fn Recognizer.has_certain_marker_at_end(self, text: Str) -> Bool {
   @layers(text).any(layer => layer.is_certain and layer.end() < text.size)
 }
 
+pub fn Recognizer.has_own_or_certain_marker_at_end(self, text: Str) -> Bool {
+  @layers(text).any(layer => (layer.is_certain or layer.is_own) and layer.end() < text.size)
+}
+
 pub fn Recognizer.has_label_or_certain_marker_at_end(self, text: Str) -> Bool {
   @layers(text)
     .any(layer => (layer.is_certain or layer.kind is :labeled) and layer.end() < text.size)

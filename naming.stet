@@ -192,7 +192,7 @@ fn name_family(
       else fail refusal(family[0], :names_look_alike)
 
     targets = List.filled_by(family.size, member => {
-      numbered(base, numbers[groups.of_member[member]], family[member].extension, rules)
+      numbered(base, numbers[groups.of_member[member]], family[member], rules)
     })
 
     prove groups.are_lowest(numbers, base, lowest, old taken, rules)
@@ -237,11 +237,11 @@ fn name_family(
   }
 }
 
-// `extensions` has a list for each group, and `of_member` has each member's place in it.
-type Groups { extensions: List<List<Text>> = [], of_member: List<Size> = [] }
+// `endings` has a list for each group, and `of_member` has each member's place in it.
+type Groups { endings: List<List<Text>> = [], of_member: List<Size> = [] }
 
 // A name that's listed again asks for another copy, which goes with the next of its companions'.
-// So does one that differs only in which side of the extension its marker is on.
+// So does one that differs only in where its marker stands.
 fn groups_of(family: [Parts], rules: Rules) -> Groups {
   claim result.are_of(family)
   claim every a in 0..family.size {
@@ -253,7 +253,7 @@ fn groups_of(family: [Parts], rules: Rules) -> Groups {
 
   var groups = Groups {}, places = Map<(Text, Int), Size>(), mentions = Map<Text, Int>()
   for at, source in family {
-    invariant groups.are_of(family[..at]) and groups.extensions.size == places.size
+    invariant groups.are_of(family[..at]) and groups.endings.size == places.size
     invariant every key: Text {
       (mentions.get(key) else 0) == mentions_of(key, family[..at], rules)
     }
@@ -267,8 +267,8 @@ fn groups_of(family: [Parts], rules: Rules) -> Groups {
     edit mention = mentions.get_or_insert(rules.comparison.key(source.usual_name()), 0)
     mention += 1
     place = places.get_or_insert((rules.comparison.key(source.stem()), mention), places.size)
-    if place == groups.extensions.size { groups.extensions.push([]) }
-    groups.extensions[place].push(source.extension)
+    if place == groups.endings.size { groups.endings.push([]) }
+    groups.endings[place].push(source.ending())
     groups.of_member.push(place)
   }
 
@@ -282,14 +282,14 @@ fn Groups.numbers(self, base: Str, lowest: Int, edit taken: Taken, rules: Rules)
   claim identical(taken.names, old taken.names) and identical(taken.stems, old taken.stems)
   claim taken.stops_are_sound(rules)
   claim if result is some(numbers) {
-    numbers.size == @extensions.size and @are_lowest(numbers, base, lowest, old taken, rules)
+    numbers.size == @endings.size and @are_lowest(numbers, base, lowest, old taken, rules)
   }
 
   var numbers = List<Int>(), next = lowest
-  for group, extensions in @extensions {
+  for group, endings in @endings {
     invariant next == if group == 0 { lowest } else { numbers[group - 1] + 1 }
 
-    number = try taken.search(Search { base, extensions, lowest: next }, rules)
+    number = try taken.search(Search { base, endings, lowest: next }, rules)
     numbers.push(number)
     next = number + 1
   }
@@ -297,8 +297,13 @@ fn Groups.numbers(self, base: Str, lowest: Int, edit taken: Taken, rules: Rules)
   numbers
 }
 
-fn numbered(base: Str, number: Int, extension: Str, rules: Rules) -> Parts {
-  Parts { base, marker: rules.pattern.marker(number), extension }
+fn numbered(base: Str, number: Int, source: Parts, rules: Rules) -> Parts {
+  Parts {
+    base,
+    marker: rules.pattern.marker(number),
+    tags: source.tags,
+    extension: source.extension,
+  }
 }
 
 fn refusal(source: Parts, reason: Reason) -> CannotName {

@@ -5,6 +5,7 @@ part of naming
 pub spec fn follows_rules(source: Parts, target: Parts, rules: Rules) -> Bool {
   rules.limit.allows(target.name())
     and not target.base.is_empty()
+    and target.tags == source.tags
     and target.extension == source.extension
     and target.late_marker.is_empty()
     and target.inner_markers.is_empty()
@@ -128,7 +129,7 @@ pub spec fn lacks_room(family: [Parts], taken: Taken, rules: Rules) -> Bool {
   opaque
   any source in family {
     any number: Int {
-      not rules.limit.allows(numbered(family[0].base, number, source.extension, rules).name())
+      not rules.limit.allows(numbered(family[0].base, number, source, rules).name())
         and any given: List<Int> { is_needed(number, given, family, taken, rules) }
     }
   }
@@ -155,7 +156,7 @@ pub spec fn is_taken(number: Int, family: [Parts], taken: Taken, rules: Rules) -
   opaque
   any source in family {
     taken.has_stem(number, family[0].base, rules)
-      or taken.has_name(number, family[0].base, source.extension, rules)
+      or taken.has_name(number, family[0].base, source.ending(), rules)
   }
 }
 

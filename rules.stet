@@ -4,6 +4,7 @@ import unicode
 
 import ./languages
 import ./patterns { Pattern }
+import ./tags { Tag }
 
 pub data Rules {
   // The pattern that new names are written in. It's always recognized.
@@ -19,12 +20,15 @@ pub data Rules {
 
   // Extensions that are more than a last dot and a word. Their ASCII letters may be in any case.
   special_extensions: List<Text> = [".tar.gz", ".tar.bz2", ".tar.xz", ".tar.zst", ".d.ts"],
+
+  // What may stand between a stem and its extension, such as those in `tags.common`.
+  tags: List<Tag> = [],
 }
 
 // Returns every pattern to look for, with the caller's own first.
 internal fn Rules.patterns(self) -> List<Pattern> { [@pattern] + @recognized }
 
-// The most that a whole name may measure, with its marker and its extension.
+// The most that a whole name may measure, with its marker, its tags and its extension.
 pub type Limit =
   | bytes(Size)  // in UTF-8
   | utf16_units(Size)

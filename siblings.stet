@@ -10,7 +10,7 @@ import ./runs { Runs, highest_count, run_leads_to }
 import ./series { Series, has_itself, is_title }
 import ./stems { Stems }
 
-// The evidence leaves out extensions, so that companion files are always read alike.
+// The evidence leaves out tags and extensions, so that companion files are always read alike.
 pub type Siblings {
   pub readonly stems: Stems,
 
@@ -61,7 +61,7 @@ pub fn Siblings.split(self, name: Str) -> Parts {
 
 // Returns none if the division has a doubtful marker that the siblings don't bear out.
 fn Siblings.split_as(self, division: Division) -> Parts? {
-  // Late markers are read as if they stood before the extension.
+  // Late markers are read as if they stood before the tags and the extension.
   usual = @split_stem(division.stem())
   if usual.marker.after.strip_suffix(division.late_markers()) is some(after) {
     return division.parts(usual.base, Marker { before: usual.marker.before, after })
@@ -69,7 +69,7 @@ fn Siblings.split_as(self, division: Division) -> Parts? {
 
   if not division.has_certain_late_markers(@stems.recognizer) { return none }
 
-  // The base was found in a late marker, and has to be in front of the extension.
+  // The base was found in a late marker, and has to be in front of them.
   front = @split_stem(division.front)
   division.parts(front.base, front.marker)
 }
@@ -158,7 +158,7 @@ pub spec fn is_well_split(parts: Parts, present: [Text], stems: Stems) -> Bool {
 // "Mr.Robot (2015)", needs the same evidence as it would before the extension.
 pub spec fn has_its_base(parts: Parts, present: [Text], stems: Stems) -> Bool {
   opaque
-  unmarked = parts.front() + parts.extension
+  unmarked = parts.front() + parts.ending()
   is_base_of(parts.stem(), parts.base, present, stems)
     or (is_base_of(parts.front(), parts.base, present, stems)
       and stems.recognizer.core_end(unmarked + parts.late_markers()) <= unmarked.size)

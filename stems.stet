@@ -4,6 +4,7 @@ import ./divisions { Division }
 import ./extensions
 import ./markers { Layer, Recognizer }
 import ./rules { Rules }
+import ./tagging { Followers, Tagging }
 
 // A companion adds only a few words, as "Film.en.forced.srt" and "Code.tar.gz.sha256.asc" do. In a
 // name that has more, the dots stand for spaces.
@@ -16,14 +17,16 @@ pub type Stems {
   // This one knows only the pattern that new names are written in.
   pub readonly own: Recognizer,
 
-  // The key of each name without its last extension, its labels and its certain markers.
+  // The key of each name without its tags, its last extension, its labels and its certain markers.
   plain_stems: Set<Text> = Set(),
 
-  // The key of the stem of each name that has an extension and another dot before it.
+  // The key of the stem of each name that has a dot before its tags or its extension.
   dotted_stems: Set<Text> = Set(),
 
   // The key of each name that has a marker after its extension.
   late_names: Set<Text> = Set(),
+
+  followers: Followers = Followers(),
 
   // Stems that no name may have yet, but that would make a new name the companion of an old one.
   pub readonly reserved: List<Text> = [],
@@ -39,23 +42,33 @@ pub fn Stems.new(names: [Text], rules: Rules) -> Stems {
     own: Recognizer([rules.pattern]),
   }
 
-  var dotted = List<Str>()
+  var unsettled = List<Str>(), dotted = List<Str>()
+  if not rules.tags.is_empty() {
+    for name in names {
+      if not stems.note_tags(name) { unsettled.push(name) }
+    }
+  }
+
   for name in names {
     plain = extensions.plain_division(name, rules, stems.recognizer)
-    for division in or_else_whole(plain, Division { front: name }) {
-      for stem in division.possible_stems(stems.recognizer) {
-        stems.plain_stems.add(stems.unlabeled_key(stem))
-      }
-    }
-
     if not plain.late_marker.is_empty() {
       stems.late_names.add(rules.comparison.key(name))
       stems.reserved.push(name)
     }
 
-    if plain.front.has('.') and not plain.extension.is_empty() { dotted.push(name) }
+    divisions = stems.plain_divisions(plain, Division { front: name })
+    for division in divisions {
+      for stem in division.possible_stems(stems.recognizer) {
+        stems.plain_stems.add(stems.unlabeled_key(stem))
+      }
+    }
+
+    if divisions.any(division => division.front.has('.') and division.front.size < name.size) {
+      dotted.push(name)
+    }
   }
 
+  stems.note_settled(unsettled.flat_map(name => stems.divisions(name)))
   for name in dotted {
     for division in stems.divisions(name) {
       if division.front.size < name.size {
@@ -66,6 +79,34 @@ pub fn Stems.new(names: [Text], rules: Rules) -> Stems {
 
   stems
 }
+
+// Notes each stem that a tag follows in `name`, and the one that it has without any. Returns false
+// if that one depends on the other names, as it does for "Film.en.srt" and "example.com_files".
+fn Stems.note_tags(edit self, name: Str) -> Bool {
+  plain = extensions.plain_division(name, @rules, @recognizer)
+  whole = Division { front: name }
+  taggings = tagging.taggings(plain, whole, @rules, @recognizer)
+  for found in taggings {
+    if not found.division.is_doubtful { @note_follower(found.division.stem(), found.first_tag) }
+  }
+
+  if taggings.any(found => found.division.front.size > plain.front.size) { return false }
+  for division in or_else_whole(plain, whole) { @note_follower(division.stem(), "") }
+  plain.extension.is_empty() or not plain.front.has('.')
+}
+
+// "Film copy.en.srt" shows the stem of "Film-poster.jpg", and that in turn the stem of
+// "Film.de.srt".
+fn Stems.note_settled(edit self, divisions: [Division]) {
+  for division in divisions {
+    if not division.tags.is_empty() { continue }
+    stem = division.stem()
+    if @followers.has_other_than(@core_key(stem), "") { @plain_stems.add(@unlabeled_key(stem)) }
+    @note_follower(stem, "")
+  }
+}
+
+fn Stems.note_follower(edit self, stem: Str, tag: Str) { @followers.add(@core_key(stem), tag) }
 
 // Returns the ways to divide `name`. Each is only for when those before it prove wrong.
 pub fn Stems.divisions(self, name: Str) -> List<Division> {
@@ -81,8 +122,29 @@ pub fn Stems.divisions(self, name: Str) -> List<Division> {
 
 // `plain` is `whole` with its last extension taken off.
 fn Stems.divisions_from(self, plain: Division, whole: Division) -> List<Division> {
-  if plain.extension.is_empty() { return [plain] }
-  or_else_whole(plain.with_extension_from(@without_inner_words(plain.front).size), whole)
+  @plain_divisions(plain, whole).map(division => {
+    if division.front.size == whole.front.size or not @rules.has_extensions { return division }
+    division.with_extension_from(@without_inner_words(division.front).size)
+  })
+}
+
+// Takes off the tags that apply, but leaves any dotted words before them or the last extension.
+fn Stems.plain_divisions(self, plain: Division, whole: Division) -> List<Division> {
+  var divisions = List<Division>()
+  for found in tagging.taggings(plain, whole, @rules, @recognizer) {
+    division = @with_tags_off(found) else continue
+    divisions.push(division)
+    if not division.is_doubtful { return divisions }
+  }
+
+  divisions + or_else_whole(plain, whole)
+}
+
+// Returns none if the tags stay in the base.
+fn Stems.with_tags_off(self, found: Tagging) -> Division? {
+  division = found.division
+  is_shown = found.is_sure or @followers.has_other_than(@core_key(division.stem()), found.first_tag)
+  if is_shown { division } else { none }
 }
 
 fn or_else_whole(take plain: Division, take whole: Division) -> List<Division> {

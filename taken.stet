@@ -6,7 +6,7 @@ import ./rules { Rules }
 pub type Taken {
   pub readonly names: Set<Text> = Set(),
 
-  // A stem is taken whatever its extension, or "IMG copy.jpg" would adopt a stray "IMG copy.xmp".
+  // A stem is taken whatever follows it, or "IMG copy.jpg" would adopt a stray "IMG copy.xmp".
   pub readonly stems: Set<Text> = Set(),
 
   // Where each search stopped. Names are never given back, so the same search can go on from there,
@@ -15,8 +15,9 @@ pub type Taken {
 }
   claim every search, stop in @stops { stop >= search.lowest }
 
-// A search for one number, from `lowest` up, that suits a base with each of these extensions.
-pub data Search { base: Text, extensions: List<Text>, lowest: Int }
+// A search for one number, from `lowest` up, that suits a base with each of these endings. An
+// ending is a name's tags and extension.
+pub data Search { base: Text, endings: List<Text>, lowest: Int }
 
 pub fn Taken.new(names: [Text], stems: [Text], rules: Rules) -> Taken {
   claim every key: Text {
@@ -61,31 +62,31 @@ pub fn Taken.search(edit self, search: Search, rules: Rules) -> Int? {
   proved require @stops_are_sound(rules)
 
   claim identical(@names, old @names) and identical(@stems, old @stems) and @stops_are_sound(rules)
-  claim if result is some(number) { @is_answer(number, search.base, search.extensions, rules) }
+  claim if result is some(number) { @is_answer(number, search.base, search.endings, rules) }
   claim if result is some(number) {
     number >= search.lowest and every lower in search.lowest..number {
-      @rules_out(lower, search.base, search.extensions, rules)
+      @rules_out(lower, search.base, search.endings, rules)
     }
   }
 
   start = @stops.get(search) else search.lowest
 
-  // Otherwise a stem rules out one number at most, and a name does so for each extension.
-  most_ruled_out = @stems.size + @names.size * search.extensions.size
+  // Otherwise a stem rules out one number at most, and a name does so for each ending.
+  most_ruled_out = @stems.size + @names.size * search.endings.size
   for number in start..=start + most_ruled_out {
     invariant every lower in search.lowest..number {
-      @rules_out(lower, search.base, search.extensions, rules)
+      @rules_out(lower, search.base, search.endings, rules)
     }
 
     stem = numbered_stem(search.base, number, rules)
-    names = search.extensions.map(extension => stem + extension)
+    names = search.endings.map(ending => stem + ending)
     if not names.all(name => rules.limit.allows(name)) or @are_free(stem, names, rules) {
       @stops[search] = number
       return number
     }
 
     prove @stems.has(rules.comparison.key(stem)) or any at, name in names {
-      name == stem + search.extensions[at] and @names.has(rules.comparison.key(name))
+      name == stem + search.endings[at] and @names.has(rules.comparison.key(name))
     }
   }
 
@@ -107,35 +108,21 @@ pub spec fn Taken.has_stem(self, number: Int, base: Str, rules: Rules) -> Bool {
   @stems.has(rules.comparison.key(numbered_stem(base, number, rules)))
 }
 
-pub spec fn Taken.has_name(self, number: Int, base: Str, extension: Str, rules: Rules) -> Bool {
+pub spec fn Taken.has_name(self, number: Int, base: Str, ending: Str, rules: Rules) -> Bool {
   any name: Text {
-    name == numbered_stem(base, number, rules) + extension
-      and @names.has(rules.comparison.key(name))
+    name == numbered_stem(base, number, rules) + ending and @names.has(rules.comparison.key(name))
   }
 }
 
-pub spec fn Taken.rules_out(
-  self,
-  number: Int,
-  base: Str,
-  extensions: [Text],
-  rules: Rules,
-) -> Bool {
-  @has_stem(number, base, rules)
-    or any extension in extensions { @has_name(number, base, extension, rules) }
+pub spec fn Taken.rules_out(self, number: Int, base: Str, endings: [Text], rules: Rules) -> Bool {
+  @has_stem(number, base, rules) or any ending in endings { @has_name(number, base, ending, rules) }
 }
 
 // Whether this number's stem is free, or else one of its names is too long.
-pub spec fn Taken.is_answer(
-  self,
-  number: Int,
-  base: Str,
-  extensions: [Text],
-  rules: Rules,
-) -> Bool {
-  not @has_stem(number, base, rules) or any extension in extensions {
+pub spec fn Taken.is_answer(self, number: Int, base: Str, endings: [Text], rules: Rules) -> Bool {
+  not @has_stem(number, base, rules) or any ending in endings {
     any name: Text {
-      name == numbered_stem(base, number, rules) + extension and not rules.limit.allows(name)
+      name == numbered_stem(base, number, rules) + ending and not rules.limit.allows(name)
     }
   }
 }
@@ -143,9 +130,7 @@ pub spec fn Taken.is_answer(
 // Whether a search that goes on from where it stopped skips only numbers that are taken.
 pub spec fn Taken.stops_are_sound(self, rules: Rules) -> Bool {
   every search, stop in @stops {
-    every number in search.lowest..stop {
-      @rules_out(number, search.base, search.extensions, rules)
-    }
+    every number in search.lowest..stop { @rules_out(number, search.base, search.endings, rules) }
   }
 }
 

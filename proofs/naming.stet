@@ -104,16 +104,14 @@ proof fn listed_in_family(
   }
 }
 
-// Whether each group has some members, and just their extensions.
+// Whether each group has some members, and just their endings.
 spec fn Groups.are_of(self, family: [Parts]) -> Bool {
   @of_member.size == family.size
-    and @extensions.size <= family.size
-    and (every group in @of_member { group < @extensions.size })
-    and every group, extensions in @extensions {
-      @of_member.has(group) and every extension in extensions {
-        any member, source in family {
-          @of_member[member] == group and source.extension == extension
-        }
+    and @endings.size <= family.size
+    and (every group in @of_member { group < @endings.size })
+    and every group, endings in @endings {
+      @of_member.has(group) and every ending in endings {
+        any member, source in family { @of_member[member] == group and source.ending() == ending }
       }
     }
 }
@@ -127,13 +125,13 @@ spec fn Groups.are_lowest(
   taken: Taken,
   rules: Rules,
 ) -> Bool {
-  numbers.size <= @extensions.size and every group, number in numbers {
+  numbers.size <= @endings.size and every group, number in numbers {
     number >= lowest
-      and taken.is_answer(number, base, @extensions[group], rules)
+      and taken.is_answer(number, base, @endings[group], rules)
       and every lower in lowest..number {
         any earlier in 0..=group {
           (earlier < group and numbers[earlier] == lower)
-            or taken.rules_out(lower, base, @extensions[earlier], rules)
+            or taken.rules_out(lower, base, @endings[earlier], rules)
         }
       }
   }
@@ -153,12 +151,12 @@ spec fn Groups.name(
   rules: Rules,
 ) -> Bool {
   @are_of(family)
-    and numbers.size == @extensions.size
+    and numbers.size == @endings.size
     and targets.size == family.size
     and every member, target in targets {
-      target == numbered(base, numbers[@of_member[member]], family[member].extension, rules)
+      target == numbered(base, numbers[@of_member[member]], family[member], rules)
         and target.base == base
-        and target.extension == family[member].extension
+        and target.ending() == family[member].ending()
         and target.marker == rules.pattern.marker(numbers[@of_member[member]])
         and target.stem() == numbered_stem(base, numbers[@of_member[member]], rules)
     }
@@ -178,7 +176,7 @@ proof fn stem_is_free(
   require groups.name(targets, family, numbers, base, rules), 0 <= member < targets.size
   require groups.are_lowest(numbers, base, lowest, taken, rules)
   require every target in targets {
-    rules.limit.allows(target.name()) and target.name() == target.stem() + target.extension
+    rules.limit.allows(target.name()) and target.name() == target.stem() + target.ending()
   }
 
   claim not taken.stems.has(rules.comparison.key(targets[member].stem()))

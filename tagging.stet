@@ -1,0 +1,91 @@
+// Finds the tags that a name may have, and keeps the evidence about which of them come off.
+
+import ./divisions { Division }
+import ./extensions
+import ./markers { Recognizer }
+import ./rules { Comparison, Rules }
+import ./tags
+
+// One way to take tags off a name. They all come off if the first does.
+pub data Tagging {
+  division: Division,
+  first_tag: Text,
+
+  // The first tag needs no evidence.
+  is_sure: Bool,
+}
+
+// Returns every way to take tags off, with the shortest stem first. `plain` is `whole` with its
+// last extension taken off.
+pub fn taggings(
+  plain: Division,
+  whole: Division,
+  rules: Rules,
+  recognizer: Recognizer,
+) -> List<Tagging> {
+  if rules.tags.is_empty() { return [] }
+
+  // Going from right to left, each place is reached by the longest tag that starts there.
+  ends = ends_of_tags(plain, whole, recognizer)
+  var found = List<Tagging>()
+  for end in reverse 1..=whole.front.size {
+    before = found.first_where(tagging => tagging.division.front.size == end).map(it => it.division)
+      else ends.first_where(division => division.front.size == end)
+      else continue
+
+    for tagging in last_tags(before, rules, recognizer) {
+      size = tagging.division.front.size
+      if found.all(other => other.division.front.size != size) { found.push(tagging) }
+    }
+  }
+
+  found.sorted_by(tagging => tagging.division.front.size)
+}
+
+// A name's tags may end where it does, as in "example.com_files", or before any of its dotted
+// words.
+fn ends_of_tags(plain: Division, whole: Division, recognizer: Recognizer) -> List<Division> {
+  if plain.extension.is_empty() { return [whole] }
+  var ends: List<Division> = [whole, plain]
+  if not plain.front.has('.') { return ends }
+  for shorter in extensions.shorter_stems(plain.front, recognizer) {
+    // A marker can look like a dotted word, as under the pattern "<base>.bak".
+    if recognizer.has_own_or_certain_marker_at_end(ends[ends.size - 1].front) { break }
+    ends.push(plain.with_extension_from(shorter.size))
+  }
+
+  ends
+}
+
+// Returns each way to take one more tag off, with the longest first.
+fn last_tags(division: Division, rules: Rules, recognizer: Recognizer) -> List<Tagging> {
+  front = division.front[..]
+  starts = tags.starts_in(front, rules.tags)
+  if starts.is_empty() or recognizer.has_own_or_certain_marker_at_end(front) { return [] }
+  base_start = extensions.base_start(front, recognizer)
+  starts.filter(start => start > base_start).map(start => Tagging {
+    division: division.with_tag_from(start),
+    first_tag: front[start..],
+    is_sure: front[start] == '.' or recognizer.has_own_or_certain_marker_at_end(front[..start]),
+  })
+}
+
+// What follows each stem in one place: a tag, or "" where a name has none.
+pub type Followers {
+  // For the key of each stem, the key of its follower, or none if it has several.
+  only: Map<Text, Text?> = Map(),
+}
+
+pub fn Followers.new() -> Followers { Followers {} }
+
+pub fn Followers.add(edit self, stem_key: Str, tag: Str) {
+  key = tag_key(tag)
+  edit only = @only.get_or_insert(stem_key, key)
+  if only != key { only = none }
+}
+
+pub fn Followers.has_other_than(self, stem_key: Str, tag: Str) -> Bool {
+  @only.get(stem_key) is some(only) and only != tag_key(tag)
+}
+
+fn tag_key(tag: Str) -> Text { Comparison.ignore_case.key(tag) }

@@ -1,0 +1,150 @@
+// Declared tags tie files to one stem, and follow the marker in their copies.
+
+import copynames { Parts, Rules, name_copies, name_copy, split }
+
+import ../languages
+import ../patterns { Marker, Pattern }
+import ../tags { Tag }
+
+const rules = Rules {
+  pattern: languages.pattern(:english),
+  limit: :unlimited,
+  comparison: :ignore_case,
+  tags: tags.common,
+}
+
+const bare = Rules { ..rules, pattern: languages.bare_number }
+
+fn with_tags(templates: [Text]) -> Rules {
+  Rules { ..rules, tags: rules.tags + templates.map(template => Tag(template)) }
+}
+
+fn tags_of(name: Str, in_use: [Text], under: Rules = rules) -> Text {
+  split(name, in_use, under).tags
+}
+
+test "a film and its tagged files get matching copies, and so do those" {
+  endings: List<Text> = [".mkv", "-poster.jpg", "-trailer.mkv", "-trailer.en.srt"]
+  originals = endings.map(ending => "Film" + ending)
+  copies = name_copies(originals, [], rules)
+  expect copies == endings.map(ending => "Film copy" + ending)
+  expect name_copies(copies, originals, rules) == endings.map(ending => "Film copy 2" + ending)
+}
+
+test "there are no tags unless they're declared" {
+  untagged = Rules { pattern: rules.pattern, limit: :unlimited, comparison: :ignore_case }
+  expect name_copy("Film-poster.jpg", ["Film.mkv"], untagged) == "Film-poster copy.jpg"
+}
+
+test "a split reports the tags apart" {
+  parts = split("Film copy-Trailer@02x.en.srt", [], rules)
+  marker = Marker { after: " copy" }
+  expect parts == Parts { base: "Film", marker, tags: "-Trailer@02x", extension: ".en.srt" }
+  expect parts.stem() == "Film copy"
+}
+
+test "a year before a tag stays in the base" {
+  expect name_copies(["Budget 2024.xlsx", "Budget 2024-poster.jpg"], ["Budget.xlsx"], rules)
+    == ["Budget 2024 copy.xlsx", "Budget 2024 copy-poster.jpg"]
+}
+
+test "a tag that begins with a dot always comes off" {
+  expect name_copy("movie.part01.rar", [], rules) == "movie copy.part01.rar"
+  expect split("movie.part01", [], rules) == Parts { base: "movie", tags: ".part01" }
+  expect name_copy("a.zip.001.b.c.d.e.md5", [], rules) == "a copy.zip.001.b.c.d.e.md5"
+  volumes: List<Text> = ["archive.7z.001", "archive.7z.002"]
+  copies = name_copies(volumes, [], bare)
+  expect copies == ["archive 2.7z.001", "archive 2.7z.002"]
+  expect name_copy("archive 2.7z.001", volumes + copies, bare) == "archive 3.7z.001"
+}
+
+test "any other comes off after a certain marker, or one in the caller's pattern" {
+  expect name_copy("Film copy-poster.jpg", [], rules) == "Film copy 2-poster.jpg"
+  expect name_copy("Film - Kopie (2)-poster.jpg", [], bare) == "Film 2-poster.jpg"
+  expect name_copy("Film 2-poster.jpg", ["Film.mkv"], bare) == "Film 3-poster.jpg"
+  expect tags_of("Film 2-poster.jpg", [], bare) == "-poster"
+  expect tags_of(each("Film 2", "Film (2015)", "Copy of Film") + "-poster.jpg", []) == ""
+}
+
+test "or where another name has its stem, with another tag or none" {
+  other = each("film", "Film (2).mkv", "Copy of Film.mkv", "Film-fanart.jpg", "Film copy.en.srt")
+  expect tags_of("Film-poster.jpg", [other]) == "-poster"
+  expect name_copies(["icon@2x.png", "icon@3X.png"], [], rules)
+    == ["icon copy@2x.png", "icon copy@3X.png"]
+}
+
+test "otherwise it stays in the base" {
+  expect name_copies(["wanted-poster.jpg", "wanted-poster.psd"], [], rules)
+    == ["wanted-poster copy.jpg", "wanted-poster copy.psd"]
+  other = each("wanted-POSTER.psd", "wanted copy-poster.jpg", "wanted 2024.txt", "wanted.en.srt")
+  under = Rules { ..rules, comparison: each(rules.comparison, :exact) }
+  expect tags_of("wanted-poster.jpg", [other], under) == ""
+}
+
+test "tags may follow one another, with or without extensions" {
+  dark = Rules { ..with_tags(["-dark"]), has_extensions: each(true, false) }
+  expect name_copies(["icon", "icon-dark", "icon-dark@2x"], [], dark)
+    == ["icon copy", "icon copy-dark", "icon copy-dark@2x"]
+  expect tags_of("icon-dark@2x", ["icon"], dark) == "-dark@2x"
+  expect tags_of("icon-dark@2x", ["icon-dark"], dark) == "@2x"
+}
+
+test "with extensions off, a tag has to end the name" {
+  under = Rules { ..rules, has_extensions: false }
+  expect name_copies(["a.b", "a.b.part1", "a.part1.rar"], ["a"], under)
+    == ["a.b copy", "a.b copy.part1", "a.part1.rar copy"]
+}
+
+test "the longest tag that applies wins" {
+  under = with_tags(["-big-poster"])
+  expect tags_of("Film-big-poster.jpg", ["Film.mkv", "Film-big.mkv"], under) == "-big-poster"
+  expect tags_of("Film-big-poster.jpg", ["Film-big.mkv"], under) == "-poster"
+  expect tags_of("Film-big-poster.jpg", [], with_tags(["-big-poster", "-big"])) == ""
+}
+
+test "a tag never leaves an empty base" {
+  expect name_copy("_files", [], rules) == "_files copy"
+  name = each("_files", ".part1.rar", "Copy of .7z.001", "Copy of -poster.jpg")
+  expect tags_of(name, ["", "Copy of ", "-fanart.jpg"]) == ""
+  expect tags_of("_files.part1", []) == ".part1"
+}
+
+test "a tag never takes any part of a marker" {
+  versions = Rules { ..with_tags(["_v<n>"]), pattern: Pattern.numbered("<base>_v<n>") }
+  expect name_copy("Plan_v2", ["Plan"], versions) == "Plan_v3"
+  expect tags_of("Plan_v2024", ["Plan"], versions) == ""
+  expect tags_of("Plan - Copy", ["Plan -"], with_tags([" copy"])) == ""
+  discs = with_tags([" disc <n>"])
+  expect tags_of("Film disc 2.mkv", ["Film.nfo"], discs) == " disc 2"
+  expect tags_of("Film disc 2.mkv", ["Film.nfo"], Rules { ..discs, pattern: bare.pattern }) == ""
+}
+
+test "tags aren't part of a stem as evidence" {
+  expect split("Film 2.mkv", ["Film-poster.jpg", "Film-fanart.jpg"], rules).base == "Film"
+  expect split("Film 5.mkv", ["Film.mkv", "Film 2-poster.jpg"], bare).base == "Film"
+  expect split("Week 2.txt", ["Week copy", "Week 1.part1.rar"], rules).base == "Week 2"
+  in_use: List<Text> = each(["Film.part1.rar"], ["Film-poster.jpg", "Film copy.de.srt"])
+  expect split("Film.en.srt", in_use, rules).base == "Film"
+}
+
+test "a tag after a dotted stem isn't taken for the end of an extension" {
+  expect name_copies(["example.com.html", "example.com_files"], ["example-poster.jpg"], rules)
+    == ["example.com copy.html", "example.com copy_files"]
+  expect name_copy("example.com 2_files", ["example.com.html"], bare) == "example.com 3_files"
+}
+
+test "a tag after a part of the extension stays with it" {
+  expect name_copies(["video.mp4", "video.mp4.part1"], [], rules)
+    == ["video copy.mp4", "video copy.mp4.part1"]
+  expect name_copy("video copy.mp4.part1", [], rules) == "video copy 2.mp4.part1"
+  expect name_copies(["Star.Wars.mkv", "Star.Wars@2x.png"], ["Star.txt"], rules)
+    == ["Star copy.Wars.mkv", "Star copy.Wars@2x.png"]
+  expect name_copies(["my.project (1)", "my.project (1).html", "my.project (1)_files"], [], rules)
+    == ["my copy.project", "my copy.project.html", "my copy.project_files"]
+}
+
+test "a number is taken by a tagged name" {
+  expect name_copy("page.html", ["page copy_files"], rules) == "page copy 2.html"
+  in_front = Rules { ..rules, pattern: languages.pattern(:english, :phrase) }
+  expect name_copy("page.html", ["Copy of page_files"], in_front) == "Copy (2) of page.html"
+}
