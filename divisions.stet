@@ -15,6 +15,13 @@ pub data Division {
   // A late or inner marker may turn out to be none, as in "Mr.Robot (2015)". The name is then
   // divided in another way.
   is_doubtful: Bool = false,
+
+  // The tags only come off if a doubtful number in the stem does, as in "Film 2-poster.jpg" beside
+  // "Film.mkv". The division is doubtful too.
+  needs_count: Bool = false,
+
+  // A marker follows one of the tags.
+  has_marked_tag: Bool = false,
 }
 
 pub fn Division.name(self) -> Text {

@@ -15,22 +15,28 @@ pub fn plain_division(name: Str, rules: Rules, recognizer: Recognizer) -> Divisi
       and front.size == name.size
       and name.has('.')
       and recognizer.has_marker_at_end(name) {
-    (core, core_start) = recognizer.peel(name, _ => false)
-    (inner, inner_start) = recognizer.peel(core, layer => layer.kind is not :bare)
-    start = core_start + inner_start
-    dot = start + plain_stem(inner, rules, recognizer).size
-    end = start + inner.size
+    (start, end, certain_end) = inside_markers(name, recognizer)
+    dot = start + plain_stem(name[start..end], rules, recognizer).size
     if dot < end < name.size {
       return Division {
         front: name[..dot],
         extension: name[dot..end],
         late_marker: name[end..],
-        is_doubtful: end < core_start + core.size,
+        is_doubtful: end < certain_end,
       }
     }
   }
 
   Division { front, extension: name[front.size..] }
+}
+
+// Returns where `text` starts and ends without its markers, other than bare numbers, and then where
+// it ends without just the certain ones.
+pub fn inside_markers(text: Str, recognizer: Recognizer) -> (Size, Size, Size) {
+  (core, core_start) = recognizer.peel(text, _ => false)
+  (inner, inner_start) = recognizer.peel(core, layer => layer.kind is not :bare)
+  start = core_start + inner_start
+  (start, start + inner.size, core_start + core.size)
 }
 
 pub fn has_extension(text: Str, rules: Rules, recognizer: Recognizer) -> Bool {

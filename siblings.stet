@@ -63,6 +63,10 @@ pub fn Siblings.split(self, name: Str) -> Parts {
 fn Siblings.split_as(self, division: Division) -> Parts? {
   // Late markers are read as if they stood before the tags and the extension.
   usual = @split_stem(division.stem())
+  if division.needs_count and usual.base.size >= @stems.recognizer.core(division.stem()).size {
+    return none
+  }
+
   if usual.marker.after.strip_suffix(division.late_markers()) is some(after) {
     return division.parts(usual.base, Marker { before: usual.marker.before, after })
   }
@@ -167,8 +171,9 @@ pub spec fn has_its_base(parts: Parts, present: [Text], stems: Stems) -> Bool {
 pub spec fn has_a_stem_of(parts: Parts, divisions: [Division], recognizer: Recognizer) -> Bool {
   opaque
   (any division in divisions { parts.stem() == division.stem() })
-    or (parts.stem() == parts.name()
-      and every division in divisions { not division.has_certain_late_markers(recognizer) })
+    or (parts.stem() == parts.name() and every division in divisions {
+      division.needs_count or not division.has_certain_late_markers(recognizer)
+    })
 }
 
 pub spec fn is_base_of(stem: Str, base: Str, present: [Text], stems: Stems) -> Bool {

@@ -124,7 +124,11 @@ pub fn Stems.divisions(self, name: Str) -> List<Division> {
 fn Stems.divisions_from(self, plain: Division, whole: Division) -> List<Division> {
   @plain_divisions(plain, whole).map(division => {
     if division.front.size == whole.front.size or not @rules.has_extensions { return division }
-    division.with_extension_from(@without_inner_words(division.front).size)
+    front = @without_inner_words(division.front)
+
+    // "a.b-poster copy.jpg" goes with "a.b copy.mkv", which keeps its ".b" even beside "a.txt".
+    if division.has_marked_tag and not @ends_with_marker(front) { return division }
+    division.with_extension_from(front.size)
   })
 }
 
@@ -143,8 +147,18 @@ fn Stems.plain_divisions(self, plain: Division, whole: Division) -> List<Divisio
 // Returns none if the tags stay in the base.
 fn Stems.with_tags_off(self, found: Tagging) -> Division? {
   division = found.division
-  is_shown = found.is_sure or @followers.has_other_than(@core_key(division.stem()), found.first_tag)
-  if is_shown { division } else { none }
+  if found.is_sure { return division }
+  stem = division.stem()
+  if @followers.has_other_than(@core_key(stem), found.first_tag) { return division }
+
+  // Stems are found before runs are, so it isn't yet known whether this number is a marker.
+  may_be_shown = @recognizer.layers(@recognizer.core(stem))
+    .any(layer => @followers.has_other_than(@core_key(layer.inner), found.first_tag))
+  if may_be_shown {
+    Division { ..division, is_doubtful: true, needs_count: true }
+  } else {
+    none
+  }
 }
 
 fn or_else_whole(take plain: Division, take whole: Division) -> List<Division> {

@@ -29,13 +29,15 @@ pub fn taggings(
   ends = ends_of_tags(plain, whole, recognizer)
   var found = List<Tagging>()
   for end in reverse 1..=whole.front.size {
-    before = found.first_where(tagging => tagging.division.front.size == end).map(it => it.division)
-      else ends.first_where(division => division.front.size == end)
+    division = found.first_where(other => other.division.front.size == end)?.division
+      else ends.first_where(other => other.front.size == end)
       else continue
 
-    for tagging in last_tags(before, rules, recognizer) {
-      size = tagging.division.front.size
-      if found.all(other => other.division.front.size != size) { found.push(tagging) }
+    for unmarked in without_last_markers(division, recognizer) {
+      for tagging in last_tags(unmarked, rules, recognizer) {
+        size = tagging.division.front.size
+        if found.all(other => other.division.front.size != size) { found.push(tagging) }
+      }
     }
   }
 
@@ -55,6 +57,27 @@ fn ends_of_tags(plain: Division, whole: Division, recognizer: Recognizer) -> Lis
   }
 
   ends
+}
+
+// Other programs put markers after tags. As after an extension, a bare number there stays in the
+// base, and a doubtful one may.
+fn without_last_markers(division: Division, recognizer: Recognizer) -> List<Division> {
+  if not recognizer.has_marker_at_end(division.front) { return [division] }
+  (_, end, certain_end) = extensions.inside_markers(division.front, recognizer)
+  var unmarked: List<Division> = [division]
+  if certain_end < division.front.size {
+    unmarked = [Division { ..division.with_marker_from(certain_end), has_marked_tag: true }]
+  }
+
+  if end < certain_end {
+    unmarked.push(Division {
+      ..division.with_marker_from(end),
+      has_marked_tag: true,
+      is_doubtful: true,
+    })
+  }
+
+  unmarked
 }
 
 // Returns each way to take one more tag off, with the longest first.

@@ -148,3 +148,61 @@ test "a number is taken by a tagged name" {
   in_front = Rules { ..rules, pattern: languages.pattern(:english, :phrase) }
   expect name_copy("page.html", ["Copy of page_files"], in_front) == "Copy (2) of page.html"
 }
+
+test "a marker after a tag is read as if it stood before it" {
+  in_use: List<Text> = ["Film.mkv", "Film-poster.jpg"]
+  expect name_copies(["Film copy.mkv", "Film-poster copy.jpg"], in_use, rules)
+    == ["Film copy 2.mkv", "Film copy 2-poster.jpg"]
+  in_brackets = Rules { ..rules, pattern: languages.number_in_brackets }
+  expect name_copies(["page (1).html", "page_files (1)"], ["page.html"], in_brackets)
+    == ["page (2).html", "page (2)_files"]
+  expect name_copy("archive.7z.001 copy", [], rules) == "archive copy 2.7z.001"
+  expect name_copy("video copy.mp4.part1 (1)", [], rules) == "video copy.mp4.part1"
+}
+
+test "such a name's parts still spell it" {
+  parts = split("Film-poster copy.jpg", ["Film.mkv"], rules)
+  expect parts.base == "Film" and parts.tags == "-poster" and parts.extension == ".jpg"
+  expect parts.is_copy() and parts.name() == "Film-poster copy.jpg"
+}
+
+test "markers may stand in every gap at once" {
+  gaps = List.filled_by(5, _ => each("", " (2)"))
+  name = "Film{gaps[0]}-trailer{gaps[1]}@2x{gaps[2]}.part1{gaps[3]}.en.srt{gaps[4]}"
+  parts = split(name, ["Film.mkv"], rules)
+  expect parts.name() == name and parts.stem() == "Film" + gaps.join("")
+  expect name_copy(name, ["Film.mkv"], rules) == "Film copy-trailer@2x.part1.en.srt"
+}
+
+test "a marker after a tag doesn't make it come off" {
+  expect name_copy("wanted-poster copy.jpg", ["wanted-poster.jpg"], rules)
+    == "wanted-poster copy 2.jpg"
+}
+
+test "a doubtful number after a tag stays in the base, unless a real run leads to it" {
+  in_use: List<Text> = ["Film.mkv", "Film-poster.jpg", "Film (2015).mkv"]
+  stem = "Film-poster" + each(" 2", " (2015)", " copy 2024")
+  expect name_copy(stem + each("", " copy") + ".jpg", in_use, rules).starts_with(stem + " copy")
+  run = List.filled_by(1000, at => "Film-poster ({at + 1}).jpg")
+  expect name_copy(run[999], run + ["Film.mkv"], rules) == "Film copy-poster.jpg"
+}
+
+test "a number that counts copies is set aside like any marker, and no other is" {
+  expect name_copy("Film 2-poster.jpg", ["Film.mkv"], rules) == "Film copy-poster.jpg"
+  expect tags_of(
+    each("Film 13", "Film (2015)", "Film copy 2024") + "-poster.jpg",
+    ["Film.mkv"],
+    Rules { ..rules, pattern: languages.pattern(:german) },
+  ) == ""
+  counted = Rules { ..rules, pattern: Pattern.numbered("<n>-<base>") }
+  expect name_copy("2-page_files", ["page.html"], counted) == "3-page_files"
+}
+
+test "late markers part no tagged companions" {
+  expect name_copies(["Film-poster.jpg (1)", "Film-poster.jpg (1).xmp"], ["Film.mkv"], rules)
+    == ["Film copy-poster.jpg", "Film copy-poster.jpg.xmp"]
+  expect name_copies(["a.b copy.mkv", "a.b-poster copy.jpg"], ["a.txt"], rules)
+    == ["a.b copy 2.mkv", "a.b copy 2-poster.jpg"]
+  expect name_copies(["video.mp4 (1)", "video.mp4.part1 (1)"], [], rules)
+    == ["video copy.mp4", "video copy.mp4.part1"]
+}
