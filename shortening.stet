@@ -1,4 +1,4 @@
-// Cuts the end off a base, to make room for a marker and an extension.
+// Cuts the end off a base, to make room for a marker, tags and an extension.
 
 import unicode
 
@@ -8,6 +8,7 @@ import ./parts { Parts }
 import ./patterns { Pattern }
 import ./rules { Rules }
 import ./series { Series }
+import ./tags
 
 // Returns the best start of the base with which the name would fit, or none if there isn't one.
 // `whole` is the base before any cut.
@@ -46,6 +47,7 @@ pub fn shorter_base(
         and not is_before_number(base, cut, lead)
         and not numbered_ends.has(cut)
         and not joins_series(kept, series, rules, recognizer)
+        and not leaves_tag(kept, ends_stem, rules, recognizer)
         and not misleads(kept, ends_stem, lacks_extension, rules, recognizer) {
       if is_tidy_cut { return kept }
       untidy = kept
@@ -93,6 +95,15 @@ fn is_before_number(base: Str, cut: Size, lead: [Char]) -> Bool {
 // Among "Week 1" to "Week 12", "Weekend" cut to "Week" would come out as "Week 13" too.
 fn joins_series(kept: Str, series: Series, rules: Rules, recognizer: Recognizer) -> Bool {
   recognizer.writes_bare_numbers() and series.titles.has(rules.comparison.key(kept))
+}
+
+// "Film-poster final" cut to "Film-poster" would pass for the poster of "Film". With no marker
+// after it, so would "Film-poster.fin".
+fn leaves_tag(kept: Str, ends_stem: Bool, rules: Rules, recognizer: Recognizer) -> Bool {
+  if rules.tags.is_empty() { return false }
+  var ends: List<Str> = [kept]
+  if ends_stem and rules.has_extensions { ends.extend(extensions.shorter_stems(kept, recognizer)) }
+  ends.any(end => not tags.starts_in(end, rules.tags).is_empty())
 }
 
 // "Plan copy notes" cut to "Plan copy" would be given a second marker, and "run.exe notes" cut to

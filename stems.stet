@@ -28,7 +28,8 @@ pub type Stems {
 
   followers: Followers = Followers(),
 
-  // Stems that no name may have yet, but that would make a new name the companion of an old one.
+  // Stems that would make a new name the companion of an old one, even if that isn't read so yet.
+  // They're whatever a tag follows, and the names that have a marker after their extension.
   pub readonly reserved: List<Text> = [],
 }
 
@@ -87,6 +88,7 @@ fn Stems.note_tags(edit self, name: Str) -> Bool {
   whole = Division { front: name }
   taggings = tagging.taggings(plain, whole, @rules, @recognizer)
   for found in taggings {
+    @reserved.push(found.division.stem())
     if not found.division.is_doubtful { @note_follower(found.division.stem(), found.first_tag) }
   }
 
@@ -106,7 +108,16 @@ fn Stems.note_settled(edit self, divisions: [Division]) {
   }
 }
 
-fn Stems.note_follower(edit self, stem: Str, tag: Str) { @followers.add(@core_key(stem), tag) }
+fn Stems.note_follower(edit self, stem: Str, tag: Str) {
+  @followers.add(@core_key(stem), tag)
+
+  // Under "<n>-<base>", "page_files" would otherwise be copied to the companion of "2-page.html".
+  for layer in @own.layers(stem) {
+    if not layer.is_certain and layer.end() == stem.size {
+      @followers.add(@core_key(layer.inner), tag)
+    }
+  }
+}
 
 // Returns the ways to divide `name`. Each is only for when those before it prove wrong.
 pub fn Stems.divisions(self, name: Str) -> List<Division> {

@@ -1,6 +1,6 @@
 // Declared tags tie files to one stem, and follow the marker in their copies.
 
-import copynames { Parts, Rules, name_copies, name_copy, split }
+import copynames { CannotName, Parts, Rules, name_copies, name_copy, split }
 
 import ../languages
 import ../patterns { Marker, Pattern }
@@ -205,4 +205,41 @@ test "late markers part no tagged companions" {
     == ["a.b copy 2.mkv", "a.b copy 2-poster.jpg"]
   expect name_copies(["video.mp4 (1)", "video.mp4.part1 (1)"], [], rules)
     == ["video copy.mp4", "video copy.mp4.part1"]
+}
+
+fn within_bytes(most: Size, pattern: Pattern = rules.pattern) -> Rules {
+  Rules { ..rules, pattern, limit: :bytes(most) }
+}
+
+test "shortening leaves tags whole" {
+  sources: List<Text> = ["Summer holiday.mkv", "Summer holiday-poster.jpg"]
+  expect name_copies(sources, [], within_bytes(24))
+    == ["Summer h copy.mkv", "Summer h copy-poster.jpg"]
+  expect name_copies(sources, [], within_bytes(16)) fails CannotName { reason: :no_room, .. }
+}
+
+test "a shortened copy with a tag is known as a copy" {
+  in_use: List<Text> = ["Summer holiday.7z.001", "Summer h 2.7z.001"]
+  expect name_copy(in_use[1], in_use, within_bytes(17, bare.pattern)) == "Summer h 3.7z.001"
+}
+
+test "no cut leaves a tag at the end of a base" {
+  expect name_copy("Film-poster final.jpg", ["Film.mkv"], within_bytes(20)) == "Film-poste copy.jpg"
+  expect name_copy("a@2X notes.txt", [], within_bytes(13)) == "a@2 copy.txt"
+  in_front = within_bytes(27, languages.pattern(:english, :phrase))
+  expect name_copy("Film-poster.final cut.jpg", [], in_front) == "Copy of Film-poste.jpg"
+}
+
+test "a number is taken even by a tag that doesn't come off yet" {
+  other = each("Film-poster copy.jpg", "Film_files copy", "Film-trailer@2x.en.srt copy")
+  expect tags_of(other, []) == ""
+  expect name_copy("Filmography.mkv", [other], within_bytes(13)) == "Fi copy 2.mkv"
+  in_front = within_bytes(21, languages.pattern(:english, :phrase))
+  expect name_copy("homepage2.html", ["Copy of homepage_files"], in_front)
+    == "Copy (2) of home.html"
+}
+
+test "a copy that keeps a tag in its base doesn't become a companion by it" {
+  counted = Rules { ..rules, pattern: Pattern.numbered("<n>-<base>") }
+  expect name_copy("page_files", ["2-page.html"], counted) == "3-page_files"
 }
