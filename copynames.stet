@@ -2,6 +2,7 @@
 
 pub module
 
+import ./left_out
 import ./markers { Recognizer }
 import ./naming
 import ./parts
@@ -237,4 +238,25 @@ pub fn split_all(names: [Text], rules: Rules) -> List<Parts> {
 
   siblings = Siblings(names, rules)
   names.map(name => siblings.split(name))
+}
+
+// Returns the names in use that share a selected name's stem and aren't selected, in their given
+// order. Of names that are equal, or differ only in where their marker stands, just the selected
+// one counts, or else the first. Add them to a batch to keep its companions together.
+pub fn companions_left_out(selection: [Text], in_use: [Text], rules: Rules) -> List<Text> {
+  claim terminates
+
+  // The names are read as they would be for a batch.
+  claim if split_all(in_use + selection, rules) returns all {
+    result
+      == left_out.positions(all[in_use.size..], all[..in_use.size], rules).map(at => in_use[at])
+  }
+
+  claim every name in result {
+    in_use.has(name)
+      and every selected in selection { not rules.comparison.equates(name, selected) }
+  }
+
+  all = split_all(in_use + selection, rules)
+  left_out.positions(all[in_use.size..], all[..in_use.size], rules).map(at => in_use[at])
 }
