@@ -63,6 +63,15 @@ pub fn Division.with_marker_from(self, at: Size) -> Division {
   Division { ..self, front: @front[..at], inner_markers: [marker] + @inner_markers }
 }
 
+// Returns the front without its certain markers, of which a late one may be the other half. It's
+// never more than the front, even in "Copy of-poster (1)".
+pub fn Division.core(self, recognizer: Recognizer) -> Text {
+  stem = @stem()
+  (core, start) = recognizer.peel(stem, _ => false)
+  if start + core.size == @front.size or stem.size == @front.size { return core }
+  recognizer.core(@front)
+}
+
 pub fn Division.has_certain_late_markers(self, recognizer: Recognizer) -> Bool {
   unmarked = @front + @ending()
   recognizer.core_end(unmarked + @late_markers()) <= unmarked.size

@@ -63,7 +63,7 @@ pub fn Siblings.split(self, name: Str) -> Parts {
 fn Siblings.split_as(self, division: Division) -> Parts? {
   // Late markers are read as if they stood before the tags and the extension.
   usual = @split_stem(division.stem())
-  if division.needs_count and usual.base.size >= @stems.recognizer.core(division.stem()).size {
+  if division.needs_count and usual.base.size >= division.core(@stems.recognizer).size {
     return none
   }
 

@@ -89,11 +89,16 @@ fn Stems.note_tags(edit self, name: Str) -> Bool {
   taggings = tagging.taggings(plain, whole, @rules, @recognizer)
   for found in taggings {
     @reserved.push(found.division.stem())
-    if not found.division.is_doubtful { @note_follower(found.division.stem(), found.first_tag) }
+    if not found.division.is_doubtful {
+      @note_follower(found.division.core(@recognizer), found.first_tag)
+    }
   }
 
   if taggings.any(found => found.division.front.size > plain.front.size) { return false }
-  for division in or_else_whole(plain, whole) { @note_follower(division.stem(), "") }
+  for division in or_else_whole(plain, whole) {
+    @note_follower(@recognizer.core(division.stem()), "")
+  }
+
   plain.extension.is_empty() or not plain.front.has('.')
 }
 
@@ -103,19 +108,23 @@ fn Stems.note_settled(edit self, divisions: [Division]) {
   for division in divisions {
     if not division.tags.is_empty() { continue }
     stem = division.stem()
-    if @followers.has_other_than(@core_key(stem), "") { @plain_stems.add(@unlabeled_key(stem)) }
-    @note_follower(stem, "")
+    core = @recognizer.core(stem)
+    if @has_other_follower(core, "") { @plain_stems.add(@unlabeled_key(stem)) }
+    @note_follower(core, "")
   }
 }
 
-fn Stems.note_follower(edit self, stem: Str, tag: Str) {
-  @followers.add(@core_key(stem), tag)
+fn Stems.has_other_follower(self, core: Str, tag: Str) -> Bool {
+  @followers.has_other_than(@rules.comparison.key(core), tag)
+}
+
+// `core` is a stem without its certain markers.
+fn Stems.note_follower(edit self, core: Str, tag: Str) {
+  @followers.add(@rules.comparison.key(core), tag)
 
   // Under "<n>-<base>", "page_files" would otherwise be copied to the companion of "2-page.html".
-  for layer in @own.layers(stem) {
-    if not layer.is_certain and layer.end() == stem.size {
-      @followers.add(@core_key(layer.inner), tag)
-    }
+  for layer in @own.layers(core) {
+    if layer.end() == core.size { @followers.add(@core_key(layer.inner), tag) }
   }
 }
 
@@ -159,12 +168,12 @@ fn Stems.plain_divisions(self, plain: Division, whole: Division) -> List<Divisio
 fn Stems.with_tags_off(self, found: Tagging) -> Division? {
   division = found.division
   if found.is_sure { return division }
-  stem = division.stem()
-  if @followers.has_other_than(@core_key(stem), found.first_tag) { return division }
+  core = division.core(@recognizer)
+  if @has_other_follower(core, found.first_tag) { return division }
 
   // Stems are found before runs are, so it isn't yet known whether this number is a marker.
-  may_be_shown = @recognizer.layers(@recognizer.core(stem))
-    .any(layer => @followers.has_other_than(@core_key(layer.inner), found.first_tag))
+  may_be_shown = @recognizer.layers(core)
+    .any(layer => @has_other_follower(@recognizer.core(layer.inner), found.first_tag))
   if may_be_shown {
     Division { ..division, is_doubtful: true, needs_count: true }
   } else {

@@ -243,3 +243,11 @@ test "a copy that keeps a tag in its base doesn't become a companion by it" {
   counted = Rules { ..rules, pattern: Pattern.numbered("<n>-<base>") }
   expect name_copy("page_files", ["2-page.html"], counted) == "3-page_files"
 }
+
+test "a marker after a tag doesn't change which stem the tag looks for" {
+  stem = each("Plan -", "Copy of")
+  expect tags_of(stem + "@2x" + each(".png", " copy.png", ".png (1)"), [stem + ".png"]) == "@2x"
+  expect tags_of("Plan -@2x copy.png", ["Plan.png"]) == ""
+  around = Rules { ..rules, pattern: Pattern.numbered("[<base>] (<n>)") }
+  expect name_copy("[Film-poster] (2).jpg", ["Film.mkv"], around) == "[Film] (3)-poster.jpg"
+}
