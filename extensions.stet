@@ -4,6 +4,10 @@ import ./divisions { Division }
 import ./markers { Recognizer }
 import ./rules { Rules }
 
+// A companion adds only a few words, as "Film.en.forced.srt" and "Code.tar.gz.sha256.asc" do. In a
+// name that has more, the dots stand for spaces.
+pub const most_inner_words = 3
+
 const word_bytes = ascii_set_where(c => c.is_letter() or c.is_digit() or c is '-' | '_' | '+')
 
 // Finds the extension of `name`, going by that name alone.
@@ -62,7 +66,22 @@ pub fn shorter_stems(stem: Str, recognizer: Recognizer) -> List<Str> {
   from stem
   claim every shorter in result { not shorter.is_empty() and stem.starts_with(shorter) }
 
-  start = base_start(stem, recognizer)
+  without_words(stem, base_start(stem, recognizer))
+}
+
+// Returns the stems that a name with this one would take on, if another name had them.
+pub fn stems_in_reach(stem: Str, rules: Rules) -> List<Str> {
+  from stem
+
+  var stems: List<Str> = if rules.has_extensions { without_words(stem, 0) } else { [] }
+  stems.truncate(most_inner_words)
+  stems
+}
+
+fn without_words(stem: Str, start: Size) -> List<Str> {
+  from stem
+  claim every shorter in result { not shorter.is_empty() and stem.starts_with(shorter) }
+
   var stems = List<Str>(), rest = stem
   loop {
     invariant stem.starts_with(rest)

@@ -1,14 +1,10 @@
 // Finds where each name's stem ends, with the other names in the same place as evidence.
 
 import ./divisions { Division }
-import ./extensions
+import ./extensions { most_inner_words }
 import ./markers { Layer, Recognizer }
 import ./rules { Rules }
 import ./tagging { Followers, Tagging }
-
-// A companion adds only a few words, as "Film.en.forced.srt" and "Code.tar.gz.sha256.asc" do. In a
-// name that has more, the dots stand for spaces.
-const most_inner_words = 3
 
 pub type Stems {
   pub readonly rules: Rules,
@@ -29,7 +25,8 @@ pub type Stems {
   followers: Followers = Followers(),
 
   // Stems that would make a new name the companion of an old one, even if that isn't read so yet.
-  // They're whatever a tag follows, and the names that have a marker after their extension.
+  // They're whatever a tag or a few dotted words follow, and the names that have a marker after
+  // their extension.
   pub readonly reserved: List<Text> = [],
 }
 
@@ -74,6 +71,9 @@ pub fn Stems.new(names: [Text], rules: Rules) -> Stems {
     for division in stems.divisions(name) {
       if division.front.size < name.size {
         stems.dotted_stems.add(rules.comparison.key(division.stem()))
+        for shorter in extensions.stems_in_reach(division.front, rules) {
+          stems.reserved.push(shorter + division.late_markers())
+        }
       }
     }
   }

@@ -1,5 +1,6 @@
 // The names that a copy can't have, and the search for a number that gives it another.
 
+import ./extensions
 import ./parts { Parts }
 import ./rules { Rules }
 
@@ -72,7 +73,8 @@ pub fn Taken.search(edit self, search: Search, rules: Rules) -> Int? {
   start = @stops.get(search) else search.lowest
 
   // Otherwise a stem rules out one number at most, and a name does so for each ending.
-  most_ruled_out = @stems.size + @names.size * search.endings.size
+  bases = rival_bases(search.base, rules)
+  most_ruled_out = @stems.size * (1 + bases.size) + @names.size * search.endings.size
   for number in start..=start + most_ruled_out {
     invariant every lower in search.lowest..number {
       @rules_out(lower, search.base, search.endings, rules)
@@ -80,12 +82,15 @@ pub fn Taken.search(edit self, search: Search, rules: Rules) -> Int? {
 
     stem = numbered_stem(search.base, number, rules)
     names = search.endings.map(ending => stem + ending)
-    if not names.all(name => rules.limit.allows(name)) or @are_free(stem, names, rules) {
+    is_stem_taken = @stems.has(rules.comparison.key(stem))
+      or bases.any(base => @stems.has(rules.comparison.key(numbered_stem(base, number, rules))))
+    if not names.all(name => rules.limit.allows(name))
+        or (not is_stem_taken and @are_free(names, rules)) {
       @stops[search] = number
       return number
     }
 
-    prove @stems.has(rules.comparison.key(stem)) or any at, name in names {
+    prove @has_stem(number, search.base, rules) or any at, name in names {
       name == stem + search.endings[at] and @names.has(rules.comparison.key(name))
     }
   }
@@ -93,9 +98,14 @@ pub fn Taken.search(edit self, search: Search, rules: Rules) -> Int? {
   none
 }
 
-fn Taken.are_free(self, stem: Str, names: [Text], rules: Rules) -> Bool {
-  not @stems.has(rules.comparison.key(stem))
-    and names.all(name => not @names.has(rules.comparison.key(name)))
+fn Taken.are_free(self, names: [Text], rules: Rules) -> Bool {
+  names.all(name => not @names.has(rules.comparison.key(name)))
+}
+
+// With no marker after it, the base "Film.en" would go with any name whose stem is "Copy of Film".
+pub fn rival_bases(base: Str, rules: Rules) -> List<Text> {
+  if not base.has('.') or not rules.pattern.marker(2).after.is_empty() { return [] }
+  extensions.stems_in_reach(base, rules).map(shorter => copy shorter)
 }
 
 pub fn numbered_stem(base: Str, number: Int, rules: Rules) -> Text {
@@ -106,6 +116,9 @@ pub fn numbered_stem(base: Str, number: Int, rules: Rules) -> Text {
 
 pub spec fn Taken.has_stem(self, number: Int, base: Str, rules: Rules) -> Bool {
   @stems.has(rules.comparison.key(numbered_stem(base, number, rules)))
+    or any rival in rival_bases(base, rules) {
+      @stems.has(rules.comparison.key(numbered_stem(rival, number, rules)))
+    }
 }
 
 pub spec fn Taken.has_name(self, number: Int, base: Str, ending: Str, rules: Rules) -> Bool {

@@ -70,3 +70,18 @@ test "words that begin with a digit join the extension after a certain marker, w
   marker = rules.pattern.marker(rules.pattern.first_number).after
   expect name_copy("Clip{old_marker}.3gp.xmp", [], rules) == "Clip{marker}.3gp.xmp"
 }
+
+test "a copy doesn't give its stem to a stranger's dotted words, or take a stranger's for its own" {
+  in_front = Rules {
+    pattern: languages.pattern(:english, :phrase),
+    limit: :bytes(24),
+    comparison: :exact,
+  }
+
+  expect name_copy("Film.en (1).srt", ["Copy of Film.mkv"], in_front) == "Copy (2) of Film.en.srt"
+  expect name_copy("Film.en (1).srt", ["Film.mkv"], in_front) == "Copy of Film.en.srt"
+  expect name_copy("Filmographies.mkv", ["Copy of Filmographie.en.srt"], in_front)
+    == "Copy (2) of Filmogra.mkv"
+  bare = Rules { ..in_front, pattern: languages.bare_number }
+  expect name_copy("Release.txt", ["Release 2.0rc1.zip"], bare) == "Release 3.txt"
+}
