@@ -7,6 +7,7 @@ import unicode
 import ./languages
 import ./markers { Recognizer }
 import ./patterns { Pattern }
+import ./tags
 
 // There are few of each, so that names often collide.
 const words: List<Text> = [
@@ -36,6 +37,24 @@ const separators = ascii_set(" -")
 
 const endings: List<Text> = ["", "", ".c", ".C", ".xlsx", ".tar.gz", ".en.srt", ".c.xmp"]
 const late_endings: List<Text> = [".c (1)", ".c - Copy", ".c 2", ".c (1982)"]
+
+const tagged_endings: List<Text> = [
+  "-poster.c",
+  "-POSTER.xlsx",
+  "-trailer.en.srt",
+  "_files",
+  "_files (1)",
+  "-poster copy.c",
+  "-poster 2.c",
+  "-poster (1982).c",
+  "-poster final.c",
+  "-fanart (1)@2x.c",
+  "@3x.c (1)",
+  ".c (1).xmp",
+  ".c.part1",
+  ".part01.rar",
+  ".7z.001",
+]
 
 fn any_rules(edit rng: random.Rng) -> Rules {
   patterns = [
@@ -105,6 +124,7 @@ fn check_names(batch: [Duplicate], folder: [Text], rules: Rules) {
     expect fits(target.name(), rules)
     expect not folder.any(name => are_same(name, target.name(), rules))
     expect markers.has(target.marker) and target.extension == source.extension
+    expect target.tags == source.tags and target.name() == target.stem() + source.ending()
     expect batch.any(other => {
       are_same(other.source.base, source.base, rules) and other.source.base.starts_with(target.base)
     })
@@ -159,13 +179,22 @@ fn check_reading(batch: [Duplicate], folder: [Text], rules: Rules) {
     // The new names are evidence too. If they change how a source is read, its copy follows suit.
     if readings[batch.size + at] != batch[at].source { continue }
 
+    // A marker in the middle of a base stays. That of "Plan copy.c (1).xmp" comes to light once no
+    // other follows the ".c".
+    source = batch[at].source
+    if reading.extension != source.extension
+        and source.marker.after != ""
+        and batch[at].target.marker.after == "" {
+      continue
+    }
+
     has_one_marker = recognizer.layers(reading.stem()).any(layer => layer.inner == reading.base)
     expect has_one_marker
 
-    // Nothing in "Copy of Film.en.srt" itself says whose ".en" is, and "Plan - copy" has the dash
-    // in its marker even if it was made from "Plan -".
+    // Nothing in "Copy of Film.en.srt" itself says whose ".en" is, nor does a tag always come
+    // off there. "Plan - copy" has the dash in its marker even if it was made from "Plan -".
     target = batch[at].target
-    has_open_end = target.marker.after.is_empty() and reading.extension != target.extension
+    has_open_end = target.marker.after.is_empty() and reading.ending() != target.ending()
     if not has_open_end and not target.base.ends_with(" -") { expect reading == target }
   }
 }
@@ -196,12 +225,36 @@ fn check_refusal(refusal: CannotName, sources: [Text], folder: [Text], rules: Ru
   })
 }
 
-fn run_history(seed: Int, choices: [Text]) {
+// As a later call reads them, no new name has the stem of an old one.
+fn check_strangers(batch: [Duplicate], folder: [Text], rules: Rules) {
+  readings = split_all(folder + batch.map(duplicate => duplicate.target.name()), rules)
+  for made in readings[folder.size..] {
+    expect not readings[..folder.size].any(other => are_same(other.stem(), made.stem(), rules))
+  }
+}
+
+fn check_left_out(selection: [Text], folder: [Text], rules: Rules) {
+  sources = selection + companions_left_out(selection, folder, rules)
+  expect companions_left_out(sources, folder, rules).is_empty()
+  batch = plan_copies(sources, folder, rules) catch e {
+    check_refusal(e, sources, folder, rules)
+    return
+  }
+
+  for added in batch[selection.size..] {
+    expect batch[..selection.size].any(selected => {
+      selected.target.base == added.target.base and selected.target.marker == added.target.marker
+    })
+  }
+}
+
+fn run_history(seed: Int, choices: [Text], declared: [tags.Tag] = []) {
   var rng = random.new(seed)
-  rules = any_rules(edit rng)
+  rules = Rules { ..any_rules(edit rng), tags: declared }
   var folder = any_folder(edit rng, choices)
-  for _ in 0..5 {
+  for round in 0..5 {
     sources = List.filled_by(1 + rng.below(6), _ => pick(edit rng, folder))
+    if round == seed % 5 { check_left_out(sources, folder, rules) }
     batch = plan_copies(sources, folder, rules) catch e {
       check_refusal(e, sources, folder, rules)
       continue
@@ -212,6 +265,7 @@ fn run_history(seed: Int, choices: [Text]) {
     check_companions(batch, rules)
     for duplicate in batch { check_words(duplicate) }
     check_reading(batch, folder, rules)
+    check_strangers(batch, folder, rules)
     folder.extend(batch.map(duplicate => duplicate.target.name()))
   }
 }
@@ -232,9 +286,18 @@ test "any text at all can be copied, and its copy can be too" (names: List<Text>
 }
 
 test "every batch keeps the rules" {
+  set_time_limit(120s)
   for seed in 0..300 { run_history(seed, endings) }
 }
 
 test "every batch keeps the rules where something follows an extension" {
+  set_time_limit(120s)
   for seed in 0..300 { run_history(seed, endings + late_endings) }
+}
+
+test "every batch keeps the rules with tags" {
+  set_time_limit(120s)
+  for seed in 0..300 {
+    run_history(seed, endings + late_endings + tagged_endings, tags.common)
+  }
 }

@@ -1,20 +1,34 @@
 // Copies batches in a folder again and again, and compares every new name with a plain model's.
 //
-// The model never reads a name. It builds each one from a base, a marker and an extension, and
-// remembers which was which. So it knows that 2024 is part of "Budget 2024", and that a copy of a
-// copy has the same base, whatever the package makes of them. It calls none of the package's code.
+// The model never reads a name. It builds each one from a base, a marker, tags and an extension,
+// and remembers which was which. So it knows that 2024 is part of "Budget 2024", and that a copy of
+// a copy has the same base, whatever the package makes of them. It calls none of the package's
+// code.
 
-import copynames { CannotName, Comparison, Rules, name_copies }
+import copynames { CannotName, Comparison, Rules, companions_left_out, name_copies }
 import random
 import unicode
 
 import ../languages
 import ../patterns { Pattern }
+import ../tags
 
-// `late` is an end of the stem that another program wrote after the extension.
-type Item { base: Text, stem: Text, extension: Text, late: Text = "" }
+// `late` is an end of the stem that another program wrote after the tags or the extension.
+type Item {
+  base: Text,
+  stem: Text,
+  tags: Text = "",
+  extension: Text,
+  late: Text = "",
+  is_late_after_tags: Bool = false,
+}
 
-fn Item.name(self) -> Text { @stem.trim_suffix(@late) + @extension + @late }
+fn Item.name(self) -> Text {
+  front = @stem.trim_suffix(@late) + @tags
+  if @is_late_after_tags { front + @late + @extension } else { front + @extension + @late }
+}
+
+fn Item.ending(self) -> Text { @tags + @extension }
 
 type Style = word | dash | phrase | brackets | bare | underscore
 
@@ -44,13 +58,20 @@ fn Style.stem(self, base: Str, n: Int) -> Text {
   }
 }
 
-type Folder { style: Style, most_bytes: Size?, ignores_case: Bool, items: List<Item> = [] }
+type Folder {
+  style: Style,
+  most_bytes: Size?,
+  ignores_case: Bool,
+  has_tags: Bool,
+  items: List<Item> = [],
+}
 
 fn Folder.rules(self) -> Rules {
   Rules {
     pattern: @style.pattern(),
     limit: if @most_bytes is some(most) { :bytes(most) } else { :unlimited },
     comparison: if @ignores_case { Comparison.ignore_case } else { :exact },
+    tags: if @has_tags { tags.common } else { [] },
   }
 }
 
@@ -83,6 +104,7 @@ fn Folder.copies_of_family(self, family: [Item]) -> List<Item>? {
     copies = List.filled_by(family.size, at => Item {
       base,
       stem: @style.stem(base, numbers[at]),
+      tags: family[at].tags,
       extension: family[at].extension,
     })
 
@@ -97,7 +119,7 @@ fn Folder.copies_of_family(self, family: [Item]) -> List<Item>? {
 fn Folder.numbers(self, family: [Item], base: Str, lowest: Int) -> List<Int> {
   rounds = List.filled_by(family.size, at => {
     family[..at].count(
-      other => @same(other.stem + other.extension, family[at].stem + family[at].extension)
+      other => @same(other.stem + other.ending(), family[at].stem + family[at].ending())
     )
   })
 
@@ -108,7 +130,7 @@ fn Folder.numbers(self, family: [Item], base: Str, lowest: Int) -> List<Int> {
       .filled_by(family.size, other => other)
       .filter(other => @same(family[other].stem, source.stem) and rounds[other] == rounds[at])
     while @items.any(item => @same(item.stem, @style.stem(base, next)))
-        and companions.all(other => @fits(@style.stem(base, next) + family[other].extension)) {
+        and companions.all(other => @fits(@style.stem(base, next) + family[other].ending())) {
       next += 1
     }
 
@@ -117,6 +139,20 @@ fn Folder.numbers(self, family: [Item], base: Str, lowest: Int) -> List<Int> {
   }
 
   numbers.filter_map(number => number)
+}
+
+fn Folder.left_out(self, selection: [Item]) -> List<Text> {
+  var counted = copy selection
+  for item in @items {
+    if selection.any(selected => @same(selected.stem, item.stem))
+        and not counted.any(
+          other => @same(other.stem + other.ending(), item.stem + item.ending())
+        ) {
+      counted.push(item)
+    }
+  }
+
+  counted[selection.size..].map(item => item.name())
 }
 
 // Returns the longest start of the base that saves enough bytes and ends well.
@@ -141,8 +177,10 @@ fn Style.renumbers(self, base: Str, kept: Str) -> Bool {
   base.strip_prefix(kept + lead) is some(rest) and rest.get(0) is some('0'..='9')
 }
 
-// In the bases below, any other cut splits a number, or leaves a separator or a possible marker.
+// In the bases below, any other cut splits a number, or leaves a separator, a tag or a possible
+// marker.
 fn ends_well(kept: Str) -> Bool {
+  if kept.ends_with("-poster") { return false }
   kept.ends_with("007")
     or kept.ends_with("(1850")
     or (kept.char_list().last() is some(last) and unicode.is_letter(last))
@@ -165,6 +203,17 @@ const bases: List<Text> = [
   "報告書 1999",
 ]
 
+// The tags and the extension of what may go with a file.
+const tagged_endings: List<(Text, Text)> = [
+  ("-poster", ".jpg"),
+  ("-Trailer", ".en.srt"),
+  ("_files", ""),
+  ("-fanart@2x", ".png"),
+  (".part01", ".rar"),
+  (".7z.001", ""),
+  (".7z.002", ""),
+]
+
 // What other programs put before and after a base.
 const old_markers: List<(Text, Text)> = [
   ("", ""),
@@ -183,18 +232,19 @@ fn pick<T: Copy + Owned>(edit rng: random.Rng, choices: [T]) -> T {
   choices[rng.below(choices.size)]
 }
 
-fn any_folder(edit rng: random.Rng) -> Folder {
+fn any_folder(edit rng: random.Rng, has_tags: Bool) -> Folder {
   var folder = Folder {
     style: pick(edit rng, Style.all),
     most_bytes: if rng.below(3) == 0 { none } else { 14 + rng.below(20) },
     ignores_case: rng.below(2) == 0,
+    has_tags,
   }
 
   // Once "Copia de Film.en.srt" is shortened, nothing says that ".en" isn't part of its base.
   has_open_end = folder.style is :phrase and folder.most_bytes is not none
   endings: List<Text> = ["", ".c", ".tar.gz"] + if has_open_end { [] } else { [".en.srt"] }
   for _ in 0..=rng.below(5) {
-    base = pick(edit rng, bases)
+    base = pick(edit rng, bases + if has_tags { ["Agent-poster final"] } else { [] })
     var stem = copy base, late = ""
     for _ in 0..rng.below(4) {
       (before, after) = pick(edit rng, old_markers)
@@ -210,18 +260,35 @@ fn any_folder(edit rng: random.Rng) -> Folder {
         late: if rng.below(4) == 0 { "" } else { late },
       })
     }
+
+    for (tag, extension) in tagged_endings {
+      // Nor does anything say that a tag without a dot isn't.
+      if not has_tags or rng.below(3) > 0 or (has_open_end and not tag.starts_with(".")) {
+        continue
+      }
+
+      folder.items.push(Item {
+        base,
+        stem,
+        tags: tag,
+        extension,
+        late: if rng.below(4) == 0 { "" } else { late },
+        is_late_after_tags: rng.below(2) == 0,
+      })
+    }
   }
 
   folder
 }
 
-fn run_history(seed: Int) {
+fn run_history(seed: Int, has_tags: Bool = false) {
   var rng = random.new(seed)
-  var folder = any_folder(edit rng)
+  var folder = any_folder(edit rng, has_tags)
   for _ in 0..6 {
     in_use = folder.items.map(item => item.name())
     sources = List.filled_by(1 + rng.below(6), _ => pick(edit rng, folder.items))
     names = sources.map(item => item.name())
+    expect companions_left_out(names, in_use, folder.rules()) == folder.left_out(sources)
     if folder.copy_all(sources) is some(expected) {
       expect name_copies(names, in_use, folder.rules()) == expected
     } else {
@@ -233,5 +300,10 @@ fn run_history(seed: Int) {
 
 test "every new name is the model's" { run_history(each(0..300)) }
 
+test "every new name is the model's with tags" { run_history(each(0..300), has_tags: true) }
+
 // `stet test --for 5m` goes on to histories that haven't been tried.
-test "every new name is the model's in any history" (seed: u32) { run_history(seed) }
+test "every new name is the model's in any history" (seed: u32) {
+  run_history(seed)
+  run_history(seed, has_tags: true)
+}
