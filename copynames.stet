@@ -181,8 +181,7 @@ pub fn plan_copies(sources: [Text], in_use: [Text], rules: Rules) -> List<Duplic
 
   old_names = in_use + sources
   siblings = Siblings(old_names, rules)
-  old_stems = siblings.present + siblings.stems.reserved
-  var taken = Taken(old_names, old_stems, rules)
+  var taken = Taken(old_names, siblings.present, siblings.stems.reserved, rules)
   split_sources = sources.map(name => siblings.split(name))
   prove every at, source in split_sources { source.name() == sources[at] }
   prove every source in split_sources { is_well_split(source, siblings.present, siblings.stems) }
@@ -200,7 +199,13 @@ pub fn plan_copies(sources: [Text], in_use: [Text], rules: Rules) -> List<Duplic
 
   prove plan.map(duplicate => duplicate.source) == split_sources
   prove every at, duplicate in plan { targets[at] == duplicate.target }
-  prove naming.has_only(taken, old_names, old_stems, plan.map(duplicate => duplicate.target), rules)
+  prove naming.has_only(
+    taken,
+    old_names,
+    siblings.present + siblings.stems.reserved,
+    plan.map(duplicate => duplicate.target),
+    rules,
+  )
   prove every duplicate in plan {
     naming.is_best(
       duplicate.target,

@@ -52,6 +52,7 @@ pub fn name_families(
   claim if succeeds { stems_are_new(result, old taken, rules) }
   claim if succeeds { all_are_best(sources, result, taken, rules) }
   claim if succeeds { only_adds(result, old taken, taken, rules) }
+  claim if succeeds { identical(taken.old_stems, old taken.old_stems) }
 
   families = families_of(sources, rules)
   var targets = List.filled<Parts?>(sources.size, none)
@@ -149,7 +150,7 @@ fn name_family(
   proved require family.size > 0 and taken.stops_are_sound(rules)
 
   claim identical(taken.names, old taken.names) and identical(taken.stems, old taken.stems)
-  claim taken.stops_are_sound(rules)
+  claim identical(taken.old_stems, old taken.old_stems) and taken.stops_are_sound(rules)
   claim if fails problem { is_fair(problem, family, rules) }
   claim if succeeds { result.size == family.size }
   claim if succeeds {
@@ -280,7 +281,7 @@ fn Groups.numbers(self, base: Str, lowest: Int, edit taken: Taken, rules: Rules)
   proved require taken.stops_are_sound(rules)
 
   claim identical(taken.names, old taken.names) and identical(taken.stems, old taken.stems)
-  claim taken.stops_are_sound(rules)
+  claim identical(taken.old_stems, old taken.old_stems) and taken.stops_are_sound(rules)
   claim if result is some(numbers) {
     numbers.size == @endings.size and @are_lowest(numbers, base, lowest, old taken, rules)
   }

@@ -224,6 +224,11 @@ pub spec fn has_only(
           or any target in targets { rules.comparison.key(target.stem()) == key }
       }
     }
+    and every key: Text {
+      if taken.old_stems.has(key) {
+        any stem in stems { rules.comparison.key(stem) == key }
+      }
+    }
 }
 
 pub spec fn is_fair(refusal: CannotName, sources: [Parts], rules: Rules) -> Bool {

@@ -10,6 +10,9 @@ pub type Taken {
   // A stem is taken whatever follows it, or "IMG copy.jpg" would adopt a stray "IMG copy.xmp".
   pub readonly stems: Set<Text> = Set(),
 
+  // The stems that the old names really have, if `rival_bases` may need them.
+  pub readonly old_stems: Set<Text> = Set(),
+
   // Where each search stopped. Names are never given back, so the same search can go on from there,
   // and a batch of similar names doesn't take quadratic time.
   stops: Map<Search, Int> = Map(),
@@ -20,13 +23,20 @@ pub type Taken {
 // ending is a name's tags and extension.
 pub data Search { base: Text, endings: List<Text>, lowest: Int }
 
-pub fn Taken.new(names: [Text], stems: [Text], rules: Rules) -> Taken {
+// `reserved` has the stems that are taken though no name has them.
+pub fn Taken.new(names: [Text], stems: [Text], reserved: [Text], rules: Rules) -> Taken {
   claim every key: Text {
     result.names.has(key) == any name in names { rules.comparison.key(name) == key }
   }
 
   claim every key: Text {
-    result.stems.has(key) == any stem in stems { rules.comparison.key(stem) == key }
+    result.stems.has(key) == any stem in stems + reserved { rules.comparison.key(stem) == key }
+  }
+
+  claim every key: Text {
+    if result.old_stems.has(key) {
+      any stem in stems { rules.comparison.key(stem) == key }
+    }
   }
 
   claim result.stops_are_sound(rules)
@@ -34,6 +44,8 @@ pub fn Taken.new(names: [Text], stems: [Text], rules: Rules) -> Taken {
   var taken = Taken {}
   for name in names { taken.names.add(rules.comparison.key(name)) }
   for stem in stems { taken.stems.add(rules.comparison.key(stem)) }
+  if leaves_base_open(rules) { taken.old_stems = copy taken.stems }
+  for stem in reserved { taken.stems.add(rules.comparison.key(stem)) }
 
   taken
 }
@@ -51,6 +63,7 @@ pub fn Taken.add(edit self, name: Str, stem: Str, rules: Rules) -> Bool {
     @stems.has(other) == (other == rules.comparison.key(stem) or (old @stems).has(other))
   }
 
+  claim identical(@old_stems, old @old_stems)
   claim if (old self).stops_are_sound(rules) { @stops_are_sound(rules) }
 
   @stems.add(rules.comparison.key(stem))
@@ -63,6 +76,7 @@ pub fn Taken.search(edit self, search: Search, rules: Rules) -> Int? {
   proved require @stops_are_sound(rules)
 
   claim identical(@names, old @names) and identical(@stems, old @stems) and @stops_are_sound(rules)
+  claim identical(@old_stems, old @old_stems)
   claim if result is some(number) { @is_answer(number, search.base, search.endings, rules) }
   claim if result is some(number) {
     number >= search.lowest and every lower in search.lowest..number {
@@ -74,7 +88,7 @@ pub fn Taken.search(edit self, search: Search, rules: Rules) -> Int? {
 
   // Otherwise a stem rules out one number at most, and a name does so for each ending.
   bases = rival_bases(search.base, rules)
-  most_ruled_out = @stems.size * (1 + bases.size) + @names.size * search.endings.size
+  most_ruled_out = @stems.size + @old_stems.size * bases.size + @names.size * search.endings.size
   for number in start..=start + most_ruled_out {
     invariant every lower in search.lowest..number {
       @rules_out(lower, search.base, search.endings, rules)
@@ -83,7 +97,7 @@ pub fn Taken.search(edit self, search: Search, rules: Rules) -> Int? {
     stem = numbered_stem(search.base, number, rules)
     names = search.endings.map(ending => stem + ending)
     is_stem_taken = @stems.has(rules.comparison.key(stem))
-      or bases.any(base => @stems.has(rules.comparison.key(numbered_stem(base, number, rules))))
+      or bases.any(base => @old_stems.has(rules.comparison.key(numbered_stem(base, number, rules))))
     if not names.all(name => rules.limit.allows(name))
         or (not is_stem_taken and @are_free(names, rules)) {
       @stops[search] = number
@@ -104,9 +118,11 @@ fn Taken.are_free(self, names: [Text], rules: Rules) -> Bool {
 
 // With no marker after it, the base "Film.en" would go with any name whose stem is "Copy of Film".
 pub fn rival_bases(base: Str, rules: Rules) -> List<Text> {
-  if not base.has('.') or not rules.pattern.marker(2).after.is_empty() { return [] }
+  if not base.has('.') or not leaves_base_open(rules) { return [] }
   extensions.stems_in_reach(base, rules).map(shorter => copy shorter)
 }
+
+fn leaves_base_open(rules: Rules) -> Bool { rules.pattern.marker(2).after.is_empty() }
 
 pub fn numbered_stem(base: Str, number: Int, rules: Rules) -> Text {
   Parts { base, marker: rules.pattern.marker(number) }.stem()
@@ -117,7 +133,7 @@ pub fn numbered_stem(base: Str, number: Int, rules: Rules) -> Text {
 pub spec fn Taken.has_stem(self, number: Int, base: Str, rules: Rules) -> Bool {
   @stems.has(rules.comparison.key(numbered_stem(base, number, rules)))
     or any rival in rival_bases(base, rules) {
-      @stems.has(rules.comparison.key(numbered_stem(rival, number, rules)))
+      @old_stems.has(rules.comparison.key(numbered_stem(rival, number, rules)))
     }
 }
 
@@ -148,9 +164,10 @@ pub spec fn Taken.stops_are_sound(self, rules: Rules) -> Bool {
 }
 
 pub spec fn Taken.includes(self, earlier: Taken) -> Bool {
-  (every key: Text {
-    if earlier.names.has(key) { @names.has(key) }
-  })
+  identical(@old_stems, earlier.old_stems)
+    and (every key: Text {
+      if earlier.names.has(key) { @names.has(key) }
+    })
     and every key: Text {
       if earlier.stems.has(key) { @stems.has(key) }
     }

@@ -85,3 +85,13 @@ test "a copy doesn't give its stem to a stranger's dotted words, or take a stran
   bare = Rules { ..in_front, pattern: languages.bare_number }
   expect name_copy("Release.txt", ["Release 2.0rc1.zip"], bare) == "Release 3.txt"
 }
+
+test "dotted names that only start alike don't take each other's numbers" {
+  in_front = Rules {
+    pattern: languages.pattern(:english, :phrase),
+    limit: :unlimited,
+    comparison: :exact,
+  }
+
+  expect name_copy("john.smith.pdf", ["Copy of john.doe.pdf"], in_front) == "Copy of john.smith.pdf"
+}
