@@ -8,7 +8,14 @@ import ./patterns { Pattern, Piece, Template }
 // or in brackets.
 const lowest_doubtful = 1000
 
-pub type Recognizer { forms: List<Form> }
+pub type Recognizer {
+  forms: List<Form>,
+
+  // The forms that a text may have, by its last letter. With any other, it can only have those that
+  // have no letter after the base.
+  by_last_letter: List<(Char, List<Form>)>,
+  open_ended: List<Form>,
+}
 
 // A template that's ready for matching. Each side is listed from the stem's edge inward.
 type Form {
@@ -49,7 +56,15 @@ pub fn Recognizer.new(patterns: [Pattern]) -> Recognizer {
     }
   }
 
-  Recognizer { forms: forms.keys() }
+  all = forms.keys()
+  last_letters = Set.of(all.filter_map(form => form.last_letter)).keys()
+  Recognizer {
+    by_last_letter: last_letters.map(last => {
+      (last, all.filter(form => may_match(form.last_letter, last)))
+    }),
+    open_ended: all.filter(form => form.last_letter is none),
+    forms: all,
+  }
 }
 
 // Returns every way to read `text` as having a marker. A marker is never the whole text.
@@ -73,12 +88,8 @@ fn Recognizer.exact_layers(self, text: Str) -> List<Layer> {
   last = from_back.next_back().map(loosened)
 
   // The letters nearest the two ends rule out nearly every form, at a fraction of the cost.
-  layers = @forms.filter_map(form => {
-    if may_match(form.first_letter, first) and may_match(form.last_letter, last) {
-      form.read(text)
-    } else {
-      none
-    }
+  layers = @forms_ending_in(last).filter_map(form => {
+    if may_match(form.first_letter, first) { form.read(text) } else { none }
   })
 
   // A word is in doubt along with its number, or "Копия (2024) Plan" would still lose its "Копия".
@@ -88,6 +99,14 @@ fn Recognizer.exact_layers(self, text: Str) -> List<Layer> {
     ..layer,
     is_certain: layer.is_certain and not doubted.any(wider => wider.covers(layer)),
   })
+}
+
+fn Recognizer.forms_ending_in(self, last: Char?) -> [Form] {
+  for (letter, forms) in @by_last_letter {
+    if letter == last { return forms }
+  }
+
+  @open_ended
 }
 
 fn may_match(expected: Char?, found: Char?) -> Bool { expected is none or expected == found }

@@ -37,8 +37,9 @@ pub fn shorter_base(
   // Cut to "Marketing", "Marketing copy 2024" would come out as "Marketing copy 2".
   numbered_ends = recognizer.layers(whole).filter(layer => layer.is_own).map(layer => layer.end())
   cuts = cuts_of(base)
+  after = parts.marker.after + parts.ending()
   fitting =
-    cuts.partition_point(cut => rules.limit.allows(Parts { ..parts, base: base[..cut] }.name()))
+    cuts.partition_point(cut => rules.limit.allows(parts.marker.before + base[..cut] + after))
   var untidy: Str? = none
   for cut in reverse cuts[..fitting] {
     kept = base[..cut]

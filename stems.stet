@@ -40,14 +40,16 @@ pub fn Stems.new(names: [Text], rules: Rules) -> Stems {
     own: Recognizer([rules.pattern]),
   }
 
+  // A source is usually among the names in use too.
+  distinct = Set.of(names)
   var unsettled = List<Str>(), dotted = List<Str>()
   if not rules.tags.is_empty() {
-    for name in names {
+    for name in distinct {
       if not stems.note_tags(name) { unsettled.push(name) }
     }
   }
 
-  for name in names {
+  for name in distinct {
     plain = extensions.plain_division(name, rules, stems.recognizer)
     if not plain.late_marker.is_empty() {
       stems.late_names.add(rules.comparison.key(name))
