@@ -84,22 +84,20 @@ pub fn Taken.search(edit self, search: Search, rules: Rules) -> Int? {
     }
   }
 
-  start = @stops.get(search) else search.lowest
-
-  // Otherwise a stem rules out one number at most, and a name does so for each ending.
-  bases = rival_bases(search.base, rules)
-  most_ruled_out = @stems.size + @old_stems.size * bases.size + @names.size * search.endings.size
-  for number in start..=start + most_ruled_out {
+  var number = @stops.get(search) else search.lowest
+  last = number + @most_ruled_out(search, rules)
+  while number <= last {
+    invariant number >= search.lowest and @stops_are_sound(rules)
     invariant every lower in search.lowest..number {
       @rules_out(lower, search.base, search.endings, rules)
     }
 
+    decreases last - number
+
     stem = numbered_stem(search.base, number, rules)
     names = search.endings.map(ending => stem + ending)
-    is_stem_taken = @stems.has(rules.comparison.key(stem))
-      or bases.any(base => @old_stems.has(rules.comparison.key(numbered_stem(base, number, rules))))
     if not names.all(name => rules.limit.allows(name))
-        or (not is_stem_taken and @are_free(names, rules)) {
+        or (not @is_stem_taken(number, search.base, rules) and @are_free(names, rules)) {
       @stops[search] = number
       return number
     }
@@ -107,9 +105,57 @@ pub fn Taken.search(edit self, search: Search, rules: Rules) -> Int? {
     prove @has_stem(number, search.base, rules) or any at, name in names {
       name == stem + search.endings[at] and @names.has(rules.comparison.key(name))
     }
+
+    // Sets of volumes seldom have the same endings, but can all skip the same stems. No name gets
+    // too long until its marker does.
+    free = @first_free_stem(search.base, search.lowest, rules)
+    number = max(number + 1, min(free, next_longer(number)))
   }
 
   none
+}
+
+// Returns how far the numbers from `lowest` up are taken, whatever the ending.
+fn Taken.first_free_stem(edit self, base: Str, lowest: Int, rules: Rules) -> Int {
+  proved require @stops_are_sound(rules)
+
+  claim identical(@names, old @names) and identical(@stems, old @stems) and @stops_are_sound(rules)
+  claim identical(@old_stems, old @old_stems)
+  claim every lower in lowest..result { @has_stem(lower, base, rules) }
+
+  search = Search { base, endings: [], lowest }
+  var number = @stops.get(search) else lowest
+  last = number + @most_ruled_out(search, rules)
+  while number <= last and @is_stem_taken(number, base, rules) {
+    invariant number >= lowest and every lower in lowest..number { @has_stem(lower, base, rules) }
+    decreases last - number
+
+    number += 1
+  }
+
+  @stops[search] = number
+  number
+}
+
+// If the comparison tells numbers apart, a stem rules out one at most for each base, and a name
+// does so for each ending.
+fn Taken.most_ruled_out(self, search: Search, rules: Rules) -> Int {
+  @stems.size
+    + @old_stems.size * rival_bases(search.base, rules).size
+    + @names.size * search.endings.size
+}
+
+// Returns the next number whose marker may have another length.
+fn next_longer(number: Int) -> Int {
+  if number == 1 { 2 } else { 10.pow("{number}".size) }
+}
+
+fn Taken.is_stem_taken(self, number: Int, base: Str, rules: Rules) -> Bool {
+  claim result == @has_stem(number, base, rules)
+
+  @stems.has(rules.comparison.key(numbered_stem(base, number, rules)))
+    or rival_bases(base, rules)
+      .any(rival => @old_stems.has(rules.comparison.key(numbered_stem(rival, number, rules))))
 }
 
 fn Taken.are_free(self, names: [Text], rules: Rules) -> Bool {

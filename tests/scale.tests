@@ -3,6 +3,7 @@
 import copynames { Rules, name_copies }
 
 import ../languages
+import ../tags
 
 const size = 5000
 const rules = Rules { pattern: languages.pattern(:english), limit: :bytes(20), comparison: :exact }
@@ -17,4 +18,10 @@ test "many names that are shortened to one base are copied at once" {
   long = List.filled_by(size, at => "Quarterly report{at}")
   copies = name_copies(long, [], rules)
   expect Set.of(copies).size == size and copies.all(name => name.size <= 20)
+}
+
+test "many volumes that are shortened to one base are copied at once" {
+  long = List.filled_by(size, at => "Quarterly report{at}.part{at.zero_pad(4)}")
+  copies = name_copies(long, [], Rules { ..rules, limit: :bytes(26), tags: tags.common })
+  expect copies[size - 1] == "Quarter copy {size}.part{size - 1}"
 }
