@@ -182,7 +182,7 @@ pub fn plan_copies(sources: [Text], in_use: [Text], rules: Rules) -> List<Duplic
   old_names = in_use + sources
   siblings = Siblings(old_names, rules)
   var taken = Taken(old_names, siblings.present, siblings.stems.reserved, rules)
-  split_sources = sources.map(name => siblings.split(name))
+  split_sources = siblings.split_all(sources)
   prove every at, source in split_sources { source.name() == sources[at] }
   prove every source in split_sources { is_well_split(source, siblings.present, siblings.stems) }
   targets = naming.name_families(
@@ -199,6 +199,8 @@ pub fn plan_copies(sources: [Text], in_use: [Text], rules: Rules) -> List<Duplic
 
   prove plan.map(duplicate => duplicate.source) == split_sources
   prove every at, duplicate in plan { targets[at] == duplicate.target }
+  spec old_stems = Stems(in_use + sources, rules)
+  proof keeps_splits(plan, split_sources, siblings, old_stems.of_all(in_use + sources), old_stems)
   prove naming.has_only(
     taken,
     old_names,
@@ -242,7 +244,7 @@ pub fn split_all(names: [Text], rules: Rules) -> List<Parts> {
   claim every parts in result { is_well_split(parts, stems.of_all(names), stems) }
 
   siblings = Siblings(names, rules)
-  names.map(name => siblings.split(name))
+  siblings.split_all(names)
 }
 
 // Returns the names in use that share a selected name's stem and aren't selected, in their given
@@ -253,15 +255,46 @@ pub fn companions_left_out(selection: [Text], in_use: [Text], rules: Rules) -> L
 
   // The names are read as they would be for a batch.
   claim if split_all(in_use + selection, rules) returns all {
-    result
-      == left_out.positions(all[in_use.size..], all[..in_use.size], rules).map(at => in_use[at])
+    keys = all.map(each => left_out.keys_of(each, rules))
+    result == left_out.positions(keys[in_use.size..], keys[..in_use.size]).map(at => in_use[at])
   }
 
+  // Whatever they're read as, only names in use are returned, and none that's selected.
   claim every name in result {
     in_use.has(name)
       and every selected in selection { not rules.comparison.equates(name, selected) }
   }
 
   all = split_all(in_use + selection, rules)
-  left_out.positions(all[in_use.size..], all[..in_use.size], rules).map(at => in_use[at])
+  keys = all.map(each => left_out.keys_of(each, rules))
+  prove every at, name in in_use + selection { keys[at].name == rules.comparison.key(name) }
+  found = left_out.positions(keys[in_use.size..], keys[..in_use.size])
+  prove every at in found {
+    at < in_use.size and every other in in_use.size..keys.size { keys[other].name != keys[at].name }
+  } by {
+    unfold left_out.is_left_out(at, keys[in_use.size..], keys[..in_use.size])
+    prove every other in in_use.size..keys.size {
+      keys[other] == keys[in_use.size..][other - in_use.size]
+    }
+  }
+
+  prove every at, selected in selection {
+    keys[in_use.size + at].name == rules.comparison.key(selected)
+  }
+
+  found.map(at => in_use[at])
+}
+
+proof fn keeps_splits(
+  plan: [Duplicate],
+  sources: [Parts],
+  siblings: Siblings,
+  present: [Text],
+  stems: Stems,
+) {
+  require plan.size == sources.size, every at, duplicate in plan { duplicate.source == sources[at] }
+  require identical(present, siblings.present), identical(stems, siblings.stems)
+  require every source in sources { is_well_split(source, siblings.present, siblings.stems) }
+
+  claim every duplicate in plan { is_well_split(duplicate.source, present, stems) }
 }

@@ -1,7 +1,7 @@
 // A way to take a name apart at the end of its stem, before anything is known about its base.
 
 import ./markers { Recognizer }
-import ./parts { InnerMarker, Parts, interleaved, joined }
+import ./parts { InnerMarker, Parts, is_accounted_for, is_merge, merge_grows }
 import ./patterns { Marker }
 
 // `front` has the base and the markers beside it. The rest is as in `Parts`.
@@ -10,7 +10,7 @@ pub data Division {
   tags: Text = "",
   extension: Text = "",
   late_marker: Text = "",
-  inner_markers: List<InnerMarker> = [],
+  inner_marker: InnerMarker = InnerMarker {},
 
   // A late or inner marker may turn out to be none, as in "Mr.Robot (2015)". The name is then
   // divided in another way.
@@ -24,15 +24,11 @@ pub data Division {
   has_marked_tag: Bool = false,
 }
 
-pub fn Division.name(self) -> Text {
-  @front + interleaved(@ending(), @inner_markers) + @late_marker
-}
-
 pub fn Division.stem(self) -> Text { @front + @late_markers() }
 
 pub fn Division.ending(self) -> Text { @tags + @extension }
 
-pub fn Division.late_markers(self) -> Text { joined(@inner_markers) + @late_marker }
+pub fn Division.late_markers(self) -> Text { @inner_marker.text + @late_marker }
 
 pub fn Division.parts(self, base: Str, marker: Marker) -> Parts {
   Parts {
@@ -41,7 +37,7 @@ pub fn Division.parts(self, base: Str, marker: Marker) -> Parts {
     tags: @tags,
     extension: @extension,
     late_marker: @late_marker,
-    inner_markers: @inner_markers,
+    inner_marker: @inner_marker,
   }
 }
 
@@ -49,18 +45,89 @@ pub fn Division.parts(self, base: Str, marker: Marker) -> Parts {
 
 // Tags that follow a part of the extension are part of it too.
 pub fn Division.with_extension_from(self, at: Size) -> Division {
+  claim result.front == @front[..at]
+  claim every name: Text {
+    if @spells(name) and at > 0 { result.spells(name) }
+  }
+
   if at == @front.size { return self }
-  Division { ..self, front: @front[..at], tags: "", extension: @front[at..] + @ending() }
+  moved = @front[at..]
+  Division {
+    ..self,
+    front: @front[..at],
+    tags: "",
+    extension: moved + @ending(),
+    inner_marker: @inner_marker_after(moved),
+  }
 }
 
 pub fn Division.with_tag_from(self, at: Size) -> Division {
-  Division { ..self, front: @front[..at], tags: @front[at..] + @tags }
+  claim every name: Text {
+    if @spells(name) and at > 0 { result.spells(name) }
+  }
+
+  moved = @front[at..]
+  Division {
+    ..self,
+    front: @front[..at],
+    tags: moved + @tags,
+    inner_marker: @inner_marker_after(moved),
+  }
 }
 
 pub fn Division.with_marker_from(self, at: Size) -> Division {
+  claim result.front == @front[..at]
+  claim every name: Text {
+    if @spells(name) and at > 0 { result.spells(name) }
+  }
+
   if at == @front.size { return self }
-  marker = InnerMarker { text: @front[at..], bytes_after: @ending().size }
-  Division { ..self, front: @front[..at], inner_markers: [marker] + @inner_markers }
+  moved = @front[at..]
+  inner = if @inner_marker.text.is_empty() {
+    InnerMarker { ending: @ending() }
+  } else {
+    @inner_marker
+  }
+
+  proof merge_grows(@tags.bytes + @extension.bytes, [], [], [])
+  prove if is_accounted_for(@inner_marker, @tags, @extension) {
+    is_merge(
+      moved.bytes + inner.ending.bytes,
+      @tags.bytes + @extension.bytes,
+      moved.bytes + inner.text.bytes,
+    )
+  } by {
+    merge_grows(moved.bytes, inner.ending.bytes, @tags.bytes + @extension.bytes, inner.text.bytes)
+  }
+
+  Division {
+    ..self,
+    front: @front[..at],
+    inner_marker: InnerMarker { text: moved + inner.text, ending: moved + inner.ending },
+  }
+}
+
+fn Division.inner_marker_after(self, moved: Str) -> InnerMarker {
+  claim result.text == @inner_marker.text
+  claim result.text.is_empty() or result.ending.bytes == moved.bytes + @inner_marker.ending.bytes
+
+  claim if not result.text.is_empty() and is_accounted_for(@inner_marker, @tags, @extension) {
+    is_merge(result.ending.bytes, moved.bytes + (@tags.bytes + @extension.bytes), result.text.bytes)
+  }
+
+  inner = @inner_marker
+  if inner.text.is_empty() { return inner }
+  prove if is_accounted_for(@inner_marker, @tags, @extension) {
+    is_merge(
+      moved.bytes + inner.ending.bytes,
+      moved.bytes + (@tags.bytes + @extension.bytes),
+      inner.text.bytes,
+    )
+  } by {
+    merge_grows(moved.bytes, inner.ending.bytes, @tags.bytes + @extension.bytes, inner.text.bytes)
+  }
+
+  InnerMarker { text: inner.text, ending: moved + inner.ending }
 }
 
 // Returns the front without its certain markers, of which a late one may be the other half. It's
@@ -87,4 +154,18 @@ pub fn Division.possible_stems(self, recognizer: Recognizer) -> List<Text> {
 
   // "Копия (1)" can be read as a copy of "(1)", but "Копия.txt (1)" can't.
   if recognizer.core_end(stem) > @front.size { [stem, @front] } else { [stem] }
+}
+
+// Whether this is a division of `name`, which leaves something for a base.
+pub spec fn Division.spells(self, name: Str) -> Bool {
+  opaque
+  ending = if @inner_marker.text.is_empty() {
+    @tags.bytes + @extension.bytes
+  } else {
+    @inner_marker.ending.bytes
+  }
+
+  name.bytes == @front.bytes + ending + @late_marker.bytes
+    and @front.is_empty() == name.is_empty()
+    and is_accounted_for(@inner_marker, @tags, @extension)
 }

@@ -12,7 +12,7 @@ const word_bytes = ascii_set_where(c => c.is_letter() or c.is_digit() or c is '-
 
 // Finds the extension of `name`, going by that name alone.
 pub fn plain_division(name: Str, rules: Rules, recognizer: Recognizer) -> Division {
-  claim result.name() == name and result.front.is_empty() == name.is_empty()
+  claim result.spells(name) and result.front.is_empty() == name.is_empty()
 
   front = plain_stem(name, rules, recognizer)
   if rules.has_extensions
@@ -37,6 +37,8 @@ pub fn plain_division(name: Str, rules: Rules, recognizer: Recognizer) -> Divisi
 // Returns where `text` starts and ends without its markers, other than bare numbers, and then where
 // it ends without just the certain ones.
 pub fn inside_markers(text: Str, recognizer: Recognizer) -> (Size, Size, Size) {
+  claim result.0 <= result.1 <= result.2 <= text.size and (result.0 < result.1 or text.is_empty())
+
   (core, core_start) = recognizer.peel(text, _ => false)
   (inner, inner_start) = recognizer.peel(core, layer => layer.kind is not :bare)
   start = core_start + inner_start

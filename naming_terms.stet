@@ -8,7 +8,7 @@ pub spec fn follows_rules(source: Parts, target: Parts, rules: Rules) -> Bool {
     and target.tags == source.tags
     and target.extension == source.extension
     and target.late_marker.is_empty()
-    and target.inner_markers.is_empty()
+    and target.inner_marker.text.is_empty()
     and any number: Int {
       number >= rules.pattern.first_number and target.marker == rules.pattern.marker(number)
     }

@@ -3,7 +3,7 @@
 import ./cuts { Cuts, cut_run_leads_to, runs_are_real }
 import ./divisions { Division }
 import ./markers { Layer, Recognizer }
-import ./parts { Parts }
+import ./parts { Parts, is_accounted_for }
 import ./patterns { Marker }
 import ./rules { Rules }
 import ./runs { Runs, highest_count, run_leads_to }
@@ -39,20 +39,45 @@ pub fn Siblings.new(names: [Text], rules: Rules) -> Siblings {
 
   wanted = siblings.possible_cuts()
   if not wanted.is_empty() {
-    parts = names.map(name => siblings.split(name))
+    parts = siblings.split_all(names)
     siblings.cuts = Cuts(parts, wanted, siblings.runs, siblings.series, siblings.stems)
   }
 
   siblings
 }
 
+pub fn Siblings.split_all(self, names: [Text]) -> List<Parts> {
+  claim result.size == names.size
+  claim every at, parts in result { parts.spelling() == names[at].bytes }
+  claim every at, parts in result { parts.base.is_empty() == names[at].is_empty() }
+  claim every parts in result { not @stems.recognizer.has_certain_marker(parts.base) }
+  claim every parts in result { is_well_split(parts, @present, @stems) }
+
+  var all = List<Parts>()
+  for done, name in names {
+    invariant all.size == done
+    invariant every at, parts in all { parts.spelling() == names[at].bytes }
+    invariant every at, parts in all { parts.base.is_empty() == names[at].is_empty() }
+    invariant every parts in all { not @stems.recognizer.has_certain_marker(parts.base) }
+    invariant every parts in all { is_well_split(parts, @present, @stems) }
+
+    all.push(@split(name))
+  }
+
+  all
+}
+
 pub fn Siblings.split(self, name: Str) -> Parts {
+  claim result.spelling() == name.bytes
   claim result.name() == name
   claim result.base.is_empty() == name.is_empty()
   claim not @stems.recognizer.has_certain_marker(result.base)
   claim is_well_split(result, @present, @stems)
 
-  for division in @stems.divisions(name) {
+  divisions = @stems.divisions(name)
+  for at, division in divisions {
+    invariant every earlier in divisions[..at] { may_be_dropped(earlier, @stems.recognizer) }
+
     if @split_as(division) is some(parts) { return parts }
   }
 
@@ -61,6 +86,22 @@ pub fn Siblings.split(self, name: Str) -> Parts {
 
 // Returns none if the division has a doubtful marker that the siblings don't bear out.
 fn Siblings.split_as(self, division: Division) -> Parts? {
+  claim if result is none { may_be_dropped(division, @stems.recognizer) }
+  claim if result is some(parts) {
+    parts.stem() == division.stem()
+      and has_its_base(parts, @present, @stems)
+      and not @stems.recognizer.has_certain_marker(parts.base)
+  }
+
+  claim every name: Text {
+    if result is some(parts) and division.spells(name) {
+      parts.spelling() == name.bytes
+        and parts.name() == name
+        and parts.base.is_empty() == name.is_empty()
+        and is_accounted_for(parts.inner_marker, parts.tags, parts.extension)
+    }
+  }
+
   // Late markers are read as if they stood before the tags and the extension.
   usual = @split_stem(division.stem())
   if division.needs_count and usual.base.size >= division.core(@stems.recognizer).size {
@@ -80,6 +121,7 @@ fn Siblings.split_as(self, division: Division) -> Parts? {
 
 fn Siblings.split_stem(self, stem: Str) -> Parts {
   claim result.stem() == stem and result.extension.is_empty() and result.late_marker.is_empty()
+  claim result.tags.is_empty() and result.inner_marker.text.is_empty()
   claim result.base.is_empty() == stem.is_empty()
   claim not @stems.recognizer.has_certain_marker(result.base)
   claim is_base_of(stem, result.base, @present, @stems)
@@ -154,26 +196,38 @@ fn Siblings.possible_cuts(self) -> Set<Text> {
 
 pub spec fn is_well_split(parts: Parts, present: [Text], stems: Stems) -> Bool {
   opaque
-  has_a_stem_of(parts, stems.divisions(parts.name()), stems.recognizer)
+  (if stems.divisions(parts.name()) returns divisions {
+    has_a_stem_of(parts, divisions, stems.recognizer)
+  })
     and has_its_base(parts, present, stems)
+    and is_accounted_for(parts.inner_marker, parts.tags, parts.extension)
 }
 
 // A late marker is judged as the end of the stem, unless it's certain. So a doubtful one, as in
 // "Mr.Robot (2015)", needs the same evidence as it would before the extension.
 pub spec fn has_its_base(parts: Parts, present: [Text], stems: Stems) -> Bool {
   opaque
-  unmarked = parts.front() + parts.ending()
   is_base_of(parts.stem(), parts.base, present, stems)
     or (is_base_of(parts.front(), parts.base, present, stems)
-      and stems.recognizer.core_end(unmarked + parts.late_markers()) <= unmarked.size)
+      and if needs_no_evidence(parts, stems.recognizer) returns is_so { is_so })
+}
+
+// Whether the late markers would all come off the end of the name by themselves.
+pub fn needs_no_evidence(parts: Parts, recognizer: Recognizer) -> Bool {
+  unmarked = parts.front() + parts.ending()
+  recognizer.core_end(unmarked + parts.late_markers()) <= unmarked.size
 }
 
 pub spec fn has_a_stem_of(parts: Parts, divisions: [Division], recognizer: Recognizer) -> Bool {
   opaque
   (any division in divisions { parts.stem() == division.stem() })
-    or (parts.stem() == parts.name() and every division in divisions {
-      division.needs_count or not division.has_certain_late_markers(recognizer)
-    })
+    or (parts.stem() == parts.name()
+      and every division in divisions { may_be_dropped(division, recognizer) })
+}
+
+pub spec fn may_be_dropped(division: Division, recognizer: Recognizer) -> Bool {
+  division.needs_count
+    or if division.has_certain_late_markers(recognizer) returns is_so { not is_so }
 }
 
 pub spec fn is_base_of(stem: Str, base: Str, present: [Text], stems: Stems) -> Bool {

@@ -132,18 +132,24 @@ fn Stems.note_follower(edit self, core: Str, tag: Str) {
 
 // Returns the ways to divide `name`. Each is only for when those before it prove wrong.
 pub fn Stems.divisions(self, name: Str) -> List<Division> {
-  claim every division in result {
-    division.name() == name and division.front.is_empty() == name.is_empty()
-  }
+  claim every division in result { division.spells(name) }
 
   plain = extensions.plain_division(name, @rules, @recognizer)
-  divisions = @divisions_from(plain, Division { front: name })
+  whole = Division { front: name }
+  prove whole.spells(name)
+  divisions = @divisions_from(plain, whole)
   if @late_names.is_empty() { return divisions }
   divisions.flat_map(division => @as_companion(division))
 }
 
 // `plain` is `whole` with its last extension taken off.
 fn Stems.divisions_from(self, plain: Division, whole: Division) -> List<Division> {
+  claim every name: Text {
+    if plain.spells(name) and whole.spells(name) {
+      every division in result { division.spells(name) }
+    }
+  }
+
   @plain_divisions(plain, whole).map(division => {
     if division.front.size == whole.front.size or not @rules.has_extensions { return division }
     front = @without_inner_words(division.front)
@@ -156,8 +162,20 @@ fn Stems.divisions_from(self, plain: Division, whole: Division) -> List<Division
 
 // Takes off the tags that apply, but leaves any dotted words before them or the last extension.
 fn Stems.plain_divisions(self, plain: Division, whole: Division) -> List<Division> {
+  claim every name: Text {
+    if plain.spells(name) and whole.spells(name) {
+      every division in result { division.spells(name) }
+    }
+  }
+
   var divisions = List<Division>()
   for found in tagging.taggings(plain, whole, @rules, @recognizer) {
+    invariant every name: Text {
+      if plain.spells(name) and whole.spells(name) {
+        every division in divisions { division.spells(name) }
+      }
+    }
+
     division = @with_tags_off(found) else continue
     divisions.push(division)
     if not division.is_doubtful { return divisions }
@@ -168,6 +186,10 @@ fn Stems.plain_divisions(self, plain: Division, whole: Division) -> List<Divisio
 
 // Returns none if the tags stay in the base.
 fn Stems.with_tags_off(self, found: Tagging) -> Division? {
+  claim every name: Text {
+    if result is some(division) and found.division.spells(name) { division.spells(name) }
+  }
+
   division = found.division
   if found.is_sure { return division }
   core = division.core(@recognizer)
@@ -190,9 +212,15 @@ fn or_else_whole(take plain: Division, take whole: Division) -> List<Division> {
 // The stem of "IMG.jpg (1).xmp" may be a name itself. It's then divided as that name is, so that
 // the two have one stem.
 fn Stems.as_companion(self, division: Division) -> List<Division> {
+  claim every name: Text {
+    if division.spells(name) {
+      every other in result { other.spells(name) }
+    }
+  }
+
   if not division.front.has('.') or not division.late_marker.is_empty() { return [division] }
   stem = division.stem()
-  if stem.size == division.name().size or not @late_names.has(@rules.comparison.key(stem)) {
+  if division.ending().is_empty() or not @late_names.has(@rules.comparison.key(stem)) {
     return [division]
   }
 

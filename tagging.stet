@@ -23,21 +23,38 @@ pub fn taggings(
   rules: Rules,
   recognizer: Recognizer,
 ) -> List<Tagging> {
+  claim every name: Text {
+    if plain.spells(name) and whole.spells(name) {
+      every tagging in result { tagging.division.spells(name) }
+    }
+  }
+
   if rules.tags.is_empty() { return [] }
 
   // Going from right to left, each place is reached by the longest tag that starts there.
   ends = ends_of_tags(plain, whole, recognizer)
   var found = List<Tagging>()
   for end in reverse 1..=whole.front.size {
+    invariant every name: Text {
+      if plain.spells(name) and whole.spells(name) {
+        every tagging in found { tagging.division.spells(name) }
+      }
+    }
+
     division = found.first_where(other => other.division.front.size == end)?.division
       else ends.first_where(other => other.front.size == end)
       else continue
 
-    for unmarked in without_last_markers(division, recognizer) {
-      for tagging in last_tags(unmarked, rules, recognizer) {
-        size = tagging.division.front.size
-        if found.all(other => other.division.front.size != size) { found.push(tagging) }
+    unmarked = without_last_markers(division, recognizer)
+    for tagging in unmarked.flat_map(each => last_tags(each, rules, recognizer)) {
+      invariant every name: Text {
+        if plain.spells(name) and whole.spells(name) {
+          every other in found { other.division.spells(name) }
+        }
       }
+
+      size = tagging.division.front.size
+      if found.all(other => other.division.front.size != size) { found.push(tagging) }
     }
   }
 
@@ -47,10 +64,22 @@ pub fn taggings(
 // A name's tags may end where it does, as in "example.com_files", or before any of its dotted
 // words.
 fn ends_of_tags(plain: Division, whole: Division, recognizer: Recognizer) -> List<Division> {
+  claim every name: Text {
+    if plain.spells(name) and whole.spells(name) {
+      every division in result { division.spells(name) }
+    }
+  }
+
   if plain.extension.is_empty() { return [whole] }
   var ends: List<Division> = [whole, plain]
   if not plain.front.has('.') { return ends }
   for shorter in extensions.shorter_stems(plain.front, recognizer) {
+    invariant every name: Text {
+      if plain.spells(name) and whole.spells(name) {
+        every division in ends { division.spells(name) }
+      }
+    }
+
     // A marker can look like a dotted word, as under the pattern "<base>.bak".
     if recognizer.has_own_or_certain_marker_at_end(ends[ends.size - 1].front) { break }
     ends.push(plain.with_extension_from(shorter.size))
@@ -62,6 +91,12 @@ fn ends_of_tags(plain: Division, whole: Division, recognizer: Recognizer) -> Lis
 // Other programs put markers after tags. As after an extension, a bare number there stays in the
 // base, and a doubtful one may.
 fn without_last_markers(division: Division, recognizer: Recognizer) -> List<Division> {
+  claim every name: Text {
+    if division.spells(name) {
+      every other in result { other.spells(name) }
+    }
+  }
+
   if not recognizer.has_marker_at_end(division.front) { return [division] }
   (_, end, certain_end) = extensions.inside_markers(division.front, recognizer)
   var unmarked: List<Division> = [division]
@@ -82,6 +117,12 @@ fn without_last_markers(division: Division, recognizer: Recognizer) -> List<Divi
 
 // Returns each way to take one more tag off, with the longest first.
 fn last_tags(division: Division, rules: Rules, recognizer: Recognizer) -> List<Tagging> {
+  claim every name: Text {
+    if division.spells(name) {
+      every tagging in result { tagging.division.spells(name) }
+    }
+  }
+
   front = division.front[..]
   starts = tags.starts_in(front, rules.tags)
   if starts.is_empty() or recognizer.has_own_or_certain_marker_at_end(front) { return [] }

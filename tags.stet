@@ -67,12 +67,10 @@ pub const common: List<Tag> =
 
 // Returns each byte at which one of the tags starts, if it ends `text`. The longest comes first.
 internal fn starts_in(text: Str, tags: [Tag]) -> List<Size> {
-  claim every start in result { start < text.size and text.is_boundary(start) }
-
   var starts = List<Size>()
   for tag in tags {
     for form in tag.forms {
-      if form.removed_from(text) is some(rest) and rest.size < text.size { starts.push(rest.size) }
+      if form.removed_from(text) is some(rest) { starts.push(rest.size) }
     }
   }
 
@@ -81,7 +79,6 @@ internal fn starts_in(text: Str, tags: [Tag]) -> List<Size> {
 
 fn Form.removed_from(self, text: Str) -> Str? {
   from text
-  claim if result is some(rest) { text.starts_with(rest) }
 
   rest = try without_end(text, @after)
   first_digits = @first_digits else return without_end(rest, @before)
@@ -92,7 +89,6 @@ fn Form.removed_from(self, text: Str) -> Str? {
 
 fn without_end(text: Str, end: [Char]) -> Str? {
   from text
-  claim if result is some(rest) { text.starts_with(rest) }
 
   var rest = text
   for expected in end {

@@ -45,7 +45,15 @@ pub fn Taken.new(names: [Text], stems: [Text], reserved: [Text], rules: Rules) -
   for name in names { taken.names.add(rules.comparison.key(name)) }
   for stem in stems { taken.stems.add(rules.comparison.key(stem)) }
   if leaves_base_open(rules) { taken.old_stems = copy taken.stems }
-  for stem in reserved { taken.stems.add(rules.comparison.key(stem)) }
+  for at, stem in reserved {
+    invariant every key: Text {
+      taken.stems.has(key)
+        == ((any other in stems { rules.comparison.key(other) == key })
+          or any other in reserved[..at] { rules.comparison.key(other) == key })
+    }
+
+    taken.stems.add(rules.comparison.key(stem))
+  }
 
   taken
 }
