@@ -273,9 +273,6 @@ pub fn companions_left_out(selection: [Text], in_use: [Text], rules: Rules) -> L
     at < in_use.size and every other in in_use.size..keys.size { keys[other].name != keys[at].name }
   } by {
     unfold left_out.is_left_out(at, keys[in_use.size..], keys[..in_use.size])
-    prove every other in in_use.size..keys.size {
-      keys[other] == keys[in_use.size..][other - in_use.size]
-    }
   }
 
   prove every at, selected in selection {

@@ -90,15 +90,6 @@ pub fn Division.with_marker_from(self, at: Size) -> Division {
   }
 
   proof merge_grows(@tags.bytes + @extension.bytes, [], [], [])
-  prove if is_accounted_for(@inner_marker, @tags, @extension) {
-    is_merge(
-      moved.bytes + inner.ending.bytes,
-      @tags.bytes + @extension.bytes,
-      moved.bytes + inner.text.bytes,
-    )
-  } by {
-    merge_grows(moved.bytes, inner.ending.bytes, @tags.bytes + @extension.bytes, inner.text.bytes)
-  }
 
   Division {
     ..self,

@@ -195,7 +195,6 @@ pub fn Recognizer.core_end(self, text: Str) -> Size {
   }
 
   (core, start) = @peel(text, is_no_count)
-  prove text[..start + core.size].ends_with(core)
   start + core.size
 }
 

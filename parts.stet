@@ -77,9 +77,5 @@ internal proof fn merge_grows(start: [u8], whole: [u8], a: [u8], b: [u8]) {
 
   claim is_merge(start + whole, start + a, b) and is_merge(start + whole, a, start + b)
 
-  if start.size > 0 {
-    merge_grows(start[1..], whole, a, b)
-    prove (start + whole)[1..] == start[1..] + whole
-    prove (start + a)[1..] == start[1..] + a and (start + b)[1..] == start[1..] + b
-  }
+  if start.size > 0 { merge_grows(start[1..], whole, a, b) }
 }

@@ -56,9 +56,6 @@ pub fn Siblings.split_all(self, names: [Text]) -> List<Parts> {
   var all = List<Parts>()
   for done, name in names {
     invariant all.size == done
-    invariant every at, parts in all { parts.spelling() == names[at].bytes }
-    invariant every at, parts in all { parts.base.is_empty() == names[at].is_empty() }
-    invariant every parts in all { not @stems.recognizer.has_certain_marker(parts.base) }
     invariant every parts in all { is_well_split(parts, @present, @stems) }
 
     all.push(@split(name))
@@ -75,9 +72,7 @@ pub fn Siblings.split(self, name: Str) -> Parts {
   claim is_well_split(result, @present, @stems)
 
   divisions = @stems.divisions(name)
-  for at, division in divisions {
-    invariant every earlier in divisions[..at] { may_be_dropped(earlier, @stems.recognizer) }
-
+  for division in divisions {
     if @split_as(division) is some(parts) { return parts }
   }
 

@@ -136,7 +136,6 @@ pub fn Stems.divisions(self, name: Str) -> List<Division> {
 
   plain = extensions.plain_division(name, @rules, @recognizer)
   whole = Division { front: name }
-  prove whole.spells(name)
   divisions = @divisions_from(plain, whole)
   if @late_names.is_empty() { return divisions }
   divisions.flat_map(division => @as_companion(division))
@@ -170,12 +169,6 @@ fn Stems.plain_divisions(self, plain: Division, whole: Division) -> List<Divisio
 
   var divisions = List<Division>()
   for found in tagging.taggings(plain, whole, @rules, @recognizer) {
-    invariant every name: Text {
-      if plain.spells(name) and whole.spells(name) {
-        every division in divisions { division.spells(name) }
-      }
-    }
-
     division = @with_tags_off(found) else continue
     divisions.push(division)
     if not division.is_doubtful { return divisions }

@@ -74,12 +74,6 @@ fn ends_of_tags(plain: Division, whole: Division, recognizer: Recognizer) -> Lis
   var ends: List<Division> = [whole, plain]
   if not plain.front.has('.') { return ends }
   for shorter in extensions.shorter_stems(plain.front, recognizer) {
-    invariant every name: Text {
-      if plain.spells(name) and whole.spells(name) {
-        every division in ends { division.spells(name) }
-      }
-    }
-
     // A marker can look like a dotted word, as under the pattern "<base>.bak".
     if recognizer.has_own_or_certain_marker_at_end(ends[ends.size - 1].front) { break }
     ends.push(plain.with_extension_from(shorter.size))
