@@ -1,5 +1,8 @@
 # Notes
 
+## Open question
+Without tags, answers were to stay as they were. But a few old ones made a copy the companion of a name in use by dotted words, as when "Film.en (1).srt" gave "Copy of Film.en.srt" beside "Copy of Film.mkv". Rule 8 was taken to come first, so such a copy now gets the next number. Is that what's wanted?
+
 ## What must always hold
 1. A copy never gets a name that's in use, or the name of another copy in its batch, under my comparison.
 2. A copy's name is never longer than my limit.
@@ -33,11 +36,16 @@ Reading tags:
 - A tag matches in any case, under any comparison, and with extensions turned off. The longest that applies wins. Tags may follow one another, and dotted words may follow them.
 - A tag that begins with a dot always comes off. Any other needs to follow a certain marker or one in the caller's pattern, or another name needs the stem that's left, markers aside, with another tag or none.
 - A tag never leaves an empty base, and never takes any part of a certain marker or of one in the caller's pattern.
-- A marker after a tag is read as if it stood before it, just as one after an extension is.
+- A marker after a tag is read as if it stood before it, just as one after an extension is. So a bare number there stays in the base with the tag, as in "Film-poster 2.jpg", and so does one from 1000 up with no run.
+- "Follows a marker" means straight after one. A marker in front of the base, or after the tag, doesn't make a tag come off. So "Copy of Film-poster.jpg" with no "Film" beside it has the base "Film-poster".
+- "Another tag" is judged by the first tag after that stem, whatever its case. When a tag comes off, so do all that follow it.
+- A doubtful number before a tag is set aside only if it counts copies. Beside "Film.mkv", "Film 2-poster.jpg" has a tag and "Film 13-poster.jpg" doesn't, unless bare numbers are the caller's pattern. The other name's doubtful number is only set aside if it's in front, and in the caller's pattern.
+- Any number of dotted words may follow a tag, but none with extensions turned off.
+- A tag after a dotted word that joins the extension is part of the extension. Beside "video.mp4", "video.mp4.part1" gives "video copy.mp4.part1".
 
 Naming a copy:
 - A copy always gets a marker, even where its source's name is free, and it's in the caller's pattern whatever the source's was.
-- It gets the lowest free number, which may be below its source's. A number is taken if any name has that stem, whatever its tags and extension, so that a copy never adopts a stranger's companion. That goes for a tag that doesn't come off yet, too.
+- It gets the lowest free number, which may be below its source's. A number is taken if any name has that stem, whatever its tags and extension, so that a copy never adopts a stranger's companion. That goes for a tag that doesn't come off yet too, and for dotted words that would then join either name's extension.
 - Sources whose bases are equal under the comparison all get the first one's spelling.
 - A base is cut at its end, between graphemes, and keeps at least one. Where it can, the cut doesn't split a number or leave a separator at the end. It never leaves a declared tag or what looks like a marker, or gives an extension to a name that had none.
 - A cut never puts a copy's number that has no word in the place of the name's own, so "Week 12" is cut to "Wee 2" and not to "Week 13". Nor does the marker replace a word and number like it that end the base, as in "Marketing copy 2024".
@@ -48,3 +56,4 @@ Naming a copy:
 
 Companions left out:
 - Of names that are equal under the comparison, or differ only in where their marker stands, just the selected one counts, or else the first.
+- A name with the same stem but another base isn't one, since its copy wouldn't match. That takes an overlap of markers, as in "Копия (1).txt" and "Копия.pdf (1)".

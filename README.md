@@ -29,14 +29,15 @@ demo/main.stet is a longer program.
 | `name_copy(source, in_use, rules)` | A name for one copy. |
 | `name_copies(sources, in_use, rules)` | A name for each source, in order. List a source several times for several copies. |
 | `plan_copies(sources, in_use, rules)` | The same batch, as the `Parts` of each `source` and `target`. |
-| `split(name, in_use, rules)` | A name's `Parts`: its `base`, `marker` and `extension`, and any `late_marker` after that. |
+| `split(name, in_use, rules)` | A name's `Parts`: its `base`, `marker`, `tags` and `extension`, any `inner_marker` among the last two, and any `late_marker` after them. |
 | `split_all(names, rules)` | The `Parts` of every name in one place. |
+| `companions_left_out(selection, in_use, rules)` | The names in use that share a selected name's stem and aren't selected, each once and in order. Add them to the batch to keep sets together. |
 
-A marker after an extension is read as if it stood before it, so "Report.pdf (1)" gives "Report copy.pdf". A bare number there stays in the base.
+A marker after an extension is read as if it stood before it, so "Report.pdf (1)" gives "Report copy.pdf". A bare number there stays in the base. Beside that name, "Report.pdf (1).xmp" is its companion, and gives "Report copy.pdf.xmp".
 
 The first three fail with `CannotName` if a source's name is empty, if the limit leaves no room for a base, or if your own comparison can't tell the new names apart. Then the whole batch fails.
 
-The package keeps nothing between calls and touches no files. Add the new names to `in_use` before the next call, and if others may write to the same place, create each copy in a way that fails if its name exists. Each call reads all of `in_use`, so prefer one batch to many calls: 100,000 files take about two seconds, or up to five if all have to be shortened. The exception is thousands of names that are cut to one base but differ in their extensions, or in case: 8,000 take about ten seconds, and twice as many take four times as long. One name's cost can grow with the square of its length, so refuse untrusted names that are many kilobytes long.
+The package keeps nothing between calls and touches no files. Add the new names to `in_use` before the next call, and if others may write to the same place, create each copy in a way that fails if its name exists. Each call reads all of `in_use`, so prefer one batch to many calls: 100,000 files take about two seconds, or up to about five with tags or if all have to be shortened. The exception is thousands of names that are cut to one base but differ in its case, where twice as many take four times as long. One name's cost can grow with the square of its length, so refuse untrusted names that are many kilobytes long.
 
 ## Rules
 | Field | What it says |
@@ -47,6 +48,7 @@ The package keeps nothing between calls and touches no files. Add the new names 
 | `recognized` | The other patterns to look for in old names. By default it's all the ready-made ones, and `languages.patterns_of([:english, :german])` gives fewer. |
 | `has_extensions` | True by default. Turn it off for things that aren't files. |
 | `special_extensions` | Extensions that are more than a dot and a word, such as ".tar.gz". |
+| `tags` | What may stand between a stem and its extension. There are none by default. |
 
 | Pattern | The first two copies of "Plan" |
 |-|-|
@@ -61,6 +63,19 @@ The package keeps nothing between calls and touches no files. Add the new names 
 
 `Pattern` is in `my/copynames/patterns`. The languages are English, German, Dutch, Swedish, French, Spanish, Italian, Portuguese, Russian, Japanese, Chinese and Korean.
 
+## Tags
+A tag ties a file to a shorter stem, as "-poster" does in "Film-poster.jpg". A copy has its marker before its tags, so "page.html" and "page_files" give "page copy.html" and "page copy_files".
+
+```stet
+import my/copynames/tags { Tag }
+
+rules = Rules { ..rules, tags: tags.common + [Tag("-dark")] }
+```
+
+`tags.common` has "-poster", "-fanart", "-trailer", "_files", "@<n>x", ".part<n>", ".7z.<n>" and ".zip.<n>", where `<n>` is any ASCII digits. `Tag` fails with `BadTag` if its text has two `<n>`, has no letter outside `<n>`, or begins with a letter, a digit or `<n>`.
+
+Tags match in any case, may follow one another, and may have dotted words after them. One that begins with a dot always comes off. Any other comes off if it follows a certain marker or one in your pattern, or if another name has the stem that's left, markers aside, with another tag or none. So "wanted-poster.jpg" alone gives "wanted-poster copy.jpg". A marker after a tag is read just like one after an extension.
+
 ## Which numbers count copies
 A number under 1000 always does if it comes with a word, as in "Plan copy 7", or in brackets. Any other counts copies only if the original is among the siblings, and so are more than half of the numbers up to it, in any pattern. Otherwise it stays in the base, with its word, as in "Marketing copy 2024". "Photo 2" beside "Photo" is a copy. "Apollo 13" beside "Apollo" isn't, and nor is "Chapter 2" beside "Chapter 1". But "Budget 2024" is a copy where "Budget" and over a thousand of its numbered copies really are there.
 
@@ -69,7 +84,7 @@ A labeled copy stands in for its original, and so does a name that would be cut 
 A title with a bare 1 beside it, as in "Week 1", is a series. Only "Week" itself is then an original for its bare numbers, and no name is cut so that its copy passes for another week. The names can't settle this if the series lacks its 1, or if your `pattern` would write "Week 1" itself. There, "Week copy" or a name that would be cut to "Week" makes the weeks pass for copies. And with bare numbers, a copy of "Week copy" itself is still "Week" with the next free number.
 
 ## Limits
-- Which dotted words are the extension is a guess. Beside "john.pdf", "john.smith.pdf" gives "john copy.smith.pdf", and the folder "my.project (1)" gives "my copy.project". But "a.7z.001", "a.part1.rar" and "IMG.jpg (1).xmp" get their markers after those words, which parts them from their sets.
+- Which dotted words are the extension is a guess. Beside "john.pdf", "john.smith.pdf" gives "john copy.smith.pdf", and the folder "my.project (1)" gives "my copy.project". Without tags, "a.7z.001" and "a.part1.rar" get their markers after those words, which parts them from their sets.
 - A cut may leave a bracket open, as in "Budget (1850 copy". With bare numbers, "A 12" may be refused, since its only cut would give "A 2".
 - A marker's spaces and brackets have to be as a pattern has them, so "Plan(1)" isn't recognized unless you add that pattern.
 
@@ -79,27 +94,33 @@ NOTES.md has the finer rules.
 For any names and rules, if a batch is named, whether by `name_copy`, `name_copies` or `plan_copies`:
 - No new name equals one in use, a source or another new name, under your comparison. The search avoids them, and this rule is also checked on every call.
 - No new name exceeds the limit.
-- Each new name is a base that isn't empty, one whole marker of your pattern, and its source's whole extension, which ends it. That base is the start of the source's base, as the source or one with an equal base spells it. The marker's number isn't below the pattern's first.
+- Each new name is a base that isn't empty, one whole marker of your pattern, and then its source's whole tags and extension, which end it. That base is the start of the source's base, as the source or one with an equal base spells it. The marker's number isn't below the pattern's first.
 - Markers don't stack: at the ends of the new base there's no marker that the package is certain of, which is one with a word or brackets and no number from 1000 up.
-- The base is whole, and the number is the lowest whose stem and names no old or new name has taken. The one exception is when the whole base would make a name too long, with a number that the items with that base need. Short of that, a copy gets 2025 only after every lower number, whatever its source's was.
+- The base is whole, and the number is the lowest whose stem and names no old or new name has taken. An old name also takes a stem that would make the copy its companion, such as one that it has a tag after. The one exception is when the whole base would make a name too long, with a number that the items with that base need. Short of that, a copy gets 2025 only after every lower number, whatever its source's was.
 - Sources that share a base get copies that share one.
-- Companions get one marker, and so one number. They're the sources with an equal base and stem that have been listed equally often before, with their markers on either side of the extension.
-- No copy is given the stem of a name in use. So if it's read back as it was made, it isn't a companion of one.
+- Companions get one marker, and so one number. They're the sources with an equal base and stem that have been listed equally often before, wherever their markers stand.
+- No copy is given the stem of a name in use, or another that such a name was found to take. So if it's read back as it was made, it isn't a companion of one.
 
 Of every split, including a source's:
-- The parts spell the name, and only an empty name has an empty base.
-- No bare number is certain to be a marker, and nor is any from 1000 up, even with a word. One that isn't certain comes off only if the names really have its original and more than half of the numbers up to it. Otherwise it stays in the base, as in "Budget 2024". If there's a limit, one in your pattern may come off without an original on its base, but the numbers still have to be there, on one base or starts of it.
+- The parts spell the name, with nothing lost or added where markers stand among its tags and extension. Only an empty name has an empty base.
+- No bare number is certain to be a marker, and nor is any from 1000 up, even with a word. One that isn't certain comes off only if the names really have its original and more than half of the numbers up to it. Otherwise it stays in the base, as in "Budget 2024". That goes for one after a tag or an extension too, as in "Mr.Robot (2015)". If there's a limit, one in your pattern may come off without an original on its base, but the numbers still have to be there, on one base or starts of it.
 - A bare number in a series comes off only if the title itself is there.
 - Where there's such an original on its own base, and such a run, the number does come off, unless it follows an extension.
+
+Of `companions_left_out`, with the names split as they would be for the batch:
+- It returns, in their order, just those names in use that have a selected name's base and stem, and aren't the same as a selected name or an earlier such one. Two are the same if they're equal, or differ only in where their markers stand.
 
 Every call ends, provided that your own comparison does. A refusal names one of the sources, blames an empty name exactly when there is one, and never blames the room if there's no limit.
 
 ### Where the proofs stop
-The proofs are about the markers, numbers and extensions that are found in a name, which includes a marker after an extension and the 1 that shows a series. **Finding them is only tested.** So is what each limit counts, what each comparison overlooks, and the text of each pattern's markers. These are only tested too:
-- Where a base that has to be cut is cut, that the cut leaves no bare number or false extension at its end, that the copy's number doesn't take the place of the name's own or pass for one in a series, and that its number is then the lowest that's free.
+The proofs are about the markers, numbers, tags and extensions that are found in a name, which includes which tags come off, a marker after a tag or an extension, and the 1 that shows a series. **Finding them is only tested.** So is what each limit counts, what each comparison overlooks, and the text of each pattern's markers. These are only tested too:
+- Where a base that has to be cut is cut, that the cut leaves no bare number, tag or false extension at its end, that the copy's number doesn't take the place of the name's own or pass for one in a series, and that its number is then the lowest that's free.
 - That a name which stands in for a shortened copy's original is really there and would be cut so, and that unrelated names change nothing.
 - That a shortened copy with a bare or large number is known as a copy, and that a new name is read back as it was made. NOTES.md has cases where it isn't.
 - That a file and its companions are found to have one stem, and that copies in one batch that aren't companions get different stems.
+- Which stems an old name takes besides its own, and so that no copy is read as its companion in a later call.
+- That adding what was left out doesn't change how any name is read, so that each gets a selected name's marker and none is left out any more.
+- Which tags are refused.
 - That a batch is only refused when it lacks room or names look alike, and that no call panics.
 
-Besides examples, the tests run random histories of copying. Those in tests/model.tests compare every new name with a plain model's, which knows how each name was built and never reads one. Those in copynames.tests use more ambiguous names, and check the rules. tests/series.tests and tests/companions.tests judge copies of numbered series and of dotted names by their text alone, and tests/years.tests tries large numbers in every ready-made pattern that has a word.
+Besides examples, the tests run random histories of copying. They run with and without tags. Those in tests/model.tests compare every new name, and what's left out, with a plain model's, which knows how each name was built and never reads one. Those in copynames.tests use more ambiguous names, and check the rules. tests/series.tests and tests/companions.tests judge copies of numbered series and of dotted names by their text alone, and tests/years.tests tries large numbers in every ready-made pattern that has a word.
