@@ -45,7 +45,7 @@ pub fn Division.parts(self, base: Str, marker: Marker) -> Parts {
 
 // Tags that follow a part of the extension are part of it too.
 pub fn Division.with_extension_from(self, at: Size) -> Division {
-  claim result.front == @front[..at]
+  claim result.front == @front[..at] and result.is_doubtful == @is_doubtful
   claim every name: Text {
     if @spells(name) and at > 0 { result.spells(name) }
   }
@@ -90,7 +90,6 @@ pub fn Division.with_marker_from(self, at: Size) -> Division {
   }
 
   proof merge_grows(@tags.bytes + @extension.bytes, [], [], [])
-
   Division {
     ..self,
     front: @front[..at],

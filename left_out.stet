@@ -8,6 +8,11 @@ import ./rules { Rules }
 pub data Keys { base: Text, stem: Text, name: Text, usual_name: Text }
 
 pub fn keys_of(parts: Parts, rules: Rules) -> Keys {
+  claim result.base == rules.comparison.key(parts.base)
+  claim result.stem == rules.comparison.key(parts.stem())
+  claim result.name == rules.comparison.key(parts.name())
+  claim result.usual_name == rules.comparison.key(parts.stem() + parts.tags + parts.extension)
+
   Keys {
     base: rules.comparison.key(parts.base),
     stem: rules.comparison.key(parts.stem()),

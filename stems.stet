@@ -133,6 +133,7 @@ fn Stems.note_follower(edit self, core: Str, tag: Str) {
 // Returns the ways to divide `name`. Each is only for when those before it prove wrong.
 pub fn Stems.divisions(self, name: Str) -> List<Division> {
   claim every division in result { division.spells(name) }
+  claim any division in result { not division.is_doubtful }
 
   plain = extensions.plain_division(name, @rules, @recognizer)
   whole = Division { front: name }
@@ -143,6 +144,7 @@ pub fn Stems.divisions(self, name: Str) -> List<Division> {
 
 // `plain` is `whole` with its last extension taken off.
 fn Stems.divisions_from(self, plain: Division, whole: Division) -> List<Division> {
+  claim whole.is_doubtful or any division in result { not division.is_doubtful }
   claim every name: Text {
     if plain.spells(name) and whole.spells(name) {
       every division in result { division.spells(name) }
@@ -161,6 +163,7 @@ fn Stems.divisions_from(self, plain: Division, whole: Division) -> List<Division
 
 // Takes off the tags that apply, but leaves any dotted words before them or the last extension.
 fn Stems.plain_divisions(self, plain: Division, whole: Division) -> List<Division> {
+  claim whole.is_doubtful or any division in result { not division.is_doubtful }
   claim every name: Text {
     if plain.spells(name) and whole.spells(name) {
       every division in result { division.spells(name) }
@@ -205,6 +208,7 @@ fn or_else_whole(take plain: Division, take whole: Division) -> List<Division> {
 // The stem of "IMG.jpg (1).xmp" may be a name itself. It's then divided as that name is, so that
 // the two have one stem.
 fn Stems.as_companion(self, division: Division) -> List<Division> {
+  claim division.is_doubtful or any other in result { not other.is_doubtful }
   claim every name: Text {
     if division.spells(name) {
       every other in result { other.spells(name) }
@@ -262,6 +266,8 @@ pub fn Stems.of_all(self, names: [Text]) -> List<Text> {
 }
 
 pub fn Stems.of_one(self, name: Str) -> List<Text> {
+  claim every division in @divisions(name) { result.has(division.stem()) }
+
   @divisions(name).flat_map(division => division.possible_stems(@recognizer))
 }
 
