@@ -1,18 +1,23 @@
 # Notes
 
 ## Open question
-Without tags, answers were to stay as they were. But a few old ones made a copy the companion of a name in use by dotted words, as when "Film.en (1).srt" gave "Copy of Film.en.srt" beside "Copy of Film.mkv". Rule 8 was taken to come first, so such a copy now gets the next number. Is that what's wanted?
+With `keeps_free_names`, a source was to keep any name that isn't in use. On three kinds of input that would break a rule below, which the ticket didn't name. The rule was taken to come first, so there the source gets a marker, as it does with the setting off. Is that what's wanted?
+- Rule 2: the name is longer than the limit. At 12 bytes, "Quarterly.txt" gives "Qua copy.txt".
+- Rules 8 and 9: a name in use has its stem. Beside "Film.mkv", "Film.srt" gives "Film copy.srt", and beside "Plan.pdf", "Plan.txt" gives "Plan copy.txt". Users will meet this one most.
+- Rule 6: a companion in the batch can't keep its name, or another copy with its base has to be cut. At 14 bytes, "Report.txt" listed twice gives "Rep copy.txt" and "Rep copy 2.txt". With less room, such a batch can be refused.
 
 ## What must always hold
 1. A copy never gets a name that's in use, or the name of another copy in its batch, under my comparison.
 2. A copy's name is never longer than my limit.
-3. A copy of a copy has one marker, on whichever side of the tags and the extension the old ones stood.
+3. A copy of a copy has one marker, on whichever side of the tags and the extension the old ones stood. A kept name is the exception (rule 10).
 4. A number that belongs to the name is never counted up: "Budget 2024" doesn't become "Budget 2025". A number of 1000 or more, or a bare one, comes off a name only where related names show a run of copies up to it.
 5. Shortening takes only from the base. The marker, the tags and the extension stay whole.
 6. Items that shared a base still share one after I copy them together, and companion files get matching names.
-7. A copy has its source's tags whole, and its one marker before them.
+7. A copy has its source's tags whole, and, unless its name is kept, its one marker before them.
 8. A copy never becomes the companion of a name in use, tagged or not.
 9. If I add the left-out companions to my batch, each gets the base and marker of a selected name's copy, and none is left out any more.
+10. A name that's kept is its source's, character for character, with whatever old markers it has.
+11. Where every source's name is in use, `keeps_free_names` changes no answer.
 
 ## Other rules
 Reading a name:
@@ -44,15 +49,21 @@ Reading tags:
 - A tag after a dotted word that joins the extension is part of the extension. Beside "video.mp4", "video.mp4.part1" gives "video copy.mp4.part1".
 
 Naming a copy:
-- A copy always gets a marker, even where its source's name is free, and it's in the caller's pattern whatever the source's was.
+- Unless its name is kept, a copy gets a marker, even where its source's name is free, and it's in the caller's pattern whatever the source's was.
 - It gets the lowest free number, which may be below its source's. A number is taken if any name has that stem, whatever its tags and extension, so that a copy never adopts a stranger's companion. That goes for a tag that doesn't come off yet too, and for dotted words that would then join either name's extension.
-- Sources whose bases are equal under the comparison all get the first one's spelling.
+- Sources whose bases are equal under the comparison all get the spelling of the first that gets a marker. A kept name has its own.
 - A base is cut at its end, between graphemes, and keeps at least one. Where it can, the cut doesn't split a number or leave a separator at the end. It never leaves a declared tag or what looks like a marker, or gives an extension to a name that had none.
 - A cut never puts a copy's number that has no word in the place of the name's own, so "Week 12" is cut to "Wee 2" and not to "Week 13". Nor does the marker replace a word and number like it that end the base, as in "Marketing copy 2024".
 - If new names get bare numbers, no base is cut to the title of a series, whatever sets that series' numbers off, and even if the title itself is there.
 - When a longer number forces a shorter base, the numbers go on and don't start over. No number is skipped to save room, so a copy is refused if its marker leaves none, even where another number's would.
 - A template whose number touches the base or another digit is refused, since "Budget 20242" couldn't be read back.
 - A first copy's template that's the numbered one with 1 or 2 filled in just says where the numbers start. One with another number filled in, or with digits and no word, is refused.
+
+Keeping free names:
+- Of sources with equal names, only the first can keep its name, even if that one is too long and a later spelling would fit.
+- Names that differ only in where their marker stands, as "Report (1).pdf" and "Report.pdf (1)" do, aren't equal, so both can be kept.
+- Whether a source has the stem of a name in use is judged with all the sources and the names in use as evidence. So "Film.de.srt" is kept beside "Film.en.srt", unless a "Film.mkv" is there or in the batch.
+- A source that doesn't keep its name still takes that name and its stem, so no other copy gets them.
 
 Companions left out:
 - Of names that are equal under the comparison, or differ only in where their marker stands, just the selected one counts, or else the first.
