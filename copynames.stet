@@ -6,6 +6,7 @@ import ./left_out
 import ./markers { Recognizer }
 import ./naming
 import ./parts
+import ./planning
 import ./rules as settings
 import ./siblings { Siblings, is_well_split }
 import ./stems { Stems }
@@ -18,8 +19,7 @@ pub type Parts = parts.Parts
 pub type InnerMarker = parts.InnerMarker
 pub type CannotName = naming.CannotName
 pub type Reason = naming.Reason
-
-pub data Duplicate { source: Parts, target: Parts }
+pub type Duplicate = planning.Duplicate
 
 // Returns a name for a copy of `source`. `in_use` has the names in the place where the copy will
 // go. The source's own name counts as one of them, whether or not it's listed.
@@ -181,42 +181,12 @@ pub fn plan_copies(sources: [Text], in_use: [Text], rules: Rules) -> List<Duplic
 
   old_names = in_use + sources
   siblings = Siblings(old_names, rules)
-  var taken = Taken(old_names, siblings.present, siblings.stems.reserved, rules)
   split_sources = siblings.split_all(sources)
   prove every at, source in split_sources { source.name() == sources[at] }
   prove every source in split_sources { is_well_split(source, siblings.present, siblings.stems) }
-  targets = naming.name_families(
-    split_sources,
-    edit taken,
-    siblings.series,
-    rules,
-    siblings.stems.recognizer,
-  )
-  plan = List.filled_by(sources.size, at => Duplicate {
-    source: split_sources[at],
-    target: targets[at] else panic("every source is in a family"),
-  })
-
-  prove plan.map(duplicate => duplicate.source) == split_sources
-  prove every at, duplicate in plan { targets[at] == duplicate.target }
+  plan = planning.with_markers(split_sources, old_names, siblings, rules)
   spec old_stems = Stems(in_use + sources, rules)
   proof keeps_splits(plan, split_sources, siblings, old_stems.of_all(in_use + sources), old_stems)
-  prove naming.has_only(
-    taken,
-    old_names,
-    siblings.present + siblings.stems.reserved,
-    plan.map(duplicate => duplicate.target),
-    rules,
-  )
-  prove every duplicate in plan {
-    naming.is_best(
-      duplicate.target,
-      naming.family_of(rules.comparison.key(duplicate.source.base), split_sources, rules),
-      taken,
-      rules,
-    )
-  }
-
   plan
 }
 

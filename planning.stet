@@ -1,0 +1,46 @@
+// Plans a batch whose sources have been split.
+
+import ./naming
+import ./parts { Parts }
+import ./rules { Rules }
+import ./siblings { Siblings }
+import ./taken { Taken }
+
+pub data Duplicate { source: Parts, target: Parts }
+
+// Gives every copy a marker. `old_names` has the names in use and the sources', and `siblings` is
+// made from them.
+pub fn with_markers(
+  sources: [Parts],
+  old_names: [Text],
+  siblings: Siblings,
+  rules: Rules,
+) -> List<Duplicate> {
+  var taken = Taken(old_names, siblings.present, siblings.stems.reserved, rules)
+  targets =
+    naming.name_families(sources, edit taken, siblings.series, rules, siblings.stems.recognizer)
+  plan = List.filled_by(sources.size, at => Duplicate {
+    source: sources[at],
+    target: targets[at] else panic("every source is in a family"),
+  })
+
+  prove plan.map(duplicate => duplicate.source) == sources
+  prove every at, duplicate in plan { targets[at] == duplicate.target }
+  prove naming.has_only(
+    taken,
+    old_names,
+    siblings.present + siblings.stems.reserved,
+    plan.map(duplicate => duplicate.target),
+    rules,
+  )
+  prove every duplicate in plan {
+    naming.is_best(
+      duplicate.target,
+      naming.family_of(rules.comparison.key(duplicate.source.base), sources, rules),
+      taken,
+      rules,
+    )
+  }
+
+  plan
+}
