@@ -2,6 +2,7 @@
 
 pub module
 
+import ./keeping
 import ./left_out
 import ./markers { Recognizer }
 import ./naming
@@ -22,7 +23,8 @@ pub type Reason = naming.Reason
 pub type Duplicate = planning.Duplicate
 
 // Returns a name for a copy of `source`. `in_use` has the names in the place where the copy will
-// go. The source's own name counts as one of them, whether or not it's listed.
+// go. Unless `rules.keeps_free_names` is on, the source's own name counts as one of them, whether
+// or not it's listed.
 pub fn name_copy(source: Str, in_use: [Text], rules: Rules) -> Text fails CannotName {
   claim terminates
 
@@ -184,7 +186,13 @@ pub fn plan_copies(sources: [Text], in_use: [Text], rules: Rules) -> List<Duplic
   split_sources = siblings.split_all(sources)
   prove every at, source in split_sources { source.name() == sources[at] }
   prove every source in split_sources { is_well_split(source, siblings.present, siblings.stems) }
-  plan = planning.with_markers(split_sources, old_names, siblings, rules)
+  plan = if rules.keeps_free_names {
+    keeps = keeping.who_may_keep(split_sources, siblings.split_all(in_use), rules)
+    planning.with_kept_names(split_sources, keeps, old_names, siblings, rules)
+  } else {
+    planning.with_markers(split_sources, old_names, siblings, rules)
+  }
+
   spec old_stems = Stems(in_use + sources, rules)
   proof keeps_splits(plan, split_sources, siblings, old_stems.of_all(in_use + sources), old_stems)
   plan

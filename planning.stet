@@ -44,3 +44,40 @@ pub fn with_markers(
 
   plan
 }
+
+// The sources that `keeps` picks keep their names, and the others are a batch of their own. It has
+// the same old names, since the kept ones are in use for it.
+pub fn with_kept_names(
+  sources: [Parts],
+  keeps: [Bool],
+  old_names: [Text],
+  siblings: Siblings,
+  rules: Rules,
+) -> List<Duplicate> {
+  marked = with_markers(others_of(sources, keeps), old_names, siblings, rules)
+  merged(sources, keeps, marked)
+}
+
+fn others_of(sources: [Parts], keeps: [Bool]) -> List<Parts> {
+  var others = List<Parts>()
+  for at, source in sources {
+    if not keeps[at] { others.push(source) }
+  }
+
+  others
+}
+
+// Puts the kept names among the marked copies, in the sources' order.
+fn merged(sources: [Parts], keeps: [Bool], marked: [Duplicate]) -> List<Duplicate> {
+  var plan = List<Duplicate>(), next = 0
+  for at, source in sources {
+    if keeps[at] {
+      plan.push(Duplicate { source, target: source })
+    } else {
+      plan.push(marked[next])
+      next += 1
+    }
+  }
+
+  plan
+}

@@ -23,6 +23,9 @@ pub data Rules {
 
   // What may stand between a stem and its extension, such as those in `tags.common`.
   tags: List<Tag> = [],
+
+  // Turn this on to paste into another place, so that a source can keep a name that's free there.
+  keeps_free_names: Bool = false,
 }
 
 // Returns every pattern to look for, with the caller's own first.

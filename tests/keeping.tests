@@ -1,0 +1,91 @@
+// A source that's pasted into another place can keep a name that's free there.
+
+import copynames {
+  CannotName, Rules, companions_left_out, name_copies, name_copy, plan_copies, split,
+}
+
+import ../languages
+import ../tags
+
+const off = Rules {
+  pattern: languages.pattern(:english),
+  limit: :unlimited,
+  comparison: :ignore_case,
+}
+
+const rules = Rules { ..off, keeps_free_names: true }
+const tagged = Rules { ..rules, tags: tags.common }
+
+fn at_most(bytes: Size) -> Rules { Rules { ..rules, limit: :bytes(bytes) } }
+
+test "a name is kept only with the setting on, and if it's free under the comparison" {
+  expect name_copy("Plan.txt", ["Notes.txt"], rules) == "Plan.txt"
+  expect name_copy("Plan.txt", ["Notes.txt"], off) == "Plan copy.txt"
+  expect name_copy("Plan.txt", ["PLAN.TXT"], rules) == "Plan copy.txt"
+  expect name_copy("Plan.txt", ["PLAN.TXT"], Rules { ..rules, comparison: :exact }) == "Plan.txt"
+}
+
+test "only the sources whose names are in use get markers" {
+  expect name_copies(["Budget 2024.xlsx", "Budget 2025.xlsx"], ["Budget 2024.xlsx"], rules)
+    == ["Budget 2024 copy.xlsx", "Budget 2025.xlsx"]
+}
+
+test "a kept name has its old markers, and its source's parts" {
+  sources: List<Text> = ["Kopie von Plan - Copie (2).txt", "Report.pdf (1)"]
+  expect name_copies(sources, [], rules) == sources
+  plan = plan_copies(sources, [], rules)
+  expect plan.all(duplicate => duplicate.target == duplicate.source)
+  expect plan.map(duplicate => duplicate.target.base) == ["Plan", "Report"]
+}
+
+test "a kept name is spelled as it was, whatever the others with its base look like" {
+  sources: List<Text> = ["CAFÉ.txt", "cafe\u{301}.md", "Café (1).pdf", "Café.pdf (1)"]
+  expect name_copies(sources, [], rules) == sources
+}
+
+test "of sources with equal names, only the first keeps it" {
+  expect name_copies(["Plan.txt", "Plan.txt", "Plan.txt"], [], rules)
+    == ["Plan.txt", "Plan copy.txt", "Plan copy 2.txt"]
+  expect name_copies(["plan.txt", "PLAN.TXT"], [], rules) == ["plan.txt", "PLAN copy.TXT"]
+}
+
+test "a kept name isn't handed to a source that's listed earlier" {
+  expect name_copies(["Plan.txt", "Plan copy.txt"], ["Plan.txt"], rules)
+    == ["Plan copy 2.txt", "Plan copy.txt"]
+}
+
+test "a set whose names are in use gets a marker, and one whose names are free doesn't" {
+  sources: List<Text> = ["page.html", "Film.mkv", "page_files", "Film-poster.jpg"]
+  expect name_copies(sources, ["page.html", "page_files"], tagged)
+    == ["page copy.html", "Film.mkv", "page copy_files", "Film-poster.jpg"]
+}
+
+test "a kept name needs no room for a marker, but any refusal fails the batch" {
+  expect name_copy("Plan.txt", [], at_most(each(8, 9))) == "Plan.txt"
+  expect name_copies(["Plan.txt", "Memo.txt"], ["Plan.txt"], at_most(9)) fails CannotName {
+    source: "Plan.txt",
+    reason: :no_room,
+  }
+
+  expect name_copies(["Plan.txt", ""], [], rules) fails CannotName { reason: :empty_name, .. }
+}
+
+test "a name that's longer than the limit isn't kept" {
+  expect name_copy("Quarterly.txt", [], at_most(12)) == "Qua copy.txt"
+  expect name_copy("Plan.txt", [], at_most(7)) fails CannotName { reason: :no_room, .. }
+
+  // The first has its accent stored apart, which takes a byte more.
+  expect name_copies(["Kopie (2) von Cafe\u{301}", "Kopie (2) von Café"], [], at_most(19))
+    == ["Cafe\u{301} copy", "Cafe\u{301} copy 2"]
+}
+
+test "a marker in front doesn't join a stranger by dotted words" {
+  in_front = Rules { ..off, pattern: languages.pattern(:english, :phrase) }
+  expect name_copy("Film.en (1).srt", ["Copy of Film.mkv"], in_front) == "Copy (2) of Film.en.srt"
+}
+
+test "splitting and finding what's left out don't depend on the setting" {
+  either = each(off, rules)
+  expect split("Photo 3.jpg", ["Photo.jpg", "Photo 2.jpg"], either).base == "Photo"
+  expect companions_left_out(["Film.mkv"], ["Film.en.srt"], either) == ["Film.en.srt"]
+}
