@@ -79,6 +79,39 @@ test "a name that's longer than the limit isn't kept" {
     == ["Cafe\u{301} copy", "Cafe\u{301} copy 2"]
 }
 
+test "a name that would join a stranger isn't kept" {
+  expect name_copy("Film.srt", ["FILM.mkv"], rules) == "Film copy.srt"
+  expect name_copy("Film.en.srt", ["Film.mkv"], rules) == "Film copy.en.srt"
+  expect name_copy("Film-poster.jpg", ["Film.mkv"], tagged) == "Film copy-poster.jpg"
+  expect name_copy("Film.mkv", [each("Film.en.srt", "Film-poster.jpg")], tagged) == "Film copy.mkv"
+  expect name_copy("IMG.jpg (1)", ["IMG (1).xmp"], rules) == "IMG copy.jpg"
+}
+
+test "a name that only looks like a stranger's is kept" {
+  expect name_copy("Film.srt", ["Film copy.mkv", "Film 2.mkv"], rules) == "Film.srt"
+  expect name_copy("Film-poster.jpg", ["Film.mkv"], rules) == "Film-poster.jpg"
+  expect name_copy("Film.de.srt", ["Film.en.srt"], rules) == "Film.de.srt"
+  expect name_copy("Film.srt", ["Film.mkv"], Rules { ..rules, has_extensions: false }) == "Film.srt"
+}
+
+test "companions all keep their names, or none does" {
+  expect name_copies(["page.html", "page_files"], [each("page.html", "page_files")], tagged)
+    == ["page copy.html", "page copy_files"]
+  expect name_copies(["Holiday.mkv", "Holiday.en.forced.srt"], [], at_most(20))
+    == ["H copy.mkv", "H copy.en.forced.srt"]
+}
+
+test "a set that's listed twice is kept once and marked once" {
+  expect name_copies(["IMG.jpg", "IMG.jpg", "IMG.xmp", "IMG.xmp"], [], rules)
+    == ["IMG.jpg", "IMG copy.jpg", "IMG.xmp", "IMG copy.xmp"]
+}
+
+test "a companion that was left out matches the selection once it's added" {
+  in_use: List<Text> = ["Film.srt"]
+  sources = ["Film.mkv"] + companions_left_out(["Film.mkv"], in_use, rules)
+  expect name_copies(sources, in_use, rules) == ["Film copy.mkv", "Film copy.srt"]
+}
+
 test "a marker in front doesn't join a stranger by dotted words" {
   in_front = Rules { ..off, pattern: languages.pattern(:english, :phrase) }
   expect name_copy("Film.en (1).srt", ["Copy of Film.mkv"], in_front) == "Copy (2) of Film.en.srt"
