@@ -45,17 +45,40 @@ pub fn with_markers(
   plan
 }
 
-// The sources that `keeps` picks keep their names, and the others are a batch of their own. It has
-// the same old names, since the kept ones are in use for it.
+// The sources that may keep their names do, and the others are a batch of their own. It has the
+// same old names, since the kept ones are in use for it. Where that batch has a base cut, a kept
+// name would no longer share it, so that source joins the batch and it's planned again.
 pub fn with_kept_names(
   sources: [Parts],
-  keeps: [Bool],
+  may_keep: [Bool],
   old_names: [Text],
   siblings: Siblings,
   rules: Rules,
 ) -> List<Duplicate> {
-  marked = with_markers(others_of(sources, keeps), old_names, siblings, rules)
-  merged(sources, keeps, marked)
+  var keeps = copy may_keep
+  loop {
+    decreases keeps.count(is_kept => is_kept)
+
+    marked = with_markers(others_of(sources, keeps), old_names, siblings, rules)
+    cut = cut_bases(marked, rules)
+    still_keeps = List.filled_by(sources.size, at => {
+      keeps[at] and not cut.has(rules.comparison.key(sources[at].base))
+    })
+
+    if still_keeps == keeps { return merged(sources, keeps, marked) }
+    keeps = still_keeps
+  }
+}
+
+// Returns the keys of the sources' bases that their copies don't have.
+fn cut_bases(plan: [Duplicate], rules: Rules) -> Set<Text> {
+  var cut = Set<Text>()
+  for duplicate in plan {
+    key = rules.comparison.key(duplicate.source.base)
+    if rules.comparison.key(duplicate.target.base) != key { cut.add(key) }
+  }
+
+  cut
 }
 
 fn others_of(sources: [Parts], keeps: [Bool]) -> List<Parts> {

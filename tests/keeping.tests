@@ -112,6 +112,28 @@ test "a companion that was left out matches the selection once it's added" {
   expect name_copies(sources, in_use, rules) == ["Film copy.mkv", "Film copy.srt"]
 }
 
+test "a name isn't kept where another copy with its base is cut" {
+  sources: List<Text> = ["Report (1).txt", "Memo.txt", "Report.txt"]
+  expect name_copies(sources, ["Report.txt"], at_most(15))
+    == ["Report (1).txt", "Memo.txt", "Report copy.txt"]
+  expect name_copies(sources, ["Report.txt"], at_most(14))
+    == ["Rep copy.txt", "Memo.txt", "Rep copy 2.txt"]
+  expect name_copies(["Report.txt", "Report.txt"], [], at_most(14))
+    == ["Rep copy.txt", "Rep copy 2.txt"]
+  expect name_copies(["Report.txt", "Report.txt"], [], at_most(11)) fails CannotName {
+    reason: :no_room,
+    ..,
+  }
+}
+
+test "the numbers of a cut base can get another base cut in turn" {
+  sources: List<Text> = ["Reports.c", "Reports.c", "Repo.c", "Repo.c", "Memo.c"]
+  expect name_copies(sources, [], at_most(13))
+    == ["Repo copy.c", "Repo copy 2.c", "Repo.c", "Repo copy 3.c", "Memo.c"]
+  expect name_copies(sources[..2] + ["Repo.cc", "Repo.cc", "Memo.c"], [], at_most(13))
+    == ["Repo copy.c", "Repo copy 2.c", "Rep copy 2.cc", "Rep copy 3.cc", "Memo.c"]
+}
+
 test "a marker in front doesn't join a stranger by dotted words" {
   in_front = Rules { ..off, pattern: languages.pattern(:english, :phrase) }
   expect name_copy("Film.en (1).srt", ["Copy of Film.mkv"], in_front) == "Copy (2) of Film.en.srt"
