@@ -270,6 +270,85 @@ fn run_history(seed: Int, choices: [Text], declared: [tags.Tag] = []) {
   }
 }
 
+// Returns the positions of the free names that join no stranger, and fit as their companions do.
+fn keepable(sources: [Text], place: [Text], rules: Rules) -> List<Int> {
+  readings = split_all(place + sources, rules)
+  List.filled_by(sources.size, at => at).filter(at => {
+    stem = readings[place.size + at].stem()
+    not (place + sources[..at]).any(name => are_same(name, sources[at], rules))
+      and not readings[..place.size].any(other => are_same(other.stem(), stem, rules))
+      and readings[place.size..].all(other => {
+        not are_same(other.stem(), stem, rules) or fits(other.name(), rules)
+      })
+  })
+}
+
+// Such a name only gets a marker if keeping it would have left another copy with a shorter base.
+fn check_given_up(base: Str, free: [Int], batch: [Duplicate], place: [Text], rules: Rules) {
+  var others = List<Text>()
+  for at, duplicate in batch {
+    if duplicate.target == duplicate.source { continue }
+    if free.has(at) and are_same(duplicate.source.base, base, rules) { continue }
+    others.push(duplicate.source.name())
+  }
+
+  in_use = place + batch.map(duplicate => duplicate.source.name())
+  expect plan_copies(others, in_use, rules).any(other => {
+    are_same(other.source.base, base, rules) and not are_same(other.target.base, base, rules)
+  })
+}
+
+fn check_paste(batch: [Duplicate], place: [Text], rules: Rules) {
+  free = keepable(batch.map(duplicate => duplicate.source.name()), place, rules)
+  for at, duplicate in batch {
+    Duplicate { source, target } = duplicate
+    if target == source {
+      expect free.has(at)
+    } else if free.has(at) {
+      check_given_up(source.base, free, batch, place, rules)
+    }
+
+    expect fits(target.name(), rules)
+    for other in batch[..at] {
+      expect not are_same(other.target.name(), target.name(), rules)
+      if are_same(other.source.base, source.base, rules) {
+        expect are_same(other.target.base, target.base, rules)
+      }
+    }
+  }
+
+  // The others are named as a batch of their own is with the setting off.
+  kept = batch.filter(duplicate => duplicate.target == duplicate.source)
+  others = batch.filter(duplicate => duplicate.target != duplicate.source)
+  expect others
+    == plan_copies(
+      others.map(duplicate => duplicate.source.name()),
+      place + kept.map(duplicate => duplicate.target.name()),
+      Rules { ..rules, keeps_free_names: false },
+    )
+}
+
+// Pastes batches from one folder into another, which starts with some of the same names.
+fn run_pastes(seed: Int, choices: [Text], declared: [tags.Tag]) {
+  var rng = random.new(seed)
+  rules = Rules { ..any_rules(edit rng), tags: declared, keeps_free_names: true }
+  origin = any_folder(edit rng, choices)
+  var place = origin.filter(_ => rng.below(4) == 0)
+  for round in 0..3 {
+    sources = List.filled_by(1 + rng.below(6), _ => pick(edit rng, origin))
+    if round == seed % 3 { check_left_out(sources, place, rules) }
+    batch = plan_copies(sources, place, rules) catch e {
+      check_refusal(e, sources, place + sources, rules)
+      continue
+    }
+
+    expect batch.map(duplicate => duplicate.source.name()) == sources
+    check_paste(batch, place, rules)
+    check_strangers(batch, place, rules)
+    place.extend(batch.map(duplicate => duplicate.target.name()))
+  }
+}
+
 test "any text at all can be copied, and its copy can be too" (names: List<Text>, seed: u16) {
   var rng = random.new(seed)
   rules = Rules { ..any_rules(edit rng), comparison: :normalized }
@@ -300,4 +379,26 @@ test "every batch keeps the rules with tags" {
   for seed in 0..300 {
     run_history(seed, endings + late_endings + tagged_endings, tags.common)
   }
+}
+
+test "every paste keeps the rules" {
+  set_time_limit(120s)
+  for seed in 0..300 {
+    run_pastes(seed, endings + late_endings, [])
+    run_pastes(seed, endings + late_endings + tagged_endings, tags.common)
+  }
+}
+
+test "the setting changes nothing where every source's name is in use" {
+  var rng = random.new(each(0..100))
+  off = Rules { ..any_rules(edit rng), tags: tags.common }
+  on = Rules { ..off, keeps_free_names: true }
+  folder = any_folder(edit rng, endings + late_endings + tagged_endings)
+  sources = List.filled_by(1 + rng.below(6), _ => pick(edit rng, folder))
+  batch = plan_copies(sources, folder, off) catch refusal {
+    expect plan_copies(sources, folder, on) fails refusal
+    return
+  }
+
+  expect plan_copies(sources, folder, on) == batch
 }

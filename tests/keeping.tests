@@ -5,6 +5,7 @@ import copynames {
 }
 
 import ../languages
+import ../patterns { Pattern }
 import ../tags
 
 const off = Rules {
@@ -132,6 +133,14 @@ test "the numbers of a cut base can get another base cut in turn" {
     == ["Repo copy.c", "Repo copy 2.c", "Repo.c", "Repo copy 3.c", "Memo.c"]
   expect name_copies(sources[..2] + ["Repo.cc", "Repo.cc", "Memo.c"], [], at_most(13))
     == ["Repo copy.c", "Repo copy 2.c", "Rep copy 2.cc", "Rep copy 3.cc", "Memo.c"]
+}
+
+test "a name that's given up for a cut stays so, even if the base then fits" {
+  long_first = Rules { ..at_most(22), pattern: Pattern("<base> (another copy)", "<base> #<n>") }
+  in_use: List<Text> = ["Plan (1).text", "Plan (another copy).c"]
+  expect name_copies(["Plan (1).text"], in_use, long_first) == ["Pl (another copy).text"]
+  expect name_copies(["Plan.c", "Plan (1).text"], in_use, long_first)
+    == ["Plan #2.c", "Plan #3.text"]
 }
 
 test "a marker in front doesn't join a stranger by dotted words" {

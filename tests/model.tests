@@ -81,20 +81,53 @@ fn Folder.same(self, a: Str, b: Str) -> Bool {
 
 fn Folder.fits(self, name: Str) -> Bool { name.size <= (@most_bytes else name.size) }
 
-// Adds a copy of each source and returns their names, or returns none if there's no room.
-fn Folder.copy_all(edit self, sources: [Item]) -> List<Text>? {
-  var names = List<Text>.filled(sources.size, "")
+// Adds a copy of each source and returns them, or returns none if there's no room.
+fn Folder.copy_all(edit self, sources: [Item]) -> List<Item>? {
+  var copies = List<Item?>.filled(sources.size, none)
   for first, source in sources {
-    if names[first] != "" { continue }
+    if copies[first] is not none { continue }
     members =
       List.filled_by(sources.size, at => at).filter(at => @same(sources[at].base, source.base))
     for member, item in try @copies_of_family(members.map(at => sources[at])) {
-      names[members[member]] = item.name()
+      copies[members[member]] = item
       @items.push(item)
     }
   }
 
-  names
+  copies.filter_map(item => item)
+}
+
+// Does the same for sources from another place, which keep their names where they can.
+fn Folder.paste_all(edit self, sources: [Item]) -> List<Item>? {
+  positions = List.filled_by(sources.size, at => at)
+  var kept = positions.filter(at => @may_keep(sources, at))
+  loop {
+    others = positions.filter(at => not kept.has(at))
+    var trial = Folder { ..self, items: @items + sources }
+    var pasted = copy sources
+    for other, item in try trial.copy_all(others.map(at => sources[at])) {
+      pasted[others[other]] = item
+    }
+
+    parted = kept.filter(at => others.any(other => {
+      @same(sources[at].base, sources[other].base)
+        and not @same(pasted[at].base, pasted[other].base)
+    }))
+
+    if parted.is_empty() {
+      @items.extend(pasted)
+      return pasted
+    }
+
+    kept.retain(at => not parted.has(at))
+  }
+}
+
+fn Folder.may_keep(self, sources: [Item], at: Int) -> Bool {
+  source = sources[at]
+  not (@items + sources[..at]).any(item => @same(item.name(), source.name()))
+    and not @items.any(item => @same(item.stem, source.stem))
+    and sources.all(other => not @same(other.stem, source.stem) or @fits(other.name()))
 }
 
 fn Folder.copies_of_family(self, family: [Item]) -> List<Item>? {
@@ -290,7 +323,7 @@ fn run_history(seed: Int, has_tags: Bool = false) {
     names = sources.map(item => item.name())
     expect companions_left_out(names, in_use, folder.rules()) == folder.left_out(sources)
     if folder.copy_all(sources) is some(expected) {
-      expect name_copies(names, in_use, folder.rules()) == expected
+      expect name_copies(names, in_use, folder.rules()) == expected.map(item => item.name())
     } else {
       expect name_copies(names, in_use, folder.rules()) fails CannotName { reason: :no_room, .. }
       return
@@ -302,8 +335,44 @@ test "every new name is the model's" { run_history(each(0..300)) }
 
 test "every new name is the model's with tags" { run_history(each(0..300), has_tags: true) }
 
+// Pastes from one folder into another, which starts with some of the same items. A tag or a dotted
+// word needs its ".mkv" to show where the stem ends, so that's always there or in the batch.
+fn run_pastes(seed: Int, has_tags: Bool) {
+  var rng = random.new(seed)
+  origin = any_folder(edit rng, has_tags)
+  films = origin.items.filter(item => item.extension == ".mkv")
+  shared_stems = films.filter(_ => rng.below(3) == 0).map(item => copy item.stem)
+  var folder = Folder {
+    ..origin,
+    items: origin.items.filter(item => {
+      shared_stems.has(item.stem) and (item.extension == ".mkv" or rng.below(2) == 0)
+    }),
+  }
+
+  rules = Rules { ..folder.rules(), keeps_free_names: true }
+  for _ in 0..3 {
+    var sources = List.filled_by(1 + rng.below(6), _ => pick(edit rng, origin.items))
+    for film in films {
+      if sources.any(item => item.stem == film.stem) and not (folder.items + sources).has(film) {
+        sources.push(film)
+      }
+    }
+
+    in_use = folder.items.map(item => item.name())
+    names = sources.map(item => item.name())
+    if folder.paste_all(sources) is some(expected) {
+      expect name_copies(names, in_use, rules) == expected.map(item => item.name())
+    } else {
+      expect name_copies(names, in_use, rules) fails CannotName { reason: :no_room, .. }
+    }
+  }
+}
+
+test "every pasted name is the model's" { run_pastes(each(0..300), each(false, true)) }
+
 // `stet test --for 5m` goes on to histories that haven't been tried.
 test "every new name is the model's in any history" (seed: u32) {
   run_history(seed)
   run_history(seed, has_tags: true)
+  run_pastes(seed, has_tags: seed % 2 == 0)
 }

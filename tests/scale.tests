@@ -25,3 +25,9 @@ test "many volumes that are shortened to one base are copied at once" {
   copies = name_copies(long, [], Rules { ..rules, limit: :bytes(26), tags: tags.common })
   expect copies[size - 1] == "Quarter copy {size}.part{size - 1}"
 }
+
+test "many names are pasted at once, though half lose theirs to a cut" {
+  names = List.filled_by(size, at => "Quarterly{at}.pdf")
+  copies = name_copies(names + names[..size / 2], [], Rules { ..rules, keeps_free_names: true })
+  expect copies[size / 2..size] == names[size / 2..] and Set.of(copies).size == copies.size
+}
