@@ -215,7 +215,7 @@ fn shortest_base(base: Str, rules: Rules) -> Str {
 // A batch is only refused if the shortest base is too much beside a marker that it could need.
 fn check_refusal(refusal: CannotName, sources: [Text], folder: [Text], rules: Rules) {
   expect refusal.reason == :no_room and sources.has(refusal.source)
-  source = split(refusal.source, folder, rules)
+  source = split(refusal.source, sources + folder, rules)
   first = split_all(sources + folder, rules)
       .first_where(other => are_same(other.base, source.base, rules))
     else source
@@ -338,7 +338,7 @@ fn run_pastes(seed: Int, choices: [Text], declared: [tags.Tag]) {
     sources = List.filled_by(1 + rng.below(6), _ => pick(edit rng, origin))
     if round == seed % 3 { check_left_out(sources, place, rules) }
     batch = plan_copies(sources, place, rules) catch e {
-      check_refusal(e, sources, place + sources, rules)
+      check_refusal(e, sources, place, rules)
       continue
     }
 
