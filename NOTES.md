@@ -63,6 +63,8 @@ Keeping free names:
 - Of sources with equal names, only the first can keep its name, even if that one is too long and a later spelling would fit.
 - Names that differ only in where their marker stands, as "Report (1).pdf" and "Report.pdf (1)" do, aren't equal, so both can be kept.
 - Whether a source has the stem of a name in use is judged with all the sources and the names in use as evidence. So "Film.de.srt" is kept beside "Film.en.srt", unless a "Film.mkv" is there or in the batch.
+- It's judged again as the place would be after the paste, since new names are evidence too. So that name isn't kept either if another source is cut to "Film copy.mkv".
+- Where the other sources' new names rule out a kept name, every source with its base gets a marker. They all do so at once, and stay so even if fewer would have been enough.
 - A source that doesn't keep its name still takes that name and its stem, so no other copy gets them.
 
 Companions left out:

@@ -188,7 +188,7 @@ pub fn plan_copies(sources: [Text], in_use: [Text], rules: Rules) -> List<Duplic
   prove every source in split_sources { is_well_split(source, siblings.present, siblings.stems) }
   plan = if rules.keeps_free_names {
     keeps = keeping.who_may_keep(split_sources, siblings.split_all(in_use), rules)
-    planning.with_kept_names(split_sources, keeps, old_names, siblings, rules)
+    planning.with_kept_names(split_sources, keeps, in_use, old_names, siblings, rules)
   } else {
     planning.with_markers(split_sources, old_names, siblings, rules)
   }

@@ -283,31 +283,33 @@ fn keepable(sources: [Text], place: [Text], rules: Rules) -> List<Int> {
   })
 }
 
-// Such a name only gets a marker if keeping it would have left another copy with a shorter base.
-fn check_given_up(base: Str, free: [Int], batch: [Duplicate], place: [Text], rules: Rules) {
-  var others = List<Text>()
-  for at, duplicate in batch {
-    if duplicate.target == duplicate.source { continue }
-    if free.has(at) and are_same(duplicate.source.base, base, rules) { continue }
-    others.push(duplicate.source.name())
+// Whether keeping all of those would leave another copy with a shorter base than one of them, or
+// make one a stranger's companion.
+fn breaks_a_rule(free: [Int], sources: [Text], place: [Text], rules: Rules) -> Bool {
+  others = List.filled_by(sources.size, at => at).filter(at => not free.has(at))
+  marked = plan_copies(others.map(at => sources[at]), place + sources, rules) catch _ {
+    return false
   }
 
-  in_use = place + batch.map(duplicate => duplicate.source.name())
-  expect plan_copies(others, in_use, rules).any(other => {
-    are_same(other.source.base, base, rules) and not are_same(other.target.base, base, rules)
-  })
+  kept = free.map(at => sources[at])
+  before = split_all(kept + place + others.map(at => sources[at]), rules)
+  after = split_all(kept + place + marked.map(other => other.target.name()), rules)
+  before[..kept.size].any(own => marked.any(other => {
+    are_same(other.source.base, own.base, rules)
+      and not are_same(other.target.base, own.base, rules)
+  }))
+    or after[..kept.size].any(own => {
+      after[kept.size..][..place.size].any(other => are_same(other.stem(), own.stem(), rules))
+    })
 }
 
 fn check_paste(batch: [Duplicate], place: [Text], rules: Rules) {
-  free = keepable(batch.map(duplicate => duplicate.source.name()), place, rules)
+  sources = batch.map(duplicate => duplicate.source.name())
+  free = keepable(sources, place, rules)
+  expect free.all(at => batch[at].is_kept()) != breaks_a_rule(free, sources, place, rules)
   for at, duplicate in batch {
     Duplicate { source, target } = duplicate
-    if target == source {
-      expect free.has(at)
-    } else if free.has(at) {
-      check_given_up(source.base, free, batch, place, rules)
-    }
-
+    if target == source { expect free.has(at) }
     expect fits(target.name(), rules)
     for other in batch[..at] {
       expect not are_same(other.target.name(), target.name(), rules)

@@ -8,6 +8,8 @@ import ./taken { Taken }
 
 pub data Duplicate { source: Parts, target: Parts }
 
+internal fn Duplicate.is_kept(self) -> Bool { @target == @source }
+
 // Gives every copy a marker. `old_names` has the names in use and the sources', and `siblings` is
 // made from them.
 pub fn with_markers(
@@ -46,11 +48,12 @@ pub fn with_markers(
 }
 
 // The sources that may keep their names do, and the others are a batch of their own. It has the
-// same old names, since the kept ones are in use for it. Where that batch has a base cut, a kept
-// name would no longer share it, so that source joins the batch and it's planned again.
+// same old names, since the kept ones are in use for it. If that batch's names make a kept one
+// break a rule, that source joins the batch and it's planned again.
 pub fn with_kept_names(
   sources: [Parts],
   may_keep: [Bool],
+  in_use: [Text],
   old_names: [Text],
   siblings: Siblings,
   rules: Rules,
@@ -60,25 +63,50 @@ pub fn with_kept_names(
     decreases keeps.count(is_kept => is_kept)
 
     marked = with_markers(others_of(sources, keeps), old_names, siblings, rules)
-    cut = cut_bases(marked, rules)
+    plan = merged(sources, keeps, marked)
+    if marked.is_empty() { return plan }
+    lost = bases_to_give_up(plan, in_use, rules)
     still_keeps = List.filled_by(sources.size, at => {
-      keeps[at] and not cut.has(rules.comparison.key(sources[at].base))
+      keeps[at] and not lost.has(rules.comparison.key(sources[at].base))
     })
 
-    if still_keeps == keeps { return merged(sources, keeps, marked) }
+    if still_keeps == keeps { return plan }
     keeps = still_keeps
   }
 }
 
-// Returns the keys of the sources' bases that their copies don't have.
-fn cut_bases(plan: [Duplicate], rules: Rules) -> Set<Text> {
-  var cut = Set<Text>()
+// Returns the keys of the bases with which no name can be kept. A kept name has its whole base, so
+// it wouldn't share one with a copy that's cut.
+fn bases_to_give_up(plan: [Duplicate], in_use: [Text], rules: Rules) -> Set<Text> {
+  var cut = Set<Text>(), kept = Set<Text>()
   for duplicate in plan {
     key = rules.comparison.key(duplicate.source.base)
-    if rules.comparison.key(duplicate.target.base) != key { cut.add(key) }
+    if duplicate.is_kept() {
+      kept.add(key)
+    } else if rules.comparison.key(duplicate.target.base) != key {
+      cut.add(key)
+    }
   }
 
-  cut
+  // Reading the names again is slow, so it waits for a plan that may be the last.
+  if kept.is_empty() or cut.has_any(kept) { return cut }
+  bases_that_join_strangers(plan, in_use, rules)
+}
+
+// New names are new evidence of where stems end. Once a copy is cut to "Film copy.mkv", a kept
+// "Film.de.srt" goes with a "Film.en.srt" that's in use. So this reads the place as it would be.
+fn bases_that_join_strangers(plan: [Duplicate], in_use: [Text], rules: Rules) -> Set<Text> {
+  after = Siblings(in_use + plan.map(duplicate => duplicate.target.name()), rules)
+  stems = Set.of(in_use.map(name => rules.comparison.key(after.split(name).stem())))
+  var bases = Set<Text>()
+  for duplicate in plan {
+    if duplicate.is_kept()
+        and stems.has(rules.comparison.key(after.split(duplicate.target.name()).stem())) {
+      bases.add(rules.comparison.key(duplicate.source.base))
+    }
+  }
+
+  bases
 }
 
 fn others_of(sources: [Parts], keeps: [Bool]) -> List<Parts> {

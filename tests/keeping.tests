@@ -143,6 +143,34 @@ test "a name that's given up for a cut stays so, even if the base then fits" {
     == ["Plan #2.c", "Plan #3.text"]
 }
 
+test "all the names whose bases are cut are given up at once" {
+  in_front = Rules {
+    ..rules,
+    pattern: languages.pattern(:portuguese, :phrase),
+    limit: :graphemes(15),
+  }
+
+  expect name_copies(["Café", "Café.c 2", "Café.c 2", "Café"], [], in_front)
+    == ["Cópia de Ca", "Cópia (3) de Ca", "Cópia (4) de Ca", "Cópia (2) de Ca"]
+}
+
+test "a name isn't kept where a new name in its batch would make it join a stranger" {
+  in_use: List<Text> = ["Film.en.srt", "Filmograp.mkv"]
+  sources: List<Text> = ["Film.de.srt", "Filmograp.mkv"]
+  expect name_copies(sources, in_use, at_most(14)) == ["Film.de.srt", "Filmo copy.mkv"]
+  expect name_copies(sources, in_use, at_most(13)) == ["Film copy.srt", "Fi copy 2.mkv"]
+
+  stem = "Budget 2024 .env Copy of"
+  short = Rules { ..tagged, limit: :bytes(33) }
+  expect name_copies(["{stem}.en.srt", "{stem}_files"], ["{stem}.en.srt"], short)
+    == ["{stem} copy.srt", "{stem}_fil copy"]
+
+  // Here the new marker makes the "(2)" look like one, and so the tag comes off.
+  in_front = Rules { ..tagged, pattern: languages.pattern(:portuguese, :phrase) }
+  expect name_copies(["(2).c.xmp", "(2)_files"], ["(2)_files"], in_front)
+    == ["Cópia de (2).c.xmp", "Cópia de (2)_files"]
+}
+
 test "a marker in front doesn't join a stranger by dotted words" {
   in_front = Rules { ..off, pattern: languages.pattern(:english, :phrase) }
   expect name_copy("Film.en (1).srt", ["Copy of Film.mkv"], in_front) == "Copy (2) of Film.en.srt"
