@@ -34,8 +34,9 @@ pub fn name_copy(source: Str, in_use: [Text], rules: Rules) -> Text fails Cannot
   }
 
   claim if plan_copies([source], in_use, rules) fails refusal { fails refusal }
-  claim if succeeds {
-    rules.limit.allows(result) and not rules.comparison.equates(result, source)
+  claim if succeeds { rules.limit.allows(result) }
+  claim if succeeds and rules.comparison.equates(result, source) {
+    rules.keeps_free_names and result == source
   }
 
   claim if succeeds {
@@ -65,8 +66,16 @@ pub fn name_copies(sources: [Text], in_use: [Text], rules: Rules) -> List<Text> 
   // No name is in use, or is given twice.
   claim if succeeds {
     every at, name in result {
-      (every other in in_use + sources { not rules.comparison.equates(name, other) })
+      (every other in in_use { not rules.comparison.equates(name, other) })
         and every before in 0..at { not rules.comparison.equates(name, result[before]) }
+    }
+  }
+
+  // A source's name only goes to that source, if it's kept, and then character for character.
+  claim if succeeds {
+    every at, name in result {
+      (rules.keeps_free_names and name == sources[at])
+        or every other in sources { not rules.comparison.equates(name, other) }
     }
   }
 
@@ -89,19 +98,58 @@ pub fn plan_copies(sources: [Text], in_use: [Text], rules: Rules) -> List<Duplic
     every duplicate in result { is_well_split(duplicate.source, stems.of_all(names), stems) }
   }
 
-  // Each new name fits, and is a base with one whole marker of the pattern, and then its source's
-  // tags and extension. The marker's number isn't below the pattern's first.
+  // A kept name has its source's parts. There's none with the setting off, or where every source's
+  // name is in use.
   claim if succeeds {
-    every duplicate in result {
-      naming.follows_rules(duplicate.source, duplicate.target, rules)
+    every at, duplicate in result {
+      if duplicate.is_kept() {
+        rules.keeps_free_names
+          and every name in in_use { not rules.comparison.equates(name, sources[at]) }
+      }
     }
   }
 
-  // No name is in use, or is given twice.
+  // Only the first source with a name keeps it, and only if no name in use has its stem.
+  claim if succeeds {
+    every at, duplicate in result {
+      every before in 0..at {
+        not (duplicate.is_kept() and rules.comparison.equates(sources[before], sources[at]))
+      }
+    }
+  }
+
+  claim if succeeds and Siblings(in_use + sources, rules).split_all(in_use) returns residents {
+    every duplicate in result {
+      every other in residents {
+        not (duplicate.is_kept()
+          and rules.comparison.equates(other.stem(), duplicate.target.stem()))
+      }
+    }
+  }
+
+  // With the setting on, if every source may keep its name, they all do.
+  claim if succeeds and rules.keeps_free_names {
+    siblings = Siblings(in_use + sources, rules)
+    keeping.who_may_keep(siblings.split_all(sources), in_use, siblings, rules).has(false)
+      or every duplicate in result { duplicate.is_kept() }
+  }
+
+  // Each name fits. One that isn't kept is a base with one whole marker of the pattern, and then
+  // its source's tags and extension. The marker's number isn't below the pattern's first.
+  claim if succeeds {
+    every duplicate in result {
+      rules.limit.allows(duplicate.target.name())
+        and (duplicate.is_kept() or naming.follows_rules(duplicate.source, duplicate.target, rules))
+    }
+  }
+
+  // No name is in use, or is given twice. Only a kept one is a source's.
   claim if succeeds {
     every at, duplicate in result {
       name = duplicate.target.name()
-      (every other in in_use + sources { not rules.comparison.equates(name, other) })
+      (every other in in_use { not rules.comparison.equates(name, other) })
+        and (duplicate.is_kept()
+          or every other in sources { not rules.comparison.equates(name, other) })
         and every before in 0..at {
           not rules.comparison.equates(name, result[before].target.name())
         }
@@ -110,8 +158,9 @@ pub fn plan_copies(sources: [Text], in_use: [Text], rules: Rules) -> List<Duplic
 
   // A new base is the start of the old one, as some source in the batch spells it.
   claim if succeeds {
-    originals = result.map(duplicate => duplicate.source)
-    every duplicate in result {
+    marked = planning.marked_of(result)
+    originals = marked.map(duplicate => duplicate.source)
+    every duplicate in marked {
       naming.starts_a_base(duplicate.target.base, duplicate.source, originals, rules)
     }
   }
@@ -120,23 +169,51 @@ pub fn plan_copies(sources: [Text], in_use: [Text], rules: Rules) -> List<Duplic
   // number in brackets.
   claim if succeeds {
     recognizer = Recognizer(rules.patterns())
-    every duplicate in result { not recognizer.has_certain_marker(duplicate.target.base) }
+    every duplicate in planning.marked_of(result) {
+      not recognizer.has_certain_marker(duplicate.target.base)
+    }
   }
 
-  // Sources that share a base have copies that share one.
+  // Sources that share a base have copies that share one. Only a kept name may spell it its own
+  // way.
   claim if succeeds {
-    every a in result {
-      every b in result {
+    every a in planning.marked_of(result) {
+      every b in planning.marked_of(result) {
         if rules.comparison.equates(a.source.base, b.source.base) { a.target.base == b.target.base }
       }
     }
   }
 
-  // Companions get one marker too, and so one number.
   claim if succeeds {
-    originals = result.map(duplicate => duplicate.source)
-    every a, first in result {
-      every b, second in result {
+    every kept in result {
+      every other in result {
+        if kept.is_kept() and rules.comparison.equates(kept.source.base, other.source.base) {
+          rules.comparison.equates(other.target.base, kept.target.base)
+        }
+      }
+    }
+  }
+
+  // If a name is kept, so is each of its companions', where that's first listed.
+  claim if succeeds {
+    every kept in result {
+      every at, other in result {
+        if kept.is_kept()
+            and rules.comparison.equates(kept.source.base, other.source.base)
+            and rules.comparison.equates(kept.source.stem(), other.source.stem())
+            and not other.is_kept() {
+          any before in 0..at { rules.comparison.equates(sources[before], sources[at]) }
+        }
+      }
+    }
+  }
+
+  // The others are a batch of their own, where companions get one marker, and so one number.
+  claim if succeeds {
+    marked = planning.marked_of(result)
+    originals = marked.map(duplicate => duplicate.source)
+    every a, first in marked {
+      every b, second in marked {
         if naming.are_companions(originals, a, b, rules) {
           first.target.marker == second.target.marker
         }
@@ -144,26 +221,25 @@ pub fn plan_copies(sources: [Text], in_use: [Text], rules: Rules) -> List<Duplic
     }
   }
 
-  // No copy has the stem of a name in use, and so none becomes a stranger's companion.
+  // None of them has the stem of a name in use or a source, and so none becomes a stranger's
+  // companion.
   claim if succeeds {
     stems = Stems(in_use + sources, rules)
-    every duplicate in result {
-      every stem in stems.of_all(in_use + sources) + stems.reserved {
-        not rules.comparison.equates(duplicate.target.stem(), stem)
-      }
-    }
+    all_stems = stems.of_all(in_use + sources) + stems.reserved
+    planning.have_new_stems(planning.marked_of(result), all_stems, rules)
   }
 
-  // A copy has its whole base and the lowest number that no old or new name has taken, unless that
+  // Each has its whole base and the lowest number that no old or new name has taken, unless that
   // base leaves no room.
   claim if succeeds {
     names = in_use + sources
     stems = Stems(names, rules)
-    originals = result.map(duplicate => duplicate.source)
-    copies = result.map(duplicate => duplicate.target)
+    marked = planning.marked_of(result)
+    originals = marked.map(duplicate => duplicate.source)
+    copies = marked.map(duplicate => duplicate.target)
     any used: Taken {
       naming.has_only(used, names, stems.of_all(names) + stems.reserved, copies, rules)
-        and every duplicate in result {
+        and every duplicate in marked {
           family = naming.family_of(rules.comparison.key(duplicate.source.base), originals, rules)
           naming.is_best(duplicate.target, family, used, rules)
         }
@@ -186,11 +262,46 @@ pub fn plan_copies(sources: [Text], in_use: [Text], rules: Rules) -> List<Duplic
   split_sources = siblings.split_all(sources)
   prove every at, source in split_sources { source.name() == sources[at] }
   prove every source in split_sources { is_well_split(source, siblings.present, siblings.stems) }
-  plan = if rules.keeps_free_names {
-    keeps = keeping.who_may_keep(split_sources, siblings.split_all(in_use), rules)
-    planning.with_kept_names(split_sources, keeps, in_use, old_names, siblings, rules)
-  } else {
-    planning.with_markers(split_sources, old_names, siblings, rules)
+  if not rules.keeps_free_names {
+    plan = planning.with_markers(split_sources, old_names, siblings, rules)
+    prove planning.marked_of(plan) == plan
+    prove planning.marked_of(plan).map(duplicate => duplicate.source) == split_sources
+    spec old_stems = Stems(in_use + sources, rules)
+    proof keeps_splits(plan, split_sources, siblings, old_stems.of_all(in_use + sources), old_stems)
+    return plan
+  }
+
+  may_keep = keeping.who_may_keep(split_sources, in_use, siblings, rules)
+  prove every a, first in split_sources {
+    every at, second in split_sources {
+      if may_keep[a]
+          and not may_keep[at]
+          and rules.comparison.equates(first.stem(), second.stem()) {
+        any before in 0..at { rules.comparison.equates(sources[before], sources[at]) }
+      }
+    }
+  }
+
+  plan = planning.with_kept_names(split_sources, may_keep, in_use, old_names, siblings, rules)
+  prove every at, duplicate in plan { duplicate.source.name() == sources[at] }
+  prove every at, duplicate in plan {
+    if duplicate.is_kept() {
+      duplicate.target.name() == sources[at]
+        and (every other in in_use { not rules.comparison.equates(sources[at], other) })
+        and every before in 0..at { not rules.comparison.equates(sources[at], sources[before]) }
+    }
+  }
+
+  prove every duplicate in plan {
+    every other in in_use + sources {
+      duplicate.is_kept() or not rules.comparison.equates(duplicate.target.name(), other)
+    }
+  }
+
+  prove every at, duplicate in plan {
+    every before in 0..at {
+      not rules.comparison.equates(duplicate.target.name(), plan[before].target.name())
+    }
   }
 
   spec old_stems = Stems(in_use + sources, rules)
