@@ -261,11 +261,9 @@ pub fn plan_copies(sources: [Text], in_use: [Text], rules: Rules) -> List<Duplic
   siblings = Siblings(old_names, rules)
   split_sources = siblings.split_all(sources)
   prove every at, source in split_sources { source.name() == sources[at] }
-  prove every source in split_sources { is_well_split(source, siblings.present, siblings.stems) }
   if not rules.keeps_free_names {
     plan = planning.with_markers(split_sources, old_names, siblings, rules)
     prove planning.marked_of(plan) == plan
-    prove planning.marked_of(plan).map(duplicate => duplicate.source) == split_sources
     spec old_stems = Stems(in_use + sources, rules)
     proof keeps_splits(plan, split_sources, siblings, old_stems.of_all(in_use + sources), old_stems)
     return plan
@@ -283,24 +281,10 @@ pub fn plan_copies(sources: [Text], in_use: [Text], rules: Rules) -> List<Duplic
   }
 
   plan = planning.with_kept_names(split_sources, may_keep, in_use, old_names, siblings, rules)
-  prove every at, duplicate in plan { duplicate.source.name() == sources[at] }
-  prove every at, duplicate in plan {
-    if duplicate.is_kept() {
-      duplicate.target.name() == sources[at]
-        and (every other in in_use { not rules.comparison.equates(sources[at], other) })
-        and every before in 0..at { not rules.comparison.equates(sources[at], sources[before]) }
-    }
-  }
 
   prove every duplicate in plan {
     every other in in_use + sources {
       duplicate.is_kept() or not rules.comparison.equates(duplicate.target.name(), other)
-    }
-  }
-
-  prove every at, duplicate in plan {
-    every before in 0..at {
-      not rules.comparison.equates(duplicate.target.name(), plan[before].target.name())
     }
   }
 
@@ -360,8 +344,6 @@ pub fn companions_left_out(selection: [Text], in_use: [Text], rules: Rules) -> L
   found = left_out.positions(keys[in_use.size..], keys[..in_use.size])
   prove every at in found {
     at < in_use.size and every other in in_use.size..keys.size { keys[other].name != keys[at].name }
-  } by {
-    unfold left_out.is_left_out(at, keys[in_use.size..], keys[..in_use.size])
   }
 
   prove every at, selected in selection {

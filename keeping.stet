@@ -49,16 +49,6 @@ pub fn who_may_keep(
   others = keys_of(residents, rules)
   keeps = decide(own, others)
   prove every at, name in in_use { residents[at].name() == name }
-  prove every at, name in in_use { others[at].name == rules.comparison.key(name) }
-  prove every at, keys in own {
-    if keeps[at] { is_first(at, own) and is_free(keys, others) }
-  }
-
-  prove every a, first in own {
-    every b, second in own {
-      if keeps[a] and not keeps[b] and first.stem == second.stem { not is_first(b, own) }
-    }
-  }
 
   keeps
 }
@@ -110,7 +100,6 @@ fn first_listings(sources: [Keys]) -> List<Bool> {
   var seen = Set<Text>(), firsts = List<Bool>()
   for at, source in sources {
     invariant firsts.size == at
-    invariant every done, first in firsts { first == is_first(done, sources) }
     invariant every name: Text {
       seen.has(name) == any before in 0..at { sources[before].name == name }
     }

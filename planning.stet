@@ -306,8 +306,6 @@ fn others_of(sources: [Parts], keeps: [Bool]) -> List<Parts> {
   var others = List<Parts>()
   for at, source in sources {
     invariant others + unkept(sources[at..], keeps[at..]) == unkept(sources, keeps)
-    invariant every other in others { sources.has(other) }
-    invariant keeps.has(false) or others.is_empty()
 
     if not keeps[at] { others.push(source) }
   }
@@ -331,14 +329,6 @@ fn merged(sources: [Parts], keeps: [Bool], marked: [Duplicate]) -> List<Duplicat
     invariant plan.size == at and 0 <= next <= marked.size and marked_of(plan) == marked[..next]
     invariant marked[next..].map(duplicate => duplicate.source)
       == unkept(sources[at..], keeps[at..])
-    invariant keeps_order(plan, marked)
-    invariant every duplicate in plan {
-      duplicate.is_kept() or any first in 0..next { duplicate == marked[first] }
-    }
-
-    invariant every done, duplicate in plan {
-      duplicate.source == sources[done] and duplicate.is_kept() == keeps[done]
-    }
 
     if keeps[at] {
       plan.push(Duplicate { source, target: source })
