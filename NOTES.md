@@ -34,6 +34,7 @@ Reading a name:
 - A bare number after what looks like an extension can come off if a file has that whole name as its stem, so that "john.smith 2" and "john.smith 2.zip" get matching copies.
 - A name with a marker after its extension is the stem of any name that adds an extension to it. So "IMG.jpg (1).xmp" has the base "IMG" beside "IMG.jpg (1)", and "IMG.jpg" without it.
 - A name is read afresh in each call, so new siblings can change how it's read. A copy isn't always read back as it was made, either: "Plan - copy" made from "Plan -" is a copy of "Plan", and "Copy of Film.en.srt" with no "Film" beside it has the base "Film.en".
+- The sources are evidence even where they aren't in the place. So rule 8 can fail once they're gone: at 11 characters with numbers in brackets, "Plan v1.2" gives "Plan v1 (1)", and without that source, "Plan v1.2_files (1)" is read as its companion.
 - Markers are only looked for at the ends of a stem. One in the middle of a base stays.
 - A caller's pattern with any closing bracket counts as a number in brackets, so under "<n>) <base>", "1) Intro" is a copy.
 

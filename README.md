@@ -37,7 +37,7 @@ A marker after an extension is read as if it stood before it, so "Report.pdf (1)
 
 The first three fail with `CannotName` if a source's name is empty, if the limit leaves no room for a base, or if your own comparison can't tell the new names apart. Then the whole batch fails.
 
-The package keeps nothing between calls and touches no files. Add the new names to `in_use` before the next call, and if others may write to the same place, create each copy in a way that fails if its name exists. Each call reads all of `in_use`, so prefer one batch to many calls: 100,000 files take about two seconds, or up to about five with tags or if all have to be shortened. The exception is thousands of names that are cut to one base but differ in its case, where twice as many take four times as long. One name's cost can grow with the square of its length, so refuse untrusted names that are many kilobytes long.
+The package keeps nothing between calls and touches no files. Add the new names to `in_use` before the next call, and if others may write to the same place, create each copy in a way that fails if its name exists. Each call reads all of `in_use`, so prefer one batch to many calls: 100,000 files take about two seconds, or up to about five with tags or if all have to be shortened. A batch that keeps some names and marks others reads the place twice, and takes up to about seven. The exception is thousands of names that are cut to one base but differ in its case, where twice as many take four times as long. One name's cost can grow with the square of its length, so refuse untrusted names that are many kilobytes long.
 
 ## Rules
 | Field | What it says |
@@ -49,6 +49,7 @@ The package keeps nothing between calls and touches no files. Add the new names 
 | `has_extensions` | True by default. Turn it off for things that aren't files. |
 | `special_extensions` | Extensions that are more than a dot and a word, such as ".tar.gz". |
 | `tags` | What may stand between a stem and its extension. There are none by default. |
+| `keeps_free_names` | False by default. Turn it on to paste into another place, where a free name needs no marker. |
 
 | Pattern | The first two copies of "Plan" |
 |-|-|
@@ -62,6 +63,23 @@ The package keeps nothing between calls and touches no files. Add the new names 
 | `Pattern.numbered("<base>_v<n>")` | Plan_v2, Plan_v3 |
 
 `Pattern` is in `my/copynames/patterns`. The languages are English, German, Dutch, Swedish, French, Spanish, Italian, Portuguese, Russian, Japanese, Chinese and Korean.
+
+## Pasting into another place
+With `keeps_free_names`, `in_use` is just the place that you paste into, and a source's own name counts only if you list it.
+
+```stet
+pasting = Rules { ..rules, keeps_free_names: true }
+
+// Plan copy.txt, Memo.txt
+Console.print(copynames.name_copies(["Plan.txt", "Memo.txt"], ["Plan.txt"], pasting).join(", "))
+```
+
+A source keeps a name that isn't in use, spelled as it was, with any old markers. Of sources with equal names, only the first does. In a plan, its `target` equals its `source`. The other sources are named as a batch of their own, with the kept names in use too. Splitting and `companions_left_out` don't depend on the setting.
+
+A free name still gets a marker where keeping it would break another rule:
+- It's longer than the limit.
+- It would be the companion of a name in use. Beside "Film.mkv", "Film.srt" gives "Film copy.srt".
+- A companion in the batch can't keep its name, or another copy with its base has to be cut. Then they all get markers, so that they still match.
 
 ## Tags
 A tag ties a file to a shorter stem, as "-poster" does in "Film-poster.jpg". A copy has its marker before its tags, so "page.html" and "page_files" give "page copy.html" and "page copy_files".
@@ -92,14 +110,23 @@ NOTES.md has the finer rules.
 
 ## What's proved
 For any names and rules, if a batch is named, whether by `name_copy`, `name_copies` or `plan_copies`:
-- No new name equals one in use, a source or another new name, under your comparison. The search avoids them, and this rule is also checked on every call.
-- No new name exceeds the limit.
+- No new name equals one in use or another new name, under your comparison, and only a kept one equals a source's. For names with a new marker, the search avoids them, and this rule is also checked on every call.
+- No new name exceeds the limit, even a kept one.
+- Sources that share a base get copies that share one. Only a kept name may spell it differently.
+
+Of kept names:
+- A kept name is its source's, character for character, and has its parts.
+- None is kept with the setting off, if it's in use, or if an earlier source has it.
+- None has the stem of a name in use, as those are read beside the sources.
+- If a name is kept, so is that of each source with its base and stem, where that's first listed.
+- If a batch is named with the setting on, and its names all differ, fit the limit, and have neither the name nor the stem of one in use, they're all kept.
+
+Of the other copies, taken as a batch of their own, which with the setting off is all of them:
 - Each new name is a base that isn't empty, one whole marker of your pattern, and then its source's whole tags and extension, which end it. That base is the start of the source's base, as the source or one with an equal base spells it. The marker's number isn't below the pattern's first.
 - Markers don't stack: at the ends of the new base there's no marker that the package is certain of, which is one with a word or brackets and no number from 1000 up.
 - The base is whole, and the number is the lowest whose stem and names no old or new name has taken. An old name also takes a stem that would make the copy its companion, such as one that it has a tag after. The one exception is when the whole base would make a name too long, with a number that the items with that base need. Short of that, a copy gets 2025 only after every lower number, whatever its source's was.
-- Sources that share a base get copies that share one.
 - Companions get one marker, and so one number. They're the sources with an equal base and stem that have been listed equally often before, wherever their markers stand.
-- No copy is given the stem of a name in use, or another that such a name was found to take. So if it's read back as it was made, it isn't a companion of one.
+- No copy is given the stem of a name in use or a source, or another that such a name was found to take. So if it's read back as it was made, it isn't a companion of one.
 
 Of every split, including a source's:
 - The parts spell the name, with nothing lost or added where markers stand among its tags and extension. Only an empty name has an empty base.
@@ -120,7 +147,9 @@ The proofs are about the markers, numbers, tags and extensions that are found in
 - That a file and its companions are found to have one stem, and that copies in one batch that aren't companions get different stems.
 - Which stems an old name takes besides its own, and so that no copy is read as its companion in a later call.
 - That adding what was left out doesn't change how any name is read, so that each gets a selected name's marker and none is left out any more.
+- That a batch which marks some names keeps the rest where it can, and that the others get exactly the names that they would with the setting off.
+- That a kept name isn't a stranger's companion once the batch's new names are there too.
 - Which tags are refused.
 - That a batch is only refused when it lacks room or names look alike, and that no call panics.
 
-Besides examples, the tests run random histories of copying. They run with and without tags. Those in tests/model.tests compare every new name, and what's left out, with a plain model's, which knows how each name was built and never reads one. Those in copynames.tests use more ambiguous names, and check the rules. tests/series.tests and tests/companions.tests judge copies of numbered series and of dotted names by their text alone, and tests/years.tests tries large numbers in every ready-made pattern that has a word.
+Besides examples, the tests run random histories of copying. They run with and without tags, and paste from one place into another too. Those in tests/model.tests compare every new name, and what's left out, with a plain model's, which knows how each name was built and never reads one. Those in copynames.tests use more ambiguous names, and check the rules. tests/series.tests and tests/companions.tests judge copies of numbered series and of dotted names by their text alone, and tests/years.tests tries large numbers in every ready-made pattern that has a word.
