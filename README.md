@@ -109,6 +109,8 @@ A title with a bare 1 beside it, as in "Week 1", is a series. Only "Week" itself
 NOTES.md has the finer rules.
 
 ## What's proved
+Bases, markers and stems here are those that a call finds or makes. New names are evidence too, so a later call may read a copy, or an old name, differently.
+
 For any names and rules, if a batch is named, whether by `name_copy`, `name_copies` or `plan_copies`:
 - No new name equals one in use or another new name, under your comparison, and only a kept one equals a source's. For names with a new marker, the search avoids them, and this rule is also checked on every call.
 - No new name exceeds the limit, even a kept one.
@@ -123,26 +125,28 @@ Of kept names:
 
 Of the other copies, taken as a batch of their own, which with the setting off is all of them:
 - Each new name is a base that isn't empty, one whole marker of your pattern, and then its source's whole tags and extension, which end it. That base is the start of the source's base, as the source or one with an equal base spells it. The marker's number isn't below the pattern's first.
-- Markers don't stack: at the ends of the new base there's no marker that the package is certain of, which is one with a word or brackets and no number from 1000 up.
-- The base is whole, and the number is the lowest whose stem and names no old or new name has taken. An old name also takes a stem that would make the copy its companion, such as one that it has a tag after. The one exception is when the whole base would make a name too long, with a number that the items with that base need. Short of that, a copy gets 2025 only after every lower number, whatever its source's was.
+- Certain markers don't stack: the new base doesn't begin or end with one. A marker is certain if it has a word or brackets, and no number from 1000 up. This doesn't cover a bare number, or a marker that's taken for the middle of the base.
+- If there's room, the base is whole and the number is the lowest that no old or new name has taken. So a copy gets 2025 only after every lower number, whatever its source's was. Room here means enough for each source with that base to get a number of its own, although companions share one.
 - Companions get one marker, and so one number. They're the sources with an equal base and stem that have been listed equally often before, wherever their markers stand.
-- No copy is given the stem of a name in use or a source, or another that such a name was found to take. So if it's read back as it was made, it isn't a companion of one.
+- No copy is given a stem that a name in use or a source has taken. A name takes its own stem, and any other that was found to make a copy its companion, such as one that it has a tag after.
 
 Of every split, including a source's:
 - The parts spell the name, with nothing lost or added where markers stand among its tags and extension. Only an empty name has an empty base.
-- No bare number is certain to be a marker, and nor is any from 1000 up, even with a word. One that isn't certain comes off only if the names really have its original and more than half of the numbers up to it. Otherwise it stays in the base, as in "Budget 2024". That goes for one after a tag or an extension too, as in "Mr.Robot (2015)". If there's a limit, one in your pattern may come off without an original on its base, but the numbers still have to be there, on one base or starts of it.
-- A bare number in a series comes off only if the title itself is there.
-- Where there's such an original on its own base, and such a run, the number does come off, unless it follows an extension.
+- A bare number, or any from 1000 up, comes off only at the end of a run. Otherwise it stays in the base, as in "Budget 2024" and "Mr.Robot (2015)". A run is the original, or a copy of it with a certain marker, and more than half of the numbers up to this one. The original and the name itself count as two of those, so "Rocky" alone is enough for "Rocky 2" or "Rocky 3".
+- If there's a limit, a number in your pattern may come off without an original. The numbers still have to be there, on one base or on starts of it.
+- In a series, a bare number comes off only if the title itself is there. It takes a bare 1 to show a series, and "01" isn't one.
+- Apart from that, a number at the end of a run does come off, unless it follows an extension.
 
 Of `companions_left_out`, with the names split as they would be for the batch:
 - It returns, in their order, just those names in use that have a selected name's base and stem, and aren't the same as a selected name or an earlier such one. Two are the same if they're equal, or differ only in where their markers stand.
 
-Every call ends, provided that your own comparison does. A refusal names one of the sources, blames an empty name exactly when there is one, and never blames the room if there's no limit.
+Every call ends, provided that your own comparison does, but its time and memory aren't proved. A refusal names one of the sources, blames an empty name exactly when there is one, and never blames the room if there's no limit.
 
 ### Where the proofs stop
 The proofs are about the markers, numbers, tags and extensions that are found in a name, which includes which tags come off, a marker after a tag or an extension, and the 1 that shows a series. **Finding them is only tested.** So is what each limit counts, what each comparison overlooks, and the text of each pattern's markers. These are only tested too:
 - Where a base that has to be cut is cut, that the cut leaves no bare number, tag or false extension at its end, that the copy's number doesn't take the place of the name's own or pass for one in a series, and that its number is then the lowest that's free.
 - That a name which stands in for a shortened copy's original is really there and would be cut so, and that unrelated names change nothing.
+- That companions keep their whole base whenever the one number that they share fits.
 - That a shortened copy with a bare or large number is known as a copy, and that a new name is read back as it was made. NOTES.md has cases where it isn't.
 - That a file and its companions are found to have one stem, and that copies in one batch that aren't companions get different stems.
 - Which stems an old name takes besides its own, and so that no copy is read as its companion in a later call.
@@ -151,5 +155,7 @@ The proofs are about the markers, numbers, tags and extensions that are found in
 - That a kept name isn't a stranger's companion once the batch's new names are there too.
 - Which tags are refused.
 - That a batch is only refused when it lacks room or names look alike, and that no call panics.
+
+REVIEWS.md has cases where what's only tested fails: a copy gets two markers, or becomes the companion of another name.
 
 Besides examples, the tests run random histories of copying. They run with and without tags, and paste from one place into another too. Those in tests/model.tests compare every new name, and what's left out, with a plain model's, which knows how each name was built and never reads one. Those in copynames.tests use more ambiguous names, and check the rules. tests/series.tests and tests/companions.tests judge copies of numbered series and of dotted names by their text alone, and tests/years.tests tries large numbers in every ready-made pattern that has a word.
