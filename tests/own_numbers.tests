@@ -1,6 +1,7 @@
 // A pattern is only accepted if its copies show whose number is whose.
 
-import copynames { Rules, name_copy }
+import copynames { Rules, name_copies, name_copy }
+import unicode
 
 import ../patterns { BadTemplate, Pattern }
 
@@ -30,4 +31,49 @@ test "a number with a word or brackets of its own, or on every copy, is told fro
     Pattern("Copy of <base> 1", "Copy of <base> <n>"),
   )
   expect name_copy("Copy of Week 5 1.txt", in_use, under(on_every_copy)) == "Copy of Week 5 2.txt"
+}
+
+// Returns `first` with `added` at each place in turn, other than inside "<base>".
+fn with_addition(first: Str, added: Str) -> List<Text> {
+  chars = first.replace("<base>", "*").char_list().map(c => "{c}")
+  List.filled_by(chars.size + 1, at => {
+    (chars[..at].join("") + added + chars[at..].join("")).replace("*", "<base>")
+  })
+}
+
+fn spelled(base: Str, number: Int, pattern: Pattern) -> Text {
+  marker = pattern.marker(number)
+  marker.before + base + marker.after
+}
+
+test "under any pattern that's accepted, a copy of a copy keeps its name's own number" {
+  first =
+    each("Cópia de <base>", "<base> - dup", "<base> (dup)", "[<base>]", "<base>~", "<base>の写")
+  added = each(" <n>", "<n> ", "_<n>", "<n>-", " - <n>", " #<n>", " -<n>-", " (<n>)", " no. <n>")
+  is_bare = added is not " (<n>)" | " no. <n>"
+  names: List<Text> = ["Week 5"]
+    + if is_bare {
+      ["Week" + added.replace("<n>", "5"), added.replace("<n>", "5") + "Week"]
+    } else {
+      []
+    }
+
+  for plain in with_addition(first, added) {
+    // None of these differences tells one marker from another.
+    respelled = unicode.nfd(plain).replace("dup", "DUP").replace(" ", "\u{a0}").replace("-", "–")
+    for numbered in [plain, respelled] {
+      pattern = Pattern(first, numbered) catch e {
+        is_next_to_base =
+          ["<base>" + added, added + "<base>"].any(both => first.replace("<base>", both) == plain)
+        expect e.template == numbered
+        expect e.fault == :number_runs_into or (is_bare and is_next_to_base)
+        continue
+      }
+
+      expect not names.any(name => spelled(name, 1, pattern) == spelled("Week", 5, pattern))
+      rules = Rules { ..under(pattern), recognized: [] }
+      copies = name_copies(names, [], rules)
+      expect name_copies(copies, names, rules).all(name => name.contains("5"))
+    }
+  }
 }
