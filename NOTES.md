@@ -18,6 +18,7 @@ With `keeps_free_names`, a source was to keep any name that isn't in use. On thr
 9. If I add the left-out companions to my batch, each gets the base and marker of a selected name's copy, and none is left out any more.
 10. A name that's kept is its source's, character for character, with whatever old markers it has.
 11. Where every source's name is in use, `keeps_free_names` changes no answer.
+12. No pattern that's accepted spells the first copy of "Week 5" like a numbered copy of "Week".
 
 ## Other rules
 Reading a name:
@@ -58,6 +59,7 @@ Naming a copy:
 - If new names get bare numbers, no base is cut to the title of a series, whatever sets that series' numbers off, and even if the title itself is there.
 - When a longer number forces a shorter base, the numbers go on and don't start over. No number is skipped to save room, so a copy is refused if its marker leaves none, even where another number's would.
 - A template whose number touches the base or another digit is refused, since "Budget 20242" couldn't be read back.
+- A numbered template that's the first one with a bare number next to the base is refused, even if they also differ in case, in their kinds of dash or space, or in how accents are stored. A number is bare unless what's added has a letter or a closing bracket, so "#<n>" is.
 - A first copy's template that's the numbered one with 1 or 2 filled in just says where the numbers start. One with another number filled in, or with digits and no word, is refused.
 
 Keeping free names:

@@ -64,6 +64,8 @@ The package keeps nothing between calls and touches no files. Add the new names 
 
 `Pattern` is in `my/copynames/patterns`. The languages are English, German, Dutch, Swedish, French, Spanish, Italian, Portuguese, Russian, Japanese, Chinese and Korean.
 
+Declaring a pattern fails with `BadTemplate`, which gives the reason. One is that the numbered form only adds a bare number next to the base, as "Copy of <base> <n>" does to "Copy of <base>", since "Copy of Week 5" could then be a copy of "Week 5" or of "Week". Give the number brackets or a word of its own, or number every copy.
+
 ## Pasting into another place
 With `keeps_free_names`, `in_use` is just the place that you paste into, and a source's own name counts only if you list it.
 

@@ -322,3 +322,16 @@ fn kind_of(tokens: [Token]) -> Kind {
   has_bracket = tokens.any(token => token is :char(c) and unicode.category(c) is :close_punctuation)
   if has_bracket { :bracketed } else { :bare }
 }
+
+// Whether `numbered` is `first` with a bare number and its separator next to the base. They're
+// compared as they're matched, so another case or kind of dash makes no difference.
+pub fn only_adds_bare_number(first: Template, numbered: Template) -> Bool {
+  short = form_of(first, false, unicode.nfd)
+  long = form_of(numbered, false, unicode.nfd)
+  (long.before == short.before and adds_bare_number(short.after, long.after))
+    or (long.after == short.after and adds_bare_number(short.before, long.before))
+}
+
+fn adds_bare_number(short: [Token], long: [Token]) -> Bool {
+  long.first_items(short.size) == short and kind_of(long[short.size..]) is :bare
+}

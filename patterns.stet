@@ -4,6 +4,8 @@ pub module
 
 import unicode
 
+import ./markers
+
 const base_slot = "<base>"
 const number_slot = "<n>"
 
@@ -26,6 +28,7 @@ pub table Fault    | advice: Str {
   number_in_first  | "is for the first copy, so it can't have <n>, or a number that passes for it"
   no_marker        | "adds nothing to the base"
   number_runs_into | "needs something other than a digit between <n> and what's beside it"
+  ambiguous_number | "only adds a bare number next to the base, so that could be the name's own"
 }
 
 BadTemplate is Shown {
@@ -45,15 +48,23 @@ pub fn Pattern.new(first: Str, numbered: Str) -> Pattern fails BadTemplate {
     fail BadTemplate { template: first, fault: :number_in_first }
   }
 
-  pattern = Pattern { first: parse(first), numbered: parse_numbered(numbered), first_number: 1 }
+  for_first = parse(first)
+  for_others = parse_numbered(numbered)
   match digits_filled_in(first, numbered) {
-    some("1") => Pattern.numbered(numbered, 1)
-    some("2") => Pattern.numbered(numbered, 2)
+    some("1") => return Pattern.numbered(numbered, 1)
+    some("2") => return Pattern.numbered(numbered, 2)
 
     // A later copy could get the same marker, or a bare number would pass for a label.
-    none if not is_only_a_number(first) => pattern
+    none if not is_only_a_number(first) => {}
     else => fail BadTemplate { template: first, fault: :number_in_first }
   }
+
+  // "Copy of Week 5" could be the first copy of "Week 5", or the fifth of "Week".
+  if markers.only_adds_bare_number(for_first, for_others) {
+    fail BadTemplate { template: numbered, fault: :ambiguous_number }
+  }
+
+  Pattern { first: for_first, numbered: for_others, first_number: 1 }
 }
 
 // Returns the digits that `first` has where `numbered` has <n>, if they differ in nothing else.

@@ -17,7 +17,7 @@ test "a numbered form that only adds a bare number next to the base is refused" 
     ("<base> copy", "<base> <n> copy"),
   )
 
-  expect Pattern(first, numbered) fails BadTemplate { template: numbered, .. }
+  expect Pattern(first, numbered) fails BadTemplate { template: numbered, fault: :ambiguous_number }
 }
 
 test "a number with a word or brackets of its own, or on every copy, is told from the name's" {
@@ -41,6 +41,12 @@ fn with_addition(first: Str, added: Str) -> List<Text> {
   })
 }
 
+fn adds_next_to_base(first: Str, numbered: Str) -> Bool {
+  [before, after] = first.split_text("<base>") else panic("there's one base")
+  (numbered.starts_with(before + "<base>") and numbered.ends_with(after))
+    or (numbered.starts_with(before) and numbered.ends_with("<base>" + after))
+}
+
 fn spelled(base: Str, number: Int, pattern: Pattern) -> Text {
   marker = pattern.marker(number)
   marker.before + base + marker.after
@@ -51,29 +57,22 @@ test "under any pattern that's accepted, a copy of a copy keeps its name's own n
     each("Cópia de <base>", "<base> - dup", "<base> (dup)", "[<base>]", "<base>~", "<base>の写")
   added = each(" <n>", "<n> ", "_<n>", "<n>-", " - <n>", " #<n>", " -<n>-", " (<n>)", " no. <n>")
   is_bare = added is not " (<n>)" | " no. <n>"
-  names: List<Text> = ["Week 5"]
-    + if is_bare {
-      ["Week" + added.replace("<n>", "5"), added.replace("<n>", "5") + "Week"]
-    } else {
-      []
-    }
-
+  five = if is_bare { added.replace("<n>", "5") } else { " 5" }
+  names: List<Text> = ["Week 5", "Week{five}", "{five}Week"]
   for plain in with_addition(first, added) {
     // None of these differences tells one marker from another.
     respelled = unicode.nfd(plain).replace("dup", "DUP").replace(" ", "\u{a0}").replace("-", "–")
     for numbered in [plain, respelled] {
       pattern = Pattern(first, numbered) catch e {
-        is_next_to_base =
-          ["<base>" + added, added + "<base>"].any(both => first.replace("<base>", both) == plain)
         expect e.template == numbered
-        expect e.fault == :number_runs_into or (is_bare and is_next_to_base)
+        expect e.fault == :number_runs_into or (is_bare and adds_next_to_base(first, plain))
         continue
       }
 
       expect not names.any(name => spelled(name, 1, pattern) == spelled("Week", 5, pattern))
       rules = Rules { ..under(pattern), recognized: [] }
       copies = name_copies(names, [], rules)
-      expect name_copies(copies, names, rules).all(name => name.contains("5"))
+      for at, name in name_copies(copies, names, rules) { expect name.contains(names[at]) }
     }
   }
 }

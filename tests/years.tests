@@ -49,8 +49,10 @@ fn under_any_worded_pattern() -> Rules {
   declared = [
     Pattern.numbered("<base>_v<n>", 1),
     Pattern("<base>.bak", "<base>.bak<n>"),
-    Pattern("<base> copy", "<base> <n> copy"),
-    Pattern("Draft <base>", "Draft <n> <base>"),
+    Pattern.numbered("<base> <n> copy", 1),
+    Pattern.numbered("Draft <n> <base>", 1),
+    Pattern("<base> copy", "<base> (<n>) copy"),
+    Pattern("Draft <base>", "Draft (<n>) <base>"),
   ]
 
   Rules { ..rules, pattern: each(ready_made + declared) }
