@@ -2,7 +2,9 @@
 
 import copynames { Rules, name_copies, name_copy, split }
 
-import ../languages
+import ../languages { Language, Style }
+import ../patterns { Pattern }
+import ../tags
 
 const rules = Rules {
   pattern: languages.pattern(:english),
@@ -20,4 +22,34 @@ test "a space before a marker that has no separator goes with it" {
 test "such a copy shares its original's base" {
   names: List<Text> = ["Plan.txt", "Plan のコピー.txt"]
   expect name_copies(names, names, rules) == ["Plan copy.txt", "Plan copy 2.txt"]
+}
+
+// Returns what each ready-made pattern writes after a base, if that begins with a letter.
+fn joined_markers() -> List<Text> {
+  languages.all_patterns
+    .flat_map(pattern => [pattern.marker(1).after, pattern.marker(7).after])
+    .filter(after => not after.is_empty() and not after.starts_with(" "))
+}
+
+test "no spaces before any such marker stay in the base, wherever it stands" {
+  marker = each(joined_markers())
+  pattern = each(rules.pattern, languages.bare_number, languages.pattern(:japanese, :phrase))
+  under = Rules { ..rules, pattern, tags: tags.common }
+  for shape in ["Plan*.txt", "Plan (2)* copy", "Plan.txt*", "Plan-poster*.jpg", "Plan*.en.srt"] {
+    for spaces in [" ", "   ", "\u{3000}", "\u{a0} "] {
+      name = shape.replace("*", spaces + marker)
+      expect split(name, ["Plan.c"], under).base == "Plan"
+    }
+  }
+}
+
+test "any other marker takes just the spaces that its pattern has" {
+  marker = languages.pattern(each(Language.all), each(Style.word, :dash, :brackets)).marker(1)
+  expect split("Plan {marker.after}", [], rules).base == "Plan "
+  expect split("Plan ~", [], Rules { ..rules, pattern: Pattern("<base>~", "<base>~<n>") }).base
+    == "Plan "
+}
+
+test "a base that's only spaces keeps them, and so gets one marker" {
+  expect name_copy("  {each(joined_markers())}", [], rules) == "   copy"
 }
