@@ -23,6 +23,7 @@ With `keeps_free_names`, a source was to keep any name that isn't in use. On thr
 ## Other rules
 Reading a name:
 - A marker is recognized whatever its case, its kind of dash or space, or how its accents are stored, under any comparison. Stray spaces and dashes after it go with it.
+- Spaces before a ready-made marker that has no separator go with it, unless they're the whole base. So "Plan のコピー" has the base "Plan", even if it was made from "Plan ". Any other marker takes just the spaces that its pattern has.
 - A name that only looks like a copy, such as "Hard copy", is read as one. A marker is never the whole name.
 - A number without a word is never a marker if it's 0, has a leading zero, or isn't in ASCII digits.
 - Where a doubtful number makes two readings, as in "Копия (2024) Plan", the word alone comes off only beside its original, "(2024) Plan".

@@ -2,7 +2,7 @@
 
 pub module
 
-import ./patterns { Pattern }
+import ./patterns { Pattern, Template }
 
 pub type Style =
   | word      // Plan copy, Plan copy 2
@@ -55,3 +55,8 @@ pub fn patterns_of(languages: [Language]) -> List<Pattern> {
 }
 
 pub const all_patterns: List<Pattern> = patterns_of(Language.all)
+
+// Those whose markers follow the base with no separator, as "のコピー" does.
+internal const joined_templates: List<Template> = all_patterns
+  .flat_map(each => each.templates())
+  .filter(template => template.after.first() is some(:literal(text)) and not text.starts_with(" "))

@@ -2,6 +2,7 @@
 
 import unicode
 
+import ./languages
 import ./patterns { Pattern, Piece, Template }
 
 // A number that's this large is more often a year or a serial number than a count, even with a word
@@ -23,6 +24,9 @@ type Form {
   after: List<Token>,
   kind: Kind,
   is_own: Bool,
+
+  // Any spaces between the base and the marker go with the marker.
+  takes_spaces: Bool = false,
 
   // The outermost letter of each side, if it has one.
   first_letter: Char?,
@@ -48,11 +52,12 @@ pub fn Recognizer.new(patterns: [Pattern]) -> Recognizer {
   for at, pattern in patterns {
     is_own = at == 0
     for template in pattern.templates() {
-      forms.add(form_of(template, is_own, as_written))
+      takes_spaces = languages.joined_templates.has(template)
+      forms.add(Form { ..form_of(template, is_own, as_written), takes_spaces })
 
       // Some file systems store "cópia" with its accent as a separate character.
-      forms.add(form_of(template, is_own, unicode.nfc))
-      forms.add(form_of(template, is_own, unicode.nfd))
+      forms.add(Form { ..form_of(template, is_own, unicode.nfc), takes_spaces })
+      forms.add(Form { ..form_of(template, is_own, unicode.nfd), takes_spaces })
     }
   }
 
@@ -238,6 +243,10 @@ fn Form.read(self, text: Str) -> Layer? {
   if not consume(edit inner, :front, @before, edit digits) { return none }
   start = text.size - inner.size
   if not consume(edit inner, :back, @after, edit digits) or inner.is_empty() { return none }
+  if @takes_spaces {
+    (trimmed, _) = unicode.split_suffix_where(inner, c => loosened(c) == ' ')
+    if not trimmed.is_empty() { inner = trimmed }
+  }
 
   // No pattern writes a leading zero, so "Agent 007" is a name.
   if @kind is not :labeled and digits.starts_with("0") { return none }
