@@ -27,3 +27,56 @@ test "no copy adopts such a name as its companion" {
   expect name_copy("icon.dark.png", icons + ["icon copy.dark@2x.png"], rules)
     == "icon copy 2.dark.png"
 }
+
+// Copies each file of a set alone, and then that copy, and so on. Each copy has to be the set's
+// stem, the next marker and the file's ending.
+fn check_copies_of_copies(endings: [Text], under: Rules) {
+  originals = endings.map(ending => "icon" + ending)
+  for ending in endings {
+    var in_use = copy originals, name = "icon" + ending
+    for round in 0..4 {
+      marker = under.pattern.marker(under.pattern.first_number + round)
+      expected = marker.before + "icon" + marker.after + ending
+
+      // Any other file's copy would get this number too, and so has to skip those that are taken.
+      expect name_copies(originals, in_use, under).has(expected)
+      name = name_copy(name, in_use, under)
+      expect name == expected
+      in_use.push(name)
+    }
+  }
+}
+
+test "whatever dotted words and tags a set's files have, their copies get one marker" {
+  pattern = each(
+    rules.pattern,
+    bare.pattern,
+    languages.number_in_brackets,
+    languages.pattern(:english, :phrase),
+    Pattern.numbered("<base>_<n>"),
+  )
+
+  under = Rules { ..rules, pattern, tags: tags.common + [Tag(" (alt)"), Tag("~é")] }
+  words = each("", ".dark", ".dark.big")
+  for tag in ["@2x", "-poster", " (alt)", "~é@3x", ".part1"] {
+    endings: List<Text> = [".png", "{words}.svg", "{words}{tag}.png", "{words}{tag}.png.md5"]
+    check_copies_of_copies(endings, under)
+  }
+}
+
+test "so they do if they had to be shortened" {
+  under = Rules { ..each(rules, bare), limit: :bytes(25) }
+  var in_use = icons.map(name => name.replace("icon", "iconographies"))
+  for round in 0..3 {
+    name = name_copy(in_use[in_use.size - 1], in_use, under)
+    marker = under.pattern.marker(under.pattern.first_number + round).after
+    expect name.ends_with("{marker}.dark@2x.png")
+    expect "iconographies".starts_with(name.trim_suffix("{marker}.dark@2x.png"))
+    in_use.push(name)
+  }
+}
+
+test "a number that doesn't count copies isn't found before dotted words and a tag" {
+  stem = each("icon 13", "icon copy 2024") + ".dark@2x"
+  expect split("{stem}.png", icons, each(rules, bare)).base == stem
+}
