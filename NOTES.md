@@ -50,6 +50,7 @@ Reading tags:
 - A doubtful number before a tag is set aside only if it counts copies. Beside "Film.mkv", "Film 2-poster.jpg" has a tag and "Film 13-poster.jpg" doesn't, unless bare numbers are the caller's pattern. The other name's doubtful number is only set aside if it's in front, and in the caller's pattern.
 - Any number of dotted words may follow a tag, but none with extensions turned off.
 - A tag after a dotted word that joins the extension is part of the extension. Beside "video.mp4", "video.mp4.part1" gives "video copy.mp4.part1".
+- A tag needs no other name for that if the dotted words before it follow a certain marker, as in "icon copy.dark@2x.png", since a shortened copy has no name with its stem. If they follow a doubtful number that passes for a marker, it's enough that the number counts copies.
 
 Naming a copy:
 - Unless its name is kept, a copy gets a marker, even where its source's name is free, and it's in the caller's pattern whatever the source's was.

@@ -191,14 +191,27 @@ fn Stems.with_tags_off(self, found: Tagging) -> Division? {
   core = division.core(@recognizer)
   if @has_other_follower(core, found.first_tag) { return division }
 
+  // The tag in "icon copy.dark@2x.png" joins the extension along with the word before it.
+  marked = @marked_before_words(division.front)
+  if marked is some(stem) and @recognizer.has_certain_marker_at_end(stem) { return division }
+
   // Stems are found before runs are, so it isn't yet known whether this number is a marker.
-  may_be_shown = @recognizer.layers(core)
-    .any(layer => @has_other_follower(@recognizer.core(layer.inner), found.first_tag))
+  may_be_shown = marked is not none
+    or @recognizer.layers(core)
+      .any(layer => @has_other_follower(@recognizer.core(layer.inner), found.first_tag))
   if may_be_shown {
     Division { ..division, is_doubtful: true, needs_count: true }
   } else {
     none
   }
+}
+
+// Returns `front` without its last dotted words, if those follow what passes for a marker.
+fn Stems.marked_before_words(self, front: Str) -> Str? {
+  from front
+
+  if not @rules.has_extensions or not front.has('.') or @ends_with_marker(front) { return none }
+  extensions.shorter_stems(front, @recognizer).first_where(shorter => @ends_with_marker(shorter))
 }
 
 fn or_else_whole(take plain: Division, take whole: Division) -> List<Division> {

@@ -67,12 +67,10 @@ test "whatever dotted words and tags a set's files have, their copies get one ma
 test "so they do if they had to be shortened" {
   under = Rules { ..each(rules, bare), limit: :bytes(25) }
   var in_use = icons.map(name => name.replace("icon", "iconographies"))
-  for round in 0..3 {
-    name = name_copy(in_use[in_use.size - 1], in_use, under)
-    marker = under.pattern.marker(under.pattern.first_number + round).after
-    expect name.ends_with("{marker}.dark@2x.png")
-    expect "iconographies".starts_with(name.trim_suffix("{marker}.dark@2x.png"))
-    in_use.push(name)
+  for round in 0..2 {
+    in_use.push(name_copy(in_use[in_use.size - 1], in_use, under))
+    ending = under.pattern.marker(under.pattern.first_number + round).after + ".dark@2x.png"
+    expect in_use[in_use.size - 1] == "iconographies"[..25 - ending.size] + ending
   }
 }
 
