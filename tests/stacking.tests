@@ -78,3 +78,17 @@ test "a number that doesn't count copies isn't found before dotted words and a t
   stem = each("icon 13", "icon copy 2024") + ".dark@2x"
   expect split("{stem}.png", icons, each(rules, bare)).base == stem
 }
+
+test "a bare number after a tag counts copies beside its original" {
+  in_use: List<Text> = ["page.html", "page_files"]
+  expect name_copies(["page 2.html", "page_files 2"], in_use, bare)
+    == ["page 3.html", "page 3_files"]
+  expect name_copy("icon@2x 2.png", ["icon.png", "icon@2x.png"], bare) == "icon 3@2x.png"
+  expect name_copy("icon@2x 2.png", ["icon.png", "icon@2x.png"], rules) == "icon copy@2x.png"
+}
+
+test "without that original, or a run up to it, it stays in the base" {
+  expect name_copy("Film-poster 2.jpg", ["Film.mkv"], rules) == "Film-poster 2 copy.jpg"
+  expect name_copy("Film-poster 13.jpg", ["Film.mkv", "Film-poster.jpg"], rules)
+    == "Film-poster 13 copy.jpg"
+}
