@@ -1,6 +1,6 @@
 // A copy that lies beside its original is known as one, so its own copy has one marker too.
 
-import copynames { Rules, name_copies, name_copy, split }
+import copynames { Rules, companions_left_out, name_copies, name_copy, split, split_all }
 
 import ../languages
 import ../patterns { Pattern }
@@ -91,4 +91,46 @@ test "without that original, or a run up to it, it stays in the base" {
   expect name_copy("Film-poster 2.jpg", ["Film.mkv"], rules) == "Film-poster 2 copy.jpg"
   expect name_copy("Film-poster 13.jpg", ["Film.mkv", "Film-poster.jpg"], rules)
     == "Film-poster 13 copy.jpg"
+}
+
+test "a bare number after a tag counts just where it would with none, as any marker there does" {
+  under = Rules { ..each(rules, bare), recognized: languages.patterns_of([:english]) }
+  (tag, extension) = each(("_files", ""), ("@2x", ".png"), (".7z.001", ""), (".part1", ".rar"))
+  others: List<Text> = each(["a.html"], ["a 1.html", "a-poster.jpg"], [])
+  markers: List<Text> = ["", " copy", " 1", " 2", " (3)", " 5", " 6", " 7 copy"]
+  for subset in 0..256 {
+    present = List
+      .filled_by(markers.size, at => at)
+      .filter(at => ((subset >> at) & 1) == 1)
+      .map(at => copy markers[at])
+    in_use = present.map(marker => "a{tag}{marker}{extension}") + others
+    untagged = split_all(in_use, Rules { ..under, tags: [] })
+    certain = split("a{tag} copy{extension}", in_use, under)
+    for at, parts in split_all(in_use, under)[..present.size] {
+      if present[at] is "" | " copy" | " (3)" { continue }
+      if untagged[at].base == "a{tag}" {
+        expect (parts.base, parts.tags, parts.extension) == (certain.base, certain.tags, extension)
+      } else {
+        expect parts.base == untagged[at].base
+      }
+    }
+  }
+}
+
+test "so it does in a pile of markers, and where a name that would be cut stands in" {
+  in_use: List<Text> = ["page.html", "page_files", "page_files 2"]
+  expect name_copy("page_files 2" + each(" 2", " (1)", " copy"), in_use, bare) == "page 3_files"
+  short = Rules { ..bare, limit: :bytes(19) }
+  expect split("wanted-poster 2.jpg", ["wanted-poster final.jpg"], short).base == "wanted-poster"
+}
+
+test "its number is taken, and its set is kept together" {
+  in_use: List<Text> = ["page.html", "page_files", "page_files 2"]
+  expect name_copy("page.html", in_use, bare) == "page 3.html"
+  expect companions_left_out(["page 2.html"], in_use, bare) == ["page_files 2"]
+}
+
+test "a bare number after an extension still stays, even if that's a tag too" {
+  name = each("Film-poster.jpg", "Film.part1")
+  expect name_copy("{name} 2", ["Film.mkv", name], rules) == "{name} 2 copy"
 }
