@@ -44,7 +44,8 @@ Reading tags:
 - A tag matches in any case, under any comparison, and with extensions turned off. The longest that applies wins. Tags may follow one another, and dotted words may follow them.
 - A tag that begins with a dot always comes off. Any other needs to follow a certain marker or one in the caller's pattern, or another name needs the stem that's left, markers aside, with another tag or none.
 - A tag never leaves an empty base, and never takes any part of a certain marker or of one in the caller's pattern.
-- A marker after a tag is read as if it stood before it, just as one after an extension is. So a bare number there stays in the base with the tag, as in "Film-poster 2.jpg", and so does one from 1000 up with no run.
+- A marker after a tag is read as if it stood before it, just as one after an extension is. One from 1000 up with no run stays in the base with the tag.
+- A bare number after a tag counts copies wherever it would with no tags declared, whatever the names without that tag show. So "Film-poster 2.jpg" needs a "Film-poster", and "Film.mkv" isn't enough. "Film.part1 2" keeps its 2, since ".part1" would be an extension.
 - "Follows a marker" means straight after one. A marker in front of the base, or after the tag, doesn't make a tag come off. So "Copy of Film-poster.jpg" with no "Film" beside it has the base "Film-poster".
 - "Another tag" is judged by the first tag after that stem, whatever its case. When a tag comes off, so do all that follow it.
 - A doubtful number before a tag is set aside only if it counts copies. Beside "Film.mkv", "Film 2-poster.jpg" has a tag and "Film 13-poster.jpg" doesn't, unless bare numbers are the caller's pattern. The other name's doubtful number is only set aside if it's in front, and in the caller's pattern.

@@ -94,7 +94,7 @@ rules = Rules { ..rules, tags: tags.common + [Tag("-dark")] }
 
 `tags.common` has "-poster", "-fanart", "-trailer", "_files", "@<n>x", ".part<n>", ".7z.<n>" and ".zip.<n>", where `<n>` is any ASCII digits. `Tag` fails with `BadTag` if its text has two `<n>`, has no letter outside `<n>`, or begins with a letter, a digit or `<n>`.
 
-Tags match in any case, may follow one another, and may have dotted words after them. One that begins with a dot always comes off. Any other comes off if it follows a certain marker or one in your pattern, or if another name has the stem that's left, markers aside, with another tag or none. So "wanted-poster.jpg" alone gives "wanted-poster copy.jpg". A marker after a tag is read just like one after an extension.
+Tags match in any case, may follow one another, and may have dotted words after them. One that begins with a dot always comes off. Any other comes off if it follows a certain marker or one in your pattern, or if another name has the stem that's left, markers aside, with another tag or none. So "wanted-poster.jpg" alone gives "wanted-poster copy.jpg". A marker after a tag is read as if it stood before it. A bare number there is a marker wherever it would be with no tags declared, so beside "page.html" and "page_files", "page_files 2" gives "page copy_files".
 
 ## Which numbers count copies
 A number under 1000 always does if it comes with a word, as in "Plan copy 7", or in brackets. Any other counts copies only if the original is among the siblings, and so are more than half of the numbers up to it, in any pattern. Otherwise it stays in the base, with its word, as in "Marketing copy 2024". "Photo 2" beside "Photo" is a copy. "Apollo 13" beside "Apollo" isn't, and nor is "Chapter 2" beside "Chapter 1". But "Budget 2024" is a copy where "Budget" and over a thousand of its numbered copies really are there.

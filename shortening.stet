@@ -104,7 +104,7 @@ fn leaves_tag(kept: Str, ends_stem: Bool, rules: Rules, recognizer: Recognizer) 
   if rules.tags.is_empty() { return false }
   var ends: List<Str> = [kept]
   if ends_stem and rules.has_extensions { ends.extend(extensions.shorter_stems(kept, recognizer)) }
-  ends.any(end => not tags.starts_in(end, rules.tags).is_empty())
+  ends.any(end => tags.ends_with_one(end, rules.tags))
 }
 
 // "Plan copy notes" cut to "Plan copy" would be given a second marker, and "run.exe notes" cut to

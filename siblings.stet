@@ -9,6 +9,8 @@ import ./rules { Rules }
 import ./runs { Runs, highest_count, run_leads_to }
 import ./series { Series, has_itself, is_title }
 import ./stems { Stems }
+import ./tagging
+import ./tags { Tag }
 
 // The evidence leaves out tags and extensions, so that companion files are always read alike.
 pub type Siblings {
@@ -24,10 +26,31 @@ pub type Siblings {
   claim @cuts.are_of(@runs, @stems)
 
 pub fn Siblings.new(names: [Text], rules: Rules) -> Siblings {
-  claim identical(result.stems, Stems(names, rules))
+  claim identical(result.stems, stems_of(names, rules))
   claim result.present == result.stems.of_all(names)
 
+  Siblings.with_stems(names, stems_of(names, rules))
+}
+
+// A bare number after a tag counts copies wherever it would with no tags declared. So if there is
+// one, the names are read that way first.
+pub fn stems_of(names: [Text], rules: Rules) -> Stems {
+  claim identical(result.rules, rules)
+  claim result.recognizer == Recognizer(rules.patterns())
+
   stems = Stems(names, rules)
+  if not names.any(name => tagging.has_number_after_tag(name, rules, stems.recognizer)) {
+    return stems
+  }
+
+  untagged = Siblings.with_stems(names, Stems(names, Rules { ..rules, tags: [] }))
+  Stems(names, rules, untagged.counts_after(rules.tags))
+}
+
+fn Siblings.with_stems(names: [Text], take stems: Stems) -> Siblings {
+  claim identical(result.stems, old stems)
+  claim result.present == result.stems.of_all(names)
+
   present = stems.of_all(names)
   var siblings = Siblings {
     runs: Runs(present, stems),
@@ -44,6 +67,24 @@ pub fn Siblings.new(names: [Text], rules: Rules) -> Siblings {
   }
 
   siblings
+}
+
+// Returns the bare numbers that come off bases which end with one of these tags.
+fn Siblings.counts_after(self, declared: [Tag]) -> Set<(Text, Int)> {
+  var counts = Set<(Text, Int)>()
+  for stem in @present {
+    core = @stems.recognizer.core(stem)
+    for layer in @stems.recognizer.layers(core) {
+      if layer.kind is :bare
+          and layer.end() < core.size
+          and @is_count(layer)
+          and tags.ends_with_one(@split_stem(stem).base, declared) {
+        counts.add((@stems.core_key(layer.inner), layer.number))
+      }
+    }
+  }
+
+  counts
 }
 
 pub fn Siblings.split_all(self, names: [Text]) -> List<Parts> {
@@ -107,9 +148,12 @@ fn Siblings.split_as(self, division: Division) -> Parts? {
     return division.parts(usual.base, Marker { before: usual.marker.before, after })
   }
 
-  if not division.has_certain_late_markers(@stems.recognizer) { return none }
+  if not division.has_certain_late_markers(@stems.recognizer)
+      and not @stems.has_counted_late_markers(division) {
+    return none
+  }
 
-  // The base was found in a late marker, and has to be in front of them.
+  // The late markers are known to be markers, so the base has to be in front of them.
   front = @split_stem(division.front)
   division.parts(front.base, front.marker)
 }
@@ -158,6 +202,7 @@ fn Siblings.is_count(self, layer: Layer) -> Bool {
     not is_in_run(layer, @present, @stems)
   }
 
+  if @stems.is_untagged_count(layer) { return true }
   number = layer.number
   key = @stems.core_key(layer.inner)
   if layer.kind is :bare and @series.titles.has(key) {

@@ -24,20 +24,25 @@ pub type Stems {
 
   followers: Followers = Followers(),
 
+  // The bare numbers after tags that count copies where no tags are declared, each with the key of
+  // all that it follows.
+  pub readonly untagged_counts: Set<(Text, Int)>,
+
   // Stems that would make a new name the companion of an old one, even if that isn't read so yet.
   // They're whatever a tag or a few dotted words follow, and the names that have a marker after
   // their extension.
   pub readonly reserved: List<Text> = [],
 }
 
-pub fn Stems.new(names: [Text], rules: Rules) -> Stems {
-  claim identical(result.rules, rules)
+pub fn Stems.new(names: [Text], rules: Rules, untagged_counts: Set<(Text, Int)> = Set()) -> Stems {
+  claim identical(result.rules, rules) and identical(result.untagged_counts, untagged_counts)
   claim result.recognizer == Recognizer(rules.patterns())
 
   var stems = Stems {
     rules,
     recognizer: Recognizer(rules.patterns()),
     own: Recognizer([rules.pattern]),
+    untagged_counts,
   }
 
   // A source is usually among the names in use too.
@@ -88,7 +93,7 @@ pub fn Stems.new(names: [Text], rules: Rules) -> Stems {
 fn Stems.note_tags(edit self, name: Str) -> Bool {
   plain = extensions.plain_division(name, @rules, @recognizer)
   whole = Division { front: name }
-  taggings = tagging.taggings(plain, whole, @rules, @recognizer)
+  taggings = tagging.taggings(plain, whole, @rules, @recognizer, layer => @is_untagged_count(layer))
   for found in taggings {
     @reserved.push(found.division.stem())
     if not found.division.is_doubtful {
@@ -171,7 +176,13 @@ fn Stems.plain_divisions(self, plain: Division, whole: Division) -> List<Divisio
   }
 
   var divisions = List<Division>()
-  for found in tagging.taggings(plain, whole, @rules, @recognizer) {
+  for found in tagging.taggings(
+    plain,
+    whole,
+    @rules,
+    @recognizer,
+    layer => @is_untagged_count(layer),
+  ) {
     division = @with_tags_off(found) else continue
     divisions.push(division)
     if not division.is_doubtful { return divisions }
@@ -290,6 +301,20 @@ pub fn Stems.follows_extension(self, layer: Layer, stem: Str) -> Bool {
   layer.inner.has('.')
     and not @dotted_stems.has(@rules.comparison.key(stem))
     and extensions.has_extension(@recognizer.core(layer.inner), @rules, @recognizer)
+}
+
+pub fn Stems.is_untagged_count(self, layer: Layer) -> Bool {
+  layer.kind is :bare
+    and not @untagged_counts.is_empty()
+    and @untagged_counts.has((@core_key(layer.inner), layer.number))
+}
+
+// Whether the late markers would all come off the tags, if none were declared.
+pub fn Stems.has_counted_late_markers(self, division: Division) -> Bool {
+  unmarked = division.front + division.tags
+  (rest, start) =
+    @recognizer.peel(unmarked + division.late_markers(), layer => @is_untagged_count(layer))
+  not division.tags.is_empty() and start + rest.size <= unmarked.size
 }
 
 fn Stems.ends_with_marker(self, text: Str) -> Bool {

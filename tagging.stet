@@ -2,7 +2,7 @@
 
 import ./divisions { Division }
 import ./extensions
-import ./markers { Recognizer }
+import ./markers { Layer, Recognizer }
 import ./rules { Comparison, Rules }
 import ./tags
 
@@ -16,12 +16,13 @@ pub data Tagging {
 }
 
 // Returns every way to take tags off, with the shortest stem first. `plain` is `whole` with its
-// last extension taken off.
+// last extension taken off. `is_count` decides about the bare numbers that follow tags.
 pub fn taggings(
   plain: Division,
   whole: Division,
   rules: Rules,
   recognizer: Recognizer,
+  is_count: fn(Layer) -> Bool,
 ) -> List<Tagging> {
   claim every name: Text {
     if plain.spells(name) and whole.spells(name) {
@@ -45,7 +46,7 @@ pub fn taggings(
       else ends.first_where(other => other.front.size == end)
       else continue
 
-    unmarked = without_last_markers(division, recognizer)
+    unmarked = without_last_markers(division, recognizer, is_count)
     for tagging in unmarked.flat_map(each => last_tags(each, rules, recognizer)) {
       invariant every name: Text {
         if plain.spells(name) and whole.spells(name) {
@@ -82,9 +83,12 @@ fn ends_of_tags(plain: Division, whole: Division, recognizer: Recognizer) -> Lis
   ends
 }
 
-// Other programs put markers after tags. As after an extension, a bare number there stays in the
-// base, and a doubtful one may.
-fn without_last_markers(division: Division, recognizer: Recognizer) -> List<Division> {
+// Other programs put markers after tags. A doubtful number there may stay in the base.
+fn without_last_markers(
+  division: Division,
+  recognizer: Recognizer,
+  is_count: fn(Layer) -> Bool,
+) -> List<Division> {
   claim every name: Text {
     if division.spells(name) {
       every other in result { other.spells(name) }
@@ -98,15 +102,32 @@ fn without_last_markers(division: Division, recognizer: Recognizer) -> List<Divi
     unmarked = [Division { ..division.with_marker_from(certain_end), has_marked_tag: true }]
   }
 
-  if end < certain_end {
-    unmarked.push(Division {
-      ..division.with_marker_from(end),
-      has_marked_tag: true,
-      is_doubtful: true,
-    })
+  if end < certain_end { unmarked.push(with_doubtful_marker(division, end)) }
+  (rest, start) =
+    recognizer.peel(division.front, layer => layer.kind is not :bare or is_count(layer))
+  if start + rest.size < end {
+    unmarked.push(with_doubtful_marker(division, start + rest.size))
   }
 
   unmarked
+}
+
+fn with_doubtful_marker(division: Division, at: Size) -> Division {
+  Division { ..division.with_marker_from(at), has_marked_tag: true, is_doubtful: true }
+}
+
+// Whether a bare number follows a tag in `name`, with nothing but other markers around it.
+pub fn has_number_after_tag(name: Str, rules: Rules, recognizer: Recognizer) -> Bool {
+  if rules.tags.is_empty() or not name.bytes.any(c => c.is_digit()) { return false }
+  plain = extensions.plain_division(name, rules, recognizer)
+  ends_of_tags(plain, Division { front: name }, recognizer).any(end => {
+    core = recognizer.core(end.front)
+    recognizer.layers(core).any(layer => {
+      layer.kind is :bare
+        and layer.end() < core.size
+        and tags.ends_with_one(recognizer.core(layer.inner), rules.tags)
+    })
+  })
 }
 
 // Returns each way to take one more tag off, with the longest first.

@@ -77,6 +77,8 @@ internal fn starts_in(text: Str, tags: [Tag]) -> List<Size> {
   starts.sorted()
 }
 
+internal fn ends_with_one(text: Str, tags: [Tag]) -> Bool { not starts_in(text, tags).is_empty() }
+
 fn Form.removed_from(self, text: Str) -> Str? {
   from text
 

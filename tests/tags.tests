@@ -181,7 +181,7 @@ test "a marker after a tag doesn't make it come off" {
 
 test "a doubtful number after a tag stays in the base, unless a real run leads to it" {
   in_use: List<Text> = ["Film.mkv", "Film-poster.jpg", "Film (2015).mkv"]
-  stem = "Film-poster" + each(" 2", " (2015)", " copy 2024")
+  stem = "Film-poster" + each(" 13", " (2015)", " copy 2024")
   expect name_copy(stem + each("", " copy") + ".jpg", in_use, rules).starts_with(stem + " copy")
   run = List.filled_by(1000, at => "Film-poster ({at + 1}).jpg")
   expect name_copy(run[999], run + ["Film.mkv"], rules) == "Film copy-poster.jpg"
