@@ -134,3 +134,15 @@ test "a bare number after an extension still stays, even if that's a tag too" {
   name = each("Film-poster.jpg", "Film.part1")
   expect name_copy("{name} 2", ["Film.mkv", name], rules) == "{name} 2 copy"
 }
+
+fn numbered(template: Str) -> Rules {
+  Rules { ..rules, pattern: Pattern.numbered(template), tags: [] }
+}
+
+test "a number in front doesn't hide the stem that a companion's dotted words follow" {
+  photos: List<Text> = ["IMG.jpg", "IMG.jpg.xmp"]
+  expect name_copy("2-IMG.jpg.xmp", photos, numbered("<n>-<base>")) == "3-IMG.jpg.xmp"
+  expect name_copy("13-IMG.jpg.xmp", photos, numbered("<n>-<base>")) == "2-13-IMG.jpg.xmp"
+  expect name_copy("2. Film.en.srt", ["Film.mkv", "Film.en.srt"], numbered("<n>. <base>"))
+    == "3. Film.en.srt"
+}
