@@ -54,6 +54,10 @@ test "whatever dotted words and tags a set's files have, their copies get one ma
     languages.number_in_brackets,
     languages.pattern(:english, :phrase),
     Pattern.numbered("<base>_<n>"),
+    Pattern.numbered("<n>-<base>"),
+    Pattern.numbered("<n>. <base>"),
+    Pattern.numbered("#<n> <base>", 1),
+    Pattern.numbered("(<n>) <base>", 1),
   )
 
   under = Rules { ..rules, pattern, tags: tags.common + [Tag(" (alt)"), Tag("~é")] }
@@ -145,4 +149,26 @@ test "a number in front doesn't hide the stem that a companion's dotted words fo
   expect name_copy("13-IMG.jpg.xmp", photos, numbered("<n>-<base>")) == "2-13-IMG.jpg.xmp"
   expect name_copy("2. Film.en.srt", ["Film.mkv", "Film.en.srt"], numbered("<n>. <base>"))
     == "3. Film.en.srt"
+}
+
+test "a number in front comes off a companion just where it comes off its file" {
+  under = numbered(each("<n>-<base>", "<n>.<base>", "(<n>) <base>"))
+  stem = each("IMG", "2024-IMG", "(1850) IMG", "Star.Wars")
+  fronts = [2, 3, 5, 13, 1000].map(number => under.pattern.marker(number).before)
+  piles = fronts + [fronts[0] + fronts[0], fronts[0] + fronts[3]]
+  for subset in 0..128 {
+    present = List.filled_by(piles.size, at => at).filter(at => ((subset >> at) & 1) == 1)
+    files = split_all(present.map(at => "{piles[at]}{stem}.jpg") + ["{stem}.jpg"], under)
+    sidecars = split_all(present.map(at => "{piles[at]}{stem}.jpg.xmp") + ["{stem}.jpg"], under)
+    for at, file in files[..present.size] {
+      words = if file.base == stem { "" } else { ".jpg" }
+      expect sidecars[at].base == file.base + words
+    }
+  }
+}
+
+test "so it does in a run past 999" {
+  under = numbered("(<n>) <base>")
+  run = List.filled_by(1000, at => "({at + 2}) Film.en.srt")
+  expect name_copy(run[999], run + ["Film.mkv"], under) == "(1002) Film.en.srt"
 }
