@@ -32,6 +32,7 @@ Reading a name:
 - An extension is a last dot and an ASCII word with a letter in it. "v1.2" and ".gitignore" have none.
 - More dotted words join the extension if they follow a marker. Up to three do if they follow a sibling's stem, as in "Film.en.srt" beside "Film.mkv", and then so do any that join that sibling's extension.
 - There, a number with a word or in the caller's own pattern passes for a marker without evidence, unless a digit follows its dot, as in "Release 1.0rc1.zip". Then a sibling needs that stem, or the same name without the number.
+- A number in front, in the caller's pattern, is set aside in looking for a sibling's stem only if it counts copies. Beside "IMG.jpg", "2-IMG.jpg.xmp" has the base "IMG", and "13-IMG.jpg.xmp" has "13-IMG.jpg".
 - After an extension, a number from 1000 up with a word or in brackets is a marker only where a run leads to it, as in "Scan.png (1000)". Otherwise the name has no extension, as with "Mr.Robot (2015)".
 - A bare number after what looks like an extension can come off if a file has that whole name as its stem, so that "john.smith 2" and "john.smith 2.zip" get matching copies.
 - A name with a marker after its extension is the stem of any name that adds an extension to it. So "IMG.jpg (1).xmp" has the base "IMG" beside "IMG.jpg (1)", and "IMG.jpg" without it.

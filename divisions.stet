@@ -16,9 +16,11 @@ pub data Division {
   // divided in another way.
   is_doubtful: Bool = false,
 
-  // The tags only come off if a doubtful number in the stem does, as in "Film 2-poster.jpg" beside
-  // "Film.mkv". The division is doubtful too.
+  // The tags or dotted words only come off if a doubtful number in the stem does, as in
+  // "Film 2-poster.jpg" beside "Film.mkv". The division is doubtful too. Where several numbers may
+  // have to come off, `longest_base` is the most that they can leave.
   needs_count: Bool = false,
+  longest_base: Size? = none,
 
   // A marker follows one of the tags.
   has_marked_tag: Bool = false,

@@ -31,6 +31,9 @@ pub data Rules {
 // Returns every pattern to look for, with the caller's own first.
 internal fn Rules.patterns(self) -> List<Pattern> { [@pattern] + @recognized }
 
+// Whether a numbered copy has no marker after its base, to show where that ends.
+internal fn Rules.leaves_base_open(self) -> Bool { @pattern.marker(2).after.is_empty() }
+
 // The most that a whole name may measure, with its marker, its tags and its extension.
 pub type Limit =
   | bytes(Size)  // in UTF-8

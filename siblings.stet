@@ -140,7 +140,8 @@ fn Siblings.split_as(self, division: Division) -> Parts? {
 
   // Late markers are read as if they stood before the tags and the extension.
   usual = @split_stem(division.stem())
-  if division.needs_count and usual.base.size >= division.core(@stems.recognizer).size {
+  if division.needs_count
+      and usual.base.size > (division.longest_base else division.core(@stems.recognizer).size - 1) {
     return none
   }
 

@@ -113,7 +113,7 @@ fn Stems.note_tags(edit self, name: Str) -> Bool {
 // "Film.de.srt".
 fn Stems.note_settled(edit self, divisions: [Division]) {
   for division in divisions {
-    if not division.tags.is_empty() { continue }
+    if not division.tags.is_empty() or division.needs_count { continue }
     stem = division.stem()
     core = @recognizer.core(stem)
     if @has_other_follower(core, "") { @plain_stems.add(@unlabeled_key(stem)) }
@@ -156,14 +156,51 @@ fn Stems.divisions_from(self, plain: Division, whole: Division) -> List<Division
     }
   }
 
-  @plain_divisions(plain, whole).map(division => {
-    if division.front.size == whole.front.size or not @rules.has_extensions { return division }
-    front = @without_inner_words(division.front)
-
-    // "a.b-poster copy.jpg" goes with "a.b copy.mkv", which keeps its ".b" even beside "a.txt".
-    if division.has_marked_tag and not @ends_with_marker(front) { return division }
-    division.with_extension_from(front.size)
+  @plain_divisions(plain, whole).flat_map(division => {
+    if division.front.size == whole.front.size { [division] } else { @with_inner_words(division) }
   })
+}
+
+// Returns the ways for the front's last dotted words to join the extension.
+fn Stems.with_inner_words(self, division: Division) -> List<Division> {
+  claim division.is_doubtful or any other in result { not other.is_doubtful }
+  claim every name: Text {
+    if division.spells(name) {
+      every other in result { other.spells(name) }
+    }
+  }
+
+  if not @rules.has_extensions { return [division] }
+  front = @without_inner_words(division.front)
+
+  // "a.b-poster copy.jpg" goes with "a.b copy.mkv", which keeps its ".b" even beside "a.txt".
+  if division.has_marked_tag and not @ends_with_marker(front) { return [division] }
+  joined = division.with_extension_from(front.size)
+  if @behind_numbers(joined) is some(counted) { [counted, joined] } else { [joined] }
+}
+
+// Under "<n>-<base>", "2-IMG.jpg.xmp" is divided as "IMG.jpg.xmp" is, if its 2 counts copies.
+fn Stems.behind_numbers(self, division: Division) -> Division? {
+  claim every name: Text {
+    if result is some(counted) and division.spells(name) { counted.spells(name) }
+  }
+
+  front = division.front[..]
+  if not front.has('.') or not @rules.leaves_base_open() or @ends_with_marker(front) { return none }
+  for shorter in extensions.stems_in_reach(front, @rules) {
+    (rest, start) =
+      @recognizer.peel(shorter, layer => layer.is_own and not @is_sibling_stem(layer.inner))
+    last = @own.layers(rest).first_where(layer => @is_sibling_stem(layer.inner)) else continue
+    stem = @without_inner_words(last.inner)
+    return Division {
+      ..division.with_extension_from(start + last.start + stem.size),
+      is_doubtful: true,
+      needs_count: true,
+      longest_base: stem.size,
+    }
+  }
+
+  none
 }
 
 // Takes off the tags that apply, but leaves any dotted words before them or the last extension.
@@ -266,7 +303,7 @@ fn Stems.without_inner_words(self, plain: Str) -> Str {
   var stem = plain, words = 0
   for shorter in extensions.shorter_stems(plain, @recognizer) {
     words += 1
-    is_sibling = words <= most_inner_words and @plain_stems.has(@unlabeled_key(shorter))
+    is_sibling = words <= most_inner_words and @is_sibling_stem(shorter)
     if @ends_with_marker(shorter) and (is_sibling or not @splits_number(stem, shorter.size)) {
       return shorter
     }
@@ -328,9 +365,10 @@ fn Stems.splits_number(self, stem: Str, dot: Size) -> Bool {
   before.bytes.last() is some('0'..='9')
     and stem.get(dot + 1) is some('0'..='9')
     and not @recognizer.has_certain_marker_at_end(before)
-    and not @own.layers(before)
-      .any(layer => @plain_stems.has(@unlabeled_key(layer.inner + stem[dot..])))
+    and not @own.layers(before).any(layer => @is_sibling_stem(layer.inner + stem[dot..]))
 }
+
+fn Stems.is_sibling_stem(self, text: Str) -> Bool { @plain_stems.has(@unlabeled_key(text)) }
 
 // Stems are found before runs are, so here a word passes for a marker whatever its number.
 // Otherwise "Copy (1000) of Film.en.srt" would be divided unlike the 999 before it.

@@ -44,7 +44,7 @@ pub fn Taken.new(names: [Text], stems: [Text], reserved: [Text], rules: Rules) -
   var taken = Taken {}
   for name in names { taken.names.add(rules.comparison.key(name)) }
   for stem in stems { taken.stems.add(rules.comparison.key(stem)) }
-  if leaves_base_open(rules) { taken.old_stems = copy taken.stems }
+  if rules.leaves_base_open() { taken.old_stems = copy taken.stems }
   for at, stem in reserved {
     invariant every key: Text {
       taken.stems.has(key)
@@ -172,11 +172,9 @@ fn Taken.are_free(self, names: [Text], rules: Rules) -> Bool {
 
 // With no marker after it, the base "Film.en" would go with any name whose stem is "Copy of Film".
 pub fn rival_bases(base: Str, rules: Rules) -> List<Text> {
-  if not base.has('.') or not leaves_base_open(rules) { return [] }
+  if not base.has('.') or not rules.leaves_base_open() { return [] }
   extensions.stems_in_reach(base, rules).map(shorter => copy shorter)
 }
-
-fn leaves_base_open(rules: Rules) -> Bool { rules.pattern.marker(2).after.is_empty() }
 
 pub fn numbered_stem(base: Str, number: Int, rules: Rules) -> Text {
   Parts { base, marker: rules.pattern.marker(number) }.stem()
