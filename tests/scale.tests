@@ -1,6 +1,7 @@
-// Each of these would take quadratic time if every search for a number started over.
+// Large folders, on which a plainer way would take quadratic time or memory.
 
-import copynames { Rules, name_copies }
+import copynames { Rules, name_copies, name_copy }
+import tasks
 
 import ../languages
 import ../tags
@@ -30,4 +31,14 @@ test "many names are pasted at once, though half lose theirs to a cut" {
   names = List.filled_by(size, at => "Quarterly{at}.pdf")
   copies = name_copies(names + names[..size / 2], [], Rules { ..rules, keeps_free_names: true })
   expect copies[size / 2..size] == names[size / 2..] and Set.of(copies).size == copies.size
+}
+
+test "one copy takes little memory after many numbered names were shortened to one base" {
+  set_time_limit(120s)
+  bare = Rules { pattern: languages.bare_number, limit: :bytes(31), comparison: :ignore_case }
+  names = List.filled_by(6000, at => "Holiday photo of the family {at.zero_pad(6)} (2).jpg")
+  in_use = names + name_copies(names, names, bare)
+  limits = tasks.Limits { memory: 100_000_000 }
+  expect tasks.isolated(limits, () => name_copy(names[0], in_use, bare))
+    == "Holiday photo of the f 6002.jpg"
 }
