@@ -1,9 +1,11 @@
 // Large folders, on which a plainer way would take quadratic time or memory.
 
-import copynames { Rules, name_copies, name_copy }
+import copynames { Limit, Rules, name_copies, name_copy }
+import sim
 import tasks
 
 import ../languages
+import ../patterns { Pattern }
 import ../tags
 
 const size = 5000
@@ -41,4 +43,42 @@ test "one copy takes little memory after many numbered names were shortened to o
   limits = tasks.Limits { memory: 100_000_000 }
   expect tasks.isolated(limits, () => name_copy(names[0], in_use, bare))
     == "Holiday photo of the f 6002.jpg"
+}
+
+// The ways in which long names can have numbers of their own, and share their cuts.
+type Shape = one_number | many_numbers | long_runs | many_cuts | many_endings
+
+fn Shape.long_name(self, at: Int) -> Text {
+  serial = at.zero_pad(6)
+  match self {
+    :one_number => "Holiday photo of the family {serial} (2).jpg"
+    :many_numbers => "Holiday photo of the family {serial} ({at + 2}).jpg"
+    :long_runs => "Holiday photo of the family {at / 20}x ({at % 20 + 2}).jpg"
+    :many_cuts => "Holiday photo of the fa{at.to_radix(26, 2)} and friends (2).jpg"
+    :many_endings => "Holiday photo of the family {serial} (2).{"jpeg"[..at % 4 + 1]}"
+  }
+}
+
+// The first name has many more copies, so that their numbers get large enough to need a run.
+fn bytes_for_one_copy(shape: Shape, count: Size, under: Rules) -> Int {
+  names = List.filled_by(count, at => shape.long_name(at))
+  in_use = names + name_copies(List.filled(4 * count, names[0]) + names, names, under)
+  sim.bytes_allocated(() => { _ = name_copy(names[0], in_use, under) })
+}
+
+test "the memory for one copy grows in proportion to the folder" {
+  set_time_limit(120s)
+  pattern = each(
+    languages.bare_number,
+    languages.number_in_brackets,
+    languages.pattern(:english),
+    languages.pattern(:english, :phrase),
+    Pattern.numbered("<n>-<base>"),
+  )
+
+  marker = pattern.marker(2)
+  limit = Limit.bytes(29 + marker.before.size + marker.after.size)
+  under = Rules { pattern, limit, comparison: :exact, recognized: [languages.number_in_brackets] }
+  shape = each(Shape.all)
+  expect 2 * bytes_for_one_copy(shape, 600, under) < 5 * bytes_for_one_copy(shape, 300, under)
 }

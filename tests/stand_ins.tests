@@ -1,6 +1,7 @@
 // A name that would be cut stands in for the original of its shortened copies, and for no more.
 
 import copynames { Rules, name_copy, plan_copies, split, split_all }
+import random
 
 import ../languages
 
@@ -83,4 +84,38 @@ test "every copy in a long run is known as one, however often its base gave way"
 test "a shortened copy is known even where its base looks like a marker in front" {
   expect name_copy("Копия_20240101", [], bare_within(19)) == "Копия 2"
   expect name_copy("Копия 2", ["Копия_20240101"], bare_within(19)) == "Копия 3"
+}
+
+test "among many bases that are cut alike, a number counts if the run on any one leads to it" {
+  var rng = random.new(each(0..200))
+  wholes: List<Text> = [
+    "Forecasts", "Forecastx", "Forecasty", "Forecasea", "Forecaseb", "Forecanta",
+  ]
+  eights = Set.of(wholes.map(whole => copy whole[..8])).keys()
+  sevens = Set.of(wholes.map(whole => copy whole[..7])).keys()
+  var numbered = List<(Text, Int)>()
+  for base in wholes + eights + sevens {
+    odds = 2 + rng.below(8)
+    for number in 2..40 {
+      if rng.below(odds) == 0 { numbered.push((base, number)) }
+    }
+  }
+
+  names = numbered.map(((base, number)) => {
+    if base.size == 9 { "{base} ({number})" } else { "{base} {number}" }
+  })
+
+  rules = Rules { ..bare_within(10), recognized: [languages.number_in_brackets] }
+  for at, parts in split_all(names + wholes, rules)[..names.size] {
+    (base, number) = numbered[at]
+
+    // A base needs its second cut for numbers of two digits, and no other.
+    if base.size == 9 or (base.size == 7 and number < 10) { continue }
+    is_count = wholes.any(whole => {
+      lower = numbered.filter(((start, other)) => whole.starts_with(start) and other < number)
+      whole.starts_with(base) and 2 * (Set.of(lower.map(pair => pair.1)).size + 2) > number
+    })
+
+    expect parts.base == if is_count { base } else { names[at] }
+  }
 }
