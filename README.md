@@ -37,7 +37,7 @@ A marker after an extension is read as if it stood before it, so "Report.pdf (1)
 
 The first three fail with `CannotName` if a source's name is empty, if the limit leaves no room for a base, or if your own comparison can't tell the new names apart. Then the whole batch fails.
 
-The package keeps nothing between calls and touches no files. Add the new names to `in_use` before the next call, and if others may write to the same place, create each copy in a way that fails if its name exists. Each call reads all of `in_use`, so prefer one batch to many calls: 100,000 files take about two seconds, or up to about five with tags or if all have to be shortened. A batch that keeps some names and marks others reads the place twice, and takes up to about seven. The exception is thousands of names that are cut to one base but differ in its case, where twice as many take four times as long. One name's cost can grow with the square of its length, so refuse untrusted names that are many kilobytes long.
+The package keeps nothing between calls and touches no files. Add the new names to `in_use` before the next call, and if others may write to the same place, create each copy in a way that fails if its name exists. Each call reads all of `in_use`, so prefer one batch to many calls: 100,000 files take about two seconds, or up to about five with tags or if all have to be shortened. The time and memory for one copy grow in proportion to the place. A batch that keeps some names and marks others reads the place twice, and takes up to about seven. The exception is thousands of names that are cut to one base but differ in its case, where twice as many take four times as long. One name's cost can grow with the square of its length, so refuse untrusted names that are many kilobytes long.
 
 ## Rules
 | Field | What it says |

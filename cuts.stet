@@ -2,16 +2,23 @@
 // the same base, and would be given a second marker when it's copied in turn. So a name that would
 // be cut to "Budget" stands in for the original.
 
+import ./leaders { Leaders }
 import ./parts { Parts }
 import ./runs { Run, Runs, has_number, highest_count }
 import ./series { Series }
 import ./shortening
 import ./stems { Stems }
 
+// Each base has a run, with the numbers on that base, whole or cut, since they go on as the base
+// gives way to them. Thousands of bases may be cut to one that has thousands of numbers. So a run
+// begins with the shortest cut, and the runs form a tree, which has those numbers once.
 pub type Cuts {
-  // For the key of each cut, a run for each base that would be cut to it. A run has the numbers on
-  // that base, whole or cut, since they go on as the base gives way to them.
-  runs: Map<Text, List<Run>> = Map(),
+  runs: List<Run> = [Run.empty()],
+
+  // For the key of each cut, the runs that end with it. Those that extend them belong to the bases
+  // that would be cut to it.
+  ending_with: Map<Text, Set<Size>> = Map(),
+  leaders: Leaders = Leaders.empty(),
 }
 
 pub fn Cuts.empty() -> Cuts { Cuts {} }
@@ -28,29 +35,34 @@ pub fn Cuts.new(
 
   claim result.are_of(runs, stems)
 
-  var cuts = Cuts {}, seen = Set<(Text, List<Text>)>()
+  var cuts = Cuts {}, parents: List<Size> = [0], children = Map<(Size, Text), Size>()
   for whole, family in names.group_by(parts => copy parts.base) {
-    invariant cuts.are_of(runs, stems)
-
     keys = keys_of(whole, family, runs, series, stems)
-    numbered = keys.filter(key => runs.count_on(key) > 0)
-    for key in keys[1..] {
-      invariant cuts.are_of(runs, stems)
-
-      // Many names may be cut to one base, and then most of them have the same run.
-      if wanted.has(key) and seen.add((key, numbered)) {
-        run = runs.merged(numbered)
-        prove is_start(key, whole, stems) and is_run_of(run, whole, runs, stems)
-        cuts.runs.get_or_insert(key, []).push(run)
+    if not keys[1..].any(key => wanted.has(key)) { continue }
+    var at: Size = 0
+    for key in keys[1..].sorted_by(cut => cut.size) + keys[..1] {
+      is_wanted = key != keys[0] and wanted.has(key)
+      if not is_wanted and runs.count_on(key) == 0 { continue }
+      child = children.get_or_insert((at, key), cuts.runs.size)
+      if child == cuts.runs.size {
+        cuts.runs.push(runs.extended(cuts.runs[at], key))
+        parents.push(at)
       }
+
+      at = child
+      if is_wanted { cuts.ending_with.get_or_insert(key, Set()).add(at) }
     }
   }
 
+  cuts.leaders = Leaders(cuts.runs, parents)
   cuts
 }
 
 pub fn Cuts.lead_to(self, key: Str, number: Int) -> Bool {
-  @runs.get(key) is some(runs) and runs.any(run => run.leads_to(number))
+  @ending_with.get(key) is some(places) and places.any(at => {
+    run = @runs[@leaders.fullest(at, number - 1)]
+    run.keys.has(key) and run.leads_to(number)
+  })
 }
 
 // Returns the key of `whole`, and then those of its cuts. Any base would be cut for a long enough
@@ -103,20 +115,13 @@ fn first_of_each_length(highest: Int) -> List<Int> {
 // Whether each run has only numbers that `all` has on the starts of one base.
 pub spec fn Cuts.are_of(self, all: Runs, stems: Stems) -> Bool {
   opaque
-  every key, runs in @runs {
-    every run in runs {
-      stems.rules.limit is not :unlimited and any whole: Text {
-        is_start(key, whole, stems) and is_run_of(run, whole, all, stems)
-      }
-    }
+  (@ending_with.is_empty() or stems.rules.limit is not :unlimited) and every run in @runs {
+    run.is_of(all) and any whole: Text { are_starts(run.keys, whole, stems) }
   }
 }
 
-spec fn is_run_of(run: Run, whole: Str, all: Runs, stems: Stems) -> Bool {
-  opaque
-  every number in run.numbers {
-    any key: Text { is_start(key, whole, stems) and all.has(key, number) }
-  }
+spec fn are_starts(keys: [Text], whole: Str, stems: Stems) -> Bool {
+  every key in keys { is_start(key, whole, stems) }
 }
 
 // Whether there's a limit, and more than half of the numbers from 1 to `number` are on the starts
@@ -152,8 +157,8 @@ pub proof fn runs_are_real(cuts: Cuts, all: Runs, present: [Text], stems: Stems)
   prove every run: Run {
     every whole: Text {
       every number: Int {
-        if is_run_of(run, whole, all, stems) {
-          range_list(2, number).count(other => run.numbers.has(other))
+        if run.is_of(all) and are_starts(run.keys, whole, stems) {
+          range_list(2, number).count(other => run.lists(other))
             <= range_list(2, number).count(other => is_on_a_start(other, whole, present, stems))
         }
       }

@@ -15,9 +15,9 @@ pub type Runs {
 }
   claim every _, list in @numbers { is_rising(list) and list.all(number => number > 1) }
 
-// The numbers over 1 on some bases that go together, in order.
-pub type Run { pub readonly numbers: List<Int> }
-  claim is_rising(@numbers) and @numbers.all(number => number > 1)
+// The numbers over 1 on some bases that go together. There's a piece for each base's key, with the
+// numbers that no earlier one has. Runs that begin with the same bases share those pieces.
+pub type Run { pub readonly keys: List<Text> = [], pieces: List<Frozen<List<Int>>> = [] }
 
 // `present` has the stems of the names in one place.
 pub fn Runs.new(present: [Text], stems: Stems) -> Runs {
@@ -107,29 +107,28 @@ pub fn Runs.count_on(self, key: Str) -> Size {
   if @numbers.get(key) is some(list) { list.size } else { 0 }
 }
 
-pub fn Runs.merged(self, keys: [Text]) -> Run {
-  claim every number in result.numbers {
-    any key in keys { @has(key, number) }
+// Returns `run` with the numbers on one more base.
+pub fn Runs.extended(self, run: Run, key: Str) -> Run {
+  added: List<Int> = if @numbers.get(key) is some(list) {
+    list.filter(number => not run.has(number))
+  } else {
+    []
   }
 
-  var numbers = List<Int>()
-  for key in keys {
-    invariant every number in numbers {
-      number > 1 and any other in keys { @has(other, number) }
-    }
+  Run { keys: run.keys + [key], pieces: run.pieces + [Frozen.of(added)] }
+}
 
-    if @numbers.get(key) is some(list) { numbers.extend(list) }
-  }
+pub fn Run.empty() -> Run { Run {} }
 
-  numbers.sort()
-  numbers.dedup()
-  Run { numbers }
+// Returns the numbers that only its last base has, in order.
+pub fn Run.added(self) -> [Int] { @pieces[@pieces.size - 1].value }
+
+fn Run.has(self, number: Int) -> Bool {
+  @pieces.any(piece => piece.get(piece.partition_point(other => other < number)) == number)
 }
 
 pub fn Run.leads_to(self, number: Int) -> Bool {
-  claim result == (2 * (range_list(2, number).count(other => @numbers.has(other)) + 2) > number)
-
-  are_most(@numbers, number)
+  number <= highest_count(@pieces.sum(piece => piece.partition_point(other => other < number)))
 }
 
 fn are_most(numbers: [Int], number: Int) -> Bool {
@@ -158,6 +157,20 @@ pub spec fn Runs.are_of(self, present: [Text], stems: Stems) -> Bool {
 }
 
 pub spec fn Runs.has(self, key: Str, number: Int) -> Bool { lists(@numbers, key, number) }
+
+pub spec fn Run.lists(self, number: Int) -> Bool {
+  any piece in @pieces { piece.has(number) }
+}
+
+// Whether each number is one that `all` has on one of the run's bases.
+pub spec fn Run.is_of(self, all: Runs) -> Bool {
+  opaque
+  every number: Int {
+    if @lists(number) {
+      any key in @keys { all.has(key, number) }
+    }
+  }
+}
 
 // Whether the stems have an original with this key, and more than half of the numbers from 1 to
 // `number`. The original stands for 1, and the name that's being judged for `number`.

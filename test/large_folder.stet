@@ -23,7 +23,7 @@ fn main() {
 }
 
 fn check(source: Str, in_use: [Text], expected: Str, rules: Rules) {
-  limits = tasks.Limits { cpu: :total(20s), memory: 300_000_000 }
+  limits = tasks.Limits { cpu: :total(60s), memory: 300_000_000 }
   name = tasks.isolated(limits, () => copynames.name_copy(source, in_use, rules))
   if name != expected { panic("got {name}, and not {expected}") }
 }

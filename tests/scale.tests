@@ -62,7 +62,11 @@ fn Shape.long_name(self, at: Int) -> Text {
 // The first name has many more copies, so that their numbers get large enough to need a run.
 fn bytes_for_one_copy(shape: Shape, count: Size, under: Rules) -> Int {
   names = List.filled_by(count, at => shape.long_name(at))
-  in_use = names + name_copies(List.filled(4 * count, names[0]) + names, names, under)
+  copies = name_copies(List.filled(4 * count, names[0]) + names, names, under)
+
+  // The cuts are only worked out for a number that has no other run, so each folder needs one.
+  marker = under.pattern.marker(1000)
+  in_use = names + copies + ["{marker.before}Memo{marker.after}"]
   sim.bytes_allocated(() => { _ = name_copy(names[0], in_use, under) })
 }
 
