@@ -1,9 +1,11 @@
 // A sidecar is named after a whole file, and goes with that one, even where another file's name
 // differs only in where its marker stands.
 
-import copynames { Rules, companions_left_out, name_copies }
+import copynames { Rules, companions_left_out, name_copies, plan_copies }
+import random
 
 import ../languages
+import ../tags
 
 const rules = Rules {
   pattern: languages.pattern(:english),
@@ -31,4 +33,105 @@ test "it doesn't go with the other photo's, even if its own isn't copied" {
 test "so it is with the companions that are left out" {
   expect companions_left_out(["IMG.jpg (1).xmp"], folder, rules) == ["IMG.jpg (1)"]
   expect companions_left_out(["IMG (1).jpg"], folder, rules).is_empty()
+}
+
+// `usual` is the name with its marker before its tags and its extension.
+type File { name: Text, usual: Text }
+
+// Returns files with one stem, whose marker stands at each "*" in turn, and their sidecars.
+fn files_of(shape: Str) -> List<File> {
+  pieces = shape.split('*').list()
+  usual = pieces[0] + " (1)" + pieces[1..].join("")
+  var files = List<File>()
+  for gap in 1..pieces.size {
+    name = pieces[..gap].join("") + " (1)" + pieces[gap..].join("")
+    for added in ["", ".xmp", ".xmp.bak", ".aae"] {
+      files.push(File { name: name + added, usual: usual + added })
+    }
+  }
+
+  files + [File { name: shape.replace("*", "") + ".xmp (1)", usual: usual + ".xmp" }]
+}
+
+fn File.is_sidecar_of(self, file: File) -> Bool { @name.starts_with(file.name + ".") }
+
+fn File.is_twin_of(self, other: File) -> Bool { @usual == other.usual and @name != other.name }
+
+// Whether it's named after a file in the place that `other` only looks like.
+fn File.is_wrong_for(self, other: File, place: [File]) -> Bool {
+  place.any(file => @is_sidecar_of(file) and file.is_twin_of(other))
+}
+
+// A sidecar is only there with its file. The first name shows where the stem ends.
+fn any_place(edit rng: random.Rng) -> List<File> {
+  shapes: List<Text> = ["IMG*.jpg*", "IMG*.tar.gz*", "IMG*-poster*.jpg*"]
+  all = files_of(shapes[rng.below(3)]) + files_of("IMG*.raw*").first_items(rng.below(9))
+  var place: List<File> = [File { name: "IMG (1).txt", usual: "IMG (1).txt" }]
+  for file in all {
+    if rng.below(3) > 0 and all.all(other => not file.is_sidecar_of(other) or place.has(other)) {
+      place.push(file)
+    }
+  }
+
+  rng.shuffle(edit place)
+  place
+}
+
+const tagged = Rules { ..rules, tags: tags.common, recognized: [languages.number_in_brackets] }
+
+fn markers_of(batch: [File], place: [File]) -> List<Text> {
+  plan_copies(batch.map(file => file.name), place.map(file => file.name), tagged)
+    .map(duplicate => duplicate.target.stem())
+}
+
+test "in any batch, a sidecar gets its own file's marker, and never that of one that looks like it" {
+  var rng = random.new(each(0..1000))
+  place = any_place(edit rng)
+  batch = List.filled_by(2 + rng.below(8), _ => place[rng.below(place.size)])
+  markers = markers_of(batch, place)
+  for a, sidecar in batch {
+    for b, other in batch {
+      if sidecar.is_wrong_for(other, place) { expect markers[a] != markers[b] }
+      if sidecar.is_sidecar_of(other)
+          and batch[..a].count(file => file == sidecar) == batch[..b].count(file => file == other) {
+        expect markers[a] == markers[b]
+      }
+    }
+  }
+}
+
+test "other companions go by the order in which they're listed, if that misplaces no sidecar" {
+  var rng = random.new(each(0..1000))
+  place = any_place(edit rng)
+  batch = place.first_items(2 + rng.below(5))
+  rounds =
+    List.filled_by(batch.size, at => batch[..at].count(file => file.usual == batch[at].usual))
+  for a, sidecar in batch {
+    for b, other in batch {
+      is_wrong = sidecar.is_wrong_for(other, place)
+        or place.any(file => other.is_sidecar_of(file) and sidecar.is_wrong_for(file, place))
+      if (if rounds[a] == rounds[b] { is_wrong } else { sidecar.is_sidecar_of(other) }) { return }
+    }
+  }
+
+  expect markers_of(batch, place)
+    == rounds.map(round => "IMG" + rules.pattern.marker(round + 1).after)
+}
+
+test "a file that has a twin is left out just when its sidecars are, and then they all match" {
+  var rng = random.new(each(0..1000))
+  place = any_place(edit rng)
+  in_use = place.map(file => file.name)
+  selection = List.filled_by(1 + rng.below(3), _ => place[rng.below(place.size)])
+  left_out = companions_left_out(selection.map(file => file.name), in_use, tagged)
+  batch = selection + place.filter(file => left_out.has(file.name))
+  for file in place.filter(file => place.any(other => other.is_twin_of(file))) {
+    for sidecar in place.filter(other => other.is_sidecar_of(file)) {
+      expect batch.has(sidecar) == batch.has(file)
+    }
+  }
+
+  markers = markers_of(batch, place)
+  expect markers[selection.size..].all(marker => markers[..selection.size].has(marker))
+  expect companions_left_out(batch.map(file => file.name), in_use, tagged).is_empty()
 }
