@@ -19,6 +19,7 @@ With `keeps_free_names`, a source was to keep any name that isn't in use. On thr
 10. A name that's kept is its source's, character for character, with whatever old markers it has.
 11. Where every source's name is in use, `keeps_free_names` changes no answer.
 12. No pattern that's accepted spells the first copy of "Week 5" like a numbered copy of "Week".
+13. A sidecar that's named after a whole file gets that file's marker, whatever the batch's order.
 
 ## Other rules
 Reading a name:
@@ -66,6 +67,11 @@ Naming a copy:
 - A numbered template that's the first one with a bare number next to the base is refused, even if they also differ in case, in their kinds of dash or space, or in how accents are stored. A number is bare unless what's added has a letter or a closing bracket, so "#<n>" is.
 - A first copy's template that's the numbered one with 1 or 2 filled in just says where the numbers start. One with another number filled in, or with digits and no word, is refused.
 
+Sidecars:
+- A sidecar has the base and the stem of another name, which has a tag or an extension, and is that whole name with a dot and more. Its first listing goes with that file's first, and so on. With extensions turned off there are none.
+- It never gets the marker of a twin of its file, or of that twin's sidecars, even if its own file is only in use. Twins are names that differ only in where their marker stands.
+- Other companions go with the first twin that's listed, as "IMG (1).txt" does. A twin of a sidecar, such as "IMG.jpg.xmp (1)", gives way to it.
+
 Keeping free names:
 - Of sources with equal names, only the first can keep its name, even if that one is too long and a later spelling would fit.
 - Names that differ only in where their marker stands, as "Report (1).pdf" and "Report.pdf (1)" do, aren't equal, so both can be kept.
@@ -76,4 +82,5 @@ Keeping free names:
 
 Companions left out:
 - Of names that are equal under the comparison, or differ only in where their marker stands, just the selected one counts, or else the first.
+- A file that has a twin counts along with all of its sidecars, or not at all, and selecting one of those selects which twin counts. So beside "IMG (1).jpg" and then "IMG.jpg (1)", "IMG (1).txt" leaves out the first, and no sidecar of the second. Nor is a file left out if a twin of its sidecar is selected, since rule 9 would then fail.
 - A name with the same stem but another base isn't one, since its copy wouldn't match. That takes an overlap of markers, as in "Копия (1).txt" and "Копия.pdf (1)".

@@ -33,7 +33,7 @@ demo/main.stet is a longer program.
 | `split_all(names, rules)` | The `Parts` of every name in one place. |
 | `companions_left_out(selection, in_use, rules)` | The names in use that share a selected name's stem and aren't selected, each once and in order. Add them to the batch to keep sets together. |
 
-A marker after an extension is read as if it stood before it, so "Report.pdf (1)" gives "Report copy.pdf". A bare number there stays in the base. Beside that name, "Report.pdf (1).xmp" is its companion, and gives "Report copy.pdf.xmp".
+A marker after an extension is read as if it stood before it, so "Report.pdf (1)" gives "Report copy.pdf". A bare number there stays in the base. Beside that name, "Report.pdf (1).xmp" is its companion, and gives "Report copy.pdf.xmp". Such a sidecar goes with the very file that it's named after, and never with a "Report (1).pdf" that's there too.
 
 The first three fail with `CannotName` if a source's name is empty, if the limit leaves no room for a base, or if your own comparison can't tell the new names apart. Then the whole batch fails.
 

@@ -10,6 +10,7 @@ import ./parts
 import ./planning
 import ./rules as settings
 import ./siblings { Siblings, is_well_split, stems_of }
+import ./sidecars
 import ./stems { Stems }
 import ./taken { Taken }
 
@@ -212,9 +213,10 @@ pub fn plan_copies(sources: [Text], in_use: [Text], rules: Rules) -> List<Duplic
   claim if succeeds {
     marked = planning.marked_of(result)
     originals = marked.map(duplicate => duplicate.source)
+    rounds = sidecars.rounds(originals, in_use + sources, Siblings(in_use + sources, rules), rules)
     every a, first in marked {
       every b, second in marked {
-        if naming.are_companions(originals, a, b, rules) {
+        if naming.are_companions(originals, rounds, a, b, rules) {
           first.target.marker == second.target.marker
         }
       }
@@ -322,13 +324,14 @@ pub fn split_all(names: [Text], rules: Rules) -> List<Parts> {
 
 // Returns the names in use that share a selected name's stem and aren't selected, in their given
 // order. Of names that are equal, or differ only in where their marker stands, just the selected
-// one counts, or else the first. Add them to a batch to keep its companions together.
+// one counts, or else the first, and a sidecar counts along with the one that it's named after. Add
+// them to a batch to keep its companions together.
 pub fn companions_left_out(selection: [Text], in_use: [Text], rules: Rules) -> List<Text> {
   claim terminates
 
   // The names are read as they would be for a batch.
   claim if split_all(in_use + selection, rules) returns all {
-    keys = all.map(each => left_out.keys_of(each, rules))
+    keys = sidecars.keys_for_selection(all, in_use.size, rules)
     result == left_out.positions(keys[in_use.size..], keys[..in_use.size]).map(at => in_use[at])
   }
 
@@ -339,7 +342,7 @@ pub fn companions_left_out(selection: [Text], in_use: [Text], rules: Rules) -> L
   }
 
   all = split_all(in_use + selection, rules)
-  keys = all.map(each => left_out.keys_of(each, rules))
+  keys = sidecars.keys_for_selection(all, in_use.size, rules)
   prove every at, name in in_use + selection { keys[at].name == rules.comparison.key(name) }
   found = left_out.positions(keys[in_use.size..], keys[..in_use.size])
   prove every at in found {

@@ -5,20 +5,48 @@ import ./rules { Rules }
 
 // What a name is compared by. One stem can have two bases, as in "Копия (1).txt" and
 // "Копия.pdf (1)", and those aren't copied alike.
-pub data Keys { base: Text, stem: Text, name: Text, usual_name: Text }
+pub data Keys {
+  base: Text,
+  stem: Text,
+  name: Text,
+  usual_name: Text,
+
+  // The names of any files that it would be a sidecar of, shortest first.
+  starts: List<Text>,
+
+  // It goes with another file than the one that counts.
+  is_passed_over: Bool = false,
+}
 
 pub fn keys_of(parts: Parts, rules: Rules) -> Keys {
   claim result.base == rules.comparison.key(parts.base)
   claim result.stem == rules.comparison.key(parts.stem())
   claim result.name == rules.comparison.key(parts.name())
   claim result.usual_name == rules.comparison.key(parts.stem() + parts.tags + parts.extension)
+  claim not result.is_passed_over
 
   Keys {
     base: rules.comparison.key(parts.base),
     stem: rules.comparison.key(parts.stem()),
     name: rules.comparison.key(parts.name()),
     usual_name: rules.comparison.key(parts.usual_name()),
+    starts: if rules.has_extensions {
+      starts_of(parts).map(start => rules.comparison.key(start))
+    } else {
+      []
+    },
   }
+}
+
+// Returns each start of the name that has some of its tags or its extension, and ends before a dot.
+fn starts_of(parts: Parts) -> List<Text> {
+  name = parts.name()
+  var starts = List<Text>()
+  for at in parts.front().size + 1..name.size {
+    if name[at] == '.' { starts.push(name[..at]) }
+  }
+
+  starts
 }
 
 // Returns the positions in `in_use` of the names that are left out, in order.
@@ -55,8 +83,9 @@ pub fn positions(selection: [Keys], in_use: [Keys]) -> List<Size> {
         })
     }
 
-    prove stems.has((keys.base, keys.stem)) == goes_with(keys, selection)
-    if not stems.has((keys.base, keys.stem)) { continue }
+    is_companion = not keys.is_passed_over and stems.has((keys.base, keys.stem))
+    prove is_companion == goes_with(keys, selection)
+    if not is_companion { continue }
     is_new_name = names.add(keys.name)
     is_new_usual_name = usual_names.add(keys.usual_name)
     prove (is_new_name and is_new_usual_name) == is_left_out(at, selection, in_use)
@@ -82,7 +111,8 @@ pub spec fn is_left_out(at: Int, selection: [Keys], in_use: [Keys]) -> Bool {
 
 pub spec fn goes_with(keys: Keys, selection: [Keys]) -> Bool {
   opaque
-  any selected in selection { selected.base == keys.base and selected.stem == keys.stem }
+  not keys.is_passed_over
+    and any selected in selection { selected.base == keys.base and selected.stem == keys.stem }
 }
 
 // Whether two names are equal, or differ only in where their markers stand.

@@ -1,8 +1,8 @@
 // Chooses the names of a batch of copies.
 //
 // A family is the sources that share a base. Within it, a group is the sources that also share a
-// marker, such as a photo and its sidecar. A family's copies get one base, and a group's one
-// number.
+// marker and a round, such as a photo and its sidecar. A family's copies get one base, and a
+// group's one number.
 
 part naming_terms, proofs/naming
 
@@ -28,6 +28,7 @@ CannotName is Shown {
 // Returns each source's target at the source's own position.
 pub fn name_families(
   sources: [Parts],
+  rounds: [Int],
   edit taken: Taken,
   series: Series,
   rules: Rules,
@@ -35,7 +36,7 @@ pub fn name_families(
 ) -> List<Parts?> {
   proved require every source in sources { is_unmarked(source.base, recognizer) }
 
-  proved require taken.stops_are_sound(rules)
+  proved require rounds.size == sources.size and taken.stops_are_sound(rules)
 
   spec at_first = old taken.names
 
@@ -48,7 +49,7 @@ pub fn name_families(
   claim if succeeds { all_are_new(result, at_first, taken.names, rules) }
   claim if succeeds { bases_stay_shared(sources, result, rules) }
   claim if succeeds { all_are_unmarked(result, recognizer) }
-  claim if succeeds { companions_match(sources, result, rules) }
+  claim if succeeds { companions_match(sources, rounds, result, rules) }
   claim if succeeds { stems_are_new(result, old taken, rules) }
   claim if succeeds { all_are_best(sources, result, taken, rules) }
   claim if succeeds { only_adds(result, old taken, taken, rules) }
@@ -61,7 +62,7 @@ pub fn name_families(
     invariant all_are_new(targets, at_first, taken.names, rules)
     invariant bases_stay_shared(sources, targets, rules)
     invariant all_are_unmarked(targets, recognizer)
-    invariant companions_match(sources, targets, rules)
+    invariant companions_match(sources, rounds, targets, rules)
     invariant taken.stops_are_sound(rules) and taken.includes(old taken)
     invariant stems_are_new(targets, old taken, rules)
     invariant only_adds(targets, old taken, taken, rules)
@@ -79,8 +80,9 @@ pub fn name_families(
 
     prove lists_family(family, key, sources, rules)
     members = family.map(at => sources[at])
+    member_rounds = family.map(at => rounds[at])
     spec before = taken
-    named = name_family(members, edit taken, series, rules, recognizer)
+    named = name_family(members, member_rounds, edit taken, series, rules, recognizer)
     spec earlier = targets
     for member, target in named {
       invariant all_follow_rules(sources, targets, rules)
@@ -112,7 +114,9 @@ pub fn name_families(
       targets[at] = target
     }
 
-    proof family_keeps_companions(sources, family, key, members, named, earlier, targets, rules)
+    proof family_keeps_companions(
+      sources, rounds, family, key, members, member_rounds, named, earlier, targets, rules,
+    )
     prove every later: Taken {
       if later.includes(taken) { all_are_best(sources, targets, later, rules) }
     } by {
@@ -140,6 +144,7 @@ fn families_of(sources: [Parts], rules: Rules) -> Map<Text, List<Int>> {
 // and looks for numbers again, since a shorter base has other names in its way.
 fn name_family(
   family: [Parts],
+  rounds: [Int],
   edit taken: Taken,
   series: Series,
   rules: Rules,
@@ -147,7 +152,7 @@ fn name_family(
 ) -> List<Parts> {
   proved require every source in family { is_unmarked(source.base, recognizer) }
 
-  proved require family.size > 0 and taken.stops_are_sound(rules)
+  proved require family.size > 0 and rounds.size == family.size and taken.stops_are_sound(rules)
 
   claim identical(taken.names, old taken.names) and identical(taken.stems, old taken.stems)
   claim identical(taken.old_stems, old taken.old_stems) and taken.stops_are_sound(rules)
@@ -162,7 +167,7 @@ fn name_family(
     }
   }
 
-  claim if succeeds { groups_match(family, result, rules) }
+  claim if succeeds { groups_match(family, rounds, result, rules) }
   claim if succeeds {
     every target in result { not taken.stems.has(rules.comparison.key(target.stem())) }
   }
@@ -173,7 +178,7 @@ fn name_family(
     }
   }
 
-  groups = groups_of(family, rules)
+  groups = groups_of(family, rounds, rules)
   var base = copy family[0].base, lowest: Int = rules.pattern.first_number
   spec var is_first_try = true
   loop {
@@ -241,33 +246,27 @@ fn name_family(
 // `endings` has a list for each group, and `of_member` has each member's place in it.
 type Groups { endings: List<List<Text>> = [], of_member: List<Size> = [] }
 
-// A name that's listed again asks for another copy, which goes with the next of its companions'.
-// So does one that differs only in where its marker stands.
-fn groups_of(family: [Parts], rules: Rules) -> Groups {
+fn groups_of(family: [Parts], rounds: [Int], rules: Rules) -> Groups {
+  proved require rounds.size == family.size
+
   claim result.are_of(family)
   claim every a in 0..family.size {
     every b in 0..family.size {
       (result.of_member[a] == result.of_member[b])
-        == (group_key(family, a, rules) == group_key(family, b, rules))
+        == (group_key(family, rounds, a, rules) == group_key(family, rounds, b, rules))
     }
   }
 
-  var groups = Groups {}, places = Map<(Text, Int), Size>(), mentions = Map<Text, Int>()
+  var groups = Groups {}, places = Map<(Text, Int), Size>()
   for at, source in family {
     invariant groups.are_of(family[..at]) and groups.endings.size == places.size
-    invariant every key: Text {
-      (mentions.get(key) else 0) == mentions_of(key, family[..at], rules)
-    }
-
     invariant every a in 0..at {
-      places.get(group_key(family, a, rules)) == groups.of_member[a]
+      places.get(group_key(family, rounds, a, rules)) == groups.of_member[a]
     }
 
     invariant every i, entry in places.entry_list() { entry.value == i }
 
-    edit mention = mentions.get_or_insert(rules.comparison.key(source.usual_name()), 0)
-    mention += 1
-    place = places.get_or_insert((rules.comparison.key(source.stem()), mention), places.size)
+    place = places.get_or_insert((rules.comparison.key(source.stem()), rounds[at]), places.size)
     if place == groups.endings.size { groups.endings.push([]) }
     groups.endings[place].push(source.ending())
     groups.of_member.push(place)

@@ -73,38 +73,28 @@ pub spec fn bases_stay_shared(sources: [Parts], targets: [Parts?], rules: Rules)
   }
 }
 
-// Whether two sources have the same base and stem, and have been listed equally often before.
-pub spec fn are_companions(sources: [Parts], a: Int, b: Int, rules: Rules) -> Bool {
+// Whether two sources have the same base, stem and round.
+pub spec fn are_companions(sources: [Parts], rounds: [Int], a: Int, b: Int, rules: Rules) -> Bool {
   opaque
   0 <= a < sources.size
     and 0 <= b < sources.size
     and rules.comparison.equates(sources[a].base, sources[b].base)
     and rules.comparison.equates(sources[a].stem(), sources[b].stem())
-    and times_listed_before(sources, a, rules) == times_listed_before(sources, b, rules)
+    and rounds.get(a) == rounds.get(b)
 }
 
-pub spec fn times_listed_before(sources: [Parts], at: Int, rules: Rules) -> Int {
-  source = sources.get(at) else return 0
-  listings(
-    rules.comparison.key(source.base),
-    rules.comparison.key(source.usual_name()),
-    sources[..at],
-    rules,
-  )
-}
-
-pub spec fn listings(base_key: Str, name_key: Str, sources: [Parts], rules: Rules) -> Int {
-  sources.count(
-    other => rules.comparison.key(other.base) == base_key
-      and rules.comparison.key(other.usual_name()) == name_key
-  )
-}
-
-pub spec fn companions_match(sources: [Parts], targets: [Parts?], rules: Rules) -> Bool {
+pub spec fn companions_match(
+  sources: [Parts],
+  rounds: [Int],
+  targets: [Parts?],
+  rules: Rules,
+) -> Bool {
   opaque
   every a, a_slot in targets {
     every b, b_slot in targets {
-      if are_companions(sources, a, b, rules) and a_slot is some(first) and b_slot is some(second) {
+      if are_companions(sources, rounds, a, b, rules)
+          and a_slot is some(first)
+          and b_slot is some(second) {
         first.marker == second.marker
       }
     }

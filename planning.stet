@@ -5,6 +5,7 @@ import ./naming
 import ./parts { Parts }
 import ./rules { Rules }
 import ./siblings { Siblings }
+import ./sidecars
 import ./taken { Taken }
 
 pub data Duplicate { source: Parts, target: Parts }
@@ -51,9 +52,10 @@ pub fn with_markers(
   }
 
   claim if succeeds {
+    rounds = sidecars.rounds(sources, old_names, siblings, rules)
     every a, first in result {
       every b, second in result {
-        if naming.are_companions(sources, a, b, rules) {
+        if naming.are_companions(sources, rounds, a, b, rules) {
           first.target.marker == second.target.marker
         }
       }
@@ -76,8 +78,15 @@ pub fn with_markers(
   }
 
   var taken = Taken(old_names, siblings.present, siblings.stems.reserved, rules)
-  targets =
-    naming.name_families(sources, edit taken, siblings.series, rules, siblings.stems.recognizer)
+  rounds = sidecars.rounds(sources, old_names, siblings, rules)
+  targets = naming.name_families(
+    sources,
+    rounds,
+    edit taken,
+    siblings.series,
+    rules,
+    siblings.stems.recognizer,
+  )
   plan = List.filled_by(sources.size, at => Duplicate {
     source: sources[at],
     target: targets[at] else panic("every source is in a family"),
@@ -160,9 +169,10 @@ pub fn with_kept_names(
   claim if succeeds {
     marked = marked_of(result)
     originals = marked.map(duplicate => duplicate.source)
+    rounds = sidecars.rounds(originals, old_names, siblings, rules)
     every a, first in marked {
       every b, second in marked {
-        if naming.are_companions(originals, a, b, rules) {
+        if naming.are_companions(originals, rounds, a, b, rules) {
           first.target.marker == second.target.marker
         }
       }

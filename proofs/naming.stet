@@ -2,25 +2,17 @@
 
 part of naming
 
-spec fn mentions_of(key: Str, sources: [Parts], rules: Rules) -> Int {
-  sources.count(source => rules.comparison.key(source.usual_name()) == key)
+spec fn group_key(family: [Parts], rounds: [Int], member: Int, rules: Rules) -> (Text, Int) {
+  require 0 <= member < family.size, rounds.size == family.size
+
+  (rules.comparison.key(family[member].stem()), rounds[member])
 }
 
-spec fn group_key(family: [Parts], member: Int, rules: Rules) -> (Text, Int) {
-  require 0 <= member < family.size
-
-  source = family[member]
-  (
-    rules.comparison.key(source.stem()),
-    mentions_of(rules.comparison.key(source.usual_name()), family[..member], rules) + 1,
-  )
-}
-
-spec fn groups_match(family: [Parts], targets: [Parts], rules: Rules) -> Bool {
+spec fn groups_match(family: [Parts], rounds: [Int], targets: [Parts], rules: Rules) -> Bool {
   opaque
-  targets.size == family.size and every a in 0..family.size {
+  targets.size == family.size and rounds.size == family.size and every a in 0..family.size {
     every b in 0..family.size {
-      if group_key(family, a, rules) == group_key(family, b, rules) {
+      if group_key(family, rounds, a, rules) == group_key(family, rounds, b, rules) {
         targets[a].marker == targets[b].marker
       }
     }
@@ -43,9 +35,11 @@ spec fn lists_family(family: [Int], key: Str, sources: [Parts], rules: Rules) ->
 
 proof fn family_keeps_companions(
   sources: [Parts],
+  rounds: [Int],
   family: [Int],
   key: Str,
   members: [Parts],
+  member_rounds: [Int],
   named: [Parts],
   earlier: [Parts?],
   targets: [Parts?],
@@ -53,27 +47,29 @@ proof fn family_keeps_companions(
 ) {
   require lists_family(family, key, sources, rules)
   require members.size == family.size, every member, at in family { members[member] == sources[at] }
-  require named.size == family.size, groups_match(members, named, rules)
-  require earlier.size == sources.size, companions_match(sources, earlier, rules)
+  require rounds.size == sources.size, member_rounds.size == family.size
+  require every member, at in family { member_rounds[member] == rounds[at] }
+  require named.size == family.size, groups_match(members, member_rounds, named, rules)
+  require earlier.size == sources.size, companions_match(sources, rounds, earlier, rules)
   require targets.size == sources.size, every member, at in family { targets[at] == named[member] }
   require every at, source in sources {
     rules.comparison.key(source.base) == key or targets[at] == earlier[at]
   }
 
-  claim companions_match(sources, targets, rules)
+  claim companions_match(sources, rounds, targets, rules)
 
   prove every a in 0..family.size {
     every b in 0..family.size {
-      if are_companions(sources, family[a], family[b], rules) { named[a].marker == named[b].marker }
+      if are_companions(sources, rounds, family[a], family[b], rules) {
+        named[a].marker == named[b].marker
+      }
     }
   } by {
-    unfold groups_match(members, named, rules)
-    listed_in_family(sources, family, key, members, family[a], a, rules)
-    listed_in_family(sources, family, key, members, family[b], b, rules)
+    unfold groups_match(members, member_rounds, named, rules)
   }
 }
 
-// The first `end` sources have the first `count` members of the family, and so the same listings.
+// The first `end` sources have the first `count` members of the family.
 proof fn listed_in_family(
   sources: [Parts],
   family: [Int],
@@ -88,10 +84,6 @@ proof fn listed_in_family(
   require 0 <= end <= sources.size, 0 <= count <= family.size
   require every member, at in family { (at < end) == (member < count) }
   decreases end
-
-  claim every name: Text {
-    listings(key, name, sources[..end], rules) == mentions_of(name, members[..count], rules)
-  }
 
   claim family_of(key, sources[..end], rules) == members[..count]
 

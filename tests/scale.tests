@@ -86,3 +86,9 @@ test "the memory for one copy grows in proportion to the folder" {
   shape = each(Shape.all)
   expect 2 * bytes_for_one_copy(shape, 600, under) < 5 * bytes_for_one_copy(shape, 300, under)
 }
+
+test "a photo, its twin and a sidecar are copied thousands of times at once" {
+  names: List<Text> = ["a (1).c", "a.c (1)", "a.c (1).d"]
+  copies = name_copies(List.filled(size, names[0]) + List.filled(size, names[2]), names, rules)
+  expect copies[size] == "a copy {size + 1}.c.d" and copies[2 * size - 1] == "a copy {2 * size}.c.d"
+}

@@ -35,6 +35,31 @@ test "so it is with the companions that are left out" {
   expect companions_left_out(["IMG (1).jpg"], folder, rules).is_empty()
 }
 
+test "a companion that isn't named after either photo goes with the first that's listed" {
+  in_use = folder + ["IMG (1).txt"]
+  expect name_copies([folder[2], folder[0], folder[1], in_use[3]], in_use, rules)
+    == ["IMG copy.jpg.xmp", "IMG copy 2.jpg", "IMG copy.jpg", "IMG copy 2.txt"]
+  expect name_copies([folder[2], in_use[3]], in_use, rules) == ["IMG copy.jpg.xmp", "IMG copy.txt"]
+  expect companions_left_out(["IMG (1).txt"], in_use, rules) == ["IMG (1).jpg"]
+}
+
+test "it stays with a sidecar whose file isn't copied, though a twin of that sidecar is" {
+  batch: List<Text> = ["IMG.jpg (1).xmp", "IMG.jpg.xmp (1)", "IMG (1).jpg.xmp", "IMG (1).txt"]
+  expect name_copies(batch, folder + batch, rules)
+    == ["IMG copy.jpg.xmp", "IMG copy 2.jpg.xmp", "IMG copy 3.jpg.xmp", "IMG copy.txt"]
+}
+
+test "a photo's sidecars stay together, even if it isn't copied" {
+  batch: List<Text> = ["IMG (1).jpg.aae", "IMG.jpg (1).xmp", "IMG (1).jpg.xmp"]
+  expect name_copies(batch, folder + batch, rules)
+    == ["IMG copy.jpg.aae", "IMG copy 2.jpg.xmp", "IMG copy.jpg.xmp"]
+}
+
+test "a sidecar that's pasted into another place goes with its own photo too" {
+  expect name_copies(folder, ["IMG (1).txt"], Rules { ..rules, keeps_free_names: true })
+    == ["IMG copy.jpg", "IMG copy 2.jpg", "IMG copy 2.jpg.xmp"]
+}
+
 // `usual` is the name with its marker before its tags and its extension.
 type File { name: Text, usual: Text }
 
@@ -110,7 +135,13 @@ test "other companions go by the order in which they're listed, if that misplace
     for b, other in batch {
       is_wrong = sidecar.is_wrong_for(other, place)
         or place.any(file => other.is_sidecar_of(file) and sidecar.is_wrong_for(file, place))
-      if (if rounds[a] == rounds[b] { is_wrong } else { sidecar.is_sidecar_of(other) }) { return }
+      belong_together = sidecar.is_sidecar_of(other) or place.any(file => {
+        sidecar.is_sidecar_of(file)
+          and other.is_sidecar_of(file)
+          and place.any(twin => twin.is_twin_of(file))
+      })
+
+      if (if rounds[a] == rounds[b] { is_wrong } else { belong_together }) { return }
     }
   }
 
