@@ -57,7 +57,7 @@ Reading tags:
 
 Naming a copy:
 - Unless its name is kept, a copy gets a marker, even where its source's name is free, and it's in the caller's pattern whatever the source's was.
-- It gets the lowest free number, which may be below its source's. A number is taken if any name has that stem, whatever its tags and extension, so that a copy never adopts a stranger's companion. That goes for a tag that doesn't come off yet too, and for dotted words that would then join either name's extension.
+- It gets the lowest free number, which may be below its source's. A number is taken if any name has that stem, whatever its tags and extension, so that a copy never adopts a stranger's companion. That goes for a tag that doesn't come off yet too, for dotted words that would then join either name's extension, and for a bare number that a new copy could be the original of, as in "icon copy@2x 2.png".
 - Sources whose bases are equal under the comparison all get the spelling of the first that gets a marker. A kept name has its own.
 - A base is cut at its end, between graphemes, and keeps at least one. Where it can, the cut doesn't split a number or leave a separator at the end. It never leaves a declared tag or what looks like a marker, or gives an extension to a name that had none.
 - A cut never puts a copy's number that has no word in the place of the name's own, so "Week 12" is cut to "Wee 2" and not to "Week 13". Nor does the marker replace a word and number like it that end the base, as in "Marketing copy 2024".

@@ -9,7 +9,6 @@ import ./rules { Rules }
 import ./runs { Runs, highest_count, run_leads_to }
 import ./series { Series, has_itself, is_title }
 import ./stems { Stems }
-import ./tagging
 import ./tags { Tag }
 
 // The evidence leaves out tags and extensions, so that companion files are always read alike.
@@ -39,10 +38,7 @@ pub fn stems_of(names: [Text], rules: Rules) -> Stems {
   claim result.recognizer == Recognizer(rules.patterns())
 
   stems = Stems(names, rules)
-  if not names.any(name => tagging.has_number_after_tag(name, rules, stems.recognizer)) {
-    return stems
-  }
-
+  if not stems.has_numbers_after_tags { return stems }
   untagged = Siblings.with_stems(names, Stems(names, Rules { ..rules, tags: [] }))
   Stems(names, rules, untagged.counts_after(rules.tags))
 }

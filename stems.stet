@@ -24,6 +24,8 @@ pub type Stems {
 
   followers: Followers = Followers(),
 
+  pub readonly has_numbers_after_tags: Bool = false,
+
   // The bare numbers after tags that count copies where no tags are declared, each with the key of
   // all that it follows.
   pub readonly untagged_counts: Set<(Text, Int)>,
@@ -98,6 +100,17 @@ fn Stems.note_tags(edit self, name: Str) -> Bool {
     @reserved.push(found.division.stem())
     if not found.division.is_doubtful {
       @note_follower(found.division.core(@recognizer), found.first_tag)
+    }
+  }
+
+  if tagging.has_number_after_tag(plain, whole, @rules, @recognizer) {
+    @has_numbers_after_tags = true
+
+    // A first copy could be the original that "icon copy@2x 2" lacks, and a second its companion.
+    for found in tagging.taggings(plain, whole, @rules, @recognizer, _ => true) {
+      if @own.has_certain_marker_at_end(found.division.front) {
+        @reserved.push(found.division.stem())
+      }
     }
   }
 

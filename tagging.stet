@@ -116,11 +116,14 @@ fn with_doubtful_marker(division: Division, at: Size) -> Division {
   Division { ..division.with_marker_from(at), has_marked_tag: true, is_doubtful: true }
 }
 
-// Whether a bare number follows a tag in `name`, with nothing but other markers around it.
-pub fn has_number_after_tag(name: Str, rules: Rules, recognizer: Recognizer) -> Bool {
-  if rules.tags.is_empty() or not name.bytes.any(c => c.is_digit()) { return false }
-  plain = extensions.plain_division(name, rules, recognizer)
-  ends_of_tags(plain, Division { front: name }, recognizer).any(end => {
+// Whether a bare number follows a tag in the name, with nothing but other markers around it.
+pub fn has_number_after_tag(
+  plain: Division,
+  whole: Division,
+  rules: Rules,
+  recognizer: Recognizer,
+) -> Bool {
+  whole.front.bytes.any(c => c.is_digit()) and ends_of_tags(plain, whole, recognizer).any(end => {
     core = recognizer.core(end.front)
     recognizer.layers(core).any(layer => {
       layer.kind is :bare

@@ -134,6 +134,12 @@ test "its number is taken, and its set is kept together" {
   expect companions_left_out(["page 2.html"], in_use, bare) == ["page_files 2"]
 }
 
+test "no copy becomes its companion, even if it only counts once the batch is there" {
+  in_use: List<Text> = ["icon.png", "icon@2x.png", "icon copy@2x 2.png"]
+  expect name_copies(["icon@2x.png", "icon@2x.png"], in_use, rules)
+    == ["icon copy@2x.png", "icon copy 3@2x.png"]
+}
+
 test "a bare number after an extension still stays, even if that's a tag too" {
   name = each("Film-poster.jpg", "Film.part1")
   expect name_copy("{name} 2", ["Film.mkv", name], rules) == "{name} 2 copy"
