@@ -342,7 +342,17 @@ pub fn Stems.of_all(self, names: [Text]) -> List<Text> {
 pub fn Stems.of_one(self, name: Str) -> List<Text> {
   claim every division in @divisions(name) { result.has(division.stem()) }
 
-  @divisions(name).flat_map(division => division.possible_stems(@recognizer))
+  @divisions(name).flat_map(division => {
+    stems = division.possible_stems(@recognizer)
+
+    // "icon.dark@2x 2.png" stands in for "icon.dark", since its original may have the stem "icon".
+    is_stand_in = division.is_doubtful and division.has_marked_tag and division.front.has('.')
+    if is_stand_in and @has_counted_late_markers(division) {
+      stems + [division.front]
+    } else {
+      stems
+    }
+  })
 }
 
 // Whether this layer of `stem` comes after an extension, as in "Report.pdf 2". Beside

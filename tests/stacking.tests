@@ -140,6 +140,13 @@ test "no copy becomes its companion, even if it only counts once the batch is th
     == ["icon copy@2x.png", "icon copy 3@2x.png"]
 }
 
+test "the copy of such a name is known as one, though a dotted word stays in its base" {
+  in_use = icons + ["icon.dark@2x 2.png"]
+  expect name_copy("icon.dark@2x copy.png", icons, bare) == "icon.dark 2@2x.png"
+  expect name_copy("icon.dark@2x 2.png", in_use, bare) == "icon.dark 3@2x.png"
+  expect name_copy("icon.dark 3@2x.png", in_use, bare) == "icon.dark 4@2x.png"
+}
+
 test "a bare number after an extension still stays, even if that's a tag too" {
   name = each("Film-poster.jpg", "Film.part1")
   expect name_copy("{name} 2", ["Film.mkv", name], rules) == "{name} 2 copy"
