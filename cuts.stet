@@ -37,10 +37,16 @@ pub fn Cuts.new(
 
   var cuts = Cuts {}, parents: List<Size> = [0], children = Map<(Size, Text), Size>()
   for whole, family in names.group_by(parts => copy parts.base) {
+    invariant cuts.are_of(runs, stems) and cuts.has_children(children)
+
     keys = keys_of(whole, family, runs, series, stems)
     if not keys[1..].any(key => wanted.has(key)) { continue }
     var at: Size = 0
     for key in keys[1..].sorted_by(cut => cut.size) + keys[..1] {
+      invariant cuts.are_of(runs, stems) and cuts.has_children(children)
+      invariant at < cuts.runs.size and are_starts(cuts.runs[at].keys, whole, stems)
+
+      prove is_start(key, whole, stems)
       is_wanted = key != keys[0] and wanted.has(key)
       if not is_wanted and runs.count_on(key) == 0 { continue }
       child = children.get_or_insert((at, key), cuts.runs.size)
@@ -59,6 +65,10 @@ pub fn Cuts.new(
 }
 
 pub fn Cuts.lead_to(self, key: Str, number: Int) -> Bool {
+  claim if result {
+    not @ending_with.is_empty() and any run in @runs { run.keys.has(key) and run.leads_to(number) }
+  }
+
   @ending_with.get(key) is some(places) and places.any(at => {
     run = @runs[@leaders.fullest(at, number - 1)]
     run.keys.has(key) and run.leads_to(number)
@@ -117,6 +127,13 @@ pub spec fn Cuts.are_of(self, all: Runs, stems: Stems) -> Bool {
   opaque
   (@ending_with.is_empty() or stems.rules.limit is not :unlimited) and every run in @runs {
     run.is_of(all) and any whole: Text { are_starts(run.keys, whole, stems) }
+  }
+}
+
+// Whether the first run is the root, and each child has its parent's bases and one more.
+spec fn Cuts.has_children(self, children: Map<(Size, Text), Size>) -> Bool {
+  @runs.size > 0 and @runs[0].keys.is_empty() and every (parent, key), child in children {
+    parent < @runs.size and child < @runs.size and @runs[child].keys == @runs[parent].keys + [key]
   }
 }
 

@@ -18,6 +18,10 @@ pub type Runs {
 // The numbers over 1 on some bases that go together. There's a piece for each base's key, with the
 // numbers that no earlier one has. Runs that begin with the same bases share those pieces.
 pub type Run { pub readonly keys: List<Text> = [], pieces: List<Frozen<List<Int>>> = [] }
+  claim every piece in @pieces { is_rising(piece.value) and piece.all(number => number > 1) }
+  claim every at, piece in @pieces {
+    every number in piece.value { not is_in_first(at, @pieces, number) }
+  }
 
 // `present` has the stems of the names in one place.
 pub fn Runs.new(present: [Text], stems: Stems) -> Runs {
@@ -109,6 +113,11 @@ pub fn Runs.count_on(self, key: Str) -> Size {
 
 // Returns `run` with the numbers on one more base.
 pub fn Runs.extended(self, run: Run, key: Str) -> Run {
+  claim result.keys == run.keys + [key]
+  claim every number: Int {
+    result.lists(number) == (run.lists(number) or @has(key, number))
+  }
+
   added: List<Int> = if @numbers.get(key) is some(list) {
     list.filter(number => not run.has(number))
   } else {
@@ -118,17 +127,42 @@ pub fn Runs.extended(self, run: Run, key: Str) -> Run {
   Run { keys: run.keys + [key], pieces: run.pieces + [Frozen.of(added)] }
 }
 
-pub fn Run.empty() -> Run { Run {} }
+pub fn Run.empty() -> Run {
+  claim result.keys.is_empty() and every number: Int { not result.lists(number) }
+
+  Run {}
+}
 
 // Returns the numbers that only its last base has, in order.
 pub fn Run.added(self) -> [Int] { @pieces[@pieces.size - 1].value }
 
 fn Run.has(self, number: Int) -> Bool {
-  @pieces.any(piece => piece.get(piece.partition_point(other => other < number)) == number)
+  claim result == @lists(number)
+
+  @pieces.any(piece => is_among(piece.value, number))
+}
+
+fn is_among(numbers: [Int], number: Int) -> Bool {
+  proved require is_rising(numbers)
+
+  claim result == numbers.has(number)
+
+  numbers.get(numbers.partition_point(other => other < number)) == number
 }
 
 pub fn Run.leads_to(self, number: Int) -> Bool {
-  number <= highest_count(@pieces.sum(piece => piece.partition_point(other => other < number)))
+  claim result == (2 * (range_list(2, number).count(other => @lists(other)) + 2) > number)
+
+  var lower = 0
+  for at, piece in @pieces {
+    invariant lower == range_list(2, number).count(other => is_in_first(at, @pieces, other))
+
+    proof count_below(piece.value, number)
+    proof count_one_more(self, at, number)
+    lower += piece.partition_point(other => other < number)
+  }
+
+  number <= highest_count(lower)
 }
 
 fn are_most(numbers: [Int], number: Int) -> Bool {
@@ -158,8 +192,10 @@ pub spec fn Runs.are_of(self, present: [Text], stems: Stems) -> Bool {
 
 pub spec fn Runs.has(self, key: Str, number: Int) -> Bool { lists(@numbers, key, number) }
 
-pub spec fn Run.lists(self, number: Int) -> Bool {
-  any piece in @pieces { piece.has(number) }
+pub spec fn Run.lists(self, number: Int) -> Bool { is_in_first(@pieces.size, @pieces, number) }
+
+spec fn is_in_first(count: Int, pieces: [Frozen<List<Int>>], number: Int) -> Bool {
+  any at, piece in pieces { at < count and piece.has(number) }
 }
 
 // Whether each number is one that `all` has on one of the run's bases.
@@ -220,4 +256,16 @@ proof fn count_below(list: [Int], number: Int) {
   claim 0 <= below <= list.size and every at, other in list { (other < number) == (at < below) }
 
   if number > 2 { count_below(list, number - 1) }
+}
+
+// No number is in two pieces, so their counts add up.
+proof fn count_one_more(run: Run, at: Int, number: Int) {
+  require 0 <= at < run.pieces.size
+  decreases max(number, 0)
+
+  claim range_list(2, number).count(other => is_in_first(at + 1, run.pieces, other))
+    == range_list(2, number).count(other => is_in_first(at, run.pieces, other))
+      + range_list(2, number).count(other => run.pieces[at].has(other))
+
+  if number > 2 { count_one_more(run, at, number - 1) }
 }

@@ -36,6 +36,11 @@ pub fn Siblings.new(names: [Text], rules: Rules) -> Siblings {
 pub fn stems_of(names: [Text], rules: Rules) -> Stems {
   claim identical(result.rules, rules)
   claim result.recognizer == Recognizer(rules.patterns())
+  claim if Stems(names, Rules { ..rules, tags: [] }) returns untagged {
+    untagged.untagged_counts.is_empty() and every count in result.untagged_counts {
+      is_counted(count.0, count.1, untagged.of_all(names), untagged)
+    }
+  }
 
   stems = Stems(names, rules)
   if not stems.has_numbers_after_tags { return stems }
@@ -67,10 +72,16 @@ fn Siblings.with_stems(names: [Text], take stems: Stems) -> Siblings {
 
 // Returns the bare numbers that come off bases which end with one of these tags.
 fn Siblings.counts_after(self, declared: [Tag]) -> Set<(Text, Int)> {
+  claim every count in result { is_counted(count.0, count.1, @present, @stems) }
+
   var counts = Set<(Text, Int)>()
   for stem in @present {
+    invariant every count in counts { is_counted(count.0, count.1, @present, @stems) }
+
     core = @stems.recognizer.core(stem)
     for layer in @stems.recognizer.layers(core) {
+      invariant every count in counts { is_counted(count.0, count.1, @present, @stems) }
+
       if layer.kind is :bare
           and layer.end() < core.size
           and @is_count(layer)
@@ -240,19 +251,23 @@ pub spec fn is_well_split(parts: Parts, present: [Text], stems: Stems) -> Bool {
     and is_accounted_for(parts.inner_marker, parts.tags, parts.extension)
 }
 
-// A late marker is judged as the end of the stem, unless it's certain. So a doubtful one, as in
-// "Mr.Robot (2015)", needs the same evidence as it would before the extension.
+// A late marker is judged as the end of the stem, unless it's known to be one. So a doubtful one,
+// as in "Mr.Robot (2015)", needs the same evidence as it would before the extension.
 pub spec fn has_its_base(parts: Parts, present: [Text], stems: Stems) -> Bool {
   opaque
   is_base_of(parts.stem(), parts.base, present, stems)
     or (is_base_of(parts.front(), parts.base, present, stems)
-      and if needs_no_evidence(parts, stems.recognizer) returns is_so { is_so })
+      and if needs_no_more_evidence(parts, stems) returns is_so { is_so })
 }
 
-// Whether the late markers would all come off the end of the name by themselves.
-pub fn needs_no_evidence(parts: Parts, recognizer: Recognizer) -> Bool {
+// Whether the late markers would all come off the end of the name by themselves, or off its tags
+// along with numbers that count where none are declared.
+pub fn needs_no_more_evidence(parts: Parts, stems: Stems) -> Bool {
   unmarked = parts.front() + parts.ending()
-  recognizer.core_end(unmarked + parts.late_markers()) <= unmarked.size
+  tagged = parts.front() + parts.tags
+  stems.recognizer.core_end(unmarked + parts.late_markers()) <= unmarked.size
+    or (not parts.tags.is_empty()
+      and stems.untagged_end(tagged + parts.late_markers()) <= tagged.size)
 }
 
 pub spec fn has_a_stem_of(parts: Parts, divisions: [Division], recognizer: Recognizer) -> Bool {
@@ -290,7 +305,21 @@ pub spec fn keeps_own_numbers(stem: Str, base: Str, present: [Text], stems: Stem
 
 pub spec fn may_be_count(layer: Layer, present: [Text], stems: Stems) -> Bool {
   opaque
-  is_in_run(layer, present, stems) or may_be_shortened(layer, present, stems)
+  is_in_run(layer, present, stems)
+    or may_be_shortened(layer, present, stems)
+    or stems.is_untagged_count(layer)
+}
+
+// Whether this bare number may count copies of a base with this key.
+pub spec fn is_counted(key: Str, number: Int, present: [Text], stems: Stems) -> Bool {
+  any text: Text {
+    any layer in stems.recognizer.layers(text) {
+      layer.kind is :bare
+        and layer.number == number
+        and stems.core_key(layer.inner) == key
+        and may_be_count(layer, present, stems)
+    }
+  }
 }
 
 pub spec fn is_in_run(layer: Layer, present: [Text], stems: Stems) -> Bool {

@@ -13,13 +13,22 @@ import ./siblings { Siblings }
 // Returns each source's round. Sources with one base and stem get one number for each round.
 // `old_names` has the names in use and the sources'.
 pub fn rounds(sources: [Parts], old_names: [Text], siblings: Siblings, rules: Rules) -> List<Int> {
+  claim result.size == sources.size
+  claim every at, round in result {
+    round == times_listed_before(sources, at, rules)
+      or is_contested(at, with_their_files(sources, old_names, siblings, rules))
+  }
+
   var rounds = times_listed(sources, rules)
   if sources.all(source => source.late_markers().is_empty()) { return rounds }
   names = with_their_files(sources, old_names, siblings, rules)
   for stem in contested(names) {
     listed = stem.filter(at => at < sources.size)
     files = files_among(listed + twins(stem, names), names)
-    for at, round in rounds_of(sets_of(listed, files, names), rounds) { rounds[at] = round }
+    seated = rounds_of(sets_of(listed, files, names), rounds)
+    for at in listed {
+      rounds[at] = seated.get(at) else panic("every source is in a set")
+    }
   }
 
   rounds
@@ -28,8 +37,17 @@ pub fn rounds(sources: [Parts], old_names: [Text], siblings: Siblings, rules: Ru
 // A name that's listed again asks for another copy, which goes with the next of its companions'.
 // So does a twin.
 fn times_listed(sources: [Parts], rules: Rules) -> List<Int> {
+  claim result.size == sources.size
+  claim every at, count in result { count == times_listed_before(sources, at, rules) }
+
   var counts = Map<(Text, Text), Int>(), times = List<Int>()
-  for source in sources {
+  for at, source in sources {
+    invariant times.size == at
+    invariant every before, count in times { count == times_listed_before(sources, before, rules) }
+    invariant every key: (Text, Text) {
+      (counts.get(key) else 0) == listings(key.0, key.1, sources[..at], rules)
+    }
+
     key = (rules.comparison.key(source.base), rules.comparison.key(source.usual_name()))
     edit count = counts.get_or_insert(key, 0)
     times.push(count)
@@ -117,6 +135,15 @@ fn Seating.add(edit self, set: FileSet, round: Int) {
 // Returns the keys by which to find what's left out. `all` has the names in use, and then the
 // selection, which starts at `first_selected`.
 pub fn keys_for_selection(all: [Parts], first_selected: Size, rules: Rules) -> List<Keys> {
+  spec plain = all.map(parts => keys_of(parts, rules))
+
+  claim result.size == all.size and every at, keys in result {
+    keys.name == plain[at].name
+      and keys.base == plain[at].base
+      and keys.stem == plain[at].stem
+      and (keys == plain[at] or is_contested(at, plain))
+  }
+
   names = all.map(parts => keys_of(parts, rules))
   var chosen = copy names
   for stem in contested(names) {
@@ -158,16 +185,34 @@ fn sets_passed_over(stem: [Int], first_selected: Size, names: [Keys]) -> Set<Int
 
 // Returns the positions of the names with each base and stem that's contested.
 fn contested(names: [Keys]) -> List<List<Int>> {
+  claim every stem in result {
+    every at in stem { is_contested(at, names) }
+  }
+
   late = Set.of(names.filter(keys => keys.name != keys.usual_name).map(keys => keys.stem))
   positions = List.filled_by(names.size, at => at).filter(at => late.has(names[at].stem))
-  positions.group_by(at => (names[at].base, names[at].stem)).values().filter(stem => {
-    present = Set.of(stem.map(at => names[at].name))
-    not twins(stem, names).is_empty()
-      and stem.any(at => names[at].starts.any(start => present.has(start)))
-  })
+  stems = positions.group_by(at => (names[at].base, names[at].stem)).values()
+  prove every stem in stems { have_one_stem(stem, names) }
+  stems.filter(stem => has_twins_and_sidecar(stem, names))
+}
+
+fn has_twins_and_sidecar(stem: [Int], names: [Keys]) -> Bool {
+  claim if result and have_one_stem(stem, names) {
+    every at in stem { is_contested(at, names) }
+  }
+
+  present = Set.of(stem.map(at => names[at].name))
+  sidecar =
+    stem.first_where(at => names[at].starts.any(start => present.has(start))) else return false
+  prove any file in stem { names[sidecar].starts.has(names[file].name) }
+  not twins(stem, names).is_empty()
 }
 
 fn twins(stem: [Int], names: [Keys]) -> List<Int> {
+  claim result.is_empty() or any a in stem {
+    any b in stem { are_twins(names[a], names[b]) }
+  }
+
   alike = stem.group_by(at => copy names[at].usual_name).values()
   alike.filter(same => same.any(at => names[at].name != names[same[0]].name)).flat_map(same => same)
 }
@@ -181,3 +226,48 @@ fn files_among(positions: [Int], names: [Keys]) -> Map<Text, Text> {
 fn file_of(keys: Keys, files: Map<Text, Text>) -> Text {
   keys.starts.first_where(start => files.has(start)) else keys.name
 }
+
+// The claims are written in these terms.
+
+pub spec fn times_listed_before(sources: [Parts], at: Int, rules: Rules) -> Int {
+  source = sources.get(at) else return 0
+  listings(
+    rules.comparison.key(source.base),
+    rules.comparison.key(source.usual_name()),
+    sources[..at],
+    rules,
+  )
+}
+
+pub spec fn listings(base_key: Str, name_key: Str, sources: [Parts], rules: Rules) -> Int {
+  sources.count(
+    other => rules.comparison.key(other.base) == base_key
+      and rules.comparison.key(other.usual_name()) == name_key
+  )
+}
+
+// Whether the names with this one's base and stem include two twins, and a file and its sidecar.
+pub spec fn is_contested(at: Int, names: [Keys]) -> Bool {
+  opaque
+  own = names.get(at) else return false
+  (any a in names {
+    any b in names {
+      share_a_stem(own, a) and share_a_stem(own, b) and are_twins(a, b)
+    }
+  })
+    and any file in names {
+      any sidecar in names {
+        share_a_stem(own, file) and share_a_stem(own, sidecar) and sidecar.starts.has(file.name)
+      }
+    }
+}
+
+spec fn have_one_stem(positions: [Int], names: [Keys]) -> Bool {
+  (every at in positions { 0 <= at < names.size }) and every a in positions {
+    every b in positions { share_a_stem(names[a], names[b]) }
+  }
+}
+
+spec fn share_a_stem(a: Keys, b: Keys) -> Bool { a.base == b.base and a.stem == b.stem }
+
+spec fn are_twins(a: Keys, b: Keys) -> Bool { a.usual_name == b.usual_name and a.name != b.name }

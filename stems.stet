@@ -372,9 +372,21 @@ pub fn Stems.is_untagged_count(self, layer: Layer) -> Bool {
 // Whether the late markers would all come off the tags, if none were declared.
 pub fn Stems.has_counted_late_markers(self, division: Division) -> Bool {
   unmarked = division.front + division.tags
-  (rest, start) =
-    @recognizer.peel(unmarked + division.late_markers(), layer => @is_untagged_count(layer))
-  not division.tags.is_empty() and start + rest.size <= unmarked.size
+  not division.tags.is_empty()
+    and @untagged_end(unmarked + division.late_markers()) <= unmarked.size
+}
+
+// Returns the byte after which `text` has only certain markers and such numbers.
+pub fn Stems.untagged_end(self, text: Str) -> Size {
+  claim result <= text.size and any rest: Text {
+    @recognizer.peels_to(text, rest, layer => @is_untagged_count(layer))
+      and text[..result].ends_with(rest)
+  }
+
+  (rest, start) = @recognizer.peel(text, layer => @is_untagged_count(layer))
+  prove @recognizer.peels_to(text, rest, layer => @is_untagged_count(layer))
+  prove text[..start + rest.size].ends_with(rest)
+  start + rest.size
 }
 
 fn Stems.ends_with_marker(self, text: Str) -> Bool {
