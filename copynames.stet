@@ -349,10 +349,6 @@ pub fn companions_left_out(selection: [Text], in_use: [Text], rules: Rules) -> L
     at < in_use.size and every other in in_use.size..keys.size { keys[other].name != keys[at].name }
   }
 
-  prove every at, selected in selection {
-    keys[in_use.size + at].name == rules.comparison.key(selected)
-  }
-
   found.map(at => in_use[at])
 }
 

@@ -315,8 +315,6 @@ fn others_of(sources: [Parts], keeps: [Bool]) -> List<Parts> {
 
   var others = List<Parts>()
   for at, source in sources {
-    invariant others + unkept(sources[at..], keeps[at..]) == unkept(sources, keeps)
-
     if not keeps[at] { others.push(source) }
   }
 

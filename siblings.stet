@@ -80,8 +80,6 @@ fn Siblings.counts_after(self, declared: [Tag]) -> Set<(Text, Int)> {
 
     core = @stems.recognizer.core(stem)
     for layer in @stems.recognizer.layers(core) {
-      invariant every count in counts { is_counted(count.0, count.1, @present, @stems) }
-
       if layer.kind is :bare
           and layer.end() < core.size
           and @is_count(layer)

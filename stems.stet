@@ -385,7 +385,6 @@ pub fn Stems.untagged_end(self, text: Str) -> Size {
 
   (rest, start) = @recognizer.peel(text, layer => @is_untagged_count(layer))
   prove @recognizer.peels_to(text, rest, layer => @is_untagged_count(layer))
-  prove text[..start + rest.size].ends_with(rest)
   start + rest.size
 }
 

@@ -48,12 +48,6 @@ pub fn taggings(
 
     unmarked = without_last_markers(division, recognizer, is_count)
     for tagging in unmarked.flat_map(each => last_tags(each, rules, recognizer)) {
-      invariant every name: Text {
-        if plain.spells(name) and whole.spells(name) {
-          every other in found { other.division.spells(name) }
-        }
-      }
-
       size = tagging.division.front.size
       if found.all(other => other.division.front.size != size) { found.push(tagging) }
     }

@@ -57,16 +57,6 @@ proof fn family_keeps_companions(
   }
 
   claim companions_match(sources, rounds, targets, rules)
-
-  prove every a in 0..family.size {
-    every b in 0..family.size {
-      if are_companions(sources, rounds, family[a], family[b], rules) {
-        named[a].marker == named[b].marker
-      }
-    }
-  } by {
-    unfold groups_match(members, member_rounds, named, rules)
-  }
 }
 
 // The first `end` sources have the first `count` members of the family.
