@@ -1,11 +1,5 @@
 # Notes
 
-## Open question
-With `keeps_free_names`, a source was to keep any name that isn't in use. On three kinds of input that would break a rule below, which the ticket didn't name. The rule was taken to come first, so there the source gets a marker, as it does with the setting off. Is that what's wanted?
-- Rule 2: the name is longer than the limit. At 12 bytes, "Quarterly.txt" gives "Qua copy.txt".
-- Rules 8 and 9: a name in use has its stem. Beside "Film.mkv", "Film.srt" gives "Film copy.srt", and beside "Plan.pdf", "Plan.txt" gives "Plan copy.txt". Users will meet this one most.
-- Rule 6: a companion in the batch can't keep its name, or another copy with its base has to be cut. At 14 bytes, "Report.txt" listed twice gives "Rep copy.txt" and "Rep copy 2.txt". With less room, such a batch can be refused.
-
 ## What must always hold
 1. A copy never gets a name that's in use, or the name of another copy in its batch, under my comparison.
 2. A copy's name is never longer than my limit.
@@ -73,6 +67,7 @@ Sidecars:
 - Other companions go with the first twin that's listed, as "IMG (1).txt" does. A twin of a sidecar, such as "IMG.jpg.xmp (1)", gives way to it.
 
 Keeping free names:
+- A free name gets a marker where keeping it would break rule 2, 6, 8 or 9. With too little room for that marker, the batch is refused.
 - Of sources with equal names, only the first can keep its name, even if that one is too long and a later spelling would fit.
 - Names that differ only in where their marker stands, as "Report (1).pdf" and "Report.pdf (1)" do, aren't equal, so both can be kept.
 - Whether a source has the stem of a name in use is judged with all the sources and the names in use as evidence. So "Film.de.srt" is kept beside "Film.en.srt", unless a "Film.mkv" is there or in the batch.

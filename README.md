@@ -83,6 +83,8 @@ A free name still gets a marker where keeping it would break another rule:
 - It would be the companion of a name in use. Beside "Film.mkv", "Film.srt" gives "Film copy.srt".
 - A companion in the batch can't keep its name, or another copy with its base has to be cut. Then they all get markers, so that they still match.
 
+So paste a set in one batch. With nothing in use, "index.html", "index.css" and "index.js" then all keep their names. Pasted one at a time, they give "index.html", "index copy.css" and "index copy 2.js", which breaks whatever refers to them.
+
 ## Tags
 A tag ties a file to a shorter stem, as "-poster" does in "Film-poster.jpg". A copy has its marker before its tags, so "page.html" and "page_files" give "page copy.html" and "page copy_files".
 

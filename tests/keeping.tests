@@ -88,6 +88,13 @@ test "a name that would join a stranger isn't kept" {
   expect name_copy("IMG.jpg (1)", ["IMG (1).xmp"], rules) == "IMG copy.jpg"
 }
 
+test "a set keeps its names if it's pasted in one batch, and not if it's pasted one by one" {
+  site: List<Text> = ["index.html", "index.css", "index.js"]
+  expect name_copies(site, [], rules) == site
+  expect name_copy("index.css", ["index.html"], rules) == "index copy.css"
+  expect name_copy("index.js", ["index.html", "index copy.css"], rules) == "index copy 2.js"
+}
+
 test "a name that only looks like a stranger's is kept" {
   expect name_copy("Film.srt", ["Film copy.mkv", "Film 2.mkv"], rules) == "Film.srt"
   expect name_copy("Film-poster.jpg", ["Film.mkv"], rules) == "Film-poster.jpg"

@@ -257,6 +257,7 @@ const old_markers: List<(Text, Text)> = [
   ("", " (copie 2)"),
   ("", " — копия"),
   ("", "のコピー"),
+  ("", " 的副本 2"),
   ("Copy of ", ""),
   ("Kopie (4) von ", ""),
 ]
