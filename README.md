@@ -37,7 +37,7 @@ A marker after an extension is read as if it stood before it, so "Report.pdf (1)
 
 The first three fail with `CannotName` if a source's name is empty, if the limit leaves no room for a base, or if your own comparison can't tell the new names apart. Then the whole batch fails.
 
-The package keeps nothing between calls and touches no files. Add the new names to `in_use` before the next call, and if others may write to the same place, create each copy in a way that fails if its name exists. Each call reads all of `in_use`, so prefer one batch to many calls: 100,000 files take about two seconds, or up to about five with tags or if all have to be shortened. The time and memory for one copy grow in proportion to the place. A batch that keeps some names and marks others reads the place twice, and takes up to about seven. The exception is thousands of names that are cut to one base but differ in its case, where twice as many take four times as long. One name's cost can grow with the square of its length, so refuse untrusted names that are many kilobytes long.
+The package keeps nothing between calls and touches no files. Add the new names to `in_use` before the next call, and if others may write to the same place, create each copy in a way that fails if its name exists. Each call reads all of `in_use`, so prefer one batch to many calls: 100,000 files take about two seconds, or up to about five with tags or if all have to be shortened. The time and memory for one copy grow in proportion to the place. A batch that keeps some names and marks others reads the place twice, and takes up to about seven. The exception is thousands of names that are cut to one base but differ in its case, where twice as many take four times as long.
 
 ## Rules
 | Field | What it says |
@@ -109,6 +109,13 @@ A title with a bare 1 beside it, as in "Week 1", is a series. Only "Week" itself
 - Which dotted words are the extension is a guess. Beside "john.pdf", "john.smith.pdf" gives "john copy.smith.pdf", and the folder "my.project (1)" gives "my copy.project". Without tags, "a.7z.001" and "a.part1.rar" get their markers after those words, which parts them from their sets.
 - A cut may leave a bracket open, as in "Budget (1850 copy". With bare numbers, "A 12" may be refused, since its only cut would give "A 2".
 - A marker's spaces and brackets have to be as a pattern has them, so "Plan(1)" isn't recognized unless you add that pattern.
+- **Words and numbers that look like markers are taken for them.** "Hard copy" and "Form (401)" are copies, and so is "Rocky 2" beside "Rocky". Under "<base>_v<n>", "Plan_v7" alone gives "Plan_v2". A series isn't protected if it starts at "01", or if a file has just its title.
+- **Markers can stack where one is taken for the middle of a base.** That's mostly a bare number among dotted words, as in "Film 2.1080p.mkv", "backup.tar 2.gz" or, under another pattern, "IMG 2.jpg.xmp". It's also a bare number whose original isn't there, as after a paste.
+- **A marker in front doesn't show where a base ends.** A copy with dotted words or a tag may then be read with those in its base, above all if it was shortened. It can lose its companions, join a stranger, have those words cut or get a second marker.
+- **Some companions aren't known as such.** That goes for dotted words such as ".español" or ".1", for a checksum after a special extension such as ".7z.001", and with bare numbers for a tag that ends in a space and a number.
+- **New names are evidence too,** so a copy can be read as a stranger's companion once the rest of its batch is there, or once its source is gone.
+- **Equal bases share one spelling,** even if they're different words, as "Maße" and "Masse" are when case is ignored.
+- **One name's cost can grow with the cube of its length.** A contrived name of 4,000 bytes, at a limit as long, takes over half a minute. So refuse untrusted names that are kilobytes long.
 
 NOTES.md has the finer rules.
 
@@ -131,7 +138,7 @@ Of the other copies, taken as a batch of their own, which with the setting off i
 - Each new name is a base that isn't empty, one whole marker of your pattern, and then its source's whole tags and extension, which end it. That base is the start of the source's base, as the source or one with an equal base spells it. The marker's number isn't below the pattern's first.
 - Certain markers don't stack: the new base doesn't begin or end with one. A marker is certain if it has a word or brackets, and no number from 1000 up. This doesn't cover a bare number, or a marker that's taken for the middle of the base.
 - If there's room, the base is whole and the number is the lowest that no old or new name has taken. So a copy gets 2025 only after every lower number, whatever its source's was. Room here means enough for each source with that base to get a number of its own, although companions share one.
-- Companions get one marker, and so one number. They're the sources with an equal base and stem that have been listed equally often before, wherever their markers stand.
+- Companions get one marker, and so one number. They're the sources with an equal base and stem that have been listed equally often before, wherever their markers stand. This leaves out a stem that has both a sidecar and twins, which are names that differ only in where their markers stand.
 - No copy is given a stem that a name in use or a source has taken. A name takes its own stem, and any other that was found to make a copy its companion, such as one that it has a tag after.
 
 Of every split, including a source's:
@@ -139,10 +146,11 @@ Of every split, including a source's:
 - A bare number, or any from 1000 up, comes off only at the end of a run. Otherwise it stays in the base, as in "Budget 2024" and "Mr.Robot (2015)". A run is the original, or a copy of it with a certain marker, and more than half of the numbers up to this one. The original and the name itself count as two of those, so "Rocky" alone is enough for "Rocky 2" or "Rocky 3".
 - If there's a limit, a number in your pattern may come off without an original. The numbers still have to be there, on one base or on starts of it.
 - In a series, a bare number comes off only if the title itself is there. It takes a bare 1 to show a series, and "01" isn't one.
+- With tags, it's enough for a bare number to pass those tests among the names as they're read with none.
 - Apart from that, a number at the end of a run does come off, unless it follows an extension.
 
 Of `companions_left_out`, with the names split as they would be for the batch:
-- It returns, in their order, just those names in use that have a selected name's base and stem, and aren't the same as a selected name or an earlier such one. Two are the same if they're equal, or differ only in where their markers stand.
+- It returns, in their order, just those names in use that have a selected name's base and stem, and aren't the same as a selected name or an earlier such one. Two are the same if they're equal, or differ only in where their markers stand. For a stem that has both a sidecar and twins, it's only proved that those returned have a selected name's base and stem, and that none equals a selected name or another of them.
 
 Every call ends, provided that your own comparison does, but its time and memory aren't proved. A refusal names one of the sources, blames an empty name exactly when there is one, and never blames the room if there's no limit.
 
@@ -157,9 +165,12 @@ The proofs are about the markers, numbers, tags and extensions that are found in
 - That adding what was left out doesn't change how any name is read, so that each gets a selected name's marker and none is left out any more.
 - That a batch which marks some names keeps the rest where it can, and that the others get exactly the names that they would with the setting off.
 - That a kept name isn't a stranger's companion once the batch's new names are there too.
-- Which tags are refused.
+- That a sidecar goes with the file that it's named after and not with that file's twin, in a batch and in what's left out.
+- That a bare number after a tag comes off wherever it would with no tags, and that no other number comes off on that evidence.
+- Which patterns and tags are refused.
+- That the time and memory for one copy grow in proportion to the place.
 - That a batch is only refused when it lacks room or names look alike, and that no call panics.
 
-REVIEWS.md has cases where what's only tested fails: a copy gets two markers, or becomes the companion of another name.
+The limits above are where some of those fail, and REVIEWS.md has the inputs.
 
-Besides examples, the tests run random histories of copying. They run with and without tags, and paste from one place into another too. Those in tests/model.tests compare every new name, and what's left out, with a plain model's, which knows how each name was built and never reads one. Those in copynames.tests use more ambiguous names, and check the rules. tests/series.tests and tests/companions.tests judge copies of numbered series and of dotted names by their text alone, and tests/years.tests tries large numbers in every ready-made pattern that has a word.
+Besides examples, the tests run random histories of copying. They run with and without tags, and paste from one place into another too. Those in tests/model.tests compare every new name, and what's left out, with a plain model's, which knows how each name was built and never reads one. Those in copynames.tests use more ambiguous names, and check the rules. tests/series.tests, tests/companions.tests, tests/stacking.tests and tests/sidecars.tests judge copies of numbered series, dotted and tagged names and sidecars by their text alone, and tests/years.tests tries large numbers in every ready-made pattern that has a word. test/large_folder.stet copies one name among 100,000.

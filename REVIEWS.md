@@ -1,5 +1,7 @@
 # Reviews
 
+Bugs 1, 2, 5, 6 and 8 below have been mended. The owner has left the other cases as they are, and README.md has them among its limits.
+
 ## 2027-01-08, at 1b29521
 I called the built package from a throwaway program. I tried the edges of the rules by hand, and batches of 100,000 names with cuts, tags and pastes. About 130,000 random batches, in up to 15 patterns, were read back, copied again, and repeated with the names in use shuffled and with unrelated ones added. Another 60,000 calls used odd text under every kind of limit and comparison. None of those panicked, and neither order nor unrelated names changed an answer.
 
