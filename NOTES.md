@@ -12,7 +12,7 @@
 9. If I add the left-out companions to my batch, each gets the base and marker of a selected name's copy, and none is left out any more.
 10. A name that's kept is its source's, character for character, with whatever old markers it has.
 11. Where every source's name is in use, `keeps_free_names` changes no answer.
-12. No pattern that's accepted spells the first copy of "Week 5" like a numbered copy of "Week".
+12. A pattern is refused if its numbered template is its first one with just a bare number added next to the base, since the first copy of "Week 5" would then be spelled like the fifth of "Week".
 13. A sidecar that's named after a whole file gets that file's marker, whatever the batch's order.
 
 ## Other rules

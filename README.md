@@ -114,6 +114,7 @@ A title with a bare 1 beside it, as in "Week 1", is a series. Only "Week" itself
 - **A marker in front doesn't show where a base ends.** A copy with dotted words or a tag may then be read with those in its base, above all if it was shortened. It can lose its companions, join a stranger, have those words cut or get a second marker.
 - **Some companions aren't known as such.** That goes for dotted words such as ".español" or ".1", for a checksum after a special extension such as ".7z.001", and with bare numbers for a tag that ends in a space and a number.
 - **New names are evidence too,** so a copy can be read as a stranger's companion once the rest of its batch is there, or once its source is gone.
+- **A pattern that spells out part of a name is accepted.** Under `Pattern("<base> copy 7", "<base> 5 copy <n>")`, "Week 5" gives "Week 5 copy 7", which is also the seventh copy of "Week".
 - **Equal bases share one spelling,** even if they're different words, as "Maße" and "Masse" are when case is ignored.
 - **One name's cost can grow with the cube of its length.** A contrived name of 4,000 bytes, at a limit as long, takes over half a minute. So refuse untrusted names that are kilobytes long.
 
