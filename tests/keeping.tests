@@ -88,6 +88,13 @@ test "a name that would join a stranger isn't kept" {
   expect name_copy("IMG.jpg (1)", ["IMG (1).xmp"], rules) == "IMG copy.jpg"
 }
 
+test "a name isn't kept if it would join a stranger that has a bare number after its tag" {
+  in_use: List<Text> = ["page.html", "page_files", "page_files 2"]
+  sources: List<Text> = ["page 2.html", "page 3.html"]
+  expect name_copies(sources, in_use, tagged) == ["page copy.html", "page 3.html"]
+  expect name_copies(sources, in_use, rules) == sources
+}
+
 test "a set keeps its names if it's pasted in one batch, and not if it's pasted one by one" {
   site: List<Text> = ["index.html", "index.css", "index.js"]
   expect name_copies(site, [], rules) == site

@@ -123,3 +123,9 @@ test "such companions go on past 999 in a real run" {
   expect name_copies(["Scan.png (1000)", "Scan.png (1000).xmp"], run, in_brackets)
     == ["Scan (1001).png", "Scan (1001).png.xmp"]
 }
+
+test "a number is taken by a late marker on a name whose dotted words would join its extension" {
+  short = Rules { ..in_brackets, limit: :bytes(12) }
+  expect name_copy("Filmography.mkv", [], short) == "Film (1).mkv"
+  expect name_copy("Filmography.mkv", ["Film.en.srt (1)"], short) == "Film (2).mkv"
+}

@@ -33,6 +33,11 @@ test "a number with a word or brackets of its own, or on every copy, is told fro
   expect name_copy("Copy of Week 5 1.txt", in_use, under(on_every_copy)) == "Copy of Week 5 2.txt"
 }
 
+test "a pattern whose templates spell out part of a name is accepted" {
+  expect name_copy("Week 5", [], under(Pattern("<base> copy 7", "<base> 5 copy <n>")))
+    == "Week 5 copy 7"
+}
+
 // Returns `first` with `added` at each place in turn, other than inside "<base>".
 fn with_addition(first: Str, added: Str) -> List<Text> {
   chars = first.replace("<base>", "*").char_list().map(c => "{c}")

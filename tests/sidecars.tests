@@ -60,6 +60,27 @@ test "a sidecar that's pasted into another place goes with its own photo too" {
     == ["IMG copy.jpg", "IMG copy 2.jpg", "IMG copy 2.jpg.xmp"]
 }
 
+test "a twin that's in the batch has first pick of the numbers, before a sidecar whose file isn't" {
+  batch: List<Text> = ["IMG (1).txt", "IMG.jpg (1).xmp", "IMG (1).jpg"]
+  expect name_copies(batch, folder + ["IMG (1).txt"], rules)
+    == ["IMG copy.txt", "IMG copy 2.jpg.xmp", "IMG copy.jpg"]
+}
+
+test "a photo and its sidecar are left out, though a twin of that sidecar is listed before them" {
+  in_use: List<Text> = [
+    "IMG (1).txt", "IMG.jpg.xmp (1)", "IMG.jpg (1)", "IMG.jpg (1).xmp", "IMG (1).jpg",
+  ]
+  expect companions_left_out(["IMG (1).txt"], in_use, rules) == ["IMG.jpg (1)", "IMG.jpg (1).xmp"]
+}
+
+test "a name that adds a tag to a whole file's is its sidecar, unless extensions are turned off" {
+  in_use: List<Text> = ["a (1).part1", "a.part1 (1)", "a.part1 (1).part2"]
+  under = Rules { ..rules, tags: tags.common }
+  expect companions_left_out(in_use[2..], in_use, under) == ["a.part1 (1)"]
+  expect companions_left_out(in_use[2..], in_use, Rules { ..under, has_extensions: false })
+    == ["a (1).part1"]
+}
+
 // `usual` is the name with its marker before its tags and its extension.
 type File { name: Text, usual: Text }
 

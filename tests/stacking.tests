@@ -185,3 +185,8 @@ test "so it does in a run past 999" {
   run = List.filled_by(1000, at => "({at + 2}) Film.en.srt")
   expect name_copy(run[999], run + ["Film.mkv"], under) == "(1002) Film.en.srt"
 }
+
+test "behind a number in front, all the dotted words that follow a sibling's stem come off" {
+  expect name_copy("2-Film.en.forced.srt", ["Film.mkv", "Film.en.srt"], numbered("<n>-<base>"))
+    == "3-Film.en.forced.srt"
+}
