@@ -4,26 +4,56 @@ import ./markers { Recognizer }
 import ./parts { InnerMarker, Parts, is_accounted_for, is_merge, merge_grows }
 import ./patterns { Marker }
 
-// `front` has the base and the markers beside it. The rest is as in `Parts`.
+// `front` has the base and the markers beside it. The four that follow it are as in `Parts`.
 pub data Division {
   front: Text,
   tags: Text = "",
   extension: Text = "",
   late_marker: Text = "",
   inner_marker: InnerMarker = InnerMarker {},
-
-  // A late or inner marker may turn out to be none, as in "Mr.Robot (2015)". The name is then
-  // divided in another way.
-  is_doubtful: Bool = false,
-
-  // The tags or dotted words only come off if a doubtful number in the stem does, as in
-  // "Film 2-poster.jpg" beside "Film.mkv". The division is doubtful too. Where several numbers may
-  // have to come off, `longest_base` is the most that they can leave.
-  needs_count: Bool = false,
-  longest_base: Size? = none,
+  needs: Needs = :nothing,
 
   // A marker follows one of the tags.
   has_marked_tag: Bool = false,
+}
+
+// What has to come off the stem for a division to hold. Stems are found before runs are, so it
+// isn't yet known which doubtful numbers are markers. If it stays on, the name is divided in
+// another way. Each case asks for more than those before it.
+pub type Needs =
+  | nothing
+
+  // The late or inner markers. That of "Mr.Robot (2015)" may turn out to be none.
+  | late_markers
+
+  // A doubtful number too. Beside "Film.mkv", "Film 2-poster.jpg" has a tag only if its 2 counts.
+  | a_number
+
+  // Enough numbers to leave a base of at most this many bytes. Beside "IMG.jpg", both have to come
+  // off "2-3-IMG.jpg.xmp".
+  | numbers_down_to(Size)
+
+pub fn Division.is_doubtful(self) -> Bool { @needs is not :nothing }
+
+pub fn Division.needs_a_number(self) -> Bool { @needs is :a_number | :numbers_down_to(_) }
+
+pub fn Division.needing_late_markers(take self) -> Division {
+  if @is_doubtful() { self } else { Division { ..self, needs: :late_markers } }
+}
+
+pub fn Division.needing_a_number(take self) -> Division {
+  if @needs_a_number() { self } else { Division { ..self, needs: :a_number } }
+}
+
+// Whether the numbers that it needs have come off, if its stem is split down to this base.
+pub fn Division.allows_base(self, base: Str, recognizer: Recognizer) -> Bool {
+  match @needs {
+    :nothing | :late_markers => true
+
+    // The core has lost only certain markers, so a shorter base has lost a doubtful number too.
+    :a_number => base.size < @core(recognizer).size
+    :numbers_down_to(most) => base.size <= most
+  }
 }
 
 pub fn Division.stem(self) -> Text { @front + @late_markers() }
@@ -47,7 +77,7 @@ pub fn Division.parts(self, base: Str, marker: Marker) -> Parts {
 
 // Tags that follow a part of the extension are part of it too.
 pub fn Division.with_extension_from(self, at: Size) -> Division {
-  claim result.front == @front[..at] and result.is_doubtful == @is_doubtful
+  claim result.front == @front[..at] and result.needs == @needs
   claim every name: Text {
     if @spells(name) and at > 0 { result.spells(name) }
   }
@@ -142,7 +172,7 @@ pub fn Division.possible_stems(self, recognizer: Recognizer) -> List<Text> {
   claim if @late_markers().is_empty() { result == [@stem()] }
 
   stem = @stem()
-  if @is_doubtful or stem.size == @front.size { return [stem] }
+  if @is_doubtful() or stem.size == @front.size { return [stem] }
 
   // "Копия (1)" can be read as a copy of "(1)", but "Копия.txt (1)" can't.
   if recognizer.core_end(stem) > @front.size { [stem, @front] } else { [stem] }

@@ -26,7 +26,7 @@ pub fn plain_division(name: Str, rules: Rules, recognizer: Recognizer) -> Divisi
         front: name[..dot],
         extension: name[dot..end],
         late_marker: name[end..],
-        is_doubtful: end < certain_end,
+        needs: if end < certain_end { :late_markers } else { :nothing },
       }
     }
   }

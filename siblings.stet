@@ -145,11 +145,7 @@ fn Siblings.split_as(self, division: Division) -> Parts? {
 
   // Late markers are read as if they stood before the tags and the extension.
   usual = @split_stem(division.stem())
-  if division.needs_count
-      and usual.base.size > (division.longest_base else division.core(@stems.recognizer).size - 1) {
-    return none
-  }
-
+  if not division.allows_base(usual.base, @stems.recognizer) { return none }
   if usual.marker.after.strip_suffix(division.late_markers()) is some(after) {
     return division.parts(usual.base, Marker { before: usual.marker.before, after })
   }
@@ -276,7 +272,7 @@ pub spec fn has_a_stem_of(parts: Parts, divisions: [Division], recognizer: Recog
 }
 
 pub spec fn may_be_dropped(division: Division, recognizer: Recognizer) -> Bool {
-  division.needs_count
+  division.needs_a_number()
     or if division.has_certain_late_markers(recognizer) returns is_so { not is_so }
 }
 

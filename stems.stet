@@ -98,7 +98,7 @@ fn Stems.note_tags(edit self, name: Str) -> Bool {
   taggings = tagging.taggings(plain, whole, @rules, @recognizer, layer => @is_untagged_count(layer))
   for found in taggings {
     @reserved.push(found.division.stem())
-    if not found.division.is_doubtful {
+    if not found.division.is_doubtful() {
       @note_follower(found.division.core(@recognizer), found.first_tag)
     }
   }
@@ -126,7 +126,7 @@ fn Stems.note_tags(edit self, name: Str) -> Bool {
 // "Film.de.srt".
 fn Stems.note_settled(edit self, divisions: [Division]) {
   for division in divisions {
-    if not division.tags.is_empty() or division.needs_count { continue }
+    if not division.tags.is_empty() or division.needs_a_number() { continue }
     stem = division.stem()
     core = @recognizer.core(stem)
     if @has_other_follower(core, "") { @plain_stems.add(@unlabeled_key(stem)) }
@@ -151,7 +151,7 @@ fn Stems.note_follower(edit self, core: Str, tag: Str) {
 // Returns the ways to divide `name`. Each is only for when those before it prove wrong.
 pub fn Stems.divisions(self, name: Str) -> List<Division> {
   claim every division in result { division.spells(name) }
-  claim any division in result { not division.is_doubtful }
+  claim any division in result { not division.is_doubtful() }
 
   plain = extensions.plain_division(name, @rules, @recognizer)
   whole = Division { front: name }
@@ -162,7 +162,7 @@ pub fn Stems.divisions(self, name: Str) -> List<Division> {
 
 // `plain` is `whole` with its last extension taken off.
 fn Stems.divisions_from(self, plain: Division, whole: Division) -> List<Division> {
-  claim whole.is_doubtful or any division in result { not division.is_doubtful }
+  claim whole.is_doubtful() or any division in result { not division.is_doubtful() }
   claim every name: Text {
     if plain.spells(name) and whole.spells(name) {
       every division in result { division.spells(name) }
@@ -176,7 +176,7 @@ fn Stems.divisions_from(self, plain: Division, whole: Division) -> List<Division
 
 // Returns the ways for the front's last dotted words to join the extension.
 fn Stems.with_inner_words(self, division: Division) -> List<Division> {
-  claim division.is_doubtful or any other in result { not other.is_doubtful }
+  claim division.is_doubtful() or any other in result { not other.is_doubtful() }
   claim every name: Text {
     if division.spells(name) {
       every other in result { other.spells(name) }
@@ -207,9 +207,7 @@ fn Stems.behind_numbers(self, division: Division) -> Division? {
     stem = @without_inner_words(last.inner)
     return Division {
       ..division.with_extension_from(start + last.start + stem.size),
-      is_doubtful: true,
-      needs_count: true,
-      longest_base: stem.size,
+      needs: :numbers_down_to(stem.size),
     }
   }
 
@@ -218,7 +216,7 @@ fn Stems.behind_numbers(self, division: Division) -> Division? {
 
 // Takes off the tags that apply, but leaves any dotted words before them or the last extension.
 fn Stems.plain_divisions(self, plain: Division, whole: Division) -> List<Division> {
-  claim whole.is_doubtful or any division in result { not division.is_doubtful }
+  claim whole.is_doubtful() or any division in result { not division.is_doubtful() }
   claim every name: Text {
     if plain.spells(name) and whole.spells(name) {
       every division in result { division.spells(name) }
@@ -235,7 +233,7 @@ fn Stems.plain_divisions(self, plain: Division, whole: Division) -> List<Divisio
   ) {
     division = @with_tags_off(found) else continue
     divisions.push(division)
-    if not division.is_doubtful { return divisions }
+    if not division.is_doubtful() { return divisions }
   }
 
   divisions + or_else_whole(plain, whole)
@@ -260,11 +258,7 @@ fn Stems.with_tags_off(self, found: Tagging) -> Division? {
   may_be_shown = marked is not none
     or @recognizer.layers(core)
       .any(layer => @has_other_follower(@recognizer.core(layer.inner), found.first_tag))
-  if may_be_shown {
-    Division { ..division, is_doubtful: true, needs_count: true }
-  } else {
-    none
-  }
+  if may_be_shown { division.needing_a_number() } else { none }
 }
 
 // Returns `front` without its last dotted words, if those follow what passes for a marker.
@@ -276,13 +270,13 @@ fn Stems.marked_before_words(self, front: Str) -> Str? {
 }
 
 fn or_else_whole(take plain: Division, take whole: Division) -> List<Division> {
-  if plain.is_doubtful { [plain, whole] } else { [plain] }
+  if plain.is_doubtful() { [plain, whole] } else { [plain] }
 }
 
 // The stem of "IMG.jpg (1).xmp" may be a name itself. It's then divided as that name is, so that
 // the two have one stem.
 fn Stems.as_companion(self, division: Division) -> List<Division> {
-  claim division.is_doubtful or any other in result { not other.is_doubtful }
+  claim division.is_doubtful() or any other in result { not other.is_doubtful() }
   claim every name: Text {
     if division.spells(name) {
       every other in result { other.spells(name) }
@@ -299,10 +293,7 @@ fn Stems.as_companion(self, division: Division) -> List<Division> {
   end = stem.size - named.late_marker.size
   if named.late_marker.is_empty() or end > division.front.size { return [division] }
   plain = division.with_marker_from(end).with_extension_from(named.front.size)
-  @divisions_from(
-    Division { ..plain, is_doubtful: plain.is_doubtful or named.is_doubtful },
-    division,
-  )
+  @divisions_from(if named.is_doubtful() { plain.needing_late_markers() } else { plain }, division)
 }
 
 // An extension takes in more dotted words if they follow a marker, as in "Film copy.en.srt", or
@@ -346,7 +337,7 @@ pub fn Stems.of_one(self, name: Str) -> List<Text> {
     stems = division.possible_stems(@recognizer)
 
     // "icon.dark@2x 2.png" stands in for "icon.dark", since its original may have the stem "icon".
-    is_stand_in = division.is_doubtful and division.has_marked_tag and division.front.has('.')
+    is_stand_in = division.is_doubtful() and division.has_marked_tag and division.front.has('.')
     if is_stand_in and @has_counted_late_markers(division) {
       stems + [division.front]
     } else {

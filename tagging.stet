@@ -107,7 +107,7 @@ fn without_last_markers(
 }
 
 fn with_doubtful_marker(division: Division, at: Size) -> Division {
-  Division { ..division.with_marker_from(at), has_marked_tag: true, is_doubtful: true }
+  Division { ..division.with_marker_from(at), has_marked_tag: true }.needing_late_markers()
 }
 
 // Whether a bare number follows a tag in the name, with nothing but other markers around it.
