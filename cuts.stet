@@ -4,10 +4,10 @@
 
 import ./leaders { Leaders }
 import ./parts { Parts }
+import ./reader { Reader }
 import ./runs { Run, Runs, has_number, highest_count }
 import ./series { Series }
 import ./shortening
-import ./stems { Stems }
 
 // Each base has a run, with the numbers on that base, whole or cut, since they go on as the base
 // gives way to them. Thousands of bases may be cut to one that has thousands of numbers. So a run
@@ -29,24 +29,24 @@ pub fn Cuts.new(
   wanted: Set<Text>,
   runs: Runs,
   series: Series,
-  stems: Stems,
+  reader: Reader,
 ) -> Cuts {
-  proved require stems.rules.limit is not :unlimited
+  proved require reader.rules.limit is not :unlimited
 
-  claim result.are_of(runs, stems)
+  claim result.are_of(runs, reader)
 
   var cuts = Cuts {}, parents: List<Size> = [0], children = Map<(Size, Text), Size>()
   for whole, family in names.group_by(parts => copy parts.base) {
-    invariant cuts.are_of(runs, stems) and cuts.has_children(children)
+    invariant cuts.are_of(runs, reader) and cuts.has_children(children)
 
-    keys = keys_of(whole, family, runs, series, stems)
+    keys = keys_of(whole, family, runs, series, reader)
     if not keys[1..].any(key => wanted.has(key)) { continue }
     var at: Size = 0
     for key in keys[1..].sorted_by(cut => cut.size) + keys[..1] {
-      invariant cuts.are_of(runs, stems) and cuts.has_children(children)
-      invariant at < cuts.runs.size and are_starts(cuts.runs[at].keys, whole, stems)
+      invariant cuts.are_of(runs, reader) and cuts.has_children(children)
+      invariant at < cuts.runs.size and are_starts(cuts.runs[at].keys, whole, reader)
 
-      prove is_start(key, whole, stems)
+      prove is_start(key, whole, reader)
       is_wanted = key != keys[0] and wanted.has(key)
       if not is_wanted and runs.count_on(key) == 0 { continue }
       child = children.get_or_insert((at, key), cuts.runs.size)
@@ -77,11 +77,11 @@ pub fn Cuts.lead_to(self, key: Str, number: Int) -> Bool {
 
 // Returns the key of `whole`, and then those of its cuts. Any base would be cut for a long enough
 // number, so a cut is left out unless there are enough numbers for a run to have needed it.
-fn keys_of(whole: Str, family: [Parts], runs: Runs, series: Series, stems: Stems) -> List<Text> {
-  claim result.size > 0 and every key in result { is_start(key, whole, stems) }
+fn keys_of(whole: Str, family: [Parts], runs: Runs, series: Series, reader: Reader) -> List<Text> {
+  claim result.size > 0 and every key in result { is_start(key, whole, reader) }
 
-  rules = stems.rules
-  var keys: List<Text> = [key_of_start(whole, whole.size, stems)], needed = 1
+  rules = reader.rules
+  var keys: List<Text> = [key_of_start(whole, whole.size, reader)], needed = 1
 
   // A name may be copied alone, or along with one that has no extension, which allows fewer cuts.
   any_lacks_extension = family.any(parts => parts.extension.is_empty())
@@ -92,14 +92,14 @@ fn keys_of(whole: Str, family: [Parts], runs: Runs, series: Series, stems: Stems
   }
 
   for number in first_of_each_length(highest_count(runs.total)) {
-    invariant 0 < needed <= keys.size and every key in keys { is_start(key, whole, stems) }
+    invariant 0 < needed <= keys.size and every key in keys { is_start(key, whole, reader) }
 
     for (tags, extension, lacks_extension) in cases {
       target = Parts { base: whole, marker: rules.pattern.marker(number), tags, extension }
       if rules.limit.allows(target.name()) { continue }
       base =
-        shortening.shorter_base(target, whole, lacks_extension, series, rules, stems.recognizer)
-      if base is some(kept) { keys.push_unique(key_of_start(whole, kept.size, stems)) }
+        shortening.shorter_base(target, whole, lacks_extension, series, rules, reader.recognizer)
+      if base is some(kept) { keys.push_unique(key_of_start(whole, kept.size, reader)) }
     }
 
     if number <= highest_count(keys.sum(key => runs.count_on(key))) { needed = keys.size }
@@ -109,10 +109,10 @@ fn keys_of(whole: Str, family: [Parts], runs: Runs, series: Series, stems: Stems
   keys
 }
 
-fn key_of_start(whole: Str, size: Size, stems: Stems) -> Text {
-  claim if size <= whole.size { is_start(result, whole, stems) }
+fn key_of_start(whole: Str, size: Size, reader: Reader) -> Text {
+  claim if size <= whole.size { is_start(result, whole, reader) }
 
-  stems.rules.comparison.key(whole.first_bytes(size))
+  reader.rules.comparison.key(whole.first_bytes(size))
 }
 
 // Returns 1, whose marker may be unlike the others, and then 2, 10, 100 and so on.
@@ -123,10 +123,10 @@ fn first_of_each_length(highest: Int) -> List<Int> {
 // The claims are written in these terms.
 
 // Whether each run has only numbers that `all` has on the starts of one base.
-pub spec fn Cuts.are_of(self, all: Runs, stems: Stems) -> Bool {
+pub spec fn Cuts.are_of(self, all: Runs, reader: Reader) -> Bool {
   opaque
-  (@ending_with.is_empty() or stems.rules.limit is not :unlimited) and every run in @runs {
-    run.is_of(all) and any whole: Text { are_starts(run.keys, whole, stems) }
+  (@ending_with.is_empty() or reader.rules.limit is not :unlimited) and every run in @runs {
+    run.is_of(all) and any whole: Text { are_starts(run.keys, whole, reader) }
   }
 }
 
@@ -137,46 +137,46 @@ spec fn Cuts.has_children(self, children: Map<(Size, Text), Size>) -> Bool {
   }
 }
 
-spec fn are_starts(keys: [Text], whole: Str, stems: Stems) -> Bool {
-  every key in keys { is_start(key, whole, stems) }
+spec fn are_starts(keys: [Text], whole: Str, reader: Reader) -> Bool {
+  every key in keys { is_start(key, whole, reader) }
 }
 
 // Whether there's a limit, and more than half of the numbers from 1 to `number` are on the starts
 // of one base, which `key` is among. They're counted as in `run_leads_to`.
-pub spec fn cut_run_leads_to(key: Str, number: Int, present: [Text], stems: Stems) -> Bool {
+pub spec fn cut_run_leads_to(key: Str, number: Int, present: [Text], reader: Reader) -> Bool {
   opaque
-  stems.rules.limit is not :unlimited and any whole: Text {
-    between = range_list(2, number).count(other => is_on_a_start(other, whole, present, stems))
-    is_start(key, whole, stems) and 2 * (between + 2) > number
+  reader.rules.limit is not :unlimited and any whole: Text {
+    between = range_list(2, number).count(other => is_on_a_start(other, whole, present, reader))
+    is_start(key, whole, reader) and 2 * (between + 2) > number
   }
 }
 
-pub spec fn is_on_a_start(number: Int, whole: Str, present: [Text], stems: Stems) -> Bool {
+pub spec fn is_on_a_start(number: Int, whole: Str, present: [Text], reader: Reader) -> Bool {
   any key: Text {
-    is_start(key, whole, stems) and has_number(key, number, present, stems)
+    is_start(key, whole, reader) and has_number(key, number, present, reader)
   }
 }
 
-pub spec fn is_start(key: Str, whole: Str, stems: Stems) -> Bool {
+pub spec fn is_start(key: Str, whole: Str, reader: Reader) -> Bool {
   opaque
-  any size in 0..=whole.size { stems.rules.comparison.key(whole.first_bytes(size)) == key }
+  any size in 0..=whole.size { reader.rules.comparison.key(whole.first_bytes(size)) == key }
 }
 
-pub proof fn runs_are_real(cuts: Cuts, all: Runs, present: [Text], stems: Stems) {
-  require cuts.are_of(all, stems), all.are_of(present, stems)
+pub proof fn runs_are_real(cuts: Cuts, all: Runs, present: [Text], reader: Reader) {
+  require cuts.are_of(all, reader), all.are_of(present, reader)
 
   claim every key: Text {
     every number: Int {
-      if cuts.lead_to(key, number) { cut_run_leads_to(key, number, present, stems) }
+      if cuts.lead_to(key, number) { cut_run_leads_to(key, number, present, reader) }
     }
   }
 
   prove every run: Run {
     every whole: Text {
       every number: Int {
-        if run.is_of(all) and are_starts(run.keys, whole, stems) {
+        if run.is_of(all) and are_starts(run.keys, whole, reader) {
           range_list(2, number).count(other => run.lists(other))
-            <= range_list(2, number).count(other => is_on_a_start(other, whole, present, stems))
+            <= range_list(2, number).count(other => is_on_a_start(other, whole, present, reader))
         }
       }
     }

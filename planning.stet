@@ -29,7 +29,7 @@ pub fn with_markers(
       not duplicate.is_kept()
         and naming.follows_rules(duplicate.source, duplicate.target, rules)
         and naming.starts_a_base(duplicate.target.base, duplicate.source, sources, rules)
-        and naming.is_unmarked(duplicate.target.base, siblings.stems.recognizer)
+        and naming.is_unmarked(duplicate.target.base, siblings.stems.reader.recognizer)
     }
   }
 
@@ -85,7 +85,7 @@ pub fn with_markers(
     edit taken,
     siblings.series,
     rules,
-    siblings.stems.recognizer,
+    siblings.stems.reader.recognizer,
   )
   plan = List.filled_by(sources.size, at => Duplicate {
     source: sources[at],
@@ -144,7 +144,7 @@ pub fn with_kept_names(
     every duplicate in marked {
       naming.follows_rules(duplicate.source, duplicate.target, rules)
         and naming.starts_a_base(duplicate.target.base, duplicate.source, originals, rules)
-        and naming.is_unmarked(duplicate.target.base, siblings.stems.recognizer)
+        and naming.is_unmarked(duplicate.target.base, siblings.stems.reader.recognizer)
     }
   }
 
@@ -372,7 +372,8 @@ pub spec fn have_new_stems(plan: [Duplicate], stems: [Text], rules: Rules) -> Bo
 
 pub spec fn are_ready(sources: [Parts], old_names: [Text], siblings: Siblings) -> Bool {
   every source in sources {
-    naming.is_unmarked(source.base, siblings.stems.recognizer) and old_names.has(source.name())
+    naming.is_unmarked(source.base, siblings.stems.reader.recognizer)
+      and old_names.has(source.name())
   }
 }
 

@@ -1,7 +1,7 @@
 // The evidence that a doubtful number counts copies: an original, and a run of numbers after it.
 
 import ./markers { Layer }
-import ./stems { Stems }
+import ./reader { Reader }
 
 pub type Runs {
   // The key of each stem without its certain markers. Each could be the original of a copy.
@@ -24,34 +24,34 @@ pub type Run { pub readonly keys: List<Text> = [], pieces: List<Frozen<List<Int>
   }
 
 // `present` has the stems of the names in one place.
-pub fn Runs.new(present: [Text], stems: Stems) -> Runs {
-  claim result.are_of(present, stems)
+pub fn Runs.new(present: [Text], reader: Reader) -> Runs {
+  claim result.are_of(present, reader)
 
   var originals = Set<Text>(), numbers = Map<Text, List<Int>>()
   for at, stem in present {
     invariant every key: Text {
-      originals.has(key) == has_original(key, present[..at], stems)
+      originals.has(key) == has_original(key, present[..at], reader)
     }
 
-    invariant lists_numbers(numbers, present[..at], stems)
+    invariant lists_numbers(numbers, present[..at], reader)
 
-    originals.add(stems.core_key(stem))
-    note_numbers(edit numbers, stem, stems)
+    originals.add(reader.core_key(stem))
+    note_numbers(edit numbers, stem, reader)
   }
 
   put_in_order(edit numbers)
-  prove lists_numbers(numbers, present, stems)
-  prove every key: Text { originals.has(key) == has_original(key, present, stems) }
+  prove lists_numbers(numbers, present, reader)
+  prove every key: Text { originals.has(key) == has_original(key, present, reader) }
   prove every key: Text {
     every number: Int {
       range_list(2, number).count(other => lists(numbers, key, other))
-        == range_list(2, number).count(other => has_number(key, other, present, stems))
+        == range_list(2, number).count(other => has_number(key, other, present, reader))
     }
   } by {
     count_same(
       range_list(2, number),
       other => lists(numbers, key, other),
-      other => has_number(key, other, present, stems),
+      other => has_number(key, other, present, reader),
     )
   }
 
@@ -72,26 +72,26 @@ fn put_in_order(edit numbers: Map<Text, List<Int>>) {
   }
 }
 
-fn note_numbers(edit numbers: Map<Text, List<Int>>, stem: Str, stems: Stems) {
+fn note_numbers(edit numbers: Map<Text, List<Int>>, stem: Str, reader: Reader) {
   claim every key: Text {
     every number: Int {
       lists(numbers, key, number)
         == (lists(old numbers, key, number)
-          or shows(stems.recognizer.layers(stem), key, number, stems))
+          or shows(reader.recognizer.layers(stem), key, number, reader))
     }
   }
 
-  layers = stems.recognizer.layers(stem)
+  layers = reader.recognizer.layers(stem)
   for at, layer in layers {
     invariant every key: Text {
       every number: Int {
         lists(numbers, key, number)
-          == (lists(old numbers, key, number) or shows(layers[..at], key, number, stems))
+          == (lists(old numbers, key, number) or shows(layers[..at], key, number, reader))
       }
     }
 
     if layer.number > 1 {
-      numbers.get_or_insert(stems.core_key(layer.inner), []).push(layer.number)
+      numbers.get_or_insert(reader.core_key(layer.inner), []).push(layer.number)
     }
   }
 }
@@ -180,12 +180,12 @@ pub fn highest_count(lower: Int) -> Int { 2 * (lower + 2) - 1 }
 
 // The claims above are written in these terms.
 
-pub spec fn Runs.are_of(self, present: [Text], stems: Stems) -> Bool {
+pub spec fn Runs.are_of(self, present: [Text], reader: Reader) -> Bool {
   opaque
   every key: Text {
     every number: Int {
-      @lead_to(key, number) == run_leads_to(key, number, present, stems)
-        and @has(key, number) == has_number(key, number, present, stems)
+      @lead_to(key, number) == run_leads_to(key, number, present, reader)
+        and @has(key, number) == has_number(key, number, present, reader)
     }
   }
 }
@@ -210,22 +210,22 @@ pub spec fn Run.is_of(self, all: Runs) -> Bool {
 
 // Whether the stems have an original with this key, and more than half of the numbers from 1 to
 // `number`. The original stands for 1, and the name that's being judged for `number`.
-pub spec fn run_leads_to(key: Str, number: Int, present: [Text], stems: Stems) -> Bool {
-  between = range_list(2, number).count(other => has_number(key, other, present, stems))
-  has_original(key, present, stems) and 2 * (between + 2) > number
+pub spec fn run_leads_to(key: Str, number: Int, present: [Text], reader: Reader) -> Bool {
+  between = range_list(2, number).count(other => has_number(key, other, present, reader))
+  has_original(key, present, reader) and 2 * (between + 2) > number
 }
 
-pub spec fn has_original(key: Str, present: [Text], stems: Stems) -> Bool {
-  any stem in present { stems.core_key(stem) == key }
+pub spec fn has_original(key: Str, present: [Text], reader: Reader) -> Bool {
+  any stem in present { reader.core_key(stem) == key }
 }
 
-pub spec fn has_number(key: Str, number: Int, present: [Text], stems: Stems) -> Bool {
-  any stem in present { shows(stems.recognizer.layers(stem), key, number, stems) }
+pub spec fn has_number(key: Str, number: Int, present: [Text], reader: Reader) -> Bool {
+  any stem in present { shows(reader.recognizer.layers(stem), key, number, reader) }
 }
 
-pub spec fn shows(layers: [Layer], key: Str, number: Int, stems: Stems) -> Bool {
+pub spec fn shows(layers: [Layer], key: Str, number: Int, reader: Reader) -> Bool {
   number > 1 and any layer in layers {
-    layer.number == number and stems.core_key(layer.inner) == key
+    layer.number == number and reader.core_key(layer.inner) == key
   }
 }
 
@@ -233,10 +233,10 @@ spec fn lists(numbers: Map<Text, List<Int>>, key: Str, number: Int) -> Bool {
   numbers.get(key) is some(list) and list.has(number)
 }
 
-spec fn lists_numbers(numbers: Map<Text, List<Int>>, present: [Text], stems: Stems) -> Bool {
+spec fn lists_numbers(numbers: Map<Text, List<Int>>, present: [Text], reader: Reader) -> Bool {
   every key: Text {
     every number: Int {
-      lists(numbers, key, number) == has_number(key, number, present, stems)
+      lists(numbers, key, number) == has_number(key, number, present, reader)
     }
   }
 }

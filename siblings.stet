@@ -21,8 +21,8 @@ pub type Siblings {
   runs: Runs,
   cuts: Cuts,
 }
-  claim @runs.are_of(@present, @stems) and @series.are_of(@present, @stems)
-  claim @cuts.are_of(@runs, @stems)
+  claim @runs.are_of(@present, @stems.reader) and @series.are_of(@present, @stems.reader)
+  claim @cuts.are_of(@runs, @stems.reader)
 
 pub fn Siblings.new(names: [Text], rules: Rules) -> Siblings {
   claim identical(result.stems, stems_of(names, rules))
@@ -34,8 +34,8 @@ pub fn Siblings.new(names: [Text], rules: Rules) -> Siblings {
 // A bare number after a tag counts copies wherever it would with no tags declared. So if there is
 // one, the names are read that way first.
 pub fn stems_of(names: [Text], rules: Rules) -> Stems {
-  claim identical(result.rules, rules)
-  claim result.recognizer == Recognizer(rules.patterns())
+  claim identical(result.reader.rules, rules)
+  claim result.reader.recognizer == Recognizer(rules.patterns())
   claim if Stems(names, Rules { ..rules, tags: [] }) returns untagged {
     untagged.untagged_counts.is_empty() and every count in result.untagged_counts {
       is_counted(count.0, count.1, untagged.of_all(names), untagged)
@@ -54,8 +54,8 @@ fn Siblings.with_stems(names: [Text], take stems: Stems) -> Siblings {
 
   present = stems.of_all(names)
   var siblings = Siblings {
-    runs: Runs(present, stems),
-    series: Series(present, stems),
+    runs: Runs(present, stems.reader),
+    series: Series(present, stems.reader),
     stems,
     present,
     cuts: Cuts.empty(),
@@ -64,7 +64,7 @@ fn Siblings.with_stems(names: [Text], take stems: Stems) -> Siblings {
   wanted = siblings.possible_cuts()
   if not wanted.is_empty() {
     parts = siblings.split_all(names)
-    siblings.cuts = Cuts(parts, wanted, siblings.runs, siblings.series, siblings.stems)
+    siblings.cuts = Cuts(parts, wanted, siblings.runs, siblings.series, siblings.stems.reader)
   }
 
   siblings
@@ -78,13 +78,13 @@ fn Siblings.counts_after(self, declared: [Tag]) -> Set<(Text, Int)> {
   for stem in @present {
     invariant every count in counts { is_counted(count.0, count.1, @present, @stems) }
 
-    core = @stems.recognizer.core(stem)
-    for layer in @stems.recognizer.layers(core) {
+    core = @stems.reader.recognizer.core(stem)
+    for layer in @stems.reader.recognizer.layers(core) {
       if layer.kind is :bare
           and layer.end() < core.size
           and @is_count(layer)
           and tags.ends_with_one(@split_stem(stem).base, declared) {
-        counts.add((@stems.core_key(layer.inner), layer.number))
+        counts.add((@stems.reader.core_key(layer.inner), layer.number))
       }
     }
   }
@@ -96,7 +96,7 @@ pub fn Siblings.split_all(self, names: [Text]) -> List<Parts> {
   claim result.size == names.size
   claim every at, parts in result { parts.spelling() == names[at].bytes }
   claim every at, parts in result { parts.base.is_empty() == names[at].is_empty() }
-  claim every parts in result { not @stems.recognizer.has_certain_marker(parts.base) }
+  claim every parts in result { not @stems.reader.recognizer.has_certain_marker(parts.base) }
   claim every parts in result { is_well_split(parts, @present, @stems) }
 
   var all = List<Parts>()
@@ -114,7 +114,7 @@ pub fn Siblings.split(self, name: Str) -> Parts {
   claim result.spelling() == name.bytes
   claim result.name() == name
   claim result.base.is_empty() == name.is_empty()
-  claim not @stems.recognizer.has_certain_marker(result.base)
+  claim not @stems.reader.recognizer.has_certain_marker(result.base)
   claim is_well_split(result, @present, @stems)
 
   divisions = @stems.divisions(name)
@@ -127,11 +127,11 @@ pub fn Siblings.split(self, name: Str) -> Parts {
 
 // Returns none if the division has a doubtful marker that the siblings don't bear out.
 fn Siblings.split_as(self, division: Division) -> Parts? {
-  claim if result is none { may_be_dropped(division, @stems.recognizer) }
+  claim if result is none { may_be_dropped(division, @stems.reader.recognizer) }
   claim if result is some(parts) {
     parts.stem() == division.stem()
       and has_its_base(parts, @present, @stems)
-      and not @stems.recognizer.has_certain_marker(parts.base)
+      and not @stems.reader.recognizer.has_certain_marker(parts.base)
   }
 
   claim every name: Text {
@@ -145,12 +145,12 @@ fn Siblings.split_as(self, division: Division) -> Parts? {
 
   // Late markers are read as if they stood before the tags and the extension.
   usual = @split_stem(division.stem())
-  if not division.allows_base(usual.base, @stems.recognizer) { return none }
+  if not division.allows_base(usual.base, @stems.reader.recognizer) { return none }
   if usual.marker.after.strip_suffix(division.late_markers()) is some(after) {
     return division.parts(usual.base, Marker { before: usual.marker.before, after })
   }
 
-  if not division.has_certain_late_markers(@stems.recognizer)
+  if not division.has_certain_late_markers(@stems.reader.recognizer)
       and not @stems.has_counted_late_markers(division) {
     return none
   }
@@ -164,28 +164,28 @@ fn Siblings.split_stem(self, stem: Str) -> Parts {
   claim result.stem() == stem and result.extension.is_empty() and result.late_marker.is_empty()
   claim result.tags.is_empty() and result.inner_marker.text.is_empty()
   claim result.base.is_empty() == stem.is_empty()
-  claim not @stems.recognizer.has_certain_marker(result.base)
+  claim not @stems.reader.recognizer.has_certain_marker(result.base)
   claim is_base_of(stem, result.base, @present, @stems)
 
-  (base, start) = @stems.recognizer.peel(
+  (base, start) = @stems.reader.recognizer.peel(
     stem,
     layer => @is_count(layer) and not @stems.follows_extension(layer, stem),
   )
-  proof runs_are_real(@cuts, @runs, @present, @stems)
+  proof runs_are_real(@cuts, @runs, @present, @stems.reader)
   prove every text: Text {
-    every layer in @stems.recognizer.layers(text) {
+    every layer in @stems.reader.recognizer.layers(text) {
       if @is_count(layer) { may_be_count(layer, @present, @stems) }
     }
   }
 
   prove every steps: List<Text> {
-    if @stems.recognizer.is_peeling(
+    if @stems.reader.recognizer.is_peeling(
       steps,
       stem,
       base,
       layer => @is_count(layer) and not @stems.follows_extension(layer, stem),
     ) {
-      @stems.recognizer.is_peeling(
+      @stems.reader.recognizer.is_peeling(
         steps,
         stem,
         base,
@@ -206,12 +206,12 @@ fn Siblings.is_count(self, layer: Layer) -> Bool {
 
   if @stems.is_untagged_count(layer) { return true }
   number = layer.number
-  key = @stems.core_key(layer.inner)
+  key = @stems.reader.core_key(layer.inner)
   if layer.kind is :bare and @series.titles.has(key) {
     return @series.originals.has(key) and @runs.lead_to(key, number)
   }
 
-  proof runs_are_real(@cuts, @runs, @present, @stems)
+  proof runs_are_real(@cuts, @runs, @present, @stems.reader)
   @runs.lead_to(key, number) or (layer.is_own and @cuts.lead_to(key, number))
 }
 
@@ -219,14 +219,14 @@ fn Siblings.is_count(self, layer: Layer) -> Bool {
 // a count. Working out the cuts is slow, so it returns none if no run could lead to any of them.
 fn Siblings.possible_cuts(self) -> Set<Text> {
   var keys = Set<Text>(), is_in_reach = false
-  if @stems.rules.limit is :unlimited { return keys }
+  if @stems.reader.rules.limit is :unlimited { return keys }
   for stem in @present {
-    (rest, _) = @stems.recognizer.peel(stem, layer => @is_count(layer))
+    (rest, _) = @stems.reader.recognizer.peel(stem, layer => @is_count(layer))
 
     // The stem is tried too, since all that's left of "Copy of 2" is "2".
-    for layer in @stems.own.layers(stem) + @stems.own.layers(rest) {
+    for layer in @stems.reader.own.layers(stem) + @stems.reader.own.layers(rest) {
       if layer.is_certain or @is_count(layer) { continue }
-      keys.add(@stems.core_key(layer.inner))
+      keys.add(@stems.reader.core_key(layer.inner))
       if layer.number <= highest_count(@runs.total) { is_in_reach = true }
     }
   }
@@ -239,7 +239,7 @@ fn Siblings.possible_cuts(self) -> Set<Text> {
 pub spec fn is_well_split(parts: Parts, present: [Text], stems: Stems) -> Bool {
   opaque
   (if stems.divisions(parts.name()) returns divisions {
-    has_a_stem_of(parts, divisions, stems.recognizer)
+    has_a_stem_of(parts, divisions, stems.reader.recognizer)
   })
     and has_its_base(parts, present, stems)
     and is_accounted_for(parts.inner_marker, parts.tags, parts.extension)
@@ -259,7 +259,7 @@ pub spec fn has_its_base(parts: Parts, present: [Text], stems: Stems) -> Bool {
 pub fn needs_no_more_evidence(parts: Parts, stems: Stems) -> Bool {
   unmarked = parts.front() + parts.ending()
   tagged = parts.front() + parts.tags
-  stems.recognizer.core_end(unmarked + parts.late_markers()) <= unmarked.size
+  stems.reader.recognizer.core_end(unmarked + parts.late_markers()) <= unmarked.size
     or (not parts.tags.is_empty()
       and stems.untagged_end(tagged + parts.late_markers()) <= tagged.size)
 }
@@ -284,7 +284,7 @@ pub spec fn is_base_of(stem: Str, base: Str, present: [Text], stems: Stems) -> B
 // Whether the base has nothing left that marks it as a copy among these names.
 pub spec fn leaves_no_marker(stem: Str, base: Str, present: [Text], stems: Stems) -> Bool {
   opaque
-  every layer in stems.recognizer.layers(base) {
+  every layer in stems.reader.recognizer.layers(base) {
     not layer.is_certain
       and (not is_in_run(layer, present, stems) or stems.follows_extension(layer, stem))
   }
@@ -294,7 +294,7 @@ pub spec fn leaves_no_marker(stem: Str, base: Str, present: [Text], stems: Stems
 // counts.
 pub spec fn keeps_own_numbers(stem: Str, base: Str, present: [Text], stems: Stems) -> Bool {
   opaque
-  stems.recognizer.peels_to(stem, base, layer => may_be_count(layer, present, stems))
+  stems.reader.recognizer.peels_to(stem, base, layer => may_be_count(layer, present, stems))
 }
 
 pub spec fn may_be_count(layer: Layer, present: [Text], stems: Stems) -> Bool {
@@ -307,24 +307,24 @@ pub spec fn may_be_count(layer: Layer, present: [Text], stems: Stems) -> Bool {
 // Whether this bare number may count copies of a base with this key.
 pub spec fn is_counted(key: Str, number: Int, present: [Text], stems: Stems) -> Bool {
   any text: Text {
-    any layer in stems.recognizer.layers(text) {
+    any layer in stems.reader.recognizer.layers(text) {
       layer.kind is :bare
         and layer.number == number
-        and stems.core_key(layer.inner) == key
+        and stems.reader.core_key(layer.inner) == key
         and may_be_count(layer, present, stems)
     }
   }
 }
 
 pub spec fn is_in_run(layer: Layer, present: [Text], stems: Stems) -> Bool {
-  key = stems.core_key(layer.inner)
-  run_leads_to(key, layer.number, present, stems)
-    and (has_itself(key, present, stems) or not is_in_series(layer, present, stems))
+  key = stems.reader.core_key(layer.inner)
+  run_leads_to(key, layer.number, present, stems.reader)
+    and (has_itself(key, present, stems.reader) or not is_in_series(layer, present, stems))
 }
 
 // Nothing stands in for the original of such a number.
 pub spec fn is_in_series(layer: Layer, present: [Text], stems: Stems) -> Bool {
-  layer.kind is :bare and is_title(stems.core_key(layer.inner), present, stems)
+  layer.kind is :bare and is_title(stems.reader.core_key(layer.inner), present, stems.reader)
 }
 
 // A shortened copy has no original with its base, but its marker is in the caller's pattern, and a
@@ -332,5 +332,5 @@ pub spec fn is_in_series(layer: Layer, present: [Text], stems: Stems) -> Bool {
 pub spec fn may_be_shortened(layer: Layer, present: [Text], stems: Stems) -> Bool {
   layer.is_own
     and not is_in_series(layer, present, stems)
-    and cut_run_leads_to(stems.core_key(layer.inner), layer.number, present, stems)
+    and cut_run_leads_to(stems.reader.core_key(layer.inner), layer.number, present, stems.reader)
 }

@@ -3,15 +3,12 @@
 import ./divisions { Division }
 import ./extensions { most_inner_words }
 import ./markers { Layer, Recognizer }
+import ./reader { Reader }
 import ./rules { Rules }
 import ./tagging { Followers, Tagging }
 
 pub type Stems {
-  pub readonly rules: Rules,
-  pub readonly recognizer: Recognizer,
-
-  // This one knows only the pattern that new names are written in.
-  pub readonly own: Recognizer,
+  pub readonly reader: Reader,
 
   // The key of each name without its tags, its last extension, its labels and its certain markers.
   plain_stems: Set<Text> = Set(),
@@ -37,15 +34,10 @@ pub type Stems {
 }
 
 pub fn Stems.new(names: [Text], rules: Rules, untagged_counts: Set<(Text, Int)> = Set()) -> Stems {
-  claim identical(result.rules, rules) and identical(result.untagged_counts, untagged_counts)
-  claim result.recognizer == Recognizer(rules.patterns())
+  claim identical(result.reader.rules, rules) and identical(result.untagged_counts, untagged_counts)
+  claim result.reader.recognizer == Recognizer(rules.patterns())
 
-  var stems = Stems {
-    rules,
-    recognizer: Recognizer(rules.patterns()),
-    own: Recognizer([rules.pattern]),
-    untagged_counts,
-  }
+  var stems = Stems { reader: Reader(rules), untagged_counts }
 
   // A source is usually among the names in use too.
   distinct = Set.of(names)
@@ -57,7 +49,7 @@ pub fn Stems.new(names: [Text], rules: Rules, untagged_counts: Set<(Text, Int)> 
   }
 
   for name in distinct {
-    plain = extensions.plain_division(name, rules, stems.recognizer)
+    plain = extensions.plain_division(name, rules, stems.reader.recognizer)
     if not plain.late_marker.is_empty() {
       stems.late_names.add(rules.comparison.key(name))
       stems.reserved.push(name)
@@ -65,7 +57,7 @@ pub fn Stems.new(names: [Text], rules: Rules, untagged_counts: Set<(Text, Int)> 
 
     divisions = stems.plain_divisions(plain, Division { front: name })
     for division in divisions {
-      for stem in division.possible_stems(stems.recognizer) {
+      for stem in division.possible_stems(stems.reader.recognizer) {
         stems.plain_stems.add(stems.unlabeled_key(stem))
       }
     }
@@ -93,22 +85,22 @@ pub fn Stems.new(names: [Text], rules: Rules, untagged_counts: Set<(Text, Int)> 
 // Notes each stem that a tag follows in `name`, and the one that it has without any. Returns false
 // if that one depends on the other names, as it does for "Film.en.srt" and "example.com_files".
 fn Stems.note_tags(edit self, name: Str) -> Bool {
-  plain = extensions.plain_division(name, @rules, @recognizer)
+  plain = extensions.plain_division(name, @reader.rules, @reader.recognizer)
   whole = Division { front: name }
-  taggings = tagging.taggings(plain, whole, @rules, @recognizer, layer => @is_untagged_count(layer))
+  taggings = tagging.taggings(plain, whole, @reader, layer => @is_untagged_count(layer))
   for found in taggings {
     @reserved.push(found.division.stem())
     if not found.division.is_doubtful() {
-      @note_follower(found.division.core(@recognizer), found.first_tag)
+      @note_follower(found.division.core(@reader.recognizer), found.first_tag)
     }
   }
 
-  if tagging.has_number_after_tag(plain, whole, @rules, @recognizer) {
+  if tagging.has_number_after_tag(plain, whole, @reader) {
     @has_numbers_after_tags = true
 
     // A first copy could be the original that "icon copy@2x 2" lacks, and a second its companion.
-    for found in tagging.taggings(plain, whole, @rules, @recognizer, _ => true) {
-      if @own.has_certain_marker_at_end(found.division.front) {
+    for found in tagging.taggings(plain, whole, @reader, _ => true) {
+      if @reader.own.has_certain_marker_at_end(found.division.front) {
         @reserved.push(found.division.stem())
       }
     }
@@ -116,7 +108,7 @@ fn Stems.note_tags(edit self, name: Str) -> Bool {
 
   if taggings.any(found => found.division.front.size > plain.front.size) { return false }
   for division in or_else_whole(plain, whole) {
-    @note_follower(@recognizer.core(division.stem()), "")
+    @note_follower(@reader.recognizer.core(division.stem()), "")
   }
 
   plain.extension.is_empty() or not plain.front.has('.')
@@ -128,23 +120,23 @@ fn Stems.note_settled(edit self, divisions: [Division]) {
   for division in divisions {
     if not division.tags.is_empty() or division.needs_a_number() { continue }
     stem = division.stem()
-    core = @recognizer.core(stem)
+    core = @reader.recognizer.core(stem)
     if @has_other_follower(core, "") { @plain_stems.add(@unlabeled_key(stem)) }
     @note_follower(core, "")
   }
 }
 
 fn Stems.has_other_follower(self, core: Str, tag: Str) -> Bool {
-  @followers.has_other_than(@rules.comparison.key(core), tag)
+  @followers.has_other_than(@reader.rules.comparison.key(core), tag)
 }
 
 // `core` is a stem without its certain markers.
 fn Stems.note_follower(edit self, core: Str, tag: Str) {
-  @followers.add(@rules.comparison.key(core), tag)
+  @followers.add(@reader.rules.comparison.key(core), tag)
 
   // Under "<n>-<base>", "page_files" would otherwise be copied to the companion of "2-page.html".
-  for layer in @own.layers(core) {
-    if layer.end() == core.size { @followers.add(@core_key(layer.inner), tag) }
+  for layer in @reader.own.layers(core) {
+    if layer.end() == core.size { @followers.add(@reader.core_key(layer.inner), tag) }
   }
 }
 
@@ -153,7 +145,7 @@ pub fn Stems.divisions(self, name: Str) -> List<Division> {
   claim every division in result { division.spells(name) }
   claim any division in result { not division.is_doubtful() }
 
-  plain = extensions.plain_division(name, @rules, @recognizer)
+  plain = extensions.plain_division(name, @reader.rules, @reader.recognizer)
   whole = Division { front: name }
   divisions = @divisions_from(plain, whole)
   if @late_names.is_empty() { return divisions }
@@ -183,7 +175,7 @@ fn Stems.with_inner_words(self, division: Division) -> List<Division> {
     }
   }
 
-  if not @rules.has_extensions { return [division] }
+  if not @reader.rules.has_extensions { return [division] }
   front = @without_inner_words(division.front)
 
   // "a.b-poster copy.jpg" goes with "a.b copy.mkv", which keeps its ".b" even beside "a.txt".
@@ -199,11 +191,15 @@ fn Stems.behind_numbers(self, division: Division) -> Division? {
   }
 
   front = division.front[..]
-  if not front.has('.') or not @rules.leaves_base_open() or @ends_with_marker(front) { return none }
-  for shorter in extensions.stems_in_reach(front, @rules) {
+  if not front.has('.') or not @reader.rules.leaves_base_open() or @ends_with_marker(front) {
+    return none
+  }
+
+  for shorter in extensions.stems_in_reach(front, @reader.rules) {
     (rest, start) =
-      @recognizer.peel(shorter, layer => layer.is_own and not @is_sibling_stem(layer.inner))
-    last = @own.layers(rest).first_where(layer => @is_sibling_stem(layer.inner)) else continue
+      @reader.recognizer.peel(shorter, layer => layer.is_own and not @is_sibling_stem(layer.inner))
+    last =
+      @reader.own.layers(rest).first_where(layer => @is_sibling_stem(layer.inner)) else continue
     stem = @without_inner_words(last.inner)
     return Division {
       ..division.with_extension_from(start + last.start + stem.size),
@@ -224,13 +220,7 @@ fn Stems.plain_divisions(self, plain: Division, whole: Division) -> List<Divisio
   }
 
   var divisions = List<Division>()
-  for found in tagging.taggings(
-    plain,
-    whole,
-    @rules,
-    @recognizer,
-    layer => @is_untagged_count(layer),
-  ) {
+  for found in tagging.taggings(plain, whole, @reader, layer => @is_untagged_count(layer)) {
     division = @with_tags_off(found) else continue
     divisions.push(division)
     if not division.is_doubtful() { return divisions }
@@ -247,17 +237,17 @@ fn Stems.with_tags_off(self, found: Tagging) -> Division? {
 
   division = found.division
   if found.is_sure { return division }
-  core = division.core(@recognizer)
+  core = division.core(@reader.recognizer)
   if @has_other_follower(core, found.first_tag) { return division }
 
   // The tag in "icon copy.dark@2x.png" joins the extension along with the word before it.
   marked = @marked_before_words(division.front)
-  if marked is some(stem) and @recognizer.has_certain_marker_at_end(stem) { return division }
+  if marked is some(stem) and @reader.recognizer.has_certain_marker_at_end(stem) { return division }
 
   // Stems are found before runs are, so it isn't yet known whether this number is a marker.
   may_be_shown = marked is not none
-    or @recognizer.layers(core)
-      .any(layer => @has_other_follower(@recognizer.core(layer.inner), found.first_tag))
+    or @reader.recognizer.layers(core)
+      .any(layer => @has_other_follower(@reader.recognizer.core(layer.inner), found.first_tag))
   if may_be_shown { division.needing_a_number() } else { none }
 }
 
@@ -265,8 +255,12 @@ fn Stems.with_tags_off(self, found: Tagging) -> Division? {
 fn Stems.marked_before_words(self, front: Str) -> Str? {
   from front
 
-  if not @rules.has_extensions or not front.has('.') or @ends_with_marker(front) { return none }
-  extensions.shorter_stems(front, @recognizer).first_where(shorter => @ends_with_marker(shorter))
+  if not @reader.rules.has_extensions or not front.has('.') or @ends_with_marker(front) {
+    return none
+  }
+
+  extensions.shorter_stems(front, @reader.recognizer)
+    .first_where(shorter => @ends_with_marker(shorter))
 }
 
 fn or_else_whole(take plain: Division, take whole: Division) -> List<Division> {
@@ -285,11 +279,11 @@ fn Stems.as_companion(self, division: Division) -> List<Division> {
 
   if not division.front.has('.') or not division.late_marker.is_empty() { return [division] }
   stem = division.stem()
-  if division.ending().is_empty() or not @late_names.has(@rules.comparison.key(stem)) {
+  if division.ending().is_empty() or not @late_names.has(@reader.rules.comparison.key(stem)) {
     return [division]
   }
 
-  named = extensions.plain_division(stem, @rules, @recognizer)
+  named = extensions.plain_division(stem, @reader.rules, @reader.recognizer)
   end = stem.size - named.late_marker.size
   if named.late_marker.is_empty() or end > division.front.size { return [division] }
   plain = division.with_marker_from(end).with_extension_from(named.front.size)
@@ -305,7 +299,7 @@ fn Stems.without_inner_words(self, plain: Str) -> Str {
   if not plain.has('.') or @ends_with_marker(plain) { return plain }
 
   var stem = plain, words = 0
-  for shorter in extensions.shorter_stems(plain, @recognizer) {
+  for shorter in extensions.shorter_stems(plain, @reader.recognizer) {
     words += 1
     is_sibling = words <= most_inner_words and @is_sibling_stem(shorter)
     if @ends_with_marker(shorter) and (is_sibling or not @splits_number(stem, shorter.size)) {
@@ -334,7 +328,7 @@ pub fn Stems.of_one(self, name: Str) -> List<Text> {
   claim every division in @divisions(name) { result.has(division.stem()) }
 
   @divisions(name).flat_map(division => {
-    stems = division.possible_stems(@recognizer)
+    stems = division.possible_stems(@reader.recognizer)
 
     // "icon.dark@2x 2.png" stands in for "icon.dark", since its original may have the stem "icon".
     is_stand_in = division.is_doubtful() and division.has_marked_tag and division.front.has('.')
@@ -350,14 +344,18 @@ pub fn Stems.of_one(self, name: Str) -> List<Text> {
 // "john.smith 2.zip", that of "john.smith 2" doesn't, or the two would part when they're copied.
 pub fn Stems.follows_extension(self, layer: Layer, stem: Str) -> Bool {
   layer.inner.has('.')
-    and not @dotted_stems.has(@rules.comparison.key(stem))
-    and extensions.has_extension(@recognizer.core(layer.inner), @rules, @recognizer)
+    and not @dotted_stems.has(@reader.rules.comparison.key(stem))
+    and extensions.has_extension(
+      @reader.recognizer.core(layer.inner),
+      @reader.rules,
+      @reader.recognizer,
+    )
 }
 
 pub fn Stems.is_untagged_count(self, layer: Layer) -> Bool {
   layer.kind is :bare
     and not @untagged_counts.is_empty()
-    and @untagged_counts.has((@core_key(layer.inner), layer.number))
+    and @untagged_counts.has((@reader.core_key(layer.inner), layer.number))
 }
 
 // Whether the late markers would all come off the tags, if none were declared.
@@ -370,17 +368,17 @@ pub fn Stems.has_counted_late_markers(self, division: Division) -> Bool {
 // Returns the byte after which `text` has only certain markers and such numbers.
 pub fn Stems.untagged_end(self, text: Str) -> Size {
   claim result <= text.size and any rest: Text {
-    @recognizer.peels_to(text, rest, layer => @is_untagged_count(layer))
+    @reader.recognizer.peels_to(text, rest, layer => @is_untagged_count(layer))
       and text[..result].ends_with(rest)
   }
 
-  (rest, start) = @recognizer.peel(text, layer => @is_untagged_count(layer))
-  prove @recognizer.peels_to(text, rest, layer => @is_untagged_count(layer))
+  (rest, start) = @reader.recognizer.peel(text, layer => @is_untagged_count(layer))
+  prove @reader.recognizer.peels_to(text, rest, layer => @is_untagged_count(layer))
   start + rest.size
 }
 
 fn Stems.ends_with_marker(self, text: Str) -> Bool {
-  @own.has_marker_at_end(text) or @recognizer.has_label_or_certain_marker_at_end(text)
+  @reader.own.has_marker_at_end(text) or @reader.recognizer.has_label_or_certain_marker_at_end(text)
 }
 
 // Whether the dot at this byte is inside a number, as in "Release 1.0rc1", and not after a marker.
@@ -389,8 +387,8 @@ fn Stems.splits_number(self, stem: Str, dot: Size) -> Bool {
   before = stem[..dot]
   before.bytes.last() is some('0'..='9')
     and stem.get(dot + 1) is some('0'..='9')
-    and not @recognizer.has_certain_marker_at_end(before)
-    and not @own.layers(before).any(layer => @is_sibling_stem(layer.inner + stem[dot..]))
+    and not @reader.recognizer.has_certain_marker_at_end(before)
+    and not @reader.own.layers(before).any(layer => @is_sibling_stem(layer.inner + stem[dot..]))
 }
 
 fn Stems.is_sibling_stem(self, text: Str) -> Bool { @plain_stems.has(@unlabeled_key(text)) }
@@ -398,8 +396,5 @@ fn Stems.is_sibling_stem(self, text: Str) -> Bool { @plain_stems.has(@unlabeled_
 // Stems are found before runs are, so here a word passes for a marker whatever its number.
 // Otherwise "Copy (1000) of Film.en.srt" would be divided unlike the 999 before it.
 fn Stems.unlabeled_key(self, text: Str) -> Text {
-  @rules.comparison.key(@recognizer.peel(text, layer => layer.kind is :labeled).0)
+  @reader.rules.comparison.key(@reader.recognizer.peel(text, layer => layer.kind is :labeled).0)
 }
-
-// Returns the key of `text` without its certain markers.
-pub fn Stems.core_key(self, text: Str) -> Text { @rules.comparison.key(@recognizer.core(text)) }

@@ -3,7 +3,8 @@
 import ./divisions { Division }
 import ./extensions
 import ./markers { Layer, Recognizer }
-import ./rules { Comparison, Rules }
+import ./reader { Reader }
+import ./rules { Comparison }
 import ./tags
 
 // One way to take tags off a name. They all come off if the first does.
@@ -20,8 +21,7 @@ pub data Tagging {
 pub fn taggings(
   plain: Division,
   whole: Division,
-  rules: Rules,
-  recognizer: Recognizer,
+  reader: Reader,
   is_count: fn(Layer) -> Bool,
 ) -> List<Tagging> {
   claim every name: Text {
@@ -30,10 +30,10 @@ pub fn taggings(
     }
   }
 
-  if rules.tags.is_empty() { return [] }
+  if reader.rules.tags.is_empty() { return [] }
 
   // Going from right to left, each place is reached by the longest tag that starts there.
-  ends = ends_of_tags(plain, whole, recognizer)
+  ends = ends_of_tags(plain, whole, reader.recognizer)
   var found = List<Tagging>()
   for end in reverse 1..=whole.front.size {
     invariant every name: Text {
@@ -46,8 +46,8 @@ pub fn taggings(
       else ends.first_where(other => other.front.size == end)
       else continue
 
-    unmarked = without_last_markers(division, recognizer, is_count)
-    for tagging in unmarked.flat_map(each => last_tags(each, rules, recognizer)) {
+    unmarked = without_last_markers(division, reader.recognizer, is_count)
+    for tagging in unmarked.flat_map(each => last_tags(each, reader)) {
       size = tagging.division.front.size
       if found.all(other => other.division.front.size != size) { found.push(tagging) }
     }
@@ -111,24 +111,20 @@ fn with_doubtful_marker(division: Division, at: Size) -> Division {
 }
 
 // Whether a bare number follows a tag in the name, with nothing but other markers around it.
-pub fn has_number_after_tag(
-  plain: Division,
-  whole: Division,
-  rules: Rules,
-  recognizer: Recognizer,
-) -> Bool {
+pub fn has_number_after_tag(plain: Division, whole: Division, reader: Reader) -> Bool {
+  recognizer = reader.recognizer
   whole.front.bytes.any(c => c.is_digit()) and ends_of_tags(plain, whole, recognizer).any(end => {
     core = recognizer.core(end.front)
     recognizer.layers(core).any(layer => {
       layer.kind is :bare
         and layer.end() < core.size
-        and tags.ends_with_one(recognizer.core(layer.inner), rules.tags)
+        and tags.ends_with_one(recognizer.core(layer.inner), reader.rules.tags)
     })
   })
 }
 
 // Returns each way to take one more tag off, with the longest first.
-fn last_tags(division: Division, rules: Rules, recognizer: Recognizer) -> List<Tagging> {
+fn last_tags(division: Division, reader: Reader) -> List<Tagging> {
   claim every name: Text {
     if division.spells(name) {
       every tagging in result { tagging.division.spells(name) }
@@ -136,7 +132,8 @@ fn last_tags(division: Division, rules: Rules, recognizer: Recognizer) -> List<T
   }
 
   front = division.front[..]
-  starts = tags.starts_in(front, rules.tags)
+  recognizer = reader.recognizer
+  starts = tags.starts_in(front, reader.rules.tags)
   if starts.is_empty() or recognizer.has_own_or_certain_marker_at_end(front) { return [] }
   base_start = extensions.base_start(front, recognizer)
   starts.filter(start => start > base_start).map(start => Tagging {
