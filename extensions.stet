@@ -2,6 +2,7 @@
 
 import ./divisions { Division }
 import ./markers { Recognizer }
+import ./reader { Reader }
 import ./rules { Rules }
 
 // A companion adds only a few words, as "Film.en.forced.srt" and "Code.tar.gz.sha256.asc" do. In a
@@ -10,17 +11,43 @@ pub const most_inner_words = 3
 
 const word_bytes = ascii_set_where(c => c.is_letter() or c.is_digit() or c is '-' | '_' | '+')
 
-// Finds the extension of `name`, going by that name alone.
-pub fn plain_division(name: Str, rules: Rules, recognizer: Recognizer) -> Division {
+// The two divisions that all the others are made from. Both are needed because what looks like an
+// extension may hold a tag, as in "example.com_files", or be none, as in "Mr.Robot (2015)".
+pub data Outline {
+  whole: Division,
+
+  // The same with its last extension off, if it has one.
+  trimmed: Division,
+}
+
+pub fn Outline.new(name: Str, reader: Reader) -> Outline {
+  claim result.spells(name) and not result.whole.is_doubtful()
+
+  Outline { whole: Division { front: name }, trimmed: with_extension_off(name, reader) }
+}
+
+// Returns the ways to divide the name if no tag comes off.
+pub fn Outline.untagged(self) -> List<Division> {
+  if @trimmed.is_doubtful() { [@trimmed, @whole] } else { [@trimmed] }
+}
+
+pub spec fn Outline.spells(self, name: Str) -> Bool {
+  @whole.spells(name) and @trimmed.spells(name)
+}
+
+// Takes the last extension off `name`, along with any markers after it, going by that name alone.
+pub fn with_extension_off(name: Str, reader: Reader) -> Division {
   claim result.spells(name) and result.front.is_empty() == name.is_empty()
 
-  front = plain_stem(name, rules, recognizer)
+  rules = reader.rules
+  recognizer = reader.recognizer
+  front = without_extension(name, rules, recognizer)
   if rules.has_extensions
       and front.size == name.size
       and name.has('.')
       and recognizer.has_marker_at_end(name) {
     (start, end, certain_end) = inside_markers(name, recognizer)
-    dot = start + plain_stem(name[start..end], rules, recognizer).size
+    dot = start + without_extension(name[start..end], rules, recognizer).size
     if dot < end < name.size {
       return Division {
         front: name[..dot],
@@ -46,11 +73,11 @@ pub fn inside_markers(text: Str, recognizer: Recognizer) -> (Size, Size, Size) {
 }
 
 pub fn has_extension(text: Str, rules: Rules, recognizer: Recognizer) -> Bool {
-  text.has('.') and plain_stem(text, rules, recognizer).size < text.size
+  text.has('.') and without_extension(text, rules, recognizer).size < text.size
 }
 
 // Returns `name` without the extension that it ends in.
-fn plain_stem(name: Str, rules: Rules, recognizer: Recognizer) -> Str {
+fn without_extension(name: Str, rules: Rules, recognizer: Recognizer) -> Str {
   from name
   claim result.is_empty() == name.is_empty() and name.starts_with(result)
 

@@ -4,7 +4,7 @@ import ./patterns { Pattern }
 const files = Rules { pattern: languages.pattern(:english), limit: :unlimited, comparison: :exact }
 
 fn stem_of(name: Str, rules: Rules = files) -> Text {
-  plain_stem(name, rules, Recognizer([rules.pattern] + rules.recognized))
+  without_extension(name, rules, Recognizer([rules.pattern] + rules.recognized))
 }
 
 test "an extension is a last dot and a word" {

@@ -1,7 +1,7 @@
 // Finds where each name's stem ends, with the other names in the same place as evidence.
 
 import ./divisions { Division }
-import ./extensions { most_inner_words }
+import ./extensions { Outline, most_inner_words }
 import ./markers { Layer, Recognizer }
 import ./reader { Reader }
 import ./rules { Rules }
@@ -49,13 +49,13 @@ pub fn Stems.new(names: [Text], rules: Rules, untagged_counts: Set<(Text, Int)> 
   }
 
   for name in distinct {
-    plain = extensions.plain_division(name, rules, stems.reader.recognizer)
-    if not plain.late_marker.is_empty() {
+    outline = Outline(name, stems.reader)
+    if not outline.trimmed.late_marker.is_empty() {
       stems.late_names.add(rules.comparison.key(name))
       stems.reserved.push(name)
     }
 
-    divisions = stems.plain_divisions(plain, Division { front: name })
+    divisions = stems.with_tags_off(outline)
     for division in divisions {
       for stem in division.possible_stems(stems.reader.recognizer) {
         stems.plain_stems.add(stems.unlabeled_key(stem))
@@ -85,9 +85,8 @@ pub fn Stems.new(names: [Text], rules: Rules, untagged_counts: Set<(Text, Int)> 
 // Notes each stem that a tag follows in `name`, and the one that it has without any. Returns false
 // if that one depends on the other names, as it does for "Film.en.srt" and "example.com_files".
 fn Stems.note_tags(edit self, name: Str) -> Bool {
-  plain = extensions.plain_division(name, @reader.rules, @reader.recognizer)
-  whole = Division { front: name }
-  taggings = tagging.taggings(plain, whole, @reader, layer => @is_untagged_count(layer))
+  outline = Outline(name, @reader)
+  taggings = tagging.taggings(outline, @reader, layer => @is_untagged_count(layer))
   for found in taggings {
     @reserved.push(found.division.stem())
     if not found.division.is_doubtful() {
@@ -95,23 +94,23 @@ fn Stems.note_tags(edit self, name: Str) -> Bool {
     }
   }
 
-  if tagging.has_number_after_tag(plain, whole, @reader) {
+  if tagging.has_number_after_tag(outline, @reader) {
     @has_numbers_after_tags = true
 
     // A first copy could be the original that "icon copy@2x 2" lacks, and a second its companion.
-    for found in tagging.taggings(plain, whole, @reader, _ => true) {
+    for found in tagging.taggings(outline, @reader, _ => true) {
       if @reader.own.has_certain_marker_at_end(found.division.front) {
         @reserved.push(found.division.stem())
       }
     }
   }
 
-  if taggings.any(found => found.division.front.size > plain.front.size) { return false }
-  for division in or_else_whole(plain, whole) {
+  if taggings.any(found => found.division.front.size > outline.trimmed.front.size) { return false }
+  for division in outline.untagged() {
     @note_follower(@reader.recognizer.core(division.stem()), "")
   }
 
-  plain.extension.is_empty() or not plain.front.has('.')
+  outline.trimmed.extension.is_empty() or not outline.trimmed.front.has('.')
 }
 
 // "Film copy.en.srt" shows the stem of "Film-poster.jpg", and that in turn the stem of
@@ -145,29 +144,31 @@ pub fn Stems.divisions(self, name: Str) -> List<Division> {
   claim every division in result { division.spells(name) }
   claim any division in result { not division.is_doubtful() }
 
-  plain = extensions.plain_division(name, @reader.rules, @reader.recognizer)
-  whole = Division { front: name }
-  divisions = @divisions_from(plain, whole)
+  outline = Outline(name, @reader)
+  divisions = @with_tags_and_words_off(outline)
   if @late_names.is_empty() { return divisions }
   divisions.flat_map(division => @as_companion(division))
 }
 
-// `plain` is `whole` with its last extension taken off.
-fn Stems.divisions_from(self, plain: Division, whole: Division) -> List<Division> {
-  claim whole.is_doubtful() or any division in result { not division.is_doubtful() }
+fn Stems.with_tags_and_words_off(self, outline: Outline) -> List<Division> {
+  claim outline.whole.is_doubtful() or any division in result { not division.is_doubtful() }
   claim every name: Text {
-    if plain.spells(name) and whole.spells(name) {
+    if outline.spells(name) {
       every division in result { division.spells(name) }
     }
   }
 
-  @plain_divisions(plain, whole).flat_map(division => {
-    if division.front.size == whole.front.size { [division] } else { @with_inner_words(division) }
+  @with_tags_off(outline).flat_map(division => {
+    if division.front.size == outline.whole.front.size {
+      [division]
+    } else {
+      @with_words_off(division)
+    }
   })
 }
 
 // Returns the ways for the front's last dotted words to join the extension.
-fn Stems.with_inner_words(self, division: Division) -> List<Division> {
+fn Stems.with_words_off(self, division: Division) -> List<Division> {
   claim division.is_doubtful() or any other in result { not other.is_doubtful() }
   claim every name: Text {
     if division.spells(name) {
@@ -211,26 +212,26 @@ fn Stems.behind_numbers(self, division: Division) -> Division? {
 }
 
 // Takes off the tags that apply, but leaves any dotted words before them or the last extension.
-fn Stems.plain_divisions(self, plain: Division, whole: Division) -> List<Division> {
-  claim whole.is_doubtful() or any division in result { not division.is_doubtful() }
+fn Stems.with_tags_off(self, outline: Outline) -> List<Division> {
+  claim outline.whole.is_doubtful() or any division in result { not division.is_doubtful() }
   claim every name: Text {
-    if plain.spells(name) and whole.spells(name) {
+    if outline.spells(name) {
       every division in result { division.spells(name) }
     }
   }
 
   var divisions = List<Division>()
-  for found in tagging.taggings(plain, whole, @reader, layer => @is_untagged_count(layer)) {
-    division = @with_tags_off(found) else continue
+  for found in tagging.taggings(outline, @reader, layer => @is_untagged_count(layer)) {
+    division = @if_tags_apply(found) else continue
     divisions.push(division)
     if not division.is_doubtful() { return divisions }
   }
 
-  divisions + or_else_whole(plain, whole)
+  divisions + outline.untagged()
 }
 
 // Returns none if the tags stay in the base.
-fn Stems.with_tags_off(self, found: Tagging) -> Division? {
+fn Stems.if_tags_apply(self, found: Tagging) -> Division? {
   claim every name: Text {
     if result is some(division) and found.division.spells(name) { division.spells(name) }
   }
@@ -263,10 +264,6 @@ fn Stems.marked_before_words(self, front: Str) -> Str? {
     .first_where(shorter => @ends_with_marker(shorter))
 }
 
-fn or_else_whole(take plain: Division, take whole: Division) -> List<Division> {
-  if plain.is_doubtful() { [plain, whole] } else { [plain] }
-}
-
 // The stem of "IMG.jpg (1).xmp" may be a name itself. It's then divided as that name is, so that
 // the two have one stem.
 fn Stems.as_companion(self, division: Division) -> List<Division> {
@@ -283,11 +280,12 @@ fn Stems.as_companion(self, division: Division) -> List<Division> {
     return [division]
   }
 
-  named = extensions.plain_division(stem, @reader.rules, @reader.recognizer)
+  named = extensions.with_extension_off(stem, @reader)
   end = stem.size - named.late_marker.size
   if named.late_marker.is_empty() or end > division.front.size { return [division] }
-  plain = division.with_marker_from(end).with_extension_from(named.front.size)
-  @divisions_from(if named.is_doubtful() { plain.needing_late_markers() } else { plain }, division)
+  var trimmed = division.with_marker_from(end).with_extension_from(named.front.size)
+  if named.is_doubtful() { trimmed = trimmed.needing_late_markers() }
+  @with_tags_and_words_off(Outline { whole: division, trimmed })
 }
 
 // An extension takes in more dotted words if they follow a marker, as in "Film copy.en.srt", or

@@ -1,7 +1,7 @@
 // Finds the tags that a name may have, and keeps the evidence about which of them come off.
 
 import ./divisions { Division }
-import ./extensions
+import ./extensions { Outline }
 import ./markers { Layer, Recognizer }
 import ./reader { Reader }
 import ./rules { Comparison }
@@ -16,16 +16,11 @@ pub data Tagging {
   is_sure: Bool,
 }
 
-// Returns every way to take tags off, with the shortest stem first. `plain` is `whole` with its
-// last extension taken off. `is_count` decides about the bare numbers that follow tags.
-pub fn taggings(
-  plain: Division,
-  whole: Division,
-  reader: Reader,
-  is_count: fn(Layer) -> Bool,
-) -> List<Tagging> {
+// Returns every way to take tags off, with the shortest stem first. `is_count` decides about the
+// bare numbers that follow tags.
+pub fn taggings(outline: Outline, reader: Reader, is_count: fn(Layer) -> Bool) -> List<Tagging> {
   claim every name: Text {
-    if plain.spells(name) and whole.spells(name) {
+    if outline.spells(name) {
       every tagging in result { tagging.division.spells(name) }
     }
   }
@@ -33,11 +28,11 @@ pub fn taggings(
   if reader.rules.tags.is_empty() { return [] }
 
   // Going from right to left, each place is reached by the longest tag that starts there.
-  ends = ends_of_tags(plain, whole, reader.recognizer)
+  ends = ends_of_tags(outline, reader.recognizer)
   var found = List<Tagging>()
-  for end in reverse 1..=whole.front.size {
+  for end in reverse 1..=outline.whole.front.size {
     invariant every name: Text {
-      if plain.spells(name) and whole.spells(name) {
+      if outline.spells(name) {
         every tagging in found { tagging.division.spells(name) }
       }
     }
@@ -58,20 +53,21 @@ pub fn taggings(
 
 // A name's tags may end where it does, as in "example.com_files", or before any of its dotted
 // words.
-fn ends_of_tags(plain: Division, whole: Division, recognizer: Recognizer) -> List<Division> {
+fn ends_of_tags(outline: Outline, recognizer: Recognizer) -> List<Division> {
   claim every name: Text {
-    if plain.spells(name) and whole.spells(name) {
+    if outline.spells(name) {
       every division in result { division.spells(name) }
     }
   }
 
-  if plain.extension.is_empty() { return [whole] }
-  var ends: List<Division> = [whole, plain]
-  if not plain.front.has('.') { return ends }
-  for shorter in extensions.shorter_stems(plain.front, recognizer) {
+  trimmed = outline.trimmed
+  if trimmed.extension.is_empty() { return [outline.whole] }
+  var ends: List<Division> = [outline.whole, trimmed]
+  if not trimmed.front.has('.') { return ends }
+  for shorter in extensions.shorter_stems(trimmed.front, recognizer) {
     // A marker can look like a dotted word, as under the pattern "<base>.bak".
     if recognizer.has_own_or_certain_marker_at_end(ends[ends.size - 1].front) { break }
-    ends.push(plain.with_extension_from(shorter.size))
+    ends.push(trimmed.with_extension_from(shorter.size))
   }
 
   ends
@@ -111,16 +107,17 @@ fn with_doubtful_marker(division: Division, at: Size) -> Division {
 }
 
 // Whether a bare number follows a tag in the name, with nothing but other markers around it.
-pub fn has_number_after_tag(plain: Division, whole: Division, reader: Reader) -> Bool {
+pub fn has_number_after_tag(outline: Outline, reader: Reader) -> Bool {
   recognizer = reader.recognizer
-  whole.front.bytes.any(c => c.is_digit()) and ends_of_tags(plain, whole, recognizer).any(end => {
-    core = recognizer.core(end.front)
-    recognizer.layers(core).any(layer => {
-      layer.kind is :bare
-        and layer.end() < core.size
-        and tags.ends_with_one(recognizer.core(layer.inner), reader.rules.tags)
+  outline.whole.front.bytes.any(c => c.is_digit())
+    and ends_of_tags(outline, recognizer).any(end => {
+      core = recognizer.core(end.front)
+      recognizer.layers(core).any(layer => {
+        layer.kind is :bare
+          and layer.end() < core.size
+          and tags.ends_with_one(recognizer.core(layer.inner), reader.rules.tags)
+      })
     })
-  })
 }
 
 // Returns each way to take one more tag off, with the longest first.
