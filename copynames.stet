@@ -9,7 +9,7 @@ import ./naming
 import ./parts
 import ./planning
 import ./rules as settings
-import ./siblings { Siblings, is_well_split, stems_of }
+import ./siblings { Siblings, is_well_split }
 import ./sidecars
 import ./stems { Stems }
 import ./taken { Taken }
@@ -95,7 +95,7 @@ pub fn plan_copies(sources: [Text], in_use: [Text], rules: Rules) -> List<Duplic
   // it, and loses any that counts copies.
   claim if succeeds {
     names = in_use + sources
-    stems = stems_of(names, rules)
+    stems = Stems(names, rules)
     every duplicate in result { is_well_split(duplicate.source, stems.of_all(names), stems) }
   }
 
@@ -226,7 +226,7 @@ pub fn plan_copies(sources: [Text], in_use: [Text], rules: Rules) -> List<Duplic
   // None of them has the stem of a name in use or a source, and so none becomes a stranger's
   // companion.
   claim if succeeds {
-    stems = stems_of(in_use + sources, rules)
+    stems = Stems(in_use + sources, rules)
     all_stems = stems.of_all(in_use + sources) + stems.reserved
     planning.have_new_stems(planning.marked_of(result), all_stems, rules)
   }
@@ -235,7 +235,7 @@ pub fn plan_copies(sources: [Text], in_use: [Text], rules: Rules) -> List<Duplic
   // base leaves no room.
   claim if succeeds {
     names = in_use + sources
-    stems = stems_of(names, rules)
+    stems = Stems(names, rules)
     marked = planning.marked_of(result)
     originals = marked.map(duplicate => duplicate.source)
     copies = marked.map(duplicate => duplicate.target)
@@ -266,7 +266,7 @@ pub fn plan_copies(sources: [Text], in_use: [Text], rules: Rules) -> List<Duplic
   if not rules.keeps_free_names {
     plan = planning.with_markers(split_sources, old_names, siblings, rules)
     prove planning.marked_of(plan) == plan
-    spec old_stems = stems_of(in_use + sources, rules)
+    spec old_stems = Stems(in_use + sources, rules)
     proof keeps_splits(plan, split_sources, siblings, old_stems.of_all(in_use + sources), old_stems)
     return plan
   }
@@ -290,7 +290,7 @@ pub fn plan_copies(sources: [Text], in_use: [Text], rules: Rules) -> List<Duplic
     }
   }
 
-  spec old_stems = stems_of(in_use + sources, rules)
+  spec old_stems = Stems(in_use + sources, rules)
   proof keeps_splits(plan, split_sources, siblings, old_stems.of_all(in_use + sources), old_stems)
   plan
 }
@@ -298,7 +298,7 @@ pub fn plan_copies(sources: [Text], in_use: [Text], rules: Rules) -> List<Duplic
 // Separates a name into its base, its copy marker, its tags and its extension. `in_use` has the
 // names in the same place, and needn't have this one.
 pub fn split(name: Str, in_use: [Text], rules: Rules) -> Parts {
-  spec stems = stems_of(in_use + [name], rules)
+  spec stems = Stems(in_use + [name], rules)
 
   claim terminates
   claim result.name() == name
@@ -312,7 +312,7 @@ pub fn split(name: Str, in_use: [Text], rules: Rules) -> Parts {
 
 // Separates each of the names that are in one place. It's much faster than a `split` for each.
 pub fn split_all(names: [Text], rules: Rules) -> List<Parts> {
-  spec stems = stems_of(names, rules)
+  spec stems = Stems(names, rules)
 
   claim terminates
   claim result.size == names.size and every at, name in names { result[at].name() == name }

@@ -9,7 +9,6 @@ import ./rules { Rules }
 import ./runs { Runs, highest_count, run_leads_to }
 import ./series { Series, has_itself, is_title }
 import ./stems { Stems }
-import ./tags { Tag }
 
 // The evidence leaves out tags and extensions, so that companion files are always read alike.
 pub type Siblings {
@@ -25,30 +24,13 @@ pub type Siblings {
   claim @cuts.are_of(@runs, @stems.reader)
 
 pub fn Siblings.new(names: [Text], rules: Rules) -> Siblings {
-  claim identical(result.stems, stems_of(names, rules))
+  claim identical(result.stems, Stems(names, rules))
   claim result.present == result.stems.of_all(names)
 
-  Siblings.with_stems(names, stems_of(names, rules))
+  Siblings.with_stems(names, Stems(names, rules))
 }
 
-// A bare number after a tag counts copies wherever it would with no tags declared. So if there is
-// one, the names are read that way first.
-pub fn stems_of(names: [Text], rules: Rules) -> Stems {
-  claim identical(result.reader.rules, rules)
-  claim result.reader.recognizer == Recognizer(rules.patterns())
-  claim if Stems(names, Rules { ..rules, tags: [] }) returns untagged {
-    untagged.untagged_counts.is_empty() and every count in result.untagged_counts {
-      is_counted(count.0, count.1, untagged.of_all(names), untagged)
-    }
-  }
-
-  stems = Stems(names, rules)
-  if not stems.has_numbers_after_tags { return stems }
-  untagged = Siblings.with_stems(names, Stems(names, Rules { ..rules, tags: [] }))
-  Stems(names, rules, untagged.counts_after(rules.tags))
-}
-
-fn Siblings.with_stems(names: [Text], take stems: Stems) -> Siblings {
+pub fn Siblings.with_stems(names: [Text], take stems: Stems) -> Siblings {
   claim identical(result.stems, old stems)
   claim result.present == result.stems.of_all(names)
 
@@ -68,28 +50,6 @@ fn Siblings.with_stems(names: [Text], take stems: Stems) -> Siblings {
   }
 
   siblings
-}
-
-// Returns the bare numbers that come off bases which end with one of these tags.
-fn Siblings.counts_after(self, declared: [Tag]) -> Set<(Text, Int)> {
-  claim every count in result { is_counted(count.0, count.1, @present, @stems) }
-
-  var counts = Set<(Text, Int)>()
-  for stem in @present {
-    invariant every count in counts { is_counted(count.0, count.1, @present, @stems) }
-
-    core = @stems.reader.recognizer.core(stem)
-    for layer in @stems.reader.recognizer.layers(core) {
-      if layer.kind is :bare
-          and layer.end() < core.size
-          and @is_count(layer)
-          and tags.ends_with_one(@split_stem(stem).base, declared) {
-        counts.add((@stems.reader.core_key(layer.inner), layer.number))
-      }
-    }
-  }
-
-  counts
 }
 
 pub fn Siblings.split_all(self, names: [Text]) -> List<Parts> {
@@ -151,7 +111,7 @@ fn Siblings.split_as(self, division: Division) -> Parts? {
   }
 
   if not division.has_certain_late_markers(@stems.reader.recognizer)
-      and not @stems.has_counted_late_markers(division) {
+      and not @stems.numbers_after_tags.settle_late_markers(division, @stems.reader) {
     return none
   }
 
@@ -160,7 +120,7 @@ fn Siblings.split_as(self, division: Division) -> Parts? {
   division.parts(front.base, front.marker)
 }
 
-fn Siblings.split_stem(self, stem: Str) -> Parts {
+pub fn Siblings.split_stem(self, stem: Str) -> Parts {
   claim result.stem() == stem and result.extension.is_empty() and result.late_marker.is_empty()
   claim result.tags.is_empty() and result.inner_marker.text.is_empty()
   claim result.base.is_empty() == stem.is_empty()
@@ -197,14 +157,14 @@ fn Siblings.split_stem(self, stem: Str) -> Parts {
   Parts { base, marker: Marker { before: stem[..start], after: stem[start + base.size..] } }
 }
 
-fn Siblings.is_count(self, layer: Layer) -> Bool {
+pub fn Siblings.is_count(self, layer: Layer) -> Bool {
   claim if result {
     may_be_count(layer, @present, @stems)
   } else {
     not is_in_run(layer, @present, @stems)
   }
 
-  if @stems.is_untagged_count(layer) { return true }
+  if @stems.numbers_after_tags.is_count(layer, @stems.reader) { return true }
   number = layer.number
   key = @stems.reader.core_key(layer.inner)
   if layer.kind is :bare and @series.titles.has(key) {
@@ -261,7 +221,8 @@ pub fn needs_no_more_evidence(parts: Parts, stems: Stems) -> Bool {
   tagged = parts.front() + parts.tags
   stems.reader.recognizer.core_end(unmarked + parts.late_markers()) <= unmarked.size
     or (not parts.tags.is_empty()
-      and stems.untagged_end(tagged + parts.late_markers()) <= tagged.size)
+      and stems.numbers_after_tags.unmarked_end(tagged + parts.late_markers(), stems.reader)
+        <= tagged.size)
 }
 
 pub spec fn has_a_stem_of(parts: Parts, divisions: [Division], recognizer: Recognizer) -> Bool {
@@ -301,19 +262,7 @@ pub spec fn may_be_count(layer: Layer, present: [Text], stems: Stems) -> Bool {
   opaque
   is_in_run(layer, present, stems)
     or may_be_shortened(layer, present, stems)
-    or stems.is_untagged_count(layer)
-}
-
-// Whether this bare number may count copies of a base with this key.
-pub spec fn is_counted(key: Str, number: Int, present: [Text], stems: Stems) -> Bool {
-  any text: Text {
-    any layer in stems.reader.recognizer.layers(text) {
-      layer.kind is :bare
-        and layer.number == number
-        and stems.reader.core_key(layer.inner) == key
-        and may_be_count(layer, present, stems)
-    }
-  }
+    or stems.numbers_after_tags.is_count(layer, stems.reader)
 }
 
 pub spec fn is_in_run(layer: Layer, present: [Text], stems: Stems) -> Bool {

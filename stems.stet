@@ -3,12 +3,14 @@
 import ./divisions { Division }
 import ./extensions { Outline, most_inner_words }
 import ./markers { Layer, Recognizer }
+import ./numbers_after_tags { NumbersAfterTags, is_counted }
 import ./reader { Reader }
 import ./rules { Rules }
 import ./tagging { Followers, Tagging }
 
 pub type Stems {
   pub readonly reader: Reader,
+  pub readonly numbers_after_tags: NumbersAfterTags,
 
   // The key of each name without its tags, its last extension, its labels and its certain markers.
   plain_stems: Set<Text> = Set(),
@@ -21,23 +23,44 @@ pub type Stems {
 
   followers: Followers = Followers(),
 
-  pub readonly has_numbers_after_tags: Bool = false,
-
-  // The bare numbers after tags that count copies where no tags are declared, each with the key of
-  // all that it follows.
-  pub readonly untagged_counts: Set<(Text, Int)>,
-
   // Stems that would make a new name the companion of an old one, even if that isn't read so yet.
   // They're whatever a tag or a few dotted words follow, and the names that have a marker after
   // their extension.
   pub readonly reserved: List<Text> = [],
 }
 
-pub fn Stems.new(names: [Text], rules: Rules, untagged_counts: Set<(Text, Int)> = Set()) -> Stems {
-  claim identical(result.reader.rules, rules) and identical(result.untagged_counts, untagged_counts)
+pub fn Stems.new(names: [Text], rules: Rules) -> Stems {
+  claim identical(result.reader.rules, rules)
   claim result.reader.recognizer == Recognizer(rules.patterns())
+  claim if Stems.without_tags(names, rules) returns untagged {
+    every count in result.numbers_after_tags.counts {
+      is_counted(count.0, count.1, untagged.of_all(names), untagged)
+    }
+  }
 
-  var stems = Stems { reader: Reader(rules), untagged_counts }
+  reader = Reader(rules)
+  Stems.find(names, NumbersAfterTags(names, reader), reader)
+}
+
+// Returns the stems that the names would have if no tags were declared.
+pub fn Stems.without_tags(names: [Text], rules: Rules) -> Stems {
+  claim identical(result.reader.rules, Rules { ..rules, tags: [] })
+  claim result.reader.recognizer == Recognizer(rules.patterns())
+  claim result.numbers_after_tags.counts.is_empty()
+
+  Stems.find(names, NumbersAfterTags.empty(), Reader(Rules { ..rules, tags: [] }))
+}
+
+fn Stems.find(
+  names: [Text],
+  take numbers_after_tags: NumbersAfterTags,
+  take reader: Reader,
+) -> Stems {
+  claim identical(result.reader, old reader)
+  claim identical(result.numbers_after_tags, old numbers_after_tags)
+
+  rules = copy reader.rules
+  var stems = Stems { reserved: numbers_after_tags.reserved, reader, numbers_after_tags }
 
   // A source is usually among the names in use too.
   distinct = Set.of(names)
@@ -86,22 +109,12 @@ pub fn Stems.new(names: [Text], rules: Rules, untagged_counts: Set<(Text, Int)> 
 // if that one depends on the other names, as it does for "Film.en.srt" and "example.com_files".
 fn Stems.note_tags(edit self, name: Str) -> Bool {
   outline = Outline(name, @reader)
-  taggings = tagging.taggings(outline, @reader, layer => @is_untagged_count(layer))
+  taggings =
+    tagging.taggings(outline, @reader, layer => @numbers_after_tags.is_count(layer, @reader))
   for found in taggings {
     @reserved.push(found.division.stem())
     if not found.division.is_doubtful() {
       @note_follower(found.division.core(@reader.recognizer), found.first_tag)
-    }
-  }
-
-  if tagging.has_number_after_tag(outline, @reader) {
-    @has_numbers_after_tags = true
-
-    // A first copy could be the original that "icon copy@2x 2" lacks, and a second its companion.
-    for found in tagging.taggings(outline, @reader, _ => true) {
-      if @reader.own.has_certain_marker_at_end(found.division.front) {
-        @reserved.push(found.division.stem())
-      }
     }
   }
 
@@ -221,7 +234,11 @@ fn Stems.with_tags_off(self, outline: Outline) -> List<Division> {
   }
 
   var divisions = List<Division>()
-  for found in tagging.taggings(outline, @reader, layer => @is_untagged_count(layer)) {
+  for found in tagging.taggings(
+    outline,
+    @reader,
+    layer => @numbers_after_tags.is_count(layer, @reader),
+  ) {
     division = @if_tags_apply(found) else continue
     divisions.push(division)
     if not division.is_doubtful() { return divisions }
@@ -327,10 +344,7 @@ pub fn Stems.of_one(self, name: Str) -> List<Text> {
 
   @divisions(name).flat_map(division => {
     stems = division.possible_stems(@reader.recognizer)
-
-    // "icon.dark@2x 2.png" stands in for "icon.dark", since its original may have the stem "icon".
-    is_stand_in = division.is_doubtful() and division.has_marked_tag and division.front.has('.')
-    if is_stand_in and @has_counted_late_markers(division) {
+    if @numbers_after_tags.vouch_for_front(division, @reader) {
       stems + [division.front]
     } else {
       stems
@@ -348,31 +362,6 @@ pub fn Stems.follows_extension(self, layer: Layer, stem: Str) -> Bool {
       @reader.rules,
       @reader.recognizer,
     )
-}
-
-pub fn Stems.is_untagged_count(self, layer: Layer) -> Bool {
-  layer.kind is :bare
-    and not @untagged_counts.is_empty()
-    and @untagged_counts.has((@reader.core_key(layer.inner), layer.number))
-}
-
-// Whether the late markers would all come off the tags, if none were declared.
-pub fn Stems.has_counted_late_markers(self, division: Division) -> Bool {
-  unmarked = division.front + division.tags
-  not division.tags.is_empty()
-    and @untagged_end(unmarked + division.late_markers()) <= unmarked.size
-}
-
-// Returns the byte after which `text` has only certain markers and such numbers.
-pub fn Stems.untagged_end(self, text: Str) -> Size {
-  claim result <= text.size and any rest: Text {
-    @reader.recognizer.peels_to(text, rest, layer => @is_untagged_count(layer))
-      and text[..result].ends_with(rest)
-  }
-
-  (rest, start) = @reader.recognizer.peel(text, layer => @is_untagged_count(layer))
-  prove @reader.recognizer.peels_to(text, rest, layer => @is_untagged_count(layer))
-  start + rest.size
 }
 
 fn Stems.ends_with_marker(self, text: Str) -> Bool {

@@ -53,7 +53,7 @@ pub fn taggings(outline: Outline, reader: Reader, is_count: fn(Layer) -> Bool) -
 
 // A name's tags may end where it does, as in "example.com_files", or before any of its dotted
 // words.
-fn ends_of_tags(outline: Outline, recognizer: Recognizer) -> List<Division> {
+pub fn ends_of_tags(outline: Outline, recognizer: Recognizer) -> List<Division> {
   claim every name: Text {
     if outline.spells(name) {
       every division in result { division.spells(name) }
@@ -104,20 +104,6 @@ fn without_last_markers(
 
 fn with_doubtful_marker(division: Division, at: Size) -> Division {
   Division { ..division.with_marker_from(at), has_marked_tag: true }.needing_late_markers()
-}
-
-// Whether a bare number follows a tag in the name, with nothing but other markers around it.
-pub fn has_number_after_tag(outline: Outline, reader: Reader) -> Bool {
-  recognizer = reader.recognizer
-  outline.whole.front.bytes.any(c => c.is_digit())
-    and ends_of_tags(outline, recognizer).any(end => {
-      core = recognizer.core(end.front)
-      recognizer.layers(core).any(layer => {
-        layer.kind is :bare
-          and layer.end() < core.size
-          and tags.ends_with_one(recognizer.core(layer.inner), reader.rules.tags)
-      })
-    })
 }
 
 // Returns each way to take one more tag off, with the longest first.
