@@ -291,6 +291,8 @@ fn consume(edit text: Str, edge: Edge, tokens: [Token], edit digits: Str) -> Boo
 
 // Programs and their versions differ in a marker's case, and in their kinds of dash and space.
 pub fn loosened(c: Char) -> Char {
+  // Every name is matched many times over, and ASCII needs no tables.
+  if Int(c) < 128 { return c.lower_ascii() }
   match unicode.category(c) {
     :dash_punctuation => '-'
     :math_symbol if c == '\u{2212}' => '-'  // the minus sign
