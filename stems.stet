@@ -1,7 +1,8 @@
 // Finds where each name's stem ends, with the other names in the same place as evidence.
 
 import ./divisions { Division }
-import ./extensions { Outline, most_inner_words }
+import ./extensions { Outline }
+import ./inner_words { SiblingStems }
 import ./markers { Layer, Recognizer }
 import ./numbers_after_tags { NumbersAfterTags, is_counted }
 import ./reader { Reader }
@@ -13,7 +14,7 @@ pub type Stems {
   pub readonly numbers_after_tags: NumbersAfterTags,
 
   // The key of each name without its tags, its last extension, its labels and its certain markers.
-  plain_stems: Set<Text> = Set(),
+  sibling_stems: SiblingStems = SiblingStems(),
 
   // The key of the stem of each name that has a dot before its tags or its extension.
   dotted_stems: Set<Text> = Set(),
@@ -81,7 +82,7 @@ fn Stems.find(
     divisions = stems.with_tags_off(outline)
     for division in divisions {
       for stem in division.possible_stems(stems.reader.recognizer) {
-        stems.plain_stems.add(stems.unlabeled_key(stem))
+        stems.sibling_stems.add(stem, stems.reader)
       }
     }
 
@@ -133,7 +134,7 @@ fn Stems.note_settled(edit self, divisions: [Division]) {
     if not division.tags.is_empty() or division.needs_a_number() { continue }
     stem = division.stem()
     core = @reader.recognizer.core(stem)
-    if @has_other_follower(core, "") { @plain_stems.add(@unlabeled_key(stem)) }
+    if @has_other_follower(core, "") { @sibling_stems.add(stem, @reader) }
     @note_follower(core, "")
   }
 }
@@ -175,53 +176,9 @@ fn Stems.with_tags_and_words_off(self, outline: Outline) -> List<Division> {
     if division.front.size == outline.whole.front.size {
       [division]
     } else {
-      @with_words_off(division)
+      @sibling_stems.with_words_off(division, @reader)
     }
   })
-}
-
-// Returns the ways for the front's last dotted words to join the extension.
-fn Stems.with_words_off(self, division: Division) -> List<Division> {
-  claim division.is_doubtful() or any other in result { not other.is_doubtful() }
-  claim every name: Text {
-    if division.spells(name) {
-      every other in result { other.spells(name) }
-    }
-  }
-
-  if not @reader.rules.has_extensions { return [division] }
-  front = @without_inner_words(division.front)
-
-  // "a.b-poster copy.jpg" goes with "a.b copy.mkv", which keeps its ".b" even beside "a.txt".
-  if division.has_marked_tag and not @ends_with_marker(front) { return [division] }
-  joined = division.with_extension_from(front.size)
-  if @behind_numbers(joined) is some(counted) { [counted, joined] } else { [joined] }
-}
-
-// Under "<n>-<base>", "2-IMG.jpg.xmp" is divided as "IMG.jpg.xmp" is, if its 2 counts copies.
-fn Stems.behind_numbers(self, division: Division) -> Division? {
-  claim every name: Text {
-    if result is some(counted) and division.spells(name) { counted.spells(name) }
-  }
-
-  front = division.front[..]
-  if not front.has('.') or not @reader.rules.leaves_base_open() or @ends_with_marker(front) {
-    return none
-  }
-
-  for shorter in extensions.stems_in_reach(front, @reader.rules) {
-    (rest, start) =
-      @reader.recognizer.peel(shorter, layer => layer.is_own and not @is_sibling_stem(layer.inner))
-    last =
-      @reader.own.layers(rest).first_where(layer => @is_sibling_stem(layer.inner)) else continue
-    stem = @without_inner_words(last.inner)
-    return Division {
-      ..division.with_extension_from(start + last.start + stem.size),
-      needs: :numbers_down_to(stem.size),
-    }
-  }
-
-  none
 }
 
 // Takes off the tags that apply, but leaves any dotted words before them or the last extension.
@@ -259,7 +216,7 @@ fn Stems.if_tags_apply(self, found: Tagging) -> Division? {
   if @has_other_follower(core, found.first_tag) { return division }
 
   // The tag in "icon copy.dark@2x.png" joins the extension along with the word before it.
-  marked = @marked_before_words(division.front)
+  marked = inner_words.marked_before_words(division.front, @reader)
   if marked is some(stem) and @reader.recognizer.has_certain_marker_at_end(stem) { return division }
 
   // Stems are found before runs are, so it isn't yet known whether this number is a marker.
@@ -267,18 +224,6 @@ fn Stems.if_tags_apply(self, found: Tagging) -> Division? {
     or @reader.recognizer.layers(core)
       .any(layer => @has_other_follower(@reader.recognizer.core(layer.inner), found.first_tag))
   if may_be_shown { division.needing_a_number() } else { none }
-}
-
-// Returns `front` without its last dotted words, if those follow what passes for a marker.
-fn Stems.marked_before_words(self, front: Str) -> Str? {
-  from front
-
-  if not @reader.rules.has_extensions or not front.has('.') or @ends_with_marker(front) {
-    return none
-  }
-
-  extensions.shorter_stems(front, @reader.recognizer)
-    .first_where(shorter => @ends_with_marker(shorter))
 }
 
 // The stem of "IMG.jpg (1).xmp" may be a name itself. It's then divided as that name is, so that
@@ -303,32 +248,6 @@ fn Stems.as_companion(self, division: Division) -> List<Division> {
   var trimmed = division.with_marker_from(end).with_extension_from(named.front.size)
   if named.is_doubtful() { trimmed = trimmed.needing_late_markers() }
   @with_tags_and_words_off(Outline { whole: division, trimmed })
-}
-
-// An extension takes in more dotted words if they follow a marker, as in "Film copy.en.srt", or
-// another name's stem, as "Film.en.srt" does beside "Film.mkv".
-fn Stems.without_inner_words(self, plain: Str) -> Str {
-  from plain
-  claim result.is_empty() == plain.is_empty() and plain.starts_with(result)
-
-  if not plain.has('.') or @ends_with_marker(plain) { return plain }
-
-  var stem = plain, words = 0
-  for shorter in extensions.shorter_stems(plain, @reader.recognizer) {
-    words += 1
-    is_sibling = words <= most_inner_words and @is_sibling_stem(shorter)
-    if @ends_with_marker(shorter) and (is_sibling or not @splits_number(stem, shorter.size)) {
-      return shorter
-    }
-
-    // From a sibling's stem, the search goes on just as that sibling's does, so both end alike.
-    if is_sibling {
-      stem = shorter
-      words = 0
-    }
-  }
-
-  stem
 }
 
 pub fn Stems.of_all(self, names: [Text]) -> List<Text> {
@@ -362,26 +281,4 @@ pub fn Stems.follows_extension(self, layer: Layer, stem: Str) -> Bool {
       @reader.rules,
       @reader.recognizer,
     )
-}
-
-fn Stems.ends_with_marker(self, text: Str) -> Bool {
-  @reader.own.has_marker_at_end(text) or @reader.recognizer.has_label_or_certain_marker_at_end(text)
-}
-
-// Whether the dot at this byte is inside a number, as in "Release 1.0rc1", and not after a marker.
-// The one in "Clip 2.3gp" is after a marker if "Clip.3gp" is a sibling's stem.
-fn Stems.splits_number(self, stem: Str, dot: Size) -> Bool {
-  before = stem[..dot]
-  before.bytes.last() is some('0'..='9')
-    and stem.get(dot + 1) is some('0'..='9')
-    and not @reader.recognizer.has_certain_marker_at_end(before)
-    and not @reader.own.layers(before).any(layer => @is_sibling_stem(layer.inner + stem[dot..]))
-}
-
-fn Stems.is_sibling_stem(self, text: Str) -> Bool { @plain_stems.has(@unlabeled_key(text)) }
-
-// Stems are found before runs are, so here a word passes for a marker whatever its number.
-// Otherwise "Copy (1000) of Film.en.srt" would be divided unlike the 999 before it.
-fn Stems.unlabeled_key(self, text: Str) -> Text {
-  @reader.rules.comparison.key(@reader.recognizer.peel(text, layer => layer.kind is :labeled).0)
 }
