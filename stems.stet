@@ -2,12 +2,13 @@
 
 import ./divisions { Division }
 import ./extensions { Outline }
+import ./followers { Followers }
 import ./inner_words { SiblingStems }
 import ./markers { Layer, Recognizer }
 import ./numbers_after_tags { NumbersAfterTags, is_counted }
 import ./reader { Reader }
 import ./rules { Rules }
-import ./tagging { Followers, Tagging }
+import ./tagging
 
 pub type Stems {
   pub readonly reader: Reader,
@@ -79,7 +80,7 @@ fn Stems.find(
       stems.reserved.push(name)
     }
 
-    divisions = stems.with_tags_off(outline)
+    divisions = stems.followers.with_tags_off(outline, stems.numbers_after_tags, stems.reader)
     for division in divisions {
       for stem in division.possible_stems(stems.reader.recognizer) {
         stems.sibling_stems.add(stem, stems.reader)
@@ -115,13 +116,13 @@ fn Stems.note_tags(edit self, name: Str) -> Bool {
   for found in taggings {
     @reserved.push(found.division.stem())
     if not found.division.is_doubtful() {
-      @note_follower(found.division.core(@reader.recognizer), found.first_tag)
+      @followers.add(found.division.core(@reader.recognizer), found.first_tag, @reader)
     }
   }
 
   if taggings.any(found => found.division.front.size > outline.trimmed.front.size) { return false }
   for division in outline.untagged() {
-    @note_follower(@reader.recognizer.core(division.stem()), "")
+    @followers.add(@reader.recognizer.core(division.stem()), "", @reader)
   }
 
   outline.trimmed.extension.is_empty() or not outline.trimmed.front.has('.')
@@ -134,22 +135,8 @@ fn Stems.note_settled(edit self, divisions: [Division]) {
     if not division.tags.is_empty() or division.needs_a_number() { continue }
     stem = division.stem()
     core = @reader.recognizer.core(stem)
-    if @has_other_follower(core, "") { @sibling_stems.add(stem, @reader) }
-    @note_follower(core, "")
-  }
-}
-
-fn Stems.has_other_follower(self, core: Str, tag: Str) -> Bool {
-  @followers.has_other_than(@reader.rules.comparison.key(core), tag)
-}
-
-// `core` is a stem without its certain markers.
-fn Stems.note_follower(edit self, core: Str, tag: Str) {
-  @followers.add(@reader.rules.comparison.key(core), tag)
-
-  // Under "<n>-<base>", "page_files" would otherwise be copied to the companion of "2-page.html".
-  for layer in @reader.own.layers(core) {
-    if layer.end() == core.size { @followers.add(@reader.core_key(layer.inner), tag) }
+    if @followers.has_other_than(core, "", @reader) { @sibling_stems.add(stem, @reader) }
+    @followers.add(core, "", @reader)
   }
 }
 
@@ -172,58 +159,13 @@ fn Stems.with_tags_and_words_off(self, outline: Outline) -> List<Division> {
     }
   }
 
-  @with_tags_off(outline).flat_map(division => {
+  @followers.with_tags_off(outline, @numbers_after_tags, @reader).flat_map(division => {
     if division.front.size == outline.whole.front.size {
       [division]
     } else {
       @sibling_stems.with_words_off(division, @reader)
     }
   })
-}
-
-// Takes off the tags that apply, but leaves any dotted words before them or the last extension.
-fn Stems.with_tags_off(self, outline: Outline) -> List<Division> {
-  claim outline.whole.is_doubtful() or any division in result { not division.is_doubtful() }
-  claim every name: Text {
-    if outline.spells(name) {
-      every division in result { division.spells(name) }
-    }
-  }
-
-  var divisions = List<Division>()
-  for found in tagging.taggings(
-    outline,
-    @reader,
-    layer => @numbers_after_tags.is_count(layer, @reader),
-  ) {
-    division = @if_tags_apply(found) else continue
-    divisions.push(division)
-    if not division.is_doubtful() { return divisions }
-  }
-
-  divisions + outline.untagged()
-}
-
-// Returns none if the tags stay in the base.
-fn Stems.if_tags_apply(self, found: Tagging) -> Division? {
-  claim every name: Text {
-    if result is some(division) and found.division.spells(name) { division.spells(name) }
-  }
-
-  division = found.division
-  if found.is_sure { return division }
-  core = division.core(@reader.recognizer)
-  if @has_other_follower(core, found.first_tag) { return division }
-
-  // The tag in "icon copy.dark@2x.png" joins the extension along with the word before it.
-  marked = inner_words.marked_before_words(division.front, @reader)
-  if marked is some(stem) and @reader.recognizer.has_certain_marker_at_end(stem) { return division }
-
-  // Stems are found before runs are, so it isn't yet known whether this number is a marker.
-  may_be_shown = marked is not none
-    or @reader.recognizer.layers(core)
-      .any(layer => @has_other_follower(@reader.recognizer.core(layer.inner), found.first_tag))
-  if may_be_shown { division.needing_a_number() } else { none }
 }
 
 // The stem of "IMG.jpg (1).xmp" may be a name itself. It's then divided as that name is, so that

@@ -1,10 +1,10 @@
-// Finds the tags that a name may have, and keeps the evidence about which of them come off.
+// Finds the tags that a name may have, going by that name alone. followers.stet decides which of
+// them come off.
 
 import ./divisions { Division }
 import ./extensions { Outline }
 import ./markers { Layer, Recognizer }
 import ./reader { Reader }
-import ./rules { Comparison }
 import ./tags
 
 // One way to take tags off a name. They all come off if the first does.
@@ -125,23 +125,3 @@ fn last_tags(division: Division, reader: Reader) -> List<Tagging> {
     is_sure: front[start] == '.' or recognizer.has_own_or_certain_marker_at_end(front[..start]),
   })
 }
-
-// What follows each stem in one place: a tag, or "" where a name has none.
-pub type Followers {
-  // For the key of each stem, the key of its follower, or none if it has several.
-  only: Map<Text, Text?> = Map(),
-}
-
-pub fn Followers.new() -> Followers { Followers {} }
-
-pub fn Followers.add(edit self, stem_key: Str, tag: Str) {
-  key = tag_key(tag)
-  edit only = @only.get_or_insert(stem_key, key)
-  if only != key { only = none }
-}
-
-pub fn Followers.has_other_than(self, stem_key: Str, tag: Str) -> Bool {
-  @only.get(stem_key) is some(only) and only != tag_key(tag)
-}
-
-fn tag_key(tag: Str) -> Text { Comparison.ignore_case.key(tag) }
