@@ -8,6 +8,7 @@ import ./markers { Recognizer }
 import ./naming
 import ./parts
 import ./planning
+import ./rounds { rounds_of }
 import ./rules as settings
 import ./siblings { Siblings, is_well_split }
 import ./sidecars
@@ -213,7 +214,7 @@ pub fn plan_copies(sources: [Text], in_use: [Text], rules: Rules) -> List<Duplic
   claim if succeeds {
     marked = planning.marked_of(result)
     originals = marked.map(duplicate => duplicate.source)
-    rounds = sidecars.rounds(originals, in_use + sources, Siblings(in_use + sources, rules), rules)
+    rounds = rounds_of(originals, in_use + sources, Siblings(in_use + sources, rules), rules)
     every a, first in marked {
       every b, second in marked {
         if naming.are_companions(originals, rounds, a, b, rules) {

@@ -3,9 +3,9 @@
 import ./keeping
 import ./naming
 import ./parts { Parts }
+import ./rounds { rounds_of }
 import ./rules { Rules }
 import ./siblings { Siblings }
-import ./sidecars
 import ./taken { Taken }
 
 pub data Duplicate { source: Parts, target: Parts }
@@ -52,7 +52,7 @@ pub fn with_markers(
   }
 
   claim if succeeds {
-    rounds = sidecars.rounds(sources, old_names, siblings, rules)
+    rounds = rounds_of(sources, old_names, siblings, rules)
     every a, first in result {
       every b, second in result {
         if naming.are_companions(sources, rounds, a, b, rules) {
@@ -78,7 +78,7 @@ pub fn with_markers(
   }
 
   var taken = Taken(old_names, siblings.present, siblings.stems.reserved, rules)
-  rounds = sidecars.rounds(sources, old_names, siblings, rules)
+  rounds = rounds_of(sources, old_names, siblings, rules)
   targets = naming.name_families(
     sources,
     rounds,
@@ -169,7 +169,7 @@ pub fn with_kept_names(
   claim if succeeds {
     marked = marked_of(result)
     originals = marked.map(duplicate => duplicate.source)
-    rounds = sidecars.rounds(originals, old_names, siblings, rules)
+    rounds = rounds_of(originals, old_names, siblings, rules)
     every a, first in marked {
       every b, second in marked {
         if naming.are_companions(originals, rounds, a, b, rules) {
