@@ -11,7 +11,6 @@ import ./planning
 import ./rounds { rounds_of }
 import ./rules as settings
 import ./siblings { Siblings, is_well_split }
-import ./sidecars
 import ./stems { Stems }
 import ./taken { Taken }
 
@@ -332,8 +331,9 @@ pub fn companions_left_out(selection: [Text], in_use: [Text], rules: Rules) -> L
 
   // The names are read as they would be for a batch.
   claim if split_all(in_use + selection, rules) returns all {
-    keys = sidecars.keys_for_selection(all, in_use.size, rules)
-    result == left_out.positions(keys[in_use.size..], keys[..in_use.size]).map(at => in_use[at])
+    candidates = left_out.candidates(all, in_use.size, rules)
+    result == left_out.positions(candidates[in_use.size..], candidates[..in_use.size])
+      .map(at => in_use[at])
   }
 
   // Whatever they're read as, only names in use are returned, and none that's selected.
@@ -343,11 +343,16 @@ pub fn companions_left_out(selection: [Text], in_use: [Text], rules: Rules) -> L
   }
 
   all = split_all(in_use + selection, rules)
-  keys = sidecars.keys_for_selection(all, in_use.size, rules)
-  prove every at, name in in_use + selection { keys[at].name == rules.comparison.key(name) }
-  found = left_out.positions(keys[in_use.size..], keys[..in_use.size])
+  candidates = left_out.candidates(all, in_use.size, rules)
+  prove every at, name in in_use + selection {
+    candidates[at].keys.name == rules.comparison.key(name)
+  }
+
+  found = left_out.positions(candidates[in_use.size..], candidates[..in_use.size])
   prove every at in found {
-    at < in_use.size and every other in in_use.size..keys.size { keys[other].name != keys[at].name }
+    at < in_use.size and every other in in_use.size..candidates.size {
+      candidates[other].keys.name != candidates[at].keys.name
+    }
   }
 
   found.map(at => in_use[at])

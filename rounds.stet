@@ -1,11 +1,10 @@
 // Decides which of the sources with one base and stem are copied together. Those in one round get
 // one number. A source's round is usually how often it has been listed before.
 
-import ./left_out { Keys, keys_of }
 import ./parts { Parts }
 import ./rules { Rules }
 import ./siblings { Siblings }
-import ./sidecars { FileSet, Files, is_contested }
+import ./sidecars { FileSet, Files, NameKeys, is_contested }
 
 // Returns each source's round. `old_names` has the names in use and the sources'.
 pub fn rounds_of(
@@ -17,14 +16,14 @@ pub fn rounds_of(
   claim result.size == sources.size
   claim every at, round in result {
     round == times_listed_before(sources, at, rules)
-      or is_contested(at, with_their_files(sources, old_names, siblings, rules))
+      or is_contested(at, sidecars.with_their_files(sources, old_names, siblings, rules))
   }
 
   var rounds = times_listed(sources, rules)
 
   // Only a marker after a tag or an extension can put a sidecar in the wrong round.
   if sources.all(source => source.late_markers().is_empty()) { return rounds }
-  names = with_their_files(sources, old_names, siblings, rules)
+  names = sidecars.with_their_files(sources, old_names, siblings, rules)
   for stem in sidecars.contested(names) {
     listed = stem.filter(at => at < sources.size)
     files = Files(listed + sidecars.twins(stem, names), names)
@@ -60,22 +59,9 @@ fn times_listed(sources: [Parts], rules: Rules) -> List<Int> {
   times
 }
 
-// Returns the sources' keys, and then those of any old names that they may be named after.
-fn with_their_files(
-  sources: [Parts],
-  old_names: [Text],
-  siblings: Siblings,
-  rules: Rules,
-) -> List<Keys> {
-  listed = sources.map(source => keys_of(source, rules))
-  starts = Set.of(listed.flat_map(keys => keys.starts))
-  files = Set.of(old_names.filter(name => starts.has(rules.comparison.key(name))))
-  listed + files.map(name => keys_of(siblings.split(name), rules))
-}
-
 // Returns each file with its sidecars, once for each time that they're listed. The sets whose files
 // are in the batch come first.
-fn listed_sets(listed: [Int], files: Files, names: [Keys]) -> List<FileSet> {
+fn listed_sets(listed: [Int], files: Files, names: [NameKeys]) -> List<FileSet> {
   var counts = Map<Text, Int>(), members = Map<(Text, Int), List<Int>>()
   for at in listed {
     edit count = counts.get_or_insert(names[at].name, 0)
@@ -89,7 +75,7 @@ fn listed_sets(listed: [Int], files: Files, names: [Keys]) -> List<FileSet> {
 
 // A set has its lead's usual round if it can, so that other companions stay with it. Otherwise it
 // gets the first that's left. Returns the round of each member.
-fn seat(sets: [FileSet], files: Files, names: [Keys], usual_rounds: [Int]) -> Map<Int, Int> {
+fn seat(sets: [FileSet], files: Files, names: [NameKeys], usual_rounds: [Int]) -> Map<Int, Int> {
   // No two sets in a round have a usual name in common. A file's counts even if it isn't copied.
   needs = sets.map(set => set.members.flat_map(at => {
     files.usual_names_for(names[at]) + [names[at].usual_name]

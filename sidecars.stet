@@ -1,67 +1,75 @@
-// Decides which names with one stem go together, where the stem alone doesn't settle it.
+// Finds which file each sidecar goes with, where the stem alone doesn't settle it.
 //
 // Twins are names that differ only in where their markers stand, such as "IMG (1).jpg" and
 // "IMG.jpg (1)". They usually count as one name that's listed twice. But a sidecar is named after a
 // whole file, as "IMG.jpg (1).xmp" is, and only goes with that one. So a stem that has both twins
 // and a sidecar is contested, and there each file is taken as one set with its sidecars.
+// rounds.stet decides which of those sets are copied together, and left_out.stet which are left
+// out.
 
-import ./left_out { Keys, keys_of }
 import ./parts { Parts }
 import ./rules { Rules }
+import ./siblings { Siblings }
 
-// Returns the keys by which to find what's left out. `all` has the names in use, and then the
-// selection, which starts at `first_selected`.
-pub fn keys_for_selection(all: [Parts], first_selected: Size, rules: Rules) -> List<Keys> {
-  spec plain = all.map(parts => keys_of(parts, rules))
+// The keys that a name is compared by. One stem can have two bases, as in "Копия (1).txt" and
+// "Копия.pdf (1)", and those aren't copied alike.
+pub type NameKeys {
+  pub readonly base: Text,
+  pub readonly stem: Text,
+  pub readonly name: Text,
 
-  claim result.size == all.size and every at, keys in result {
-    keys.name == plain[at].name
-      and keys.base == plain[at].base
-      and keys.stem == plain[at].stem
-      and (keys == plain[at] or is_contested(at, plain))
-  }
+  // The name with all of its marker before its tags and its extension, which twins share.
+  pub readonly usual_name: Text,
 
-  names = all.map(parts => keys_of(parts, rules))
-  var chosen = copy names
-  for stem in contested(names) {
-    passed_over = sets_passed_over(stem, first_selected, names)
-
-    // Twins are chosen among by the set here, so none is taken for another.
-    for at in stem {
-      chosen[at].usual_name = names[at].name
-      chosen[at].is_passed_over = passed_over.has(at)
-    }
-  }
-
-  chosen
+  // The names of any files that it would be a sidecar of, shortest first.
+  starts: List<Text>,
 }
 
-// Of sets that have twins of each other's names, just the selected ones count, or else the first.
-fn sets_passed_over(stem: [Int], first_selected: Size, names: [Keys]) -> Set<Int> {
-  files = Files(twins(stem, names), names)
-  sets =
-    stem.group_by(at => files.of(names[at])).map((file, members) => FileSet(file, members, names))
+pub fn NameKeys.new(parts: Parts, rules: Rules) -> NameKeys {
+  claim result.base == rules.comparison.key(parts.base)
+  claim result.stem == rules.comparison.key(parts.stem())
+  claim result.name == rules.comparison.key(parts.name())
+  claim result.usual_name == rules.comparison.key(parts.stem() + parts.tags + parts.extension)
 
-  // A photo is never given up for a twin of its sidecar, so shorter names go first.
-  in_order = sets.sorted_by(set => {
-    (set.members.all(at => at < first_selected), names[set.lead].usual_name.size, set.lead)
-  })
-
-  var counted = Set<Text>(), passed_over = Set<Int>()
-  for set in in_order {
-    needed = set.members.map(at => copy names[at].usual_name)
-    if set.members.any(at => at >= first_selected) or not needed.any(name => counted.has(name)) {
-      counted.extend(needed)
+  NameKeys {
+    base: rules.comparison.key(parts.base),
+    stem: rules.comparison.key(parts.stem()),
+    name: rules.comparison.key(parts.name()),
+    usual_name: rules.comparison.key(parts.usual_name()),
+    starts: if rules.has_extensions {
+      starts_of(parts).map(start => rules.comparison.key(start))
     } else {
-      passed_over.extend(set.members)
-    }
+      []
+    },
+  }
+}
+
+// Returns each start of the name that has some of its tags or its extension, and ends before a dot.
+fn starts_of(parts: Parts) -> List<Text> {
+  name = parts.name()
+  var starts = List<Text>()
+  for at in parts.front().size + 1..name.size {
+    if name[at] == '.' { starts.push(name[..at]) }
   }
 
-  passed_over
+  starts
+}
+
+// Returns the sources' keys, and then those of any old names that they may be named after.
+pub fn with_their_files(
+  sources: [Parts],
+  old_names: [Text],
+  siblings: Siblings,
+  rules: Rules,
+) -> List<NameKeys> {
+  listed = sources.map(source => NameKeys(source, rules))
+  starts = Set.of(listed.flat_map(keys => keys.starts))
+  files = Set.of(old_names.filter(name => starts.has(rules.comparison.key(name))))
+  listed + files.map(name => NameKeys(siblings.split(name), rules))
 }
 
 // Returns the positions of the names with each base and stem that's contested.
-pub fn contested(names: [Keys]) -> List<List<Int>> {
+pub fn contested(names: [NameKeys]) -> List<List<Int>> {
   claim every stem in result {
     every at in stem { is_contested(at, names) }
   }
@@ -73,7 +81,7 @@ pub fn contested(names: [Keys]) -> List<List<Int>> {
   stems.filter(stem => has_twins_and_sidecar(stem, names))
 }
 
-fn has_twins_and_sidecar(stem: [Int], names: [Keys]) -> Bool {
+fn has_twins_and_sidecar(stem: [Int], names: [NameKeys]) -> Bool {
   claim if result and have_one_stem(stem, names) {
     every at in stem { is_contested(at, names) }
   }
@@ -86,7 +94,7 @@ fn has_twins_and_sidecar(stem: [Int], names: [Keys]) -> Bool {
 }
 
 // Returns the positions of those that have a twin.
-pub fn twins(stem: [Int], names: [Keys]) -> List<Int> {
+pub fn twins(stem: [Int], names: [NameKeys]) -> List<Int> {
   claim result.is_empty() or any a in stem {
     any b in stem { are_twins(names[a], names[b]) }
   }
@@ -98,17 +106,17 @@ pub fn twins(stem: [Int], names: [Keys]) -> List<Int> {
 // The names that sidecars are sorted under. For the key of each, it has that of its usual name.
 pub type Files { usual_names: Map<Text, Text> }
 
-pub fn Files.new(positions: [Int], names: [Keys]) -> Files {
+pub fn Files.new(positions: [Int], names: [NameKeys]) -> Files {
   Files { usual_names: Map.of(positions, at => (names[at].name, names[at].usual_name)) }
 }
 
 // Returns the shortest of these files that a name is named after, or else the name itself.
-pub fn Files.of(self, keys: Keys) -> Text {
+pub fn Files.of(self, keys: NameKeys) -> Text {
   keys.starts.first_where(start => @usual_names.has(start)) else keys.name
 }
 
 // Returns the usual names of all those that it's named after.
-pub fn Files.usual_names_for(self, keys: Keys) -> List<Text> {
+pub fn Files.usual_names_for(self, keys: NameKeys) -> List<Text> {
   keys.starts.filter_map(start => @usual_names.get(start))
 }
 
@@ -116,14 +124,14 @@ pub fn Files.usual_names_for(self, keys: Keys) -> List<Text> {
 // `lead` is the file's position, or the first sidecar's if the file isn't among them.
 pub data FileSet { file: Text, members: List<Int>, lead: Int }
 
-pub fn FileSet.new(file: Str, members: [Int], names: [Keys]) -> FileSet {
+pub fn FileSet.new(file: Str, members: [Int], names: [NameKeys]) -> FileSet {
   FileSet { file, members, lead: members.first_where(at => names[at].name == file) else members[0] }
 }
 
 // The claims are written in these terms.
 
 // Whether the names with this one's base and stem include two twins, and a file and its sidecar.
-pub spec fn is_contested(at: Int, names: [Keys]) -> Bool {
+pub spec fn is_contested(at: Int, names: [NameKeys]) -> Bool {
   opaque
   own = names.get(at) else return false
   (any a in names {
@@ -138,12 +146,14 @@ pub spec fn is_contested(at: Int, names: [Keys]) -> Bool {
     }
 }
 
-spec fn have_one_stem(positions: [Int], names: [Keys]) -> Bool {
+spec fn have_one_stem(positions: [Int], names: [NameKeys]) -> Bool {
   (every at in positions { 0 <= at < names.size }) and every a in positions {
     every b in positions { share_a_stem(names[a], names[b]) }
   }
 }
 
-spec fn share_a_stem(a: Keys, b: Keys) -> Bool { a.base == b.base and a.stem == b.stem }
+spec fn share_a_stem(a: NameKeys, b: NameKeys) -> Bool { a.base == b.base and a.stem == b.stem }
 
-spec fn are_twins(a: Keys, b: Keys) -> Bool { a.usual_name == b.usual_name and a.name != b.name }
+spec fn are_twins(a: NameKeys, b: NameKeys) -> Bool {
+  a.usual_name == b.usual_name and a.name != b.name
+}
