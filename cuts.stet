@@ -39,7 +39,7 @@ pub fn Cuts.new(
   for whole, family in names.group_by(parts => copy parts.base) {
     invariant cuts.are_of(runs, reader) and cuts.has_children(children)
 
-    keys = keys_of(whole, family, runs, series, reader)
+    keys = keys_of_whole_and_cuts(whole, family, runs, series, reader)
     if not keys[1..].any(key => wanted.has(key)) { continue }
     var at: Size = 0
     for key in keys[1..].sorted_by(cut => cut.size) + keys[..1] {
@@ -77,7 +77,13 @@ pub fn Cuts.lead_to(self, key: Str, number: Int) -> Bool {
 
 // Returns the key of `whole`, and then those of its cuts. Any base would be cut for a long enough
 // number, so a cut is left out unless there are enough numbers for a run to have needed it.
-fn keys_of(whole: Str, family: [Parts], runs: Runs, series: Series, reader: Reader) -> List<Text> {
+fn keys_of_whole_and_cuts(
+  whole: Str,
+  family: [Parts],
+  runs: Runs,
+  series: Series,
+  reader: Reader,
+) -> List<Text> {
   claim result.size > 0 and every key in result { is_start(key, whole, reader) }
 
   rules = reader.rules

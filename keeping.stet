@@ -4,8 +4,9 @@ import ./parts { Parts }
 import ./rules { Rules }
 import ./siblings { Siblings }
 
-// What a name is compared by, and whether it's within the limit.
-pub data Keys { name: Text, stem: Text, fits: Bool }
+// What a name would take up in the place: the keys of the name and of its stem, and whether it's
+// within the limit.
+pub data Footprint { name: Text, stem: Text, fits: Bool }
 
 // Returns an answer for each source. Of sources with equal names, only the first may. A name isn't
 // kept if it would join a stranger, or leave behind a companion that needs a marker.
@@ -17,7 +18,7 @@ pub fn who_may_keep(
 ) -> List<Bool> {
   claim result.size == sources.size
   claim every at, keeps in result {
-    keeps == may_keep(at, keys_of(sources, rules), keys_of(siblings.split_all(in_use), rules))
+    keeps == may_keep(at, footprints(sources, rules), footprints(siblings.split_all(in_use), rules))
   }
 
   // The rest follows from that, and says it of the names themselves.
@@ -45,15 +46,15 @@ pub fn who_may_keep(
   }
 
   residents = siblings.split_all(in_use)
-  own = keys_of(sources, rules)
-  others = keys_of(residents, rules)
+  own = footprints(sources, rules)
+  others = footprints(residents, rules)
   keeps = decide(own, others)
   prove every at, name in in_use { residents[at].name() == name }
 
   keeps
 }
 
-pub fn keys_of(names: [Parts], rules: Rules) -> List<Keys> {
+pub fn footprints(names: [Parts], rules: Rules) -> List<Footprint> {
   claim result.size == names.size and every at, parts in names {
     result[at].name == rules.comparison.key(parts.name())
       and result[at].stem == rules.comparison.key(parts.stem())
@@ -62,7 +63,7 @@ pub fn keys_of(names: [Parts], rules: Rules) -> List<Keys> {
 
   names.map(parts => {
     name = parts.name()
-    Keys {
+    Footprint {
       name: rules.comparison.key(name),
       stem: rules.comparison.key(parts.stem()),
       fits: rules.limit.allows(name),
@@ -70,12 +71,12 @@ pub fn keys_of(names: [Parts], rules: Rules) -> List<Keys> {
   })
 }
 
-fn decide(sources: [Keys], in_use: [Keys]) -> List<Bool> {
+fn decide(sources: [Footprint], in_use: [Footprint]) -> List<Bool> {
   claim result.size == sources.size
   claim every at, keeps in result { keeps == may_keep(at, sources, in_use) }
 
-  names = Set.of(in_use.map(keys => keys.name))
-  var blocked_stems = Set.of(in_use.map(keys => keys.stem))
+  names = Set.of(in_use.map(other => other.name))
+  var blocked_stems = Set.of(in_use.map(other => other.stem))
   firsts = first_listings(sources)
   for at, source in sources {
     invariant every stem: Text {
@@ -93,7 +94,7 @@ fn decide(sources: [Keys], in_use: [Keys]) -> List<Bool> {
 }
 
 // Returns whether each source is the first with its name.
-fn first_listings(sources: [Keys]) -> List<Bool> {
+fn first_listings(sources: [Footprint]) -> List<Bool> {
   claim result.size == sources.size
   claim every at, first in result { first == is_first(at, sources) }
 
@@ -114,7 +115,7 @@ fn first_listings(sources: [Keys]) -> List<Bool> {
 
 // Whether this source is the first with its name, no name in use has its stem, and it and its
 // companions all have names that are free.
-pub spec fn may_keep(at: Int, sources: [Keys], in_use: [Keys]) -> Bool {
+pub spec fn may_keep(at: Int, sources: [Footprint], in_use: [Footprint]) -> Bool {
   is_first(at, sources)
     and (every other in in_use { other.stem != sources[at].stem })
     and every other, companion in sources {
@@ -124,12 +125,12 @@ pub spec fn may_keep(at: Int, sources: [Keys], in_use: [Keys]) -> Bool {
     }
 }
 
-pub spec fn is_first(at: Int, sources: [Keys]) -> Bool {
+pub spec fn is_first(at: Int, sources: [Footprint]) -> Bool {
   opaque
   0 <= at < sources.size and every before in 0..at { sources[before].name != sources[at].name }
 }
 
-pub spec fn is_free(source: Keys, in_use: [Keys]) -> Bool {
+pub spec fn is_free(source: Footprint, in_use: [Footprint]) -> Bool {
   opaque
   source.fits and every other in in_use { other.name != source.name }
 }
