@@ -319,7 +319,9 @@ pub fn split_all(names: [Text], rules: Rules) -> List<Parts> {
   claim every parts in result { is_well_split(parts, stems.of_all(names), stems) }
 
   siblings = Siblings(names, rules)
-  siblings.split_all(names)
+  all = siblings.split_all(names)
+  proof are_well_split(all, siblings, stems.of_all(names), stems)
+  all
 }
 
 // Returns the names in use that share a selected name's stem and aren't selected, in their given
@@ -356,6 +358,13 @@ pub fn companions_left_out(selection: [Text], in_use: [Text], rules: Rules) -> L
   }
 
   found.map(at => in_use[at])
+}
+
+proof fn are_well_split(all: [Parts], siblings: Siblings, present: [Text], stems: Stems) {
+  require identical(present, siblings.present), identical(stems, siblings.stems)
+  require every parts in all { is_well_split(parts, siblings.present, siblings.stems) }
+
+  claim every parts in all { is_well_split(parts, present, stems) }
 }
 
 proof fn keeps_splits(

@@ -73,6 +73,9 @@ fn Stems.find(names: [Text], take numbers: NumbersAfterTags, take reader: Reader
 
 // Returns the ways to divide `name`. Each is only for when those before it prove wrong.
 pub fn Stems.divisions(self, name: Str) -> List<Division> {
+  claim every division in result { division.spells(name) }
+  claim any division in result { not division.is_doubtful() }
+
   @evidence.divisions(name, @numbers_after_tags, @reader)
 }
 
