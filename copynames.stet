@@ -226,21 +226,20 @@ pub fn plan_copies(sources: [Text], in_use: [Text], rules: Rules) -> List<Duplic
   // None of them has the stem of a name in use or a source, and so none becomes a stranger's
   // companion.
   claim if succeeds {
-    stems = Stems(in_use + sources, rules)
-    all_stems = stems.of_all(in_use + sources) + stems.reserved
-    planning.have_new_stems(planning.marked_of(result), all_stems, rules)
+    siblings = Siblings(in_use + sources, rules)
+    planning.have_new_stems(planning.marked_of(result), siblings.taken_stems(), rules)
   }
 
   // Each has its whole base and the lowest number that no old or new name has taken, unless that
   // base leaves no room.
   claim if succeeds {
     names = in_use + sources
-    stems = Stems(names, rules)
+    siblings = Siblings(names, rules)
     marked = planning.marked_of(result)
     originals = marked.map(duplicate => duplicate.source)
     copies = marked.map(duplicate => duplicate.target)
     any used: Taken {
-      naming.has_only(used, names, stems.of_all(names) + stems.reserved, copies, rules)
+      naming.has_only(used, names, siblings.taken_stems(), copies, rules)
         and every duplicate in marked {
           family = naming.family_of(rules.comparison.key(duplicate.source.base), originals, rules)
           naming.is_best(duplicate.target, family, used, rules)
@@ -283,6 +282,17 @@ pub fn plan_copies(sources: [Text], in_use: [Text], rules: Rules) -> List<Duplic
   }
 
   plan = planning.with_kept_names(split_sources, may_keep, in_use, old_names, siblings, rules)
+
+  // What `with_markers` claims is true of the copies that aren't kept.
+  spec with_marker = planning.marked_of(plan)
+  spec their_sources = with_marker.map(duplicate => duplicate.source)
+  prove planning.are_ready(their_sources, old_names, siblings)
+  prove planning.with_markers(their_sources, old_names, siblings, rules) returns _
+  spec again = planning.with_markers(their_sources, old_names, siblings, rules)
+  prove again == with_marker
+  prove every duplicate in with_marker {
+    every other in old_names { not rules.comparison.equates(duplicate.target.name(), other) }
+  }
 
   prove every duplicate in plan {
     every other in in_use + sources {
@@ -359,6 +369,8 @@ pub fn companions_left_out(selection: [Text], in_use: [Text], rules: Rules) -> L
 
   found.map(at => in_use[at])
 }
+
+// These two carry what `Siblings` claims of its own stems over to the `Stems` in the claims above.
 
 proof fn are_well_split(all: [Parts], siblings: Siblings, present: [Text], stems: Stems) {
   require identical(present, siblings.present), identical(stems, siblings.stems)

@@ -62,14 +62,12 @@ pub fn with_markers(
     }
   }
 
-  claim if succeeds {
-    have_new_stems(result, siblings.present + siblings.stems.reserved, rules)
-  }
+  claim if succeeds { have_new_stems(result, siblings.taken_stems(), rules) }
 
   claim if succeeds {
     copies = result.map(duplicate => duplicate.target)
     any used: Taken {
-      naming.has_only(used, old_names, siblings.present + siblings.stems.reserved, copies, rules)
+      naming.has_only(used, old_names, siblings.taken_stems(), copies, rules)
         and every duplicate in result {
           family = naming.family_of(rules.comparison.key(duplicate.source.base), sources, rules)
           naming.is_best(duplicate.target, family, used, rules)
@@ -97,7 +95,7 @@ pub fn with_markers(
   prove naming.has_only(
     taken,
     old_names,
-    siblings.present + siblings.stems.reserved,
+    siblings.taken_stems(),
     plan.map(duplicate => duplicate.target),
     rules,
   )
@@ -137,61 +135,16 @@ pub fn with_kept_names(
     may_keep.has(false) or every duplicate in result { duplicate.is_kept() }
   }
 
-  // The copies with markers have all that `with_markers` claims.
+  // The copies with markers are just what `with_markers` gives their sources, so they have all that
+  // it claims.
   claim if succeeds {
-    marked = marked_of(result)
-    originals = marked.map(duplicate => duplicate.source)
-    every duplicate in marked {
-      naming.follows_rules(duplicate.source, duplicate.target, rules)
-        and naming.starts_a_base(duplicate.target.base, duplicate.source, originals, rules)
-        and naming.is_unmarked(duplicate.target.base, siblings.stems.reader.recognizer)
-    }
+    originals = marked_of(result).map(duplicate => duplicate.source)
+    are_ready(originals, old_names, siblings)
+      and with_markers(originals, old_names, siblings, rules) returns marked
+      and marked == marked_of(result)
   }
 
-  claim if succeeds {
-    every duplicate in marked_of(result) {
-      every other in old_names { not rules.comparison.equates(duplicate.target.name(), other) }
-    }
-  }
-
-  claim if succeeds {
-    have_new_stems(marked_of(result), siblings.present + siblings.stems.reserved, rules)
-  }
-
-  claim if succeeds {
-    every a in marked_of(result) {
-      every b in marked_of(result) {
-        if rules.comparison.equates(a.source.base, b.source.base) { a.target.base == b.target.base }
-      }
-    }
-  }
-
-  claim if succeeds {
-    marked = marked_of(result)
-    originals = marked.map(duplicate => duplicate.source)
-    rounds = rounds_of(originals, old_names, siblings, rules)
-    every a, first in marked {
-      every b, second in marked {
-        if naming.are_companions(originals, rounds, a, b, rules) {
-          first.target.marker == second.target.marker
-        }
-      }
-    }
-  }
-
-  claim if succeeds {
-    marked = marked_of(result)
-    originals = marked.map(duplicate => duplicate.source)
-    copies = marked.map(duplicate => duplicate.target)
-    any used: Taken {
-      naming.has_only(used, old_names, siblings.present + siblings.stems.reserved, copies, rules)
-        and every duplicate in marked {
-          family = naming.family_of(rules.comparison.key(duplicate.source.base), originals, rules)
-          naming.is_best(duplicate.target, family, used, rules)
-        }
-    }
-  }
-
+  // So no two of them have one name, wherever they stand among the kept ones.
   claim if succeeds {
     every b, second in result {
       every a in 0..b {

@@ -196,6 +196,10 @@ fn Siblings.possible_cuts(self) -> Set<Text> {
 
 // The claims above, and those on the package's functions, are written in these terms.
 
+// The stems that the old names take, which no copy may be given: those that they have, and those
+// that would make it the companion of one.
+pub spec fn Siblings.taken_stems(self) -> [Text] { @present + @stems.reserved }
+
 pub spec fn is_well_split(parts: Parts, present: [Text], stems: Stems) -> Bool {
   opaque
   (if stems.divisions(parts.name()) returns divisions {
