@@ -2,7 +2,8 @@
 
 pub module
 
-import ./patterns { Pattern, Template }
+import ./patterns { Pattern }
+import ./templates { Template }
 
 pub type Style =
   | word      // Plan copy, Plan copy 2

@@ -1,9 +1,11 @@
-// Finds copy markers in a stem, which is a name without its extension.
+// Finds copy markers at the two ends of a text. That's usually a stem, which is a name without its
+// tags and its extension, but it may be any part of a name.
 
 import unicode
 
 import ./languages
-import ./patterns { Pattern, Piece, Template }
+import ./patterns { Pattern }
+import ./templates { Kind, Template, Token, kind_of, letters_of, loosened, tokens_of }
 
 // A number that's this large is more often a year or a serial number than a count, even with a word
 // or in brackets.
@@ -33,12 +35,7 @@ type Form {
   last_letter: Char?,
 } where before.size + after.size > 0
 
-type Token = char(Char) | digits
 type Edge = front | back
-
-// What shows that a form is a marker: a word or a sign, only brackets around its number, or
-// nothing.
-pub type Kind = labeled | bracketed | bare
 
 // One way to read a text as a marker around `inner`, which starts at the byte `start`.
 // `number` is 1 if the marker shows none. A marker that isn't certain may belong to the name.
@@ -289,18 +286,6 @@ fn consume(edit text: Str, edge: Edge, tokens: [Token], edit digits: Str) -> Boo
   true
 }
 
-// Programs and their versions differ in a marker's case, and in their kinds of dash and space.
-pub fn loosened(c: Char) -> Char {
-  // Every name is matched many times over, and ASCII needs no tables.
-  if Int(c) < 128 { return c.lower_ascii() }
-  match unicode.category(c) {
-    :dash_punctuation => '-'
-    :math_symbol if c == '\u{2212}' => '-'  // the minus sign
-    :space_separator => ' '
-    else => unicode.fold_char(c)
-  }
-}
-
 fn as_written(text: Str) -> Text { text }
 
 fn form_of(template: Template, is_own: Bool, normalize: fn(Str) -> Text) -> Form {
@@ -314,35 +299,4 @@ fn form_of(template: Template, is_own: Bool, normalize: fn(Str) -> Text) -> Form
     first_letter: letters_of(before).first(),
     last_letter: letters_of(after).last(),
   }
-}
-
-fn letters_of(tokens: [Token]) -> List<Char> {
-  tokens.filter_map(token => if token is :char(c) and unicode.is_letter(c) { c } else { none })
-}
-
-fn tokens_of(pieces: [Piece], normalize: fn(Str) -> Text) -> List<Token> {
-  pieces.flat_map(piece => match piece {
-    :literal(text) => normalize(text).char_list().map(c => Token.char(loosened(c)))
-    :number => [Token.digits]
-  })
-}
-
-fn kind_of(tokens: [Token]) -> Kind {
-  has_word = not letters_of(tokens).is_empty()
-  if has_word or not tokens.has(:digits) { return :labeled }
-  has_bracket = tokens.any(token => token is :char(c) and unicode.category(c) is :close_punctuation)
-  if has_bracket { :bracketed } else { :bare }
-}
-
-// Whether `numbered` is `first` with a bare number and its separator next to the base. They're
-// compared as they're matched, so another case or kind of dash makes no difference.
-pub fn only_adds_bare_number(first: Template, numbered: Template) -> Bool {
-  short = form_of(first, false, unicode.nfd)
-  long = form_of(numbered, false, unicode.nfd)
-  (long.before == short.before and adds_bare_number(short.after, long.after))
-    or (long.after == short.after and adds_bare_number(short.before, long.before))
-}
-
-fn adds_bare_number(short: [Token], long: [Token]) -> Bool {
-  long.first_items(short.size) == short and kind_of(long[short.size..]) is :bare
 }

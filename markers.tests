@@ -1,5 +1,3 @@
-import unicode
-
 fn recognizer() -> Recognizer {
   Recognizer([
     Pattern("<base> copy", "<base> copy <n>"),
@@ -78,10 +76,4 @@ test "a number that no pattern would write is never a marker" {
 
 test "of two markers that overlap, the first pattern's is preferred" {
   expect core("Cópia de copy") == "Cópia de"
-}
-
-test "ASCII is loosened just as Unicode's tables would have it" {
-  c = Char(u8(each(0..128)))
-  expect loosened(c) == unicode.fold_char(c)
-  expect (unicode.category(c) is :dash_punctuation | :space_separator) == (c is '-' | ' ')
 }

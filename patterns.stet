@@ -4,7 +4,7 @@ pub module
 
 import unicode
 
-import ./markers
+import ./templates { Piece, Template, Token, kind_of, tokens_of }
 
 const base_slot = "<base>"
 const number_slot = "<n>"
@@ -16,9 +16,6 @@ pub data Marker { before: Text = "", after: Text = "" }
 pub type FirstNumber = Int where 1 <= it <= 2
 
 pub type Pattern { numbered: Template, first: Template?, pub readonly first_number: FirstNumber }
-
-internal type Piece = literal(Text) | number
-internal data Template { before: List<Piece>, after: List<Piece> }
 
 pub data BadTemplate { template: Text, fault: Fault }
 
@@ -60,7 +57,7 @@ pub fn Pattern.new(first: Str, numbered: Str) -> Pattern fails BadTemplate {
   }
 
   // "Copy of Week 5" could be the first copy of "Week 5", or the fifth of "Week".
-  if markers.only_adds_bare_number(for_first, for_others) {
+  if only_adds_bare_number(for_first, for_others) {
     fail BadTemplate { template: numbered, fault: :ambiguous_number }
   }
 
@@ -81,9 +78,31 @@ fn is_only_a_number(template: Str) -> Bool {
   marker.any(c => c.is_digit()) and not marker.any(unicode.is_letter)
 }
 
+// Whether `numbered` is `first` with a bare number and its separator next to the base. They're
+// compared as they're matched, so another case or kind of dash makes no difference.
+fn only_adds_bare_number(first: Template, numbered: Template) -> Bool {
+  (before, after) = sides_of(first)
+  (numbered_before, numbered_after) = sides_of(numbered)
+  (numbered_before == before and adds_bare_number(after, numbered_after))
+    or (numbered_after == after and adds_bare_number(before, numbered_before))
+}
+
+// Returns each side from its outer edge toward the base.
+fn sides_of(template: Template) -> (List<Token>, List<Token>) {
+  (tokens_of(template.before, unicode.nfd), tokens_of(template.after, unicode.nfd).reversed())
+}
+
+fn adds_bare_number(short: [Token], long: [Token]) -> Bool {
+  long.first_items(short.size) == short and kind_of(long[short.size..]) is :bare
+}
+
 // Returns the marker of the copy with this number.
 pub fn Pattern.marker(self, number: Int) -> Marker {
-  if number == 1 and @first is some(first) { first.marker(1) } else { @numbered.marker(number) }
+  if number == 1 and @first is some(first) {
+    marker_of(first, 1)
+  } else {
+    marker_of(@numbered, number)
+  }
 }
 
 internal fn Pattern.writes_one(self) -> Bool { @first_number == 1 and @first is none }
@@ -92,8 +111,8 @@ internal fn Pattern.templates(self) -> List<Template> {
   if @first is some(first) { [first, @numbered] } else { [@numbered] }
 }
 
-fn Template.marker(self, number: Int) -> Marker {
-  Marker { before: fill(@before, number), after: fill(@after, number) }
+fn marker_of(template: Template, number: Int) -> Marker {
+  Marker { before: fill(template.before, number), after: fill(template.after, number) }
 }
 
 fn fill(pieces: [Piece], number: Int) -> Text {

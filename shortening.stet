@@ -3,12 +3,13 @@
 import unicode
 
 import ./extensions
-import ./markers { Recognizer, loosened }
+import ./markers { Recognizer }
 import ./parts { Parts }
 import ./patterns { Pattern }
 import ./rules { Rules }
 import ./series { Series }
 import ./tags
+import ./templates { loosened }
 
 // Returns the best start of the base with which the name would fit, or none if there isn't one.
 // `whole` is the base before any cut.
