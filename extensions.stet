@@ -45,7 +45,7 @@ pub fn with_extension_off(name: Str, reader: Reader) -> Division {
   if rules.has_extensions
       and front.size == name.size
       and name.has('.')
-      and recognizer.has_marker_at_end(name) {
+      and recognizer.may_end_with_marker(name) {
     (start, end, certain_end) = inside_markers(name, recognizer)
     dot = start + without_extension(name[start..end], rules, recognizer).size
     if dot < end < name.size {
@@ -82,7 +82,7 @@ fn without_extension(name: Str, rules: Rules, recognizer: Recognizer) -> Str {
   claim result.is_empty() == name.is_empty() and name.starts_with(result)
 
   // A marker can look like an extension, as under the pattern "<base>.bak".
-  if not rules.has_extensions or recognizer.has_marker_at_end(name) { return name }
+  if not rules.has_extensions or recognizer.may_end_with_marker(name) { return name }
 
   special = rules.special_extensions.filter_map(extension => without_suffix(name, extension))
   last_word = without_last_word(name) else name

@@ -76,7 +76,7 @@ fn Followers.if_tags_apply(self, found: Tagging, reader: Reader) -> Division? {
 
   // The tag in "icon copy.dark@2x.png" joins the extension along with the word before it.
   marked = inner_words.marked_before_words(division.front, reader)
-  if marked is some(stem) and reader.recognizer.has_certain_marker_at_end(stem) { return division }
+  if marked is some(stem) and reader.recognizer.surely_ends_with_marker(stem) { return division }
 
   // Stems are found before runs are, so it isn't yet known whether this number is a marker.
   may_be_shown = marked is not none

@@ -100,7 +100,7 @@ fn SiblingStems.splits_number(self, stem: Str, dot: Size, reader: Reader) -> Boo
   before = stem[..dot]
   before.bytes.last() is some('0'..='9')
     and stem.get(dot + 1) is some('0'..='9')
-    and not reader.recognizer.has_certain_marker_at_end(before)
+    and not reader.recognizer.surely_ends_with_marker(before)
     and not reader.own.layers(before).any(layer => @has(layer.inner + stem[dot..], reader))
 }
 
@@ -119,5 +119,7 @@ pub fn marked_before_words(front: Str, reader: Reader) -> Str? {
 // Whether dotted words after `text` would follow a marker. Only a doubtful number with no word, in
 // another pattern than the caller's, doesn't pass for one, as in "Budget 2024.final.xlsx".
 fn passes_for_marked(text: Str, reader: Reader) -> Bool {
-  reader.own.has_marker_at_end(text) or reader.recognizer.has_label_or_certain_marker_at_end(text)
+  reader.own.may_end_with_marker(text) or reader.recognizer.layers(text).any(layer => {
+    (layer.is_certain or layer.kind is :labeled) and layer.end() < text.size
+  })
 }

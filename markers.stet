@@ -117,26 +117,21 @@ pub fn Recognizer.writes_bare_numbers(self) -> Bool {
   @forms.any(form => form.is_own and form.kind is :bare)
 }
 
-// Whether `text` ends with anything that could be a marker, certain or not.
-pub fn Recognizer.has_marker_at_end(self, text: Str) -> Bool {
-  @layers(text).any(layer => layer.end() < text.size)
-}
-
+// Whether `text` is certainly a copy, by a marker at either end. No base may be one.
 pub fn Recognizer.has_certain_marker(self, text: Str) -> Bool {
   @layers(text).any(layer => layer.is_certain)
 }
 
-pub fn Recognizer.has_certain_marker_at_end(self, text: Str) -> Bool {
+// Ask this before relying on a marker to show where a base ends. It's true of "Plan copy", but not
+// of "Plan 2" or "Copy of Plan".
+pub fn Recognizer.surely_ends_with_marker(self, text: Str) -> Bool {
   @layers(text).any(layer => layer.is_certain and layer.end() < text.size)
 }
 
-pub fn Recognizer.has_own_or_certain_marker_at_end(self, text: Str) -> Bool {
-  @layers(text).any(layer => (layer.is_certain or layer.is_own) and layer.end() < text.size)
-}
-
-pub fn Recognizer.has_label_or_certain_marker_at_end(self, text: Str) -> Bool {
-  @layers(text)
-    .any(layer => (layer.is_certain or layer.kind is :labeled) and layer.end() < text.size)
+// Ask this where overlooking a marker would do harm, as it would to take one for an extension or to
+// leave one at a cut. It's true of "Plan 2" and "Budget 2024" too.
+pub fn Recognizer.may_end_with_marker(self, text: Str) -> Bool {
+  @layers(text).any(layer => layer.end() < text.size)
 }
 
 // Removes markers for as long as there are any, and returns what's left and the byte at which it

@@ -95,7 +95,7 @@ fn is_bare_at_end(layer: Layer, text: Str) -> Bool {
 fn stems_to_come(name: Str, reader: Reader) -> List<Text> {
   tagging
     .taggings(Outline(name, reader), reader, _ => true)
-    .filter(found => reader.own.has_certain_marker_at_end(found.division.front))
+    .filter(found => reader.own.surely_ends_with_marker(found.division.front))
     .map(found => found.division.stem())
 }
 

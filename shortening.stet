@@ -28,7 +28,7 @@ pub fn shorter_base(
   }
 
   claim if result is some(kept) {
-    not recognizer.has_certain_marker(kept) and not recognizer.has_marker_at_end(kept)
+    not recognizer.has_certain_marker(kept) and not recognizer.may_end_with_marker(kept)
   }
 
   base = parts.base[..]
@@ -117,7 +117,7 @@ fn misleads(
   rules: Rules,
   recognizer: Recognizer,
 ) -> Bool {
-  claim result or not (recognizer.has_certain_marker(kept) or recognizer.has_marker_at_end(kept))
+  claim result or not (recognizer.has_certain_marker(kept) or recognizer.may_end_with_marker(kept))
 
   recognizer.layers(kept).any(layer => layer.is_certain or layer.end() < kept.size)
     or (ends_stem and rules.has_extensions and has_marker_before_extension(kept, recognizer))
@@ -127,7 +127,7 @@ fn misleads(
 // In "Copy of Plan copy.en.srt", the ".en" joins the extension and lays a second marker bare.
 fn has_marker_before_extension(stem: Str, recognizer: Recognizer) -> Bool {
   extensions.shorter_stems(stem, recognizer)
-    .any(shorter => recognizer.has_certain_marker_at_end(shorter))
+    .any(shorter => recognizer.surely_ends_with_marker(shorter))
 }
 
 // A tidy cut doesn't turn "2024" into "202", or leave a separator for the marker to run into.

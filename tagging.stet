@@ -66,7 +66,7 @@ pub fn ends_of_tags(outline: Outline, recognizer: Recognizer) -> List<Division> 
   if not trimmed.front.has('.') { return ends }
   for shorter in extensions.shorter_stems(trimmed.front, recognizer) {
     // A marker can look like a dotted word, as under the pattern "<base>.bak".
-    if recognizer.has_own_or_certain_marker_at_end(ends[ends.size - 1].front) { break }
+    if is_marked_for_tags(ends[ends.size - 1].front, recognizer) { break }
     ends.push(trimmed.with_extension_from(shorter.size))
   }
 
@@ -85,7 +85,7 @@ fn without_last_markers(
     }
   }
 
-  if not recognizer.has_marker_at_end(division.front) { return [division] }
+  if not recognizer.may_end_with_marker(division.front) { return [division] }
   (_, end, certain_end) = extensions.inside_markers(division.front, recognizer)
   var unmarked: List<Division> = [division]
   if certain_end < division.front.size {
@@ -117,11 +117,18 @@ fn last_tags(division: Division, reader: Reader) -> List<Tagging> {
   front = division.front[..]
   recognizer = reader.recognizer
   starts = tags.starts_in(front, reader.rules.tags)
-  if starts.is_empty() or recognizer.has_own_or_certain_marker_at_end(front) { return [] }
+  if starts.is_empty() or is_marked_for_tags(front, recognizer) { return [] }
   base_start = extensions.base_start(front, recognizer)
   starts.filter(start => start > base_start).map(start => Tagging {
     division: division.with_tag_from(start),
     first_tag: front[start..],
-    is_sure: front[start] == '.' or recognizer.has_own_or_certain_marker_at_end(front[..start]),
+    is_sure: front[start] == '.' or is_marked_for_tags(front[..start], recognizer),
   })
+}
+
+// Whether `text` ends with a marker that's certain or in the caller's pattern. A tag never takes
+// any part of such a marker, and one that follows it needs no other evidence.
+fn is_marked_for_tags(text: Str, recognizer: Recognizer) -> Bool {
+  recognizer.layers(text)
+    .any(layer => (layer.is_certain or layer.is_own) and layer.end() < text.size)
 }
