@@ -8,6 +8,7 @@ import ./languages
 import ./markers { Recognizer }
 import ./patterns { Pattern }
 import ./tags
+import ./tests/helpers { pick }
 
 // There are few of each, so that names often collide.
 const words: List<Text> = [
@@ -83,10 +84,6 @@ fn any_rules(edit rng: random.Rng) -> Rules {
     comparison: pick(edit rng, comparisons),
     has_extensions: rng.below(5) > 0,
   }
-}
-
-fn pick<T: Copy + Owned>(edit rng: random.Rng, choices: [T]) -> T {
-  choices[rng.below(choices.size)]
 }
 
 fn any_folder(edit rng: random.Rng, choices: [Text]) -> List<Text> {

@@ -1,7 +1,7 @@
-import ./languages
 import ./patterns { Pattern }
+import ./tests/helpers { english }
 
-const files = Rules { pattern: languages.pattern(:english), limit: :unlimited, comparison: :exact }
+const files = Rules { ..english, comparison: :exact }
 
 fn stem_of(name: Str, rules: Rules = files) -> Text {
   without_extension(name, rules, Recognizer([rules.pattern] + rules.recognized))

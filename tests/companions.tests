@@ -5,18 +5,14 @@ import copynames { Rules, name_copies, name_copy }
 
 import ../languages
 import ../patterns { Pattern }
+import ./helpers { bare, english, in_front, written_in }
 
 const words: List<Text> = ["Star", "Wars", "A", "New", "Hope", "HD"]
 const endings: List<Text> = [".mkv", ".en.srt", ".mkv.md5", ".7z.md5", ".en.forced.hi.srt"]
 
 fn any_rules() -> Rules {
-  pattern = each(languages.pattern(:english), languages.bare_number, Pattern.numbered("<base>_<n>"))
-  Rules {
-    pattern,
-    limit: :unlimited,
-    comparison: :exact,
-    recognized: languages.patterns_of([:english]),
-  }
+  under = each(english, bare, written_in(Pattern.numbered("<base>_<n>")))
+  Rules { ..under, comparison: :exact, recognized: languages.patterns_of([:english]) }
 }
 
 // Each bit of `subset` adds a file that's named by some of the first words.
@@ -72,26 +68,17 @@ test "words that begin with a digit join the extension after a certain marker, w
 }
 
 test "a copy doesn't give its stem to a stranger's dotted words, or take a stranger's for its own" {
-  in_front = Rules {
-    pattern: languages.pattern(:english, :phrase),
-    limit: :bytes(24),
-    comparison: :exact,
-  }
-
-  expect name_copy("Film.en (1).srt", ["Copy of Film.mkv"], in_front) == "Copy (2) of Film.en.srt"
-  expect name_copy("Film.en (1).srt", ["Film.mkv"], in_front) == "Copy of Film.en.srt"
-  expect name_copy("Filmographies.mkv", ["Copy of Filmographie.en.srt"], in_front)
+  short = Rules { ..in_front, limit: :bytes(24), comparison: :exact }
+  expect name_copy("Film.en (1).srt", ["Copy of Film.mkv"], each(short, in_front))
+    == "Copy (2) of Film.en.srt"
+  expect name_copy("Film.en (1).srt", ["Film.mkv"], short) == "Copy of Film.en.srt"
+  expect name_copy("Filmographies.mkv", ["Copy of Filmographie.en.srt"], short)
     == "Copy (2) of Filmogra.mkv"
-  bare = Rules { ..in_front, pattern: languages.bare_number }
-  expect name_copy("Release.txt", ["Release 2.0rc1.zip"], bare) == "Release 3.txt"
+  expect name_copy("Release.txt", ["Release 2.0rc1.zip"], written_in(bare.pattern, short))
+    == "Release 3.txt"
 }
 
 test "dotted names that only start alike don't take each other's numbers" {
-  in_front = Rules {
-    pattern: languages.pattern(:english, :phrase),
-    limit: :unlimited,
-    comparison: :exact,
-  }
-
-  expect name_copy("john.smith.pdf", ["Copy of john.doe.pdf"], in_front) == "Copy of john.smith.pdf"
+  exact = Rules { ..in_front, comparison: :exact }
+  expect name_copy("john.smith.pdf", ["Copy of john.doe.pdf"], exact) == "Copy of john.smith.pdf"
 }

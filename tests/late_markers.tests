@@ -3,25 +3,17 @@
 import copynames { Rules, name_copies, name_copy, plan_copies, split, split_all }
 
 import ../languages
-
-const rules = Rules {
-  pattern: languages.pattern(:english),
-  limit: :unlimited,
-  comparison: :ignore_case,
-}
-
-const in_front = Rules { ..rules, pattern: languages.pattern(:english, :phrase) }
-const in_brackets = Rules { ..rules, pattern: languages.number_in_brackets }
+import ./helpers { english, in_brackets, in_front, within }
 
 test "a copy has one marker, in the usual place, and ends in its extension" {
   expect name_copy("Plan copy.txt - Copy", [], in_front) == "Copy of Plan.txt"
-  expect name_copy("Report.pdf (1)", [], rules) == "Report copy.pdf"
-  expect name_copy("Report.pdf (1)", [], Rules { ..rules, has_extensions: false })
+  expect name_copy("Report.pdf (1)", [], english) == "Report copy.pdf"
+  expect name_copy("Report.pdf (1)", [], Rules { ..english, has_extensions: false })
     == "Report.pdf copy"
 }
 
 test "the parts spell the name as it is" {
-  parts = split("Report.pdf (1)", [], rules)
+  parts = split("Report.pdf (1)", [], english)
   expect parts.base == "Report" and parts.extension == ".pdf"
   expect parts.name() == "Report.pdf (1)" and parts.is_copy()
 }
@@ -33,26 +25,29 @@ test "numbers are taken on either side of the extension" {
 }
 
 test "a cut doesn't put an extension before the marker" {
-  expect name_copy("run.exe notes", [], Rules { ..rules, limit: :bytes(13) }) == "run copy"
+  expect name_copy("run.exe notes", [], within(:bytes(13))) == "run copy"
 }
 
 test "a doubtful number after an extension stays in the base" {
   in_use: List<Text> =
     ["Report.pdf"] + [each("Report.pdf copy", "Report 2.pdf", "Report.pdf (3).xmp")]
   name = "Report.pdf" + each(" 2", " (1) 2", " (2024)", " copy 2024")
-  pattern = each(rules.pattern, languages.bare_number)
-  first = name_copy(name, in_use, Rules { ..rules, pattern })
+  pattern = each(english.pattern, languages.bare_number)
+  first = name_copy(name, in_use, Rules { ..english, pattern })
   expect first == name + pattern.marker(pattern.first_number).after
-  expect name_copy(first, in_use + [name], Rules { ..rules, pattern })
+  expect name_copy(first, in_use + [name], Rules { ..english, pattern })
     == name + pattern.marker(pattern.first_number + 1).after
 }
 
 test "a name with a dot and a doubtful number still matches its companions" {
-  expect name_copies(["john.smith 2", "john.smith 2.zip"], ["john.smith.zip"], rules)
+  expect name_copies(["john.smith 2", "john.smith 2.zip"], ["john.smith.zip"], english)
     == ["john.smith copy", "john.smith copy.zip"]
-  expect name_copies(["Mr.Robot (2015)", "Mr.Robot (2015).en.srt"], ["Mr.Robot (2015) copy"], rules)
-    == ["Mr.Robot (2015) copy 2", "Mr.Robot (2015) copy 2.en.srt"]
-  expect name_copy("Mr.Robot (2015).mkv", ["Mr.Robot (2015) copy"], rules)
+  expect name_copies(
+    ["Mr.Robot (2015)", "Mr.Robot (2015).en.srt"],
+    ["Mr.Robot (2015) copy"],
+    english,
+  ) == ["Mr.Robot (2015) copy 2", "Mr.Robot (2015) copy 2.en.srt"]
+  expect name_copy("Mr.Robot (2015).mkv", ["Mr.Robot (2015) copy"], english)
     == "Mr.Robot (2015) copy 2.mkv"
 }
 
@@ -62,7 +57,11 @@ test "a real run after an extension goes on past 999" {
 }
 
 test "markers are the same evidence on either side of the extension" {
-  under = Rules { ..rules, pattern: each(rules.pattern, in_front.pattern, languages.bare_number) }
+  under = Rules {
+    ..english,
+    pattern: each(english.pattern, in_front.pattern, languages.bare_number),
+  }
+
   stem = each("Photo", "Photo 1", "Photo -", "Copy of Photo", "Photo copy")
   marker = each(" copy", " (2)", " - Copy (3) copy ", "のコピー")
   sources: List<Text> = ["Photo 3.png", "Photo 7.png", "Photo.en.srt"]
@@ -72,31 +71,35 @@ test "markers are the same evidence on either side of the extension" {
 }
 
 test "a base is never found behind the extension" {
-  expect name_copy("Копия.txt (1)", [], rules) == "Копия copy.txt"
+  expect name_copy("Копия.txt (1)", [], english) == "Копия copy.txt"
   expect split("Copy of.txt copy", [], in_front).base == "Copy of"
 }
 
 test "no cut gives an extension to a name that had none, and its copies are known as such" {
-  pattern = each(rules.pattern, in_front.pattern, in_brackets.pattern, languages.bare_number)
+  pattern = each(english.pattern, in_front.pattern, in_brackets.pattern, languages.bare_number)
   sources: List<Text> = each(["run.exe notes"], ["run.exe notes", "run.exe notes.html"])
   for most in 14..28 {
-    short = Rules { ..rules, pattern, limit: :bytes(most) }
+    short = Rules { ..english, pattern, limit: :bytes(most) }
     copies = plan_copies(sources, [], short).map(duplicate => duplicate.target)
-    expect split(copies[0].base, [], rules).extension == ""
+    expect split(copies[0].base, [], english).extension == ""
     expect split_all(copies.map(parts => parts.name()) + sources, short)[..sources.size] == copies
   }
 }
 
 test "a name that adds an extension to one with a late marker is its companion" {
-  expect name_copies(["IMG.jpg (1)", "IMG.jpg (1).xmp"], [], rules)
+  expect name_copies(["IMG.jpg (1)", "IMG.jpg (1).xmp"], [], english)
     == ["IMG copy.jpg", "IMG copy.jpg.xmp"]
-  expect name_copies(["my.project (1)", "my.project (1).zip"], [], rules)
+  expect name_copies(["my.project (1)", "my.project (1).zip"], [], english)
     == ["my copy.project", "my copy.project.zip"]
-  expect name_copy("Mr.Robot (2015)", [], rules) == "Mr.Robot (2015) copy"
+  expect name_copy("Mr.Robot (2015)", [], english) == "Mr.Robot (2015) copy"
 }
 
 test "such companions match, whatever their markers, extensions and order" {
-  under = Rules { ..rules, pattern: each(rules.pattern, in_front.pattern, languages.bare_number) }
+  under = Rules {
+    ..english,
+    pattern: each(english.pattern, in_front.pattern, languages.bare_number),
+  }
+
   name = each("IMG.jpg", "Copy of a (3).tar.gz", "Копия.txt") + each(" (1)", " - Copy (2) copy")
   added = each(".xmp", ".en.srt", ".tar.gz")
   first = name_copy(name, [], under)
@@ -104,13 +107,13 @@ test "such companions match, whatever their markers, extensions and order" {
 }
 
 test "the marker inside such a companion's extension is reported" {
-  parts = split("IMG.jpg (1).xmp", ["img.JPG (1)"], rules)
+  parts = split("IMG.jpg (1).xmp", ["img.JPG (1)"], english)
   expect parts.base == "IMG" and parts.extension == ".jpg.xmp" and parts.stem() == "IMG (1)"
   expect parts.name() == "IMG.jpg (1).xmp" and parts.is_copy()
 }
 
 test "without that very name beside it, it keeps its base" {
-  expect name_copy("my.project (1).zip", each([], ["my.project (2)"]), rules)
+  expect name_copy("my.project (1).zip", each([], ["my.project (2)"]), english)
     == "my.project copy.zip"
 }
 
@@ -125,7 +128,7 @@ test "such companions go on past 999 in a real run" {
 }
 
 test "a number is taken by a late marker on a name whose dotted words would join its extension" {
-  short = Rules { ..in_brackets, limit: :bytes(12) }
+  short = within(:bytes(12), in_brackets)
   expect name_copy("Filmography.mkv", [], short) == "Film (1).mkv"
   expect name_copy("Filmography.mkv", ["Film.en.srt (1)"], short) == "Film (2).mkv"
 }

@@ -12,6 +12,7 @@ import unicode
 import ../languages
 import ../patterns { Pattern }
 import ../tags
+import ./helpers { pick }
 
 // `late` is an end of the stem that another program wrote after the tags or the extension.
 type Item {
@@ -261,10 +262,6 @@ const old_markers: List<(Text, Text)> = [
   ("Copy of ", ""),
   ("Kopie (4) von ", ""),
 ]
-
-fn pick<T: Copy + Owned>(edit rng: random.Rng, choices: [T]) -> T {
-  choices[rng.below(choices.size)]
-}
 
 fn any_folder(edit rng: random.Rng, has_tags: Bool) -> Folder {
   var folder = Folder {

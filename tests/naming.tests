@@ -1,34 +1,25 @@
 import copynames { CannotName, Rules, name_copies, name_copy }
 
-import ../languages
 import ../patterns { Pattern }
-
-const rules = Rules {
-  pattern: languages.pattern(:english),
-  limit: :unlimited,
-  comparison: :ignore_case,
-}
-
-const bare = Rules { ..rules, pattern: languages.bare_number }
+import ./helpers { bare, english, in_front, within }
 
 test "a copy gets the lowest number that's free" {
-  expect name_copy("Plan.txt", [], rules) == "Plan copy.txt"
-  expect name_copy("Plan.txt", ["Plan copy.txt", "Plan copy 3.txt"], rules) == "Plan copy 2.txt"
+  expect name_copy("Plan.txt", [], english) == "Plan copy.txt"
+  expect name_copy("Plan.txt", ["Plan copy.txt", "Plan copy 3.txt"], english) == "Plan copy 2.txt"
 }
 
 test "the comparison decides what's in use" {
-  expect name_copy("Plan", ["PLAN COPY"], rules) == "Plan copy 2"
-  expect name_copy("Plan", ["PLAN COPY"], Rules { ..rules, comparison: :exact }) == "Plan copy"
+  expect name_copy("Plan", ["PLAN COPY"], english) == "Plan copy 2"
+  expect name_copy("Plan", ["PLAN COPY"], Rules { ..english, comparison: :exact }) == "Plan copy"
 }
 
 test "a copy of a copy has one marker" {
-  expect name_copy("Plan copy", [], rules) == "Plan copy 2"
-  expect name_copy("Kopie von Plan - Copie (2).txt", [], rules) == "Plan copy.txt"
+  expect name_copy("Plan copy", [], english) == "Plan copy 2"
+  expect name_copy("Kopie von Plan - Copie (2).txt", [], english) == "Plan copy.txt"
   expect name_copy("Plan 2", ["Plan"], bare) == "Plan 3"
 }
 
 test "a marker before an extension comes off, wherever the other one is" {
-  in_front = Rules { ..rules, pattern: languages.pattern(:english, :phrase) }
   expect name_copy("Plan copy.txt - Copy", [], in_front) == "Copy of Plan.txt"
   expect name_copy("Copy of Plan copy.txt", [], in_front) == "Copy of Plan.txt"
 }
@@ -46,7 +37,7 @@ test "a caller's own marker doesn't stack, whatever its shape" {
     "<base> éte\u{301} <n>",  // One accent is stored with its letter, and the other apart.
   )
 
-  own = Rules { ..rules, pattern: Pattern.numbered(template) }
+  own = Rules { ..english, pattern: Pattern.numbered(template) }
   (base, extension) = each(("Plan", ""), ("Budget 2024", ".tar.gz"))
   var in_use: List<Text> = [base + extension]
   for number in 2..12 {
@@ -58,51 +49,52 @@ test "a caller's own marker doesn't stack, whatever its shape" {
 
 test "Budget 2024 keeps its year" {
   in_use: List<Text> = each([], ["Budget"], ["Budget", "Budget 2", "Budget 2022", "Budget 2023"])
-  expect name_copy("Budget 2024", in_use, rules) == "Budget 2024 copy"
+  expect name_copy("Budget 2024", in_use, english) == "Budget 2024 copy"
   expect name_copy("Budget 2024", in_use, bare) == "Budget 2024 2"
   expect name_copy("Budget 2024 2", in_use + ["Budget 2024"], bare) == "Budget 2024 3"
 }
 
 test "a number in brackets belongs to the name from 1000 up" {
-  expect name_copy("Census (999)", [], rules) == "Census copy"
+  expect name_copy("Census (999)", [], english) == "Census copy"
   name = each("Census (1000)", "Census (1850)", "Census (2024)")
-  expect name_copy(name, ["Census"], rules) == "{name} copy"
+  expect name_copy(name, ["Census"], english) == "{name} copy"
 }
 
 test "companions get a number that's free for all of them" {
-  expect name_copies(["IMG.jpg", "Notes", "img.xmp"], ["IMG copy.xmp"], rules)
+  expect name_copies(["IMG.jpg", "Notes", "img.xmp"], ["IMG copy.xmp"], english)
     == ["IMG copy 2.jpg", "Notes copy", "IMG copy 2.xmp"]
 }
 
 test "a companion with a longer extension still matches" {
-  expect name_copies(["IMG.CR2.xmp", "IMG.CR2"], [], rules) == ["IMG copy.CR2.xmp", "IMG copy.CR2"]
+  expect name_copies(["IMG.CR2.xmp", "IMG.CR2"], [], english)
+    == ["IMG copy.CR2.xmp", "IMG copy.CR2"]
   expect name_copies(["Film.mkv", "Film.en.srt"], [], bare) == ["Film 2.mkv", "Film 2.en.srt"]
   expect name_copy("Film 2.en.srt", ["Film.mkv"], bare) == "Film 3.en.srt"
 }
 
 test "a companion follows the shortest of the stems that it could belong to" {
-  expect name_copies(["Film.mkv", "Film.en.srt", "Film.en.forced.srt"], [], rules)
+  expect name_copies(["Film.mkv", "Film.en.srt", "Film.en.forced.srt"], [], english)
     == ["Film copy.mkv", "Film copy.en.srt", "Film copy.en.forced.srt"]
 }
 
 test "a copy doesn't become the companion of a file that it wasn't copied with" {
-  expect name_copy("IMG.jpg", ["IMG copy.xmp"], rules) == "IMG copy 2.jpg"
-  expect name_copies(["a.jpg", "a (1).xmp"], [], rules) == ["a copy.jpg", "a copy 2.xmp"]
+  expect name_copy("IMG.jpg", ["IMG copy.xmp"], english) == "IMG copy 2.jpg"
+  expect name_copies(["a.jpg", "a (1).xmp"], [], english) == ["a copy.jpg", "a copy 2.xmp"]
 }
 
 test "a source that's listed again gets another copy" {
-  expect name_copies(["a.jpg", "a.jpg", "a.xmp", "a.xmp"], [], rules)
+  expect name_copies(["a.jpg", "a.jpg", "a.xmp", "a.xmp"], [], english)
     == ["a copy.jpg", "a copy 2.jpg", "a copy.xmp", "a copy 2.xmp"]
 }
 
 test "an empty batch has no names, and an empty name has no copy" {
-  expect name_copies([], ["a"], rules).is_empty()
-  expect name_copies(["a", ""], [], rules) fails CannotName { reason: :empty_name, .. }
+  expect name_copies([], ["a"], english).is_empty()
+  expect name_copies(["a", ""], [], english) fails CannotName { reason: :empty_name, .. }
 }
 
 test "a limit that leaves no room is reported" {
-  expect name_copy("a.txt", [], Rules { ..rules, limit: :bytes(10) }) == "a copy.txt"
-  expect name_copy("a.txt", [], Rules { ..rules, limit: :bytes(9) }) fails CannotName {
+  expect name_copy("a.txt", [], within(:bytes(10))) == "a copy.txt"
+  expect name_copy("a.txt", [], within(:bytes(9))) fails CannotName {
     source: "a.txt",
     reason: :no_room,
   }
@@ -111,7 +103,7 @@ test "a limit that leaves no room is reported" {
 fn first_six(name: Str) -> Text { name.first_chars(6) }
 
 test "a comparison that can't see the marker or the extension is reported" {
-  blind = Rules { ..rules, comparison: :by_key(first_six) }
+  blind = Rules { ..english, comparison: :by_key(first_six) }
   expect name_copy("Budget", [], blind) fails CannotName { reason: :names_look_alike, .. }
   expect name_copies(["a.jpg", "a.xmp"], [], blind) fails CannotName {
     source: "a.xmp",
@@ -121,9 +113,9 @@ test "a comparison that can't see the marker or the extension is reported" {
 
 test "companions with many dotted words still match" {
   film: List<Text> = ["Star.Wars.A.New.Hope.mkv", "Star.Wars.A.New.Hope.en.srt"]
-  expect name_copies(film, ["Star.Wars.mkv"], rules)
+  expect name_copies(film, ["Star.Wars.mkv"], english)
     == ["Star.Wars copy.A.New.Hope.mkv", "Star.Wars copy.A.New.Hope.en.srt"]
-  expect name_copies(["Film (1).Final.Cut.HD.mkv", "Film (1).Final.Cut.HD.en.srt"], [], rules)
+  expect name_copies(["Film (1).Final.Cut.HD.mkv", "Film (1).Final.Cut.HD.en.srt"], [], english)
     == ["Film copy.Final.Cut.HD.mkv", "Film copy.Final.Cut.HD.en.srt"]
 }
 
@@ -132,8 +124,8 @@ test "the start of a version isn't taken for a copy's number" {
 }
 
 test "a first copy's template that spells out its number is like any other number" {
-  from_one = Rules { ..rules, pattern: Pattern("<base> 1", "<base> <n>") }
+  from_one = Rules { ..english, pattern: Pattern("<base> 1", "<base> <n>") }
   expect name_copy("Chapter 1", [], from_one) == "Chapter 1 1"
-  from_two = Rules { ..rules, pattern: Pattern("<base> 2", "<base> <n>") }
+  from_two = Rules { ..english, pattern: Pattern("<base> 2", "<base> <n>") }
   expect name_copies(["Plan", "Plan"], [], from_two) == ["Plan 2", "Plan 3"]
 }

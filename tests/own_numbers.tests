@@ -4,10 +4,7 @@ import copynames { Rules, name_copies, name_copy }
 import unicode
 
 import ../patterns { BadTemplate, Pattern }
-
-fn under(pattern: Pattern) -> Rules {
-  Rules { pattern, limit: :unlimited, comparison: :ignore_case }
-}
+import ./helpers { marked, written_in }
 
 test "a numbered form that only adds a bare number next to the base is refused" {
   (first, numbered) = each(
@@ -22,19 +19,20 @@ test "a numbered form that only adds a bare number next to the base is refused" 
 
 test "a number with a word or brackets of its own, or on every copy, is told from the name's" {
   in_use: List<Text> = ["Week 5.txt"]
-  worded = under(Pattern("Copy of <base>", "Copy <n> of <base>"))
+  worded = written_in(Pattern("Copy of <base>", "Copy <n> of <base>"))
   expect name_copy("Copy of Week 5.txt", in_use, worded) == "Copy 2 of Week 5.txt"
-  in_brackets = under(Pattern("Copy of <base>", "Copy of <base> (<n>)"))
-  expect name_copy("Copy of Week 5.txt", in_use, in_brackets) == "Copy of Week 5 (2).txt"
+  bracketed = written_in(Pattern("Copy of <base>", "Copy of <base> (<n>)"))
+  expect name_copy("Copy of Week 5.txt", in_use, bracketed) == "Copy of Week 5 (2).txt"
   on_every_copy = each(
     Pattern.numbered("Copy of <base> <n>", 1),
     Pattern("Copy of <base> 1", "Copy of <base> <n>"),
   )
-  expect name_copy("Copy of Week 5 1.txt", in_use, under(on_every_copy)) == "Copy of Week 5 2.txt"
+  expect name_copy("Copy of Week 5 1.txt", in_use, written_in(on_every_copy))
+    == "Copy of Week 5 2.txt"
 }
 
 test "a pattern whose templates spell out part of a name is accepted" {
-  expect name_copy("Week 5", [], under(Pattern("<base> copy 7", "<base> 5 copy <n>")))
+  expect name_copy("Week 5", [], written_in(Pattern("<base> copy 7", "<base> 5 copy <n>")))
     == "Week 5 copy 7"
 }
 
@@ -50,11 +48,6 @@ fn adds_next_to_base(first: Str, numbered: Str) -> Bool {
   [before, after] = first.split_text("<base>") else panic("there's one base")
   (numbered.starts_with(before + "<base>") and numbered.ends_with(after))
     or (numbered.starts_with(before) and numbered.ends_with("<base>" + after))
-}
-
-fn spelled(base: Str, number: Int, pattern: Pattern) -> Text {
-  marker = pattern.marker(number)
-  marker.before + base + marker.after
 }
 
 test "under any pattern that's accepted, a copy of a copy keeps its name's own number" {
@@ -74,8 +67,8 @@ test "under any pattern that's accepted, a copy of a copy keeps its name's own n
         continue
       }
 
-      expect not names.any(name => spelled(name, 1, pattern) == spelled("Week", 5, pattern))
-      rules = Rules { ..under(pattern), recognized: [] }
+      expect not names.any(name => marked(name, 1, pattern) == marked("Week", 5, pattern))
+      rules = Rules { ..written_in(pattern), recognized: [] }
       copies = name_copies(names, [], rules)
       for at, name in name_copies(copies, names, rules) { expect name.contains(names[at]) }
     }

@@ -7,9 +7,10 @@ import tasks
 import ../languages
 import ../patterns { Pattern }
 import ../tags
+import ./helpers { bare, english, marked, within }
 
 const size = 5000
-const rules = Rules { pattern: languages.pattern(:english), limit: :bytes(20), comparison: :exact }
+const rules = Rules { ..english, limit: :bytes(20), comparison: :exact }
 
 test "a long run of copies is copied at once" {
   run = List.filled_by(size, at => "a copy {at + 2}")
@@ -37,11 +38,11 @@ test "many names are pasted at once, though half lose theirs to a cut" {
 
 test "one copy takes little memory after many numbered names were shortened to one base" {
   set_time_limit(120s)
-  bare = Rules { pattern: languages.bare_number, limit: :bytes(31), comparison: :ignore_case }
+  short = within(:bytes(31), bare)
   names = List.filled_by(6000, at => "Holiday photo of the family {at.zero_pad(6)} (2).jpg")
-  in_use = names + name_copies(names, names, bare)
+  in_use = names + name_copies(names, names, short)
   limits = tasks.Limits { memory: 100_000_000 }
-  expect tasks.isolated(limits, () => name_copy(names[0], in_use, bare))
+  expect tasks.isolated(limits, () => name_copy(names[0], in_use, short))
     == "Holiday photo of the f 6002.jpg"
 }
 
@@ -65,8 +66,7 @@ fn bytes_for_one_copy(shape: Shape, count: Size, under: Rules) -> Int {
   copies = name_copies(List.filled(4 * count, names[0]) + names, names, under)
 
   // The cuts are only worked out for a number that has no other run, so each folder needs one.
-  marker = under.pattern.marker(1000)
-  in_use = names + copies + ["{marker.before}Memo{marker.after}"]
+  in_use = names + copies + [marked("Memo", 1000, under.pattern)]
   sim.bytes_allocated(() => { _ = name_copy(names[0], in_use, under) })
 }
 

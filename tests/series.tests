@@ -5,14 +5,8 @@ import copynames { Rules, name_copies, name_copy, plan_copies, split_all }
 
 import ../languages
 import ../patterns { Pattern }
+import ./helpers { bare, english, within }
 
-const worded = Rules {
-  pattern: languages.pattern(:english),
-  limit: :unlimited,
-  comparison: :ignore_case,
-}
-
-const bare = Rules { ..worded, pattern: languages.bare_number }
 const weeks: List<Text> = List.filled_by(12, at => "Week {at + 1}")
 
 fn item(template: Str, title: Str, number: Int) -> Text {
@@ -79,20 +73,20 @@ test "any pattern that's accepted tells its copies apart, and keeps a bare numbe
 }
 
 test "a labeled copy doesn't stand in for the original of a series" {
-  expect name_copy("Week 3", weeks + ["Week copy"], worded) == "Week 3 copy"
+  expect name_copy("Week 3", weeks + ["Week copy"], english) == "Week 3 copy"
   expect name_copy("Week 3", weeks + ["Week copy"], bare) == "Week 3 2"
-  expect name_copy("Photo 2", ["Photo copy"], worded) == "Photo copy 2"
-  expect name_copy("Photo 2", ["Photo copy 1", "Photo (1)"], worded) == "Photo copy"
+  expect name_copy("Photo 2", ["Photo copy"], english) == "Photo copy 2"
+  expect name_copy("Photo 2", ["Photo copy 1", "Photo (1)"], english) == "Photo copy"
   expect name_copy("Untitled 2", ["Untitled", "Untitled 1"], bare) == "Untitled 3"
 }
 
 test "a name isn't cut to the title of a series" {
-  short = Rules { ..bare, limit: :bytes(14) }
+  short = within(:bytes(14), bare)
   in_use = weeks + ["Week_20240101"]
   expect name_copy("Week 3", in_use, short) == "Week 3 2"
   expect name_copy("Week_20240101", in_use, short) == "Wee 2"
   expect name_copy("Wee 2", in_use + ["Wee 2"], short) == "Wee 3"
-  expect name_copy("Week_20240101", in_use, Rules { ..worded, limit: :bytes(14) }) == "Week copy"
+  expect name_copy("Week_20240101", in_use, within(:bytes(14))) == "Week copy"
 }
 
 test "whatever is beside a series but its title, no copy joins it or gets two markers" {
@@ -104,7 +98,7 @@ test "whatever is beside a series but its title, no copy joins it or gets two ma
   stand_in = each("Week copy", "Copy of WEEK.txt", "Week (1)", "Week copy 2", "Weekly")
   for most in 7..16 {
     rules = Rules {
-      ..worded,
+      ..english,
       pattern,
       limit: :bytes(most + extension.size),
       recognized: languages.patterns_of([:english]),

@@ -1,11 +1,7 @@
-import copynames { CannotName, Limit, Rules, name_copies, name_copy, split, split_all }
+import copynames { CannotName, Rules, name_copies, name_copy, split, split_all }
 
-import ../languages
 import ../patterns { Pattern }
-
-fn within(limit: Limit) -> Rules {
-  Rules { pattern: languages.pattern(:english), limit, comparison: :ignore_case }
-}
+import ./helpers { bare, in_brackets, in_front, within }
 
 test "only the base is shortened, and only when it has to be" {
   expect name_copy("Quarterly.tar.gz", [], within(:bytes(21))) == "Quarterly copy.tar.gz"
@@ -67,7 +63,7 @@ test "a cut doesn't leave a bare number where it could be taken for a marker" {
 
 test "a cut doesn't leave a marker before a dotted word that would join the extension" {
   name = "Plan copy.en notes.srt"
-  rules = Rules { ..within(:bytes(24)), pattern: languages.pattern(:english, :phrase) }
+  rules = within(:bytes(24), in_front)
   expect name_copy(name, [], rules) == "Copy of Plan cop.srt"
   expect name_copy(name, [], Rules { ..rules, limit: :bytes(20), has_extensions: false })
     == "Copy of Plan copy.en"
@@ -76,27 +72,27 @@ test "a cut doesn't leave a marker before a dotted word that would join the exte
 }
 
 test "a cut doesn't give a name an extension" {
-  rules = Rules { ..within(:bytes(15)), pattern: languages.pattern(:english, :phrase) }
+  rules = within(:bytes(15), in_front)
   expect name_copy("run.exe notes", [], rules) == "Copy of run"
   expect name_copy("a.bc.def.x", [], rules) == "Copy of a.bc.x"
   expect name_copy("run.exe notes", [], within(:bytes(12))) == "run copy"
 }
 
 test "a cut doesn't give an extension to the one name in a family that has none" {
-  rules = Rules { ..within(:bytes(17)), pattern: languages.pattern(:english, :phrase) }
+  rules = within(:bytes(17), in_front)
   expect name_copies(["run.exe notes", "run.exe notes.c"], [], rules)
     == ["Copy of run", "Copy of run.c"]
 }
 
 test "a shortened copy with a bare number is still known as a copy" {
-  rules = Rules { ..within(:bytes(15)), pattern: languages.bare_number }
+  rules = within(:bytes(15), bare)
   expect name_copy("Budget_20240101", [], rules) == "Budget 2"
   expect name_copy("Budget 2", ["Budget_20240101"], rules) == "Budget 3"
   expect name_copy("Budget 2024", ["Budget_20240101"], rules) == "Budget 2024 2"
 }
 
 test "a shortened copy's bare number needs more than half of the numbers up to it" {
-  rules = Rules { ..within(:bytes(15)), pattern: languages.bare_number }
+  rules = within(:bytes(15), bare)
   expect name_copy("Apollo 3", ["Apollo_20240101"], rules) == "Apollo 2"
   expect name_copy("Apollo 4", ["Apollo_20240101"], rules) == "Apollo 4 2"
   expect name_copy("Apollo 13", ["Apollo_20240101"], rules) == "Apollo 13 2"
@@ -110,32 +106,31 @@ test "where copies get a word, a bare number isn't taken for a shortened copy's"
 }
 
 test "a year isn't taken for a shortened copy's number, even among that many names" {
-  rules = Rules { ..within(:bytes(16)), pattern: languages.bare_number }
+  rules = within(:bytes(16), bare)
   in_use = List.filled_by(2021, at => "x{at}") + ["Budget_20240101"]
   expect name_copy("Budget 2024", in_use[each(0, 1)..], rules) == "Budget 2024 2"
 }
 
 test "a sibling that needs no shortening doesn't make a copy of a shorter name" {
-  rules = Rules { ..within(:bytes(255)), pattern: languages.bare_number }
+  rules = within(:bytes(255), bare)
   expect name_copy("Photo 2", ["Photos"], rules) == "Photo 2 2"
 }
 
 test "where copies get brackets, only a large number is taken for a shortened copy's" {
-  rules = Rules { ..within(:bytes(12)), pattern: languages.number_in_brackets }
+  rules = within(:bytes(12), in_brackets)
   expect name_copy("Budget 2", ["Budget_20240101"], rules) == "Budget 2 (1)"
   others = List.filled_by(900, at => "Quarte ({at + 100})")
   expect split("Quart (1000)", others + ["Quarterly"], rules).base == "Quart"
 }
 
 test "a shortened copy is known whichever marker it was shortened for" {
-  bare = Rules { ..within(:bytes(9)), pattern: languages.bare_number }
+  short = within(:bytes(9), bare)
   others = List.filled_by(90, at => "Quarte {at + 10}.html")
-  expect split("Quart 100", others + ["Quarterly.html"], Rules { ..bare, limit: :bytes(14) }).base
-    == "Quart"
+  expect split("Quart 100", others + ["Quarterly.html"], within(:bytes(14), short)).base == "Quart"
 
-  in_front = Rules { ..bare, pattern: Pattern.numbered("<n> <base>") }
-  expect name_copy("run.exe notes", [], in_front) == "2 run"
-  expect name_copy("2 run", ["run.exe notes"], in_front) == "3 run"
+  number_first = Rules { ..short, pattern: Pattern.numbered("<n> <base>") }
+  expect name_copy("run.exe notes", [], number_first) == "2 run"
+  expect name_copy("2 run", ["run.exe notes"], number_first) == "3 run"
 
   labeled = Rules { ..within(:bytes(12)), pattern: Pattern("<base> (again)", "<base> #<n>") }
   expect name_copies(["Quarterly", "Quarterly"], [], labeled) == ["Quar (again)", "Quar #2"]
@@ -143,7 +138,7 @@ test "a shortened copy is known whichever marker it was shortened for" {
 }
 
 test "copies whose bare numbers differ in length still share a base" {
-  rules = Rules { ..within(:bytes(9)), pattern: languages.bare_number }
+  rules = within(:bytes(9), bare)
   copies = name_copies(List.filled_by(12, _ => "Quarterly"), [], rules)
   expect copies[0] == "Quarte 2" and copies[11] == "Quarte 13"
   expect split_all(copies + ["Quarterly"], rules)[..12].all(parts => parts.base == "Quarte")
@@ -157,7 +152,7 @@ test "a comparison that only looks as far as the limit is enough" {
 }
 
 test "a cut doesn't count up the number of a series" {
-  rules = Rules { ..within(:bytes(12)), pattern: languages.bare_number }
+  rules = within(:bytes(12), bare)
   budgets = List.filled_by(2024, at => "Budget {at + 1}")
   expect name_copy("Budget 2024", budgets, rules) == "Budge 2"
   expect name_copy("Regional sales forecast week 1", [], Rules { ..rules, limit: :utf16_units(31) })
@@ -165,13 +160,13 @@ test "a cut doesn't count up the number of a series" {
 }
 
 test "a copy is refused if its number could only stand in place of the name's own" {
-  rules = Rules { ..within(:bytes(4)), pattern: languages.bare_number }
+  rules = within(:bytes(4), bare)
   expect name_copy("A 12", [], rules) fails CannotName { reason: :no_room, .. }
   expect name_copy("A_12", [], rules) == "A 2"
 }
 
 test "a name's own number keeps its place after another kind of space, or more than one" {
-  rules = Rules { ..within(:bytes(9)), pattern: languages.bare_number }
+  rules = within(:bytes(9), bare)
   expect name_copy(each("Week\u{a0}12", "Week  12"), [], rules) == "Wee 2"
 }
 
@@ -182,13 +177,13 @@ test "a number that the pattern wouldn't write isn't taken for a shortened copy'
 }
 
 test "a number that isn't set off as the pattern's is doesn't rule out a cut" {
-  rules = Rules { ..within(:bytes(5)), pattern: languages.number_in_brackets }
+  rules = within(:bytes(5), in_brackets)
   expect name_copy("(2) 3", [], rules) == "( (1)"
   expect name_copy("A(1850)", [], rules) == "A (1)"
 }
 
 test "a name's own number keeps its place, whichever digit it begins with" {
-  rules = Rules { ..within(:bytes(7)), pattern: languages.bare_number }
+  rules = within(:bytes(7), bare)
   digit = each(0..=9)
   expect name_copy("Week {digit}1", ["Week {digit}2"], rules) == "Wee 2"
 }

@@ -5,64 +5,59 @@ import copynames { Rules, companions_left_out, name_copies, plan_copies }
 import random
 
 import ../languages
-import ../tags
-
-const rules = Rules {
-  pattern: languages.pattern(:english),
-  limit: :unlimited,
-  comparison: :ignore_case,
-}
+import ./helpers { english, tagged }
 
 const folder: List<Text> = ["IMG (1).jpg", "IMG.jpg (1)", "IMG.jpg (1).xmp"]
 
 test "a sidecar's copy goes with that of its own photo" {
-  expect name_copies(folder, folder, rules)
+  expect name_copies(folder, folder, english)
     == ["IMG copy.jpg", "IMG copy 2.jpg", "IMG copy 2.jpg.xmp"]
-  expect name_copies(folder.reversed(), folder, rules)
+  expect name_copies(folder.reversed(), folder, english)
     == ["IMG copy.jpg.xmp", "IMG copy.jpg", "IMG copy 2.jpg"]
   other: List<Text> = ["IMG.jpg (1)", "IMG (1).jpg", "IMG (1).jpg.xmp"]
-  expect name_copies(other, other, rules)
+  expect name_copies(other, other, english)
     == ["IMG copy.jpg", "IMG copy 2.jpg", "IMG copy 2.jpg.xmp"]
 }
 
 test "it doesn't go with the other photo's, even if its own isn't copied" {
-  expect name_copies([folder[0], folder[2]], folder, rules)
+  expect name_copies([folder[0], folder[2]], folder, english)
     == ["IMG copy.jpg", "IMG copy 2.jpg.xmp"]
 }
 
 test "so it is with the companions that are left out" {
-  expect companions_left_out(["IMG.jpg (1).xmp"], folder, rules) == ["IMG.jpg (1)"]
-  expect companions_left_out(["IMG (1).jpg"], folder, rules).is_empty()
+  expect companions_left_out(["IMG.jpg (1).xmp"], folder, english) == ["IMG.jpg (1)"]
+  expect companions_left_out(["IMG (1).jpg"], folder, english).is_empty()
 }
 
 test "a companion that isn't named after either photo goes with the first that's listed" {
   in_use = folder + ["IMG (1).txt"]
-  expect name_copies([folder[2], folder[0], folder[1], in_use[3]], in_use, rules)
+  expect name_copies([folder[2], folder[0], folder[1], in_use[3]], in_use, english)
     == ["IMG copy.jpg.xmp", "IMG copy 2.jpg", "IMG copy.jpg", "IMG copy 2.txt"]
-  expect name_copies([folder[2], in_use[3]], in_use, rules) == ["IMG copy.jpg.xmp", "IMG copy.txt"]
-  expect companions_left_out(["IMG (1).txt"], in_use, rules) == ["IMG (1).jpg"]
+  expect name_copies([folder[2], in_use[3]], in_use, english)
+    == ["IMG copy.jpg.xmp", "IMG copy.txt"]
+  expect companions_left_out(["IMG (1).txt"], in_use, english) == ["IMG (1).jpg"]
 }
 
 test "it stays with a sidecar whose file isn't copied, though a twin of that sidecar is" {
   batch: List<Text> = ["IMG.jpg (1).xmp", "IMG.jpg.xmp (1)", "IMG (1).jpg.xmp", "IMG (1).txt"]
-  expect name_copies(batch, folder + batch, rules)
+  expect name_copies(batch, folder + batch, english)
     == ["IMG copy.jpg.xmp", "IMG copy 2.jpg.xmp", "IMG copy 3.jpg.xmp", "IMG copy.txt"]
 }
 
 test "a photo's sidecars stay together, even if it isn't copied" {
   batch: List<Text> = ["IMG (1).jpg.aae", "IMG.jpg (1).xmp", "IMG (1).jpg.xmp"]
-  expect name_copies(batch, folder + batch, rules)
+  expect name_copies(batch, folder + batch, english)
     == ["IMG copy.jpg.aae", "IMG copy 2.jpg.xmp", "IMG copy.jpg.xmp"]
 }
 
 test "a sidecar that's pasted into another place goes with its own photo too" {
-  expect name_copies(folder, ["IMG (1).txt"], Rules { ..rules, keeps_free_names: true })
+  expect name_copies(folder, ["IMG (1).txt"], Rules { ..english, keeps_free_names: true })
     == ["IMG copy.jpg", "IMG copy 2.jpg", "IMG copy 2.jpg.xmp"]
 }
 
 test "a twin that's in the batch has first pick of the numbers, before a sidecar whose file isn't" {
   batch: List<Text> = ["IMG (1).txt", "IMG.jpg (1).xmp", "IMG (1).jpg"]
-  expect name_copies(batch, folder + ["IMG (1).txt"], rules)
+  expect name_copies(batch, folder + ["IMG (1).txt"], english)
     == ["IMG copy.txt", "IMG copy 2.jpg.xmp", "IMG copy.jpg"]
 }
 
@@ -70,14 +65,13 @@ test "a photo and its sidecar are left out, though a twin of that sidecar is lis
   in_use: List<Text> = [
     "IMG (1).txt", "IMG.jpg.xmp (1)", "IMG.jpg (1)", "IMG.jpg (1).xmp", "IMG (1).jpg",
   ]
-  expect companions_left_out(["IMG (1).txt"], in_use, rules) == ["IMG.jpg (1)", "IMG.jpg (1).xmp"]
+  expect companions_left_out(["IMG (1).txt"], in_use, english) == ["IMG.jpg (1)", "IMG.jpg (1).xmp"]
 }
 
 test "a name that adds a tag to a whole file's is its sidecar, unless extensions are turned off" {
   in_use: List<Text> = ["a (1).part1", "a.part1 (1)", "a.part1 (1).part2"]
-  under = Rules { ..rules, tags: tags.common }
-  expect companions_left_out(in_use[2..], in_use, under) == ["a.part1 (1)"]
-  expect companions_left_out(in_use[2..], in_use, Rules { ..under, has_extensions: false })
+  expect companions_left_out(in_use[2..], in_use, tagged) == ["a.part1 (1)"]
+  expect companions_left_out(in_use[2..], in_use, Rules { ..tagged, has_extensions: false })
     == ["a (1).part1"]
 }
 
@@ -123,10 +117,10 @@ fn any_place(edit rng: random.Rng) -> List<File> {
   place
 }
 
-const tagged = Rules { ..rules, tags: tags.common, recognized: [languages.number_in_brackets] }
+const brackets_only = Rules { ..tagged, recognized: [languages.number_in_brackets] }
 
 fn markers_of(batch: [File], place: [File]) -> List<Text> {
-  plan_copies(batch.map(file => file.name), place.map(file => file.name), tagged)
+  plan_copies(batch.map(file => file.name), place.map(file => file.name), brackets_only)
     .map(duplicate => duplicate.target.stem())
 }
 
@@ -167,7 +161,7 @@ test "other companions go by the order in which they're listed, if that misplace
   }
 
   expect markers_of(batch, place)
-    == rounds.map(round => "IMG" + rules.pattern.marker(round + 1).after)
+    == rounds.map(round => "IMG" + english.pattern.marker(round + 1).after)
 }
 
 test "a file that has a twin is left out just when its sidecars are, and then they all match" {
@@ -175,7 +169,7 @@ test "a file that has a twin is left out just when its sidecars are, and then th
   place = any_place(edit rng)
   in_use = place.map(file => file.name)
   selection = List.filled_by(1 + rng.below(3), _ => place[rng.below(place.size)])
-  left_out = companions_left_out(selection.map(file => file.name), in_use, tagged)
+  left_out = companions_left_out(selection.map(file => file.name), in_use, brackets_only)
   batch = selection + place.filter(file => left_out.has(file.name))
   for file in place.filter(file => place.any(other => other.is_twin_of(file))) {
     for sidecar in place.filter(other => other.is_sidecar_of(file)) {
@@ -185,5 +179,5 @@ test "a file that has a twin is left out just when its sidecars are, and then th
 
   markers = markers_of(batch, place)
   expect markers[selection.size..].all(marker => markers[..selection.size].has(marker))
-  expect companions_left_out(batch.map(file => file.name), in_use, tagged).is_empty()
+  expect companions_left_out(batch.map(file => file.name), in_use, brackets_only).is_empty()
 }

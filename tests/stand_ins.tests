@@ -4,22 +4,19 @@ import copynames { Rules, name_copy, plan_copies, split, split_all }
 import random
 
 import ../languages
-
-fn bare_within(most: Size) -> Rules {
-  Rules { pattern: languages.bare_number, limit: :bytes(most), comparison: :ignore_case }
-}
+import ./helpers { bare, within, written_in }
 
 test "unrelated names don't cost a name its number" {
   eleven: List<Text> = ["a", "b", "c", "d", "e", "f", "g", "h", "i", "j", "k"]
   in_use = eleven[..each(0, 11)] + ["Apollo_20240101"]
-  expect name_copy("Apollo 13", in_use, bare_within(16)) == "Apollo 13 2"
-  expect name_copy("Apollo 2", in_use, bare_within(16)) == "Apollo 3"
+  expect name_copy("Apollo 13", in_use, within(:bytes(16), bare)) == "Apollo 13 2"
+  expect name_copy("Apollo 2", in_use, within(:bytes(16), bare)) == "Apollo 3"
 }
 
 test "the numbers on a whole base lead to one on its cut" {
   in_use = List.filled_by(8, at => "Forecast {at + 2}") + ["Forecast"]
-  expect split("Forecas 10", in_use, bare_within(10)).base == "Forecas"
-  expect split("Forecas 10 copy", in_use, bare_within(10)).base == "Forecas"
+  expect split("Forecas 10", in_use, within(:bytes(10), bare)).base == "Forecas"
+  expect split("Forecas 10 copy", in_use, within(:bytes(10), bare)).base == "Forecas"
 }
 
 fn strangers(count: Size) -> List<Text> { List.filled_by(count, at => "x {at + 2}") }
@@ -27,7 +24,7 @@ fn strangers(count: Size) -> List<Text> { List.filled_by(count, at => "x {at + 2
 test "every set of numbers on a base, whole or cut, is judged as any run is" {
   others = strangers(each(0, 12))
   has_original = each(true, false)
-  rules = Rules { ..bare_within(10), recognized: [] }
+  rules = Rules { ..within(:bytes(10), bare), recognized: [] }
   for subset in 0..1024 {
     present = List.filled_by(10, at => at + 3).filter(n => ((subset >> (n - 3)) & 1) == 1)
     names: List<Text> = present.map(n => if n < 10 { "Forecast {n}" } else { "Forecas {n}" })
@@ -48,7 +45,7 @@ test "every set of numbers on a base, whole or cut, is judged as any run is" {
 
 test "no number of unrelated names changes how a name is read" {
   pattern = each(languages.bare_number, languages.number_in_brackets, languages.pattern(:english))
-  rules = Rules { ..bare_within(7 + pattern.marker(2).after.size), pattern }
+  rules = within(:bytes(7 + pattern.marker(2).after.size), written_in(pattern))
   numbers = each([2, 3, 1000], [2, 13, 100], [3, 4, 5])
   var names: List<Text> = ["Quarterly"]
   for size in 3..=9 {
@@ -72,7 +69,7 @@ test "every copy in a long run is known as one, however often its base gave way"
   )
 
   marker = pattern.marker(2)
-  rules = Rules { ..bare_within(marker.before.size + 10 + marker.after.size), pattern }
+  rules = within(:bytes(marker.before.size + 10 + marker.after.size), written_in(pattern))
   var in_use: List<Text> = ["Forecast.c"]
   for size in each([8, 1, 1, 89, 1, 1, 897, 1, 1, 1], [12, 1, 150, 1, 1, 1, 1, 1, 1, 1100]) {
     plan = plan_copies(List.filled(size, in_use[in_use.size - 1]), in_use, rules)
@@ -82,8 +79,8 @@ test "every copy in a long run is known as one, however often its base gave way"
 }
 
 test "a shortened copy is known even where its base looks like a marker in front" {
-  expect name_copy("Копия_20240101", [], bare_within(19)) == "Копия 2"
-  expect name_copy("Копия 2", ["Копия_20240101"], bare_within(19)) == "Копия 3"
+  expect name_copy("Копия_20240101", [], within(:bytes(19), bare)) == "Копия 2"
+  expect name_copy("Копия 2", ["Копия_20240101"], within(:bytes(19), bare)) == "Копия 3"
 }
 
 test "among many bases that are cut alike, a number counts if the run on any one leads to it" {
@@ -105,7 +102,7 @@ test "among many bases that are cut alike, a number counts if the run on any one
     if base.size == 9 { "{base} ({number})" } else { "{base} {number}" }
   })
 
-  rules = Rules { ..bare_within(10), recognized: [languages.number_in_brackets] }
+  rules = Rules { ..within(:bytes(10), bare), recognized: [languages.number_in_brackets] }
   for at, parts in split_all(names + wholes, rules)[..names.size] {
     (base, number) = numbered[at]
 

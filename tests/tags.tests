@@ -5,79 +5,70 @@ import copynames { CannotName, Parts, Rules, name_copies, name_copy, split }
 import ../languages
 import ../patterns { Marker, Pattern }
 import ../tags { Tag }
-
-const rules = Rules {
-  pattern: languages.pattern(:english),
-  limit: :unlimited,
-  comparison: :ignore_case,
-  tags: tags.common,
-}
-
-const bare = Rules { ..rules, pattern: languages.bare_number }
+import ./helpers { bare_tagged, english, in_brackets, in_front, tagged, within, written_in }
 
 fn with_tags(templates: [Text]) -> Rules {
-  Rules { ..rules, tags: rules.tags + templates.map(template => Tag(template)) }
+  Rules { ..tagged, tags: tagged.tags + templates.map(template => Tag(template)) }
 }
 
-fn tags_of(name: Str, in_use: [Text], under: Rules = rules) -> Text {
+fn tags_of(name: Str, in_use: [Text], under: Rules = tagged) -> Text {
   split(name, in_use, under).tags
 }
 
 test "a film and its tagged files get matching copies, and so do those" {
   endings: List<Text> = [".mkv", "-poster.jpg", "-trailer.mkv", "-trailer.en.srt"]
   originals = endings.map(ending => "Film" + ending)
-  copies = name_copies(originals, [], rules)
+  copies = name_copies(originals, [], tagged)
   expect copies == endings.map(ending => "Film copy" + ending)
-  expect name_copies(copies, originals, rules) == endings.map(ending => "Film copy 2" + ending)
+  expect name_copies(copies, originals, tagged) == endings.map(ending => "Film copy 2" + ending)
 }
 
 test "there are no tags unless they're declared" {
-  untagged = Rules { pattern: rules.pattern, limit: :unlimited, comparison: :ignore_case }
-  expect name_copy("Film-poster.jpg", ["Film.mkv"], untagged) == "Film-poster copy.jpg"
+  expect name_copy("Film-poster.jpg", ["Film.mkv"], english) == "Film-poster copy.jpg"
 }
 
 test "a split reports the tags apart" {
-  parts = split("Film copy-Trailer@02x.en.srt", [], rules)
+  parts = split("Film copy-Trailer@02x.en.srt", [], tagged)
   marker = Marker { after: " copy" }
   expect parts == Parts { base: "Film", marker, tags: "-Trailer@02x", extension: ".en.srt" }
   expect parts.stem() == "Film copy"
 }
 
 test "a year before a tag stays in the base" {
-  expect name_copies(["Budget 2024.xlsx", "Budget 2024-poster.jpg"], ["Budget.xlsx"], rules)
+  expect name_copies(["Budget 2024.xlsx", "Budget 2024-poster.jpg"], ["Budget.xlsx"], tagged)
     == ["Budget 2024 copy.xlsx", "Budget 2024 copy-poster.jpg"]
 }
 
 test "a tag that begins with a dot always comes off" {
-  expect name_copy("movie.part01.rar", [], rules) == "movie copy.part01.rar"
-  expect split("movie.part01", [], rules) == Parts { base: "movie", tags: ".part01" }
-  expect name_copy("a.zip.001.b.c.d.e.md5", [], rules) == "a copy.zip.001.b.c.d.e.md5"
+  expect name_copy("movie.part01.rar", [], tagged) == "movie copy.part01.rar"
+  expect split("movie.part01", [], tagged) == Parts { base: "movie", tags: ".part01" }
+  expect name_copy("a.zip.001.b.c.d.e.md5", [], tagged) == "a copy.zip.001.b.c.d.e.md5"
   volumes: List<Text> = ["archive.7z.001", "archive.7z.002"]
-  copies = name_copies(volumes, [], bare)
+  copies = name_copies(volumes, [], bare_tagged)
   expect copies == ["archive 2.7z.001", "archive 2.7z.002"]
-  expect name_copy("archive 2.7z.001", volumes + copies, bare) == "archive 3.7z.001"
+  expect name_copy("archive 2.7z.001", volumes + copies, bare_tagged) == "archive 3.7z.001"
 }
 
 test "any other comes off after a certain marker, or one in the caller's pattern" {
-  expect name_copy("Film copy-poster.jpg", [], rules) == "Film copy 2-poster.jpg"
-  expect name_copy("Film - Kopie (2)-poster.jpg", [], bare) == "Film 2-poster.jpg"
-  expect name_copy("Film 2-poster.jpg", ["Film.mkv"], bare) == "Film 3-poster.jpg"
-  expect tags_of("Film 2-poster.jpg", [], bare) == "-poster"
+  expect name_copy("Film copy-poster.jpg", [], tagged) == "Film copy 2-poster.jpg"
+  expect name_copy("Film - Kopie (2)-poster.jpg", [], bare_tagged) == "Film 2-poster.jpg"
+  expect name_copy("Film 2-poster.jpg", ["Film.mkv"], bare_tagged) == "Film 3-poster.jpg"
+  expect tags_of("Film 2-poster.jpg", [], bare_tagged) == "-poster"
   expect tags_of(each("Film 2", "Film (2015)", "Copy of Film") + "-poster.jpg", []) == ""
 }
 
 test "or where another name has its stem, with another tag or none" {
   other = each("film", "Film (2).mkv", "Copy of Film.mkv", "Film-fanart.jpg", "Film copy.en.srt")
   expect tags_of("Film-poster.jpg", [other]) == "-poster"
-  expect name_copies(["icon@2x.png", "icon@3X.png"], [], rules)
+  expect name_copies(["icon@2x.png", "icon@3X.png"], [], tagged)
     == ["icon copy@2x.png", "icon copy@3X.png"]
 }
 
 test "otherwise it stays in the base" {
-  expect name_copies(["wanted-poster.jpg", "wanted-poster.psd"], [], rules)
+  expect name_copies(["wanted-poster.jpg", "wanted-poster.psd"], [], tagged)
     == ["wanted-poster copy.jpg", "wanted-poster copy.psd"]
   other = each("wanted-POSTER.psd", "wanted copy-poster.jpg", "wanted 2024.txt", "wanted.en.srt")
-  under = Rules { ..rules, comparison: each(rules.comparison, :exact) }
+  under = Rules { ..tagged, comparison: each(tagged.comparison, :exact) }
   expect tags_of("wanted-poster.jpg", [other], under) == ""
 }
 
@@ -90,7 +81,7 @@ test "tags may follow one another, with or without extensions" {
 }
 
 test "with extensions off, a tag has to end the name" {
-  under = Rules { ..rules, has_extensions: false }
+  under = Rules { ..tagged, has_extensions: false }
   expect name_copies(["a.b", "a.b.part1", "a.part1.rar"], ["a"], under)
     == ["a.b copy", "a.b copy.part1", "a.part1.rar copy"]
 }
@@ -103,7 +94,7 @@ test "the longest tag that applies wins" {
 }
 
 test "a tag never leaves an empty base" {
-  expect name_copy("_files", [], rules) == "_files copy"
+  expect name_copy("_files", [], tagged) == "_files copy"
   name = each("_files", ".part1.rar", "Copy of .7z.001", "Copy of -poster.jpg")
   expect tags_of(name, ["", "Copy of ", "-fanart.jpg"]) == ""
   expect tags_of("_files.part1", []) == ".part1"
@@ -116,52 +107,54 @@ test "a tag never takes any part of a marker" {
   expect tags_of("Plan - Copy", ["Plan -"], with_tags([" copy"])) == ""
   discs = with_tags([" disc <n>"])
   expect tags_of("Film disc 2.mkv", ["Film.nfo"], discs) == " disc 2"
-  expect tags_of("Film disc 2.mkv", ["Film.nfo"], Rules { ..discs, pattern: bare.pattern }) == ""
+  expect tags_of("Film disc 2.mkv", ["Film.nfo"], Rules { ..discs, pattern: bare_tagged.pattern })
+    == ""
 }
 
 test "tags aren't part of a stem as evidence" {
-  expect split("Film 2.mkv", ["Film-poster.jpg", "Film-fanart.jpg"], rules).base == "Film"
-  expect split("Film 5.mkv", ["Film.mkv", "Film 2-poster.jpg"], bare).base == "Film"
-  expect split("Week 2.txt", ["Week copy", "Week 1.part1.rar"], rules).base == "Week 2"
+  expect split("Film 2.mkv", ["Film-poster.jpg", "Film-fanart.jpg"], tagged).base == "Film"
+  expect split("Film 5.mkv", ["Film.mkv", "Film 2-poster.jpg"], bare_tagged).base == "Film"
+  expect split("Week 2.txt", ["Week copy", "Week 1.part1.rar"], tagged).base == "Week 2"
   in_use: List<Text> = each(["Film.part1.rar"], ["Film-poster.jpg", "Film copy.de.srt"])
-  expect split("Film.en.srt", in_use, rules).base == "Film"
+  expect split("Film.en.srt", in_use, tagged).base == "Film"
 }
 
 test "a tag after a dotted stem isn't taken for the end of an extension" {
-  expect name_copies(["example.com.html", "example.com_files"], ["example-poster.jpg"], rules)
+  expect name_copies(["example.com.html", "example.com_files"], ["example-poster.jpg"], tagged)
     == ["example.com copy.html", "example.com copy_files"]
-  expect name_copy("example.com 2_files", ["example.com.html"], bare) == "example.com 3_files"
+  expect name_copy("example.com 2_files", ["example.com.html"], bare_tagged)
+    == "example.com 3_files"
 }
 
 test "a tag after a part of the extension stays with it" {
-  expect name_copies(["video.mp4", "video.mp4.part1"], [], rules)
+  expect name_copies(["video.mp4", "video.mp4.part1"], [], tagged)
     == ["video copy.mp4", "video copy.mp4.part1"]
-  expect name_copy("video copy.mp4.part1", [], rules) == "video copy 2.mp4.part1"
-  expect name_copies(["Star.Wars.mkv", "Star.Wars@2x.png"], ["Star.txt"], rules)
+  expect name_copy("video copy.mp4.part1", [], tagged) == "video copy 2.mp4.part1"
+  expect name_copies(["Star.Wars.mkv", "Star.Wars@2x.png"], ["Star.txt"], tagged)
     == ["Star copy.Wars.mkv", "Star copy.Wars@2x.png"]
-  expect name_copies(["my.project (1)", "my.project (1).html", "my.project (1)_files"], [], rules)
+  expect name_copies(["my.project (1)", "my.project (1).html", "my.project (1)_files"], [], tagged)
     == ["my copy.project", "my copy.project.html", "my copy.project_files"]
 }
 
 test "a number is taken by a tagged name" {
-  expect name_copy("page.html", ["page copy_files"], rules) == "page copy 2.html"
-  in_front = Rules { ..rules, pattern: languages.pattern(:english, :phrase) }
-  expect name_copy("page.html", ["Copy of page_files"], in_front) == "Copy (2) of page.html"
+  expect name_copy("page.html", ["page copy_files"], tagged) == "page copy 2.html"
+  phrase = written_in(in_front.pattern, tagged)
+  expect name_copy("page.html", ["Copy of page_files"], phrase) == "Copy (2) of page.html"
 }
 
 test "a marker after a tag is read as if it stood before it" {
   in_use: List<Text> = ["Film.mkv", "Film-poster.jpg"]
-  expect name_copies(["Film copy.mkv", "Film-poster copy.jpg"], in_use, rules)
+  expect name_copies(["Film copy.mkv", "Film-poster copy.jpg"], in_use, tagged)
     == ["Film copy 2.mkv", "Film copy 2-poster.jpg"]
-  in_brackets = Rules { ..rules, pattern: languages.number_in_brackets }
-  expect name_copies(["page (1).html", "page_files (1)"], ["page.html"], in_brackets)
+  bracketed = written_in(in_brackets.pattern, tagged)
+  expect name_copies(["page (1).html", "page_files (1)"], ["page.html"], bracketed)
     == ["page (2).html", "page (2)_files"]
-  expect name_copy("archive.7z.001 copy", [], rules) == "archive copy 2.7z.001"
-  expect name_copy("video copy.mp4.part1 (1)", [], rules) == "video copy.mp4.part1"
+  expect name_copy("archive.7z.001 copy", [], tagged) == "archive copy 2.7z.001"
+  expect name_copy("video copy.mp4.part1 (1)", [], tagged) == "video copy.mp4.part1"
 }
 
 test "such a name's parts still spell it" {
-  parts = split("Film-poster copy.jpg", ["Film.mkv"], rules)
+  parts = split("Film-poster copy.jpg", ["Film.mkv"], tagged)
   expect parts.base == "Film" and parts.tags == "-poster" and parts.extension == ".jpg"
   expect parts.is_copy() and parts.name() == "Film-poster copy.jpg"
 }
@@ -169,78 +162,77 @@ test "such a name's parts still spell it" {
 test "markers may stand in every gap at once" {
   gaps = List.filled_by(5, _ => each("", " (2)"))
   name = "Film{gaps[0]}-trailer{gaps[1]}@2x{gaps[2]}.part1{gaps[3]}.en.srt{gaps[4]}"
-  parts = split(name, ["Film.mkv"], rules)
+  parts = split(name, ["Film.mkv"], tagged)
   expect parts.name() == name and parts.stem() == "Film" + gaps.join("")
-  expect name_copy(name, ["Film.mkv"], rules) == "Film copy-trailer@2x.part1.en.srt"
+  expect name_copy(name, ["Film.mkv"], tagged) == "Film copy-trailer@2x.part1.en.srt"
 }
 
 test "a marker after a tag doesn't make it come off" {
-  expect name_copy("wanted-poster copy.jpg", ["wanted-poster.jpg"], rules)
+  expect name_copy("wanted-poster copy.jpg", ["wanted-poster.jpg"], tagged)
     == "wanted-poster copy 2.jpg"
 }
 
 test "a doubtful number after a tag stays in the base, unless a real run leads to it" {
   in_use: List<Text> = ["Film.mkv", "Film-poster.jpg", "Film (2015).mkv"]
   stem = "Film-poster" + each(" 13", " (2015)", " copy 2024")
-  expect name_copy(stem + each("", " copy") + ".jpg", in_use, rules).starts_with(stem + " copy")
+  expect name_copy(stem + each("", " copy") + ".jpg", in_use, tagged).starts_with(stem + " copy")
   run = List.filled_by(1000, at => "Film-poster ({at + 1}).jpg")
-  expect name_copy(run[999], run + ["Film.mkv"], rules) == "Film copy-poster.jpg"
+  expect name_copy(run[999], run + ["Film.mkv"], tagged) == "Film copy-poster.jpg"
 }
 
 test "a number that counts copies is set aside like any marker, and no other is" {
-  expect name_copy("Film 2-poster.jpg", ["Film.mkv"], rules) == "Film copy-poster.jpg"
+  expect name_copy("Film 2-poster.jpg", ["Film.mkv"], tagged) == "Film copy-poster.jpg"
   expect tags_of(
     each("Film 13", "Film (2015)", "Film copy 2024") + "-poster.jpg",
     ["Film.mkv"],
-    Rules { ..rules, pattern: languages.pattern(:german) },
+    Rules { ..tagged, pattern: languages.pattern(:german) },
   ) == ""
-  counted = Rules { ..rules, pattern: Pattern.numbered("<n>-<base>") }
+  counted = Rules { ..tagged, pattern: Pattern.numbered("<n>-<base>") }
   expect name_copy("2-page_files", ["page.html"], counted) == "3-page_files"
 }
 
 test "late markers part no tagged companions" {
-  expect name_copies(["Film-poster.jpg (1)", "Film-poster.jpg (1).xmp"], ["Film.mkv"], rules)
+  expect name_copies(["Film-poster.jpg (1)", "Film-poster.jpg (1).xmp"], ["Film.mkv"], tagged)
     == ["Film copy-poster.jpg", "Film copy-poster.jpg.xmp"]
-  expect name_copies(["a.b copy.mkv", "a.b-poster copy.jpg"], ["a.txt"], rules)
+  expect name_copies(["a.b copy.mkv", "a.b-poster copy.jpg"], ["a.txt"], tagged)
     == ["a.b copy 2.mkv", "a.b copy 2-poster.jpg"]
-  expect name_copies(["video.mp4 (1)", "video.mp4.part1 (1)"], [], rules)
+  expect name_copies(["video.mp4 (1)", "video.mp4.part1 (1)"], [], tagged)
     == ["video copy.mp4", "video copy.mp4.part1"]
-}
-
-fn within_bytes(most: Size, pattern: Pattern = rules.pattern) -> Rules {
-  Rules { ..rules, pattern, limit: :bytes(most) }
 }
 
 test "shortening leaves tags whole" {
   sources: List<Text> = ["Summer holiday.mkv", "Summer holiday-poster.jpg"]
-  expect name_copies(sources, [], within_bytes(24))
+  expect name_copies(sources, [], within(:bytes(24), tagged))
     == ["Summer h copy.mkv", "Summer h copy-poster.jpg"]
-  expect name_copies(sources, [], within_bytes(16)) fails CannotName { reason: :no_room, .. }
+  expect name_copies(sources, [], within(:bytes(16), tagged)) fails CannotName {
+    reason: :no_room,
+    ..,
+  }
 }
 
 test "a shortened copy with a tag is known as a copy" {
   in_use: List<Text> = ["Summer holiday.7z.001", "Summer h 2.7z.001"]
-  expect name_copy(in_use[1], in_use, within_bytes(17, bare.pattern)) == "Summer h 3.7z.001"
+  expect name_copy(in_use[1], in_use, within(:bytes(17), bare_tagged)) == "Summer h 3.7z.001"
 }
 
 test "no cut leaves a tag at the end of a base" {
-  expect name_copy("Film-poster final.jpg", ["Film.mkv"], within_bytes(20)) == "Film-poste copy.jpg"
-  expect name_copy("a@2X notes.txt", [], within_bytes(13)) == "a@2 copy.txt"
-  in_front = within_bytes(27, languages.pattern(:english, :phrase))
-  expect name_copy("Film-poster.final cut.jpg", [], in_front) == "Copy of Film-poste.jpg"
+  expect name_copy("Film-poster final.jpg", ["Film.mkv"], within(:bytes(20), tagged))
+    == "Film-poste copy.jpg"
+  expect name_copy("a@2X notes.txt", [], within(:bytes(13), tagged)) == "a@2 copy.txt"
+  phrase = within(:bytes(27), written_in(in_front.pattern, tagged))
+  expect name_copy("Film-poster.final cut.jpg", [], phrase) == "Copy of Film-poste.jpg"
 }
 
 test "a number is taken even by a tag that doesn't come off yet" {
   other = each("Film-poster copy.jpg", "Film_files copy", "Film-trailer@2x.en.srt copy")
   expect tags_of(other, []) == ""
-  expect name_copy("Filmography.mkv", [other], within_bytes(13)) == "Fi copy 2.mkv"
-  in_front = within_bytes(21, languages.pattern(:english, :phrase))
-  expect name_copy("homepage2.html", ["Copy of homepage_files"], in_front)
-    == "Copy (2) of home.html"
+  expect name_copy("Filmography.mkv", [other], within(:bytes(13), tagged)) == "Fi copy 2.mkv"
+  phrase = within(:bytes(21), written_in(in_front.pattern, tagged))
+  expect name_copy("homepage2.html", ["Copy of homepage_files"], phrase) == "Copy (2) of home.html"
 }
 
 test "a copy that keeps a tag in its base doesn't become a companion by it" {
-  counted = Rules { ..rules, pattern: Pattern.numbered("<n>-<base>") }
+  counted = Rules { ..tagged, pattern: Pattern.numbered("<n>-<base>") }
   expect name_copy("page_files", ["2-page.html"], counted) == "3-page_files"
 }
 
@@ -248,6 +240,6 @@ test "a marker after a tag doesn't change which stem the tag looks for" {
   stem = each("Plan -", "Copy of")
   expect tags_of(stem + "@2x" + each(".png", " copy.png", ".png (1)"), [stem + ".png"]) == "@2x"
   expect tags_of("Plan -@2x copy.png", ["Plan.png"]) == ""
-  around = Rules { ..rules, pattern: Pattern.numbered("[<base>] (<n>)") }
+  around = Rules { ..tagged, pattern: Pattern.numbered("[<base>] (<n>)") }
   expect name_copy("[Film-poster] (2).jpg", ["Film.mkv"], around) == "[Film] (3)-poster.jpg"
 }

@@ -4,40 +4,30 @@ import copynames { Rules, name_copy, split }
 
 import ../languages { Language, Style }
 import ../patterns { Pattern }
-
-const rules = Rules {
-  pattern: languages.pattern(:english),
-  limit: :unlimited,
-  comparison: :ignore_case,
-}
-
-fn marked(base: Str, number: Int, under: Rules) -> Text {
-  marker = under.pattern.marker(number)
-  marker.before + base + marker.after
-}
+import ./helpers { english, marked, within }
 
 // Returns an original and its copies.
 fn run_up_to(last: Size, base: Str, under: Rules) -> List<Text> {
-  List.filled_by(last, at => marked(base, at + 1, under)) + [base]
+  List.filled_by(last, at => marked(base, at + 1, under.pattern)) + [base]
 }
 
 test "a year after a copy word stays in the base" {
   in_use: List<Text> = ["Marketing.docx", "Marketing copy 2023.docx", "Marketing copy 2024.docx"]
-  expect name_copy("Marketing copy 2024.docx", in_use, rules) == "Marketing copy 2024 copy.docx"
-  expect name_copy("Marketing copy 2024 copy.docx", in_use, rules)
+  expect name_copy("Marketing copy 2024.docx", in_use, english) == "Marketing copy 2024 copy.docx"
+  expect name_copy("Marketing copy 2024 copy.docx", in_use, english)
     == "Marketing copy 2024 copy 2.docx"
-  expect name_copy("Passport (copy 2024).pdf", [], rules) == "Passport (copy 2024) copy.pdf"
-  expect name_copy("Plan copy 999", [], rules) == "Plan copy"
+  expect name_copy("Passport (copy 2024).pdf", [], english) == "Passport (copy 2024) copy.pdf"
+  expect name_copy("Plan copy 999", [], english) == "Plan copy"
 }
 
 test "a real run goes on past 999" {
-  styled = Rules { ..rules, pattern: languages.pattern(:english, each(Style.all)) }
-  expect name_copy(marked("Plan", 1000, styled), run_up_to(999, "Plan", styled), styled)
-    == marked("Plan", 1001, styled)
+  styled = Rules { ..english, pattern: languages.pattern(:english, each(Style.all)) }
+  expect name_copy(marked("Plan", 1000, styled.pattern), run_up_to(999, "Plan", styled), styled)
+    == marked("Plan", 1001, styled.pattern)
 }
 
 test "a real run goes on where its base gives way to a fourth digit" {
-  short = Rules { ..rules, limit: :bytes(17) }
+  short = within(:bytes(17))
   expect split("Forecas copy 1000", run_up_to(999, "Forecast", short), short).base == "Forecas"
 }
 
@@ -55,33 +45,33 @@ fn under_any_worded_pattern() -> Rules {
     Pattern("Draft <base>", "Draft (<n>) <base>"),
   ]
 
-  Rules { ..rules, pattern: each(ready_made + declared) }
+  Rules { ..english, pattern: each(ready_made + declared) }
 }
 
 test "in every pattern, a number from 1000 up comes off just where a run leads to it" {
   own = under_any_worded_pattern()
-  expect split(marked("Plan", 999, own), [], own).base == "Plan"
+  expect split(marked("Plan", 999, own.pattern), [], own).base == "Plan"
   for number in [1000, 2024, 20240101] {
-    name = marked("Plan", number, own)
-    in_use = run_up_to(3, "Plan", own) + [marked("Plan", number - 1, own), name]
-    expect name_copy(name + ".txt", in_use, own) == marked(name, 1, own) + ".txt"
-    expect name_copy(marked(name, 1, own), in_use, own) == marked(name, 2, own)
+    name = marked("Plan", number, own.pattern)
+    in_use = run_up_to(3, "Plan", own) + [marked("Plan", number - 1, own.pattern), name]
+    expect name_copy(name + ".txt", in_use, own) == marked(name, 1, own.pattern) + ".txt"
+    expect name_copy(marked(name, 1, own.pattern), in_use, own) == marked(name, 2, own.pattern)
   }
 
   // With this name itself, 500 numbers are half, and 501 are more.
-  thousandth = marked("Plan", 1000, own)
+  thousandth = marked("Plan", 1000, own.pattern)
   expect split(thousandth, run_up_to(499, "Plan", own), own).base == thousandth
   expect split(thousandth, run_up_to(500, "Plan", own), own).base == "Plan"
 }
 
 test "no cut puts a copy's marker in the place of a word and a year" {
-  own = Rules { ..rules, pattern: languages.pattern(each(:english, :japanese), each(Style.all)) }
-  name = marked("Marketing", 2024, own)
+  own = Rules { ..english, pattern: languages.pattern(each(:english, :japanese), each(Style.all)) }
+  name = marked("Marketing", 2024, own.pattern)
   strangers = run_up_to(3, "Marketing", own)
-  for most in marked("M", 2, own).size..name.size + 12 {
+  for most in marked("M", 2, own.pattern).size..name.size + 12 {
     var in_use = List<Text>()
     for _ in 0..3 {
-      in_use.push(name_copy(name, in_use, Rules { ..own, limit: :bytes(most) }))
+      in_use.push(name_copy(name, in_use, within(:bytes(most), own)))
     }
 
     expect not in_use.any(made => strangers.has(made))
@@ -89,7 +79,7 @@ test "no cut puts a copy's marker in the place of a word and a year" {
 }
 
 test "a companion keeps its dotted words as its run goes past 999" {
-  german = Rules { ..rules, pattern: languages.pattern(:german, each(Style.all)) }
+  german = Rules { ..english, pattern: languages.pattern(:german, each(Style.all)) }
   run = run_up_to(1000, "Film", german).map(stem => stem + ".en.srt")
-  expect name_copy(run[999], run + ["Film.mkv"], rules) == "Film copy.en.srt"
+  expect name_copy(run[999], run + ["Film.mkv"], english) == "Film copy.en.srt"
 }
