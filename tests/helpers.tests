@@ -1,6 +1,6 @@
 // The rules and helpers that the tests share. Each test varies just what it's about.
 
-import copynames { Limit, Rules }
+import copynames { Limit, Rules, split }
 import random
 
 import ../languages
@@ -30,10 +30,17 @@ pub fn written_in(pattern: Pattern, under: Rules = english) -> Rules { Rules { .
 
 pub fn within(limit: Limit, under: Rules = english) -> Rules { Rules { ..under, limit } }
 
+pub fn base_of(name: Str, in_use: [Text]) -> Text { split(name, in_use, english).base }
+
 // Returns the stem of the copy with this number.
 pub fn marked(base: Str, number: Int, pattern: Pattern) -> Text {
   marker = pattern.marker(number)
   marker.before + base + marker.after
+}
+
+// Fills in a template by hand, for a test that doesn't rely on `Pattern` to do it.
+pub fn filled(template: Str, base: Str, number: Int) -> Text {
+  template.replace("<base>", base).replace("<n>", "{number}")
 }
 
 pub fn pick<T: Copy + Owned>(edit rng: random.Rng, choices: [T]) -> T {

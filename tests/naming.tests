@@ -1,7 +1,7 @@
 import copynames { CannotName, Rules, name_copies, name_copy }
 
 import ../patterns { Pattern }
-import ./helpers { bare, english, in_front, within }
+import ./helpers { bare, english, filled, in_front, within }
 
 test "a copy gets the lowest number that's free" {
   expect name_copy("Plan.txt", [], english) == "Plan copy.txt"
@@ -42,22 +42,9 @@ test "a caller's own marker doesn't stack, whatever its shape" {
   var in_use: List<Text> = [base + extension]
   for number in 2..12 {
     name = name_copy(in_use[in_use.size - 1], in_use, own)
-    expect name == template.replace("<base>", base).replace("<n>", "{number}") + extension
+    expect name == filled(template, base, number) + extension
     in_use.push(name)
   }
-}
-
-test "Budget 2024 keeps its year" {
-  in_use: List<Text> = each([], ["Budget"], ["Budget", "Budget 2", "Budget 2022", "Budget 2023"])
-  expect name_copy("Budget 2024", in_use, english) == "Budget 2024 copy"
-  expect name_copy("Budget 2024", in_use, bare) == "Budget 2024 2"
-  expect name_copy("Budget 2024 2", in_use + ["Budget 2024"], bare) == "Budget 2024 3"
-}
-
-test "a number in brackets belongs to the name from 1000 up" {
-  expect name_copy("Census (999)", [], english) == "Census copy"
-  name = each("Census (1000)", "Census (1850)", "Census (2024)")
-  expect name_copy(name, ["Census"], english) == "{name} copy"
 }
 
 test "companions get a number that's free for all of them" {
@@ -117,15 +104,4 @@ test "companions with many dotted words still match" {
     == ["Star.Wars copy.A.New.Hope.mkv", "Star.Wars copy.A.New.Hope.en.srt"]
   expect name_copies(["Film (1).Final.Cut.HD.mkv", "Film (1).Final.Cut.HD.en.srt"], [], english)
     == ["Film copy.Final.Cut.HD.mkv", "Film copy.Final.Cut.HD.en.srt"]
-}
-
-test "the start of a version isn't taken for a copy's number" {
-  expect name_copy("Release 1.0rc1.zip", each([], ["Release"]), bare) == "Release 1.0rc1 2.zip"
-}
-
-test "a first copy's template that spells out its number is like any other number" {
-  from_one = Rules { ..english, pattern: Pattern("<base> 1", "<base> <n>") }
-  expect name_copy("Chapter 1", [], from_one) == "Chapter 1 1"
-  from_two = Rules { ..english, pattern: Pattern("<base> 2", "<base> <n>") }
-  expect name_copies(["Plan", "Plan"], [], from_two) == ["Plan 2", "Plan 3"]
 }

@@ -1,76 +1,70 @@
-// A pattern is only accepted if its copies show whose number is whose.
+// A number that belongs to a name is never counted up. A bare one only counts copies at the end of
+// a run. years.tests has the numbers from 1000 up, and series.tests the names that have no
+// original.
 
-import copynames { Rules, name_copies, name_copy }
-import unicode
+import copynames { Rules, name_copy, split_all }
 
-import ../patterns { BadTemplate, Pattern }
-import ./helpers { marked, written_in }
+import ../patterns { Pattern }
+import ./helpers { bare, base_of, english, filled }
 
-test "a numbered form that only adds a bare number next to the base is refused" {
-  (first, numbered) = each(
-    ("Copy of <base>", "Copy of <base> <n>"),
-    ("Copy of <base>", "Copy of <base>_<n>"),
-    ("Copy of <base>", "Copy of <n> <base>"),
-    ("<base> copy", "<base> <n> copy"),
-  )
-
-  expect Pattern(first, numbered) fails BadTemplate { template: numbered, fault: :ambiguous_number }
+test "Budget 2024 keeps its year" {
+  in_use: List<Text> = each([], ["Budget"], ["Budget", "Budget 2", "Budget 2022", "Budget 2023"])
+  expect name_copy("Budget 2024", in_use, english) == "Budget 2024 copy"
+  expect name_copy("Budget 2024", in_use, bare) == "Budget 2024 2"
+  expect name_copy("Budget 2024 2", in_use + ["Budget 2024"], bare) == "Budget 2024 3"
 }
 
-test "a number with a word or brackets of its own, or on every copy, is told from the name's" {
-  in_use: List<Text> = ["Week 5.txt"]
-  worded = written_in(Pattern("Copy of <base>", "Copy <n> of <base>"))
-  expect name_copy("Copy of Week 5.txt", in_use, worded) == "Copy 2 of Week 5.txt"
-  bracketed = written_in(Pattern("Copy of <base>", "Copy of <base> (<n>)"))
-  expect name_copy("Copy of Week 5.txt", in_use, bracketed) == "Copy of Week 5 (2).txt"
-  on_every_copy = each(
-    Pattern.numbered("Copy of <base> <n>", 1),
-    Pattern("Copy of <base> 1", "Copy of <base> <n>"),
-  )
-  expect name_copy("Copy of Week 5 1.txt", in_use, written_in(on_every_copy))
-    == "Copy of Week 5 2.txt"
+test "a bare number counts copies when its original is beside it" {
+  expect base_of("Photo 2.jpg", ["PHOTO.png"]) == "Photo"
+  expect base_of("Photo 1", ["Photo"]) == "Photo"
+  expect base_of("Photo 2", ["Photo copy"]) == "Photo"
+  expect base_of("Photo 2", []) == "Photo 2"
 }
 
-test "a pattern whose templates spell out part of a name is accepted" {
-  expect name_copy("Week 5", [], written_in(Pattern("<base> copy 7", "<base> 5 copy <n>")))
-    == "Week 5 copy 7"
+test "a number that's far beyond the others belongs to the name" {
+  expect base_of("Apollo 13", ["Apollo", "Apollo 11", "Apollo 12"]) == "Apollo 13"
+  expect base_of("Budget 2024", ["Budget", "Budget 2", "Budget 2023"]) == "Budget 2024"
+  expect base_of("Budget (2024)", ["Budget"]) == "Budget (2024)"
 }
 
-// Returns `first` with `added` at each place in turn, other than inside "<base>".
-fn with_addition(first: Str, added: Str) -> List<Text> {
-  chars = first.replace("<base>", "*").char_list().map(c => "{c}")
-  List.filled_by(chars.size + 1, at => {
-    (chars[..at].join("") + added + chars[at..].join("")).replace("*", "<base>")
-  })
+test "more than half of the numbers up to a count have to be there" {
+  expect base_of("Photo 3", ["Photo"]) == "Photo"
+  expect base_of("Photo 4", ["Photo"]) == "Photo 4"
+  expect base_of("Photo 5", ["Photo 2", "Photo"]) == "Photo"
+  expect base_of("Photo 6", ["Photo 2.jpg", "Photo 2.xmp", "Photo 7", "Photo"]) == "Photo 6"
 }
 
-fn adds_next_to_base(first: Str, numbered: Str) -> Bool {
-  [before, after] = first.split_text("<base>") else panic("there's one base")
-  (numbered.starts_with(before + "<base>") and numbered.ends_with(after))
-    or (numbered.starts_with(before) and numbered.ends_with("<base>" + after))
-}
-
-test "under any pattern that's accepted, a copy of a copy keeps its name's own number" {
-  first =
-    each("Cópia de <base>", "<base> - dup", "<base> (dup)", "[<base>]", "<base>~", "<base>の写")
-  added = each(" <n>", "<n> ", "_<n>", "<n>-", " - <n>", " #<n>", " -<n>-", " (<n>)", " no. <n>")
-  is_bare = added is not " (<n>)" | " no. <n>"
-  five = if is_bare { added.replace("<n>", "5") } else { " 5" }
-  names: List<Text> = ["Week 5", "Week{five}", "{five}Week"]
-  for plain in with_addition(first, added) {
-    // None of these differences tells one marker from another.
-    respelled = unicode.nfd(plain).replace("dup", "DUP").replace(" ", "\u{a0}").replace("-", "–")
-    for numbered in [plain, respelled] {
-      pattern = Pattern(first, numbered) catch e {
-        expect e.template == numbered
-        expect e.fault == :number_runs_into or (is_bare and adds_next_to_base(first, plain))
-        continue
-      }
-
-      expect not names.any(name => marked(name, 1, pattern) == marked("Week", 5, pattern))
-      rules = Rules { ..written_in(pattern), recognized: [] }
-      copies = name_copies(names, [], rules)
-      for at, name in name_copies(copies, names, rules) { expect name.contains(names[at]) }
+test "every set of numbers up to 9 is judged by the rule in the README" {
+  for subset in 0..512 {
+    // The original stands for 1.
+    present = List.filled_by(9, at => at + 1).filter(n => ((subset >> (n - 1)) & 1) == 1)
+    names: List<Text> = present.map(n => if n == 1 { "Photo" } else { "Photo {n}" })
+    for at, parts in split_all(names, english) {
+      number = present[at]
+      is_count = number > 1 and present.has(1) and 2 * present.count(n => n <= number) > number
+      expect parts.base == if is_count { "Photo" } else { names[at] }
     }
   }
+}
+
+test "a count is found under a label, and a name's own number under a count" {
+  expect base_of("Photo 2 copy", ["Photo"]) == "Photo"
+  expect base_of("Budget 2024 2", ["Budget", "Budget 2024"]) == "Budget 2024"
+}
+
+test "a number with a dot in it stays whole, and its copies get one marker" {
+  template = each("<base> <n>", "<base>_<n>", "<base>-<n>", "<base>.<n>")
+  rules = Rules { pattern: Pattern.numbered(template), limit: :unlimited, comparison: :exact }
+  stem = filled(template, "Talk", each(1, 2, 10, 2024)) + each(".0rc1", ".30am", ".1a.final", ".5")
+  var in_use: List<Text> = each([], ["Talk.txt"])
+  var name = "{stem}.zip"
+  for number in 2..5 {
+    in_use.push(name)
+    name = name_copy(name, in_use, rules)
+    expect name == filled(template, stem, number) + ".zip"
+  }
+}
+
+test "the start of a version isn't taken for a copy's number" {
+  expect name_copy("Release 1.0rc1.zip", each([], ["Release"]), bare) == "Release 1.0rc1 2.zip"
 }

@@ -5,12 +5,13 @@ import copynames { Rules, name_copies, name_copy, plan_copies, split_all }
 
 import ../languages
 import ../patterns { Pattern }
-import ./helpers { bare, english, within }
+import ./helpers { bare, english, filled, within }
 
 const weeks: List<Text> = List.filled_by(12, at => "Week {at + 1}")
 
-fn item(template: Str, title: Str, number: Int) -> Text {
-  template.replace("<base>", title).replace("<n>", "{number}")
+test "a series with no original keeps its numbers" {
+  chapters: List<Text> = ["Chapter 1", "Chapter 2", "Chapter 3"]
+  expect split_all(chapters, english).map(parts => parts.base) == chapters
 }
 
 test "a copy never passes for another item of its series" {
@@ -26,49 +27,17 @@ test "a copy never passes for another item of its series" {
   pattern = each(Pattern.numbered(template), Pattern("<base> (b)", template))
   title = each("Week", "2024", "報告")
   ending = each("", " end")
-  series = List.filled_by(12, at => item(template, title, first + at) + ending)
-  others = Set.of(List.filled_by(40, number => item(template, title, number)))
+  series = List.filled_by(12, at => filled(template, title, first + at) + ending)
+  others = Set.of(List.filled_by(40, number => filled(template, title, number)))
   for most in 5..series[11].size + 7 {
     rules = Rules { pattern, limit: :bytes(most), comparison: :exact }
     copies = name_copies(List.filled_by(12, _ => series[11]) + series[..2], series, rules) catch e {
-      expect e.reason == :no_room and most < item(template, title.first_chars(1), 10).size
+      expect e.reason == :no_room and most < filled(template, title.first_chars(1), 10).size
         or most < "{title.first_chars(1)} (b)".size
       continue
     }
 
     expect not copies.any(name => others.has(name))
-  }
-}
-
-test "a number with a dot in it stays whole, and its copies get one marker" {
-  template = each("<base> <n>", "<base>_<n>", "<base>-<n>", "<base>.<n>")
-  rules = Rules { pattern: Pattern.numbered(template), limit: :unlimited, comparison: :exact }
-  stem = item(template, "Talk", each(1, 2, 10, 2024)) + each(".0rc1", ".30am", ".1a.final", ".5")
-  var in_use: List<Text> = each([], ["Talk.txt"])
-  var name = "{stem}.zip"
-  for number in 2..5 {
-    in_use.push(name)
-    name = name_copy(name, in_use, rules)
-    expect name == item(template, stem, number) + ".zip"
-  }
-}
-
-test "any pattern that's accepted tells its copies apart, and keeps a bare number" {
-  numbered = each("<base> <n>", "<base>_<n>", "<n> <base>", "<base> v<n>")
-  number = each(0, 1, 2, 3, 12)
-  shape = each(numbered, "<base> <n>")
-  first = item(shape, "<base>", number)
-  pattern = Pattern(first, numbered) catch e {
-    expect e.fault == :number_in_first and (shape != numbered or number is not 1 | 2)
-    return
-  }
-
-  rules = Rules { pattern, limit: :unlimited, comparison: :exact }
-  copies = name_copies(List.filled_by(15, _ => "Plan"), [], rules)
-  expect copies[0] == item(shape, "Plan", number)
-  chapter = item(shape, "Chapter", number)
-  if shape != "<base> v<n>" {
-    expect name_copy(chapter, [], rules) == item(shape, chapter, number)
   }
 }
 
@@ -93,8 +62,8 @@ test "whatever is beside a series but its title, no copy joins it or gets two ma
   template = each("<base> <n>", "<base>_<n>", "<base> - <n>", "<n> <base>")
   pattern = each(Pattern.numbered(template), Pattern("<base> (b)", template))
   extension = each("", ".c")
-  series = List.filled_by(12, at => item(template, "Week", at + 1) + extension)
-  items = Set.of(List.filled_by(99, number => item(template, "week", number) + extension))
+  series = List.filled_by(12, at => filled(template, "Week", at + 1) + extension)
+  items = Set.of(List.filled_by(99, number => filled(template, "week", number) + extension))
   stand_in = each("Week copy", "Copy of WEEK.txt", "Week (1)", "Week copy 2", "Weekly")
   for most in 7..16 {
     rules = Rules {

@@ -1,6 +1,6 @@
 // A number from 1000 up may be a year, even where it comes with a copy word.
 
-import copynames { Rules, name_copy, split }
+import copynames { Rules, name_copy, split, split_all }
 
 import ../languages { Language, Style }
 import ../patterns { Pattern }
@@ -18,6 +18,17 @@ test "a year after a copy word stays in the base" {
     == "Marketing copy 2024 copy 2.docx"
   expect name_copy("Passport (copy 2024).pdf", [], english) == "Passport (copy 2024) copy.pdf"
   expect name_copy("Plan copy 999", [], english) == "Plan copy"
+}
+
+test "a number in brackets belongs to the name from 1000 up" {
+  expect name_copy("Census (999)", [], english) == "Census copy"
+  name = each("Census (1000)", "Census (1850)", "Census (2024)")
+  expect name_copy(name, ["Census"], english) == "{name} copy"
+}
+
+test "a long run in brackets is counted past 999" {
+  run = List.filled_by(1200, at => "Scan ({at + 1}).png")
+  expect split_all(run, english).all(parts => parts.base == "Scan")
 }
 
 test "a real run goes on past 999" {
