@@ -26,6 +26,9 @@ pub const in_front = written_in(languages.pattern(:english, :phrase))
 pub const tagged = Rules { ..english, tags: tags.common }
 pub const bare_tagged = Rules { ..bare, tags: tags.common }
 
+// A set with a tag after a dotted word.
+pub const icons: List<Text> = ["icon.png", "icon.dark.png", "icon.dark@2x.png"]
+
 pub fn written_in(pattern: Pattern, under: Rules = english) -> Rules { Rules { ..under, pattern } }
 
 pub fn within(limit: Limit, under: Rules = english) -> Rules { Rules { ..under, limit } }

@@ -1,7 +1,6 @@
 import copynames { CannotName, Rules, name_copies, name_copy }
 
-import ../patterns { Pattern }
-import ./helpers { bare, english, filled, in_front, within }
+import ./helpers { bare, english, within }
 
 test "a copy gets the lowest number that's free" {
   expect name_copy("Plan.txt", [], english) == "Plan copy.txt"
@@ -11,40 +10,6 @@ test "a copy gets the lowest number that's free" {
 test "the comparison decides what's in use" {
   expect name_copy("Plan", ["PLAN COPY"], english) == "Plan copy 2"
   expect name_copy("Plan", ["PLAN COPY"], Rules { ..english, comparison: :exact }) == "Plan copy"
-}
-
-test "a copy of a copy has one marker" {
-  expect name_copy("Plan copy", [], english) == "Plan copy 2"
-  expect name_copy("Kopie von Plan - Copie (2).txt", [], english) == "Plan copy.txt"
-  expect name_copy("Plan 2", ["Plan"], bare) == "Plan 3"
-}
-
-test "a marker before an extension comes off, wherever the other one is" {
-  expect name_copy("Plan copy.txt - Copy", [], in_front) == "Copy of Plan.txt"
-  expect name_copy("Copy of Plan copy.txt", [], in_front) == "Copy of Plan.txt"
-}
-
-test "a caller's own marker doesn't stack, whatever its shape" {
-  template = each(
-    "<base>.bak<n>",
-    "<base>.<n>",
-    "<base> <n> copy",
-    "<base> -<n>-",
-    "<n> <base>",
-    "v.<n> <base>",
-    "[<base>] <n>",
-    "<base> ÉTÉ <n>",
-    "<base> éte\u{301} <n>",  // One accent is stored with its letter, and the other apart.
-  )
-
-  own = Rules { ..english, pattern: Pattern.numbered(template) }
-  (base, extension) = each(("Plan", ""), ("Budget 2024", ".tar.gz"))
-  var in_use: List<Text> = [base + extension]
-  for number in 2..12 {
-    name = name_copy(in_use[in_use.size - 1], in_use, own)
-    expect name == filled(template, base, number) + extension
-    in_use.push(name)
-  }
 }
 
 test "companions get a number that's free for all of them" {

@@ -5,7 +5,7 @@ import copynames { CannotName, Parts, Rules, name_copies, name_copy, split }
 import ../languages
 import ../patterns { Marker, Pattern }
 import ../tags { Tag }
-import ./helpers { bare_tagged, english, in_brackets, in_front, tagged, within, written_in }
+import ./helpers { bare_tagged, english, icons, in_brackets, in_front, tagged, within, written_in }
 
 fn with_tags(templates: [Text]) -> Rules {
   Rules { ..tagged, tags: tagged.tags + templates.map(template => Tag(template)) }
@@ -134,6 +134,18 @@ test "a tag after a part of the extension stays with it" {
     == ["Star copy.Wars.mkv", "Star copy.Wars@2x.png"]
   expect name_copies(["my.project (1)", "my.project (1).html", "my.project (1)_files"], [], tagged)
     == ["my copy.project", "my copy.project.html", "my copy.project_files"]
+}
+
+test "a marker is found before a dotted word and a tag" {
+  expect name_copy("icon copy.dark@2x.png", icons, tagged) == "icon copy 2.dark@2x.png"
+  bracketed = written_in(in_brackets.pattern, tagged)
+  expect name_copy("icon (1).dark@2x.png", icons, bracketed) == "icon (2).dark@2x.png"
+  expect name_copy("icon 2.dark@2x.png", icons, bare_tagged) == "icon 3.dark@2x.png"
+}
+
+test "a number that doesn't count copies isn't found before dotted words and a tag" {
+  stem = each("icon 13", "icon copy 2024") + ".dark@2x"
+  expect split("{stem}.png", icons, each(tagged, bare_tagged)).base == stem
 }
 
 test "a number is taken by a tagged name" {
