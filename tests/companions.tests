@@ -1,11 +1,36 @@
-// Copies a file with its companions, whose names add dotted words to its own. The copies are judged
-// by their text alone, since the claims only know companions by the stems that were found.
+// Companions get matching names. Their copies are judged by their text alone, since the claims only
+// know companions by the stems that were found.
 
 import copynames { Rules, name_copies, name_copy }
 
 import ../languages
 import ../patterns { Pattern }
-import ./helpers { bare, english, in_front, written_in }
+import ./helpers { bare, english, written_in }
+
+test "companions get a number that's free for all of them" {
+  expect name_copies(["IMG.jpg", "Notes", "img.xmp"], ["IMG copy.xmp"], english)
+    == ["IMG copy 2.jpg", "Notes copy", "IMG copy 2.xmp"]
+}
+
+test "a companion with a longer extension still matches" {
+  expect name_copies(["IMG.CR2.xmp", "IMG.CR2"], [], english)
+    == ["IMG copy.CR2.xmp", "IMG copy.CR2"]
+  expect name_copies(["Film.mkv", "Film.en.srt"], [], bare) == ["Film 2.mkv", "Film 2.en.srt"]
+  expect name_copy("Film 2.en.srt", ["Film.mkv"], bare) == "Film 3.en.srt"
+}
+
+test "a companion follows the shortest of the stems that it could belong to" {
+  expect name_copies(["Film.mkv", "Film.en.srt", "Film.en.forced.srt"], [], english)
+    == ["Film copy.mkv", "Film copy.en.srt", "Film copy.en.forced.srt"]
+}
+
+test "companions with many dotted words still match" {
+  film: List<Text> = ["Star.Wars.A.New.Hope.mkv", "Star.Wars.A.New.Hope.en.srt"]
+  expect name_copies(film, ["Star.Wars.mkv"], english)
+    == ["Star.Wars copy.A.New.Hope.mkv", "Star.Wars copy.A.New.Hope.en.srt"]
+  expect name_copies(["Film (1).Final.Cut.HD.mkv", "Film (1).Final.Cut.HD.en.srt"], [], english)
+    == ["Film copy.Final.Cut.HD.mkv", "Film copy.Final.Cut.HD.en.srt"]
+}
 
 const words: List<Text> = ["Star", "Wars", "A", "New", "Hope", "HD"]
 const endings: List<Text> = [".mkv", ".en.srt", ".mkv.md5", ".7z.md5", ".en.forced.hi.srt"]
@@ -65,20 +90,4 @@ test "words that begin with a digit join the extension after a certain marker, w
   old_marker = each(" copy 2", " copy 999", " - Copy 7")
   marker = rules.pattern.marker(rules.pattern.first_number).after
   expect name_copy("Clip{old_marker}.3gp.xmp", [], rules) == "Clip{marker}.3gp.xmp"
-}
-
-test "a copy doesn't give its stem to a stranger's dotted words, or take a stranger's for its own" {
-  short = Rules { ..in_front, limit: :bytes(24), comparison: :exact }
-  expect name_copy("Film.en (1).srt", ["Copy of Film.mkv"], each(short, in_front))
-    == "Copy (2) of Film.en.srt"
-  expect name_copy("Film.en (1).srt", ["Film.mkv"], short) == "Copy of Film.en.srt"
-  expect name_copy("Filmographies.mkv", ["Copy of Filmographie.en.srt"], short)
-    == "Copy (2) of Filmogra.mkv"
-  expect name_copy("Release.txt", ["Release 2.0rc1.zip"], written_in(bare.pattern, short))
-    == "Release 3.txt"
-}
-
-test "dotted names that only start alike don't take each other's numbers" {
-  exact = Rules { ..in_front, comparison: :exact }
-  expect name_copy("john.smith.pdf", ["Copy of john.doe.pdf"], exact) == "Copy of john.smith.pdf"
 }

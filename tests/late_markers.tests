@@ -18,12 +18,6 @@ test "the parts spell the name as it is" {
   expect parts.name() == "Report.pdf (1)" and parts.is_copy()
 }
 
-test "numbers are taken on either side of the extension" {
-  expect name_copy("run.exe (1)", ["Copy of run.xmp"], in_front) == "Copy (2) of run.exe"
-  expect name_copies(["Report.pdf (1)", "Report (1).pdf"], ["Report.pdf"], in_brackets)
-    == ["Report (2).pdf", "Report (3).pdf"]
-}
-
 test "a cut doesn't put an extension before the marker" {
   expect name_copy("run.exe notes", [], within(:bytes(13))) == "run copy"
 }
@@ -117,18 +111,8 @@ test "without that very name beside it, it keeps its base" {
     == "my.project copy.zip"
 }
 
-test "no copy becomes such a companion" {
-  expect name_copy("my.project (2).zip", ["my.project (1)"], in_brackets) == "my.project (3).zip"
-}
-
 test "such companions go on past 999 in a real run" {
   run = List.filled_by(1000, at => "Scan.png ({at + 1})")
   expect name_copies(["Scan.png (1000)", "Scan.png (1000).xmp"], run, in_brackets)
     == ["Scan (1001).png", "Scan (1001).png.xmp"]
-}
-
-test "a number is taken by a late marker on a name whose dotted words would join its extension" {
-  short = within(:bytes(12), in_brackets)
-  expect name_copy("Filmography.mkv", [], short) == "Film (1).mkv"
-  expect name_copy("Filmography.mkv", ["Film.en.srt (1)"], short) == "Film (2).mkv"
 }

@@ -1,3 +1,5 @@
+// A name is split into parts that spell it.
+
 import copynames { Parts, split }
 
 import ../patterns { Marker }

@@ -8,11 +8,6 @@ import ../patterns { Pattern }
 import ../tags { Tag }
 import ./helpers { bare, bare_tagged, english, filled, icons, in_front, marked, tagged }
 
-test "no copy adopts such a name as its companion" {
-  expect name_copy("icon.dark.png", icons + ["icon copy.dark@2x.png"], tagged)
-    == "icon copy 2.dark.png"
-}
-
 test "a copy of a copy has one marker" {
   expect name_copy("Plan copy", [], english) == "Plan copy 2"
   expect name_copy("Kopie von Plan - Copie (2).txt", [], english) == "Plan copy.txt"

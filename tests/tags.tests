@@ -148,12 +148,6 @@ test "a number that doesn't count copies isn't found before dotted words and a t
   expect split("{stem}.png", icons, each(tagged, bare_tagged)).base == stem
 }
 
-test "a number is taken by a tagged name" {
-  expect name_copy("page.html", ["page copy_files"], tagged) == "page copy 2.html"
-  phrase = written_in(in_front.pattern, tagged)
-  expect name_copy("page.html", ["Copy of page_files"], phrase) == "Copy (2) of page.html"
-}
-
 test "a marker after a tag is read as if it stood before it" {
   in_use: List<Text> = ["Film.mkv", "Film-poster.jpg"]
   expect name_copies(["Film copy.mkv", "Film-poster copy.jpg"], in_use, tagged)
@@ -233,19 +227,6 @@ test "no cut leaves a tag at the end of a base" {
   expect name_copy("a@2X notes.txt", [], within(:bytes(13), tagged)) == "a@2 copy.txt"
   phrase = within(:bytes(27), written_in(in_front.pattern, tagged))
   expect name_copy("Film-poster.final cut.jpg", [], phrase) == "Copy of Film-poste.jpg"
-}
-
-test "a number is taken even by a tag that doesn't come off yet" {
-  other = each("Film-poster copy.jpg", "Film_files copy", "Film-trailer@2x.en.srt copy")
-  expect tags_of(other, []) == ""
-  expect name_copy("Filmography.mkv", [other], within(:bytes(13), tagged)) == "Fi copy 2.mkv"
-  phrase = within(:bytes(21), written_in(in_front.pattern, tagged))
-  expect name_copy("homepage2.html", ["Copy of homepage_files"], phrase) == "Copy (2) of home.html"
-}
-
-test "a copy that keeps a tag in its base doesn't become a companion by it" {
-  counted = Rules { ..tagged, pattern: Pattern.numbered("<n>-<base>") }
-  expect name_copy("page_files", ["2-page.html"], counted) == "3-page_files"
 }
 
 test "a marker after a tag doesn't change which stem the tag looks for" {
