@@ -1,9 +1,9 @@
 // Some programs put their markers after a name's extension.
 
-import copynames { Rules, name_copies, name_copy, plan_copies, split, split_all }
+import copynames { Rules, name_copies, name_copy, plan_copies, split }
 
 import ../languages
-import ./helpers { english, in_brackets, in_front, within }
+import ./helpers { english, in_brackets, in_front }
 
 test "a copy has one marker, in the usual place, and ends in its extension" {
   expect name_copy("Plan copy.txt - Copy", [], in_front) == "Copy of Plan.txt"
@@ -16,10 +16,6 @@ test "the parts spell the name as it is" {
   parts = split("Report.pdf (1)", [], english)
   expect parts.base == "Report" and parts.extension == ".pdf"
   expect parts.name() == "Report.pdf (1)" and parts.is_copy()
-}
-
-test "a cut doesn't put an extension before the marker" {
-  expect name_copy("run.exe notes", [], within(:bytes(13))) == "run copy"
 }
 
 test "a doubtful number after an extension stays in the base" {
@@ -67,17 +63,6 @@ test "markers are the same evidence on either side of the extension" {
 test "a base is never found behind the extension" {
   expect name_copy("Копия.txt (1)", [], english) == "Копия copy.txt"
   expect split("Copy of.txt copy", [], in_front).base == "Copy of"
-}
-
-test "no cut gives an extension to a name that had none, and its copies are known as such" {
-  pattern = each(english.pattern, in_front.pattern, in_brackets.pattern, languages.bare_number)
-  sources: List<Text> = each(["run.exe notes"], ["run.exe notes", "run.exe notes.html"])
-  for most in 14..28 {
-    short = Rules { ..english, pattern, limit: :bytes(most) }
-    copies = plan_copies(sources, [], short).map(duplicate => duplicate.target)
-    expect split(copies[0].base, [], english).extension == ""
-    expect split_all(copies.map(parts => parts.name()) + sources, short)[..sources.size] == copies
-  }
 }
 
 test "a name that adds an extension to one with a late marker is its companion" {

@@ -1,7 +1,10 @@
-import copynames { CannotName, Rules, name_copies, name_copy, split, split_all }
+// Shortening takes only from the base, and leaves nothing misleading at its end. stand_ins.tests
+// has how a shortened copy is read afterward.
 
-import ../patterns { Pattern }
-import ./helpers { bare, in_brackets, in_front, within }
+import copynames { CannotName, Rules, name_copies, name_copy, plan_copies, split, split_all }
+
+import ../languages
+import ./helpers { bare, english, in_brackets, in_front, tagged, within, written_in }
 
 test "only the base is shortened, and only when it has to be" {
   expect name_copy("Quarterly.tar.gz", [], within(:bytes(21))) == "Quarterly copy.tar.gz"
@@ -84,66 +87,6 @@ test "a cut doesn't give an extension to the one name in a family that has none"
     == ["Copy of run", "Copy of run.c"]
 }
 
-test "a shortened copy with a bare number is still known as a copy" {
-  rules = within(:bytes(15), bare)
-  expect name_copy("Budget_20240101", [], rules) == "Budget 2"
-  expect name_copy("Budget 2", ["Budget_20240101"], rules) == "Budget 3"
-  expect name_copy("Budget 2024", ["Budget_20240101"], rules) == "Budget 2024 2"
-}
-
-test "a shortened copy's bare number needs more than half of the numbers up to it" {
-  rules = within(:bytes(15), bare)
-  expect name_copy("Apollo 3", ["Apollo_20240101"], rules) == "Apollo 2"
-  expect name_copy("Apollo 4", ["Apollo_20240101"], rules) == "Apollo 4 2"
-  expect name_copy("Apollo 13", ["Apollo_20240101"], rules) == "Apollo 13 2"
-
-  // A name that's listed twice is still one name.
-  expect name_copy("Apollo 4", ["Apollo_20240101", "Apollo 4"], rules) == "Apollo 4 2"
-}
-
-test "where copies get a word, a bare number isn't taken for a shortened copy's" {
-  expect name_copy("Budget 2", ["Budget_20240101"], within(:bytes(15))) == "Budget 2 copy"
-}
-
-test "a year isn't taken for a shortened copy's number, even among that many names" {
-  rules = within(:bytes(16), bare)
-  in_use = List.filled_by(2021, at => "x{at}") + ["Budget_20240101"]
-  expect name_copy("Budget 2024", in_use[each(0, 1)..], rules) == "Budget 2024 2"
-}
-
-test "a sibling that needs no shortening doesn't make a copy of a shorter name" {
-  rules = within(:bytes(255), bare)
-  expect name_copy("Photo 2", ["Photos"], rules) == "Photo 2 2"
-}
-
-test "where copies get brackets, only a large number is taken for a shortened copy's" {
-  rules = within(:bytes(12), in_brackets)
-  expect name_copy("Budget 2", ["Budget_20240101"], rules) == "Budget 2 (1)"
-  others = List.filled_by(900, at => "Quarte ({at + 100})")
-  expect split("Quart (1000)", others + ["Quarterly"], rules).base == "Quart"
-}
-
-test "a shortened copy is known whichever marker it was shortened for" {
-  short = within(:bytes(9), bare)
-  others = List.filled_by(90, at => "Quarte {at + 10}.html")
-  expect split("Quart 100", others + ["Quarterly.html"], within(:bytes(14), short)).base == "Quart"
-
-  number_first = Rules { ..short, pattern: Pattern.numbered("<n> <base>") }
-  expect name_copy("run.exe notes", [], number_first) == "2 run"
-  expect name_copy("2 run", ["run.exe notes"], number_first) == "3 run"
-
-  labeled = Rules { ..within(:bytes(12)), pattern: Pattern("<base> (again)", "<base> #<n>") }
-  expect name_copies(["Quarterly", "Quarterly"], [], labeled) == ["Quar (again)", "Quar #2"]
-  expect split("Quar #2", ["Quarterly"], labeled).base == "Quar"
-}
-
-test "copies whose bare numbers differ in length still share a base" {
-  rules = within(:bytes(9), bare)
-  copies = name_copies(List.filled_by(12, _ => "Quarterly"), [], rules)
-  expect copies[0] == "Quarte 2" and copies[11] == "Quarte 13"
-  expect split_all(copies + ["Quarterly"], rules)[..12].all(parts => parts.base == "Quarte")
-}
-
 fn first_twelve(name: Str) -> Text { name.first_chars(12) }
 
 test "a comparison that only looks as far as the limit is enough" {
@@ -170,12 +113,6 @@ test "a name's own number keeps its place after another kind of space, or more t
   expect name_copy(each("Week\u{a0}12", "Week  12"), [], rules) == "Wee 2"
 }
 
-test "a number that the pattern wouldn't write isn't taken for a shortened copy's" {
-  rules = Rules { ..within(:bytes(12)), pattern: Pattern.numbered("<base>_<n>") }
-  chapters = List.filled_by(12, at => "Chapter {at + 1}")
-  expect name_copy("Chapter 3", chapters, rules) == "Chapter 3_2"
-}
-
 test "a number that isn't set off as the pattern's is doesn't rule out a cut" {
   rules = within(:bytes(5), in_brackets)
   expect name_copy("(2) 3", [], rules) == "( (1)"
@@ -186,4 +123,37 @@ test "a name's own number keeps its place, whichever digit it begins with" {
   rules = within(:bytes(7), bare)
   digit = each(0..=9)
   expect name_copy("Week {digit}1", ["Week {digit}2"], rules) == "Wee 2"
+}
+
+test "shortening leaves tags whole" {
+  sources: List<Text> = ["Summer holiday.mkv", "Summer holiday-poster.jpg"]
+  expect name_copies(sources, [], within(:bytes(24), tagged))
+    == ["Summer h copy.mkv", "Summer h copy-poster.jpg"]
+  expect name_copies(sources, [], within(:bytes(16), tagged)) fails CannotName {
+    reason: :no_room,
+    ..,
+  }
+}
+
+test "no cut leaves a tag at the end of a base" {
+  expect name_copy("Film-poster final.jpg", ["Film.mkv"], within(:bytes(20), tagged))
+    == "Film-poste copy.jpg"
+  expect name_copy("a@2X notes.txt", [], within(:bytes(13), tagged)) == "a@2 copy.txt"
+  phrase = within(:bytes(27), written_in(in_front.pattern, tagged))
+  expect name_copy("Film-poster.final cut.jpg", [], phrase) == "Copy of Film-poste.jpg"
+}
+
+test "a cut doesn't put an extension before the marker" {
+  expect name_copy("run.exe notes", [], within(:bytes(13))) == "run copy"
+}
+
+test "no cut gives an extension to a name that had none, and its copies are known as such" {
+  pattern = each(english.pattern, in_front.pattern, in_brackets.pattern, languages.bare_number)
+  sources: List<Text> = each(["run.exe notes"], ["run.exe notes", "run.exe notes.html"])
+  for most in 14..28 {
+    short = Rules { ..english, pattern, limit: :bytes(most) }
+    copies = plan_copies(sources, [], short).map(duplicate => duplicate.target)
+    expect split(copies[0].base, [], english).extension == ""
+    expect split_all(copies.map(parts => parts.name()) + sources, short)[..sources.size] == copies
+  }
 }

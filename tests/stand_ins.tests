@@ -1,10 +1,82 @@
 // A name that would be cut stands in for the original of its shortened copies, and for no more.
 
-import copynames { Rules, name_copy, plan_copies, split, split_all }
+import copynames { Rules, name_copies, name_copy, plan_copies, split, split_all }
 import random
 
 import ../languages
-import ./helpers { bare, within, written_in }
+import ../patterns { Pattern }
+import ./helpers { bare, bare_tagged, in_brackets, within, written_in }
+
+test "a shortened copy with a bare number is still known as a copy" {
+  rules = within(:bytes(15), bare)
+  expect name_copy("Budget_20240101", [], rules) == "Budget 2"
+  expect name_copy("Budget 2", ["Budget_20240101"], rules) == "Budget 3"
+  expect name_copy("Budget 2024", ["Budget_20240101"], rules) == "Budget 2024 2"
+}
+
+test "a shortened copy's bare number needs more than half of the numbers up to it" {
+  rules = within(:bytes(15), bare)
+  expect name_copy("Apollo 3", ["Apollo_20240101"], rules) == "Apollo 2"
+  expect name_copy("Apollo 4", ["Apollo_20240101"], rules) == "Apollo 4 2"
+  expect name_copy("Apollo 13", ["Apollo_20240101"], rules) == "Apollo 13 2"
+
+  // A name that's listed twice is still one name.
+  expect name_copy("Apollo 4", ["Apollo_20240101", "Apollo 4"], rules) == "Apollo 4 2"
+}
+
+test "where copies get a word, a bare number isn't taken for a shortened copy's" {
+  expect name_copy("Budget 2", ["Budget_20240101"], within(:bytes(15))) == "Budget 2 copy"
+}
+
+test "a year isn't taken for a shortened copy's number, even among that many names" {
+  rules = within(:bytes(16), bare)
+  in_use = List.filled_by(2021, at => "x{at}") + ["Budget_20240101"]
+  expect name_copy("Budget 2024", in_use[each(0, 1)..], rules) == "Budget 2024 2"
+}
+
+test "a sibling that needs no shortening doesn't make a copy of a shorter name" {
+  rules = within(:bytes(255), bare)
+  expect name_copy("Photo 2", ["Photos"], rules) == "Photo 2 2"
+}
+
+test "where copies get brackets, only a large number is taken for a shortened copy's" {
+  rules = within(:bytes(12), in_brackets)
+  expect name_copy("Budget 2", ["Budget_20240101"], rules) == "Budget 2 (1)"
+  others = List.filled_by(900, at => "Quarte ({at + 100})")
+  expect split("Quart (1000)", others + ["Quarterly"], rules).base == "Quart"
+}
+
+test "a shortened copy is known whichever marker it was shortened for" {
+  short = within(:bytes(9), bare)
+  others = List.filled_by(90, at => "Quarte {at + 10}.html")
+  expect split("Quart 100", others + ["Quarterly.html"], within(:bytes(14), short)).base == "Quart"
+
+  number_first = Rules { ..short, pattern: Pattern.numbered("<n> <base>") }
+  expect name_copy("run.exe notes", [], number_first) == "2 run"
+  expect name_copy("2 run", ["run.exe notes"], number_first) == "3 run"
+
+  labeled = Rules { ..within(:bytes(12)), pattern: Pattern("<base> (again)", "<base> #<n>") }
+  expect name_copies(["Quarterly", "Quarterly"], [], labeled) == ["Quar (again)", "Quar #2"]
+  expect split("Quar #2", ["Quarterly"], labeled).base == "Quar"
+}
+
+test "copies whose bare numbers differ in length still share a base" {
+  rules = within(:bytes(9), bare)
+  copies = name_copies(List.filled_by(12, _ => "Quarterly"), [], rules)
+  expect copies[0] == "Quarte 2" and copies[11] == "Quarte 13"
+  expect split_all(copies + ["Quarterly"], rules)[..12].all(parts => parts.base == "Quarte")
+}
+
+test "a number that the pattern wouldn't write isn't taken for a shortened copy's" {
+  rules = Rules { ..within(:bytes(12)), pattern: Pattern.numbered("<base>_<n>") }
+  chapters = List.filled_by(12, at => "Chapter {at + 1}")
+  expect name_copy("Chapter 3", chapters, rules) == "Chapter 3_2"
+}
+
+test "a shortened copy with a tag is known as a copy" {
+  in_use: List<Text> = ["Summer holiday.7z.001", "Summer h 2.7z.001"]
+  expect name_copy(in_use[1], in_use, within(:bytes(17), bare_tagged)) == "Summer h 3.7z.001"
+}
 
 test "unrelated names don't cost a name its number" {
   eleven: List<Text> = ["a", "b", "c", "d", "e", "f", "g", "h", "i", "j", "k"]

@@ -1,11 +1,11 @@
 // Declared tags tie files to one stem, and follow the marker in their copies.
 
-import copynames { CannotName, Parts, Rules, name_copies, name_copy, split }
+import copynames { Parts, Rules, name_copies, name_copy, split }
 
 import ../languages
 import ../patterns { Marker, Pattern }
 import ../tags { Tag }
-import ./helpers { bare_tagged, english, icons, in_brackets, in_front, tagged, within, written_in }
+import ./helpers { bare_tagged, english, icons, in_brackets, tagged, written_in }
 
 fn with_tags(templates: [Text]) -> Rules {
   Rules { ..tagged, tags: tagged.tags + templates.map(template => Tag(template)) }
@@ -204,29 +204,6 @@ test "late markers part no tagged companions" {
     == ["a.b copy 2.mkv", "a.b copy 2-poster.jpg"]
   expect name_copies(["video.mp4 (1)", "video.mp4.part1 (1)"], [], tagged)
     == ["video copy.mp4", "video copy.mp4.part1"]
-}
-
-test "shortening leaves tags whole" {
-  sources: List<Text> = ["Summer holiday.mkv", "Summer holiday-poster.jpg"]
-  expect name_copies(sources, [], within(:bytes(24), tagged))
-    == ["Summer h copy.mkv", "Summer h copy-poster.jpg"]
-  expect name_copies(sources, [], within(:bytes(16), tagged)) fails CannotName {
-    reason: :no_room,
-    ..,
-  }
-}
-
-test "a shortened copy with a tag is known as a copy" {
-  in_use: List<Text> = ["Summer holiday.7z.001", "Summer h 2.7z.001"]
-  expect name_copy(in_use[1], in_use, within(:bytes(17), bare_tagged)) == "Summer h 3.7z.001"
-}
-
-test "no cut leaves a tag at the end of a base" {
-  expect name_copy("Film-poster final.jpg", ["Film.mkv"], within(:bytes(20), tagged))
-    == "Film-poste copy.jpg"
-  expect name_copy("a@2X notes.txt", [], within(:bytes(13), tagged)) == "a@2 copy.txt"
-  phrase = within(:bytes(27), written_in(in_front.pattern, tagged))
-  expect name_copy("Film-poster.final cut.jpg", [], phrase) == "Copy of Film-poste.jpg"
 }
 
 test "a marker after a tag doesn't change which stem the tag looks for" {
