@@ -388,7 +388,7 @@ test "every paste keeps the rules" {
   }
 }
 
-test "the setting changes nothing where every source's name is in use" {
+test "keeping free names changes nothing where every source's name is in use" {
   var rng = random.new(each(0..100))
   off = Rules { ..any_rules(edit rng), tags: tags.common }
   on = Rules { ..off, keeps_free_names: true }

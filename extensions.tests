@@ -13,7 +13,7 @@ test "an extension is a last dot and a word" {
   expect stem_of("v1.2.txt") == "v1.2"
 }
 
-test "other dots belong to the stem" {
+test "a dot that no extension's word follows belongs to the stem" {
   name = each("", "a", "a.", "..", "v1.2", "v1.2-beta", "Mr. Smith", "a.txt copy")
   expect stem_of(name) == name
 }
@@ -24,7 +24,7 @@ test "a hidden file's dot begins its base, even after a marker" {
   expect stem_of("Copy of .env.local") == "Copy of .env"
 }
 
-test "a hidden file's dot begins its base after a caller's marker too" {
+test "a hidden file's dot begins its base after a caller's marker" {
   counted = Rules { ..files, pattern: Pattern.numbered("<n>-<base>") }
   expect stem_of("2-.gitignore", counted) == "2-.gitignore"
   expect shorter_stems("2-.env.old", Recognizer([counted.pattern])) == ["2-.env"]

@@ -24,12 +24,12 @@ test "case, kinds of dash and space, and separate accents don't hide a marker" {
   expect core(each("Plan COPY", "Plan — copy", "Plan\u{a0}copy", "Co\u{301}pia de Plan")) == "Plan"
 }
 
-test "nor do an en dash, a wide space or a capital that isn't ASCII" {
+test "an en dash, a wide space or a capital that isn't ASCII doesn't hide a marker" {
   expect core(each("Plan – copy", "Plan\u{3000}copy", "CÓPIA DE Plan", "Plan copy\u{a0}–"))
     == "Plan"
 }
 
-test "nor does any other dash or space" {
+test "no kind of dash or space hides a marker" {
   space = each("\u{2002}", "\u{2009}", "\u{202f}", "\u{205f}")
   dash = each("\u{2010}", "\u{2011}", "\u{2012}", "\u{2015}", "\u{2212}", "\u{ff0d}")
   expect core("Plan{space}copy{space}") == "Plan"

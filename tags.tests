@@ -23,7 +23,7 @@ test "a tag may have digits of its own beside <n>" {
   expect starts_in(each("a-y20", "a-y1920", "a-0p", "a-721p"), tags).is_empty()
 }
 
-test "case and the way that accents are stored don't count" {
+test "a tag matches whatever its case, and however its accents are stored" {
   tags = [Tag("-Größe"), Tag("-été<n>é")]
   ending = each("-größe", "-GRÖSSE", "-gro\u{308}ße", "-ÉTÉ1É", "-e\u{301}te\u{301}1e\u{301}")
   expect starts_in("a" + ending, tags).first() == 1

@@ -74,7 +74,7 @@ test "a companion that's copied alone, again and again, has one marker" {
   }
 }
 
-test "a companion whose words begin with a digit has one marker too" {
+test "a companion whose words begin with a digit has one marker" {
   rules = any_rules()
   var in_use: List<Text> = ["Clip.3gp", "Clip.3gp.xmp"]
   for _ in 0..3 {

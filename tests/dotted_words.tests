@@ -68,7 +68,7 @@ test "a number in front comes off a companion just where it comes off its file" 
   }
 }
 
-test "so it does in a run past 999" {
+test "a number in front comes off a companion in a run past 999" {
   under = written_in(Pattern.numbered("(<n>) <base>"))
   run = List.filled_by(1000, at => "({at + 2}) Film.en.srt")
   expect name_copy(run[999], run + ["Film.mkv"], under) == "(1002) Film.en.srt"

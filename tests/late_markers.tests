@@ -5,14 +5,14 @@ import copynames { Rules, name_copies, name_copy, plan_copies, split }
 import ../languages
 import ./helpers { english, in_brackets, in_front }
 
-test "a copy has one marker, in the usual place, and ends in its extension" {
+test "a marker after an extension gives way to one in the usual place" {
   expect name_copy("Plan copy.txt - Copy", [], in_front) == "Copy of Plan.txt"
   expect name_copy("Report.pdf (1)", [], english) == "Report copy.pdf"
   expect name_copy("Report.pdf (1)", [], Rules { ..english, has_extensions: false })
     == "Report.pdf copy"
 }
 
-test "the parts spell the name as it is" {
+test "the parts of a name with a marker after its extension spell it as it is" {
   parts = split("Report.pdf (1)", [], english)
   expect parts.base == "Report" and parts.extension == ".pdf"
   expect parts.name() == "Report.pdf (1)" and parts.is_copy()
@@ -73,7 +73,7 @@ test "a name that adds an extension to one with a late marker is its companion" 
   expect name_copy("Mr.Robot (2015)", [], english) == "Mr.Robot (2015) copy"
 }
 
-test "such companions match, whatever their markers, extensions and order" {
+test "a name with a late marker matches its companions, whatever their extensions and order" {
   under = Rules {
     ..english,
     pattern: each(english.pattern, in_front.pattern, languages.bare_number),
@@ -85,18 +85,18 @@ test "such companions match, whatever their markers, extensions and order" {
   expect name_copies([name + added, name], [], under) == [first + added, first]
 }
 
-test "the marker inside such a companion's extension is reported" {
+test "a split reports the marker inside a companion's extension" {
   parts = split("IMG.jpg (1).xmp", ["img.JPG (1)"], english)
   expect parts.base == "IMG" and parts.extension == ".jpg.xmp" and parts.stem() == "IMG (1)"
   expect parts.name() == "IMG.jpg (1).xmp" and parts.is_copy()
 }
 
-test "without that very name beside it, it keeps its base" {
+test "a marker between two extensions follows the base, unless a name ends with it" {
   expect name_copy("my.project (1).zip", each([], ["my.project (2)"]), english)
     == "my.project copy.zip"
 }
 
-test "such companions go on past 999 in a real run" {
+test "a name with a late marker and its companion go on past 999 in a real run" {
   run = List.filled_by(1000, at => "Scan.png ({at + 1})")
   expect name_copies(["Scan.png (1000)", "Scan.png (1000).xmp"], run, in_brackets)
     == ["Scan (1001).png", "Scan (1001).png.xmp"]

@@ -19,7 +19,7 @@ test "the names with a selected name's stem are left out, in their order" {
   expect companions_left_out(each(["Film copy-poster.jpg"], []), folder, tagged).is_empty()
 }
 
-test "it works without tags, and goes by the comparison" {
+test "what's left out goes by the comparison, and is found without tags too" {
   expect companions_left_out(["Film.mkv"], folder, english) == ["FILM.en.srt"]
   expect companions_left_out(["Film.mkv"], folder, Rules { ..tagged, comparison: :exact })
     == ["Film-poster.jpg"]
@@ -35,7 +35,7 @@ test "of equal names just the selected one counts, or else the first" {
   expect companions_left_out(["a.jpg", "a.jpg"], in_use, tagged) == ["a.XMP"]
 }
 
-test "so it is with names that differ only in where their marker stands" {
+test "of names that differ only in where their marker stands, the selected or the first counts" {
   in_use: List<Text> = ["Film copy.mkv", "Film-poster copy.jpg", "Film copy-poster.jpg"]
   expect companions_left_out(["Film copy.mkv"], in_use, tagged) == ["Film-poster copy.jpg"]
   expect companions_left_out(["Film-poster.jpg copy"], in_use, tagged) == ["Film copy.mkv"]

@@ -13,7 +13,7 @@ test "a bare number after a tag counts copies beside its original" {
   expect name_copy("icon@2x 2.png", ["icon.png", "icon@2x.png"], tagged) == "icon copy@2x.png"
 }
 
-test "without that original, or a run up to it, it stays in the base" {
+test "a bare number after a tag stays in the base without its original or a run up to it" {
   expect name_copy("Film-poster 2.jpg", ["Film.mkv"], tagged) == "Film-poster 2 copy.jpg"
   expect name_copy("Film-poster 13.jpg", ["Film.mkv", "Film-poster.jpg"], tagged)
     == "Film-poster 13 copy.jpg"
@@ -43,7 +43,7 @@ test "a bare number after a tag counts just where it would with none, as any mar
   }
 }
 
-test "so it does in a pile of markers, and where a name that would be cut stands in" {
+test "a bare number after a tag counts in a pile of markers, and beside a name that would be cut" {
   in_use: List<Text> = ["page.html", "page_files", "page_files 2"]
   expect name_copy("page_files 2" + each(" 2", " (1)", " copy"), in_use, bare_tagged)
     == "page 3_files"
@@ -51,26 +51,26 @@ test "so it does in a pile of markers, and where a name that would be cut stands
   expect split("wanted-poster 2.jpg", ["wanted-poster final.jpg"], short).base == "wanted-poster"
 }
 
-test "its number is taken, and its set is kept together" {
+test "a name with a bare number after its tag takes that number, and stays with its set" {
   in_use: List<Text> = ["page.html", "page_files", "page_files 2"]
   expect name_copy("page.html", in_use, bare_tagged) == "page 3.html"
   expect companions_left_out(["page 2.html"], in_use, bare_tagged) == ["page_files 2"]
 }
 
-test "no copy becomes its companion, even if it only counts once the batch is there" {
+test "no copy joins a name whose number after a tag only counts once the batch is there" {
   in_use: List<Text> = ["icon.png", "icon@2x.png", "icon copy@2x 2.png"]
   expect name_copies(["icon@2x.png", "icon@2x.png"], in_use, tagged)
     == ["icon copy@2x.png", "icon copy 3@2x.png"]
 }
 
-test "the copy of such a name is known as one, though a dotted word stays in its base" {
+test "the copy of a name with a number after its tag is known, though its base has a dotted word" {
   in_use = icons + ["icon.dark@2x 2.png"]
   expect name_copy("icon.dark@2x copy.png", icons, bare_tagged) == "icon.dark 2@2x.png"
   expect name_copy("icon.dark@2x 2.png", in_use, bare_tagged) == "icon.dark 3@2x.png"
   expect name_copy("icon.dark 3@2x.png", in_use, bare_tagged) == "icon.dark 4@2x.png"
 }
 
-test "a bare number after an extension still stays, even if that's a tag too" {
+test "a bare number after an extension stays in the base, even if that's a tag too" {
   name = each("Film-poster.jpg", "Film.part1")
   expect name_copy("{name} 2", ["Film.mkv", name], tagged) == "{name} 2 copy"
 }

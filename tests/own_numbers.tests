@@ -34,7 +34,7 @@ test "more than half of the numbers up to a count have to be there" {
   expect base_of("Photo 6", ["Photo 2.jpg", "Photo 2.xmp", "Photo 7", "Photo"]) == "Photo 6"
 }
 
-test "every set of numbers up to 9 is judged by the rule in the README" {
+test "every set of numbers up to 9 counts just where the original and over half of them are there" {
   for subset in 0..512 {
     // The original stands for 1.
     present = List.filled_by(9, at => at + 1).filter(n => ((subset >> (n - 1)) & 1) == 1)

@@ -19,12 +19,12 @@ test "a sidecar's copy goes with that of its own photo" {
     == ["IMG copy.jpg", "IMG copy 2.jpg", "IMG copy 2.jpg.xmp"]
 }
 
-test "it doesn't go with the other photo's, even if its own isn't copied" {
+test "a sidecar doesn't go with its photo's twin, even if its own photo isn't copied" {
   expect name_copies([folder[0], folder[2]], folder, english)
     == ["IMG copy.jpg", "IMG copy 2.jpg.xmp"]
 }
 
-test "so it is with the companions that are left out" {
+test "a sidecar is left out along with its own photo, and not with that photo's twin" {
   expect companions_left_out(["IMG.jpg (1).xmp"], folder, english) == ["IMG.jpg (1)"]
   expect companions_left_out(["IMG (1).jpg"], folder, english).is_empty()
 }
@@ -38,7 +38,7 @@ test "a companion that isn't named after either photo goes with the first that's
   expect companions_left_out(["IMG (1).txt"], in_use, english) == ["IMG (1).jpg"]
 }
 
-test "it stays with a sidecar whose file isn't copied, though a twin of that sidecar is" {
+test "another companion stays with a sidecar whose file isn't copied, though its twins are" {
   batch: List<Text> = ["IMG.jpg (1).xmp", "IMG.jpg.xmp (1)", "IMG (1).jpg.xmp", "IMG (1).txt"]
   expect name_copies(batch, folder + batch, english)
     == ["IMG copy.jpg.xmp", "IMG copy 2.jpg.xmp", "IMG copy 3.jpg.xmp", "IMG copy.txt"]
@@ -50,7 +50,7 @@ test "a photo's sidecars stay together, even if it isn't copied" {
     == ["IMG copy.jpg.aae", "IMG copy 2.jpg.xmp", "IMG copy.jpg.xmp"]
 }
 
-test "a sidecar that's pasted into another place goes with its own photo too" {
+test "a sidecar that's pasted into another place goes with its own photo" {
   expect name_copies(folder, ["IMG (1).txt"], Rules { ..english, keeps_free_names: true })
     == ["IMG copy.jpg", "IMG copy 2.jpg", "IMG copy 2.jpg.xmp"]
 }
@@ -140,7 +140,7 @@ test "in any batch, a sidecar gets its own file's marker, and never that of one 
   }
 }
 
-test "other companions go by the order in which they're listed, if that misplaces no sidecar" {
+test "companions go by the order in which they're listed, if that misplaces no sidecar" {
   var rng = random.new(each(0..1000))
   place = any_place(edit rng)
   batch = place.first_items(2 + rng.below(5))

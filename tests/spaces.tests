@@ -13,7 +13,7 @@ test "a space before a marker that has no separator goes with it" {
   expect parts.is_copy() and parts.base == "Plan" and parts.name() == name
 }
 
-test "such a copy shares its original's base" {
+test "a copy with a space before a marker that has no separator shares its original's base" {
   names: List<Text> = ["Plan.txt", "Plan のコピー.txt"]
   expect name_copies(names, names, english) == ["Plan copy.txt", "Plan copy 2.txt"]
 }
@@ -25,7 +25,7 @@ fn joined_markers() -> List<Text> {
     .filter(after => not after.is_empty() and not after.starts_with(" "))
 }
 
-test "no spaces before any such marker stay in the base, wherever it stands" {
+test "no spaces before a marker that has no separator stay in the base, wherever it stands" {
   marker = each(joined_markers())
   pattern = each(english.pattern, languages.bare_number, languages.pattern(:japanese, :phrase))
   under = written_in(pattern, tagged)
@@ -37,7 +37,7 @@ test "no spaces before any such marker stay in the base, wherever it stands" {
   }
 }
 
-test "any other marker takes just the spaces that its pattern has" {
+test "a caller's marker, or one with a separator, takes just the spaces that its pattern has" {
   marker = languages.pattern(each(Language.all), each(Style.word, :dash, :brackets)).marker(1)
   expect split("Plan {marker.after}", [], english).base == "Plan "
   expect split("Plan ~", [], Rules { ..english, pattern: Pattern("<base>~", "<base>~<n>") }).base

@@ -81,7 +81,7 @@ test "whatever dotted words and tags a set's files have, their copies get one ma
   }
 }
 
-test "so they do if they had to be shortened" {
+test "shortened copies of a file with a dotted word and a tag get one marker" {
   under = Rules { ..each(tagged, bare_tagged), limit: :bytes(25) }
   var in_use = icons.map(name => name.replace("icon", "iconographies"))
   for round in 0..2 {

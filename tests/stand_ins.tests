@@ -28,7 +28,7 @@ test "where copies get a word, a bare number isn't taken for a shortened copy's"
   expect name_copy("Budget 2", ["Budget_20240101"], within(:bytes(15))) == "Budget 2 copy"
 }
 
-test "a year isn't taken for a shortened copy's number, even among that many names" {
+test "a year isn't taken for a shortened copy's number, even among as many names" {
   rules = within(:bytes(16), bare)
   in_use = List.filled_by(2021, at => "x{at}") + ["Budget_20240101"]
   expect name_copy("Budget 2024", in_use[each(0, 1)..], rules) == "Budget 2024 2"

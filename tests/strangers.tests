@@ -33,7 +33,7 @@ test "numbers are taken on either side of the extension" {
     == ["Report (2).pdf", "Report (3).pdf"]
 }
 
-test "no copy becomes such a companion" {
+test "no copy becomes the companion of a name with a marker after its extension" {
   expect name_copy("my.project (2).zip", ["my.project (1)"], in_brackets) == "my.project (3).zip"
 }
 
@@ -62,7 +62,7 @@ test "a copy that keeps a tag in its base doesn't become a companion by it" {
   expect name_copy("page_files", ["2-page.html"], counted) == "3-page_files"
 }
 
-test "no copy adopts such a name as its companion" {
+test "no copy adopts a name that has a marker before a dotted word and a tag" {
   expect name_copy("icon.dark.png", icons + ["icon copy.dark@2x.png"], tagged)
     == "icon copy 2.dark.png"
 }

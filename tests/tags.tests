@@ -49,7 +49,7 @@ test "a tag that begins with a dot always comes off" {
   expect name_copy("archive 2.7z.001", volumes + copies, bare_tagged) == "archive 3.7z.001"
 }
 
-test "any other comes off after a certain marker, or one in the caller's pattern" {
+test "a tag comes off after a certain marker, or one in the caller's pattern" {
   expect name_copy("Film copy-poster.jpg", [], tagged) == "Film copy 2-poster.jpg"
   expect name_copy("Film - Kopie (2)-poster.jpg", [], bare_tagged) == "Film 2-poster.jpg"
   expect name_copy("Film 2-poster.jpg", ["Film.mkv"], bare_tagged) == "Film 3-poster.jpg"
@@ -57,14 +57,14 @@ test "any other comes off after a certain marker, or one in the caller's pattern
   expect tags_of(each("Film 2", "Film (2015)", "Copy of Film") + "-poster.jpg", []) == ""
 }
 
-test "or where another name has its stem, with another tag or none" {
+test "a tag comes off where another name has its stem, with another tag or none" {
   other = each("film", "Film (2).mkv", "Copy of Film.mkv", "Film-fanart.jpg", "Film copy.en.srt")
   expect tags_of("Film-poster.jpg", [other]) == "-poster"
   expect name_copies(["icon@2x.png", "icon@3X.png"], [], tagged)
     == ["icon copy@2x.png", "icon copy@3X.png"]
 }
 
-test "otherwise it stays in the base" {
+test "a tag with no dot or marker before it stays in the base, unless another name has its stem" {
   expect name_copies(["wanted-poster.jpg", "wanted-poster.psd"], [], tagged)
     == ["wanted-poster copy.jpg", "wanted-poster copy.psd"]
   other = each("wanted-POSTER.psd", "wanted copy-poster.jpg", "wanted 2024.txt", "wanted.en.srt")
@@ -159,7 +159,7 @@ test "a marker after a tag is read as if it stood before it" {
   expect name_copy("video copy.mp4.part1 (1)", [], tagged) == "video copy.mp4.part1"
 }
 
-test "such a name's parts still spell it" {
+test "the parts of a name with a marker after its tag spell it" {
   parts = split("Film-poster copy.jpg", ["Film.mkv"], tagged)
   expect parts.base == "Film" and parts.tags == "-poster" and parts.extension == ".jpg"
   expect parts.is_copy() and parts.name() == "Film-poster copy.jpg"
@@ -186,7 +186,7 @@ test "a doubtful number after a tag stays in the base, unless a real run leads t
   expect name_copy(run[999], run + ["Film.mkv"], tagged) == "Film copy-poster.jpg"
 }
 
-test "a number that counts copies is set aside like any marker, and no other is" {
+test "a number before a tag is set aside if it counts copies, and not otherwise" {
   expect name_copy("Film 2-poster.jpg", ["Film.mkv"], tagged) == "Film copy-poster.jpg"
   expect tags_of(
     each("Film 13", "Film (2015)", "Film copy 2024") + "-poster.jpg",
