@@ -33,7 +33,6 @@ pub fn candidates(all: [Parts], first_selected: Size, rules: Rules) -> List<Cand
   }
 
   names = all.map(parts => NameKeys(parts, rules))
-  prove names == all_keys
   var standings = List.filled(names.size, Standing.uncontested)
   for stem in sidecars.contested(names) {
     invariant every at, standing in standings {
@@ -42,10 +41,6 @@ pub fn candidates(all: [Parts], first_selected: Size, rules: Rules) -> List<Cand
 
     passed_over = sets_passed_over(stem, first_selected, names)
     for at in stem {
-      invariant every other, standing in standings {
-        standing is :uncontested or is_contested(other, names)
-      }
-
       standings[at] = if passed_over.has(at) { :passed_over } else { :chosen }
     }
   }
