@@ -4,6 +4,7 @@ import ./parts { Parts }
 import ./rules { Rules }
 import ./sidecars { FileSet, Files, NameKeys, is_contested }
 
+// A name that's selected or in use, and how it stands among its twins.
 pub data Candidate { keys: NameKeys, standing: Standing }
 
 pub type Standing =

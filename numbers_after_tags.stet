@@ -106,7 +106,7 @@ pub fn NumbersAfterTags.is_count(self, layer: Layer, reader: Reader) -> Bool {
 }
 
 // Whether the division has tags, and each of its late markers is certain or is one of these counts.
-pub fn NumbersAfterTags.settle_late_markers(self, division: Division, reader: Reader) -> Bool {
+pub fn NumbersAfterTags.explains_late_markers(self, division: Division, reader: Reader) -> Bool {
   unmarked = division.front + division.tags
   not division.tags.is_empty()
     and @unmarked_end(unmarked + division.late_markers(), reader) <= unmarked.size
@@ -126,11 +126,11 @@ pub fn NumbersAfterTags.unmarked_end(self, text: Str, reader: Reader) -> Size {
 
 // Whether the name stands in for an original whose stem is the division's front. The copies of
 // "icon.dark@2x 2.png" have the base "icon.dark", though its own original may have the stem "icon".
-pub fn NumbersAfterTags.vouch_for_front(self, division: Division, reader: Reader) -> Bool {
+pub fn NumbersAfterTags.is_stand_in(self, division: Division, reader: Reader) -> Bool {
   division.is_doubtful()
     and division.has_marked_tag
     and division.front.has('.')
-    and @settle_late_markers(division, reader)
+    and @explains_late_markers(division, reader)
 }
 
 // The claims are written in these terms.

@@ -30,6 +30,7 @@ pub fn Siblings.new(names: [Text], rules: Rules) -> Siblings {
   Siblings.with_stems(names, Stems(names, rules))
 }
 
+// `stems` has to be made from the same names.
 pub fn Siblings.with_stems(names: [Text], take stems: Stems) -> Siblings {
   claim identical(result.stems, old stems)
   claim result.present == result.stems.of_all(names)
@@ -111,7 +112,7 @@ fn Siblings.split_as(self, division: Division) -> Parts? {
   }
 
   if not division.has_certain_late_markers(@stems.reader.recognizer)
-      and not @stems.numbers_after_tags.settle_late_markers(division, @stems.reader) {
+      and not @stems.numbers_after_tags.explains_late_markers(division, @stems.reader) {
     return none
   }
 

@@ -92,7 +92,7 @@ pub fn Stems.of_one(self, name: Str) -> List<Text> {
 
   @divisions(name).flat_map(division => {
     stems = division.possible_stems(@reader.recognizer)
-    if @numbers_after_tags.vouch_for_front(division, @reader) {
+    if @numbers_after_tags.is_stand_in(division, @reader) {
       stems + [division.front]
     } else {
       stems
